@@ -1,0 +1,56 @@
+// These tests run the real server on a simulated network, disk and clock. Each starts on the
+// morning of March 1, 2027.
+import server/scenarios { Reply, TestClient, anonymous, as_user }
+
+with scenarios
+
+const admin_token = "the-administrators-long-token"
+
+fn with_server(scene: fn()) {
+  scenarios.run(main, settings: ["ADMIN_TOKEN={admin_token}"], scene)
+}
+
+fn admin() -> TestClient {
+  as_user("admin").with_header("authorization", "Bearer {admin_token}")
+}
+
+// Every unit is guaranteed to a team, so there's no surplus until some are released.
+const tight_plan = `
+  {"pool":9300,"departments":[
+    {"name":"product","guarantee":6200,"ceiling":9000,"teams":[
+      {"name":"search","guarantee":3100,"ceiling":8000},
+      {"name":"mobile","guarantee":3100,"ceiling":8000}]},
+    {"name":"finance","guarantee":3100,"ceiling":9000,"teams":[
+      {"name":"billing","guarantee":3100,"ceiling":8000}]}]}
+  `
+
+fn set_plan(plan: Str, month: Str = "2027-03") -> Reply { admin().put("/plans/{month}", plan) }
+
+test "only the administrator sets a plan, and not for a month that's over" {
+  with_server(() => {
+    expect anonymous().put("/plans/2027-03", tight_plan).status() == 401
+    expect set_plan(tight_plan, "2027-02").text_at("error") == "month_over"
+    expect set_plan(tight_plan, "2027-13").status() == 404
+    expect set_plan(tight_plan, "2027-03").status() == 204
+    expect set_plan(tight_plan, "2027-04").status() == 204
+  })
+}
+
+test "a plan that can't be honored is refused, with the reason" {
+  with_server(() => {
+    for (valid, invalid, reason) in [
+      (`"pool":9300`, `"pool":9299`, "more than the pool"),
+      (`"guarantee":6200`, `"guarantee":6199`, "more than their department's"),
+      (`"ceiling":8000`, `"ceiling":3099`, "above its ceiling"),
+      (`"ceiling":9000`, `"ceiling":6199`, "above its ceiling"),
+      (`"billing"`, `"search"`, "the same name"),
+      (`"finance"`, `"product"`, "the same name"),
+      (`"search"`, `"Search"`, "a-z"),
+      (`"search"`, `"search","weight":0`, "weight"),
+      (`"pool":9300`, `"pool":1000000000000001`, "pool"),
+    ] {
+      reply = set_plan(tight_plan.replace(valid, invalid))
+      expect reply.status() == 400 and reply.contains(reason)
+    }
+  })
+}

@@ -1,0 +1,45 @@
+// A plan divides a month's pool among departments and their teams. Its types only admit plans whose
+// guarantees can all be met at once.
+import json { Json }
+
+// The limit keeps every amount exact in a JavaScript client.
+pub type Units = Int where 0 <= it <= 1_000_000_000_000_000
+pub type Weight = Int where 1 <= it <= 1_000
+
+// Names appear in paths, so each has just one spelling.
+pub type Name = Text where is_name(it), "must be 1 to 64 of a-z, 0-9, - and _"
+
+fn is_name(text: Str) -> Bool {
+  1 <= text.size <= 64 and text.bytes.all(byte => byte is 'a'..='z' | '0'..='9' | '-' | '_')
+}
+
+type Teams = List<TeamPlan> where it.size <= 100, "must have at most 100 teams"
+type Departments = List<DepartmentPlan> where it.size <= 100, "must have at most 100 departments"
+
+pub data TeamPlan { name: Name, guarantee: Units, ceiling: Units, weight: Weight = 1 }
+  where guarantee <= ceiling, "a guarantee can't be above its ceiling"
+
+pub data DepartmentPlan {
+  name: Name,
+  guarantee: Units,
+  ceiling: Units,
+  weight: Weight = 1,
+  teams: Teams,
+}
+  where guarantee <= ceiling, "a guarantee can't be above its ceiling",
+    teams.sum(team => team.guarantee) <= guarantee,
+    "the teams' guarantees add up to more than their department's"
+
+pub data Plan { pool: Units, departments: Departments }
+  where departments.sum(department => department.guarantee) <= pool,
+    "the departments' guarantees add up to more than the pool",
+    has_unique_names(departments), "two departments, or two teams, have the same name"
+
+pub Plan is Json
+
+fn has_unique_names(departments: [DepartmentPlan]) -> Bool {
+  teams = departments.flat_map(department => department.teams.map(team => team.name))
+  are_distinct(teams) and are_distinct(departments.map(department => department.name))
+}
+
+fn are_distinct(names: [Name]) -> Bool { Set.of(names).size == names.size }

@@ -1,0 +1,27 @@
+// The administrator's routes for plans.
+import error
+import time { YearMonth }
+import server/http { Request, Response }
+import server/verbs { Verbs }
+import ./access { Admin }
+import ./plan { Plan }
+import ./state { database, month_of }
+
+pub fn add_routes(edit router: http.Router<Text>) {
+  // The largest plan has 10,000 teams.
+  router.with(http.Options { max_body: 4 << 20, cpu: 2s }, group => {
+    // allow(mass-assignment): the administrator sets every field of a plan.
+    group.write("PUT /plans/:month", set_plan)
+  })
+}
+
+fn set_plan(admin: Admin, request: Request, month: YearMonth, plan: Plan) -> Response {
+  database.write(request, admin, (state, tx) => {
+    if month < month_of(tx.now) {
+      fail error.conflict("That month is over.", code: "month_over")
+    }
+
+    state.plans.put(month, plan)
+    http.empty(204)
+  })
+}
