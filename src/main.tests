@@ -54,3 +54,18 @@ test "a plan that can't be honored is refused, with the reason" {
     }
   })
 }
+
+test "a plan stays in force until the next one, which can be canceled until it begins" {
+  with_server(() => {
+    expect set_plan(tight_plan).status() == 204
+    expect set_plan(tight_plan.replace("9300", "9900"), "2027-06").status() == 204
+    expect admin().get("/plans/2027-02").status() == 404
+    expect admin().get("/plans/2027-05").int_at("pool") == 9300
+    expect admin().get("/plans/2028-01").int_at("pool") == 9900
+
+    expect admin().delete("/plans/2027-03").text_at("error") == "month_begun"
+    expect admin().delete("/plans/2027-05").status() == 404
+    expect admin().delete("/plans/2027-06").status() == 204
+    expect admin().get("/plans/2028-01").int_at("pool") == 9300
+  })
+}

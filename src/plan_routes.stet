@@ -8,6 +8,9 @@ import ./plan { Plan }
 import ./state { database, month_of }
 
 pub fn add_routes(edit router: http.Router<Text>) {
+  router.read("GET /plans/:month", show_plan)
+  router.write("DELETE /plans/:month", cancel_plan)
+
   // The largest plan has 10,000 teams.
   router.with(http.Options { max_body: 4 << 20, cpu: 2s }, group => {
     // allow(mass-assignment): the administrator sets every field of a plan.
@@ -22,6 +25,22 @@ fn set_plan(admin: Admin, request: Request, month: YearMonth, plan: Plan) -> Res
     }
 
     state.plans.put(month, plan)
+    http.empty(204)
+  })
+}
+
+fn show_plan(_: Admin, request: Request, month: YearMonth) -> Plan {
+  database.read(request, state => error.found(state.plan_for(month)))
+}
+
+fn cancel_plan(admin: Admin, request: Request, month: YearMonth) -> Response {
+  database.write(request, admin, (state, tx) => {
+    if month <= month_of(tx.now) {
+      fail error.conflict("That month has already begun.", code: "month_begun")
+    }
+
+    if not state.plans.has(month) { fail error.not_found() }
+    state.plans.remove(month)
     http.empty(204)
   })
 }

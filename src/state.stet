@@ -16,6 +16,11 @@ pub const database = saved_state.Database<State>.new()
 
 pub fn month_of(moment: Moment) -> YearMonth { time.date(moment).year_month() }
 
+// A plan stays in force until a later month has one of its own.
+pub fn State.plan_for(self, month: YearMonth) -> Plan? {
+  @plans.all().through(month).reversed().limit(1).values().first()
+}
+
 pub State is saved_state.Stored {
   fn rules(before: State, after: State, edit tx: Tx) {
     State { plans } = after  // A new table won't compile until it's listed here.
