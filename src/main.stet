@@ -8,11 +8,13 @@ import server/config
 import server/http
 import server/saved_state
 import ./access
+import ./key_routes
 import ./plan_routes
 import ./state { database }
 
 fn add_routes(edit router: http.Router<Text>) {
   plan_routes.add_routes(edit router)
+  key_routes.add_routes(edit router)
   router.health("/healthz", () => true)
 }
 
@@ -24,7 +26,7 @@ fn main() {
   http_config = http.Config {
     max_body: 65_536,
     staff_role: access.admin_role,
-    logged_params: ["month"],
+    logged_params: ["month", "team", "id"],
   }
 
   // Check the settings first, since opening the data may upgrade it, and that can't be undone.

@@ -1,5 +1,6 @@
 // These tests run the real server on a simulated network, disk and clock. Each starts on the
 // morning of March 1, 2027.
+import json
 import server/scenarios { Reply, TestClient, anonymous, as_user }
 
 with scenarios
@@ -25,6 +26,14 @@ const tight_plan = `
   `
 
 fn set_plan(plan: Str, month: Str = "2027-03") -> Reply { admin().put("/plans/{month}", plan) }
+
+fn issue_key(team: Str, role: Str) -> Reply {
+  admin().post("/teams/{team}/keys", json.object().put("role", role).finish())
+}
+
+fn holder_of(key: Reply, name: Str) -> TestClient {
+  as_user(name).with_login(key, token_at: "token")
+}
 
 test "only the administrator sets a plan, and not for a month that's over" {
   with_server(() => {
@@ -67,5 +76,31 @@ test "a plan stays in force until the next one, which can be canceled until it b
     expect admin().delete("/plans/2027-05").status() == 404
     expect admin().delete("/plans/2027-06").status() == 204
     expect admin().get("/plans/2028-01").int_at("pool") == 9300
+  })
+}
+
+test "a key signs in without the administrator's rights, until it's revoked" {
+  with_server(() => {
+    expect set_plan(tight_plan).status() == 204
+    key = issue_key("search", "lead")
+    (lead, id) = (holder_of(key, "lead"), key.text_at("id"))
+    expect lead.put("/plans/2027-04", tight_plan).status() == 403
+    expect lead.post("/teams/search/keys", `{"role":"app"}`).status() == 403
+
+    listed = admin().get("/teams/search/keys")
+    expect listed.text_at("keys.0.id") == id and not listed.contains(key.text_at("token"))
+
+    expect admin().delete("/teams/mobile/keys/{id}").status() == 404
+    expect admin().delete("/teams/search/keys/{id}").status() == 204
+    expect lead.put("/plans/2027-04", tight_plan).status() == 401
+  })
+}
+
+test "keys are only issued for a team that's planned, now or later" {
+  with_server(() => {
+    expect issue_key("search", "app").status() == 404
+    expect set_plan(tight_plan, "2027-05").status() == 204
+    expect issue_key("search", "app").status() == 201
+    expect issue_key("nobody", "app").status() == 404
   })
 }

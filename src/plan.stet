@@ -37,6 +37,10 @@ pub data Plan { pool: Units, departments: Departments }
 
 pub Plan is Json
 
+pub fn Plan.has_team(self, name: Str) -> Bool {
+  @departments.any(department => department.teams.any(team => team.name == name))
+}
+
 fn has_unique_names(departments: [DepartmentPlan]) -> Bool {
   teams = departments.flat_map(department => department.teams.map(team => team.name))
   are_distinct(teams) and are_distinct(departments.map(department => department.name))

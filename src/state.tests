@@ -1,0 +1,27 @@
+// These tests break each rule in `State.rules` on purpose. The routes never do, so nothing else
+// would notice if a rule were weakened.
+
+const march = YearMonth { year: 2027, month: 3 }
+const february = YearMonth { year: 2027, month: 2 }
+
+// Returns whether the rules let `user_id` make this edit in March.
+fn is_allowed(before: State, user_id: Str, make_edit: fn(edit State)) -> Bool {
+  role = if user_id == "admin" { access.admin_role } else { 0 }
+  var after = copy before, tx = saved_state.fake_tx(user_id, march.first_day().start_of_day(), role)
+  make_edit(edit after)
+  saved_state.run_rules(before, after, edit tx)
+  tx.broken_rule is none
+}
+
+test "only the administrator changes plans, and never a past month's" {
+  plan = Plan { pool: 1, departments: [] }
+  expect is_allowed(State {}, "admin", state => state.plans.put(march, plan))
+  expect not is_allowed(State {}, "admin", state => state.plans.put(february, plan))
+  expect not is_allowed(State {}, "app", state => state.plans.put(march, plan))
+}
+
+test "only the administrator changes keys" {
+  key = TeamKey { team: "search", role: :app, hash: "00" }
+  expect is_allowed(State {}, "admin", state => state.keys.put("new", key))
+  expect not is_allowed(State {}, "app", state => state.keys.put("new", key))
+}
