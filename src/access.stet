@@ -1,9 +1,11 @@
 // Who is calling, and what they may do.
 import codec
+import error
 import server/auth
 import server/config
 import server/http
-import ./state { database }
+import server/saved_state { Tx }
+import ./state { database, State }
 
 pub const admin_role = 1
 
@@ -19,4 +21,22 @@ pub fn sign_in(admin_token: config.Tokens, request: http.SignInRequest) -> auth.
     (id, _) = database.state().keys.find(it => it.hash, codec.hex(hash)) else return :unknown
     :found(id, 0)
   })
+}
+
+pub check SpendPermit { pub readonly team: Text }
+
+// Another team gets 404, whether or not it exists.
+pub fn spend_permit(state: State, tx: Tx, team: Str) -> SpendPermit {
+  claim succeeds
+    == (state.keys.row(tx.user_id) is some(key) and key.team == team and key.role is :app)
+  claim if succeeds { result.team == team }
+
+  key = state.keys.get(tx.user_id) else fail only_applications()
+  if key.team != team { fail error.not_found() }
+  if key.role is not :app { fail only_applications() }
+  SpendPermit { team }
+}
+
+fn only_applications() -> error.Error {
+  error.forbidden("Only an application's key can spend.", code: "not_an_app")
 }

@@ -20,6 +20,12 @@ pub fn Ledger.open(plan: Plan) -> Ledger {
   }
 }
 
+// Puts a ledger back together from its stored rows. Returns none if they don't add up to the pool.
+pub fn Ledger.of(company: Company, take departments: List<Department>) -> Ledger? {
+  held = departments.sum(department => department.held())
+  if company.surplus + held == company.pool { Ledger { company, departments } } else { none }
+}
+
 pub fn Ledger.used(self) -> Int {
   claim result <= @company.pool
 

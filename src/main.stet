@@ -10,11 +10,13 @@ import server/saved_state
 import ./access
 import ./key_routes
 import ./plan_routes
+import ./quota_routes
 import ./state { database }
 
 fn add_routes(edit router: http.Router<Text>) {
   plan_routes.add_routes(edit router)
   key_routes.add_routes(edit router)
+  quota_routes.add_routes(edit router)
   router.health("/healthz", () => true)
 }
 
@@ -31,7 +33,10 @@ fn main() {
 
   // Check the settings first, since opening the data may upgrade it, and that can't be undone.
   http_config.validate(host)
-  with saved_state.Store = database.open() {
+
+  // An application sends an idempotency key with every spend, so it needs more than is usual.
+  options = saved_state.Options { max_idempotency_keys_per_caller: 1_000_000 }
+  with saved_state.Store = database.open(options) {
     cores.each(config.core_count(port), _ => {
       http.serve(
         host,

@@ -1,7 +1,10 @@
 // These tests run the real server on a simulated network, disk and clock. Each starts on the
 // morning of March 1, 2027.
 import json
-import server/scenarios { Reply, TestClient, anonymous, as_user }
+import tasks
+import server/scenarios {
+  Reply, TestClient, anonymous, as_user, day, kill, move_clock, start, wait,
+}
 
 with scenarios
 
@@ -33,6 +36,14 @@ fn issue_key(team: Str, role: Str) -> Reply {
 
 fn holder_of(key: Reply, name: Str) -> TestClient {
   as_user(name).with_login(key, token_at: "token")
+}
+
+fn app_of(team: Str) -> TestClient { holder_of(issue_key(team, "app"), "{team} app") }
+
+fn lead_of(team: Str) -> TestClient { holder_of(issue_key(team, "lead"), "{team} lead") }
+
+fn spend(client: TestClient, team: Str, units: Int) -> Reply {
+  client.post("/teams/{team}/spend", json.object().put("units", units).finish())
 }
 
 test "only the administrator sets a plan, and not for a month that's over" {
@@ -102,5 +113,70 @@ test "keys are only issued for a team that's planned, now or later" {
     expect set_plan(tight_plan, "2027-05").status() == 204
     expect issue_key("search", "app").status() == 201
     expect issue_key("nobody", "app").status() == 404
+  })
+}
+
+test "only a team's own applications spend its units" {
+  with_server(() => {
+    expect set_plan(tight_plan).status() == 204
+    expect spend(anonymous(), "search", 1).status() == 401
+    expect spend(admin(), "search", 1).status() == 403
+    expect spend(lead_of("search"), "search", 1).status() == 403
+    expect spend(app_of("mobile"), "search", 1).status() == 404
+
+    app = app_of("search")
+    for units in [0, -1, 1_000_000_000_000_001] {
+      expect spend(app, "search", units).status() == 400
+    }
+
+    expect spend(app, "search", 3100).status() == 200
+  })
+}
+
+test "spending survives a crash, and starts afresh each month" {
+  with_server(() => {
+    expect set_plan(tight_plan).status() == 204
+    app = app_of("search")
+    expect spend(app, "search", 3100).json_at("granted") == "true"
+
+    kill()
+    start([])
+    refusal = spend(app, "search", 1)
+    expect refusal.status() == 409 and refusal.json_at("granted") == "false"
+
+    move_clock(day * 31)
+    expect spend(app, "search", 3100).text_at("month") == "2027-04"
+    expect spend(app, "search", 1).status() == 409
+  })
+}
+
+test "a plan can be replaced until something is spent" {
+  with_server(() => {
+    expect set_plan(tight_plan).status() == 204
+    app = app_of("billing")
+    expect set_plan(`{"pool":0,"departments":[]}`).status() == 204
+    expect spend(app, "billing", 1).status() == 404
+
+    expect set_plan(tight_plan).status() == 204
+    expect spend(app, "billing", 1).status() == 200
+    expect set_plan(`{"pool":0,"departments":[]}`).status() == 409
+  })
+}
+
+test "whatever fails, a granted spend is kept and a retry isn't counted twice" {
+  with_server(() => {
+    expect set_plan(tight_plan).status() == 204
+    app = app_of("search")
+    clients = ["a", "b", "c"].map(key => app.with_header("idempotency-key", key))
+    replies = simulate(() => tasks.map(clients, client => spend(client, "search", 1000)))
+
+    // Only those who weren't told of a grant have to ask again, so a lost grant would show below.
+    for at, reply in replies {
+      if reply.end is not :status(200) { expect spend(clients[at], "search", 1000).status() == 200 }
+    }
+
+    expect spend(app, "search", 101).status() == 409
+    expect clients.all(client => spend(client, "search", 1000).status() == 200)
+    expect spend(app, "search", 100).status() == 200
   })
 }

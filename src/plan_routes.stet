@@ -4,6 +4,7 @@ import time { YearMonth }
 import server/http { Request, Response }
 import server/verbs { Verbs }
 import ./access { Admin }
+import ./ledger { Ledger }
 import ./plan { Plan }
 import ./state { database, month_of }
 
@@ -22,6 +23,14 @@ fn set_plan(admin: Admin, request: Request, month: YearMonth, plan: Plan) -> Res
   database.write(request, admin, (state, tx) => {
     if month < month_of(tx.now) {
       fail error.conflict("That month is over.", code: "month_over")
+    }
+
+    if month == month_of(tx.now) {
+      if state.ledger_on(time.date(tx.now)) is some(current) and current.used() > 0 {
+        fail error.conflict("This month's units are already being spent.", code: "month_begun")
+      }
+
+      state.save_ledger(month, Ledger.open(plan))
     }
 
     state.plans.put(month, plan)

@@ -1,9 +1,11 @@
 // The stored data, and the rules that every change to it has to pass.
 import error
-import time { YearMonth }
+import time { Date, YearMonth }
 import server/saved_state { Tx }
 import server/store
 import ./access
+import ./department { Department }
+import ./ledger { Company, Ledger }
 import ./plan { Name, Plan }
 
 // An application spends its team's units. A lead only looks at them.
@@ -25,6 +27,10 @@ pub type State {
   // Each plan is kept under the first month that it applies to.
   pub plans: store.Table<YearMonth, Plan> = store.Table(),
   pub keys: store.Table<Text, TeamKey, store.InMemory, KeyIndexes> = store.Table(),
+
+  // A month's Ledger is split into rows, so that a spend only writes its own department.
+  companies: store.Table<YearMonth, Company> = store.Table(),
+  departments: store.Table<(YearMonth, Int), Department> = store.Table(),
 }
 
 pub State is store.Tables
@@ -44,6 +50,27 @@ pub fn State.is_planned(self, team: Str, month: YearMonth) -> Bool {
     or @plans.all().after(month).values().any(plan => plan.has_team(team))
 }
 
+// Returns the ledger of this date's month, or none if no plan applies to it. A month's ledger is
+// first saved by its first write, and until then it follows from the plan.
+pub fn State.ledger_on(self, date: Date) -> Ledger? {
+  month = date.year_month()
+  company = @companies.get(month) else return Ledger.open(try @plan_for(month))
+  Ledger.of(company, @departments.all().under(month).values())
+    else panic("the stored accounts don't add up to the pool")
+}
+
+pub fn State.save_ledger(edit self, month: YearMonth, ledger: Ledger) {
+  @companies.put(month, ledger.company)
+  for at, department in ledger.departments {
+    is_unchanged = @departments.read((month, at), saved => saved == department) == true
+    if not is_unchanged { @departments.put((month, at), department) }
+  }
+
+  for key in @departments.all().under(month).from((month, ledger.departments.size)).keys() {
+    @departments.remove(key)
+  }
+}
+
 pub State is saved_state.Stored {
   // A key may be revoked while a request that used it is waiting for its turn.
   fn check_caller(self, user: saved_state.AppUser, _now: Moment) {
@@ -53,7 +80,8 @@ pub State is saved_state.Stored {
   }
 
   fn rules(before: State, after: State, edit tx: Tx) {
-    State { plans, keys } = after  // A new table won't compile until it's listed here.
+    // A new table won't compile until it's listed here.
+    State { plans, keys, companies, departments } = after
 
     is_admin = tx.role == access.admin_role
     this_month = month_of(tx.now)
@@ -62,5 +90,15 @@ pub State is saved_state.Stored {
 
     may_change_keys = keys.all_changes(before.keys, (_, _, _) => is_admin)
     tx.guard_rule("only the administrator changes keys", may_change_keys)
+
+    is_current = companies.all_changes(before.companies, (month, _, _) => month >= this_month)
+      and departments.all_changes(before.departments, ((month, _), _, _) => month >= this_month)
+
+    tx.guard_rule("a past month's accounts never change", is_current)
+
+    adds_up = departments.total_change(before.departments, department => department.held())
+      == companies.total_change(before.companies, company => company.pool - company.surplus)
+
+    tx.guard_rule("no unit of the pool is made or lost", adds_up)
   }
 }

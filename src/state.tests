@@ -1,5 +1,6 @@
 // These tests break each rule in `State.rules` on purpose. The routes never do, so nothing else
 // would notice if a rule were weakened.
+import ./samples { department_plan, team_plan }
 
 const march = YearMonth { year: 2027, month: 3 }
 const february = YearMonth { year: 2027, month: 2 }
@@ -24,4 +25,23 @@ test "only the administrator changes keys" {
   key = TeamKey { team: "search", role: :app, hash: "00" }
   expect is_allowed(State {}, "admin", state => state.keys.put("new", key))
   expect not is_allowed(State {}, "app", state => state.keys.put("new", key))
+}
+
+fn small_ledger() -> Ledger {
+  teams = [team_plan("search", 10), team_plan("mobile", 10)]
+  Ledger.open(Plan { pool: 30, departments: [department_plan("product", 20, teams)] })
+}
+
+test "a past month's accounts never change" {
+  expect is_allowed(State {}, "admin", state => state.save_ledger(march, small_ledger()))
+  expect not is_allowed(State {}, "admin", state => state.save_ledger(february, small_ledger()))
+}
+
+test "no unit of the pool is made or lost" {
+  var before = State {}
+  before.save_ledger(march, small_ledger())
+  expect not is_allowed(before, "admin", state => state.departments.remove((march, 0)))
+  expect not is_allowed(before, "admin", state => {
+    _ = state.companies.update(march, company => company.surplus += 1)
+  })
 }
