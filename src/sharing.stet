@@ -1,0 +1,25 @@
+// Shares a day's surplus by weight. The same rule applies among departments, and among the teams of
+// one department.
+import ./plan { Units, Weight }
+
+// `taken` is what it has borrowed today, and `room` is how much more it could use.
+pub data Borrower { weight: Weight, taken: Units, room: Units }
+
+// Returns how much of the surplus the asker may take: what's left of its own share, or everything
+// that isn't held for a rival if that's more. So a share that's too large for its owner's room, or
+// a unit that's left over by rounding, isn't stranded. The asker's own room is left to the caller.
+pub fn available(surplus: Units, asker: Borrower, rivals: [Borrower]) -> Units {
+  claim result <= surplus
+  claim if rivals.is_empty() { result == surplus }
+
+  // Shares are of all that there was to borrow today, so that asking first, or in several small
+  // requests, gains nothing against a rival.
+  pot = surplus + asker.taken + rivals.sum(rival => rival.taken)
+  total_weight = asker.weight + rivals.sum(rival => rival.weight)
+  held = rivals.sum(rival => min(rival.unused_share(pot, total_weight), rival.room))
+  min(surplus, max(asker.unused_share(pot, total_weight), surplus - held))
+}
+
+fn Borrower.unused_share(self, pot: Int, total_weight: Int) -> Int {
+  max(pot * @weight / total_weight - @taken, 0)
+}
