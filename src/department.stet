@@ -1,7 +1,8 @@
 // One department's account for one month, along with those of its teams.
 import server/store
 import ./plan { DepartmentPlan, Name, Units, Weight }
-import ./team { Team }
+import ./sharing { Borrower }
+import ./team { Sources, Team }
 
 pub type Department {
   pub readonly name: Name,
@@ -12,6 +13,7 @@ pub type Department {
   pub readonly used: Units = 0,
   pub readonly protected: Units,
   pub readonly reserve: Units,  // The part of the guarantee that the plan gives to no one team.
+  borrowed_today: Units = 0,    // From the company.
 }
   claim @used == @teams.sum(team => team.used())
   claim @protected == @teams.sum(team => team.protected)
@@ -40,10 +42,53 @@ pub fn Department.open(plan: DepartmentPlan) -> Department {
 // The units of the pool that no other department can have, whether they're spent or not.
 pub fn Department.held(self) -> Int { @used + @protected + @reserve }
 
-pub fn Department.charge(edit self, at: Size, units: Units) {
-  require at < @teams.size, units <= @teams[at].protected
+// What its teams can borrow without going to the company.
+pub fn Department.spare(self) -> Units { @reserve }
 
-  @teams[at].charge(units)
-  @used += units
-  @protected -= units
+// How much more the department could borrow under its ceiling.
+pub fn Department.room(self) -> Units { @ceiling - @held() }
+
+// A department only has room for what its contending teams could use.
+pub fn Department.as_borrower(self) -> Borrower {
+  wanted = @teams.sum(team => if team.is_contending() { team.room() } else { 0 })
+  Borrower {
+    weight: @weight,
+    taken: @borrowed_today,
+    room: min(@room(), max(wanted - @spare(), 0)),
+  }
+}
+
+// Returns how much of what the department can offer is available to one of its teams.
+pub fn Department.share_for(self, at: Size, offered: Units) -> Units {
+  require at < @teams.size
+  claim result <= offered
+
+  var rivals = List<Borrower>()
+  for other, team in @teams {
+    if other != at and team.is_contending() { rivals.push(team.as_borrower()) }
+  }
+
+  sharing.available(offered, @teams[at].as_borrower(), rivals)
+}
+
+// A team spends its own units first, then the department's, and only then the company's.
+pub fn Department.sources_for(self, at: Size, units: Units) -> Sources {
+  require at < @teams.size
+  claim result.own + result.department + result.company == units
+
+  own = min(units, @teams[at].protected)
+  department = min(units - own, @spare())
+  Sources { own, department, company: units - own - department }
+}
+
+pub fn Department.charge(edit self, at: Size, sources: Sources) {
+  proved require at < @teams.size, sources.own <= @teams[at].protected
+  proved require sources.department + sources.company <= @teams[at].room()
+  proved require sources.department <= @spare(), sources.company <= @room()
+
+  @teams[at].charge(sources)
+  @used += sources.own + sources.department + sources.company
+  @protected -= sources.own
+  @reserve -= sources.department
+  @borrowed_today += sources.company
 }

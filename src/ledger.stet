@@ -2,7 +2,8 @@
 // spent, protected for a team, spare in a department, or in the company's surplus.
 import ./department { Department }
 import ./plan { Plan, Units }
-import ./team { Team }
+import ./sharing { Borrower }
+import ./team { Sources, Team }
 
 pub data Company { pool: Units, surplus: Units }
 
@@ -11,6 +12,20 @@ pub type Ledger { pub readonly company: Company, pub readonly departments: List<
 
 // Where a team is in a ledger.
 pub data Seat { department: Size, team: Size }
+
+// What keeps a team from borrowing more.
+pub table Limit      | level: Str {
+  team_ceiling       | "team"
+  department_share   | "department"  // The rest is held for other teams in the department.
+  department_ceiling | "department"
+  company_share      | "company"  // The rest is held for other departments.
+  company_pool       | "company"  // The rest is spent, protected, or still on offer elsewhere.
+}
+
+// What a team may spend right now.
+pub data Allowance { protected: Units, borrowable: Units, limit: Limit }
+
+pub fn Allowance.total(self) -> Int { @protected + @borrowable }
 
 pub fn Ledger.open(plan: Plan) -> Ledger {
   surplus = plan.pool - plan.departments.sum(department => department.guarantee)
@@ -54,11 +69,74 @@ pub fn Ledger.team(self, seat: Seat) -> read Team {
   @departments[seat.department].teams[seat.team]
 }
 
-// Grants all of the units, or none of them.
-pub fn Ledger.spend(edit self, seat: Seat, units: Units) -> Bool {
+// Returns how much of the company's surplus is available to a department.
+fn Ledger.share_for(self, at: Size) -> Units {
+  require at < @departments.size
+  claim result <= @company.surplus
+
+  var rivals = List<Borrower>()
+  for other, department in @departments {
+    borrower = department.as_borrower()
+    if other != at and borrower.room > 0 { rivals.push(borrower) }
+  }
+
+  sharing.available(@company.surplus, @departments[at].as_borrower(), rivals)
+}
+
+pub fn Ledger.allowance(self, seat: Seat) -> Allowance {
   require @has(seat)
 
-  if units > @team(seat).protected { return false }
-  @departments[seat.department].charge(seat.team, units)
-  true
+  department = @departments[seat.department]
+  team = @team(seat)
+  company_share = @share_for(seat.department)
+  offered = department.spare() + min(company_share, department.room())
+  team_share = department.share_for(seat.team, offered)
+
+  // If several limits are reached at once, this names the one that's nearest to the team.
+  limit: Limit = if team.room() <= team_share {
+    :team_ceiling
+  } else if team_share < offered {
+    :department_share
+  } else if department.room() <= company_share {
+    :department_ceiling
+  } else if company_share < @company.surplus {
+    :company_share
+  } else {
+    :company_pool
+  }
+
+  Allowance { protected: team.protected, borrowable: min(team_share, team.room()), limit }
+}
+
+// Grants all of the units and returns where they came from, or grants none of them.
+pub fn Ledger.spend(edit self, seat: Seat, units: Units) -> Sources? {
+  require @has(seat)
+
+  // A team gets what its allowance shows, and can always spend what's protected for it.
+  claim (result is not none) == (units <= (old self).allowance(seat).total())
+  claim if units <= (old self).team(seat).protected { result is not none }
+
+  // It's charged for exactly what it was granted.
+  claim @has(seat)
+    and @team(seat).used() == (old self).team(seat).used() + if result is none { 0 } else { units }
+
+  // No other team's account is touched, and nor is anything that another department holds.
+  claim @departments.size == (old @departments).size
+  claim every at in 0..@departments.size {
+    if at != seat.department { @departments[at] == (old @departments)[at] }
+  }
+
+  claim @departments[seat.department].teams.size == (old @departments)[seat.department].teams.size
+  claim every at in 0..@departments[seat.department].teams.size {
+    if at != seat.team {
+      @departments[seat.department].teams[at] == (old @departments)[seat.department].teams[at]
+    }
+  }
+
+  if units > @allowance(seat).total() { return none }
+
+  sources = @departments[seat.department].sources_for(seat.team, units)
+  @departments[seat.department].charge(seat.team, sources)
+  @company.surplus -= sources.company
+  sources
 }

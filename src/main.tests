@@ -180,3 +180,33 @@ test "whatever fails, a granted spend is kept and a retry isn't counted twice" {
     expect spend(app, "search", 100).status() == 200
   })
 }
+
+test "teams that ask at the same time get no more than their shares" {
+  with_server(() => {
+    expect set_plan(tight_plan.replace("9300", "9700")).status() == 204
+    teams = ["search", "search", "mobile", "billing", "billing"]
+    apps = teams.map(team => app_of(team))
+    for at in [0, 2, 3] { expect spend(apps[at], teams[at], 3100).status() == 200 }
+
+    // Of the 400 spare units, search and mobile have 100 each, and billing has 200.
+    statuses = simulate(only: [], () => {
+      tasks.map_index(5, at => spend(apps[at], teams[at], 100).status())
+    })
+
+    expect statuses[..2].sorted() == [200, 409] and statuses[2..] == [200, 200, 200]
+  })
+}
+
+test "a reply says where the units came from, and which level holds the team back" {
+  with_server(() => {
+    expect set_plan(tight_plan.replace("9300", "9700")).status() == 204
+    app = app_of("search")
+    grant = spend(app, "search", 3130)
+    expect grant.json_at("from") == `{"own":3100,"department":0,"company":30}`
+    expect grant.int_at("available") == 70
+
+    refusal = spend(app, "search", 71)
+    expect refusal.status() == 409 and refusal.int_at("available") == 70
+    expect refusal.json_at("limited_by") == `{"level":"department","reason":"department_share"}`
+  })
+}

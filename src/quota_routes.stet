@@ -5,25 +5,50 @@ import time
 import server/http { Request, Response, SignedIn }
 import server/verbs { Verbs }
 import ./access
+import ./ledger { Limit }
 import ./plan { Name, Units }
 import ./state { database }
+import ./team { Sources }
 
 pub fn add_routes(edit router: http.Router<Text>) { router.write("POST /teams/:team/spend", spend) }
 
 type Amount = Units where it >= 1, "must be at least 1"
 
 data Wanted is Json { units: Amount }
-data Decision is Json { granted: Bool, month: time.YearMonth, units: Units }
+
+data LimitView is Json { level: Text, reason: Text }
+
+fn limit_view(limit: Limit) -> LimitView { LimitView { level: limit.level, reason: limit.name } }
+
+// `available` is what the team could spend after this request.
+data Decision is Json {
+  granted: Bool,
+  month: time.YearMonth,
+  units: Units,
+  from: Sources?,
+  available: Int,
+  limited_by: LimitView,
+}
 
 fn spend(caller: SignedIn<Text>, request: Request, team: Name, wanted: Wanted) -> Response {
   database.write(request, caller, (state, tx) => {
     permit = access.spend_permit(state, tx, team)
     today = time.date(tx.now)
     var ledger = error.found(state.ledger_on(today))
-    granted = ledger.spend(error.found(ledger.find(permit.team)), wanted.units)
+    seat = error.found(ledger.find(permit.team))
+    sources = ledger.spend(seat, wanted.units)
     state.save_ledger(today.year_month(), ledger)
 
-    decision = Decision { granted, month: today.year_month(), units: wanted.units }
-    http.json(if granted { 200 } else { 409 }, json.encode(decision))
+    allowance = ledger.allowance(seat)
+    decision = Decision {
+      granted: sources is not none,
+      month: today.year_month(),
+      units: wanted.units,
+      from: sources,
+      available: allowance.total(),
+      limited_by: limit_view(allowance.limit),
+    }
+
+    http.json(if decision.granted { 200 } else { 409 }, json.encode(decision))
   })
 }

@@ -1,16 +1,24 @@
 // One team's account for one month.
 import server/store
 import ./plan { TeamPlan, Units }
+import ./sharing { Borrower }
 
 pub type Team {
   pub readonly plan: TeamPlan,
   pub readonly protected: Units,  // The part of the guarantee that only this team can spend.
   pub readonly used_own: Units = 0,
+  pub readonly from_department: Units = 0,
+  pub readonly from_company: Units = 0,
+  borrowed_today: Units = 0,
 }
   claim @protected + @used_own == @plan.guarantee
+  claim @protected + @used_own + @from_department + @from_company <= @plan.ceiling
 
 pub Team is store.Row
 pub Team is Equal
+
+// Where the units of one spend come from.
+pub data Sources { own: Units, department: Units, company: Units }
 
 pub fn Team.open(plan: TeamPlan) -> Team {
   claim result.protected == plan.guarantee and result.used() == 0
@@ -18,11 +26,24 @@ pub fn Team.open(plan: TeamPlan) -> Team {
   Team { plan, protected: plan.guarantee }
 }
 
-pub fn Team.used(self) -> Int { @used_own }
+pub fn Team.used(self) -> Units { @used_own + @from_department + @from_company }
 
-pub fn Team.charge(edit self, units: Units) {
-  require units <= @protected
+// How much more the team could borrow under its ceiling.
+pub fn Team.room(self) -> Units { @plan.ceiling - @used() - @protected }
 
-  @protected -= units
-  @used_own += units
+pub fn Team.as_borrower(self) -> Borrower {
+  Borrower { weight: @plan.weight, taken: @borrowed_today, room: @room() }
+}
+
+// Whether a share of the surplus is held for this team.
+pub fn Team.is_contending(self) -> Bool { @room() > 0 }
+
+pub fn Team.charge(edit self, sources: Sources) {
+  proved require sources.own <= @protected, sources.department + sources.company <= @room()
+
+  @protected -= sources.own
+  @used_own += sources.own
+  @from_department += sources.department
+  @from_company += sources.company
+  @borrowed_today += sources.department + sources.company
 }
