@@ -1,6 +1,7 @@
 // One department's account for one month, along with those of its teams.
 import server/store
-import ./plan { DepartmentPlan, Name, Units, Weight }
+import ./plan { DepartmentPlan, Name, Release, Units, Weight }
+import ./schedule { MonthDay, protection_cap }
 import ./sharing { Borrower }
 import ./team { Sources, Team }
 
@@ -12,14 +13,21 @@ pub type Department {
   pub readonly teams: List<Team>,
   pub readonly used: Units = 0,
   pub readonly protected: Units,
-  pub readonly reserve: Units,  // The part of the guarantee that the plan gives to no one team.
-  borrowed_today: Units = 0,    // From the company.
+
+  // What's still protected of the guarantee that the plan gives to no one team. Any of the teams
+  // can borrow it, and it's released on the same schedule as their guarantees.
+  pub readonly reserve: Units,
+
+  // Released units that are still on offer to this department's teams alone.
+  pub readonly surplus: Units = 0,
+  pub readonly daily_releases: List<Units> = [],  // The last is today's.
+  borrowed_today: Units = 0,                      // From the company.
 }
   claim @used == @teams.sum(team => team.used())
   claim @protected == @teams.sum(team => team.protected)
 
   // What's protected counts too, so that the ceiling never keeps a team from spending its own.
-  claim @used + @protected + @reserve <= @ceiling
+  claim @used + @protected + @reserve + @surplus <= @ceiling
 
 pub Department is store.Row
 pub Department is Equal
@@ -40,10 +48,10 @@ pub fn Department.open(plan: DepartmentPlan) -> Department {
 }
 
 // The units of the pool that no other department can have, whether they're spent or not.
-pub fn Department.held(self) -> Int { @used + @protected + @reserve }
+pub fn Department.held(self) -> Int { @used + @protected + @reserve + @surplus }
 
 // What its teams can borrow without going to the company.
-pub fn Department.spare(self) -> Units { @reserve }
+pub fn Department.spare(self) -> Units { @surplus + @reserve }
 
 // How much more the department could borrow under its ceiling.
 pub fn Department.room(self) -> Units { @ceiling - @held() }
@@ -86,9 +94,49 @@ pub fn Department.charge(edit self, at: Size, sources: Sources) {
   proved require sources.department + sources.company <= @teams[at].room()
   proved require sources.department <= @spare(), sources.company <= @room()
 
+  // The surplus goes first, since it will leave the department sooner than the reserve.
+  from_surplus = min(sources.department, @surplus)
   @teams[at].charge(sources)
   @used += sources.own + sources.department + sources.company
   @protected -= sources.own
-  @reserve -= sources.department
+  @surplus -= from_surplus
+  @reserve -= sources.department - from_surplus
   @borrowed_today += sources.company
+}
+
+// Releases what's due as this day begins, and returns the units that pass to the company because
+// their time on offer here is over.
+pub fn Department.begin_day(edit self, release: Release, day: MonthDay) -> Units {
+  claim @held() + result == (old self).held() and @used == old @used
+  claim @teams.size == (old @teams).size
+  claim every at, team in old @teams {
+    @teams[at].protected == min(team.protected, protection_cap(team.plan.guarantee, release, day))
+      and @teams[at].used() == team.used()
+  }
+
+  // Nothing goes straight to the company: only units that were already on offer here can pass.
+  claim result <= old @surplus
+
+  // And none pass while the surplus is within what was released in the last `sibling_days`.
+  claim @daily_releases
+    == old @daily_releases + [old @protected + old @reserve - @protected - @reserve]
+  claim if result > 0 {
+    @surplus == @daily_releases.last_items(release.sibling_days).sum()
+  }
+
+  unassigned = @guarantee - @teams.sum(team => team.plan.guarantee)
+  from_reserve = max(@reserve - protection_cap(unassigned, release, day), 0)
+  var from_teams = 0
+  for edit team in @teams { from_teams += team.begin_day(release, day) }
+
+  @protected -= from_teams
+  @reserve -= from_reserve
+  @surplus += from_teams + from_reserve
+  @daily_releases.push(from_teams + from_reserve)
+  @borrowed_today = 0
+
+  // Borrowers are taken to use the oldest units first, so whatever is left is the newest.
+  expired = max(@surplus - @daily_releases.last_items(release.sibling_days).sum(), 0)
+  @surplus -= expired
+  expired
 }

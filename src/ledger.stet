@@ -1,11 +1,13 @@
 // The whole company's accounts for one month. Every unit of the pool is in exactly one place:
 // spent, protected for a team, spare in a department, or in the company's surplus.
+import time
 import ./department { Department }
-import ./plan { Plan, Units }
+import ./plan { Plan, Release, Units }
+import ./schedule { MonthDay }
 import ./sharing { Borrower }
 import ./team { Sources, Team }
 
-pub data Company { pool: Units, surplus: Units }
+pub data Company { pool: Units, release: Release, day: MonthDay, surplus: Units }
 
 pub type Ledger { pub readonly company: Company, pub readonly departments: List<Department> }
   claim @company.surplus + @departments.sum(department => department.held()) == @company.pool
@@ -27,10 +29,11 @@ pub data Allowance { protected: Units, borrowable: Units, limit: Limit }
 
 pub fn Allowance.total(self) -> Int { @protected + @borrowable }
 
-pub fn Ledger.open(plan: Plan) -> Ledger {
+// Every guarantee is whole on the day that a ledger opens, however late in the month that is.
+pub fn Ledger.open(plan: Plan, day: MonthDay) -> Ledger {
   surplus = plan.pool - plan.departments.sum(department => department.guarantee)
   Ledger {
-    company: Company { pool: plan.pool, surplus },
+    company: Company { pool: plan.pool, release: plan.release, day, surplus },
     departments: plan.departments.map(department => Department.open(department)),
   }
 }
@@ -139,4 +142,26 @@ pub fn Ledger.spend(edit self, seat: Seat, units: Units) -> Sources? {
   @departments[seat.department].charge(seat.team, sources)
   @company.surplus -= sources.company
   sources
+}
+
+// Makes the releases that are due up to this day of the month. An earlier day changes nothing,
+// since what has been released may have been spent.
+pub fn Ledger.advance_to(edit self, day: time.Day) {
+  require day <= @company.day.last
+  claim @company.day.number == max(day, old @company.day.number)
+
+  while @company.day.number < day { @begin_next_day() }
+}
+
+fn Ledger.begin_next_day(edit self) {
+  require @company.day.number < @company.day.last
+  claim @company.day == MonthDay { ..old @company.day, number: old @company.day.number + 1 }
+
+  @company.day.number += 1
+  var expired = 0
+  for edit department in @departments {
+    expired += department.begin_day(@company.release, @company.day)
+  }
+
+  @company.surplus += expired
 }

@@ -210,3 +210,19 @@ test "a reply says where the units came from, and which level holds the team bac
     expect refusal.json_at("limited_by") == `{"level":"department","reason":"department_share"}`
   })
 }
+
+test "releases go on while the server is down, and aren't undone if the clock is set back" {
+  with_server(() => {
+    expect set_plan(tight_plan).status() == 204
+    app = app_of("billing")
+
+    // By default, 124 of the 3,100 units are released each day from the 8th.
+    kill()
+    wait(day * 9)
+    start([])
+    expect spend(app, "billing", 2729).json_at("from") == `{"own":2728,"department":1,"company":0}`
+
+    move_clock(day * -5)
+    expect spend(app, "billing", 1).json_at("from") == `{"own":0,"department":1,"company":0}`
+  })
+}

@@ -16,6 +16,13 @@ fn is_name(text: Str) -> Bool {
 type Teams = List<TeamPlan> where it.size <= 100, "must have at most 100 teams"
 type Departments = List<DepartmentPlan> where it.size <= 100, "must have at most 100 departments"
 
+type FirstDay = Int where 2 <= it <= 28
+type DayCount = Int where 1 <= it <= 31
+
+// Unused guarantees are released from `from_day` on. What's released is offered only within its
+// department for `sibling_days`, and then to the whole company.
+pub data Release { from_day: FirstDay = 8, sibling_days: DayCount = 3 }
+
 pub data TeamPlan { name: Name, guarantee: Units, ceiling: Units, weight: Weight = 1 }
   where guarantee <= ceiling, "a guarantee can't be above its ceiling"
 
@@ -30,7 +37,7 @@ pub data DepartmentPlan {
     teams.sum(team => team.guarantee) <= guarantee,
     "the teams' guarantees add up to more than their department's"
 
-pub data Plan { pool: Units, departments: Departments }
+pub data Plan { pool: Units, release: Release = Release {}, departments: Departments }
   where departments.sum(department => department.guarantee) <= pool,
     "the departments' guarantees add up to more than the pool",
     has_unique_names(departments), "two departments, or two teams, have the same name"

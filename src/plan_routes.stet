@@ -6,6 +6,7 @@ import server/verbs { Verbs }
 import ./access { Admin }
 import ./ledger { Ledger }
 import ./plan { Plan }
+import ./schedule { MonthDay }
 import ./state { database, month_of }
 
 pub fn add_routes(edit router: http.Router<Text>) {
@@ -30,7 +31,7 @@ fn set_plan(admin: Admin, request: Request, month: YearMonth, plan: Plan) -> Res
         fail error.conflict("This month's units are already being spent.", code: "month_begun")
       }
 
-      state.save_ledger(month, Ledger.open(plan))
+      state.save_ledger(month, Ledger.open(plan, MonthDay.of(time.date(tx.now))))
     }
 
     state.plans.put(month, plan)

@@ -1,5 +1,8 @@
 // Short ways to write plans in tests.
 import ./plan { DepartmentPlan, Name, TeamPlan, Units, Weight }
+import ./schedule { MonthDay }
+
+pub const march_first = MonthDay { number: 1, last: 31 }
 
 pub fn team_plan(
   name: Name,

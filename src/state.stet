@@ -7,6 +7,7 @@ import ./access
 import ./department { Department }
 import ./ledger { Company, Ledger }
 import ./plan { Name, Plan }
+import ./schedule { MonthDay }
 
 // An application spends its team's units. A lead only looks at them.
 pub type Role = app | lead
@@ -50,11 +51,19 @@ pub fn State.is_planned(self, team: Str, month: YearMonth) -> Bool {
     or @plans.all().after(month).values().any(plan => plan.has_team(team))
 }
 
-// Returns the ledger of this date's month, or none if no plan applies to it. A month's ledger is
-// first saved by its first write, and until then it follows from the plan.
+// Returns the ledger as it stands on this date, or none if no plan applies then. Releases follow
+// from the date alone, so no job has to make them, and none is missed while the server is down.
 pub fn State.ledger_on(self, date: Date) -> Ledger? {
-  month = date.year_month()
-  company = @companies.get(month) else return Ledger.open(try @plan_for(month))
+  var ledger = try @last_saved_ledger(date.year_month())
+  ledger.advance_to(date.day)
+  ledger
+}
+
+// Until a month's first write, its ledger is the one that its plan opens with.
+fn State.last_saved_ledger(self, month: YearMonth) -> Ledger? {
+  company = @companies.get(month)
+    else return Ledger.open(try @plan_for(month), MonthDay.of(month.first_day()))
+
   Ledger.of(company, @departments.all().under(month).values())
     else panic("the stored accounts don't add up to the pool")
 }

@@ -1,6 +1,6 @@
 // These tests break each rule in `State.rules` on purpose. The routes never do, so nothing else
 // would notice if a rule were weakened.
-import ./samples { department_plan, team_plan }
+import ./samples { department_plan, march_first, team_plan }
 
 const march = YearMonth { year: 2027, month: 3 }
 const february = YearMonth { year: 2027, month: 2 }
@@ -29,7 +29,7 @@ test "only the administrator changes keys" {
 
 fn small_ledger() -> Ledger {
   teams = [team_plan("search", 10), team_plan("mobile", 10)]
-  Ledger.open(Plan { pool: 30, departments: [department_plan("product", 20, teams)] })
+  Ledger.open(Plan { pool: 30, departments: [department_plan("product", 20, teams)] }, march_first)
 }
 
 test "a past month's accounts never change" {

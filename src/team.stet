@@ -1,17 +1,19 @@
 // One team's account for one month.
 import server/store
-import ./plan { TeamPlan, Units }
+import ./plan { Release, TeamPlan, Units }
+import ./schedule { MonthDay, protection_cap }
 import ./sharing { Borrower }
 
 pub type Team {
   pub readonly plan: TeamPlan,
   pub readonly protected: Units,  // The part of the guarantee that only this team can spend.
+  pub readonly released: Units = 0,
   pub readonly used_own: Units = 0,
   pub readonly from_department: Units = 0,
   pub readonly from_company: Units = 0,
   borrowed_today: Units = 0,
 }
-  claim @protected + @used_own == @plan.guarantee
+  claim @protected + @released + @used_own == @plan.guarantee
   claim @protected + @used_own + @from_department + @from_company <= @plan.ceiling
 
 pub Team is store.Row
@@ -46,4 +48,17 @@ pub fn Team.charge(edit self, sources: Sources) {
   @from_department += sources.department
   @from_company += sources.company
   @borrowed_today += sources.department + sources.company
+}
+
+// Returns the units that the team releases as this day begins.
+pub fn Team.begin_day(edit self, release: Release, day: MonthDay) -> Units {
+  claim @protected == min(old @protected, protection_cap(@plan.guarantee, release, day))
+  claim result == old @protected - @protected
+  claim @used() == (old self).used() and @plan == old @plan
+
+  released = max(@protected - protection_cap(@plan.guarantee, release, day), 0)
+  @protected -= released
+  @released += released
+  @borrowed_today = 0
+  released
 }
