@@ -79,6 +79,12 @@ pub fn Department.share_for(self, at: Size, offered: Units) -> Units {
   sharing.available(offered, @teams[at].as_borrower(), rivals)
 }
 
+pub fn Department.ask_to_borrow(edit self, at: Size) {
+  require at < @teams.size
+
+  @teams[at].ask_to_borrow()
+}
+
 // A team spends its own units first, then the department's, and only then the company's.
 pub fn Department.sources_for(self, at: Size, units: Units) -> Sources {
   require at < @teams.size

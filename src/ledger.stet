@@ -136,7 +136,11 @@ pub fn Ledger.spend(edit self, seat: Seat, units: Units) -> Sources? {
     }
   }
 
-  if units > @allowance(seat).total() { return none }
+  allowance = @allowance(seat)
+
+  // Even a refused request shows that the team wants its share of the next release.
+  if units > allowance.protected { @departments[seat.department].ask_to_borrow(seat.team) }
+  if units > allowance.total() { return none }
 
   sources = @departments[seat.department].sources_for(seat.team, units)
   @departments[seat.department].charge(seat.team, sources)

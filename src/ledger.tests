@@ -79,11 +79,9 @@ test "a borrower leaves room under the department's ceiling for its sibling's gu
   expect ledger.grants("mobile", 100) and ledger.departments[0].used == 250
 }
 
-// A ledger in which search and billing have spent their guarantees, and only they could borrow.
+// A ledger in which search and billing have spent their guarantees.
 fn only_mobile_is_idle() -> Ledger {
-  var plan = tight_plan()
-  plan.departments[0].teams[1].ceiling = 3100
-  var ledger = in_march(plan)
+  var ledger = in_march(tight_plan())
   expect ledger.grants("search", 3100) and ledger.grants("billing", 3100)
   ledger
 }
@@ -140,4 +138,29 @@ test "going back to an earlier day changes nothing" {
   before = copy ledger
   ledger.advance_to(3)
   expect ledger == before
+}
+
+test "a share is held only for a team that has asked to borrow today or yesterday" {
+  teams = [team_plan("search", 0, weight: 3), team_plan("mobile", 0)]
+  var ledger = in_march(Plan { pool: 400, departments: [department_plan("product", 0, teams)] })
+
+  // Every team counts on the first day.
+  expect ledger.outlook("mobile") == (100, :department_share)
+
+  ledger.advance_to(2)
+  expect ledger.outlook("mobile") == (400, :company_pool)
+  expect not ledger.grants("search", 401)
+  expect ledger.outlook("mobile") == (100, :department_share)
+
+  ledger.advance_to(3)
+  expect ledger.outlook("mobile") == (100, :department_share)
+  ledger.advance_to(4)
+  expect ledger.outlook("mobile") == (400, :company_pool)
+}
+
+test "spending within a guarantee holds no share" {
+  var ledger = in_march(Plan { ..tight_plan(), pool: 9700 })
+  ledger.advance_to(2)
+  expect ledger.grants("billing", 1) and ledger.grants("mobile", 1)
+  expect ledger.outlook("search") == (600, :company_pool)
 }

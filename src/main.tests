@@ -46,6 +46,12 @@ fn spend(client: TestClient, team: Str, units: Int) -> Reply {
   client.post("/teams/{team}/spend", json.object().put("units", units).finish())
 }
 
+fn is_granted(reply: Reply) -> Bool { reply.status() == 200 and reply.json_at("granted") == "true" }
+
+fn is_refused(reply: Reply) -> Bool {
+  reply.status() == 200 and reply.json_at("granted") == "false"
+}
+
 test "only the administrator sets a plan, and not for a month that's over" {
   with_server(() => {
     expect anonymous().put("/plans/2027-03", tight_plan).status() == 401
@@ -129,7 +135,7 @@ test "only a team's own applications spend its units" {
       expect spend(app, "search", units).status() == 400
     }
 
-    expect spend(app, "search", 3100).status() == 200
+    expect is_granted(spend(app, "search", 3100))
   })
 }
 
@@ -137,16 +143,15 @@ test "spending survives a crash, and starts afresh each month" {
   with_server(() => {
     expect set_plan(tight_plan).status() == 204
     app = app_of("search")
-    expect spend(app, "search", 3100).json_at("granted") == "true"
+    expect is_granted(spend(app, "search", 3100))
 
     kill()
     start([])
-    refusal = spend(app, "search", 1)
-    expect refusal.status() == 409 and refusal.json_at("granted") == "false"
+    expect is_refused(spend(app, "search", 1))
 
     move_clock(day * 31)
     expect spend(app, "search", 3100).text_at("month") == "2027-04"
-    expect spend(app, "search", 1).status() == 409
+    expect is_refused(spend(app, "search", 1))
   })
 }
 
@@ -158,7 +163,7 @@ test "a plan can be replaced until something is spent" {
     expect spend(app, "billing", 1).status() == 404
 
     expect set_plan(tight_plan).status() == 204
-    expect spend(app, "billing", 1).status() == 200
+    expect is_granted(spend(app, "billing", 1))
     expect set_plan(`{"pool":0,"departments":[]}`).status() == 409
   })
 }
@@ -172,12 +177,16 @@ test "whatever fails, a granted spend is kept and a retry isn't counted twice" {
 
     // Only those who weren't told of a grant have to ask again, so a lost grant would show below.
     for at, reply in replies {
-      if reply.end is not :status(200) { expect spend(clients[at], "search", 1000).status() == 200 }
+      if reply.end is :status(200) {
+        expect is_granted(reply)
+      } else {
+        expect is_granted(spend(clients[at], "search", 1000))
+      }
     }
 
-    expect spend(app, "search", 101).status() == 409
-    expect clients.all(client => spend(client, "search", 1000).status() == 200)
-    expect spend(app, "search", 100).status() == 200
+    expect is_refused(spend(app, "search", 101))
+    expect clients.all(client => is_granted(spend(client, "search", 1000)))
+    expect is_granted(spend(app, "search", 100))
   })
 }
 
@@ -186,14 +195,15 @@ test "teams that ask at the same time get no more than their shares" {
     expect set_plan(tight_plan.replace("9300", "9700")).status() == 204
     teams = ["search", "search", "mobile", "billing", "billing"]
     apps = teams.map(team => app_of(team))
-    for at in [0, 2, 3] { expect spend(apps[at], teams[at], 3100).status() == 200 }
+    for at in [0, 2, 3] { expect is_granted(spend(apps[at], teams[at], 3100)) }
 
     // Of the 400 spare units, search and mobile have 100 each, and billing has 200.
-    statuses = simulate(only: [], () => {
-      tasks.map_index(5, at => spend(apps[at], teams[at], 100).status())
-    })
+    replies =
+      simulate(only: [], () => { tasks.map_index(5, at => spend(apps[at], teams[at], 100)) })
 
-    expect statuses[..2].sorted() == [200, 409] and statuses[2..] == [200, 200, 200]
+    expect replies[..2].count(reply => is_granted(reply)) == 1
+    expect replies[..2].count(reply => is_refused(reply)) == 1
+    expect replies[2..].all(reply => is_granted(reply))
   })
 }
 
@@ -206,7 +216,7 @@ test "a reply says where the units came from, and which level holds the team bac
     expect grant.int_at("available") == 70
 
     refusal = spend(app, "search", 71)
-    expect refusal.status() == 409 and refusal.int_at("available") == 70
+    expect is_refused(refusal) and refusal.int_at("available") == 70
     expect refusal.json_at("limited_by") == `{"level":"department","reason":"department_share"}`
   })
 }
@@ -224,5 +234,35 @@ test "releases go on while the server is down, and aren't undone if the clock is
 
     move_clock(day * -5)
     expect spend(app, "billing", 1).json_at("from") == `{"own":0,"department":1,"company":0}`
+  })
+}
+
+test "a refused team's share is held for it, even after a crash" {
+  with_server(() => {
+    expect set_plan(tight_plan.replace("9300", "9700")).status() == 204
+    (search, billing) = (app_of("search"), app_of("billing"))
+    move_clock(day)
+    expect spend(search, "search", 1).int_at("available") == 3099 + 400
+    expect is_refused(spend(billing, "billing", 9999))
+
+    kill()
+    start([])
+    expect spend(search, "search", 1).int_at("available") == 3098 + 200
+  })
+}
+
+test "a repeated idempotency key gets the first answer, even if that was a refusal" {
+  with_server(() => {
+    expect set_plan(tight_plan).status() == 204
+    app = app_of("search")
+    with_key = app.with_header("idempotency-key", "job-1")
+    move_clock(day * 9)
+    refusal = spend(with_key, "search", 3500)
+    expect is_refused(refusal)
+
+    // By the next morning, enough has been released.
+    move_clock(20h)
+    expect spend(with_key, "search", 3500).body == refusal.body
+    expect is_granted(spend(app, "search", 3500))
   })
 }

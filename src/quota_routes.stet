@@ -49,6 +49,8 @@ fn spend(caller: SignedIn<Text>, request: Request, team: Name, wanted: Wanted) -
       limited_by: limit_view(allowance.limit),
     }
 
-    http.json(if decision.granted { 200 } else { 409 }, json.encode(decision))
+    // A refusal is a 200 too. The store discards a change that ends in a 4xx, and this one has
+    // noted that the team wants to borrow.
+    http.json_of(200, decision)
   })
 }

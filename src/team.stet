@@ -4,6 +4,9 @@ import ./plan { Release, TeamPlan, Units }
 import ./schedule { MonthDay, protection_cap }
 import ./sharing { Borrower }
 
+// For how many more days, counting today, a share of the surplus is held for a team.
+type DaysHeld = Int where 0 <= it <= 2
+
 pub type Team {
   pub readonly plan: TeamPlan,
   pub readonly protected: Units,  // The part of the guarantee that only this team can spend.
@@ -12,6 +15,7 @@ pub type Team {
   pub readonly from_department: Units = 0,
   pub readonly from_company: Units = 0,
   borrowed_today: Units = 0,
+  days_held: DaysHeld = 1,  // On its first day a team has had no chance to ask.
 }
   claim @protected + @released + @used_own == @plan.guarantee
   claim @protected + @used_own + @from_department + @from_company <= @plan.ceiling
@@ -38,7 +42,10 @@ pub fn Team.as_borrower(self) -> Borrower {
 }
 
 // Whether a share of the surplus is held for this team.
-pub fn Team.is_contending(self) -> Bool { @room() > 0 }
+pub fn Team.is_contending(self) -> Bool { @days_held > 0 and @room() > 0 }
+
+// Records that the team wants to borrow, which holds its share for today and tomorrow.
+pub fn Team.ask_to_borrow(edit self) { @days_held = 2 }
 
 pub fn Team.charge(edit self, sources: Sources) {
   proved require sources.own <= @protected, sources.department + sources.company <= @room()
@@ -60,5 +67,6 @@ pub fn Team.begin_day(edit self, release: Release, day: MonthDay) -> Units {
   @protected -= released
   @released += released
   @borrowed_today = 0
+  if @days_held > 0 { @days_held -= 1 }
   released
 }
