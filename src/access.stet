@@ -23,9 +23,21 @@ pub fn sign_in(admin_token: config.Tokens, request: http.SignInRequest) -> auth.
   })
 }
 
-pub check SpendPermit { pub readonly team: Text }
+pub check ViewPermit { pub readonly team: Text }
 
 // Another team gets 404, whether or not it exists.
+pub fn view_permit(state: State, caller: http.SignedIn<Text>, team: Str) -> ViewPermit {
+  claim succeeds
+    == (caller.role == admin_role or (state.keys.row(caller.id) is some(key) and key.team == team))
+  claim if succeeds { result.team == team }
+
+  is_own_team = state.keys.get(caller.id) is some(key) and key.team == team
+  if caller.role != admin_role and not is_own_team { fail error.not_found() }
+  ViewPermit { team }
+}
+
+pub check SpendPermit { pub readonly team: Text }
+
 pub fn spend_permit(state: State, tx: Tx, team: Str) -> SpendPermit {
   claim succeeds
     == (state.keys.row(tx.user_id) is some(key) and key.team == team and key.role is :app)

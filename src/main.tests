@@ -213,11 +213,12 @@ test "a reply says where the units came from, and which level holds the team bac
     app = app_of("search")
     grant = spend(app, "search", 3130)
     expect grant.json_at("from") == `{"own":3100,"department":0,"company":30}`
-    expect grant.int_at("available") == 70
+    expect grant.int_at("outlook.available") == 70
 
     refusal = spend(app, "search", 71)
-    expect is_refused(refusal) and refusal.int_at("available") == 70
-    expect refusal.json_at("limited_by") == `{"level":"department","reason":"department_share"}`
+    expect is_refused(refusal) and refusal.int_at("outlook.available") == 70
+    expect refusal.json_at("outlook.limited_by")
+      == `{"level":"department","reason":"department_share"}`
   })
 }
 
@@ -242,12 +243,12 @@ test "a refused team's share is held for it, even after a crash" {
     expect set_plan(tight_plan.replace("9300", "9700")).status() == 204
     (search, billing) = (app_of("search"), app_of("billing"))
     move_clock(day)
-    expect spend(search, "search", 1).int_at("available") == 3099 + 400
+    expect spend(search, "search", 1).int_at("outlook.available") == 3099 + 400
     expect is_refused(spend(billing, "billing", 9999))
 
     kill()
     start([])
-    expect spend(search, "search", 1).int_at("available") == 3098 + 200
+    expect spend(search, "search", 1).int_at("outlook.available") == 3098 + 200
   })
 }
 
@@ -264,5 +265,64 @@ test "a repeated idempotency key gets the first answer, even if that was a refus
     move_clock(20h)
     expect spend(with_key, "search", 3500).body == refusal.body
     expect is_granted(spend(app, "search", 3500))
+  })
+}
+
+test "a lead sees what the team owns, what it has borrowed and what holds it back" {
+  with_server(() => {
+    expect set_plan(tight_plan).status() == 204
+    (app, lead) = (app_of("search"), lead_of("search"))
+    expect is_granted(spend(app, "search", 1000))
+
+    // By the 12th, mobile and billing have each released 124 units five times, and the first two
+    // of each have passed to the company.
+    move_clock(day * 11)
+    expect is_granted(spend(app, "search", 2500))
+    report = lead.get("/teams/search")
+    expect report.text_at("department") == "product" and report.int_at("team.used") == 3500
+    expect report.json_at("team.own") == `{"used":3100,"protected":0,"released":0}`
+    expect report.json_at("team.borrowed") == `{"department":372,"company":28}`
+    expect report.int_at("outlook.available") == 468
+    expect report.json_at("outlook.limited_by") == `{"level":"company","reason":"company_pool"}`
+
+    idle = admin().get("/teams/mobile")
+    expect idle.json_at("team.own") == `{"used":0,"protected":2480,"released":620}`
+
+    company = admin().get("/company")
+    expect company.int_at("used") == 3500 and company.int_at("surplus") == 468
+    expect company.int_at("departments.0.used") == 3500
+    expect company.int_at("departments.1.spare") == 372
+  })
+}
+
+test "a team's keys see only that team" {
+  with_server(() => {
+    expect set_plan(tight_plan).status() == 204
+    for client in [app_of("search"), lead_of("search")] {
+      expect client.get("/teams/search").status() == 200
+      expect client.get("/teams/mobile").status() == 404
+      expect client.get("/company").status() == 403
+    }
+  })
+}
+
+test "an earlier month can still be seen, as it ended" {
+  with_server(() => {
+    expect set_plan(tight_plan).status() == 204
+    expect is_granted(spend(app_of("search"), "search", 70))
+    expect set_plan(tight_plan.replace("9300", "9900"), "2027-04").status() == 204
+    move_clock(day * 31)
+
+    march = admin().get("/teams/search?month=2027-03")
+    expect march.json_at("team.own") == `{"used":70,"protected":124,"released":2906}`
+    expect not march.contains("outlook")
+    expect admin().get("/company?month=2027-03").int_at("pool") == 9300
+
+    april = admin().get("/company")
+    expect april.int_at("pool") == 9900 and april.int_at("used") == 0
+    expect admin().get("/company?month=2027-04").body == april.body
+    for month in ["2027-02", "2027-05"] {
+      expect admin().get("/company?month={month}").status() == 404
+    }
   })
 }

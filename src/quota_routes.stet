@@ -1,33 +1,32 @@
-// The routes that teams use.
+// The routes for spending units, and for seeing how they were spent.
 import error
 import json { Json }
-import time
+import time { Date, YearMonth }
 import server/http { Request, Response, SignedIn }
 import server/verbs { Verbs }
-import ./access
-import ./ledger { Limit }
+import ./access { Admin }
 import ./plan { Name, Units }
+import ./reports { CompanyReport, Outlook, TeamReport }
 import ./state { database }
 import ./team { Sources }
 
-pub fn add_routes(edit router: http.Router<Text>) { router.write("POST /teams/:team/spend", spend) }
+pub fn add_routes(edit router: http.Router<Text>) {
+  router.write("POST /teams/:team/spend", spend)
+  router.read("GET /teams/:team", show_team)
+  router.read("GET /company", show_company)
+}
 
 type Amount = Units where it >= 1, "must be at least 1"
 
 data Wanted is Json { units: Amount }
 
-data LimitView is Json { level: Text, reason: Text }
-
-fn limit_view(limit: Limit) -> LimitView { LimitView { level: limit.level, reason: limit.name } }
-
-// `available` is what the team could spend after this request.
+// `outlook` is as it stands after this request.
 data Decision is Json {
   granted: Bool,
-  month: time.YearMonth,
+  month: YearMonth,
   units: Units,
   from: Sources?,
-  available: Int,
-  limited_by: LimitView,
+  outlook: Outlook,
 }
 
 fn spend(caller: SignedIn<Text>, request: Request, team: Name, wanted: Wanted) -> Response {
@@ -39,18 +38,43 @@ fn spend(caller: SignedIn<Text>, request: Request, team: Name, wanted: Wanted) -
     sources = ledger.spend(seat, wanted.units)
     state.save_ledger(today.year_month(), ledger)
 
-    allowance = ledger.allowance(seat)
     decision = Decision {
       granted: sources is not none,
       month: today.year_month(),
       units: wanted.units,
       from: sources,
-      available: allowance.total(),
-      limited_by: limit_view(allowance.limit),
+      outlook: reports.outlook(ledger.allowance(seat)),
     }
 
     // A refusal is a 200 too. The store discards a change that ends in a 4xx, and this one has
     // noted that the team wants to borrow.
     http.json_of(200, decision)
+  })
+}
+
+data Period is http.Query { month: YearMonth? }
+
+// The date that a report describes: today, or the last day of an earlier month.
+fn Period.date(self, today: Date) -> Date {
+  month = @month else return today
+  if month > today.year_month() { fail error.not_found() }
+  if month == today.year_month() { today } else { month.last_day() }
+}
+
+fn show_team(caller: SignedIn<Text>, request: Request, team: Name, period: Period) -> TeamReport {
+  today = time.date(Clock.now())
+  database.read(request, state => {
+    permit = access.view_permit(state, caller, team)
+    date = period.date(today)
+    ledger = error.found(state.ledger_on(date))
+    seat = error.found(ledger.find(permit.team))
+    reports.team_report(ledger, seat, date.year_month(), is_over: date < today)
+  })
+}
+
+fn show_company(_: Admin, request: Request, period: Period) -> CompanyReport {
+  date = period.date(time.date(Clock.now()))
+  database.read(request, state => {
+    reports.company_report(error.found(state.ledger_on(date)), date.year_month())
   })
 }
