@@ -1,6 +1,6 @@
 // One department's account for one month, along with those of its teams.
 import server/store
-import ./plan { DepartmentPlan, Name, Release, Units, Weight }
+import ./plan { Conflict, DepartmentPlan, Name, Release, Units, Weight }
 import ./schedule { MonthDay, protection_cap }
 import ./sharing { Borrower }
 import ./team { Sources, Team }
@@ -35,13 +35,20 @@ pub Department is Equal
 pub fn Department.open(plan: DepartmentPlan) -> Department {
   claim result.held() == plan.guarantee and result.used == 0
 
-  protected = plan.teams.sum(team => team.guarantee)
+  var teams = List<Team>(), protected = 0
+  for team in plan.teams {
+    invariant protected == teams.sum(it => it.protected) and teams.sum(it => it.used()) == 0
+
+    teams.push(Team.open(team))
+    protected += team.guarantee
+  }
+
   Department {
     name: plan.name,
     guarantee: plan.guarantee,
     ceiling: plan.ceiling,
     weight: plan.weight,
-    teams: plan.teams.map(team => Team.open(team)),
+    teams,
     protected,
     reserve: plan.guarantee - protected,
   }
@@ -145,4 +152,47 @@ pub fn Department.begin_day(edit self, release: Release, day: MonthDay) -> Units
   expired = max(@surplus - @daily_releases.last_items(release.sibling_days).sum(), 0)
   @surplus -= expired
   expired
+}
+
+// Whether each team of `earlier` is still here, with the same usage and no less protected.
+pub spec fn Department.honors(self, earlier: Department) -> Bool {
+  @teams.size >= earlier.teams.size and every at, team in earlier.teams {
+    @teams[at].used() == team.used() and @teams[at].protected >= team.protected
+  }
+}
+
+// Existing teams keep their places, and new ones follow them.
+pub fn Department.revised(self, plan: DepartmentPlan) -> Department {
+  claim if succeeds { result.used == @used and result.honors(self) }
+
+  if plan.guarantee < @guarantee { fail Conflict { kind: :guarantee_cut, name: @name } }
+
+  kept = @teams.map(team => {
+    team_plan = plan.teams.first_where(it => it.name == team.plan.name)
+      else fail Conflict { kind: :guarantee_cut, name: team.plan.name }
+    team.revised(team_plan)
+  })
+
+  added = plan.teams.filter(it => not @teams.any(team => team.plan.name == it.name))
+  teams = kept + added.map(it => Team.open(it))
+  protected = teams.sum(team => team.protected)
+
+  // The teams' new guarantees come out of the reserve, then the surplus, and then the company's.
+  balance = @reserve + (plan.guarantee - @guarantee) - (protected - @protected)
+  reserve = max(balance, 0)
+  surplus = max(@surplus + min(balance, 0), 0)
+  if @used + protected + reserve + surplus > plan.ceiling {
+    fail Conflict { kind: :ceiling_too_low, name: @name }
+  }
+
+  Department {
+    ..self,
+    guarantee: plan.guarantee,
+    ceiling: plan.ceiling,
+    weight: plan.weight,
+    teams,
+    protected,
+    reserve,
+    surplus,
+  }
 }

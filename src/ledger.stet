@@ -2,7 +2,7 @@
 // spent, protected for a team, spare in a department, or in the company's surplus.
 import time
 import ./department { Department }
-import ./plan { Plan, Release, Units }
+import ./plan { Conflict, Plan, Release, Units }
 import ./schedule { MonthDay }
 import ./sharing { Borrower }
 import ./team { Sources, Team }
@@ -168,4 +168,41 @@ fn Ledger.begin_next_day(edit self) {
   }
 
   @company.surplus += expired
+}
+
+// Returns the ledger under a new plan for the same month. Once anything has been spent, teams are
+// relying on their guarantees, so a plan can add to those but never take them back.
+pub fn Ledger.revised(self, plan: Plan) -> Ledger {
+  spec used = @departments.sum(it => it.used)
+  claim if used == 0 { succeeds }
+  claim if succeeds {
+    result.company.pool == plan.pool and result.departments.sum(it => it.used) == used
+  }
+
+  claim if succeeds and used > 0 {
+    result.departments.size >= @departments.size
+      and every at, department in @departments { result.departments[at].honors(department) }
+  }
+
+  if @used() == 0 { return Ledger.open(plan, @company.day) }
+  if plan.release != @company.release { fail Conflict { kind: :schedule_changed } }
+
+  var kept = List<Department>()
+  for at, department in @departments {
+    invariant kept.size == at and every done in 0..at { kept[done].honors(@departments[done]) }
+    invariant kept.sum(it => it.used) == @departments[..at].sum(it => it.used)
+
+    department_plan = plan.departments.first_where(it => it.name == department.name)
+      else fail Conflict { kind: :guarantee_cut, name: department.name }
+    kept.push(department.revised(department_plan))
+  }
+
+  added =
+    plan.departments.filter(it => not @departments.any(department => department.name == it.name))
+  opened = added.map(it => Department.open(it))
+  prove opened.sum(it => it.used) == 0
+  departments = kept + opened
+  surplus = plan.pool - departments.sum(department => department.held())
+  if surplus < 0 { fail Conflict { kind: :pool_too_small } }
+  Ledger { company: Company { ..@company, pool: plan.pool, surplus }, departments }
 }

@@ -164,3 +164,115 @@ test "spending within a guarantee holds no share" {
   expect ledger.grants("billing", 1) and ledger.grants("mobile", 1)
   expect ledger.outlook("search") == (600, :company_pool)
 }
+
+// On March 6, search has spent its guarantee and the 300 that mobile had on offer. Billing has 300
+// on offer in finance, and the company has 400.
+fn under_way() -> Ledger {
+  var ledger = in_march(tight_plan())
+  expect ledger.grants("search", 3100)
+  ledger.advance_to(6)
+  expect ledger.grants("search", 300)
+  ledger
+}
+
+fn revised_by(change: fn(edit Plan)) -> Ledger {
+  var plan = tight_plan()
+  change(edit plan)
+  under_way().revised(plan)
+}
+
+test "setting the same plan again changes nothing" {
+  expect revised_by(_ => {}) == under_way()
+}
+
+test "the pool can grow, or shrink by as much as the company's surplus" {
+  var plan = Plan { ..tight_plan(), pool: 9800 }
+  grown = under_way().revised(plan)
+  expect grown.company.surplus == 900
+  expect grown.revised(tight_plan()) == under_way()
+
+  var spent = grown
+  expect spent.grants("search", 401)
+  expect spent.revised(tight_plan()) fails Conflict { kind: :pool_too_small, .. }
+}
+
+test "a new team, a new department and a raised guarantee are protected at once" {
+  ledger = revised_by(plan => {
+    plan.pool += 600
+    plan.departments[0].guarantee += 300
+    plan.departments[0].teams[1].guarantee += 100
+    plan.departments[0].teams.insert(0, team_plan("video", 150))
+    plan.departments.insert(0, department_plan("legal", 300, [team_plan("patents", 300)]))
+  })
+
+  protected = ["mobile", "video", "patents"].map(name => ledger.team(ledger.seat(name)).protected)
+  expect protected == [2700, 150, 300]
+  expect ledger.departments[0].reserve == 50 and ledger.company.surplus == 400
+}
+
+test "a new guarantee comes from the reserve, then the department's surplus, then the company's" {
+  var plan = Plan {
+    ..tight_plan(),
+    pool: 3100,
+    departments: [department_plan("product", 3100, [team_plan("search", 0)])],
+  }
+
+  var ledger = in_march(plan)
+  ledger.advance_to(6)
+  expect ledger.grants("search", 1)
+
+  for (guarantee, left) in [(2000, (600, 299, 200)), (2800, (0, 99, 200)), (3099, (0, 0, 0))] {
+    plan.departments[0].teams[0].guarantee = guarantee
+    revised = ledger.revised(plan)
+    expect (revised.departments[0].reserve, revised.departments[0].surplus, revised.company.surplus)
+      == left
+  }
+
+  plan.departments[0].teams[0].guarantee = 3100
+  expect ledger.revised(plan) fails Conflict { kind: :pool_too_small, .. }
+}
+
+test "a guarantee can't be taken back once spending has begun" {
+  expect revised_by(plan => plan.departments[0].teams[1].guarantee -= 1) fails Conflict {
+    kind: :guarantee_cut,
+    name: some("mobile"),
+  }
+
+  expect revised_by(plan => plan.departments[0].teams.truncate(1)) fails Conflict {
+    kind: :guarantee_cut,
+    name: some("mobile"),
+  }
+
+  expect revised_by(plan => plan.departments.truncate(1)) fails Conflict {
+    kind: :guarantee_cut,
+    name: some("finance"),
+  }
+
+  expect revised_by(plan => plan.release.sibling_days = 1) fails Conflict {
+    kind: :schedule_changed,
+    ..,
+  }
+
+  roomy = revised_by(plan => {
+    plan.pool += 10
+    plan.departments[1].guarantee += 10
+  })
+
+  expect roomy.revised(tight_plan()) fails Conflict { kind: :guarantee_cut, name: some("finance") }
+}
+
+test "a ceiling can be lowered as far as what's spent or set aside" {
+  expect revised_by(plan => plan.departments[0].teams[0].ceiling = 3400).outlook("search")
+    == (0, :team_ceiling)
+  expect revised_by(plan => plan.departments[0].teams[0].ceiling = 3399) fails Conflict {
+    kind: :ceiling_too_low,
+    name: some("search"),
+  }
+
+  var ledger = under_way(), plan = tight_plan()
+  expect ledger.grants("search", 400)
+  plan.departments[0].ceiling = 6400
+  expect ledger.revised(plan).outlook("search") == (0, :department_ceiling)
+  plan.departments[0].ceiling = 6399
+  expect ledger.revised(plan) fails Conflict { kind: :ceiling_too_low, name: some("product") }
+}

@@ -326,3 +326,20 @@ test "an earlier month can still be seen, as it ended" {
     }
   })
 }
+
+test "a month's pool can be topped up after it has run out" {
+  with_server(() => {
+    expect set_plan(tight_plan).status() == 204
+    app = app_of("search")
+    expect is_granted(spend(app, "search", 3100)) and is_refused(spend(app, "search", 50))
+
+    refusal = set_plan(tight_plan.replace("mobile", "phones").replace("9300", "9700"))
+    expect refusal.status() == 409 and refusal.text_at("error") == "guarantee_cut"
+    expect refusal.text_at("name") == "mobile"
+    expect admin().get("/plans/2027-03").int_at("pool") == 9300
+
+    expect set_plan(tight_plan.replace("9300", "9700")).status() == 204
+    expect is_granted(spend(app, "search", 50))
+    expect admin().get("/teams/search").int_at("team.used") == 3150
+  })
+}

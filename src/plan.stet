@@ -44,6 +44,17 @@ pub data Plan { pool: Units, release: Release = Release {}, departments: Departm
 
 pub Plan is Json
 
+// Why a plan can't replace the one that a month's spending began under.
+pub table ConflictKind | message: Str {
+  guarantee_cut        | "A guarantee can't be lowered, removed or moved once the month's spending has begun."
+  schedule_changed     | "The release schedule can't change once the month's spending has begun."
+  ceiling_too_low      | "A ceiling can't be below what's already spent or set aside."
+  pool_too_small       | "The pool can't cover these guarantees as well as what's already spent."
+}
+
+// `name` is the team or department that the conflict is about, if there is one.
+pub data Conflict { kind: ConflictKind, name: Text? = none }
+
 pub fn Plan.has_team(self, name: Str) -> Bool {
   @departments.any(department => department.teams.any(team => team.name == name))
 }

@@ -1,11 +1,12 @@
 // The administrator's routes for plans.
 import error
+import json { Json }
 import time { YearMonth }
 import server/http { Request, Response }
 import server/verbs { Verbs }
 import ./access { Admin }
 import ./ledger { Ledger }
-import ./plan { Plan }
+import ./plan { Conflict, Plan }
 import ./schedule { MonthDay }
 import ./state { database, month_of }
 
@@ -27,16 +28,25 @@ fn set_plan(admin: Admin, request: Request, month: YearMonth, plan: Plan) -> Res
     }
 
     if month == month_of(tx.now) {
-      if state.ledger_on(time.date(tx.now)) is some(current) and current.used() > 0 {
-        fail error.conflict("This month's units are already being spent.", code: "month_begun")
+      today = time.date(tx.now)
+      ledger = match state.ledger_on(today) {
+        some(current) => current.revised(plan) catch conflict { return refusal(conflict) }
+        none => Ledger.open(plan, MonthDay.of(today))
       }
 
-      state.save_ledger(month, Ledger.open(plan, MonthDay.of(time.date(tx.now))))
+      state.save_ledger(month, ledger)
     }
 
     state.plans.put(month, plan)
     http.empty(204)
   })
+}
+
+data ConflictView is Json { error: Text, message: Text, name: Text? }
+
+fn refusal(conflict: Conflict) -> Response {
+  Conflict { kind, name } = conflict
+  http.json(409, json.encode(ConflictView { error: kind.name, message: kind.message, name }))
 }
 
 fn show_plan(_: Admin, request: Request, month: YearMonth) -> Plan {

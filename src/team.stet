@@ -1,6 +1,6 @@
 // One team's account for one month.
 import server/store
-import ./plan { Release, TeamPlan, Units }
+import ./plan { Conflict, Release, TeamPlan, Units }
 import ./schedule { MonthDay, protection_cap }
 import ./sharing { Borrower }
 
@@ -69,4 +69,21 @@ pub fn Team.begin_day(edit self, release: Release, day: MonthDay) -> Units {
   @borrowed_today = 0
   if @days_held > 0 { @days_held -= 1 }
   released
+}
+
+// Whatever is added to the guarantee is protected in full until the next day's release.
+pub fn Team.revised(self, plan: TeamPlan) -> Team {
+  claim if succeeds { result.plan == plan and result.used() == @used() }
+  claim if succeeds {
+    result.protected - @protected == plan.guarantee - @plan.guarantee >= 0
+  }
+
+  if plan.guarantee < @plan.guarantee { fail Conflict { kind: :guarantee_cut, name: plan.name } }
+
+  protected = @protected + plan.guarantee - @plan.guarantee
+  if @used() + protected > plan.ceiling {
+    fail Conflict { kind: :ceiling_too_low, name: plan.name }
+  }
+
+  Team { ..self, plan, protected }
 }
