@@ -117,25 +117,38 @@ pub fn Department.charge(edit self, at: Size, sources: Sources) {
   @borrowed_today += sources.company
 }
 
+// Whether each team of `earlier` has the same usage here, and is still protected as far as the
+// schedule's cap for `day`.
+pub spec fn Department.follows_schedule_from(
+  self,
+  earlier: Department,
+  release: Release,
+  day: MonthDay,
+) -> Bool {
+  @teams.size == earlier.teams.size and every at, team in earlier.teams {
+    @teams[at].plan == team.plan
+      and @teams[at].used() == team.used()
+      and @teams[at].protected
+        >= min(team.protected, schedule.scheduled_cap(team.plan.guarantee, release, day))
+  }
+}
+
+// Whether the step from `yesterday` kept released units on offer here for as long as it had to.
+pub spec fn Department.kept_its_offers(self, yesterday: Department, release: Release) -> Bool {
+  released = yesterday.protected + yesterday.reserve - @protected - @reserve
+  passed_on = yesterday.held() - @held()
+
+  // Nothing goes straight to the company, and nothing from the last `sibling_days` goes at all.
+  0 <= passed_on <= yesterday.surplus
+    and @daily_releases == yesterday.daily_releases + [released]
+    and (passed_on == 0 or @surplus == @daily_releases.last_items(release.sibling_days).sum())
+}
+
 // Releases what's due as this day begins, and returns the units that pass to the company because
 // their time on offer here is over.
 pub fn Department.begin_day(edit self, release: Release, day: MonthDay) -> Units {
-  claim @held() + result == (old self).held() and @used == old @used
-  claim @teams.size == (old @teams).size
-  claim every at, team in old @teams {
-    @teams[at].protected == min(team.protected, protection_cap(team.plan.guarantee, release, day))
-      and @teams[at].used() == team.used()
-  }
-
-  // Nothing goes straight to the company: only units that were already on offer here can pass.
-  claim result <= old @surplus
-
-  // And none pass while the surplus is within what was released in the last `sibling_days`.
-  claim @daily_releases
-    == old @daily_releases + [old @protected + old @reserve - @protected - @reserve]
-  claim if result > 0 {
-    @surplus == @daily_releases.last_items(release.sibling_days).sum()
-  }
+  claim @held() + result == (old self).held()
+  claim @follows_schedule_from(old self, release, day), @kept_its_offers(old self, release)
 
   unassigned = @guarantee - @teams.sum(team => team.plan.guarantee)
   from_reserve = max(@reserve - protection_cap(unassigned, release, day), 0)

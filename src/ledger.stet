@@ -148,18 +148,42 @@ pub fn Ledger.spend(edit self, seat: Seat, units: Units) -> Sources? {
   sources
 }
 
+// Whether every team of `earlier` has the same usage here, and has lost no more protection than
+// the schedule allows by now.
+spec fn Ledger.follows_schedule_from(self, earlier: Ledger) -> Bool {
+  @departments.size == earlier.departments.size and every at, department in earlier.departments {
+    @departments[at].follows_schedule_from(department, earlier.company.release, @company.day)
+  }
+}
+
 // Makes the releases that are due up to this day of the month. An earlier day changes nothing,
 // since what has been released may have been spent.
 pub fn Ledger.advance_to(edit self, day: time.Day) {
   require day <= @company.day.last
   claim @company.day.number == max(day, old @company.day.number)
+  claim @follows_schedule_from(old self)
 
-  while @company.day.number < day { @begin_next_day() }
+  while @company.day.number < day {
+    invariant @follows_schedule_from(old self)
+    invariant @company.day.last == old @company.day.last
+      and @company.release == old @company.release
+    invariant old @company.day.number <= @company.day.number <= max(day, old @company.day.number)
+
+    proof schedule.cap_never_rises(@company.release, @company.day)
+    @begin_next_day()
+  }
 }
 
 fn Ledger.begin_next_day(edit self) {
   require @company.day.number < @company.day.last
   claim @company.day == MonthDay { ..old @company.day, number: old @company.day.number + 1 }
+  claim @company.release == old @company.release and @follows_schedule_from(old self)
+
+  // The company gains only what was on offer in a department before today, and a department gives
+  // up none of what was released there in the last `sibling_days`.
+  claim every at, before in old @departments {
+    @departments[at].kept_its_offers(before, @company.release)
+  }
 
   @company.day.number += 1
   var expired = 0

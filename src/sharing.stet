@@ -12,6 +12,11 @@ pub fn available(surplus: Units, asker: Borrower, rivals: [Borrower]) -> Units {
   claim result <= surplus
   claim if rivals.is_empty() { result == surplus }
 
+  // Rivals can't keep the asker from its share.
+  spec whole = surplus + asker.taken + rivals.sum(rival => rival.taken)
+  spec weights = asker.weight + rivals.sum(rival => rival.weight)
+  claim result == surplus or asker.taken + result >= whole * asker.weight / weights
+
   // Shares are of all that there was to borrow today, so that asking first, or in several small
   // requests, gains nothing against a rival.
   pot = surplus + asker.taken + rivals.sum(rival => rival.taken)
