@@ -36,6 +36,12 @@ pub fn view_permit(state: State, caller: http.SignedIn<Text>, team: Str) -> View
   ViewPermit { team }
 }
 
+// The team whose units this change may spend, if there is one.
+pub fn spending_team(state: State, tx: Tx) -> Text? {
+  key = try state.keys.get(tx.user_id)
+  if key.role is :app { key.team } else { none }
+}
+
 pub check SpendPermit { pub readonly team: Text }
 
 pub fn spend_permit(state: State, tx: Tx, team: Str) -> SpendPermit {

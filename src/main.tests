@@ -2,9 +2,13 @@
 // morning of March 1, 2027.
 import json
 import tasks
+import server/access_test { Customer }
+import server/request_search
 import server/scenarios {
   Reply, TestClient, anonymous, as_user, day, kill, move_clock, start, wait,
 }
+import ./plan { Plan }
+import ./samples
 
 with scenarios
 
@@ -342,4 +346,39 @@ test "a month's pool can be topped up after it has run out" {
     expect is_granted(spend(app, "search", 50))
     expect admin().get("/teams/search").int_at("team.used") == 3150
   })
+}
+
+// The next two tests find each route by themselves. Their customers are sibling teams.
+fn with_sibling_teams(scene: fn()) {
+  with_server(() => {
+    teams = access_test.names.map(name => samples.team_plan(name, 100, ceiling: 150))
+    plan = Plan { pool: 2000, departments: [samples.department_plan("product", 1000, teams)] }
+    for month in ["2027-03", "2027-05"] {
+      expect set_plan(json.encode(plan), month).status() == 204
+    }
+
+    scene()
+  })
+}
+
+fn set_up_team(name: Str) -> Customer {
+  (app, spare_key) = (app_of(name), issue_key(name, "app"))
+  expect is_granted(spend(app, name, 110))
+
+  revoke = admin().new_request("DELETE", "/teams/{name}/keys/{spare_key.text_at("id")}", "")
+  Customer {
+    people: [app, lead_of(name)],
+    staff: [admin()],
+    staff_only: ["/plans/*", "/company", "/teams/:team/keys/*"],
+    leavers: [(holder_of(spare_key, "{name} spare"), revoke)],
+  }
+}
+
+test "each route keeps teams apart" {
+  set_time_limit(5m)
+  access_test.run(with_sibling_teams, set_up_team)
+}
+
+test "no sequence of requests breaks a rule" (seed: request_search.Seed) {
+  request_search.run(with_sibling_teams, seed, set_up_team)
 }

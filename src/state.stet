@@ -109,5 +109,24 @@ pub State is saved_state.Stored {
       == companies.total_change(before.companies, company => company.pool - company.surplus)
 
     tx.guard_rule("no unit of the pool is made or lost", adds_up)
+
+    spender = access.spending_team(before, tx)
+    is_charged_fairly = departments.all_changes(before.departments, (_, old_row, new_row) => {
+      charges_only(spender, old_row, new_row)
+    })
+
+    tx.guard_rule("a team's usage only grows, and only by its own applications", is_charged_fairly)
   }
+}
+
+// A team that has spent anything keeps its place in its department's row.
+fn charges_only(spender: Text?, old_row: Department?, new_row: Department?) -> Bool {
+  old_teams = old_row?.teams else []
+  new_teams = new_row?.teams else []
+  for at in 0..max(old_teams.size, new_teams.size) {
+    charge = (new_teams.get(at)?.used() else 0) - (old_teams.get(at)?.used() else 0)
+    if charge < 0 or (charge > 0 and spender != new_teams[at].plan.name) { return false }
+  }
+
+  true
 }

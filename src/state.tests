@@ -45,3 +45,23 @@ test "no unit of the pool is made or lost" {
     _ = state.companies.update(march, company => company.surplus += 1)
   })
 }
+
+fn spend_one(edit state: State, team: Str) {
+  var ledger = state.ledger_on(march.first_day()) else panic("there's no ledger")
+  expect ledger.spend(ledger.find(team) else panic("there's no such team"), 1) is not none
+  state.save_ledger(march, ledger)
+}
+
+test "a team's usage only grows, and only by its own applications" {
+  var before = State {}
+  before.keys.put("app", TeamKey { team: "search", role: :app, hash: "00" })
+  before.keys.put("lead", TeamKey { team: "search", role: :lead, hash: "01" })
+  before.save_ledger(march, small_ledger())
+  expect is_allowed(before, "app", state => spend_one(edit state, "search"))
+  expect not is_allowed(before, "app", state => spend_one(edit state, "mobile"))
+  expect not is_allowed(before, "lead", state => spend_one(edit state, "search"))
+  expect not is_allowed(before, "admin", state => spend_one(edit state, "search"))
+
+  spend_one(edit before, "search")
+  expect not is_allowed(before, "app", state => state.save_ledger(march, small_ledger()))
+}
