@@ -1,0 +1,101 @@
+// Runs the built server with the largest plan: 100 departments of 100 teams, with the longest names
+// and the largest pool. It spends from many connections at once, kills the server, and checks that
+// every grant was kept.
+import exec
+import json
+import settings
+import tasks
+import time
+import web
+
+const admin_token = "the-administrators-long-token"
+const pool = 1_000_000_000_000_000
+const team_guarantee = 50_000_000_000
+const spend_count = 400
+
+fn name_of(kind: Str, number: Int) -> Text { "{kind}-{number}".pad_end(64, '_') }
+
+fn terms(name: Str, guarantee: Int) -> Text {
+  `"name":` + json.quote(name) + ",\"guarantee\":{guarantee},\"ceiling\":{pool},\"weight\":1000"
+}
+
+fn largest_plan() -> Text {
+  departments = List.filled_by(100, d => {
+    teams = List.filled_by(100, t => "\{{terms(name_of("team", d * 100 + t), team_guarantee)}}")
+    "\{{terms(name_of("department", d), team_guarantee * 100)},\"teams\":[{teams.join(",")}]}"
+  })
+
+  "\{\"pool\":{pool},\"departments\":[{departments.join(",")}]}"
+}
+
+// Starts the server, and waits until it says that it's ready.
+fn start() -> exec.Child {
+  program = settings.program("PROGRAM") else panic("PROGRAM isn't set")
+  options = exec.Start {
+    output: :pipe,
+    settings: [exec.EnvVar { name: "ADMIN_TOKEN", value: admin_token }],
+    overrides: exec.any_environment(),
+  }
+
+  :started(server) = exec.start(program, options) else panic("the server didn't start")
+  if Exec.stream(server, :output)?.next() is none { panic("the server didn't start") }
+  server
+}
+
+fn client_with(token: Str) -> web.Client {
+  url = settings.url("URL") else panic("URL isn't set")
+  web.Client { site: web.site(url), auth: web.bearer_from_secret(copy token, url) }
+}
+
+fn timed<E>(what: Literal, work: fn() fails E) {
+  began = Clock.monotonic()
+  work()
+  Console.print("{what}: {Clock.monotonic() - began}")
+}
+
+fn set_plan(admin: web.Client, plan: Str) {
+  month = time.date(Clock.now()).year_month()
+  _ = admin.request("/plans/{month}", web.Request {
+    method: "PUT",
+    body: :bytes("application/json", plan),
+  })
+}
+
+fn main() {
+  var server = start()
+  (admin, plan, team) = (client_with(admin_token), largest_plan(), name_of("team", 9999))
+  timed("set the plan", () => set_plan(admin, plan))
+
+  key = admin.post_json<json.Tree>("/teams/{team}/keys", `{"role":"app"}`)
+  app = client_with(key.at("token").text())
+
+  // These take a little more than the team's guarantee, so the last of them borrow.
+  units = team_guarantee / (spend_count - 10)
+  var months = List<Text>()
+  timed("spend", () => {
+    months = tasks.map_index(spend_count, max_tasks: 16, _ => {
+      decision =
+        app.post_json<json.Tree>("/teams/{team}/spend", json.object().put("units", units).finish())
+      if not decision.at("granted").bool() { panic("a spend was refused") }
+      decision.at("month").text()
+    })
+  })
+
+  timed("revise the plan", () => set_plan(admin, plan.replace(`"weight":1000`, `"weight":999`)))
+  _ = exec.stop(server, :kill, 0s)
+  timed("restart", () => server = start())
+
+  // The month may have ended during the run.
+  for month in Set.of(months) {
+    expected = units * months.count(it => it == month)
+    timed("report", () => {
+      company = admin.get_json<json.Tree>("/company?month={month}")
+      own = app.get_json<json.Tree>("/teams/{team}?month={month}")
+      if company.at("used").int() != expected or own.at("team").at("used").int() != expected {
+        panic("the usage isn't what was granted")
+      }
+    })
+  }
+
+  if exec.stop(server, :term, 10s) is not :exited(0) { panic("the server didn't stop cleanly") }
+}
