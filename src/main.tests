@@ -348,11 +348,17 @@ test "a month's pool can be topped up after it has run out" {
   })
 }
 
-// The next two tests find each route by themselves. Their customers are sibling teams.
-fn with_sibling_teams(scene: fn()) {
+// The next two tests find each route by themselves. Each customer is a team. Its department has its
+// name too, since that's how the access test recognizes a leak.
+fn with_teams(scene: fn()) {
   with_server(() => {
-    teams = access_test.names.map(name => samples.team_plan(name, 100, ceiling: 150))
-    plan = Plan { pool: 2000, departments: [samples.department_plan("product", 1000, teams)] }
+    departments = access_test.names.map(name => {
+      samples.department_plan("{name}-department", 120, [
+        samples.team_plan(name, 100, ceiling: 150),
+      ])
+    })
+
+    plan = Plan { pool: 2000, departments }
     for month in ["2027-03", "2027-05"] {
       expect set_plan(json.encode(plan), month).status() == 204
     }
@@ -376,9 +382,9 @@ fn set_up_team(name: Str) -> Customer {
 
 test "each route keeps teams apart" {
   set_time_limit(5m)
-  access_test.run(with_sibling_teams, set_up_team)
+  access_test.run(with_teams, set_up_team)
 }
 
 test "no sequence of requests breaks a rule" (seed: request_search.Seed) {
-  request_search.run(with_sibling_teams, seed, set_up_team)
+  request_search.run(with_teams, seed, set_up_team)
 }
