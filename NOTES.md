@@ -23,3 +23,24 @@ SPEC.md is a brief, so these were decided without the owner.
 6. A spend that was granted is counted once, even after a crash or a retry. A refusal costs nothing.
 7. Only my team's keys, and the administrator, can see my team's account. Only its applications can
    spend from it.
+
+## Other rules
+- A team that takes back units it has released is borrowing, and has no more right to them than its
+  siblings do.
+- A first plan that's set partway through a month has its guarantees whole until midnight, when the
+  schedule catches up. The same goes for what a new plan adds to a guarantee, and for a plan that's
+  set while nothing has been spent.
+- A team's raised guarantee comes from its department's reserve, then from what's on offer there,
+  and then from the company's surplus.
+- A share isn't held beyond what its owner's ceiling leaves room for. That part, and any unit left
+  over by rounding, goes to whoever asks first. What was borrowed before a team asked stays spent.
+- If several limits are reached at once, `limited_by` names the one nearest to the team.
+- A team is known by its name. Its keys follow it to another department, and would work for a later
+  team of the same name, so revoke them when a team is closed.
+- A key can be issued for a team that's in this month's plan or a later one.
+- Another team's routes, a team that isn't in that month's plan, and a report on a future month all
+  get 404.
+- One key can use 1,000,000 idempotency keys a day, and gets 429 after that.
+- The server's clock decides the day and the month. Setting it back doesn't undo a release that was
+  saved. If it's wrongly set to a later month, what's spent then is charged to that month, whose
+  accounts keep the plan they opened with until one is set during that month.

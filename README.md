@@ -1,4 +1,119 @@
 # Pooled team quotas
 
-An HTTP service that divides a company's monthly pool of processing units among its departments and
-their teams.
+An HTTP service that divides a company's monthly pool of processing units among departments and
+their teams. Teams borrow their neighbors' idle allowance, while each team's guarantee is protected
+and released gradually as the month runs out. Applications ask before they spend.
+
+## Run it
+
+    stet build
+    export ADMIN_TOKEN=$(head -c 24 /dev/urandom | base64)
+    tmp/main &
+
+It listens on `HOST` and `PORT` (127.0.0.1:8080), and keeps its data in the folder `DATA` (./data).
+Set this month's plan, issue a key for a team's application, spend, and look at the account:
+
+    curl -X PUT 127.0.0.1:8080/plans/$(date -u +%Y-%m) -H "Authorization: Bearer $ADMIN_TOKEN" --json '{
+      "pool": 10000,
+      "release": {"from_day": 8, "sibling_days": 3},
+      "departments": [
+        {"name": "product", "guarantee": 6000, "ceiling": 9000, "weight": 3, "teams": [
+          {"name": "search", "guarantee": 3000, "ceiling": 8000, "weight": 2},
+          {"name": "mobile", "guarantee": 2700, "ceiling": 8000}]},
+        {"name": "finance", "guarantee": 3000, "ceiling": 5000, "teams": [
+          {"name": "billing", "guarantee": 3000, "ceiling": 5000}]}]}'
+
+    KEY=$(curl -s 127.0.0.1:8080/teams/search/keys -H "Authorization: Bearer $ADMIN_TOKEN" \
+      --json '{"role": "app"}' | sed 's/.*"token":"\([^"]*\)".*/\1/')
+
+    curl 127.0.0.1:8080/teams/search/spend -H "Authorization: Bearer $KEY" \
+      -H 'Idempotency-Key: job-1' --json '{"units": 3400}'
+
+    curl 127.0.0.1:8080/teams/search -H "Authorization: Bearer $KEY"
+
+The spend is answered with:
+
+    {"granted":true,"month":"2027-01","units":3400,"from":{"own":3000,"department":300,"company":100},
+     "outlook":{"available":300,"limited_by":{"level":"department","reason":"department_share"}}}
+
+**A refusal is also a 200, so check `granted`.** A request is granted whole or not at all. Send an
+`Idempotency-Key`, and a retry within a day gets the first answer and isn't charged again. To ask
+again after a refusal, use a new one.
+
+## API
+
+| Route | Who | What it does |
+|-|-|-|
+| `PUT /plans/:month` | administrator | Sets the plan from this month or a later one, such as `2027-03` |
+| `GET /plans/:month` | administrator | Shows the plan in force then. A plan lasts until the next one |
+| `DELETE /plans/:month` | administrator | Cancels a plan whose month hasn't begun |
+| `POST /teams/:team/keys` | administrator | Issues a key with the `role` `app` or `lead`, and shows its token once |
+| `GET /teams/:team/keys` | administrator | Lists a team's keys |
+| `DELETE /teams/:team/keys/:id` | administrator | Revokes a key |
+| `POST /teams/:team/spend` | the team's `app` keys | Asks for `units`, and charges them if they're granted |
+| `GET /teams/:team` | the team's keys, administrator | Shows what it owns, what it has borrowed and what holds it back |
+| `GET /company` | administrator | Shows the accounts of every department and team |
+| `GET /healthz` | anyone | Says whether the server is ready |
+
+Both reports take `?month=2027-02` for an earlier month. Errors look like
+`{"error":"month_over","message":"That month is over."}`.
+
+A plan has up to 100 departments of up to 100 teams, and up to 10^15 units. A team's name is unique
+in the company. Weights run from 1, the default, to 1,000. `release` defaults to the values above.
+
+## How units move
+
+Each month starts afresh, and days begin at midnight UTC.
+
+1. **A guarantee starts out protected,** so that only its team can spend it. What a department
+   hasn't given to a team is its *reserve*, which any of its teams can borrow. What the pool hasn't
+   given to a department is the company's surplus.
+2. **From `from_day`, unused guarantees are released.** Each day, what's protected is capped at
+   `guarantee × days left ÷ steps`, rounded up. The days left include today, and `steps` is the days
+   in the month, less `from_day`, plus 2. Reserves are released in the same way.
+3. **Released units are offered within the department** for `sibling_days`. Whatever is left of them
+   then joins the company's surplus.
+4. **A spend draws on** the team's protected units, then the department's released units (oldest
+   first) and reserve, and then the company's surplus.
+5. **Each day's surplus is shared by weight,** among departments and then among their teams. A share
+   is held for a team that asked for more than its protected units today or yesterday, even if it
+   was refused, and for every team on its first day of the month. Whatever isn't held for someone
+   else can be borrowed.
+
+`limited_by` names what stops a team from having more than `available`:
+
+| `level` | `reason` | Meaning |
+|-|-|-|
+| `team` | `team_ceiling` | The team would pass its ceiling |
+| `department` | `department_share` | The rest is held for its siblings |
+| `department` | `department_ceiling` | The department would pass its ceiling, counting what's protected in it |
+| `company` | `company_share` | The rest is held for other departments |
+| `company` | `company_pool` | The rest of the pool is spent, protected, or on offer in another department |
+
+Until something is spent in a month, its plan can be replaced freely. After that, a new plan can add
+teams and departments, raise guarantees, and change weights, ceilings and the pool. It gets 409 if
+it takes back a guarantee (`guarantee_cut`), changes `release` (`schedule_changed`), or doesn't fit
+what's already spent or set aside (`ceiling_too_low`, `pool_too_small`).
+
+## How it's checked
+
+**Proved** of the ledger, for every plan, in calls that don't panic:
+- A spend leaves every other team's account, and every other department's, exactly as it was. A team
+  can always spend what's protected for it, and is charged exactly what it's granted.
+- As days pass, no team's protection falls faster than the schedule says. The schedule leaves
+  enough for a team that spends at an even pace.
+- Once spending has begun, a new plan changes nobody's usage and lowers no team's protection.
+- A department's usage is the sum of its teams', in the ledger and in the company's report.
+- Released units never go straight to the company, and a department passes on only what it has
+  beyond its last `sibling_days` of releases.
+- Every unit of the pool is in exactly one place, and no team or department passes its ceiling.
+- The checks on a team's routes admit only that team's applications to spend, and only its keys and
+  the administrator to look. Signing in, and that the routes use those checks, are only tested.
+
+**Checked on every write:** the stored accounts add up to the pool, past months never change, only a
+team's own applications add to its usage, and only the administrator changes plans and keys.
+
+**Only tested:** the split by weight (apart from a proof that one level's rivals can't keep a
+borrower from its share of what's left), that releases do happen and can be borrowed, `limited_by`,
+the calendar, opening a ledger from its plan and storing it, and grants surviving crashes, retries
+and simultaneous requests. Generated months are compared with a model that tracks every unit.
