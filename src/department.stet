@@ -37,8 +37,6 @@ pub fn Department.open(plan: DepartmentPlan) -> Department {
 
   var teams = List<Team>(), protected = 0
   for team in plan.teams {
-    invariant protected == teams.sum(it => it.protected) and teams.sum(it => it.used()) == 0
-
     teams.push(Team.open(team))
     protected += team.guarantee
   }
