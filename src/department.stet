@@ -115,19 +115,35 @@ pub fn Department.charge(edit self, at: Size, sources: Sources) {
   @borrowed_today += sources.company
 }
 
-// Whether each team of `earlier` has the same usage here, and is still protected as far as the
-// schedule's cap for `day`.
+// The part of the guarantee that the plan gives to no one team.
+spec fn Department.unassigned(self) -> Units {
+  max(@guarantee - @teams.sum(team => team.plan.guarantee), 0)
+}
+
+// Whether the reserve and each team of `earlier` are still protected as far as the schedule's cap
+// for `day`, and each team has the same usage.
 pub spec fn Department.follows_schedule_from(
   self,
   earlier: Department,
   release: Release,
   day: MonthDay,
 ) -> Bool {
-  @teams.size == earlier.teams.size and every at, team in earlier.teams {
+  reserve_cap = schedule.scheduled_cap(earlier.unassigned(), release, day)
+  reserve_follows = @unassigned() == earlier.unassigned()
+    and min(earlier.reserve, reserve_cap) <= @reserve <= earlier.reserve
+
+  reserve_follows and @teams.size == earlier.teams.size and every at, team in earlier.teams {
+    cap = schedule.scheduled_cap(team.plan.guarantee, release, day)
     @teams[at].plan == team.plan
       and @teams[at].used() == team.used()
-      and @teams[at].protected
-        >= min(team.protected, schedule.scheduled_cap(team.plan.guarantee, release, day))
+      and min(team.protected, cap) <= @teams[at].protected <= team.protected
+  }
+}
+
+// Whether all that's due by `day` has been released.
+pub spec fn Department.is_up_to_date(self, release: Release, day: MonthDay) -> Bool {
+  @reserve <= schedule.scheduled_cap(@unassigned(), release, day) and every team in @teams {
+    team.protected <= schedule.scheduled_cap(team.plan.guarantee, release, day)
   }
 }
 
@@ -146,7 +162,8 @@ pub spec fn Department.kept_its_offers(self, yesterday: Department, release: Rel
 // their time on offer here is over.
 pub fn Department.begin_day(edit self, release: Release, day: MonthDay) -> Units {
   claim @held() + result == (old self).held()
-  claim @follows_schedule_from(old self, release, day), @kept_its_offers(old self, release)
+  claim @follows_schedule_from(old self, release, day), @is_up_to_date(release, day)
+  claim @kept_its_offers(old self, release)
 
   unassigned = @guarantee - @teams.sum(team => team.plan.guarantee)
   from_reserve = max(@reserve - protection_cap(unassigned, release, day), 0)

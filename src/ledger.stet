@@ -148,12 +148,16 @@ pub fn Ledger.spend(edit self, seat: Seat, units: Units) -> Sources? {
   sources
 }
 
-// Whether every team of `earlier` has the same usage here, and has lost no more protection than
-// the schedule allows by now.
+// Whether every team of `earlier` has the same usage here, and no team or reserve has lost more
+// protection than the schedule allows by now.
 spec fn Ledger.follows_schedule_from(self, earlier: Ledger) -> Bool {
   @departments.size == earlier.departments.size and every at, department in earlier.departments {
     @departments[at].follows_schedule_from(department, earlier.company.release, @company.day)
   }
+}
+
+spec fn Ledger.is_up_to_date(self) -> Bool {
+  every department in @departments { department.is_up_to_date(@company.release, @company.day) }
 }
 
 // Makes the releases that are due up to this day of the month. An earlier day changes nothing,
@@ -162,6 +166,7 @@ pub fn Ledger.advance_to(edit self, day: time.Day) {
   require day <= @company.day.last
   claim @company.day.number == max(day, old @company.day.number)
   claim @follows_schedule_from(old self)
+  claim if day > old @company.day.number { @is_up_to_date() } else { identical(self, old self) }
 
   while @company.day.number < day {
     // A team that's within one day's cap is within every later one.
@@ -174,6 +179,7 @@ fn Ledger.begin_next_day(edit self) {
   require @company.day.number < @company.day.last
   claim @company.day == MonthDay { ..old @company.day, number: old @company.day.number + 1 }
   claim @company.release == old @company.release and @follows_schedule_from(old self)
+  claim @is_up_to_date()
 
   // The company gains only what was on offer in a department before today, and a department gives
   // up none of what was released there in the last `sibling_days`.
