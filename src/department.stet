@@ -1,6 +1,6 @@
 // One department's account for one month, along with those of its teams.
 import server/store
-import ./plan { Conflict, DepartmentPlan, Name, Release, Units, Weight }
+import ./plan { Conflict, DepartmentPlan, Name, Plan, Release, Units, Weight }
 import ./schedule { MonthDay, protection_cap }
 import ./sharing { Borrower }
 import ./team { Sources, Team }
@@ -32,8 +32,34 @@ pub type Department {
 pub Department is store.Row
 pub Department is Equal
 
+// Whether this department and its teams have the guarantees, ceilings and weights of the plan.
+spec fn Department.has_terms_of(self, plan: DepartmentPlan) -> Bool {
+  @guarantee == plan.guarantee
+    and @ceiling == plan.ceiling
+    and @weight == plan.weight
+    and every team in @teams { plan.teams.has(team.plan) }
+}
+
+pub spec fn Department.is_as_planned(self, plan: Plan) -> Bool {
+  any terms in plan.departments { terms.name == @name and @has_terms_of(terms) }
+}
+
+// Whether this is the plan's department, with nothing spent and nothing released.
+pub spec fn Department.is_opening_of(self, plan: DepartmentPlan) -> Bool {
+  is_whole = @used == 0 and @surplus == 0 and @protected + @reserve == plan.guarantee
+  is_whole
+    and @name == plan.name
+    and @has_terms_of(plan)
+    and @daily_releases.is_empty()
+    and @teams.size == plan.teams.size
+    and every at, team in plan.teams {
+      @teams[at].plan == team and @teams[at].protected == team.guarantee
+    }
+}
+
 pub fn Department.open(plan: DepartmentPlan) -> Department {
   claim result.held() == plan.guarantee and result.used == 0
+  claim result.is_opening_of(plan)
 
   var teams = List<Team>(), protected = 0
   for team in plan.teams {
@@ -185,13 +211,26 @@ pub fn Department.begin_day(edit self, release: Release, day: MonthDay) -> Units
 // Whether each team of `earlier` is still here, with the same usage and no less protected.
 pub spec fn Department.honors(self, earlier: Department) -> Bool {
   @teams.size >= earlier.teams.size and every at, team in earlier.teams {
-    @teams[at].used() == team.used() and @teams[at].protected >= team.protected
+    @teams[at].plan.name == team.plan.name
+      and @teams[at].used() == team.used()
+      and @teams[at].protected >= team.protected
   }
+}
+
+// Whether a new plan has left this department all that it had in `earlier`, and all that was added
+// to its guarantee. Its reserve and its offers may only have become its own teams' guarantees.
+pub spec fn Department.gave_nothing_away(self, earlier: Department) -> Bool {
+  @held() - earlier.held() >= @guarantee - earlier.guarantee >= 0
+    and @surplus <= earlier.surplus
+    and (@surplus == earlier.surplus or @reserve == 0)
+    and @daily_releases == earlier.daily_releases
 }
 
 // Existing teams keep their places, and new ones follow them.
 pub fn Department.revised(self, plan: DepartmentPlan) -> Department {
   claim if succeeds { result.used == @used and result.honors(self) }
+  claim if succeeds { result.gave_nothing_away(self) }
+  claim if succeeds { result.name == @name and result.has_terms_of(plan) }
 
   if plan.guarantee < @guarantee { fail Conflict { kind: :guarantee_cut, name: @name } }
 

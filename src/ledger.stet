@@ -29,8 +29,19 @@ pub data Allowance { protected: Units, borrowable: Units, limit: Limit }
 
 pub fn Allowance.total(self) -> Int { @protected + @borrowable }
 
+// Whether this is the plan's ledger on `day`, with nothing spent and nothing released.
+spec fn Ledger.is_opening_of(self, plan: Plan, day: MonthDay) -> Bool {
+  @company.pool == plan.pool
+    and @company.release == plan.release
+    and @company.day == day
+    and @departments.size == plan.departments.size
+    and every at, department in plan.departments { @departments[at].is_opening_of(department) }
+}
+
 // Every guarantee is whole on the day that a ledger opens, however late in the month that is.
 pub fn Ledger.open(plan: Plan, day: MonthDay) -> Ledger {
+  claim result.is_opening_of(plan, day)
+
   surplus = plan.pool - plan.departments.sum(department => department.guarantee)
   Ledger {
     company: Company { pool: plan.pool, release: plan.release, day, surplus },
@@ -200,7 +211,7 @@ fn Ledger.begin_next_day(edit self) {
 // relying on their guarantees, so a plan can add to those but never take them back.
 pub fn Ledger.revised(self, plan: Plan) -> Ledger {
   spec used = @departments.sum(it => it.used)
-  claim if used == 0 { succeeds }
+  claim if used == 0 { succeeds and result.is_opening_of(plan, @company.day) }
   claim if succeeds {
     result.company.pool == plan.pool and result.departments.sum(it => it.used) == used
   }
@@ -210,12 +221,28 @@ pub fn Ledger.revised(self, plan: Plan) -> Ledger {
       and every at, department in @departments { result.departments[at].honors(department) }
   }
 
+  // A new plan hands the company nothing that a department held, and brings no release forward.
+  claim if succeeds and used > 0 {
+    result.company.day == @company.day
+      and result.company.release == @company.release
+      and every at, department in @departments {
+        result.departments[at].gave_nothing_away(department)
+      }
+  }
+
+  // The accounts are kept by the new plan's terms from now on.
+  claim if succeeds {
+    every department in result.departments { department.is_as_planned(plan) }
+  }
+
   if @used() == 0 { return Ledger.open(plan, @company.day) }
   if plan.release != @company.release { fail Conflict { kind: :schedule_changed } }
 
   var kept = List<Department>()
   for at, department in @departments {
     invariant kept.size == at and every done in 0..at { kept[done].honors(@departments[done]) }
+    invariant every done in 0..at { kept[done].gave_nothing_away(@departments[done]) }
+    invariant every done in kept { done.is_as_planned(plan) }
     invariant kept.sum(it => it.used) == @departments[..at].sum(it => it.used)
 
     department_plan = plan.departments.first_where(it => it.name == department.name)
@@ -226,6 +253,9 @@ pub fn Ledger.revised(self, plan: Plan) -> Ledger {
   added =
     plan.departments.filter(it => not @departments.any(department => department.name == it.name))
   opened = added.map(it => Department.open(it))
+  prove every it in added { plan.departments.has(it) }
+  prove every at in 0..added.size { opened[at].is_opening_of(added[at]) }
+  prove every it in opened { it.is_as_planned(plan) }
   prove opened.sum(it => it.used) == 0
   departments = kept + opened
   surplus = plan.pool - departments.sum(department => department.held())

@@ -232,6 +232,23 @@ test "a new guarantee comes from the reserve, then the department's surplus, the
   expect ledger.revised(plan) fails Conflict { kind: :pool_too_small, .. }
 }
 
+test "a plan that adds to a reserve leaves released units on offer in their department" {
+  var plan = tight_plan(), ledger = in_march(plan)
+  expect ledger.grants("search", 1)
+  ledger.advance_to(4)
+  expect ledger.departments[0].surplus == 599
+
+  plan.pool += 100
+  plan.departments[0].guarantee += 100
+  ledger = ledger.revised(plan)
+  expect (ledger.departments[0].reserve, ledger.departments[0].surplus) == (100, 599)
+  expect ledger.company.surplus == 0
+
+  // The units leave when they would have anyway: search released 99 on the 2nd, and mobile 100.
+  ledger.advance_to(5)
+  expect ledger.company.surplus == 199 + 100
+}
+
 test "a guarantee can't be taken back once spending has begun" {
   expect revised_by(plan => plan.departments[0].teams[1].guarantee -= 1) fails Conflict {
     kind: :guarantee_cut,

@@ -348,6 +348,35 @@ test "a month's pool can be topped up after it has run out" {
   })
 }
 
+fn company_surplus() -> Int { admin().get("/company").int_at("surplus") }
+
+test "a plan that's set late in a month is offered to siblings before the company" {
+  with_server(() => {
+    // The late plan is either the first one, or replaces one under which nothing was spent.
+    if each(false, true) { expect set_plan(tight_plan).status() == 204 }
+    move_clock(day * 19)
+    expect set_plan(tight_plan).status() == 204
+    expect admin().get("/teams/search").int_at("team.own.protected") == 3100
+
+    // Each team releases 1,736 units on the 21st, which are on offer for three days.
+    for expected in [0, 0, 0, 0, 3 * 1736] {
+      expect company_surplus() == expected
+      move_clock(day)
+    }
+  })
+}
+
+test "raising a department's guarantee hands the company nothing that's on offer there" {
+  with_server(() => {
+    expect set_plan(tight_plan).status() == 204
+    expect is_granted(spend(app_of("search"), "search", 1))
+    move_clock(day * 8)
+    expect set_plan(tight_plan.replace("9300", "9400").replace("6200", "6300")).status() == 204
+    expect admin().get("/company").int_at("departments.0.spare") == 495 + 100
+    expect company_surplus() == 0
+  })
+}
+
 // The next two tests find each route by themselves. Each customer is a team. Its department has its
 // name too, since that's how the access test recognizes a leak.
 fn with_teams(scene: fn()) {
