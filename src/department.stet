@@ -179,9 +179,46 @@ pub spec fn Department.kept_its_offers(self, yesterday: Department, release: Rel
   passed_on = yesterday.held() - @held()
 
   // Nothing goes straight to the company, and nothing from the last `sibling_days` goes at all.
-  0 <= passed_on <= yesterday.surplus
+  @used == yesterday.used
+    and 0 <= passed_on <= yesterday.surplus
     and @daily_releases == yesterday.daily_releases + [released]
     and (passed_on == 0 or @surplus == @daily_releases.last_items(release.sibling_days).sum())
+}
+
+// The same over any number of days: all that was released in them is on record, and a department
+// that has passed anything on still has the last `sibling_days` of that record on offer.
+pub spec fn Department.kept_its_offers_since(
+  self,
+  earlier: Department,
+  release: Release,
+  days: Int,
+) -> Bool {
+  released = earlier.protected + earlier.reserve - @protected - @reserve
+  recorded = earlier.daily_releases.size
+  @daily_releases.size == recorded + days
+    and days >= 0
+    and @daily_releases[..recorded] == earlier.daily_releases
+    and @daily_releases[recorded..].sum() == released
+    and @surplus
+      >= min(earlier.surplus + released, @daily_releases.last_items(release.sibling_days).sum())
+}
+
+pub proof fn one_more_day_of_offers(
+  earlier: Department,
+  yesterday: Department,
+  today: Department,
+  release: Release,
+  days: Int,
+) {
+  require yesterday.kept_its_offers_since(earlier, release, days)
+  require today.kept_its_offers(yesterday, release)
+  claim today.kept_its_offers_since(earlier, release, days + 1)
+
+  released = yesterday.protected + yesterday.reserve - today.protected - today.reserve
+  was = yesterday.daily_releases.last_items(release.sibling_days)
+  now = today.daily_releases.last_items(release.sibling_days)
+  prove now == was + [released] or now == was[1..] + [released]
+  prove now.sum() <= was.sum() + released
 }
 
 // Releases what's due as this day begins, and returns the units that pass to the company because

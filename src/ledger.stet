@@ -122,6 +122,24 @@ pub fn Ledger.allowance(self, seat: Seat) -> Allowance {
   Allowance { protected: team.protected, borrowable: min(team_share, team.room()), limit }
 }
 
+// Whether the team at `seat` has drawn just these units since `earlier`: its own first, then its
+// department's released units, then the reserve, and only then the company's.
+spec fn Ledger.drew_on(self, earlier: Ledger, seat: Seat, drawn: Sources) -> Bool {
+  if not @has(seat) or not earlier.has(seat) { return false }
+
+  before = earlier.departments[seat.department]
+  after = @departments[seat.department]
+  @team(seat).protected == earlier.team(seat).protected - drawn.own
+    and (drawn.department + drawn.company == 0 or @team(seat).protected == 0)
+    and after.surplus + after.reserve == before.surplus + before.reserve - drawn.department
+    and (after.reserve == before.reserve or after.surplus == 0)
+    and after.reserve <= before.reserve
+    and after.daily_releases == before.daily_releases
+    and (drawn.company == 0 or after.surplus + after.reserve == 0)
+    and @company.surplus == earlier.company.surplus - drawn.company
+    and @company.day == earlier.company.day
+}
+
 // Grants all of the units and returns where they came from, or grants none of them.
 pub fn Ledger.spend(edit self, seat: Seat, units: Units) -> Sources? {
   require @has(seat)
@@ -146,6 +164,10 @@ pub fn Ledger.spend(edit self, seat: Seat, units: Units) -> Sources? {
       @departments[seat.department].teams[at] == (old @departments)[seat.department].teams[at]
     }
   }
+
+  // Each source loses just what was drawn from it, so a spend hands the company nothing.
+  claim @drew_on(old self, seat, result else Sources { own: 0, department: 0, company: 0 })
+  claim if result is some(drawn) { drawn.own + drawn.department + drawn.company == units }
 
   allowance = @allowance(seat)
 
@@ -175,14 +197,42 @@ spec fn Ledger.is_up_to_date(self) -> Bool {
 // since what has been released may have been spent.
 pub fn Ledger.advance_to(edit self, day: time.Day) {
   require day <= @company.day.last
+  spec days = max(day - old @company.day.number, 0)
   claim @company.day.number == max(day, old @company.day.number)
   claim @follows_schedule_from(old self)
+  claim every at, before in old @departments {
+    @departments[at].kept_its_offers_since(before, @company.release, days)
+  }
+
   claim if day > old @company.day.number { @is_up_to_date() } else { identical(self, old self) }
 
   while @company.day.number < day {
+    invariant @company.release == old @company.release
+    invariant @departments.size == (old @departments).size
+    invariant every at, before in old @departments {
+      @departments[at].kept_its_offers_since(
+        before,
+        @company.release,
+        @company.day.number - old @company.day.number,
+      )
+    }
+
     // A team that's within one day's cap is within every later one.
     proof schedule.cap_never_rises(@company.release, @company.day)
+    spec yesterday = self
+    spec days_so_far = @company.day.number - old @company.day.number
     @begin_next_day()
+    prove every at, before in old @departments {
+      @departments[at].kept_its_offers_since(before, @company.release, days_so_far + 1)
+    } by {
+      department.one_more_day_of_offers(
+        before,
+        yesterday.departments[at],
+        @departments[at],
+        @company.release,
+        days_so_far,
+      )
+    }
   }
 }
 
