@@ -89,6 +89,12 @@ pub fn Department.room(self) -> Units { @ceiling - @held() }
 
 // A department only has room for what its contending teams could use.
 pub fn Department.as_borrower(self) -> Borrower {
+  claim result.weight == @weight and result.room <= @room()
+
+  // The company holds nothing for it that its own spare units would cover.
+  spec usable = @teams.sum(team => if team.is_contending() { team.room() } else { 0 })
+  claim result.room == 0 or @surplus + @reserve + result.room <= usable
+
   wanted = @teams.sum(team => if team.is_contending() { team.room() } else { 0 })
   Borrower {
     weight: @weight,
@@ -101,6 +107,7 @@ pub fn Department.as_borrower(self) -> Borrower {
 pub fn Department.share_for(self, at: Size, offered: Units) -> Units {
   require at < @teams.size
   claim result <= offered
+  claim result == offered or any other, team in @teams { other != at and team.is_contending() }
 
   var rivals = List<Borrower>()
   for other, team in @teams {
@@ -221,12 +228,17 @@ pub proof fn one_more_day_of_offers(
   prove now.sum() <= was.sum() + released
 }
 
+// Each day's shares start afresh, so what was borrowed yesterday counts against nobody.
+pub spec fn Department.has_borrowed_nothing_today(self) -> Bool {
+  @borrowed_today == 0 and every team in @teams { team.as_borrower().taken == 0 }
+}
+
 // Releases what's due as this day begins, and returns the units that pass to the company because
 // their time on offer here is over.
 pub fn Department.begin_day(edit self, release: Release, day: MonthDay) -> Units {
   claim @held() + result == (old self).held()
   claim @follows_schedule_from(old self, release, day), @is_up_to_date(release, day)
-  claim @kept_its_offers(old self, release)
+  claim @kept_its_offers(old self, release), @has_borrowed_nothing_today()
 
   unassigned = @guarantee - @teams.sum(team => team.plan.guarantee)
   from_reserve = max(@reserve - protection_cap(unassigned, release, day), 0)

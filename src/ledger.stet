@@ -100,6 +100,23 @@ fn Ledger.share_for(self, at: Size) -> Units {
 pub fn Ledger.allowance(self, seat: Seat) -> Allowance {
   require @has(seat)
 
+  claim result.protected == @team(seat).protected
+
+  // The limit that's named is really reached, and the team's ceiling is named whenever it is.
+  spec home = @departments[seat.department]
+  spec from_company = result.borrowable - home.surplus - home.reserve
+  claim (result.limit is :team_ceiling)
+    == (@team(seat).used() + result.total() == @team(seat).plan.ceiling)
+  claim match result.limit {
+    :team_ceiling => true
+    :department_share => any at, sibling in home.teams {
+      at != seat.team and sibling.is_contending()
+    }
+    :department_ceiling => home.held() + from_company == home.ceiling
+    :company_share => 0 <= from_company < @company.surplus
+    :company_pool => from_company == @company.surplus
+  }
+
   department = @departments[seat.department]
   team = @team(seat)
   company_share = @share_for(seat.department)
@@ -241,6 +258,7 @@ fn Ledger.begin_next_day(edit self) {
   claim @company.day == MonthDay { ..old @company.day, number: old @company.day.number + 1 }
   claim @company.release == old @company.release and @follows_schedule_from(old self)
   claim @is_up_to_date()
+  claim every department in @departments { department.has_borrowed_nothing_today() }
 
   // The company gains only what was on offer in a department before today, and a department gives
   // up none of what was released there in the last `sibling_days`.

@@ -165,6 +165,53 @@ test "spending within a guarantee holds no share" {
   expect ledger.outlook("search") == (600, :company_pool)
 }
 
+// Search and mobile are siblings, or else each has a department to itself. There are 400 to share.
+fn two_borrowers(are_siblings: Bool) -> Plan {
+  (search, mobile) = (team_plan("search", 0), team_plan("mobile", 0))
+  departments: List<plan.DepartmentPlan> = if are_siblings {
+    [department_plan("product", 0, [search, mobile])]
+  } else {
+    [department_plan("product", 0, [search]), department_plan("phones", 0, [mobile])]
+  }
+
+  Plan { pool: 400, departments }
+}
+
+test "what was borrowed yesterday doesn't count toward today's share" {
+  var ledger = in_march(two_borrowers(each(true, false)))
+  expect ledger.grants("search", 200) and not ledger.grants("mobile", 201)
+  expect ledger.outlook("search").0 == 0
+
+  ledger.advance_to(2)
+  expect ledger.outlook("search").0 == 100 and ledger.outlook("mobile").0 == 100
+}
+
+test "a new plan's weights apply at once, and what was borrowed today still counts" {
+  are_siblings = each(true, false)
+  var plan = two_borrowers(are_siblings), ledger = in_march(plan)
+  expect ledger.grants("search", 200)
+
+  if are_siblings {
+    plan.departments[0].teams[0].weight = 3
+  } else {
+    plan.departments[0].weight = 3
+  }
+
+  ledger = ledger.revised(plan)
+  expect ledger.outlook("search").0 == 100 and ledger.outlook("mobile").0 == 100
+}
+
+test "the company holds nothing for a department that its own spare units would cover" {
+  var plan = two_borrowers(are_siblings: false)
+  plan.pool += 100
+  plan.departments[1].guarantee = 100
+  plan.departments[1].teams[0].ceiling = 130
+  expect in_march(plan).outlook("search") == (370, :company_share)
+
+  plan.departments[1].teams[0].ceiling = 100
+  expect in_march(plan).outlook("search") == (400, :company_pool)
+}
+
 // On March 6, search has spent its guarantee and the 300 that mobile had on offer. Billing has 300
 // on offer in finance, and the company has 400.
 fn under_way() -> Ledger {

@@ -17,6 +17,16 @@ pub fn available(surplus: Units, asker: Borrower, rivals: [Borrower]) -> Units {
   spec weights = asker.weight + rivals.sum(rival => rival.weight)
   claim result == surplus or asker.taken + result >= whole * asker.weight / weights
 
+  // The asker only goes past its share if that leaves every rival all that it can use of its own.
+  spec owed =
+    rivals.sum(rival => min(max(whole * rival.weight / weights - rival.taken, 0), rival.room))
+  claim result == 0
+    or asker.taken + result <= whole * asker.weight / weights
+    or surplus - result >= owed
+
+  // Nothing more than that is held back.
+  claim surplus - result <= owed
+
   // Shares are of all that there was to borrow today, so that asking first, or in several small
   // requests, gains nothing against a rival.
   pot = surplus + asker.taken + rivals.sum(rival => rival.taken)

@@ -62,6 +62,7 @@ pub fn Team.begin_day(edit self, release: Release, day: MonthDay) -> Units {
   claim @protected == min(old @protected, protection_cap(@plan.guarantee, release, day))
   claim result == old @protected - @protected
   claim @used() == (old self).used() and @plan == old @plan
+  claim @as_borrower().taken == 0
 
   released = max(@protected - protection_cap(@plan.guarantee, release, day), 0)
   @protected -= released
