@@ -1,6 +1,6 @@
 // Runs generated months on a Ledger and on a plain model that follows README.md. The model tracks
 // each released unit by its date, and calls none of the ledger's arithmetic.
-import ./ledger { Ledger, Seat }
+import ./ledger { Ledger, Limit, Seat }
 import ./plan { Plan, Release }
 import ./samples { department_plan, team_plan }
 import ./schedule { MonthDay }
@@ -46,10 +46,24 @@ fn World.plan(self) -> Plan {
   }
 }
 
-data ModelTeam { protected: Int, used: Int = 0, held_through: Int = 1 }
+// `from_department` and `from_company` have the day on which each unit was borrowed.
+data ModelTeam {
+  protected: Int,
+  own: Int = 0,
+  from_department: List<Int> = [],
+  from_company: List<Int> = [],
+  held_through: Int = 1,
+}
+
+fn ModelTeam.used(self) -> Int { @own + @from_department.size + @from_company.size }
 
 // `on_offer` has the day on which each unit was released, oldest first.
 data ModelDepartment { teams: List<ModelTeam>, reserve: Int, on_offer: List<Int> = [] }
+
+fn ModelDepartment.spare(self) -> Int { @reserve + @on_offer.size }
+
+fn ModelDepartment.committed(self) -> Int { @teams.sum(team => team.used() + team.protected) }
+
 data Model { world: World, day: Int = 1, company: Int, departments: List<ModelDepartment> }
 
 fn Model.new(world: World) -> Model {
@@ -97,23 +111,103 @@ fn Model.next_day(edit self) {
 // Spends one unit without regard to weights. Returns false if there's none that the team may have.
 fn Model.take_one(edit self, plan: Plan, d: Place, t: Place) -> Bool {
   edit department = @departments[d]
-  committed = department.teams.sum(team => team.used + team.protected)
-  if department.teams[t].protected > 0 {
-    department.teams[t].protected -= 1
-  } else if department.teams[t].used == plan.departments[d].teams[t].ceiling {
+  is_full = department.committed() == plan.departments[d].ceiling
+  edit team = department.teams[t]
+  if team.protected > 0 {
+    team.protected -= 1
+    team.own += 1
+  } else if team.used() == plan.departments[d].teams[t].ceiling {
     return false
   } else if not department.on_offer.is_empty() {
     department.on_offer.remove(0)
+    team.from_department.push(@day)
   } else if department.reserve > 0 {
     department.reserve -= 1
-  } else if @company > 0 and committed < plan.departments[d].ceiling {
+    team.from_department.push(@day)
+  } else if @company > 0 and not is_full {
     @company -= 1
+    team.from_company.push(@day)
   } else {
     return false
   }
 
-  department.teams[t].used += 1
   true
+}
+
+// A team or a department, as one of those who share a day's surplus. `wants` is the most that may
+// be held for it.
+data Sharer { weight: Int, had_today: Int, wants: Int }
+
+// Counts the units that one sharer may take. Each has to be within its share of all that there was
+// today, or else not be held for anyone.
+fn may_take(surplus: Int, sharers: [Sharer], asker: Int) -> Int {
+  others = (sharers[..asker] + sharers[asker + 1..]).filter(it => it.wants > 0)
+  everyone = others + [sharers[asker]]
+  whole = surplus + everyone.sum(it => it.had_today)
+  weights = everyone.sum(it => it.weight)
+
+  var held = 0, units = 0
+  for other in others {
+    for nth in 1..=other.wants {
+      if (other.had_today + nth) * weights <= whole * other.weight { held += 1 }
+    }
+  }
+
+  Sharer { weight, had_today, .. } = sharers[asker]
+  for nth in 1..=surplus {
+    if (had_today + nth) * weights <= whole * weight or surplus - nth >= held { units += 1 }
+  }
+
+  units
+}
+
+fn Model.team_room(self, plan: Plan, d: Place, t: Place) -> Int {
+  team = @departments[d].teams[t]
+  plan.departments[d].teams[t].ceiling - team.used() - team.protected
+}
+
+fn Model.department_room(self, plan: Plan, d: Place) -> Int {
+  plan.departments[d].ceiling - @departments[d].committed() - @departments[d].spare()
+}
+
+fn Model.team_sharers(self, plan: Plan, d: Place) -> List<Sharer> {
+  List.filled_by(@departments[d].teams.size, t => {
+    team = @departments[d].teams[t]
+    Sharer {
+      weight: plan.departments[d].teams[t].weight,
+      had_today: (team.from_department + team.from_company).count(day => day == @day),
+      wants: if team.held_through >= @day { @team_room(plan, d, t) } else { 0 },
+    }
+  })
+}
+
+fn Model.department_sharers(self, plan: Plan) -> List<Sharer> {
+  List.filled_by(@departments.size, d => {
+    unmet = @team_sharers(plan, d).sum(team => team.wants) - @departments[d].spare()
+    Sharer {
+      weight: plan.departments[d].weight,
+      had_today: @departments[d].teams.sum(team => team.from_company.count(day => day == @day)),
+      wants: min(unmet, @department_room(plan, d)),
+    }
+  })
+}
+
+// Returns what a team may spend, and the nearest limit that stops it there.
+fn Model.outlook(self, plan: Plan, d: Place, t: Place) -> (Int, Limit) {
+  spare = @departments[d].spare()
+  company_share = may_take(@company, @department_sharers(plan), d)
+  offered = spare + min(company_share, @department_room(plan, d))
+  team_share = may_take(offered, @team_sharers(plan, d), t)
+
+  // How much each limit would allow, nearest first. A share is no limit if it's all that there is.
+  var limits: List<(Int, Limit)> = [(@team_room(plan, d, t), :team_ceiling)]
+  if team_share < offered { limits.push((team_share, :department_share)) }
+  limits.push((spare + @department_room(plan, d), :department_ceiling))
+  if company_share < @company { limits.push((spare + company_share, :company_share)) }
+  limits.push((spare + @company, :company_pool))
+
+  (borrowable, limit) = limits.min_by(it => it.0) else panic("there's always a limit")
+  (@departments[d].teams[t].protected + borrowable, limit)
 }
 
 fn Model.most_possible(self, plan: Plan, d: Place, t: Place) -> Int {
@@ -131,6 +225,7 @@ fn Model.has_rival(self, d: Place, t: Place) -> Bool {
 fn ask(edit ledger: Ledger, edit model: Model, plan: Plan, d: Place, t: Place, units: Int) {
   protected = model.departments[d].teams[t].protected
   granted = ledger.spend(Seat { department: d, team: t }, units) is not none
+  expect granted == (units <= model.outlook(plan, d, t).0)
   if units <= protected { expect granted }
   if not model.has_rival(d, t) { expect granted == (units <= model.most_possible(plan, d, t)) }
 
@@ -145,14 +240,19 @@ fn available(ledger: Ledger, d: Place, t: Place) -> Int {
   ledger.allowance(Seat { department: d, team: t }).total()
 }
 
-fn expect_agreement(ledger: Ledger, model: Model) {
+fn expect_agreement(ledger: Ledger, model: Model, plan: Plan) {
   expect ledger.company.surplus == model.company
   for d, expected in model.departments {
     actual = ledger.departments[d]
     expect (actual.reserve, actual.surplus) == (expected.reserve, expected.on_offer.size)
-    expect actual.used == expected.teams.sum(team => team.used)
+    expect actual.used == expected.teams.sum(team => team.used())
     for t, team in expected.teams {
-      expect actual.teams[t].protected == team.protected and actual.teams[t].used() == team.used
+      expect actual.teams[t].protected == team.protected and actual.teams[t].used() == team.used()
+      expect actual.teams[t].from_department == team.from_department.size
+      expect actual.teams[t].from_company == team.from_company.size
+
+      allowance = ledger.allowance(Seat { department: d, team: t })
+      expect (allowance.total(), allowance.limit) == model.outlook(plan, d, t)
     }
   }
 }
@@ -171,7 +271,7 @@ test "the ledger agrees with a model that tracks every unit" (world: World, step
       }
     }
 
-    expect_agreement(ledger, model)
+    expect_agreement(ledger, model, plan)
   }
 
   // Shares never deadlock: if every team keeps asking, all that anyone may have gets spent.
