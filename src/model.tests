@@ -1,50 +1,9 @@
 // Runs generated months on a Ledger and on a plain model that follows README.md. The model tracks
-// each released unit by its date, and calls none of the ledger's arithmetic.
+// each released or borrowed unit by its date, and calls none of the ledger's arithmetic.
+import ./drafts { department_name, Draft, Edits, FewDays, Pick, Small, team_name, Terms, World }
 import ./ledger { Ledger, Limit, Seat }
-import ./plan { Plan, Release }
-import ./samples { department_plan, team_plan }
+import ./plan { Conflict }
 import ./schedule { MonthDay }
-
-type Small = Int where 0 <= it <= 60
-type SmallWeight = Int where 1 <= it <= 3
-type Place = Int where 0 <= it <= 1
-type MonthLength = Int where 28 <= it <= 31
-type FewDays = Int where 1 <= it <= 6
-
-// `headroom` is how far the ceiling is above the guarantee. For a department, `units` is the part
-// of its guarantee that no team has.
-data Terms { units: Small, headroom: Small, weight: SmallWeight }
-data DepartmentTerms { terms: Terms, teams: [Terms; 2] }
-
-data World {
-  unassigned: Small,
-  days: MonthLength,
-  days_before_release: FewDays,
-  sibling_days: FewDays,
-  departments: [DepartmentTerms; 2],
-}
-
-type Step = ask(Place, Place, Small) | ask_for_all(Place, Place) | wait(FewDays)
-
-fn World.plan(self) -> Plan {
-  var departments = List<plan.DepartmentPlan>()
-  for d, each_one in @departments {
-    var teams = List<plan.TeamPlan>()
-    for t, terms in each_one.teams {
-      teams.push(team_plan("t{d}{t}", terms.units, terms.units + terms.headroom, terms.weight))
-    }
-
-    Terms { units, headroom, weight } = each_one.terms
-    guarantee = units + teams.sum(team => team.guarantee)
-    departments.push(department_plan("d{d}", guarantee, teams, guarantee + headroom, weight))
-  }
-
-  Plan {
-    pool: @unassigned + departments.sum(department => department.guarantee),
-    release: Release { from_day: @days_before_release + 1, sibling_days: @sibling_days },
-    departments,
-  }
-}
 
 // `from_department` and `from_company` have the day on which each unit was borrowed.
 data ModelTeam {
@@ -52,7 +11,7 @@ data ModelTeam {
   own: Int = 0,
   from_department: List<Int> = [],
   from_company: List<Int> = [],
-  held_through: Int = 1,
+  held_through: Int,
 }
 
 fn ModelTeam.used(self) -> Int { @own + @from_department.size + @from_company.size }
@@ -64,59 +23,58 @@ fn ModelDepartment.spare(self) -> Int { @reserve + @on_offer.size }
 
 fn ModelDepartment.committed(self) -> Int { @teams.sum(team => team.used() + team.protected) }
 
-data Model { world: World, day: Int = 1, company: Int, departments: List<ModelDepartment> }
+data Model { draft: Draft, days: Int, day: Int, company: Int, departments: List<ModelDepartment> }
 
-fn Model.new(world: World) -> Model {
-  departments = world.departments.map(it => ModelDepartment {
-    teams: it.teams.map(terms => ModelTeam { protected: terms.units }),
-    reserve: it.terms.units,
+fn Model.new(draft: Draft, days: Int, day: Int) -> Model {
+  departments = draft.departments.map(it => ModelDepartment {
+    teams: it.teams.map(terms => ModelTeam { protected: terms.guarantee, held_through: day }),
+    reserve: it.terms.guarantee - it.teams.sum(terms => terms.guarantee),
   })
 
-  Model { world, company: world.unassigned, departments }
+  company = draft.pool - draft.departments.sum(it => it.terms.guarantee)
+  Model { draft, days, day, company, departments }
 }
 
-// Releases one unit at a time, for as long as the rest would still cover the steps that are left.
-fn release(edit protected: Int, guarantee: Int, world: World, day: Int, edit on_offer: List<Int>) {
-  steps = world.days - world.days_before_release + 1
-  steps_left = min(world.days - day + 1, steps)
-  while protected > 0 and (protected - 1) * steps >= guarantee * steps_left {
-    protected -= 1
-    on_offer.push(day)
-  }
+// Counts off one unit at a time, for as long as the rest would still cover the steps that are left.
+fn Model.due(self, protected: Int, guarantee: Int) -> Int {
+  steps = @days - @draft.release.from_day + 2
+  steps_left = min(@days - @day + 1, steps)
+  var kept = protected
+  while kept > 0 and (kept - 1) * steps >= guarantee * steps_left { kept -= 1 }
+  protected - kept
 }
 
 fn Model.next_day(edit self) {
   @day += 1
-  for d in 0..2 {
-    terms = @world.departments[d]
-    edit department = @departments[d]
-    for t in 0..2 {
-      release(
-        edit department.teams[t].protected,
-        terms.teams[t].units,
-        @world,
-        @day,
-        edit department.on_offer,
-      )
+  for d in 0..@departments.size {
+    planned = @draft.departments[d]
+    unassigned = planned.terms.guarantee - planned.teams.sum(terms => terms.guarantee)
+    var released = @due(@departments[d].reserve, unassigned)
+    @departments[d].reserve -= released
+    for t, terms in planned.teams {
+      due = @due(@departments[d].teams[t].protected, terms.guarantee)
+      @departments[d].teams[t].protected -= due
+      released += due
     }
 
-    release(edit department.reserve, terms.terms.units, @world, @day, edit department.on_offer)
-    while department.on_offer.first() is some(released) and @day - released >= @world.sibling_days {
-      department.on_offer.remove(0)
+    edit on_offer = @departments[d].on_offer
+    on_offer.grow_by(released, @day)
+    while on_offer.first() is some(since) and @day - since >= @draft.release.sibling_days {
+      on_offer.remove(0)
       @company += 1
     }
   }
 }
 
 // Spends one unit without regard to weights. Returns false if there's none that the team may have.
-fn Model.take_one(edit self, plan: Plan, d: Place, t: Place) -> Bool {
+fn Model.take_one(edit self, d: Int, t: Int) -> Bool {
   edit department = @departments[d]
-  is_full = department.committed() == plan.departments[d].ceiling
+  is_full = department.committed() == @draft.departments[d].terms.ceiling
   edit team = department.teams[t]
   if team.protected > 0 {
     team.protected -= 1
     team.own += 1
-  } else if team.used() == plan.departments[d].teams[t].ceiling {
+  } else if team.used() == @draft.departments[d].teams[t].ceiling {
     return false
   } else if not department.on_offer.is_empty() {
     department.on_offer.remove(0)
@@ -161,48 +119,48 @@ fn may_take(surplus: Int, sharers: [Sharer], asker: Int) -> Int {
   units
 }
 
-fn Model.team_room(self, plan: Plan, d: Place, t: Place) -> Int {
+fn Model.team_room(self, d: Int, t: Int) -> Int {
   team = @departments[d].teams[t]
-  plan.departments[d].teams[t].ceiling - team.used() - team.protected
+  @draft.departments[d].teams[t].ceiling - team.used() - team.protected
 }
 
-fn Model.department_room(self, plan: Plan, d: Place) -> Int {
-  plan.departments[d].ceiling - @departments[d].committed() - @departments[d].spare()
+fn Model.department_room(self, d: Int) -> Int {
+  @draft.departments[d].terms.ceiling - @departments[d].committed() - @departments[d].spare()
 }
 
-fn Model.team_sharers(self, plan: Plan, d: Place) -> List<Sharer> {
+fn Model.team_sharers(self, d: Int) -> List<Sharer> {
   List.filled_by(@departments[d].teams.size, t => {
     team = @departments[d].teams[t]
     Sharer {
-      weight: plan.departments[d].teams[t].weight,
+      weight: @draft.departments[d].teams[t].weight,
       had_today: (team.from_department + team.from_company).count(day => day == @day),
-      wants: if team.held_through >= @day { @team_room(plan, d, t) } else { 0 },
+      wants: if team.held_through >= @day { @team_room(d, t) } else { 0 },
     }
   })
 }
 
-fn Model.department_sharers(self, plan: Plan) -> List<Sharer> {
+fn Model.department_sharers(self) -> List<Sharer> {
   List.filled_by(@departments.size, d => {
-    unmet = @team_sharers(plan, d).sum(team => team.wants) - @departments[d].spare()
+    unmet = @team_sharers(d).sum(team => team.wants) - @departments[d].spare()
     Sharer {
-      weight: plan.departments[d].weight,
+      weight: @draft.departments[d].terms.weight,
       had_today: @departments[d].teams.sum(team => team.from_company.count(day => day == @day)),
-      wants: min(unmet, @department_room(plan, d)),
+      wants: min(unmet, @department_room(d)),
     }
   })
 }
 
 // Returns what a team may spend, and the nearest limit that stops it there.
-fn Model.outlook(self, plan: Plan, d: Place, t: Place) -> (Int, Limit) {
+fn Model.outlook(self, d: Int, t: Int) -> (Int, Limit) {
   spare = @departments[d].spare()
-  company_share = may_take(@company, @department_sharers(plan), d)
-  offered = spare + min(company_share, @department_room(plan, d))
-  team_share = may_take(offered, @team_sharers(plan, d), t)
+  company_share = may_take(@company, @department_sharers(), d)
+  offered = spare + min(company_share, @department_room(d))
+  team_share = may_take(offered, @team_sharers(d), t)
 
   // How much each limit would allow, nearest first. A share is no limit if it's all that there is.
-  var limits: List<(Int, Limit)> = [(@team_room(plan, d, t), :team_ceiling)]
+  var limits: List<(Int, Limit)> = [(@team_room(d, t), :team_ceiling)]
   if team_share < offered { limits.push((team_share, :department_share)) }
-  limits.push((spare + @department_room(plan, d), :department_ceiling))
+  limits.push((spare + @department_room(d), :department_ceiling))
   if company_share < @company { limits.push((spare + company_share, :company_share)) }
   limits.push((spare + @company, :company_pool))
 
@@ -210,83 +168,182 @@ fn Model.outlook(self, plan: Plan, d: Place, t: Place) -> (Int, Limit) {
   (@departments[d].teams[t].protected + borrowable, limit)
 }
 
-fn Model.most_possible(self, plan: Plan, d: Place, t: Place) -> Int {
+fn Model.most_possible(self, d: Int, t: Int) -> Int {
   var trial = copy self, units = 0
-  while trial.take_one(plan, d, t) { units += 1 }
+  while trial.take_one(d, t) { units += 1 }
   units
 }
 
-fn Model.has_rival(self, d: Place, t: Place) -> Bool {
-  [(0, 0), (0, 1), (1, 0), (1, 1)].any(((other_d, other_t)) => {
+fn Model.has_rival(self, d: Int, t: Int) -> Bool {
+  @draft.open_teams().any(((other_d, other_t)) => {
     (other_d, other_t) != (d, t) and @departments[other_d].teams[other_t].held_through >= @day
   })
 }
 
-fn ask(edit ledger: Ledger, edit model: Model, plan: Plan, d: Place, t: Place, units: Int) {
-  protected = model.departments[d].teams[t].protected
-  granted = ledger.spend(Seat { department: d, team: t }, units) is not none
-  expect granted == (units <= model.outlook(plan, d, t).0)
-  if units <= protected { expect granted }
-  if not model.has_rival(d, t) { expect granted == (units <= model.most_possible(plan, d, t)) }
-
+fn Model.ask(edit self, d: Int, t: Int, units: Int) -> Bool {
+  granted = units <= @outlook(d, t).0
+  if units > @departments[d].teams[t].protected { @departments[d].teams[t].held_through = @day + 1 }
   if granted {
-    for _ in 0..units { expect model.take_one(plan, d, t) }
+    for _ in 0..units { expect @take_one(d, t) }
   }
 
-  if units > protected { model.departments[d].teams[t].held_through = model.day + 1 }
+  granted
 }
 
-fn available(ledger: Ledger, d: Place, t: Place) -> Int {
-  ledger.allowance(Seat { department: d, team: t }).total()
+fn Model.used(self) -> Int { @departments.sum(it => it.teams.sum(team => team.used())) }
+
+fn is_cut(was: Terms, now: Terms) -> Bool {
+  now.guarantee < was.guarantee or (was.is_open and not now.is_open)
 }
 
-fn expect_agreement(ledger: Ledger, model: Model, plan: Plan) {
-  expect ledger.company.surplus == model.company
-  for d, expected in model.departments {
-    actual = ledger.departments[d]
-    expect (actual.reserve, actual.surplus) == (expected.reserve, expected.on_offer.size)
-    expect actual.used == expected.teams.sum(team => team.used())
-    for t, team in expected.teams {
-      expect actual.teams[t].protected == team.protected and actual.teams[t].used() == team.used()
-      expect actual.teams[t].from_department == team.from_department.size
-      expect actual.teams[t].from_company == team.from_company.size
+// Moves one department to its new terms, and returns what's wrong with those.
+fn Model.revise_department(edit self, d: Int, draft: Draft) -> List<Conflict> {
+  was = @draft.departments.get(d) else drafts.DepartmentDraft { terms: Terms {}, teams: [] }
+  now = draft.departments[d]
+  if d == @departments.size { @departments.push(ModelDepartment { teams: [], reserve: 0 }) }
 
-      allowance = ledger.allowance(Seat { department: d, team: t })
-      expect (allowance.total(), allowance.limit) == model.outlook(plan, d, t)
+  var conflicts = List<Conflict>()
+  edit department = @departments[d]
+  department.reserve += now.terms.guarantee - was.terms.guarantee
+  @company -= now.terms.guarantee - was.terms.guarantee
+  for t, terms in now.teams {
+    earlier = was.teams.get(t) else Terms {}
+    if t == department.teams.size {
+      department.teams.push(ModelTeam { protected: 0, held_through: @day })
+    }
+
+    for _ in earlier.guarantee..terms.guarantee {
+      department.teams[t].protected += 1
+      if department.reserve > 0 {
+        department.reserve -= 1
+      } else if not department.on_offer.is_empty() {
+        department.on_offer.remove(0)
+      } else {
+        @company -= 1
+      }
+    }
+
+    name = team_name(d, t)
+    if is_cut(earlier, terms) { conflicts.push(Conflict { kind: :guarantee_cut, name }) }
+    if department.teams[t].used() + department.teams[t].protected > terms.ceiling {
+      conflicts.push(Conflict { kind: :ceiling_too_low, name })
     }
   }
+
+  name = department_name(d)
+  if is_cut(was.terms, now.terms) { conflicts.push(Conflict { kind: :guarantee_cut, name }) }
+  if department.committed() + department.spare() > now.terms.ceiling {
+    conflicts.push(Conflict { kind: :ceiling_too_low, name })
+  }
+
+  conflicts
 }
 
-test "the ledger agrees with a model that tracks every unit" (world: World, steps: List<Step>) {
-  plan = world.plan()
-  var ledger = Ledger.open(plan, MonthDay { number: 1, last: world.days }), model = Model(world)
+// Takes up a new plan, or else returns every reason why it can't.
+fn Model.revise(edit self, draft: Draft) -> List<Conflict> {
+  if @used() == 0 {
+    self = Model(draft, @days, @day)
+    return []
+  }
+
+  var next = copy self, conflicts = List<Conflict>()
+  for d in 0..draft.departments.size { conflicts += next.revise_department(d, draft) }
+  next.company += draft.pool - @draft.pool
+  next.draft = draft
+  if next.company < 0 { conflicts.push(Conflict { kind: :pool_too_small }) }
+  if draft.release != @draft.release { conflicts.push(Conflict { kind: :schedule_changed }) }
+  if conflicts.is_empty() { self = next }
+  conflicts
+}
+
+fn seat_of(ledger: Ledger, d: Int, t: Int) -> Seat {
+  ledger.find(team_name(d, t)) else panic("a planned team has no account")
+}
+
+fn ask(edit ledger: Ledger, edit model: Model, d: Int, t: Int, units: Int) {
+  granted = ledger.spend(seat_of(ledger, d, t), units) is not none
+  if units <= model.departments[d].teams[t].protected { expect granted }
+  if not model.has_rival(d, t) { expect granted == (units <= model.most_possible(d, t)) }
+  expect granted == model.ask(d, t, units)
+}
+
+fn ask_for_all(edit ledger: Ledger, edit model: Model, d: Int, t: Int) {
+  ask(edit ledger, edit model, d, t, ledger.allowance(seat_of(ledger, d, t)).total())
+}
+
+fn revise(edit ledger: Ledger, edit model: Model, draft: Draft) {
+  conflicts = model.revise(draft)
+  ledger = ledger.revised(draft.plan()) catch conflict {
+    expect conflicts.has(conflict)
+    return
+  }
+
+  expect conflicts.is_empty()
+}
+
+fn expect_agreement(ledger: Ledger, model: Model) {
+  expect ledger.company.surplus == model.company
+  expect ledger.departments.size == model.draft.departments.count(it => it.terms.is_open)
+  for d, expected in model.departments {
+    if not model.draft.departments[d].terms.is_open { continue }
+
+    actual = ledger.departments.first_where(it => it.name == department_name(d))
+      else panic("a planned department has no account")
+    expect (actual.reserve, actual.surplus) == (expected.reserve, expected.on_offer.size)
+    expect actual.used == expected.teams.sum(team => team.used())
+    expect actual.teams.size == model.draft.departments[d].teams.count(it => it.is_open)
+  }
+
+  for (d, t) in model.draft.open_teams() {
+    seat = seat_of(ledger, d, t)
+    (actual, expected) = (ledger.team(seat), model.departments[d].teams[t])
+    expect actual.protected == expected.protected and actual.used() == expected.used()
+    expect actual.from_department == expected.from_department.size
+    expect actual.from_company == expected.from_company.size
+
+    allowance = ledger.allowance(seat)
+    expect (allowance.total(), allowance.limit) == model.outlook(d, t)
+  }
+}
+
+type MonthLength = Int where 28 <= it <= 31
+type OpeningDay = Int where 1 <= it <= 28
+type Step = ask(Pick, Small) | ask_for_all(Pick) | wait(FewDays) | revise(Edits)
+
+test "the ledger agrees with a model that tracks every unit" (
+  world: World,
+  days: MonthLength,
+  opens_late: OpeningDay?,
+  steps: List<Step>,
+) {
+  var model = Model(world.draft(), days, opens_late else 1)
+  var ledger = Ledger.open(model.draft.plan(), MonthDay { number: model.day, last: days })
   for step in steps {
     match step {
-      :ask(d, t, units) => ask(edit ledger, edit model, plan, d, t, units)
-      :ask_for_all(d, t) => ask(edit ledger, edit model, plan, d, t, available(ledger, d, t))
-      :wait(days) => {
-        day = min(model.day + days, world.days)
+      :ask(pick, units) => if model.draft.pick_team(pick) is some((d, t)) {
+        ask(edit ledger, edit model, d, t, units)
+      }
+      :ask_for_all(pick) => if model.draft.pick_team(pick) is some((d, t)) {
+        ask_for_all(edit ledger, edit model, d, t)
+      }
+      :wait(waited) => {
+        day = min(model.day + waited, days)
         ledger.advance_to(day)
         while model.day < day { model.next_day() }
       }
+      :revise(edits) => revise(edit ledger, edit model, model.draft.edited(edits))
     }
 
-    expect_agreement(ledger, model, plan)
+    expect_agreement(ledger, model)
   }
 
   // Shares never deadlock: if every team keeps asking, all that anyone may have gets spent.
+  teams = model.draft.open_teams()
   loop {
     used = ledger.used()
-    for d in 0..2 {
-      for t in 0..2 {
-        ask(edit ledger, edit model, plan, d, t, available(ledger, d, t))
-      }
-    }
-
+    for (d, t) in teams { ask_for_all(edit ledger, edit model, d, t) }
     if ledger.used() == used { break }
   }
 
-  for d in 0..2 {
-    for t in 0..2 { expect model.most_possible(plan, d, t) == 0 }
-  }
+  for (d, t) in teams { expect model.most_possible(d, t) == 0 }
 }
