@@ -1,4 +1,6 @@
 // The stored data, and the rules that every change to it has to pass.
+part ledger_change
+
 import error
 import time { Date, YearMonth }
 import server/saved_state { Tx }
@@ -6,7 +8,8 @@ import server/store
 import ./access
 import ./department { Department }
 import ./ledger { Company, Ledger }
-import ./plan { Name, Plan }
+import ./plan { Name, Plan, Release }
+import ./safeguards { Span }
 import ./schedule { MonthDay }
 
 // An application spends its team's units. A lead only looks at them.
@@ -116,6 +119,24 @@ pub State is saved_state.Stored {
     })
 
     tx.guard_rule("a team's usage only grows, and only by its own applications", is_charged_fairly)
+
+    if has_same_ledgers(before, after) { return }
+
+    today = MonthDay.of(time.date(tx.now))
+    change = LedgerChange.of(before, this_month, today, is_admin)
+    tx.guard_rule(
+      "accounts are saved as of today, on the month's schedule",
+      change.is_dated(before, after),
+    )
+
+    is_protected = change.all_rows(before, after, (old_row, new_row) => {
+      safeguards.keeps_protection(old_row, new_row, change.span)
+    })
+
+    tx.guard_rule(
+      "protected units are only spent by their owners, or released on schedule",
+      is_protected,
+    )
   }
 }
 

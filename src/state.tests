@@ -1,30 +1,48 @@
 // These tests break each rule in `State.rules` on purpose. The routes never do, so nothing else
 // would notice if a rule were weakened.
+import ./ledger { Seat }
 import ./samples { department_plan, march_first, team_plan }
 
 const march = YearMonth { year: 2027, month: 3 }
 const february = YearMonth { year: 2027, month: 2 }
 
-// Returns whether the rules let `user_id` make this edit in March.
-fn is_allowed(before: State, user_id: Str, make_edit: fn(edit State)) -> Bool {
+// Returns the first rule that `user_id` would break by making this edit on that day in March.
+fn broken_rule(before: State, user_id: Str, day: time.Day = 1, make_edit: fn(edit State)) -> Text? {
   role = if user_id == "admin" { access.admin_role } else { 0 }
-  var after = copy before, tx = saved_state.fake_tx(user_id, march.first_day().start_of_day(), role)
+  var after = copy before, tx = saved_state.fake_tx(user_id, on(day).start_of_day(), role)
   make_edit(edit after)
   saved_state.run_rules(before, after, edit tx)
-  tx.broken_rule is none
+  tx.broken_rule.map(name => "{name}")
+}
+
+fn on(day: time.Day) -> Date { Date { year: 2027, month: 3, day } }
+
+fn is_allowed(before: State, user_id: Str, day: time.Day = 1, make_edit: fn(edit State)) -> Bool {
+  broken_rule(before, user_id, day, make_edit) is none
+}
+
+// Several rules may refuse one edit, so this looks for some words from the right one's name.
+fn breaks(
+  rule: Str,
+  before: State,
+  user_id: Str,
+  day: time.Day = 1,
+  make_edit: fn(edit State),
+) -> Bool {
+  broken_rule(before, user_id, day, make_edit)?.contains(rule) == true
 }
 
 test "only the administrator changes plans, and never a past month's" {
   plan = Plan { pool: 1, departments: [] }
   expect is_allowed(State {}, "admin", state => state.plans.put(march, plan))
-  expect not is_allowed(State {}, "admin", state => state.plans.put(february, plan))
-  expect not is_allowed(State {}, "app", state => state.plans.put(march, plan))
+  expect breaks("plans", State {}, "admin", state => state.plans.put(february, plan))
+  expect breaks("plans", State {}, "app", state => state.plans.put(march, plan))
 }
 
 test "only the administrator changes keys" {
   key = TeamKey { team: "search", role: :app, hash: "00" }
   expect is_allowed(State {}, "admin", state => state.keys.put("new", key))
-  expect not is_allowed(State {}, "app", state => state.keys.put("new", key))
+  expect breaks("keys", State {}, "app", state => state.keys.put("new", key))
 }
 
 fn small_ledger() -> Ledger {
@@ -34,14 +52,19 @@ fn small_ledger() -> Ledger {
 
 test "a past month's accounts never change" {
   expect is_allowed(State {}, "admin", state => state.save_ledger(march, small_ledger()))
-  expect not is_allowed(State {}, "admin", state => state.save_ledger(february, small_ledger()))
+  expect breaks(
+    "past month",
+    State {},
+    "admin",
+    state => state.save_ledger(february, small_ledger()),
+  )
 }
 
 test "no unit of the pool is made or lost" {
   var before = State {}
   before.save_ledger(march, small_ledger())
-  expect not is_allowed(before, "admin", state => state.departments.remove((march, 0)))
-  expect not is_allowed(before, "admin", state => {
+  expect breaks("made or lost", before, "admin", state => state.departments.remove((march, 0)))
+  expect breaks("made or lost", before, "admin", state => {
     _ = state.companies.update(march, company => company.surplus += 1)
   })
 }
@@ -58,10 +81,143 @@ test "a team's usage only grows, and only by its own applications" {
   before.keys.put("lead", TeamKey { team: "search", role: :lead, hash: "01" })
   before.save_ledger(march, small_ledger())
   expect is_allowed(before, "app", state => spend_one(edit state, "search"))
-  expect not is_allowed(before, "app", state => spend_one(edit state, "mobile"))
-  expect not is_allowed(before, "lead", state => spend_one(edit state, "search"))
-  expect not is_allowed(before, "admin", state => spend_one(edit state, "search"))
+  expect breaks("usage", before, "app", state => spend_one(edit state, "mobile"))
+  expect breaks("usage", before, "lead", state => spend_one(edit state, "search"))
+  expect breaks("usage", before, "admin", state => spend_one(edit state, "search"))
 
   spend_one(edit before, "search")
-  expect not is_allowed(before, "app", state => state.save_ledger(march, small_ledger()))
+  expect breaks("usage", before, "app", state => state.save_ledger(march, small_ledger()))
+}
+
+// An idle team releases 100 units a day from March 2, and so does the reserve.
+fn steady_plan() -> Plan {
+  teams = [team_plan("search", 3100), team_plan("mobile", 3100)]
+  Plan {
+    pool: 9400,
+    release: Release { from_day: 2, sibling_days: 3 },
+    departments: [department_plan("product", 9300, teams)],
+  }
+}
+
+// Search may have spent on March 1, which saves the month's first rows.
+fn steady_state(has_spent: Bool) -> State {
+  var state = State {}
+  state.keys.put("app", TeamKey { team: "search", role: :app, hash: "00" })
+  state.plans.put(march, steady_plan())
+  if has_spent { spend_one(edit state, "search") }
+  state
+}
+
+fn ledger_of(state: State, day: time.Day) -> Ledger {
+  state.ledger_on(on(day)) else panic("there's no ledger")
+}
+
+// Saves a ledger as if it were that of another day.
+fn save_as_of(edit state: State, ledger: Ledger, day: time.Day) {
+  state.save_ledger(march, ledger)
+  state.companies.put(march, Company { ..ledger.company, day: MonthDay.of(on(day)) })
+}
+
+test "accounts are saved as of today, on the month's schedule" {
+  before = steady_state(has_spent: each(false, true))
+  expect is_allowed(before, "app", 9, state => state.save_ledger(march, ledger_of(before, 9)))
+  for day in [8, 10] {
+    expect breaks(
+      "today",
+      before,
+      "app",
+      9,
+      state => state.save_ledger(march, ledger_of(before, day)),
+    )
+  }
+
+  expect breaks("today", before, "app", 9, state => {
+    state.save_ledger(march, ledger_of(before, 9))
+    _ = state.companies.update(march, company => company.release.sibling_days = 1)
+  })
+
+  expect breaks("today", before, "admin", 9, state => {
+    state.save_ledger(march, ledger_of(before, 9))
+    state.save_ledger(YearMonth { year: 2027, month: 4 }, small_ledger())
+  })
+
+  // A late first plan that's dated March 1 would have 19 days of releases made at once.
+  expect breaks("today", State {}, "admin", 20, state => state.save_ledger(march, small_ledger()))
+}
+
+test "a write after the clock is set back keeps the ledger's date" {
+  var before = steady_state(has_spent: true)
+  before.save_ledger(march, ledger_of(before, 9))
+  expect is_allowed(before, "app", 4, state => spend_one(edit state, "search"))
+  expect breaks("today", before, "app", 4, state => save_as_of(edit state, ledger_of(before, 9), 4))
+}
+
+test "neither a team's units nor a reserve are released ahead of the schedule" {
+  var plan = steady_plan(), before = steady_state(has_spent: false)
+  if each(false, true) {
+    plan.departments[0].guarantee = 6200
+  } else {
+    plan.departments[0].teams = []
+  }
+
+  before.plans.put(march, plan)
+  if each(false, true) { before.save_ledger(march, ledger_of(before, 5)) }
+  for user_id in ["app", "admin"] {
+    expect is_allowed(before, user_id, 9, state => save_as_of(edit state, ledger_of(before, 9), 9))
+    expect breaks("protected", before, user_id, 9, state => {
+      save_as_of(edit state, ledger_of(before, 10), 9)
+    })
+  }
+}
+
+test "a guarantee is only taken back by the administrator, before anything is spent" {
+  var plan = steady_plan()
+  match each(0..4) {
+    0 => plan.departments[0].teams[1].guarantee -= 1
+    1 => plan.departments[0].teams[1].name = "phones"
+    2 => plan.departments[0].teams.truncate(1)
+    else => plan.departments[0].guarantee -= 1
+  }
+
+  for has_spent in [false, true] {
+    var ledger = Ledger.open(plan, march_first)
+    if has_spent { _ = ledger.spend(Seat { department: 0, team: 0 }, 1) }
+    before = steady_state(has_spent)
+    expect breaks("protected", before, "app", state => state.save_ledger(march, ledger))
+    expect is_allowed(before, "admin", state => state.save_ledger(march, ledger)) == not has_spent
+  }
+}
+
+test "a month's first write can't leave out a department" {
+  empty = Ledger.open(Plan { ..steady_plan(), departments: [] }, march_first)
+  before = steady_state(has_spent: false)
+  expect breaks("protected", before, "app", state => state.save_ledger(march, empty))
+  expect is_allowed(before, "admin", state => state.save_ledger(march, empty))
+}
+
+test "a plan that's set late, or what one adds, starts out protected in full" {
+  late = Ledger.open(steady_plan(), MonthDay.of(on(20)))
+  caught_up = ledger_of(steady_state(has_spent: false), 20)
+  expect is_allowed(State {}, "admin", 20, state => state.save_ledger(march, late))
+  expect breaks("protected", State {}, "admin", 20, state => state.save_ledger(march, caught_up))
+
+  var plan = steady_plan()
+  plan.pool += 310
+  plan.departments[0].guarantee += 310
+  match each(0..3) {
+    0 => plan.departments[0].teams[1].guarantee += 310
+    1 => plan.departments[0].teams.push(team_plan("video", 310))
+    else => {}
+  }
+
+  before = steady_state(has_spent: true)
+  expect is_allowed(before, "admin", 9, state => {
+    state.save_ledger(march, ledger_of(before, 9).revised(plan))
+  })
+
+  expect breaks("protected", before, "admin", 9, state => {
+    var backdated = ledger_of(before, 1).revised(plan)
+    backdated.advance_to(9)
+    state.save_ledger(march, backdated)
+  })
 }

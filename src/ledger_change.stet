@@ -1,0 +1,62 @@
+// Finds what one write did to the month's ledger, for `State.rules`. Apart from a month's first
+// write and the administrator's, it reads only the rows that changed.
+part of state
+
+fn has_same_ledgers(before: State, after: State) -> Bool {
+  after.companies.all_changes(before.companies, (_, _, _) => false)
+    and after.departments.all_changes(before.departments, (_, _, _) => false)
+}
+
+// What a write to this month's ledger is judged against.
+data LedgerChange {
+  month: YearMonth,
+  span: Span,
+
+  // If the month has no rows yet, the departments that its plan opens with.
+  opening: List<Department>,
+
+  // The administrator may start a month afresh until something has been spent in it.
+  may_restart: Bool,
+}
+
+fn LedgerChange.of(
+  before: State,
+  month: YearMonth,
+  today: MonthDay,
+  is_admin: Bool,
+) -> LedgerChange {
+  opening = if before.companies.has(month) { none } else { before.last_saved_ledger(month) }
+  company = before.companies.get(month) else opening?.company
+  from = company?.day else today
+  to = if from.number > today.number { from } else { today }
+  LedgerChange {
+    month,
+    span: Span { release: company?.release else Release {}, from, to },
+    opening: opening?.departments else [],
+    may_restart: is_admin
+      and before.departments.all().under(month).values().all(it => it.used == 0),
+  }
+}
+
+// An earlier date would bring releases forward for the next write, and a later one for this.
+fn LedgerChange.is_dated(self, before: State, after: State) -> Bool {
+  company = after.companies.get(@month) else return false
+  company.day == @span.to
+    and (company.release == @span.release or @may_restart)
+    and after.companies.all_changes(before.companies, (month, _, _) => month == @month)
+    and after.departments.all_changes(before.departments, ((month, _), _, _) => month == @month)
+}
+
+// Whether `rule` holds from each changed department's old row to its new one.
+fn LedgerChange.all_rows(
+  self,
+  before: State,
+  after: State,
+  rule: fn(Department?, Department?) -> Bool,
+) -> Bool {
+  has_every_row = @opening.is_empty() or after.departments.count_under(@month) >= @opening.size
+  (has_every_row or @may_restart)
+    and after.departments.all_changes(before.departments, ((_, at), old_row, new_row) => {
+      rule(old_row else @opening.get(at), new_row) or (@may_restart and rule(none, new_row))
+    })
+}

@@ -1,0 +1,55 @@
+// What one write may do to a department's stored row. `State.rules` applies these to every write,
+// so they share no code with the ledger's own steps, apart from the schedule, which is proved.
+import ./department { Department }
+import ./plan { Release, Units }
+import ./schedule { MonthDay, protection_cap }
+
+// The days that a write covers: from the one that the row was saved on, to the one it's saved on
+// now.
+pub data Span { release: Release, from: MonthDay, to: MonthDay }
+
+// What has to be left of some protected units once the releases up to `day` have been made.
+fn Span.left_on(self, day: MonthDay, protected: Units, guarantee: Units) -> Units {
+  if day.number <= @from.number { return protected }
+  min(protected, protection_cap(guarantee, @release, day))
+}
+
+fn unassigned(row: Department) -> Units {
+  row.guarantee - row.teams.sum(team => team.plan.guarantee)
+}
+
+fn borrowed_within(row: Department) -> Int { row.teams.sum(team => team.from_department) }
+
+// Whether all of a new row's guarantees are still protected, or were spent by their owners.
+fn is_whole(row: Department) -> Bool {
+  row.teams.all(team => team.released == 0)
+    and row.reserve + borrowed_within(row) >= unassigned(row)
+}
+
+// Whether each team, and the reserve, has lost no protected unit but those that the schedule
+// released and those that its owners spent. What's added to a guarantee has to be protected too.
+pub fn keeps_protection(old_row: Department?, new_row: Department?, span: Span) -> Bool {
+  now = new_row else return old_row is none
+  was = old_row else return is_whole(now)
+  if now.name != was.name or now.guarantee < was.guarantee or now.teams.size < was.teams.size {
+    return false
+  }
+
+  for at, team in now.teams {
+    earlier = was.teams.get(at) else {
+      if team.released > 0 { return false }
+      continue
+    }
+
+    added = team.plan.guarantee - earlier.plan.guarantee
+    spent = team.used_own - earlier.used_own
+    left = span.left_on(span.to, earlier.protected, earlier.plan.guarantee)
+    if team.plan.name != earlier.plan.name or added < 0 or team.protected < left + added - spent {
+      return false
+    }
+  }
+
+  added = unassigned(now) - unassigned(was)
+  spent = borrowed_within(now) - borrowed_within(was)
+  now.reserve >= span.left_on(span.to, was.reserve, unassigned(was)) + added - spent
+}
