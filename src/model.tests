@@ -3,6 +3,7 @@
 import ./drafts { department_name, Draft, Edits, FewDays, Pick, Small, team_name, Terms, World }
 import ./ledger { Ledger, Limit, Seat }
 import ./plan { Conflict }
+import ./safeguards { Span }
 import ./schedule { MonthDay }
 
 // `from_department` and `from_company` have the day on which each unit was borrowed.
@@ -306,6 +307,15 @@ fn expect_agreement(ledger: Ledger, model: Model) {
   }
 }
 
+// A safeguard that refused an honest write would be a 500 for its caller.
+fn expect_safeguards_allow(saved: Ledger, ledger: Ledger) {
+  span = Span { release: saved.company.release, from: saved.company.day, to: ledger.company.day }
+  for at, row in ledger.departments {
+    expect safeguards.keeps_protection(saved.departments.get(at), row, span)
+    expect safeguards.keeps_offers(saved.departments.get(at), row, span)
+  }
+}
+
 type MonthLength = Int where 28 <= it <= 31
 type OpeningDay = Int where 1 <= it <= 28
 type Step = ask(Pick, Small) | ask_for_all(Pick) | wait(FewDays) | revise(Edits)
@@ -318,6 +328,7 @@ test "the ledger agrees with a model that tracks every unit" (
 ) {
   var model = Model(world.draft(), days, opens_late else 1)
   var ledger = Ledger.open(model.draft.plan(), MonthDay { number: model.day, last: days })
+  var saved = copy ledger
   for step in steps {
     match step {
       :ask(pick, units) => if model.draft.pick_team(pick) is some((d, t)) {
@@ -335,6 +346,14 @@ test "the ledger agrees with a model that tracks every unit" (
     }
 
     expect_agreement(ledger, model)
+
+    // Waiting saves nothing, and a new plan starts the month afresh if nothing has been spent.
+    if step is :revise(_) and ledger.used() == 0 {
+      saved = Ledger.open(model.draft.plan(), ledger.company.day)
+    }
+
+    expect_safeguards_allow(saved, ledger)
+    if step is not :wait(_) { saved = copy ledger }
   }
 
   // Shares never deadlock: if every team keeps asking, all that anyone may have gets spent.

@@ -53,3 +53,32 @@ pub fn keeps_protection(old_row: Department?, new_row: Department?, span: Span) 
   spent = borrowed_within(now) - borrowed_within(was)
   now.reserve >= span.left_on(span.to, was.reserve, unassigned(was)) + added - spent
 }
+
+// Whether the department has kept every unit that hasn't yet been on offer there for
+// `sibling_days`, along with all that was added to its guarantee.
+pub fn keeps_offers(old_row: Department?, new_row: Department?, span: Span) -> Bool {
+  now = new_row else return old_row is none
+  was = old_row else return now.held() >= now.guarantee
+
+  // Later writes rely on this record to tell how old an offer is.
+  days = span.to.number - span.from.number
+  is_recorded = now.daily_releases.size == was.daily_releases.size + days
+    and now.daily_releases.starts_with(was.daily_releases)
+
+  is_recorded and now.held() >= still_owed(was, span) + now.guarantee - was.guarantee
+}
+
+// How much of what a row held can't have passed to the company by the end of the span.
+fn still_owed(row: Department, span: Span) -> Int {
+  days_to_spare = span.release.sibling_days - (span.to.number - span.from.number)
+  if days_to_spare >= 0 {
+    recent = row.daily_releases.last_items(days_to_spare).sum()
+    return row.used + row.protected + row.reserve + min(row.surplus, recent)
+  }
+
+  // Only what was released by this day has had its time on offer.
+  cutoff = MonthDay { ..span.to, number: span.to.number - span.release.sibling_days }
+  row.used
+    + row.teams.sum(team => span.left_on(cutoff, team.protected, team.plan.guarantee))
+    + span.left_on(cutoff, row.reserve, unassigned(row))
+}

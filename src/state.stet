@@ -137,6 +137,12 @@ pub State is saved_state.Stored {
       "protected units are only spent by their owners, or released on schedule",
       is_protected,
     )
+
+    is_offered = change.all_rows(before, after, (old_row, new_row) => {
+      safeguards.keeps_offers(old_row, new_row, change.span)
+    })
+
+    tx.guard_rule("released units are offered in their department first", is_offered)
   }
 }
 

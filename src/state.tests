@@ -221,3 +221,41 @@ test "a plan that's set late, or what one adds, starts out protected in full" {
     state.save_ledger(march, backdated)
   })
 }
+
+// The rows that a write on `day` would save, if it ended each offer a day early.
+fn with_short_offers(state: State, day: time.Day) -> Ledger {
+  saved = ledger_of(state, 1)
+  short = Release { ..saved.company.release, sibling_days: 2 }
+  var ledger = Ledger.of(Company { ..saved.company, release: short }, saved.departments)
+    else panic("the accounts don't add up")
+  ledger.advance_to(day)
+  Ledger.of(Company { ..ledger.company, release: saved.company.release }, ledger.departments)
+    else panic("the accounts don't add up")
+}
+
+test "released units are offered in their department first" {
+  var before = steady_state(has_spent: false)
+  if each(none, some(1), some(5)) is some(saved_on) {
+    before.save_ledger(march, ledger_of(before, saved_on))
+  }
+
+  for day in 6..=31 {
+    expect is_allowed(before, "app", day, state => state.save_ledger(march, ledger_of(before, day)))
+    expect breaks("offered", before, "app", day, state => {
+      state.save_ledger(march, with_short_offers(before, day))
+    })
+  }
+}
+
+test "a write can't change how old an offer is" {
+  var before = steady_state(has_spent: false)
+  before.plans.put(march, Plan { ..steady_plan(), release: Release { from_day: 28 } })
+  before.save_ledger(march, ledger_of(before, 5))
+  expect breaks(
+    "offered",
+    before,
+    "app",
+    9,
+    state => save_as_of(edit state, ledger_of(before, 10), 9),
+  )
+}
