@@ -2,11 +2,14 @@
 // morning of March 1, 2027.
 import json
 import tasks
+import time { YearMonth }
 import server/access_test { Customer }
 import server/request_search
 import server/scenarios {
   Reply, TestClient, anonymous, as_user, day, kill, move_clock, start, wait,
 }
+import ./drafts { Edits, FewDays, Pick, Small, team_name, World }
+import ./model { Model }
 import ./plan { Plan }
 import ./samples
 
@@ -374,6 +377,108 @@ test "raising a department's guarantee hands the company nothing that's on offer
     expect set_plan(tight_plan.replace("9300", "9400").replace("6200", "6300")).status() == 204
     expect admin().get("/company").int_at("departments.0.spare") == 495 + 100
     expect company_surplus() == 0
+  })
+}
+
+fn expect_reports_match(model: Model, month: YearMonth, is_over: Bool) {
+  company = admin().get("/company?month={month}")
+  expect company.int_at("pool") == model.draft.pool and company.int_at("used") == model.used()
+  expect company.int_at("surplus") == model.company
+
+  for (d, t) in model.draft.open_teams() {
+    report = admin().get("/teams/{team_name(d, t)}?month={month}")
+    (team, terms) = (model.departments[d].teams[t], model.draft.departments[d].teams[t])
+    expect report.text_at("department") == drafts.department_name(d)
+    for (field, expected) in [
+      ("guarantee", terms.guarantee),
+      ("ceiling", terms.ceiling),
+      ("weight", terms.weight),
+      ("used", team.used()),
+      ("own.used", team.own),
+      ("own.protected", team.protected),
+      ("borrowed.department", team.from_department.size),
+      ("borrowed.company", team.from_company.size),
+    ] {
+      expect report.int_at("team.{field}") == expected
+    }
+
+    if not is_over {
+      (available, limit) = model.outlook(d, t)
+      expect report.int_at("outlook.available") == available
+      expect report.text_at("outlook.limited_by.reason") == limit.name
+    }
+  }
+}
+
+fn ask_both(edit model: Model, d: Int, t: Int, units: Int) {
+  name = team_name(d, t)
+  reply = spend(app_of(name), name, units)
+  expect if model.ask(d, t, units) { is_granted(reply) } else { is_refused(reply) }
+  expect reply.int_at("outlook.available") == model.outlook(d, t).0
+}
+
+fn month_after(month: YearMonth) -> YearMonth { month.plus_months(1) else panic("time ran out") }
+
+type Action =
+  | ask(Pick, Small)
+  | ask_for_all(Pick)
+  | wait(FewDays)
+  | revise(Edits)
+  | plan_next_month(Edits)
+  | crash
+
+type Actions = List<Action> where it.size <= 20
+type DaysLate = Int where 0 <= it <= 30
+
+test "the server agrees with the model, across months" (
+  world: World,
+  late: DaysLate,
+  actions: Actions,
+) {
+  with_server(() => {
+    var month = YearMonth { year: 2027, month: 3 }, model = Model(world.draft(), 31, 1 + late)
+    var next_draft: drafts.Draft? = none
+    move_clock(day * late)
+    expect set_plan(json.encode(model.draft.plan())).status() == 204
+
+    for action in actions {
+      match action {
+        :ask(pick, units) => if model.draft.pick_team(pick) is some((d, t)) {
+          ask_both(edit model, d, t, units + 1)
+        }
+        :ask_for_all(pick) => if model.draft.pick_team(pick) is some((d, t)) {
+          ask_both(edit model, d, t, max(model.outlook(d, t).0, 1))
+        }
+        :wait(days) => for _ in 0..days {
+          move_clock(day)
+          if model.day < model.days {
+            model.next_day()
+          } else {
+            expect_reports_match(model, month, is_over: true)
+            month = month_after(month)
+            model = Model(next_draft.take() else model.draft, month.last_day().day, 1)
+          }
+        }
+        :revise(edits) => {
+          draft = model.draft.edited(edits)
+          reply = set_plan(json.encode(draft.plan()), "{month}")
+          conflicts = model.revise(draft)
+          expect reply.status() == if conflicts.is_empty() { 204 } else { 409 }
+          expect conflicts.is_empty() or conflicts.any(it => it.kind.name == reply.text_at("error"))
+        }
+        :plan_next_month(edits) => {
+          draft = model.draft.edited(edits)
+          expect set_plan(json.encode(draft.plan()), "{month_after(month)}").status() == 204
+          next_draft = draft
+        }
+        :crash => {
+          kill()
+          start([])
+        }
+      }
+
+      expect_reports_match(model, month, is_over: false)
+    }
   })
 }
 

@@ -7,7 +7,7 @@ import ./safeguards { Span }
 import ./schedule { MonthDay }
 
 // `from_department` and `from_company` have the day on which each unit was borrowed.
-data ModelTeam {
+pub data ModelTeam {
   protected: Int,
   own: Int = 0,
   from_department: List<Int> = [],
@@ -15,18 +15,24 @@ data ModelTeam {
   held_through: Int,
 }
 
-fn ModelTeam.used(self) -> Int { @own + @from_department.size + @from_company.size }
+pub fn ModelTeam.used(self) -> Int { @own + @from_department.size + @from_company.size }
 
 // `on_offer` has the day on which each unit was released, oldest first.
-data ModelDepartment { teams: List<ModelTeam>, reserve: Int, on_offer: List<Int> = [] }
+pub data ModelDepartment { teams: List<ModelTeam>, reserve: Int, on_offer: List<Int> = [] }
 
-fn ModelDepartment.spare(self) -> Int { @reserve + @on_offer.size }
+pub fn ModelDepartment.spare(self) -> Int { @reserve + @on_offer.size }
 
 fn ModelDepartment.committed(self) -> Int { @teams.sum(team => team.used() + team.protected) }
 
-data Model { draft: Draft, days: Int, day: Int, company: Int, departments: List<ModelDepartment> }
+pub data Model {
+  draft: Draft,
+  days: Int,
+  day: Int,
+  company: Int,
+  departments: List<ModelDepartment>,
+}
 
-fn Model.new(draft: Draft, days: Int, day: Int) -> Model {
+pub fn Model.new(draft: Draft, days: Int, day: Int) -> Model {
   departments = draft.departments.map(it => ModelDepartment {
     teams: it.teams.map(terms => ModelTeam { protected: terms.guarantee, held_through: day }),
     reserve: it.terms.guarantee - it.teams.sum(terms => terms.guarantee),
@@ -45,7 +51,7 @@ fn Model.due(self, protected: Int, guarantee: Int) -> Int {
   protected - kept
 }
 
-fn Model.next_day(edit self) {
+pub fn Model.next_day(edit self) {
   @day += 1
   for d in 0..@departments.size {
     planned = @draft.departments[d]
@@ -152,7 +158,7 @@ fn Model.department_sharers(self) -> List<Sharer> {
 }
 
 // Returns what a team may spend, and the nearest limit that stops it there.
-fn Model.outlook(self, d: Int, t: Int) -> (Int, Limit) {
+pub fn Model.outlook(self, d: Int, t: Int) -> (Int, Limit) {
   spare = @departments[d].spare()
   company_share = may_take(@company, @department_sharers(), d)
   offered = spare + min(company_share, @department_room(d))
@@ -181,7 +187,7 @@ fn Model.has_rival(self, d: Int, t: Int) -> Bool {
   })
 }
 
-fn Model.ask(edit self, d: Int, t: Int, units: Int) -> Bool {
+pub fn Model.ask(edit self, d: Int, t: Int, units: Int) -> Bool {
   granted = units <= @outlook(d, t).0
   if units > @departments[d].teams[t].protected { @departments[d].teams[t].held_through = @day + 1 }
   if granted {
@@ -191,7 +197,7 @@ fn Model.ask(edit self, d: Int, t: Int, units: Int) -> Bool {
   granted
 }
 
-fn Model.used(self) -> Int { @departments.sum(it => it.teams.sum(team => team.used())) }
+pub fn Model.used(self) -> Int { @departments.sum(it => it.teams.sum(team => team.used())) }
 
 fn is_cut(was: Terms, now: Terms) -> Bool {
   now.guarantee < was.guarantee or (was.is_open and not now.is_open)
@@ -241,7 +247,7 @@ fn Model.revise_department(edit self, d: Int, draft: Draft) -> List<Conflict> {
 }
 
 // Takes up a new plan, or else returns every reason why it can't.
-fn Model.revise(edit self, draft: Draft) -> List<Conflict> {
+pub fn Model.revise(edit self, draft: Draft) -> List<Conflict> {
   if @used() == 0 {
     self = Model(draft, @days, @day)
     return []
