@@ -10,6 +10,7 @@ import server/saved_state
 import ./access
 import ./key_routes
 import ./plan_routes
+import ./privacy
 import ./quota_routes
 import ./state { database }
 

@@ -8,6 +8,7 @@ import server/request_search
 import server/scenarios {
   Reply, TestClient, anonymous, as_user, day, kill, move_clock, start, wait,
 }
+import server/two_worlds
 import ./drafts { Edits, FewDays, Pick, Small, team_name, World }
 import ./model { Model }
 import ./plan { Plan }
@@ -479,6 +480,51 @@ test "the server agrees with the model, across months" (
 
       expect_reports_match(model, month, is_over: false)
     }
+  })
+}
+
+// Returns clients for mobile's sibling, for a team in another department, and for a stranger.
+fn outsiders_to_mobile() -> List<TestClient> {
+  [app_of("search"), lead_of("search"), app_of("billing"), anonymous()]
+}
+
+const team_pages: List<Text> = ["/teams/search", "/teams/mobile", "/teams/billing"]
+
+test "other teams can't tell that a team has spent some of its guarantee" {
+  two_worlds.run(with_server, worlds => {
+    expect set_plan(tight_plan.replace("9300", "9700")).status() == 204
+    (mobile, outsiders) = (app_of("mobile"), outsiders_to_mobile())
+    _ = worlds.secretly(owner: mobile, outsiders, () => spend(mobile, "mobile", 1234))
+    worlds.also_get(team_pages)
+    _ = spend(outsiders[0], "search", 9999)
+    _ = spend(outsiders[0], "mobile", 3000)
+  })
+}
+
+test "other teams can't tell what a team borrowed in a month that's over" {
+  two_worlds.run(with_server, worlds => {
+    expect set_plan(tight_plan.replace("9300", "9700")).status() == 204
+    (mobile, outsiders) = (app_of("mobile"), outsiders_to_mobile())
+    _ = worlds.secretly(owner: mobile, outsiders, () => spend(mobile, "mobile", 3150))
+    move_clock(day * 31)
+    worlds.also_get(team_pages.map(path => "{path}?month=2027-03"))
+  })
+}
+
+test "a team can't tell which other teams there are" {
+  two_worlds.run(with_server, worlds => {
+    expect set_plan(tight_plan).status() == 204
+    outsiders = outsiders_to_mobile()
+    _ = worlds.secretly_either(
+      owner: admin(),
+      outsiders,
+      () => set_plan(tight_plan),
+      () => set_plan(tight_plan.replace("mobile", "phones")),
+    )
+
+    worlds.also_get(team_pages + ["/teams/phones"])
+    _ = spend(outsiders[0], "mobile", 1)
+    for outsider in outsiders { _ = outsider.delete("/plans/2027-03") }
   })
 }
 

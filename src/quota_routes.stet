@@ -3,11 +3,13 @@ import error
 import json { Json }
 import time { Date, YearMonth }
 import server/http { Request, Response, SignedIn }
+import server/saved_state { Tx }
 import server/verbs { Verbs }
 import ./access { Admin }
+import ./ledger { Ledger }
 import ./plan { Name, Units }
 import ./reports { CompanyReport, Outlook, TeamReport }
-import ./state { database }
+import ./state { database, State }
 import ./team { Sources }
 
 pub fn add_routes(edit router: http.Router<Text>) {
@@ -31,28 +33,38 @@ data Decision is Json {
 
 fn spend(caller: SignedIn<Text>, request: Request, team: Name, wanted: Wanted) -> Response {
   database.write(request, caller, (state, tx) => {
-    permit = access.spend_permit(state, tx, team)
-    today = time.date(tx.now)
-    var ledger = error.found(state.ledger_on(today))
-    seat = error.found(ledger.find(permit.team))
-    sources = ledger.spend(seat, wanted.units)
-    state.save_ledger(today.year_month(), ledger)
-
-    decision = Decision {
-      granted: sources is not none,
-      month: today.year_month(),
-      units: wanted.units,
-      from: sources,
-      outlook: reports.outlook(ledger.allowance(seat)),
-    }
-
     // A refusal is a 200 too. The store discards a change that ends in a 4xx, and this one has
     // noted that the team wants to borrow.
-    http.json_of(200, decision)
+    http.json_of(200, decide(edit state, tx, team, wanted.units))
   })
 }
 
-data Period is http.Query { month: YearMonth? }
+fn decide(edit state: State, tx: Tx, team: Str, units: Amount) -> Decision {
+  claim if succeeds {
+    (old state).keys.row(tx.user_id) is some(key) and key.team == team and key.role is :app
+  }
+
+  claim before Ledger.spend(ledger, seat, charged) {
+    ledger.has(seat) and ledger.team(seat).plan.name == team and charged == units
+  }
+
+  permit = access.spend_permit(state, tx, team)
+  today = time.date(tx.now)
+  var ledger = error.found(state.ledger_on(today))
+  seat = error.found(ledger.find(permit.team))
+  sources = ledger.spend(seat, units)
+  state.save_ledger(today.year_month(), ledger)
+
+  Decision {
+    granted: sources is not none,
+    month: today.year_month(),
+    units,
+    from: sources,
+    outlook: reports.outlook(ledger.allowance(seat)),
+  }
+}
+
+pub data Period is http.Query { month: YearMonth? }
 
 // The date that a report describes: today, or the last day of an earlier month.
 fn Period.date(self, today: Date) -> Date {
@@ -63,13 +75,24 @@ fn Period.date(self, today: Date) -> Date {
 
 fn show_team(caller: SignedIn<Text>, request: Request, team: Name, period: Period) -> TeamReport {
   today = time.date(Clock.now())
-  database.read(request, state => {
-    permit = access.view_permit(state, caller, team)
-    date = period.date(today)
-    ledger = error.found(state.ledger_on(date))
-    seat = error.found(ledger.find(permit.team))
-    reports.team_report(ledger, seat, date.year_month(), is_over: date < today)
-  })
+  database.read(request, state => team_page(state, caller, team, period, today))
+}
+
+// privacy.stet proves what this gives away, so put any new logic here and not in the handler.
+pub fn team_page(
+  state: State,
+  caller: SignedIn<Text>,
+  team: Str,
+  period: Period,
+  today: Date,
+) -> TeamReport {
+  claim if succeeds { result.team.name == team }
+
+  permit = access.view_permit(state, caller, team)
+  date = period.date(today)
+  ledger = error.found(state.ledger_on(date))
+  seat = error.found(ledger.find(permit.team))
+  reports.team_report(ledger, seat, date.year_month(), is_over: date < today)
 }
 
 fn show_company(_: Admin, request: Request, period: Period) -> CompanyReport {

@@ -19,7 +19,7 @@ pub fn outlook(allowance: Allowance) -> Outlook {
 data OwnView { used: Int, protected: Int, released: Int }
 data BorrowedView { department: Int, company: Int }
 
-data TeamView {
+pub data TeamView {
   name: Text,
   guarantee: Int,
   ceiling: Int,
