@@ -23,6 +23,12 @@ pub fn sign_in(admin_token: config.Tokens, request: http.SignInRequest) -> auth.
   })
 }
 
+// An `Admin` parameter admits any role from `admin_role` up. The proof of `State.rules` needs the
+// role that the change itself is made with.
+pub fn require_admin(tx: Tx) {
+  if tx.role != admin_role { fail error.forbidden() }
+}
+
 pub check ViewPermit { pub readonly team: Text }
 
 // Another team gets 404, whether or not it exists.

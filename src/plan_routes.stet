@@ -23,6 +23,7 @@ pub fn add_routes(edit router: http.Router<Text>) {
 
 fn set_plan(admin: Admin, request: Request, month: YearMonth, plan: Plan) -> Response {
   database.write(request, admin, (state, tx) => {
+    access.require_admin(tx)
     if month < month_of(tx.now) {
       fail error.conflict("That month is over.", code: "month_over")
     }
@@ -55,6 +56,7 @@ fn show_plan(_: Admin, request: Request, month: YearMonth) -> Plan {
 
 fn cancel_plan(admin: Admin, request: Request, month: YearMonth) -> Response {
   database.write(request, admin, (state, tx) => {
+    access.require_admin(tx)
     if month <= month_of(tx.now) {
       fail error.conflict("That month has already begun.", code: "month_begun")
     }

@@ -9,7 +9,7 @@ import ./access { Admin }
 import ./ledger { Ledger }
 import ./plan { Name, Units }
 import ./reports { CompanyReport, Outlook, TeamReport }
-import ./state { database, State }
+import ./state { database, month_of, State }
 import ./team { Sources }
 
 pub fn add_routes(edit router: http.Router<Text>) {
@@ -44,6 +44,7 @@ fn decide(edit state: State, tx: Tx, team: Str, units: Amount) -> Decision {
     (old state).keys.row(tx.user_id) is some(key) and key.team == team and key.role is :app
   }
 
+  claim state.differs_only_in(old state, month_of(tx.now))
   claim before Ledger.spend(ledger, seat, charged) {
     ledger.has(seat) and ledger.team(seat).plan.name == team and charged == units
   }

@@ -71,7 +71,19 @@ fn State.last_saved_ledger(self, month: YearMonth) -> Ledger? {
     else panic("the stored accounts don't add up to the pool")
 }
 
+// Whether nothing but this month's accounts has changed since `earlier`.
+pub spec fn State.differs_only_in(self, earlier: State, month: YearMonth) -> Bool {
+  identical(@plans, earlier.plans)
+    and identical(@keys, earlier.keys)
+    and @companies.differs_only_at(earlier.companies, month)
+    and every key: (YearMonth, Int) {
+      key.0 == month or identical(@departments.row(key), earlier.departments.row(key))
+    }
+}
+
 pub fn State.save_ledger(edit self, month: YearMonth, ledger: Ledger) {
+  claim @differs_only_in(old self, month)
+
   @companies.put(month, ledger.company)
   for at, department in ledger.departments {
     is_unchanged = @departments.read((month, at), saved => saved == department) == true
@@ -98,15 +110,19 @@ pub State is saved_state.Stored {
     is_admin = tx.role == access.admin_role
     this_month = month_of(tx.now)
     may_plan = plans.all_changes(before.plans, (month, _, _) => is_admin and month >= this_month)
-    tx.guard_rule("only the administrator changes plans, and never a past month's", may_plan)
+    kept_may_plan =
+      tx.keeps_rule("only the administrator changes plans, and never a past month's", may_plan)
+    proved require kept_may_plan
 
     may_change_keys = keys.all_changes(before.keys, (_, _, _) => is_admin)
-    tx.guard_rule("only the administrator changes keys", may_change_keys)
+    kept_may_change_keys = tx.keeps_rule("only the administrator changes keys", may_change_keys)
+    proved require kept_may_change_keys
 
     is_current = companies.all_changes(before.companies, (month, _, _) => month >= this_month)
       and departments.all_changes(before.departments, ((month, _), _, _) => month >= this_month)
 
-    tx.guard_rule("a past month's accounts never change", is_current)
+    kept_is_current = tx.keeps_rule("a past month's accounts never change", is_current)
+    proved require kept_is_current
 
     adds_up = departments.total_change(before.departments, department => department.held())
       == companies.total_change(before.companies, company => company.pool - company.surplus)
