@@ -112,7 +112,9 @@ test "a key signs in without the administrator's rights, until it's revoked" {
     expect lead.put("/plans/2027-04", tight_plan).status() == 403
     expect lead.post("/teams/search/keys", `{"role":"app"}`).status() == 403
 
+    for role in ["lead", "app"] { expect issue_key("mobile", role).status() == 201 }
     listed = admin().get("/teams/search/keys")
+    expect listed.int_at("keys.size") == 1
     expect listed.text_at("keys.0.id") == id and not listed.contains(key.text_at("token"))
 
     expect admin().delete("/teams/mobile/keys/{id}").status() == 404
@@ -215,6 +217,36 @@ test "teams that ask at the same time get no more than their shares" {
   })
 }
 
+test "of a month's first spend and a plan that cuts its guarantee, only one succeeds" {
+  with_server(() => {
+    expect set_plan(tight_plan).status() == 204
+    (app, cut_plan) = (app_of("search"), tight_plan.replace("3100", "10").replace("8000", "10"))
+    replies = simulate(only: [], () => tasks.map_index(2, at => {
+      if at == 0 { spend(app, "search", 3100) } else { set_plan(cut_plan) }
+    }))
+
+    report = app.get("/teams/search")
+    outcome = (replies[1].status(), report.int_at("team.guarantee"), report.int_at("team.own.used"))
+    expect is_granted(replies[0]) == (replies[1].status() == 409)
+    expect outcome == if is_granted(replies[0]) { (409, 3100, 3100) } else { (204, 10, 0) }
+  })
+}
+
+test "a spend that races with its key's revocation is either charged or told to sign in" {
+  with_server(() => {
+    expect set_plan(tight_plan).status() == 204
+    key = issue_key("search", "app")
+    (app, path) = (holder_of(key, "app"), "/teams/search/keys/{key.text_at("id")}")
+    replies = simulate(only: [], () => tasks.map_index(3, at => {
+      if at == 0 { admin().delete(path) } else { spend(app, "search", 1) }
+    }))
+
+    expect replies[0].status() == 204
+    expect replies[1..].all(reply => is_granted(reply) or reply.status() == 401)
+    expect admin().get("/teams/search").int_at("team.used") == replies.count(it => is_granted(it))
+  })
+}
+
 test "a reply says where the units came from, and which level holds the team back" {
   with_server(() => {
     expect set_plan(tight_plan.replace("9300", "9700")).status() == 204
@@ -227,6 +259,23 @@ test "a reply says where the units came from, and which level holds the team bac
     expect is_refused(refusal) and refusal.int_at("outlook.available") == 70
     expect refusal.json_at("outlook.limited_by")
       == `{"level":"department","reason":"department_share"}`
+  })
+}
+
+test "each limit is reported with its level" {
+  with_server(() => {
+    roomy = tight_plan.replace("9300", "9700")
+    for (plan, level, reason) in [
+      (roomy.replace("8000", "3110"), "team", "team_ceiling"),
+      (roomy, "department", "department_share"),
+      (roomy.replace("9000", "6200"), "department", "department_ceiling"),
+      (roomy.replace("8000}]},", "3100}]},"), "company", "company_share"),
+      (tight_plan, "company", "company_pool"),
+    ] {
+      expect set_plan(plan).status() == 204
+      expect admin().get("/teams/search").json_at("outlook.limited_by")
+        == json.object().put("level", level).put("reason", reason).finish()
+    }
   })
 }
 
@@ -385,6 +434,26 @@ fn expect_reports_match(model: Model, month: YearMonth, is_over: Bool) {
   company = admin().get("/company?month={month}")
   expect company.int_at("pool") == model.draft.pool and company.int_at("used") == model.used()
   expect company.int_at("surplus") == model.company
+
+  for d, department in model.departments {
+    terms = model.draft.departments[d].terms
+    if not terms.is_open { continue }
+
+    shown = List
+        .filled_by(company.int_at("departments.size"), at => "departments.{at}")
+        .first_where(path => company.text_at("{path}.name") == drafts.department_name(d))
+      else panic("a planned department isn't in the report")
+    for (field, expected) in [
+      ("guarantee", terms.guarantee),
+      ("ceiling", terms.ceiling),
+      ("weight", terms.weight),
+      ("used", department.teams.sum(team => team.used())),
+      ("protected", department.teams.sum(team => team.protected)),
+      ("spare", department.spare()),
+    ] {
+      expect company.int_at("{shown}.{field}") == expected
+    }
+  }
 
   for (d, t) in model.draft.open_teams() {
     report = admin().get("/teams/{team_name(d, t)}?month={month}")

@@ -172,10 +172,11 @@ test "neither a team's units nor a reserve are released ahead of the schedule" {
 
 test "a guarantee is only taken back by the administrator, before anything is spent" {
   var plan = steady_plan()
-  match each(0..4) {
+  match each(0..5) {
     0 => plan.departments[0].teams[1].guarantee -= 1
     1 => plan.departments[0].teams[1].name = "phones"
     2 => plan.departments[0].teams.truncate(1)
+    3 => plan.departments[0].name = "products"
     else => plan.departments[0].guarantee -= 1
   }
 
@@ -258,4 +259,21 @@ test "a write can't change how old an offer is" {
     9,
     state => save_as_of(edit state, ledger_of(before, 10), 9),
   )
+}
+
+test "what a plan adds to a department doesn't make up for offers that were cut short" {
+  var plan = steady_plan()
+  plan.pool += 1000
+  plan.departments[0].guarantee += 1000
+  before = steady_state(has_spent: true)
+  expect breaks("offered", before, "admin", 9, state => {
+    state.save_ledger(march, with_short_offers(before, 9).revised(plan))
+  })
+}
+
+test "a department that's new to the store has passed nothing on" {
+  before = steady_state(has_spent: false)
+  span = Span { release: steady_plan().release, from: march_first, to: march_first }
+  expect safeguards.keeps_offers(none, ledger_of(before, 4).departments[0], span)
+  expect not safeguards.keeps_offers(none, ledger_of(before, 5).departments[0], span)
 }
