@@ -160,3 +160,24 @@ pub fn Draft.plan(self) -> Plan {
   if @is_reversed { departments.reverse() }
   Plan { pool: @pool, release: @release, departments }
 }
+
+// The largest amount in the plan.
+pub fn Draft.largest(self) -> Int {
+  ceilings = @departments.flat_map(it => it.teams.map(team => team.ceiling) + [it.terms.ceiling])
+  max(@pool, ceilings.max() else 0)
+}
+
+fn Terms.magnified(self, factor: Int) -> Terms {
+  weight = [1, 999, 1000][@weight - 1]
+  Terms { ..self, guarantee: @guarantee * factor, ceiling: @ceiling * factor, weight }
+}
+
+// Multiplies every amount, and spreads the weights over their whole range.
+pub fn Draft.magnified(self, factor: Int) -> Draft {
+  departments = @departments.map(it => DepartmentDraft {
+    terms: it.terms.magnified(factor),
+    teams: it.teams.map(team => team.magnified(factor)),
+  })
+
+  Draft { ..self, pool: @pool * factor, departments }
+}

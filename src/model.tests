@@ -5,6 +5,7 @@ import ./ledger { Ledger, Limit, Seat }
 import ./plan { Conflict }
 import ./safeguards { Span }
 import ./schedule { MonthDay }
+import ./samples
 
 // `from_department` and `from_company` have the day on which each unit was borrowed.
 pub data ModelTeam {
@@ -371,4 +372,35 @@ test "the ledger agrees with a model that tracks every unit" (
   }
 
   for (d, t) in teams { expect model.most_possible(d, t) == 0 }
+}
+
+// The proofs say nothing of a call that panics, and the model can't count this high.
+test "nothing overflows in a month of the largest amounts" (world: World, steps: List<Step>) {
+  var draft = world.draft()
+  most = draft.largest() + 40
+  factor = 1_000_000_000_000_000 / most
+  var ledger = Ledger.open(draft.magnified(factor).plan(), samples.march_first)
+  for step in steps {
+    var saved = copy ledger
+    match step {
+      :ask(pick, units) => if draft.pick_team(pick) is some((d, t)) {
+        _ = ledger.spend(seat_of(ledger, d, t), min(units, most) * factor)
+      }
+      :ask_for_all(pick) => if draft.pick_team(pick) is some((d, t)) {
+        seat = seat_of(ledger, d, t)
+        expect ledger.spend(seat, ledger.allowance(seat).total()) is not none
+      }
+      :wait(days) => ledger.advance_to(min(ledger.company.day.number + days, 31))
+      :revise(edits) => {
+        edited = draft.edited(edits)
+        if edited.largest() > most { continue }  // That would be past the limit on units.
+
+        ledger = ledger.revised(edited.magnified(factor).plan()) catch Conflict(_) { continue }
+        draft = edited
+        if ledger.used() == 0 { saved = copy ledger }
+      }
+    }
+
+    expect_safeguards_allow(saved, ledger)
+  }
 }
