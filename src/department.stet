@@ -44,6 +44,13 @@ pub spec fn Department.is_as_planned(self, plan: Plan) -> Bool {
   any terms in plan.departments { terms.name == @name and @has_terms_of(terms) }
 }
 
+pub spec fn Department.has_same_terms(self, earlier: Department) -> Bool {
+  @name == earlier.name
+    and @guarantee == earlier.guarantee
+    and @ceiling == earlier.ceiling
+    and @weight == earlier.weight
+}
+
 // Whether this is the plan's department, with nothing spent and nothing released.
 pub spec fn Department.is_opening_of(self, plan: DepartmentPlan) -> Bool {
   is_whole = @used == 0 and @surplus == 0 and @protected + @reserve == plan.guarantee
@@ -162,7 +169,8 @@ pub spec fn Department.follows_schedule_from(
   day: MonthDay,
 ) -> Bool {
   reserve_cap = schedule.scheduled_cap(earlier.unassigned(), release, day)
-  reserve_follows = @unassigned() == earlier.unassigned()
+  reserve_follows = @has_same_terms(earlier)
+    and @unassigned() == earlier.unassigned()
     and min(earlier.reserve, reserve_cap) <= @reserve <= earlier.reserve
 
   reserve_follows and @teams.size == earlier.teams.size and every at, team in earlier.teams {

@@ -155,6 +155,10 @@ spec fn Ledger.drew_on(self, earlier: Ledger, seat: Seat, drawn: Sources) -> Boo
     and (drawn.company == 0 or after.surplus + after.reserve == 0)
     and @company.surplus == earlier.company.surplus - drawn.company
     and @company.day == earlier.company.day
+    and @company.pool == earlier.company.pool
+    and @company.release == earlier.company.release
+    and after.has_same_terms(before)
+    and @team(seat).plan == earlier.team(seat).plan
 }
 
 // Grants all of the units and returns where they came from, or grants none of them.
@@ -216,6 +220,8 @@ pub fn Ledger.advance_to(edit self, day: time.Day) {
   require day <= @company.day.last
   spec days = max(day - old @company.day.number, 0)
   claim @company.day.number == max(day, old @company.day.number)
+  claim @company.day.last == old @company.day.last
+  claim @company.pool == old @company.pool and @company.release == old @company.release
   claim @follows_schedule_from(old self)
   claim every at, before in old @departments {
     @departments[at].kept_its_offers_since(before, @company.release, days)
