@@ -11,12 +11,15 @@ SPEC.md is a brief, so these were decided without the owner.
   Shares are held only for teams that have recently asked to borrow.
 - **May a guarantee be cut during a month?** Not once anything has been spent in that month, since
   it wouldn't be a guarantee. The cut can be planned for the next month.
+- **May a team work out its neighbors' usage from what it can borrow?** It has to be told what's
+  available, and that moves as others release and borrow. So a team with just one sibling can tell
+  roughly how much that sibling has left unused. Rule 7 is taken to cover the account itself.
 - **Whose month is it?** Days and months are in UTC.
 - **Can units be given back?** No. The brief has no refunds, so what's granted counts as spent.
 
 ## Rules that must always hold
 1. Nobody else can take the part of my guarantee that's still protected, and I can always spend it.
-2. My guarantee is released no faster than the schedule says.
+2. My guarantee, and my department's reserve, are released no faster than the schedule says.
 3. A department's usage is exactly the sum of its teams' usage.
 4. Surplus is offered within my department before anyone outside it can have it.
 5. The company never spends more than its pool, and no team or department passes its ceiling.

@@ -99,21 +99,53 @@ what's already spent or set aside (`ceiling_too_low`, `pool_too_small`).
 
 **Proved** of the ledger, for every plan, in calls that don't panic:
 - A spend leaves every other team's account, and every other department's, exactly as it was. A team
-  can always spend what's protected for it, and is charged exactly what it's granted.
-- As days pass, no team's protection falls faster than the schedule says. The schedule leaves
-  enough for a team that spends at an even pace.
-- Once spending has begun, a new plan changes nobody's usage and lowers no team's protection.
+  can always spend what's protected for it, and is charged exactly what it's granted. It draws on
+  its own units, then its department's released units and reserve, and only then the company's.
+- As days pass, no team's protection and no department's reserve falls faster than the schedule
+  says, and all that's due is released. The schedule leaves enough for a team that spends at an even
+  pace.
+- Released units never go straight to the company. However many days pass, a department passes on
+  only what it has beyond its last `sibling_days` of releases, and a spend passes on nothing.
+- A first plan, or one that's set while nothing has been spent, starts with every guarantee whole.
+  Once spending has begun, a new plan changes nobody's usage, lowers no team's protection, and hands
+  the company nothing that a department held. Either way, the accounts take its guarantees, ceilings
+  and weights. Which plans are refused is only tested.
 - A department's usage is the sum of its teams', in the ledger and in the company's report.
-- Released units never go straight to the company, and a department passes on only what it has
-  beyond its last `sibling_days` of releases.
 - Every unit of the pool is in exactly one place, and no team or department passes its ceiling.
-- The checks on a team's routes admit only that team's applications to spend, and only its keys and
-  the administrator to look. Signing in, and that the routes use those checks, are only tested.
+- At one level, a borrower can have what's left of its weighted share, and goes past that only if
+  its rivals keep all that they can use of theirs. Shares start afresh each day. Who the rivals are,
+  and what each has had that day, is only tested.
+- If `limited_by` names a ceiling or the pool, that limit is really reached, and a team's own
+  ceiling is named whenever it is. The choice among the others is only tested.
 
-**Checked on every write:** the stored accounts add up to the pool, past months never change, only a
-team's own applications add to its usage, and only the administrator changes plans and keys.
+**Proved** of the routes, given who has signed in:
+- No route lets anyone but the administrator change plans or keys, or changes a past month's plan or
+  accounts.
+- A spend goes ahead only for one of the team's applications, and is put to that team's account.
+- `GET /teams/:team` gives anyone but the team and the administrator a refusal that doesn't depend
+  on what's stored. Apart from its `outlook`, a team's report depends on no other team's account.
 
-**Only tested:** the split by weight (apart from a proof that one level's rivals can't keep a
-borrower from its share of what's left), that releases do happen and can be borrowed, `limited_by`,
-the calendar, opening a ledger from its plan and storing it, and grants surviving crashes, retries
-and simultaneous requests. Generated months are compared with a model that tracks every unit.
+The last two are about the functions that those handlers call. That a handler passes on the real
+caller is only tested.
+
+**Checked on every write,** whichever route makes it. A write that breaks one of these saves nothing:
+- A team's protected units, and a department's reserve, fall only by what their owners spend and
+  what the schedule releases by that day. A reserve may also become its teams' guarantees.
+- A department keeps every unit that hasn't been on offer there for `sibling_days`.
+- The accounts are saved as of today, or as of the day they had reached if the clock was set back.
+- The stored accounts add up to the pool, and only a team's own applications add to its usage.
+
+The administrator may start a month afresh until something is spent, which the first two allow.
+
+**Only tested:**
+- The whole split by weight, that released units can be borrowed, and which plans are accepted.
+  Generated months, with late starts and new plans, are compared with a model that tracks every
+  unit, both on the ledger and through the server.
+- That nothing overflows at the largest amounts, and that the checks above allow honest writes.
+- The calendar, signing in, and loading and storing a ledger.
+- That grants survive crashes, retries and simultaneous requests.
+- That no reply tells an outsider the other teams' names, what a team has spent of its guarantee
+  that day, or what it borrowed in an earlier month. An `outlook` does reflect what other teams have
+  released and borrowed this month.
+
+The limit on idempotency keys isn't tested.
