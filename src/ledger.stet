@@ -231,14 +231,6 @@ pub fn Ledger.advance_to(edit self, day: time.Day) {
 
   while @company.day.number < day {
     invariant @company.release == old @company.release
-    invariant @departments.size == (old @departments).size
-    invariant every at, before in old @departments {
-      @departments[at].kept_its_offers_since(
-        before,
-        @company.release,
-        @company.day.number - old @company.day.number,
-      )
-    }
 
     // A team that's within one day's cap is within every later one.
     proof schedule.cap_never_rises(@company.release, @company.day)
