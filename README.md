@@ -128,7 +128,7 @@ what's already spent or set aside (`ceiling_too_low`, `pool_too_small`).
 The last two are about the functions that those handlers call. That a handler passes on the real
 caller is only tested.
 
-**Checked on every write,** whichever route makes it. A write that breaks one of these saves nothing:
+**Checked on every write,** from any route. A write that breaks one of these saves nothing:
 - A team's protected units, and a department's reserve, fall only by what their owners spend and
   what the schedule releases by that day. A reserve may also become its teams' guarantees.
 - A department keeps every unit that hasn't been on offer there for `sibling_days`.

@@ -42,7 +42,7 @@ pub fn keeps_protection(old_row: Department?, new_row: Department?, span: Span) 
     }
 
     added = team.plan.guarantee - earlier.plan.guarantee
-    spent = team.used_own - earlier.used_own
+    spent = min(team.used_own - earlier.used_own, team.used() - earlier.used())
     left = span.left_on(span.to, earlier.protected, earlier.plan.guarantee)
     if team.plan.name != earlier.plan.name or added < 0 or team.protected < left + added - spent {
       return false

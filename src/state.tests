@@ -189,6 +189,18 @@ test "a guarantee is only taken back by the administrator, before anything is sp
   }
 }
 
+test "what a team has borrowed can't be charged to its protected units afterward" {
+  var raised = steady_plan(), before = steady_state(has_spent: false)
+  raised.departments[0].teams[0].guarantee += 100
+  search = Seat { department: 0, team: 0 }
+
+  // Search borrowed its last unit before its guarantee was raised.
+  var honest = ledger_of(before, 1), rewritten = Ledger.open(raised, march_first)
+  expect honest.spend(search, 3101) is not none and rewritten.spend(search, 3101) is not none
+  before.save_ledger(march, honest.revised(raised))
+  expect breaks("protected", before, "admin", state => state.save_ledger(march, rewritten))
+}
+
 test "a month's first write can't leave out a department" {
   empty = Ledger.open(Plan { ..steady_plan(), departments: [] }, march_first)
   before = steady_state(has_spent: false)
