@@ -165,6 +165,35 @@ test "spending within a guarantee holds no share" {
   expect ledger.outlook("search") == (600, :company_pool)
 }
 
+// The teams are siblings, or else each has a department with its own weight.
+fn sharing_among(pool: Units, teams: [plan.TeamPlan], are_siblings: Bool) -> Ledger {
+  departments: List<plan.DepartmentPlan> = if are_siblings {
+    [department_plan("product", 0, teams)]
+  } else {
+    teams.map(team => department_plan(team.name, 0, [team], weight: team.weight))
+  }
+
+  in_march(Plan { pool, departments })
+}
+
+test "a latecomer shares what's left with a team that was already waiting" {
+  teams = [team_plan("search", 0), team_plan("mobile", 0), team_plan("video", 0, weight: 2)]
+  var ledger = sharing_among(300, teams, are_siblings: each(true, false))
+  ledger.advance_to(2)
+  expect not ledger.grants("mobile", 301) and ledger.grants("search", 150)
+
+  expect not ledger.grants("video", 101)
+  expect ledger.grants("video", 100) and ledger.grants("mobile", 50)
+}
+
+test "a team that reaches its ceiling costs nobody else their share" {
+  teams = ["search", "mobile", "video"].map(name => team_plan(name, 0))
+    + [team_plan("docs", 0, ceiling: 1, weight: 97)]
+  var ledger = sharing_among(1000, teams, are_siblings: each(true, false))
+  for name in ["search", "docs", "video"] { expect ledger.grants(name, ledger.outlook(name).0) }
+  expect ledger.grants("mobile", 333)
+}
+
 // Search and mobile are siblings, or else each has a department to itself. There are 400 to share.
 fn two_borrowers(are_siblings: Bool) -> Plan {
   (search, mobile) = (team_plan("search", 0), team_plan("mobile", 0))
