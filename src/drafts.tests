@@ -8,7 +8,7 @@ pub type FewDays = Int where 1 <= it <= 6
 // Chooses one of the teams or departments that there are, by counting round them.
 pub type Pick = Int where 0 <= it <= 15
 
-type SmallWeight = Int where 1 <= it <= 3
+pub type SmallWeight = Int where 1 <= it <= 3
 type Delta = Int where -20 <= it <= 40
 
 // `headroom` is how far the ceiling is above the guarantee. For a department, `units` is the part

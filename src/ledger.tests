@@ -1,3 +1,4 @@
+import ./drafts { department_name, Pick, Small, SmallWeight, team_name }
 import ./samples { department_plan, march_first, team_plan }
 
 fn in_march(plan: Plan) -> Ledger { Ledger.open(plan, march_first) }
@@ -192,6 +193,47 @@ test "a team that reaches its ceiling costs nobody else their share" {
   var ledger = sharing_among(1000, teams, are_siblings: each(true, false))
   for name in ["search", "docs", "video"] { expect ledger.grants(name, ledger.outlook(name).0) }
   expect ledger.grants("mobile", 333)
+}
+
+// `head_start` is how much a team borrows before the others have all asked, if it can.
+data Contender { weight: SmallWeight, ceiling: Small?, head_start: Small? }
+data Crowd { weight: SmallWeight, reserve: Small, ceiling: Small?, teams: [Contender; 3] }
+
+// No team has a guarantee, so all that it spends is borrowed.
+fn crowded_plan(surplus: Units, crowds: [Crowd]) -> Plan {
+  departments = List.filled_by(crowds.size, d => {
+    Crowd { weight, reserve, ceiling, teams } = crowds[d]
+    team_plans = List.filled_by(teams.size, t => {
+      team_plan(team_name(d, t), 0, teams[t].ceiling else 1000, teams[t].weight)
+    })
+
+    department_plan(department_name(d), reserve, team_plans, reserve + (ceiling else 1000), weight)
+  })
+
+  Plan { pool: surplus + crowds.sum(it => it.reserve), departments }
+}
+
+test "once every team has asked, what each is shown stays there for it, whoever spends first" (
+  surplus: Small,
+  crowds: [Crowd; 3],
+  first: Pick,
+) {
+  var ledger = in_march(crowded_plan(100 + surplus, crowds))
+  names = ledger.departments.flat_map(it => it.teams.map(team => team.plan.name))
+  ledger.advance_to(2)
+  for at, team in crowds.flat_map(it => copy it.teams[..]) {
+    if team.head_start is some(units) { _ = ledger.grants(names[at], units) }
+  }
+
+  for name in names { expect not ledger.grants(name, 1000) }
+  shown = names.map(name => ledger.outlook(name).0)
+  for turn in 0..names.size {
+    at = (first + turn) % names.size
+    left = ledger.outlook(names[at]).0
+
+    // A tie goes to whoever asks first, which can cost a unit at each of the two levels.
+    expect left >= shown[at] - 2 and ledger.grants(names[at], left)
+  }
 }
 
 // Search and mobile are siblings, or else each has a department to itself. There are 400 to share.
