@@ -35,8 +35,10 @@ SPEC.md is a brief, so these were decided without the owner.
   set while nothing has been spent.
 - A team's raised guarantee comes from its department's reserve, then from what's on offer there,
   and then from the company's surplus.
-- A share isn't held beyond what its owner's ceiling leaves room for. That part, and any unit left
-  over by rounding, goes to whoever asks first. What was borrowed before a team asked stays spent.
+- A share isn't held beyond what its owner's ceiling leaves room for. The rest is split by weight
+  among the others. A unit that two have an equal right to goes to whoever asks first.
+- What was borrowed before a team asked stays spent. If that leaves too little for everyone to catch
+  up, what's left is split by weight, starting with those who have had least that day.
 - If several limits are reached at once, `limited_by` names the one nearest to the team.
 - A team is known by its name. Its keys follow it to another department, and would work for a later
   team of the same name, so revoke them when a team is closed.

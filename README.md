@@ -77,8 +77,9 @@ Each month starts afresh, and days begin at midnight UTC.
    first) and reserve, and then the company's surplus.
 5. **Each day's surplus is shared by weight,** among departments and then among their teams. A share
    is held for a team that asked for more than its protected units today or yesterday, even if it
-   was refused, and for every team on its first day of the month. Whatever isn't held for someone
-   else can be borrowed.
+   was refused, and for every team on its first day of the month. A borrower has to leave each of
+   those enough to catch up with it that day, weight for weight, as far as their ceilings allow. It
+   can have all the rest.
 
 `limited_by` names what stops a team from having more than `available`:
 
@@ -112,9 +113,9 @@ what's already spent or set aside (`ceiling_too_low`, `pool_too_small`).
   and weights. Which plans are refused is only tested.
 - A department's usage is the sum of its teams', in the ledger and in the company's report.
 - Every unit of the pool is in exactly one place, and no team or department passes its ceiling.
-- At one level, a borrower can have what's left of its weighted share, and goes past that only if
-  its rivals keep all that they can use of theirs. Shares start afresh each day. Who the rivals are,
-  and what each has had that day, is only tested.
+- At one level, a borrower can have the most that leaves its rivals enough to catch up with it.
+  That's at least its weighted share, unless a rival has already had more than its own. Shares start
+  afresh each day. Who the rivals are, and what each has had that day, is only tested.
 - If `limited_by` names a ceiling or the pool, that limit is really reached, and a team's own
   ceiling is named whenever it is. The choice among the others is only tested.
 
@@ -141,6 +142,7 @@ The administrator may start a month afresh until something is spent, which the f
 - The whole split by weight, that released units can be borrowed, and which plans are accepted.
   Generated months, with late starts and new plans, are compared with a model that tracks every
   unit, both on the ledger and through the server.
+- That what a team is shown stays there for it that day, give or take a tie, until someone new asks.
 - That nothing overflows at the largest amounts, and that the checks above allow honest writes.
 - The calendar, signing in, and loading and storing a ledger.
 - That grants survive crashes, retries and simultaneous requests.

@@ -104,27 +104,22 @@ fn Model.take_one(edit self, d: Int, t: Int) -> Bool {
 // be held for it.
 data Sharer { weight: Int, had_today: Int, wants: Int }
 
-// Counts the units that one sharer may take. Each has to be within its share of all that there was
-// today, or else not be held for anyone.
+// Counts the units that one sharer may take, by dealing the surplus out one unit at a time. Each
+// goes to whoever would then have had least for its weight, and the asker wins a tie.
 fn may_take(surplus: Int, sharers: [Sharer], asker: Int) -> Int {
-  others = (sharers[..asker] + sharers[asker + 1..]).filter(it => it.wants > 0)
-  everyone = others + [sharers[asker]]
-  whole = surplus + everyone.sum(it => it.had_today)
-  weights = everyone.sum(it => it.weight)
-
-  var held = 0, units = 0
-  for other in others {
-    for nth in 1..=other.wants {
-      if (other.had_today + nth) * weights <= whole * other.weight { held += 1 }
+  var dealt = List.filled(sharers.size, 0)
+  for _ in 0..surplus {
+    var next = asker
+    for at, other in sharers {
+      is_behind = (other.had_today + dealt[at] + 1) * sharers[next].weight
+        < (sharers[next].had_today + dealt[next] + 1) * other.weight
+      if is_behind and dealt[at] < other.wants { next = at }
     }
+
+    dealt[next] += 1
   }
 
-  Sharer { weight, had_today, .. } = sharers[asker]
-  for nth in 1..=surplus {
-    if (had_today + nth) * weights <= whole * weight or surplus - nth >= held { units += 1 }
-  }
-
-  units
+  dealt[asker]
 }
 
 fn Model.team_room(self, d: Int, t: Int) -> Int {

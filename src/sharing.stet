@@ -14,9 +14,12 @@ spec fn owed_to(rivals: [Borrower], asker: Borrower, units: Int) -> Int {
   })
 }
 
-// Returns how much of the surplus the asker may take: what's left of its own share, or everything
-// that isn't held for a rival if that's more. So a share that's too large for its owner's room, or
-// a unit that's left over by rounding, isn't stranded. The asker's own room is left to the caller.
+spec fn are_within_shares(rivals: [Borrower], whole: Int, weights: Int) -> Bool {
+  every rival in rivals { rival.taken * weights <= whole * rival.weight }
+}
+
+// Returns how much of the surplus the asker may take: the most that leaves every rival enough to
+// catch up with it, as far as that rival has room. The asker's own room is left to the caller.
 pub fn available(surplus: Units, asker: Borrower, rivals: [Borrower]) -> Units {
   claim result <= surplus
   claim if rivals.is_empty() { result == surplus }
@@ -31,29 +34,55 @@ pub fn available(surplus: Units, asker: Borrower, rivals: [Borrower]) -> Units {
     }
   }
 
-  // Rivals can't keep the asker from its share.
+  // Nothing more than that is held back.
+  claim result == surplus or surplus - (result + 1) < owed_to(rivals, asker, result + 1)
+
+  // The asker gets its share of the day's surplus, unless a rival has had more than its own.
   spec whole = surplus + asker.taken + rivals.sum(rival => rival.taken)
   spec weights = asker.weight + rivals.sum(rival => rival.weight)
-  claim result == surplus or asker.taken + result >= whole * asker.weight / weights
+  claim if are_within_shares(rivals, whole, weights) {
+    asker.taken + result >= whole * asker.weight / weights
+  } by {
+    if (asker.taken + result + 1) * weights <= whole * asker.weight {
+      owed_fits_in_shares(rivals, asker, result + 1, whole, weights)
+    }
+  }
 
-  // The asker only goes past its share if that leaves every rival all that it can use of its own.
-  spec owed =
-    rivals.sum(rival => min(max(whole * rival.weight / weights - rival.taken, 0), rival.room))
-  claim result == 0
-    or asker.taken + result <= whole * asker.weight / weights
-    or surplus - result >= owed
+  // Taking more leaves less and owes more, so a binary search finds the most.
+  var allowed = 0, too_many = surplus + 1
+  while too_many - allowed > 1 {
+    units = (allowed + too_many) / 2
+    held = rivals.sum(rival => rival.needs_before(asker.taken + units, asker.weight))
+    if units + held <= surplus { allowed = units } else { too_many = units }
+  }
 
-  // Nothing more than that is held back.
-  claim surplus - result <= owed
-
-  // Shares are of all that there was to borrow today, so that asking first, or in several small
-  // requests, gains nothing against a rival.
-  pot = surplus + asker.taken + rivals.sum(rival => rival.taken)
-  total_weight = asker.weight + rivals.sum(rival => rival.weight)
-  held = rivals.sum(rival => min(rival.unused_share(pot, total_weight), rival.room))
-  min(surplus, max(asker.unused_share(pot, total_weight), surplus - held))
+  allowed
 }
 
-fn Borrower.unused_share(self, pot: Int, total_weight: Int) -> Int {
-  max(pot * @weight / total_weight - @taken, 0)
+// How many more units this borrower is due before one of that weight gets its nth of the day.
+fn Borrower.needs_before(self, nth: Int, weight: Weight) -> Int {
+  min(max((nth * @weight - 1) / weight - @taken, 0), @room)
+}
+
+// Catching up with an asker that's within its share takes no rival past its own.
+proof fn owed_fits_in_shares(
+  rivals: [Borrower],
+  asker: Borrower,
+  units: Int,
+  whole: Int,
+  weights: Int,
+) {
+  require weights > 0, are_within_shares(rivals, whole, weights)
+  require (asker.taken + units) * weights <= whole * asker.weight
+  claim (rivals.sum(rival => rival.taken) + owed_to(rivals, asker, units)) * weights
+    <= whole * rivals.sum(rival => rival.weight)
+
+  if rivals.last() is some(rival) {
+    level = ((asker.taken + units) * rival.weight).ceil_div(asker.weight)
+    prove (level - 1) * asker.weight <= (asker.taken + units) * rival.weight
+    prove (level - 1) * weights * asker.weight <= (asker.taken + units) * weights * rival.weight
+    prove (level - 1) * weights * asker.weight <= whole * rival.weight * asker.weight
+    prove (level - 1) * weights <= whole * rival.weight
+    owed_fits_in_shares(rivals[..rivals.size - 1], asker, units, whole, weights)
+  }
 }

@@ -17,12 +17,18 @@ test "nothing is held that a rival has no room for" {
   expect available(400, borrower(1), [borrower(3, room: 50)]) == 350
 }
 
+test "what one rival has no room for is split by weight among the rest" {
+  expect available(10_001, borrower(1), [borrower(9), borrower(990, room: 1)]) == 1000
+}
+
 test "a unit that can't be split goes to whoever asks" {
   expect available(1, borrower(1), [borrower(1), borrower(1)]) == 1
 }
 
-test "latecomers don't block each other when too little is left for both" {
-  expect available(10, borrower(1), [borrower(1), borrower(1, taken: 290)]) == 10
+test "latecomers split what's left when it's too little for both to catch up" {
+  early = borrower(1, taken: 290)
+  expect available(10, borrower(1), [borrower(1), early]) == 5
+  expect available(5, borrower(1), [borrower(1, taken: 5), early]) == 5
 }
 
 test "the largest surplus and weights don't overflow" {
