@@ -67,6 +67,11 @@ pub fn Ledger.has(self, seat: Seat) -> Bool {
 
 pub fn Ledger.find(self, name: Str) -> Seat? {
   claim if result is some(seat) { @has(seat) and @team(seat).plan.name == name }
+  claim if result is none {
+    every department in @departments {
+      every team in department.teams { team.plan.name != name }
+    }
+  }
 
   for at, department in @departments {
     if department.teams.find_where(team => team.plan.name == name) is some(team) {
@@ -87,6 +92,10 @@ pub fn Ledger.team(self, seat: Seat) -> read Team {
 fn Ledger.share_for(self, at: Size) -> Units {
   require at < @departments.size
   claim result <= @company.surplus
+
+  // The company's surplus is only held back for another department that could use some.
+  claim result == @company.surplus
+    or any other, department in @departments { other != at and department.as_borrower().room > 0 }
 
   var rivals = List<Borrower>()
   for other, department in @departments {
