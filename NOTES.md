@@ -8,12 +8,33 @@ SPEC.md is a brief, so these were decided without the owner.
   A team that spends at an even pace loses nothing, but one that does all its work in the last days
   finds most of its guarantee released, and has to borrow like anyone else.
 - **Do idle teams keep their weighted share of the surplus?** No, or most of it would go unspent.
-  Shares are held only for teams that have recently asked to borrow.
+  Shares are held only for teams that have recently asked to borrow. A refusal is free, so a team
+  can hold a share that it never uses by asking for too much, and on a month's last day that share
+  is lost to everyone. Holding it only for a request that could be granted would stop that, but
+  would drop a team that's waiting to run one large job.
 - **May a guarantee be cut during a month?** Not once anything has been spent in that month, since
   it wouldn't be a guarantee. The cut can be planned for the next month.
 - **May a team work out its neighbors' usage from what it can borrow?** It has to be told what's
   available, and that moves as others release and borrow. So a team with just one sibling can tell
-  roughly how much that sibling has left unused. Rule 7 is taken to cover the account itself.
+  how much that sibling has spent, to the unit if it knows the guarantee and there's no other
+  surplus. Rule 7 is taken to cover the account itself.
+- **Is a team that reuses a closed team's name the same team?** Yes. Keys that were never revoked
+  can spend the new team's whole guarantee, and the new team's keys can read the old one's months.
+  So revoke a closed team's keys, and don't reuse its name. The alternative is to end a team's keys
+  and history with its last plan, so that a team left out of one month would need new keys.
+- **Is a retry under another of the team's keys the same request?** No, so a retry that spans a
+  change of keys is charged twice. If a team's keys shared their idempotency keys, two applications
+  that both sent `job-1` would be charged once between them.
+- **Should one team's traffic be able to stop another's spends?** It can on a small machine, since
+  each key may have a million answers kept in memory, refusals included. With 256 MB, about 420,000
+  refusals for one team left another busy team with 507 for its protected units. The alternatives
+  are a lower limit, or the store's tables on disk, which are experimental and hard to undo.
+- **Should the server doubt a clock that jumps forward?** It doesn't, since that looks like time
+  spent down. One request on a wrong date, even a refused one, saves the releases up to that date
+  for good. If that's in a later month, the month begins with those releases made and with what was
+  spent then. It also keeps the plan it opened with: one that's set ahead for it gets 204 and is
+  shown, but only applies once it's set again during that month. The alternative is to refuse
+  spends after a long gap until the administrator confirms the date.
 - **Whose month is it?** Days and months are in UTC.
 - **Can units be given back?** No. The brief has no refunds, so what's granted counts as spent.
 
@@ -32,7 +53,7 @@ SPEC.md is a brief, so these were decided without the owner.
   siblings do.
 - A first plan that's set partway through a month has its guarantees whole until midnight, when the
   schedule catches up. The same goes for what a new plan adds to a guarantee, and for a plan that's
-  set while nothing has been spent.
+  set while nothing has been spent, even an unchanged one. That also forgets who asked to borrow.
 - A team's raised guarantee comes from its department's reserve, then from what's on offer there,
   and then from the company's surplus.
 - A share isn't held beyond what its owner's ceiling leaves room for. The rest is split by weight
@@ -40,12 +61,10 @@ SPEC.md is a brief, so these were decided without the owner.
 - What was borrowed before a team asked stays spent. If that leaves too little for everyone to catch
   up, what's left is split by weight, starting with those who have had least that day.
 - If several limits are reached at once, `limited_by` names the one nearest to the team.
-- A team is known by its name. Its keys follow it to another department, and would work for a later
-  team of the same name, so revoke them when a team is closed.
+- A team is known by its name, so its keys follow it to another department.
 - A key can be issued for a team that's in this month's plan or a later one.
 - Another team's routes, a team that isn't in that month's plan, and a report on a future month all
   get 404.
 - One key can use 1,000,000 idempotency keys a day, and gets 429 after that.
 - The server's clock decides the day and the month. Setting it back doesn't undo a release that was
-  saved. If it's wrongly set to a later month, what's spent then is charged to that month, whose
-  accounts keep the plan they opened with until one is set during that month.
+  saved.

@@ -37,8 +37,12 @@ The spend is answered with:
      "outlook":{"available":300,"limited_by":{"level":"department","reason":"department_share"}}}
 
 **A refusal is also a 200, so check `granted`.** A request is granted whole or not at all. Send an
-`Idempotency-Key`, and a retry within a day gets the first answer and isn't charged again. To ask
-again after a refusal, use a new one.
+`Idempotency-Key`, and a retry within a day gets the first answer and isn't charged again. **Retry
+with the same token,** since a request under another of the team's keys counts as a new one. To ask
+again after a refusal, use a new `Idempotency-Key`.
+
+Those answers are kept in memory, which takes about 400 MB for each million requests in a day. If
+memory runs short, busy applications get 507, even for protected units.
 
 ## API
 
@@ -110,12 +114,14 @@ what's already spent or set aside (`ceiling_too_low`, `pool_too_small`).
 - A first plan, or one that's set while nothing has been spent, starts with every guarantee whole.
   Once spending has begun, a new plan changes nobody's usage, lowers no team's protection, and hands
   the company nothing that a department held. Either way, the accounts take its guarantees, ceilings
-  and weights. Which plans are refused is only tested.
+  and weights. Which plans are refused, and that teams added after spending has begun get accounts,
+  is only tested.
 - A department's usage is the sum of its teams', in the ledger and in the company's report.
 - Every unit of the pool is in exactly one place, and no team or department passes its ceiling.
 - At one level, a borrower can have the most that leaves its rivals enough to catch up with it.
   That's at least its weighted share, unless a rival has already had more than its own. Shares start
-  afresh each day. Who the rivals are, and what each has had that day, is only tested.
+  afresh each day. How the ledger applies this, such as who the rivals are and what each has had
+  that day, is only tested.
 - If `limited_by` names a ceiling or the pool, that limit is really reached, and a team's own
   ceiling is named whenever it is. The choice among the others is only tested.
 
