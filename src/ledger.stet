@@ -239,8 +239,6 @@ pub fn Ledger.advance_to(edit self, day: time.Day) {
   claim if day > old @company.day.number { @is_up_to_date() } else { identical(self, old self) }
 
   while @company.day.number < day {
-    invariant @company.release == old @company.release
-
     // A team that's within one day's cap is within every later one.
     proof schedule.cap_never_rises(@company.release, @company.day)
     spec yesterday = self

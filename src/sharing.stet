@@ -79,9 +79,6 @@ proof fn owed_fits_in_shares(
 
   if rivals.last() is some(rival) {
     level = ((asker.taken + units) * rival.weight).ceil_div(asker.weight)
-    prove (level - 1) * asker.weight <= (asker.taken + units) * rival.weight
-    prove (level - 1) * weights * asker.weight <= (asker.taken + units) * weights * rival.weight
-    prove (level - 1) * weights * asker.weight <= whole * rival.weight * asker.weight
     prove (level - 1) * weights <= whole * rival.weight
     owed_fits_in_shares(rivals[..rivals.size - 1], asker, units, whole, weights)
   }
