@@ -36,6 +36,15 @@ const tight_plan = `
       {"name":"billing","guarantee":3100,"ceiling":8000}]}]}
   `
 
+// A third of the pool is the company's surplus, and each team has a department to itself.
+const roomy_plan = `
+  {"pool":9000,"departments":[
+    {"name":"product","guarantee":3000,"ceiling":9000,"teams":[
+      {"name":"search","guarantee":3000,"ceiling":9000}]},
+    {"name":"finance","guarantee":3000,"ceiling":8000,"teams":[
+      {"name":"billing","guarantee":3000,"ceiling":7000}]}]}
+  `
+
 fn set_plan(plan: Str, month: Str = "2027-03") -> Reply { admin().put("/plans/{month}", plan) }
 
 fn issue_key(team: Str, role: Str) -> Reply {
@@ -309,19 +318,23 @@ test "a refused team's share is held for it, even after a crash" {
   })
 }
 
-test "a repeated idempotency key gets the first answer, even if that was a refusal" {
+test "a refused request is decided afresh, and its key is used up once it's granted" {
   with_server(() => {
-    expect set_plan(tight_plan).status() == 204
-    app = app_of("search")
-    with_key = app.with_header("idempotency-key", "job-1")
-    move_clock(day * 9)
-    refusal = spend(with_key, "search", 3500)
-    expect is_refused(refusal)
+    expect set_plan(roomy_plan).status() == 204
+    job = app_of("search").with_header("idempotency-key", "job-1")
+    refusal = spend(job, "search", 5000)
+    expect is_refused(refusal) and refusal.int_at("outlook.available") == 4500
 
-    // By the next morning, enough has been released.
-    move_clock(20h)
-    expect spend(with_key, "search", 3500).body == refusal.body
-    expect is_granted(spend(app, "search", 3500))
+    move_clock(16h)
+    grant = spend(job, "search", 5000)
+    expect is_granted(grant)
+    expect grant.json_at("from") == `{"own":3000,"department":0,"company":2000}`
+
+    kill()
+    start([])
+    expect spend(job, "search", 5000).body == grant.body
+    expect spend(job, "search", 1).text_at("error") == "key_reused"
+    expect admin().get("/teams/search").int_at("team.used") == 5000
   })
 }
 

@@ -3,12 +3,9 @@
 // every grant was kept.
 import exec
 import json
-import settings
 import tasks
-import time
-import web
+import ./harness { admin_token, client_with, set_plan, start, timed }
 
-const admin_token = "the-administrators-long-token"
 const pool = 1_000_000_000_000_000
 const team_guarantee = 50_000_000_000
 const spend_count = 400
@@ -26,39 +23,6 @@ fn largest_plan() -> Text {
   })
 
   "\{\"pool\":{pool},\"departments\":[{departments.join(",")}]}"
-}
-
-// Starts the server, and waits until it says that it's ready.
-fn start() -> exec.Child {
-  program = settings.program("PROGRAM") else panic("PROGRAM isn't set")
-  options = exec.Start {
-    output: :pipe,
-    settings: [exec.EnvVar { name: "ADMIN_TOKEN", value: admin_token }],
-    overrides: exec.any_environment(),
-  }
-
-  :started(server) = exec.start(program, options) else panic("the server didn't start")
-  if Exec.stream(server, :output)?.next() is none { panic("the server didn't start") }
-  server
-}
-
-fn client_with(token: Str) -> web.Client {
-  url = settings.url("URL") else panic("URL isn't set")
-  web.Client { site: web.site(url), auth: web.bearer_from_secret(copy token, url) }
-}
-
-fn timed<E>(what: Literal, work: fn() fails E) {
-  began = Clock.monotonic()
-  work()
-  Console.print("{what}: {Clock.monotonic() - began}")
-}
-
-fn set_plan(admin: web.Client, plan: Str) {
-  month = time.date(Clock.now()).year_month()
-  _ = admin.request("/plans/{month}", web.Request {
-    method: "PUT",
-    body: :bytes("application/json", plan),
-  })
 }
 
 fn main() {
