@@ -338,6 +338,92 @@ test "a refused request is decided afresh, and its key is used up once it's gran
   })
 }
 
+type Thousands = Int where 1 <= it <= 9
+
+data Try { has_other_key: Bool, thousands: Thousands, follows_crash: Bool }
+
+test "only a grant uses up an idempotency key" (tries: [Try; 6]) {
+  with_server(() => {
+    expect set_plan(roomy_plan).status() == 204
+    app = app_of("search")
+    var grants = Map<Text, Reply>()
+    for it in tries {
+      if it.follows_crash {
+        kill()
+        start([])
+      }
+
+      (key, units) = (if it.has_other_key { "job-2" } else { "job-1" }, it.thousands * 1000)
+      left = 4500 - grants.values().sum(grant => grant.int_at("units"))
+      reply = spend(app.with_header("idempotency-key", key), "search", units)
+      match grants.get(key) {
+        some(grant) if grant.int_at("units") == units => expect reply.body == grant.body
+        some(_) => expect reply.text_at("error") == "key_reused"
+        none => expect if units <= left { is_granted(reply) } else { is_refused(reply) }
+      }
+
+      if is_granted(reply) { grants[key] = reply }
+      expect app.get("/teams/search").int_at("team.used")
+        == grants.values().sum(grant => grant.int_at("units"))
+    }
+  })
+}
+
+test "whatever fails, retries that follow a refusal and arrive together are counted once" {
+  with_server(() => {
+    expect set_plan(roomy_plan.replace("3000", "0")).status() == 204
+    app = app_of("search")
+    job = app.with_header("idempotency-key", "job-1")
+    expect is_granted(spend(app, "search", 4500)) and is_refused(spend(job, "search", 100))
+
+    // Billing's share is no longer held, so there's enough to grant every retry.
+    move_clock(16h)
+    replies = simulate(() => tasks.map_index(3, _ => spend(job, "search", 100)))
+
+    grant = spend(job, "search", 100)
+    expect is_granted(grant) and app.get("/teams/search").int_at("team.used") == 4600
+    expect replies.all(reply => reply.end is not :status(200) or reply.body == grant.body)
+  })
+}
+
+test "retries that race with a larger pool are charged once, and only if one is told so" {
+  with_server(() => {
+    expect set_plan(tight_plan).status() == 204
+    app = app_of("search")
+    job = app.with_header("idempotency-key", "job-1")
+    expect is_granted(spend(app, "search", 3100))
+    replies = simulate(only: [], () => tasks.map_index(3, at => {
+      if at < 2 { spend(job, "search", 10) } else { set_plan(tight_plan.replace("9300", "9700")) }
+    }))
+
+    expect replies[2].status() == 204
+    for reply in replies[..2] {
+      expect reply.int_at("outlook.available") == if is_granted(reply) { 90 } else { 0 }
+    }
+
+    used = app.get("/teams/search").int_at("team.used")
+    expect used == if replies.any(reply => is_granted(reply)) { 3110 } else { 3100 }
+    expect is_granted(spend(job, "search", 10))
+    expect app.get("/teams/search").int_at("team.used") == 3110
+  })
+}
+
+test "a rival can't come between a refusal and the share that it holds" {
+  with_server(() => {
+    expect set_plan(roomy_plan).status() == 204
+    (search, billing) =
+      (app_of("search"), app_of("billing").with_header("idempotency-key", "job-1"))
+    move_clock(day * 2)
+    replies = simulate(only: [], () => tasks.map_index(2, at => {
+      if at == 0 { spend(billing, "billing", 7000) } else { spend(search, "search", 6000) }
+    }))
+
+    shown = replies[0].int_at("outlook.available")
+    expect is_refused(replies[0]) and shown == if is_granted(replies[1]) { 3000 } else { 6000 }
+    expect billing.get("/teams/billing").int_at("outlook.available") == min(shown, 4500)
+  })
+}
+
 test "a lead sees what the team owns, what it has borrowed and what holds it back" {
   with_server(() => {
     expect set_plan(tight_plan).status() == 204
@@ -493,11 +579,29 @@ fn expect_reports_match(model: Model, month: YearMonth, is_over: Bool) {
   }
 }
 
-fn ask_both(edit model: Model, d: Int, t: Int, units: Int) {
-  name = team_name(d, t)
-  reply = spend(app_of(name), name, units)
-  expect if model.ask(d, t, units) { is_granted(reply) } else { is_refused(reply) }
-  expect reply.int_at("outlook.available") == model.outlook(d, t).0
+// A request with an idempotency key, and the answer that granted it, once one has.
+data Job { app: TestClient, d: Int, t: Int, units: Int, grant: Text? = none }
+
+fn Job.new(d: Int, t: Int, units: Int) -> Job {
+  Job { app: app_of(team_name(d, t)).with_header("idempotency-key", "job"), d, t, units }
+}
+
+// Until it's granted, each try is a new request to the model. After that, none of them reaches it.
+fn Job.ask_both(edit self, edit model: Model) {
+  reply = spend(@app, team_name(@d, @t), @units)
+  if @grant is some(grant) {
+    expect reply.body == grant
+    return
+  }
+
+  expect if model.ask(@d, @t, @units) { is_granted(reply) } else { is_refused(reply) }
+  expect reply.int_at("outlook.available") == model.outlook(@d, @t).0
+  if is_granted(reply) { @grant = reply.body }
+}
+
+fn add_job(edit jobs: List<Job>, edit model: Model, take job: Job) {
+  job.ask_both(edit model)
+  jobs.push(job)
 }
 
 fn month_after(month: YearMonth) -> YearMonth { month.plus_months(1) else panic("time ran out") }
@@ -505,6 +609,7 @@ fn month_after(month: YearMonth) -> YearMonth { month.plus_months(1) else panic(
 type Action =
   | ask(Pick, Small)
   | ask_for_all(Pick)
+  | retry(Pick)
   | wait(FewDays)
   | revise(Edits)
   | plan_next_month(Edits)
@@ -520,20 +625,23 @@ test "the server agrees with the model, across months" (
 ) {
   with_server(() => {
     var month = YearMonth { year: 2027, month: 3 }, model = Model(world.draft(), 31, 1 + late)
-    var next_draft: drafts.Draft? = none
+    var next_draft: drafts.Draft? = none, jobs = List<Job>()
     move_clock(day * late)
     expect set_plan(json.encode(model.draft.plan())).status() == 204
 
     for action in actions {
       match action {
         :ask(pick, units) => if model.draft.pick_team(pick) is some((d, t)) {
-          ask_both(edit model, d, t, units + 1)
+          add_job(edit jobs, edit model, Job(d, t, units + 1))
         }
         :ask_for_all(pick) => if model.draft.pick_team(pick) is some((d, t)) {
-          ask_both(edit model, d, t, max(model.outlook(d, t).0, 1))
+          units = max(model.outlook(d, t).0, 1)
+          add_job(edit jobs, edit model, Job(d, t, units))
         }
+        :retry(pick) => if not jobs.is_empty() { jobs[pick % jobs.size].ask_both(edit model) }
         :wait(days) => for _ in 0..days {
           move_clock(day)
+          jobs.retain(job => job.grant is none)  // A grant's key lasts for a day.
           if model.day < model.days {
             model.next_day()
           } else {
@@ -562,6 +670,9 @@ test "the server agrees with the model, across months" (
 
       expect_reports_match(model, month, is_over: false)
     }
+
+    for edit job in jobs { job.ask_both(edit model) }
+    expect_reports_match(model, month, is_over: false)
   })
 }
 
