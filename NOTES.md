@@ -25,10 +25,6 @@ SPEC.md is a brief, so these were decided without the owner.
 - **Is a retry under another of the team's keys the same request?** No, so a retry that spans a
   change of keys is charged twice. If a team's keys shared their idempotency keys, two applications
   that both sent `job-1` would be charged once between them.
-- **Should one team's traffic be able to stop another's spends?** It can on a small machine, since
-  each key may have a million answers kept in memory, refusals included. With 256 MB, about 420,000
-  refusals for one team left another busy team with 507 for its protected units. The alternatives
-  are a lower limit, or the store's tables on disk, which are experimental and hard to undo.
 - **Should the server doubt a clock that jumps forward?** It doesn't, since that looks like time
   spent down. One request on a wrong date, even a refused one, saves the releases up to that date
   for good. If that's in a later month, the month begins with those releases made and with what was
@@ -44,9 +40,11 @@ SPEC.md is a brief, so these were decided without the owner.
 3. A department's usage is exactly the sum of its teams' usage.
 4. Surplus is offered within my department before anyone outside it can have it.
 5. The company never spends more than its pool, and no team or department passes its ceiling.
-6. A spend that was granted is counted once, even after a crash or a retry. A refusal costs nothing.
+6. A spend that was granted is counted once, even when its retries arrive together, follow refusals
+   or span a crash. A refusal costs nothing.
 7. Only my team's keys, and the administrator, can see my team's account. Only its applications can
    spend from it.
+8. However often one team is refused, every other team can still spend its protected units.
 
 ## Other rules
 - A team that takes back units it has released is borrowing, and has no more right to them than its
@@ -65,6 +63,5 @@ SPEC.md is a brief, so these were decided without the owner.
 - A key can be issued for a team that's in this month's plan or a later one.
 - Another team's routes, a team that isn't in that month's plan, and a report on a future month all
   get 404.
-- One key can use 1,000,000 idempotency keys a day, and gets 429 after that.
 - The server's clock decides the day and the month. Setting it back doesn't undo a release that was
   saved.

@@ -37,12 +37,14 @@ The spend is answered with:
      "outlook":{"available":300,"limited_by":{"level":"department","reason":"department_share"}}}
 
 **A refusal is also a 200, so check `granted`.** A request is granted whole or not at all. Send an
-`Idempotency-Key`, and a retry within a day gets the first answer and isn't charged again. **Retry
-with the same token,** since a request under another of the team's keys counts as a new one. To ask
-again after a refusal, use a new `Idempotency-Key`.
+`Idempotency-Key`, and a retry within a day of a grant gets that same grant and isn't charged again.
+**Retry with the same token,** since a request under another of the team's keys counts as a new one.
+Only a grant uses up an `Idempotency-Key`. A refused request that's sent again is decided afresh, so
+a waiting job can keep one key until it's granted.
 
-Those answers are kept in memory, which takes about 400 MB for each million requests in a day. If
-memory runs short, busy applications get 507, even for protected units.
+Grants that have an `Idempotency-Key` are kept in memory for that day, which takes about 400 MB for
+each million. One token can have 1,000,000 of them, and gets 429 after that. If they fill memory,
+busy applications get 507, even for protected units. Refusals aren't kept, and don't count.
 
 ## API
 

@@ -2,7 +2,8 @@
 // write and the administrator's, it reads only the rows that changed.
 part of state
 
-fn has_same_ledgers(before: State, after: State) -> Bool {
+// `before` has to be a copy from earlier in the same change.
+pub fn has_same_ledgers(before: State, after: State) -> Bool {
   after.companies.all_changes(before.companies, (_, _, _) => false)
     and after.departments.all_changes(before.departments, (_, _, _) => false)
 }

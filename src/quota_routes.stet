@@ -9,7 +9,7 @@ import ./access { Admin }
 import ./ledger { Ledger }
 import ./plan { Name, Units }
 import ./reports { CompanyReport, Outlook, TeamReport }
-import ./state { database, month_of, State }
+import ./state { database, has_same_ledgers, month_of, State }
 import ./team { Sources }
 
 pub fn add_routes(edit router: http.Router<Text>) {
@@ -31,12 +31,46 @@ data Decision is Json {
   outlook: Outlook,
 }
 
+// Only a grant uses up an idempotency key. The store keeps the key of every `write` that it saves,
+// so a refusal's held share is saved by a `change`, which has none. Each decides afresh, and this
+// only goes round again if the units became available between the two.
 fn spend(caller: SignedIn<Text>, request: Request, team: Name, wanted: Wanted) -> Response {
+  loop {
+    if try_to_grant(caller, request, team, wanted.units) is some(response) { return response }
+    if try_to_refuse(caller, team, wanted.units) is some(refusal) {
+      return http.json_of(200, refusal)
+    }
+  }
+}
+
+// Answers a grant, its repeats, and a refusal that changes no account. For any other refusal, it
+// saves nothing and returns none.
+fn try_to_grant(caller: SignedIn<Text>, request: Request, team: Str, units: Amount) -> Response? {
   database.write(request, caller, (state, tx) => {
-    // A refusal is a 200 too. The store discards a change that ends in a 4xx, and this one has
-    // noted that the team wants to borrow.
-    http.json_of(200, decide(edit state, tx, team, wanted.units))
+    before = copy state
+    decision = decide(edit state, tx, team, units)
+    if not decision.granted {
+      tx.rollback()
+
+      // A request may only write again after a rejection. The client never sees this one.
+      if not has_same_ledgers(before, state) { fail error.new(402) }
+    }
+
+    http.json_of(200, decision)
+  }) catch error.Error { status: 402, .. } {
+    return none
+  }
+}
+
+// Saves a refusal's changes. If the units can be granted, it saves nothing and returns none.
+fn try_to_refuse(caller: SignedIn<Text>, team: Str, units: Amount) -> Decision? {
+  decision = database.change(caller, (state, tx) => {
+    decided = decide(edit state, tx, team, units)
+    if decided.granted { tx.rollback() }
+    decided
   })
+
+  if decision.granted { none } else { decision }
 }
 
 fn decide(edit state: State, tx: Tx, team: Str, units: Amount) -> Decision {
