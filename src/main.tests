@@ -318,6 +318,59 @@ test "a refused team's share is held for it, even after a crash" {
   })
 }
 
+fn available_to(team: Str) -> Int { admin().get("/teams/{team}").int_at("outlook.available") }
+
+test "a request that's past the team's ceiling neither starts, ends nor lengthens a hold" {
+  with_server(() => {
+    expect set_plan(roomy_plan).status() == 204
+    billing = app_of("billing")
+    move_clock(day * 2)
+    expect is_refused(spend(billing, "billing", 1_000_000_000)) and available_to("search") == 6000
+    expect is_refused(spend(billing.with_header("idempotency-key", "job-1"), "billing", 7000))
+
+    kill()
+    start([])
+    expect available_to("search") == 4500
+
+    move_clock(day)
+    expect is_refused(spend(billing, "billing", 7001)) and available_to("search") == 4500
+    move_clock(day)
+    expect available_to("search") == 6000
+  })
+}
+
+test "what a team has used counts toward whether its request holds a share" {
+  with_server(() => {
+    expect set_plan(roomy_plan).status() == 204
+    billing = app_of("billing")
+    move_clock(day * 2)
+    expect is_granted(spend(billing, "billing", 1000))
+    expect is_refused(spend(billing, "billing", 6001)) and available_to("search") == 6000
+    expect is_refused(spend(billing, "billing", 6000)) and available_to("search") == 4500
+  })
+}
+
+test "a request that's past the department's ceiling holds no share" {
+  with_server(() => {
+    expect set_plan(roomy_plan.replace("7000", "20000")).status() == 204
+    billing = app_of("billing")
+    move_clock(day * 2)
+    expect is_refused(spend(billing, "billing", 8001)) and available_to("search") == 6000
+    expect is_refused(spend(billing, "billing", 8000)) and available_to("search") == 4500
+  })
+}
+
+test "a request that's past the pool holds no share" {
+  with_server(() => {
+    expect set_plan(roomy_plan.replace("7000", "20000").replace("8000", "20000")).status() == 204
+    billing = app_of("billing")
+    move_clock(day * 2)
+    expect is_granted(spend(app_of("search"), "search", 1000))
+    expect is_refused(spend(billing, "billing", 8001)) and available_to("search") == 5000
+    expect is_refused(spend(billing, "billing", 8000)) and available_to("search") == 3500
+  })
+}
+
 test "a refused request is decided afresh, and its key is used up once it's granted" {
   with_server(() => {
     expect set_plan(roomy_plan).status() == 204
