@@ -199,6 +199,22 @@ pub fn Ledger.spend(edit self, seat: Seat, units: Units) -> Sources? {
   claim @drew_on(old self, seat, result else Sources { own: 0, department: 0, company: 0 })
   claim if result is some(drawn) { drawn.own + drawn.department + drawn.company == units }
 
+  // A request that could never be granted costs the other teams nothing.
+  spec fits = (old self).team(seat).used() + units <= (old self).team(seat).plan.ceiling
+    and (old @departments)[seat.department].used + units
+      <= (old @departments)[seat.department].ceiling
+    and (old @departments).sum(it => it.used) + units <= old @company.pool
+  claim if not fits { result is none and identical(self, old self) }
+
+  // Any other request to borrow holds a share for today and tomorrow, and nothing else moves a
+  // hold.
+  claim @team(seat).days_of_hold()
+    == if fits and units > (old self).team(seat).protected {
+      2
+    } else {
+      (old self).team(seat).days_of_hold()
+    }
+
   allowance = @allowance(seat)
 
   // Even a refused request shows that the team wants its share of the next release.

@@ -183,9 +183,19 @@ fn Model.has_rival(self, d: Int, t: Int) -> Bool {
   })
 }
 
+fn Model.is_hopeless(self, d: Int, t: Int, units: Int) -> Bool {
+  (teams, planned) = (@departments[d].teams, @draft.departments[d])
+  units > planned.teams[t].ceiling - teams[t].used()
+    or units > planned.terms.ceiling - teams.sum(team => team.used())
+    or units > @draft.pool - @used()
+}
+
 pub fn Model.ask(edit self, d: Int, t: Int, units: Int) -> Bool {
   granted = units <= @outlook(d, t).0
-  if units > @departments[d].teams[t].protected { @departments[d].teams[t].held_through = @day + 1 }
+  if units > @departments[d].teams[t].protected and not @is_hopeless(d, t, units) {
+    @departments[d].teams[t].held_through = @day + 1
+  }
+
   if granted {
     for _ in 0..units { expect @take_one(d, t) }
   }

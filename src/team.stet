@@ -44,6 +44,8 @@ pub fn Team.as_borrower(self) -> Borrower {
 // Whether a share of the surplus is held for this team.
 pub fn Team.is_contending(self) -> Bool { @days_held > 0 and @room() > 0 }
 
+pub spec fn Team.days_of_hold(self) -> Int { @days_held }
+
 // Records that the team wants to borrow, which holds its share for today and tomorrow.
 pub fn Team.ask_to_borrow(edit self) { @days_held = 2 }
 
