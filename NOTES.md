@@ -8,10 +8,7 @@ SPEC.md is a brief, so these were decided without the owner.
   A team that spends at an even pace loses nothing, but one that does all its work in the last days
   finds most of its guarantee released, and has to borrow like anyone else.
 - **Do idle teams keep their weighted share of the surplus?** No, or most of it would go unspent.
-  Shares are held only for teams that have recently asked to borrow. A refusal is free, so a team
-  can hold a share that it never uses by asking for too much, and on a month's last day that share
-  is lost to everyone. Holding it only for a request that could be granted would stop that, but
-  would drop a team that's waiting to run one large job.
+  Shares are held only for teams that have recently asked to borrow.
 - **May a guarantee be cut during a month?** Not once anything has been spent in that month, since
   it wouldn't be a guarantee. The cut can be planned for the next month.
 - **May a team work out its neighbors' usage from what it can borrow?** It has to be told what's

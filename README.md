@@ -86,6 +86,9 @@ Each month starts afresh, and days begin at midnight UTC.
    was refused, and for every team on its first day of the month. A borrower has to leave each of
    those enough to catch up with it that day, weight for weight, as far as their ceilings allow. It
    can have all the rest.
+6. **A request that could never be granted holds no share.** That's one whose units, added to what's
+   already used at that level, would pass the team's ceiling, its department's ceiling or the pool.
+   It neither ends nor lengthens an earlier hold.
 
 `limited_by` names what stops a team from having more than `available`:
 
@@ -124,6 +127,8 @@ what's already spent or set aside (`ceiling_too_low`, `pool_too_small`).
   That's at least its weighted share, unless a rival has already had more than its own. Shares start
   afresh each day. How the ledger applies this, such as who the rivals are and what each has had
   that day, is only tested.
+- A request that could never be granted changes nothing. Any other request for more than a team's
+  protected units holds its share. That the hold ends after tomorrow is only tested.
 - If `limited_by` names a ceiling or the pool, that limit is really reached, and a team's own
   ceiling is named whenever it is. The choice among the others is only tested.
 
@@ -156,6 +161,7 @@ The administrator may start a month afresh until something is spent, which the f
 - That grants survive crashes, retries and simultaneous requests.
 - That no reply tells an outsider the other teams' names, what a team has spent of its guarantee
   that day, or what it borrowed in an earlier month. An `outlook` does reflect what other teams have
-  released and borrowed this month.
+  released and borrowed this month, and whether their requests hold shares, which depends on what
+  their department and the company have used.
 
 The limit on idempotency keys isn't tested.

@@ -170,6 +170,17 @@ spec fn Ledger.drew_on(self, earlier: Ledger, seat: Seat, drawn: Sources) -> Boo
     and @team(seat).plan == earlier.team(seat).plan
 }
 
+// Whether the units fit under both ceilings and in the pool, with what's already used at each
+// level.
+fn Ledger.could_ever_grant(self, seat: Seat, units: Units) -> Bool {
+  require @has(seat)
+
+  department = @departments[seat.department]
+  units <= @team(seat).plan.ceiling - @team(seat).used()
+    and units <= department.ceiling - department.used
+    and units <= @company.pool - @used()
+}
+
 // Grants all of the units and returns where they came from, or grants none of them.
 pub fn Ledger.spend(edit self, seat: Seat, units: Units) -> Sources? {
   require @has(seat)
@@ -218,7 +229,10 @@ pub fn Ledger.spend(edit self, seat: Seat, units: Units) -> Sources? {
   allowance = @allowance(seat)
 
   // Even a refused request shows that the team wants its share of the next release.
-  if units > allowance.protected { @departments[seat.department].ask_to_borrow(seat.team) }
+  if units > allowance.protected and @could_ever_grant(seat, units) {
+    @departments[seat.department].ask_to_borrow(seat.team)
+  }
+
   if units > allowance.total() { return none }
 
   sources = @departments[seat.department].sources_for(seat.team, units)

@@ -141,9 +141,20 @@ test "going back to an earlier day changes nothing" {
   expect ledger == before
 }
 
+// Adds a unit that nobody can borrow yet, so that a request for one more than the surplus fits in
+// the pool, and holds a share.
+fn with_unit_set_aside(plan: Plan) -> Plan {
+  Plan {
+    ..plan,
+    pool: plan.pool + 1,
+    departments: plan.departments + [department_plan("idle", 1, [])],
+  }
+}
+
 test "a share is held only for a team that has asked to borrow today or yesterday" {
   teams = [team_plan("search", 0, weight: 3), team_plan("mobile", 0)]
-  var ledger = in_march(Plan { pool: 400, departments: [department_plan("product", 0, teams)] })
+  plan = Plan { pool: 400, departments: [department_plan("product", 0, teams)] }
+  var ledger = in_march(with_unit_set_aside(plan))
 
   // Every team counts on the first day.
   expect ledger.outlook("mobile") == (100, :department_share)
@@ -174,7 +185,7 @@ fn sharing_among(pool: Units, teams: [plan.TeamPlan], are_siblings: Bool) -> Led
     teams.map(team => department_plan(team.name, 0, [team], weight: team.weight))
   }
 
-  in_march(Plan { pool, departments })
+  in_march(with_unit_set_aside(Plan { pool, departments }))
 }
 
 test "a latecomer shares what's left with a team that was already waiting" {
@@ -225,7 +236,16 @@ test "once every team has asked, what each is shown stays there for it, whoever 
     if team.head_start is some(units) { _ = ledger.grants(names[at], units) }
   }
 
-  for name in names { expect not ledger.grants(name, 1000) }
+  // Each team asks for more than it can have, unless that would hold no share.
+  for name in names {
+    too_many = ledger.outlook(name).0 + 1
+    if ledger.could_ever_grant(ledger.seat(name), too_many) {
+      expect not ledger.grants(name, too_many)
+    } else {
+      expect ledger.grants(name, 1) == (too_many > 1)
+    }
+  }
+
   shown = names.map(name => ledger.outlook(name).0)
   for turn in 0..names.size {
     at = (first + turn) % names.size
@@ -249,7 +269,7 @@ fn two_borrowers(are_siblings: Bool) -> Plan {
 }
 
 test "what was borrowed yesterday doesn't count toward today's share" {
-  var ledger = in_march(two_borrowers(each(true, false)))
+  var ledger = in_march(with_unit_set_aside(two_borrowers(each(true, false))))
   expect ledger.grants("search", 200) and not ledger.grants("mobile", 201)
   expect ledger.outlook("search").0 == 0
 

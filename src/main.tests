@@ -310,7 +310,7 @@ test "a refused team's share is held for it, even after a crash" {
     (search, billing) = (app_of("search"), app_of("billing"))
     move_clock(day)
     expect spend(search, "search", 1).int_at("outlook.available") == 3099 + 400
-    expect is_refused(spend(billing, "billing", 9999))
+    expect is_refused(spend(billing, "billing", 8000))
 
     kill()
     start([])
@@ -742,7 +742,7 @@ test "other teams can't tell that a team has spent some of its guarantee" {
     (mobile, outsiders) = (app_of("mobile"), outsiders_to_mobile())
     _ = worlds.secretly(owner: mobile, outsiders, () => spend(mobile, "mobile", 1234))
     worlds.also_get(team_pages)
-    _ = spend(outsiders[0], "search", 9999)
+    for units in [7000, 9999] { _ = spend(outsiders[0], "search", units) }
     _ = spend(outsiders[0], "mobile", 3000)
   })
 }
