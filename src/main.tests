@@ -571,6 +571,21 @@ test "a plan that's set late in a month is offered to siblings before the compan
   })
 }
 
+test "sending the same plan again undoes no release" {
+  with_server(() => {
+    expect set_plan(roomy_plan).status() == 204
+    move_clock(day * 19)
+    written_out = roomy_plan
+      .replace(`"ceiling"`, `"weight":1,"ceiling"`)
+      .replace(`"pool"`, `"release":{"from_day":8,"sibling_days":3},"pool"`)
+    expect set_plan(written_out).status() == 204
+
+    report = admin().get("/teams/search")
+    expect report.json_at("team.own") == `{"used":0,"protected":1440,"released":1560}`
+    expect report.int_at("outlook.available") == 7200
+  })
+}
+
 test "raising a department's guarantee hands the company nothing that's on offer there" {
   with_server(() => {
     expect set_plan(tight_plan).status() == 204
