@@ -44,6 +44,15 @@ pub spec fn Department.is_as_planned(self, plan: Plan) -> Bool {
   any terms in plan.departments { terms.name == @name and @has_terms_of(terms) }
 }
 
+pub spec fn Department.mirrors(self, plan: DepartmentPlan) -> Bool {
+  @name == plan.name
+    and @guarantee == plan.guarantee
+    and @ceiling == plan.ceiling
+    and @weight == plan.weight
+    and @teams.size == plan.teams.size
+    and every at, team in plan.teams { @teams[at].plan == team }
+}
+
 pub spec fn Department.has_same_terms(self, earlier: Department) -> Bool {
   @name == earlier.name
     and @guarantee == earlier.guarantee

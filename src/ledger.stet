@@ -310,11 +310,23 @@ fn Ledger.begin_next_day(edit self) {
   @company.surplus += expired
 }
 
+// Whether the accounts have just the plan's terms, in the plan's order.
+spec fn Ledger.mirrors(self, plan: Plan) -> Bool {
+  @company.pool == plan.pool
+    and @company.release == plan.release
+    and @departments.size == plan.departments.size
+    and every at, department in plan.departments { @departments[at].mirrors(department) }
+}
+
 // Returns the ledger under a new plan for the same month. Once anything has been spent, teams are
 // relying on their guarantees, so a plan can add to those but never take them back.
 pub fn Ledger.revised(self, plan: Plan) -> Ledger {
   spec used = @departments.sum(it => it.used)
-  claim if used == 0 { succeeds and result.is_opening_of(plan, @company.day) }
+  claim if @mirrors(plan) { succeeds and result == self }
+  claim if used == 0 and not @mirrors(plan) {
+    succeeds and result.is_opening_of(plan, @company.day)
+  }
+
   claim if succeeds {
     result.company.pool == plan.pool and result.departments.sum(it => it.used) == used
   }

@@ -254,6 +254,7 @@ fn Model.revise_department(edit self, d: Int, draft: Draft) -> List<Conflict> {
 
 // Takes up a new plan, or else returns every reason why it can't.
 pub fn Model.revise(edit self, draft: Draft) -> List<Conflict> {
+  if draft.plan() == @draft.plan() { return [] }
   if @used() == 0 {
     self = Model(draft, @days, @day)
     return []
@@ -342,6 +343,7 @@ test "the ledger agrees with a model that tracks every unit" (
   var ledger = Ledger.open(model.draft.plan(), MonthDay { number: model.day, last: days })
   var saved = copy ledger
   for step in steps {
+    earlier_plan = model.draft.plan()
     match step {
       :ask(pick, units) => if model.draft.pick_team(pick) is some((d, t)) {
         ask(edit ledger, edit model, d, t, units)
@@ -358,9 +360,10 @@ test "the ledger agrees with a model that tracks every unit" (
     }
 
     expect_agreement(ledger, model)
+    expect ledger.revised(model.draft.plan()) == ledger
 
     // Waiting saves nothing, and a new plan starts the month afresh if nothing has been spent.
-    if step is :revise(_) and ledger.used() == 0 {
+    if model.draft.plan() != earlier_plan and ledger.used() == 0 {
       saved = Ledger.open(model.draft.plan(), ledger.company.day)
     }
 
