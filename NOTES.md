@@ -47,8 +47,8 @@ SPEC.md is a brief, so these were decided without the owner.
 - A team that takes back units it has released is borrowing, and has no more right to them than its
   siblings do.
 - A first plan that's set partway through a month has its guarantees whole until midnight, when the
-  schedule catches up. The same goes for what a new plan adds to a guarantee, and for a plan that's
-  set while nothing has been spent, even an unchanged one. That also forgets who asked to borrow.
+  schedule catches up. The same goes for what a new plan adds to a guarantee, and for a different
+  plan that's set while nothing has been spent. That also forgets who asked to borrow.
 - A team's raised guarantee comes from its department's reserve, then from what's on offer there,
   and then from the company's surplus.
 - A share isn't held beyond what its owner's ceiling leaves room for. The rest is split by weight

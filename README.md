@@ -100,6 +100,9 @@ Each month starts afresh, and days begin at midnight UTC.
 | `company` | `company_share` | The rest is held for other departments |
 | `company` | `company_pool` | The rest of the pool is spent, protected, or on offer in another department |
 
+A plan that the month's accounts already follow (the same terms in the same order, with defaults
+filled in) changes no account and no held share.
+
 Until something is spent in a month, its plan can be replaced freely. After that, a new plan can add
 teams and departments, raise guarantees, and change weights, ceilings and the pool. It gets 409 if
 it takes back a guarantee (`guarantee_cut`), changes `release` (`schedule_changed`), or doesn't fit
@@ -116,7 +119,9 @@ what's already spent or set aside (`ceiling_too_low`, `pool_too_small`).
   pace.
 - Released units never go straight to the company. However many days pass, a department passes on
   only what it has beyond its last `sibling_days` of releases, and a spend passes on nothing.
-- A first plan, or one that's set while nothing has been spent, starts with every guarantee whole.
+- A plan that's found to match the accounts changes nothing. That they still match their plan after
+  spends and passing days is only tested.
+- A first plan, or a different one while nothing has been spent, starts with every guarantee whole.
   Once spending has begun, a new plan changes nobody's usage, lowers no team's protection, and hands
   the company nothing that a department held. Either way, the accounts take its guarantees, ceilings
   and weights. Which plans are refused, and that teams added after spending has begun get accounts,

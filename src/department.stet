@@ -44,7 +44,7 @@ pub spec fn Department.is_as_planned(self, plan: Plan) -> Bool {
   any terms in plan.departments { terms.name == @name and @has_terms_of(terms) }
 }
 
-pub spec fn Department.mirrors(self, plan: DepartmentPlan) -> Bool {
+pub fn Department.mirrors(self, plan: DepartmentPlan) -> Bool {
   @name == plan.name
     and @guarantee == plan.guarantee
     and @ceiling == plan.ceiling

@@ -40,7 +40,7 @@ spec fn Ledger.is_opening_of(self, plan: Plan, day: MonthDay) -> Bool {
 
 // Every guarantee is whole on the day that a ledger opens, however late in the month that is.
 pub fn Ledger.open(plan: Plan, day: MonthDay) -> Ledger {
-  claim result.is_opening_of(plan, day)
+  claim result.is_opening_of(plan, day), result.mirrors(plan)
 
   surplus = plan.pool - plan.departments.sum(department => department.guarantee)
   Ledger {
@@ -311,7 +311,7 @@ fn Ledger.begin_next_day(edit self) {
 }
 
 // Whether the accounts have just the plan's terms, in the plan's order.
-spec fn Ledger.mirrors(self, plan: Plan) -> Bool {
+pub fn Ledger.mirrors(self, plan: Plan) -> Bool {
   @company.pool == plan.pool
     and @company.release == plan.release
     and @departments.size == plan.departments.size
@@ -346,10 +346,12 @@ pub fn Ledger.revised(self, plan: Plan) -> Ledger {
   }
 
   // The accounts are kept by the new plan's terms from now on.
+  claim if succeeds { result.company.release == plan.release }
   claim if succeeds {
     every department in result.departments { department.is_as_planned(plan) }
   }
 
+  if @mirrors(plan) { return self }
   if @used() == 0 { return Ledger.open(plan, @company.day) }
   if plan.release != @company.release { fail Conflict { kind: :schedule_changed } }
 

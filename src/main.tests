@@ -558,7 +558,7 @@ fn company_surplus() -> Int { admin().get("/company").int_at("surplus") }
 test "a plan that's set late in a month is offered to siblings before the company" {
   with_server(() => {
     // The late plan is either the first one, or replaces one under which nothing was spent.
-    if each(false, true) { expect set_plan(tight_plan).status() == 204 }
+    if each(false, true) { expect set_plan(roomy_plan).status() == 204 }
     move_clock(day * 19)
     expect set_plan(tight_plan).status() == 204
     expect admin().get("/teams/search").int_at("team.own.protected") == 3100
@@ -583,6 +583,26 @@ test "sending the same plan again undoes no release" {
     report = admin().get("/teams/search")
     expect report.json_at("team.own") == `{"used":0,"protected":1440,"released":1560}`
     expect report.int_at("outlook.available") == 7200
+
+    // Nor did it save the releases, as a change to the accounts would.
+    move_clock(day * -19)
+    expect admin().get("/teams/search").int_at("team.own.protected") == 3000
+  })
+}
+
+test "the same plan keeps a held share, but the same terms in another order start afresh" {
+  with_server(() => {
+    expect set_plan(roomy_plan).status() == 204
+    move_clock(day * 2)
+    expect is_refused(spend(app_of("billing"), "billing", 7000))
+
+    var plan = json.decode<Plan>(roomy_plan)
+    is_reordered = each(false, true)
+    if is_reordered { plan.departments = plan.departments.reversed() }
+    expect set_plan(json.encode(plan)).status() == 204
+
+    move_clock(day)
+    expect available_to("search") == if is_reordered { 6000 } else { 4500 }
   })
 }
 

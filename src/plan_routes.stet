@@ -30,12 +30,13 @@ fn set_plan(admin: Admin, request: Request, month: YearMonth, plan: Plan) -> Res
 
     if month == month_of(tx.now) {
       today = time.date(tx.now)
-      ledger = match state.ledger_on(today) {
-        some(current) => current.revised(plan) catch conflict { return refusal(conflict) }
-        none => Ledger.open(plan, MonthDay.of(today))
+      match state.ledger_on(today) {
+        some(current) => if not current.mirrors(plan) {
+          revised = current.revised(plan) catch conflict { return refusal(conflict) }
+          state.save_ledger(month, revised)
+        }
+        none => state.save_ledger(month, Ledger.open(plan, MonthDay.of(today)))
       }
-
-      state.save_ledger(month, ledger)
     }
 
     state.plans.put(month, plan)
