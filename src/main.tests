@@ -617,6 +617,80 @@ test "raising a department's guarantee hands the company nothing that's on offer
   })
 }
 
+fn roomy_plan_with(pool: Int, search_guarantee: Int) -> Text {
+  var plan = json.decode<Plan>(roomy_plan)
+  plan.pool = pool
+  plan.departments[0].guarantee = max(plan.departments[0].guarantee, search_guarantee)
+  plan.departments[0].teams[0].guarantee = search_guarantee
+  json.encode(plan)
+}
+
+fn larger_plan() -> Text { roomy_plan_with(pool: 12_000, search_guarantee: 5000) }
+
+// Search asks while the clock is wrongly ahead.
+fn ask_ahead(days: Int, units: Int) -> Reply {
+  move_clock(day * days)
+  reply = spend(app_of("search"), "search", units)
+  move_clock(day * -days)
+  reply
+}
+
+test "a later month's accounts start afresh under a new plan, if nothing was spent in them" {
+  with_server(() => {
+    expect set_plan(roomy_plan).status() == 204
+    expect is_refused(ask_ahead(days: 50, units: 9000))
+    expect set_plan(larger_plan(), "2027-04").status() == 204
+
+    move_clock(day * 31)
+    expect admin().get("/company").int_at("pool") == 12_000 and available_to("search") == 7000
+    expect admin().get("/teams/search").json_at("team.own")
+      == `{"used":0,"protected":5000,"released":0}`
+  })
+}
+
+test "a later month with spending takes only a plan that honors its guarantees" {
+  with_server(() => {
+    expect set_plan(roomy_plan).status() == 204
+    expect is_granted(ask_ahead(days: 31, units: 100))
+
+    // A plan for March is April's too.
+    month = each("2027-04", "2027-03")
+    pages = ["/plans/2027-03", "/plans/2027-04", "/company"]
+    shown = pages.map(path => admin().get(path).body)
+    refusal = set_plan(roomy_plan_with(pool: 9000, search_guarantee: 2000), month)
+    expect refusal.status() == 409 and refusal.text_at("error") == "guarantee_cut"
+    expect pages.map(path => admin().get(path).body) == shown
+
+    expect set_plan(larger_plan(), month).status() == 204
+    if month == "2027-04" {
+      canceled = admin().delete("/plans/2027-04")
+      expect canceled.status() == 409 and canceled.text_at("error") == "guarantee_cut"
+    }
+
+    move_clock(day * 31)
+    expect admin().get("/company").int_at("pool") == 12_000
+    expect admin().get("/teams/search").json_at("team.own")
+      == `{"used":100,"protected":4900,"released":0}`
+  })
+}
+
+test "canceling the only plan ends its months' accounts, unless something was spent in them" {
+  with_server(() => {
+    expect set_plan(roomy_plan, "2027-04").status() == 204
+    has_spent = each(false, true)
+    expect is_granted(ask_ahead(days: 31, units: if has_spent { 100 } else { 9000 })) == has_spent
+
+    reply = admin().delete("/plans/2027-04")
+    expect reply.status() == if has_spent { 409 } else { 204 }
+    expect not has_spent or reply.text_at("error") == "guarantee_cut"
+
+    move_clock(day * 31)
+    for path in ["/plans/2027-04", "/company"] {
+      expect admin().get(path).status() == if has_spent { 200 } else { 404 }
+    }
+  })
+}
+
 fn expect_reports_match(model: Model, month: YearMonth, is_over: Bool) {
   company = admin().get("/company?month={month}")
   expect company.int_at("pool") == model.draft.pool and company.int_at("used") == model.used()
