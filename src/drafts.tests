@@ -34,6 +34,10 @@ pub type Edit =
   | sibling_days(FewDays)
   | reorder
 
+pub fn Edit.keeps_teams(self) -> Bool {
+  self is not :add_department(_, _) | :add_team(_, _) | :department(_, :close) | :team(_, :close)
+}
+
 pub type Edits = List<Edit> where it.size <= 3
 
 pub data Terms { guarantee: Int = 0, ceiling: Int = 0, weight: Int = 1, is_open: Bool = false }

@@ -838,6 +838,111 @@ test "the server agrees with the model, across months" (
   })
 }
 
+// March, April or May.
+type MonthIndex = Int where 0 <= it <= 2
+type DaysIn = Int where 0 <= it <= 29
+
+const month_lengths = [31, 30, 31]
+
+fn month_at(at: Int) -> YearMonth { YearMonth { year: 2027, month: 3 + at } }
+
+// The plan that was set for each month, and the accounts that were saved in it.
+data Calendar { plans: List<drafts.Draft?>, accounts: List<Model?> }
+
+fn Calendar.plan_for(self, at: Int) -> drafts.Draft? {
+  @plans[..at + 1].filter_map(it => it).last()
+}
+
+fn Calendar.model_of(self, at: Int) -> Model? {
+  @accounts[at] else Model(try @plan_for(at), month_lengths[at], 1)
+}
+
+// Sets or cancels a plan. Returns false, and changes nothing, if any month's accounts refuse that.
+fn Calendar.replan(edit self, month: MonthIndex, draft: drafts.Draft?) -> Bool {
+  var next = copy self
+  next.plans[month] = draft
+  for at, saved in @accounts {
+    var model = saved else continue
+    in_force = next.plan_for(at)
+    if in_force?.plan() == model.draft.plan() { continue }
+
+    if model.used() == 0 {
+      next.accounts[at] = none
+    } else {
+      if not model.revise(in_force else return false).is_empty() { return false }
+      next.accounts[at] = model
+    }
+  }
+
+  self = next
+  true
+}
+
+// Runs `visit` with the clock ahead, and then sets it back to March 1.
+fn with_clock_in(month: Int, days_in: Int, visit: fn()) {
+  days = month_lengths[..month].sum() + days_in
+  move_clock(day * days)
+  visit()
+  move_clock(day * -days)
+}
+
+// A request on some date, and then a new plan for some month, or with no `edits` a canceled one.
+data Round {
+  asked_in: MonthIndex,
+  days_in: DaysIn,
+  team: Pick,
+  units: Small?,
+  planned: MonthIndex,
+  edits: Edits?,
+}
+
+test "each month's accounts follow the plan that's shown, wherever the clock has been" (
+  world: World,
+  first_planned: MonthIndex,
+  rounds: [Round; 4],
+) {
+  with_server(() => {
+    var calendar = Calendar { plans: [none, none, none], accounts: [none, none, none] }
+    calendar.plans[first_planned] = world.draft()
+    expect set_plan(json.encode(world.draft().plan()), "{month_at(first_planned)}").status() == 204
+
+    for round in rounds {
+      if calendar.model_of(round.asked_in) is some(saved)
+          and saved.draft.pick_team(round.team) is some((d, t)) {
+        var model = saved
+        while model.day <= round.days_in { model.next_day() }
+        with_clock_in(round.asked_in, round.days_in, () => {
+          var job = Job(d, t, 1 + (round.units else model.outlook(d, t).0))
+          job.ask_both(edit model)
+        })
+
+        calendar.accounts[round.asked_in] = model
+      }
+
+      path = "/plans/{month_at(round.planned)}"
+      if round.edits is some(edits) {
+        // The model can't compare drafts that have each added or closed different teams.
+        draft = world.draft().edited(edits.filter(it => it.keeps_teams()))
+        expected = if calendar.replan(round.planned, draft) { 204 } else { 409 }
+        expect admin().put(path, json.encode(draft.plan())).status() == expected
+      } else if round.planned > 0 and calendar.plans[round.planned] is not none {
+        expected = if calendar.replan(round.planned, none) { 204 } else { 409 }
+        expect admin().delete(path).status() == expected
+      }
+
+      for at in 0..3 {
+        with_clock_in(at, 0, () => match (calendar.plan_for(at), calendar.model_of(at)) {
+          (some(draft), some(model)) => {
+            expect admin().get("/plans/{month_at(at)}").body == json.encode(draft.plan())
+            expect_reports_match(model, month_at(at), is_over: false)
+          }
+          else => expect admin().get("/company").status() == 404
+        })
+      }
+    }
+  })
+}
+
 // Returns clients for mobile's sibling, for a team in another department, and for a stranger.
 fn outsiders_to_mobile() -> List<TestClient> {
   [app_of("search"), lead_of("search"), app_of("billing"), anonymous()]

@@ -1,7 +1,8 @@
-// What one write may do to a department's stored row. `State.rules` applies these to every write,
+// What one write may do to a month's stored rows. `State.rules` applies these to every write,
 // so they share no code with the ledger's own steps, apart from the schedule, which is proved.
 import ./department { Department }
-import ./plan { Release, Units }
+import ./ledger { Company }
+import ./plan { Plan, Release, TeamPlan, Units }
 import ./schedule { MonthDay, protection_cap }
 
 // The days that a write covers: from the one that the row was saved on, to the one it's saved on
@@ -81,4 +82,32 @@ fn still_owed(row: Department, span: Span) -> Int {
   row.used
     + row.teams.sum(team => span.left_on(cutoff, team.protected, team.plan.guarantee))
     + span.left_on(cutoff, row.reserve, unassigned(row))
+}
+
+// What a plan says of one department. `teams` is in the order of their names.
+pub data Terms { name: Text, guarantee: Int, ceiling: Int, weight: Int, teams: List<TeamPlan> }
+
+pub fn terms_of(row: Department) -> Terms {
+  teams = row.teams.map(team => team.plan).sorted_by(team => team.name[..])
+  Terms {
+    name: row.name,
+    guarantee: row.guarantee,
+    ceiling: row.ceiling,
+    weight: row.weight,
+    teams,
+  }
+}
+
+// Whether a month's rows have all of the plan's terms and no others. Their order may differ, since
+// rows keep their places once something has been spent.
+pub fn follows_plan(company: Company, rows: [Department], plan: Plan) -> Bool {
+  planned = plan.departments.map(it => {
+    teams = it.teams.sorted_by(team => team.name[..])
+    Terms { name: it.name, guarantee: it.guarantee, ceiling: it.ceiling, weight: it.weight, teams }
+  })
+
+  company.pool == plan.pool
+    and company.release == plan.release
+    and rows.map(row => terms_of(row)).sorted_by(it => it.name[..])
+      == planned.sorted_by(it => it.name[..])
 }

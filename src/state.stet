@@ -136,29 +136,32 @@ pub State is saved_state.Stored {
 
     tx.guard_rule("a team's usage only grows, and only by its own applications", is_charged_fairly)
 
-    if has_same_ledgers(before, after) { return }
+    if not has_same_ledgers(before, after) {
+      today = MonthDay.of(time.date(tx.now))
+      change = LedgerChange.of(before, this_month, today, is_admin)
+      tx.guard_rule(
+        "accounts are saved as of today, on the month's schedule",
+        change.is_dated(before, after),
+      )
 
-    today = MonthDay.of(time.date(tx.now))
-    change = LedgerChange.of(before, this_month, today, is_admin)
-    tx.guard_rule(
-      "accounts are saved as of today, on the month's schedule",
-      change.is_dated(before, after),
-    )
+      is_protected = change.all_rows(before, after, (old_row, new_row) => {
+        safeguards.keeps_protection(old_row, new_row, change.span)
+      })
 
-    is_protected = change.all_rows(before, after, (old_row, new_row) => {
-      safeguards.keeps_protection(old_row, new_row, change.span)
-    })
+      tx.guard_rule(
+        "protected units are only spent by their owners, or released on schedule",
+        is_protected,
+      )
 
-    tx.guard_rule(
-      "protected units are only spent by their owners, or released on schedule",
-      is_protected,
-    )
+      is_offered = change.all_rows(before, after, (old_row, new_row) => {
+        safeguards.keeps_offers(old_row, new_row, change.span)
+      })
 
-    is_offered = change.all_rows(before, after, (old_row, new_row) => {
-      safeguards.keeps_offers(old_row, new_row, change.span)
-    })
+      tx.guard_rule("released units are offered in their department first", is_offered)
+    }
 
-    tx.guard_rule("released units are offered in their department first", is_offered)
+    is_as_shown = keeps_plans_applied(before, after, this_month)
+    tx.guard_rule("a month's accounts follow the plan that's shown for it", is_as_shown)
   }
 }
 

@@ -4,6 +4,7 @@ import ./ledger { Seat }
 import ./samples { department_plan, march_first, team_plan }
 
 const march = YearMonth { year: 2027, month: 3 }
+const april = YearMonth { year: 2027, month: 4 }
 const february = YearMonth { year: 2027, month: 2 }
 
 // Returns the first rule that `user_id` would break by making this edit on that day in March.
@@ -45,13 +46,24 @@ test "only the administrator changes keys" {
   expect breaks("keys", State {}, "app", state => state.keys.put("new", key))
 }
 
-fn small_ledger() -> Ledger {
+fn small_plan() -> Plan {
   teams = [team_plan("search", 10), team_plan("mobile", 10)]
-  Ledger.open(Plan { pool: 30, departments: [department_plan("product", 20, teams)] }, march_first)
+  Plan { pool: 30, departments: [department_plan("product", 20, teams)] }
+}
+
+fn small_ledger() -> Ledger { Ledger.open(small_plan(), march_first) }
+
+fn save_with_plan(edit state: State, ledger: Ledger, plan: Plan, month: YearMonth = march) {
+  state.plans.put(month, plan)
+  state.save_ledger(month, ledger)
 }
 
 test "a past month's accounts never change" {
-  expect is_allowed(State {}, "admin", state => state.save_ledger(march, small_ledger()))
+  expect is_allowed(
+    State {},
+    "admin",
+    state => save_with_plan(edit state, small_ledger(), small_plan()),
+  )
   expect breaks(
     "past month",
     State {},
@@ -138,7 +150,7 @@ test "accounts are saved as of today, on the month's schedule" {
 
   expect breaks("today", before, "admin", 9, state => {
     state.save_ledger(march, ledger_of(before, 9))
-    state.save_ledger(YearMonth { year: 2027, month: 4 }, small_ledger())
+    state.save_ledger(april, small_ledger())
   })
 
   // A late first plan that's dated March 1 would have 19 days of releases made at once.
@@ -185,7 +197,8 @@ test "a guarantee is only taken back by the administrator, before anything is sp
     if has_spent { _ = ledger.spend(Seat { department: 0, team: 0 }, 1) }
     before = steady_state(has_spent)
     expect breaks("protected", before, "app", state => state.save_ledger(march, ledger))
-    expect is_allowed(before, "admin", state => state.save_ledger(march, ledger)) == not has_spent
+    expect is_allowed(before, "admin", state => save_with_plan(edit state, ledger, plan))
+      == not has_spent
   }
 }
 
@@ -202,16 +215,17 @@ test "what a team has borrowed can't be charged to its protected units afterward
 }
 
 test "a month's first write can't leave out a department" {
-  empty = Ledger.open(Plan { ..steady_plan(), departments: [] }, march_first)
+  plan = Plan { ..steady_plan(), departments: [] }
+  empty = Ledger.open(plan, march_first)
   before = steady_state(has_spent: false)
   expect breaks("protected", before, "app", state => state.save_ledger(march, empty))
-  expect is_allowed(before, "admin", state => state.save_ledger(march, empty))
+  expect is_allowed(before, "admin", state => save_with_plan(edit state, empty, plan))
 }
 
 test "a plan that's set late, or what one adds, starts out protected in full" {
   late = Ledger.open(steady_plan(), MonthDay.of(on(20)))
   caught_up = ledger_of(steady_state(has_spent: false), 20)
-  expect is_allowed(State {}, "admin", 20, state => state.save_ledger(march, late))
+  expect is_allowed(State {}, "admin", 20, state => save_with_plan(edit state, late, steady_plan()))
   expect breaks("protected", State {}, "admin", 20, state => state.save_ledger(march, caught_up))
 
   var plan = steady_plan()
@@ -225,7 +239,7 @@ test "a plan that's set late, or what one adds, starts out protected in full" {
 
   before = steady_state(has_spent: true)
   expect is_allowed(before, "admin", 9, state => {
-    state.save_ledger(march, ledger_of(before, 9).revised(plan))
+    save_with_plan(edit state, ledger_of(before, 9).revised(plan), plan)
   })
 
   expect breaks("protected", before, "admin", 9, state => {
@@ -288,4 +302,39 @@ test "a department that's new to the store has passed nothing on" {
   span = Span { release: steady_plan().release, from: march_first, to: march_first }
   expect safeguards.keeps_offers(none, ledger_of(before, 4).departments[0], span)
   expect not safeguards.keeps_offers(none, ledger_of(before, 5).departments[0], span)
+}
+
+test "a month's accounts follow the plan that's shown for it" {
+  var plan = small_plan(), before = State {}
+  match each(0..9) {
+    0 => plan.pool += 1
+    1 => plan.release.from_day += 1
+    2 => plan.departments[0].name = "products"
+    3 => plan.departments[0].guarantee += 1
+    4 => plan.departments[0].ceiling += 1
+    5 => plan.departments[0].weight += 1
+    6 => plan.departments[0].teams[1].weight += 1
+    7 => plan.departments[0].teams.push(team_plan("video", 0))
+    else => plan.departments.push(department_plan("legal", 0, []))
+  }
+
+  ledger = Ledger.open(plan, march_first)
+  expect not small_ledger().mirrors(plan) and not ledger.mirrors(small_plan())
+
+  save_with_plan(edit before, small_ledger(), small_plan())
+  expect is_allowed(before, "admin", state => save_with_plan(edit state, ledger, plan))
+  expect breaks("shown", before, "admin", state => state.plans.put(march, plan))
+  expect breaks("shown", before, "admin", state => state.save_ledger(march, ledger))
+  expect breaks("shown", before, "admin", state => state.plans.remove(march))
+
+  before.save_ledger(april, small_ledger())
+  expect breaks("shown", before, "admin", state => state.plans.put(april, plan))
+  expect breaks("shown", before, "admin", state => save_with_plan(edit state, ledger, plan))
+}
+
+test "accounts that had already parted from their plan stop no other write" {
+  var before = steady_state(has_spent: true)
+  before.plans.put(march, small_plan())
+  expect is_allowed(before, "app", state => spend_one(edit state, "search"))
+  expect is_allowed(before, "admin", state => state.plans.put(april, small_plan()))
 }
