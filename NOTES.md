@@ -25,8 +25,7 @@ SPEC.md is a brief, so these were decided without the owner.
 - **Should the server doubt a clock that jumps forward?** It doesn't, since that looks like time
   spent down. One request on a wrong date, even a refused one, saves the releases up to that date
   for good. If that's in a later month, the month begins with those releases made and with what was
-  spent then. It also keeps the plan it opened with: one that's set ahead for it gets 204 and is
-  shown, but only applies once it's set again during that month. The alternative is to refuse
+  spent then. The alternative is to refuse
   spends after a long gap until the administrator confirms the date.
 - **Whose month is it?** Days and months are in UTC.
 - **Can units be given back?** No. The brief has no refunds, so what's granted counts as spent.
@@ -42,6 +41,7 @@ SPEC.md is a brief, so these were decided without the owner.
 7. Only my team's keys, and the administrator, can see my team's account. Only its applications can
    spend from it.
 8. However often one team is refused, every other team can still spend its protected units.
+9. The plan that's shown for a month is the one that its accounts follow.
 
 ## Other rules
 - A team that takes back units it has released is borrowing, and has no more right to them than its

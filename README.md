@@ -108,6 +108,11 @@ teams and departments, raise guarantees, and change weights, ceilings and the po
 it takes back a guarantee (`guarantee_cut`), changes `release` (`schedule_changed`), or doesn't fit
 what's already spent or set aside (`ceiling_too_low`, `pool_too_small`).
 
+A later month already has accounts if the clock was once wrongly in it. When setting or canceling a
+plan changes which one is in force then, those accounts take it too. If nothing was spent in them,
+they start afresh from that month's first day. Otherwise the rules above apply, and if they refuse
+it, the call gets their 409 and changes nothing.
+
 ## How it's checked
 
 **Proved** of the ledger, for every plan, in calls that don't panic:
@@ -152,6 +157,8 @@ caller is only tested.
   what the schedule releases by that day. A reserve may also become its teams' guarantees.
 - A department keeps every unit that hasn't been on offer there for `sibling_days`.
 - The accounts are saved as of today, or as of the day they had reached if the clock was set back.
+  Only the administrator changes a later month's.
+- A month's accounts, if they had the terms of the plan that's shown for it, still do.
 - The stored accounts add up to the pool, and only a team's own applications add to its usage.
 
 The administrator may start a month afresh until something is spent, which the first two allow.

@@ -1,4 +1,4 @@
-// Finds what one write did to the month's ledger, for `State.rules`. Apart from a month's first
+// Finds what one write did to each month's ledger, for `State.rules`. Apart from a month's first
 // write and the administrator's, it reads only the rows that changed.
 part of state
 
@@ -8,7 +8,22 @@ pub fn has_same_ledgers(before: State, after: State) -> Bool {
     and after.departments.all_changes(before.departments, (_, _, _) => false)
 }
 
-// What a write to this month's ledger is judged against.
+fn changed_months(before: State, after: State) -> Set<YearMonth> {
+  var months = Set<YearMonth>()
+  _ = after.companies.all_changes(before.companies, (month, _, _) => {
+    months.add(month)
+    true
+  })
+
+  _ = after.departments.all_changes(before.departments, ((month, _), _, _) => {
+    months.add(month)
+    true
+  })
+
+  months
+}
+
+// What a write to one month's ledger is judged against.
 data LedgerChange {
   month: YearMonth,
   span: Span,
@@ -39,13 +54,15 @@ fn LedgerChange.of(
   }
 }
 
+// Whether the administrator has removed all the rows of a month in which nothing was spent.
+fn LedgerChange.is_fresh_start(self, after: State) -> Bool {
+  @may_restart and not after.companies.has(@month) and after.departments.count_under(@month) == 0
+}
+
 // An earlier date would bring releases forward for the next write, and a later one for this.
-fn LedgerChange.is_dated(self, before: State, after: State) -> Bool {
+fn LedgerChange.is_dated(self, after: State) -> Bool {
   company = after.companies.get(@month) else return false
-  company.day == @span.to
-    and (company.release == @span.release or @may_restart)
-    and after.companies.all_changes(before.companies, (month, _, _) => month == @month)
-    and after.departments.all_changes(before.departments, ((month, _), _, _) => month == @month)
+  company.day == @span.to and (company.release == @span.release or @may_restart)
 }
 
 // Whether `rule` holds from each changed department's old row to its new one.

@@ -12,7 +12,9 @@ import ./state { database, month_of }
 
 pub fn add_routes(edit router: http.Router<Text>) {
   router.read("GET /plans/:month", show_plan)
-  router.write("DELETE /plans/:month", cancel_plan)
+
+  // Canceling a plan can revise as many accounts as setting one.
+  router.with(http.Options { cpu: 2s }, group => group.write("DELETE /plans/:month", cancel_plan))
 
   // The largest plan has 10,000 teams.
   router.with(http.Options { max_body: 4 << 20, cpu: 2s }, group => {
@@ -40,6 +42,7 @@ fn set_plan(admin: Admin, request: Request, month: YearMonth, plan: Plan) -> Res
     }
 
     state.plans.put(month, plan)
+    state.replan_later_months(month, month_of(tx.now)) catch conflict { return refusal(conflict) }
     http.empty(204)
   })
 }
@@ -64,6 +67,7 @@ fn cancel_plan(admin: Admin, request: Request, month: YearMonth) -> Response {
 
     if not state.plans.has(month) { fail error.not_found() }
     state.plans.remove(month)
+    state.replan_later_months(month, month_of(tx.now)) catch conflict { return refusal(conflict) }
     http.empty(204)
   })
 }

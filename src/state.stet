@@ -8,7 +8,7 @@ import server/store
 import ./access
 import ./department { Department }
 import ./ledger { Company, Ledger }
-import ./plan { Name, Plan, Release }
+import ./plan { Conflict, Name, Plan, Release }
 import ./safeguards { Span }
 import ./schedule { MonthDay }
 
@@ -95,6 +95,52 @@ pub fn State.save_ledger(edit self, month: YearMonth, ledger: Ledger) {
   }
 }
 
+// Whether nothing but the accounts of months after this one has changed since `earlier`.
+pub spec fn State.differs_only_after(self, earlier: State, month: YearMonth) -> Bool {
+  identical(@plans, earlier.plans)
+    and identical(@keys, earlier.keys)
+    and (every key: YearMonth {
+      key > month or identical(@companies.row(key), earlier.companies.row(key))
+    })
+    and every key: (YearMonth, Int) {
+      key.0 > month or identical(@departments.row(key), earlier.departments.row(key))
+    }
+}
+
+// A later month has accounts if the clock was once ahead. This puts those that the plan for `first`
+// covers under that plan. It may fail partway, so the change then has to be discarded.
+pub fn State.replan_later_months(edit self, first: YearMonth, this_month: YearMonth) {
+  claim @differs_only_after(old self, this_month)
+
+  next_planned = @plans.all().after(first).limit(1).keys().first()
+  for month in @companies.all().from(first).keys() {
+    invariant @differs_only_after(old self, this_month)
+
+    if next_planned is some(end) and month >= end { break }
+    if month > this_month { @replan_later_month(month) }
+  }
+}
+
+fn State.replan_later_month(edit self, month: YearMonth) {
+  claim @differs_only_in(old self, month)
+
+  ledger = @last_saved_ledger(month) else panic("the month has no accounts")
+  match @plan_for(month) {
+    some(plan) if ledger.mirrors(plan) => {}
+    _ if ledger.used() == 0 => @remove_ledger(month)
+    some(plan) => @save_ledger(month, ledger.revised(plan))
+    none => fail Conflict { kind: :guarantee_cut, name: ledger.departments.first()?.name }
+  }
+}
+
+// The month then starts afresh from its first day, if it has a plan.
+fn State.remove_ledger(edit self, month: YearMonth) {
+  claim @differs_only_in(old self, month)
+
+  @companies.remove(month)
+  _ = @departments.remove_range(:under(month))
+}
+
 pub State is saved_state.Stored {
   // A key may be revoked while a request that used it is waiting for its turn.
   fn check_caller(self, user: saved_state.AppUser, _now: Moment) {
@@ -136,32 +182,44 @@ pub State is saved_state.Stored {
 
     tx.guard_rule("a team's usage only grows, and only by its own applications", is_charged_fairly)
 
-    if not has_same_ledgers(before, after) {
-      today = MonthDay.of(time.date(tx.now))
-      change = LedgerChange.of(before, this_month, today, is_admin)
-      tx.guard_rule(
-        "accounts are saved as of today, on the month's schedule",
-        change.is_dated(before, after),
-      )
-
-      is_protected = change.all_rows(before, after, (old_row, new_row) => {
-        safeguards.keeps_protection(old_row, new_row, change.span)
-      })
-
-      tx.guard_rule(
-        "protected units are only spent by their owners, or released on schedule",
-        is_protected,
-      )
-
-      is_offered = change.all_rows(before, after, (old_row, new_row) => {
-        safeguards.keeps_offers(old_row, new_row, change.span)
-      })
-
-      tx.guard_rule("released units are offered in their department first", is_offered)
-    }
+    guard_ledgers(before, after, edit tx)
 
     is_as_shown = keeps_plans_applied(before, after, this_month)
     tx.guard_rule("a month's accounts follow the plan that's shown for it", is_as_shown)
+  }
+}
+
+// The rules for each month whose rows have changed.
+fn guard_ledgers(before: State, after: State, edit tx: Tx) {
+  (is_admin, this_month) = (tx.role == access.admin_role, month_of(tx.now))
+  for month in changed_months(before, after) {
+    may_change = month == this_month or (is_admin and before.companies.has(month))
+    tx.guard_rule(
+      "only today's month is opened, and only the administrator changes a later one",
+      may_change,
+    )
+
+    // No time passes in a month that hasn't begun.
+    today = MonthDay.of(if month == this_month { time.date(tx.now) } else { month.first_day() })
+    change = LedgerChange.of(before, month, today, is_admin)
+    if month > this_month and change.is_fresh_start(after) { continue }
+
+    tx.guard_rule("accounts are saved as of today, on the month's schedule", change.is_dated(after))
+
+    is_protected = change.all_rows(before, after, (old_row, new_row) => {
+      safeguards.keeps_protection(old_row, new_row, change.span)
+    })
+
+    tx.guard_rule(
+      "protected units are only spent by their owners, or released on schedule",
+      is_protected,
+    )
+
+    is_offered = change.all_rows(before, after, (old_row, new_row) => {
+      safeguards.keeps_offers(old_row, new_row, change.span)
+    })
+
+    tx.guard_rule("released units are offered in their department first", is_offered)
   }
 }
 

@@ -338,3 +338,49 @@ test "accounts that had already parted from their plan stop no other write" {
   expect is_allowed(before, "app", state => spend_one(edit state, "search"))
   expect is_allowed(before, "admin", state => state.plans.put(april, small_plan()))
 }
+
+// April's accounts were saved on its 9th, while the clock was ahead.
+fn with_april_open(has_spent: Bool) -> State {
+  var state = steady_state(has_spent: false), ledger = april_ledger(state, 9)
+  if has_spent {
+    expect ledger.spend(Seat { department: 0, team: 0 }, 1) is not none
+  }
+
+  state.save_ledger(april, ledger)
+  state
+}
+
+fn april_ledger(state: State, day: time.Day) -> Ledger {
+  state.ledger_on(Date { year: 2027, month: 4, day }) else panic("there's no ledger")
+}
+
+test "only a later month's accounts are removed, by the administrator, if nothing was spent" {
+  var unspent = with_april_open(has_spent: false)
+  expect is_allowed(unspent, "admin", state => state.remove_ledger(april))
+  expect breaks("a later one", unspent, "app", state => state.remove_ledger(april))
+  expect not is_allowed(
+    with_april_open(has_spent: true),
+    "admin",
+    state => state.remove_ledger(april),
+  )
+
+  unspent.save_ledger(march, ledger_of(unspent, 1))
+  expect breaks("as of today", unspent, "admin", state => state.remove_ledger(march))
+}
+
+test "a later month with spending keeps its date and its guarantees" {
+  before = with_april_open(has_spent: true)
+  var plan = Plan { ..steady_plan(), pool: 9500 }
+  expect is_allowed(before, "admin", state => {
+    save_with_plan(edit state, april_ledger(before, 9).revised(plan), plan, april)
+  })
+
+  expect breaks("as of today", before, "admin", 20, state => {
+    state.save_ledger(april, april_ledger(before, 20))
+  })
+
+  plan.departments[0].teams[1].guarantee -= 1
+  var cut = Ledger.open(plan, MonthDay { number: 9, last: 30 })
+  expect cut.spend(Seat { department: 0, team: 0 }, 1) is not none
+  expect breaks("protected", before, "admin", state => save_with_plan(edit state, cut, plan, april))
+}
