@@ -6,7 +6,7 @@ import time { YearMonth }
 import server/access_test { Customer }
 import server/request_search
 import server/scenarios {
-  Reply, TestClient, anonymous, as_user, day, kill, move_clock, start, wait,
+  Reply, TestClient, anonymous, as_user, day, kill, move_clock, power_loss, start, wait,
 }
 import server/two_worlds
 import ./drafts { Edits, FewDays, Pick, Small, team_name, World }
@@ -315,6 +315,20 @@ test "a refused team's share is held for it, even after a crash" {
     kill()
     start([])
     expect spend(search, "search", 1).int_at("outlook.available") == 3098 + 200
+  })
+}
+
+test "whatever fails, a refusal is only answered once its held share is saved" {
+  with_server(() => {
+    expect set_plan(roomy_plan).status() == 204
+    job = app_of("billing").with_header("idempotency-key", "job-1")
+    move_clock(day * 2)
+
+    // The second finds the share already held, and so has nothing of its own to save.
+    replies = simulate(() => tasks.map_index(2, _ => spend(job, "billing", 7000)))
+    power_loss()
+    start([])
+    if replies.any(reply => reply.end is :status(200)) { expect available_to("search") == 4500 }
   })
 }
 
