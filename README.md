@@ -46,6 +46,15 @@ Grants that have an `Idempotency-Key` are kept in memory for that day, which tak
 each million. One token can have 1,000,000 of them, and gets 429 after that. If they fill memory,
 busy applications get 507, even for protected units. Refusals aren't kept, and don't count.
 
+**A team is its name.** When you close a team, revoke its keys, and don't reuse its name. Otherwise
+the old keys could spend the new team's guarantee, and the new team could read the old one's months.
+
+**Keep the server's clock right,** since it trusts one that jumps forward. One spend on a wrong date,
+even a refused one, saves the releases up to that date, and setting the clock back doesn't undo
+them, so teams lose their protection early. What's granted in a later month stays charged to that
+month, and limits the plans that it can take. A jump can also expire idempotency keys early, so that
+a retry is charged again.
+
 ## API
 
 | Route | Who | What it does |
@@ -170,7 +179,9 @@ The administrator may start a month afresh until something is spent, which the f
 - That what a team is shown stays there for it that day, give or take a tie, until someone new asks.
 - That nothing overflows at the largest amounts, and that the checks above allow honest writes.
 - The calendar, signing in, and loading and storing a ledger.
-- That grants survive crashes, retries and simultaneous requests.
+- That grants and held shares survive crashes, retries and simultaneous requests.
+- That only a grant uses up an idempotency key, and that refusals don't fill memory.
+- Which later months a new or canceled plan reaches, and which of them start afresh.
 - That no reply tells an outsider the other teams' names, what a team has spent of its guarantee
   that day, or what it borrowed in an earlier month. An `outlook` does reflect what other teams have
   released and borrowed this month, and whether their requests hold shares, which depends on what
