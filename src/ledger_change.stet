@@ -65,7 +65,7 @@ fn LedgerChange.is_dated(self, after: State) -> Bool {
   company.day == @span.to and (company.release == @span.release or @may_restart)
 }
 
-// Whether `rule` holds from each changed department's old row to its new one.
+// Whether `rule` holds from old to new, for each department's row that changed in this month.
 fn LedgerChange.all_rows(
   self,
   before: State,
@@ -74,8 +74,10 @@ fn LedgerChange.all_rows(
 ) -> Bool {
   has_every_row = @opening.is_empty() or after.departments.count_under(@month) >= @opening.size
   (has_every_row or @may_restart)
-    and after.departments.all_changes(before.departments, ((_, at), old_row, new_row) => {
-      rule(old_row else @opening.get(at), new_row) or (@may_restart and rule(none, new_row))
+    and after.departments.all_changes(before.departments, ((month, at), old_row, new_row) => {
+      month != @month
+        or rule(old_row else @opening.get(at), new_row)
+        or (@may_restart and rule(none, new_row))
     })
 }
 

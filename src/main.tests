@@ -688,6 +688,24 @@ test "a later month with spending takes only a plan that honors its guarantees" 
   })
 }
 
+test "one plan starts some months afresh, revises another, and stops at the next plan" {
+  with_server(() => {
+    for month in ["2027-03", "2027-06"] { expect set_plan(roomy_plan, month).status() == 204 }
+    for days in [31, 92] { expect is_granted(ask_ahead(days, units: 100)) }
+    expect is_refused(ask_ahead(days: 80, units: 9000))
+
+    var plan = json.decode<Plan>(larger_plan())
+    plan.departments = plan.departments.reversed()
+    expect set_plan(json.encode(plan)).status() == 204
+
+    for expected in [(12_000, 5000), (12_000, 4900), (12_000, 5000), (9000, 2900)] {
+      protected = admin().get("/teams/search").int_at("team.own.protected")
+      expect (admin().get("/company").int_at("pool"), protected) == expected
+      move_clock(day * 31)
+    }
+  })
+}
+
 test "canceling the only plan ends its months' accounts, unless something was spent in them" {
   with_server(() => {
     expect set_plan(roomy_plan, "2027-04").status() == 204
