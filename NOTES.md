@@ -31,6 +31,7 @@ None.
 - A first plan that's set partway through a month has its guarantees whole until midnight, when the
   schedule catches up. The same goes for what a new plan adds to a guarantee, and for a different
   plan that's set while nothing has been spent. That also forgets who asked to borrow.
+- If the clock was set back within this month, a fresh start is dated the day its accounts reached.
 - A team's raised guarantee comes from its department's reserve, then from what's on offer there,
   and then from the company's surplus.
 - A share isn't held beyond what its owner's ceiling leaves room for. The rest is split by weight

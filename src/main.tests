@@ -898,7 +898,8 @@ fn Calendar.replan(edit self, month: MonthIndex, draft: drafts.Draft?) -> Bool {
     in_force = next.plan_for(at)
     if in_force?.plan() == model.draft.plan() { continue }
 
-    if model.used() == 0 {
+    // March is under way, so it keeps the day that its accounts have reached.
+    if at > 0 and model.used() == 0 {
       next.accounts[at] = none
     } else {
       if not model.revise(in_force else return false).is_empty() { return false }
