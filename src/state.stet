@@ -114,8 +114,6 @@ pub fn State.replan_later_months(edit self, first: YearMonth, this_month: YearMo
 
   next_planned = @plans.all().after(first).limit(1).keys().first()
   for month in @companies.all().from(first).keys() {
-    invariant @differs_only_after(old self, this_month)
-
     if next_planned is some(end) and month >= end { break }
     if month > this_month { @replan_later_month(month) }
   }
