@@ -49,11 +49,11 @@ busy applications get 507, even for protected units. Refusals aren't kept, and d
 **A team is its name.** When you close a team, revoke its keys, and don't reuse its name. Otherwise
 the old keys could spend the new team's guarantee, and the new team could read the old one's months.
 
-**Keep the server's clock right,** since it trusts one that jumps forward. One spend on a wrong date,
-even a refused one, saves the releases up to that date, and setting the clock back doesn't undo
-them, so teams lose their protection early. What's granted in a later month stays charged to that
-month, and limits the plans that it can take. A jump can also expire idempotency keys early, so that
-a retry is charged again.
+**Keep the server's clock right,** since it trusts one that jumps forward. One spend on a wrong
+date, even a refused one, saves the releases up to that date, and setting the clock back doesn't
+undo them, so teams lose their protection early. What's granted in a later month stays charged to
+that month, and limits the plans that it can take. A jump can also expire idempotency keys early, so
+that a retry is charged again.
 
 ## API
 
