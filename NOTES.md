@@ -1,7 +1,15 @@
 # Notes
 
 ## Open questions
-None.
+- **Should own units that come back on the day of their grant be capped too?** The ticket on leases
+  caps them only after a midnight, but that can break rule 11. Under README.md's plan, search leases
+  1,500 on March 8 and its other 1,380 on March 9, and then settles both for 0, oldest first. It
+  would have 2,880 protected, where the cap is 2,760. For now rule 11 wins, and the other 120 are
+  released. A guarantee that's whole until midnight still comes back whole. So does a reserve,
+  which isn't one team's protection, and may then be above its cap until midnight.
+- **Should a team's settled leases be limited?** Only open ones are. A lease that's settled for 0
+  costs no units, and is remembered for three days, so one application can fill the server's memory.
+  Other teams may then get 507, despite rule 1. For now README.md warns of it.
 
 ## Rules that must always hold
 1. Nobody else can take the part of my guarantee that's still protected, and I can always spend it.
@@ -9,20 +17,27 @@ None.
 3. A department's usage is exactly the sum of its teams' usage.
 4. Surplus is offered within my department before anyone outside it can have it.
 5. The company never spends more than its pool, and no team or department passes its ceiling.
-6. A spend that was granted is counted once, even when its retries arrive together, follow refusals
-   or span a crash. A refusal costs nothing.
-7. Only my team's keys, and the administrator, can see my team's account. Only its applications can
-   spend from it.
+6. A spend or a lease that was granted is counted once, even when its retries arrive together, follow
+   refusals or span a crash. A refusal costs nothing.
+7. Only my team's keys, and the administrator, can see my team's account and its leases. Only its
+   applications can spend, lease or settle.
 8. However often one team is refused, every other team can still spend its protected units.
 9. The plan that's shown for a month is the one that its accounts follow.
+10. Usage falls only when one of my team's applications settles its lease: once, and by exactly the
+    lease less its cost, whatever is retried, arrives together or spans a crash.
+11. Settling never lowers another team's protection, and never gives me more protection than the
+    schedule allows.
+12. Returned units that were protected, or in the reserve, when I leased them leave my department
+    only after being on offer there for `sibling_days`.
 
 ## Other rules
 - Guarantees are released evenly, so a team that does all its work in a month's last days finds most
   of its guarantee released, and has to borrow like anyone else.
 - Shares of the surplus are held only for teams that ask. An idle team has none after its first day.
-- No guarantee is cut once anything has been spent in its month. A cut can be planned for the next.
+- No guarantee is cut while anything is spent or leased in its month. A cut can be planned for the
+  next.
 - Days and months are in UTC.
-- There are no refunds. What's granted counts as spent.
+- A plain spend has no refund, and nor does a lease once it's closed.
 - A team may infer its neighbors' usage from what it can borrow, to the unit if it has one sibling.
   Rule 7 covers the account itself.
 - A retry is the same token with the same `Idempotency-Key`.
@@ -50,3 +65,13 @@ None.
   the plan when it's sent again. A refusal that such a version stored is repeated for up to a day.
 - The server trusts its clock, even if it jumps forward. Setting it back undoes no release that was
   saved.
+- A lease's `expires_at` is rounded down to the second, and it's expired from that moment. Setting
+  the clock back reopens it, unless it has been removed.
+- Settling ignores an `Idempotency-Key`, so a job can send the one that it leased with.
+- `already_settled` comes before `lease_expired`, and both come before `over_lease`.
+  `too_many_leases` comes before the decision, so it holds no share.
+- When a lease from an earlier day is settled, today's cap is that of the guarantee as it now
+  stands, even if it was raised today. What's already protected above that cap stays protected.
+- A lease's day is the one that its month's accounts had reached, if the clock was set back.
+- A lease that was granted while the clock was wrongly in a later month belongs to that month. Until
+  then it isn't listed or counted as open, and settling it gets 409 `month_not_begun`.
