@@ -142,25 +142,27 @@ pub fn Department.ask_to_borrow(edit self, at: Size) {
 // A team spends its own units first, then the department's, and only then the company's.
 pub fn Department.sources_for(self, at: Size, units: Units) -> Sources {
   require at < @teams.size
-  claim result.own + result.department + result.company == units
+  claim result.total() == units
 
   own = min(units, @teams[at].protected)
-  department = min(units - own, @spare())
-  Sources { own, department, company: units - own - department }
+
+  // The surplus goes first, since it will leave the department sooner than the reserve.
+  released = min(units - own, @surplus)
+  reserve = min(units - own - released, @reserve)
+  Sources { own, released, reserve, company: units - own - released - reserve }
 }
 
 pub fn Department.charge(edit self, at: Size, sources: Sources) {
   proved require at < @teams.size, sources.own <= @teams[at].protected
-  proved require sources.department + sources.company <= @teams[at].room()
-  proved require sources.department <= @spare(), sources.company <= @room()
+  proved require sources.borrowed() <= @teams[at].room()
+  proved require sources.released <= @surplus, sources.reserve <= @reserve
+  proved require sources.company <= @room()
 
-  // The surplus goes first, since it will leave the department sooner than the reserve.
-  from_surplus = min(sources.department, @surplus)
   @teams[at].charge(sources)
-  @used += sources.own + sources.department + sources.company
+  @used += sources.total()
   @protected -= sources.own
-  @surplus -= from_surplus
-  @reserve -= sources.department - from_surplus
+  @surplus -= sources.released
+  @reserve -= sources.reserve
   @borrowed_today += sources.company
 }
 

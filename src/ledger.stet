@@ -156,10 +156,10 @@ spec fn Ledger.drew_on(self, earlier: Ledger, seat: Seat, drawn: Sources) -> Boo
   before = earlier.departments[seat.department]
   after = @departments[seat.department]
   @team(seat).protected == earlier.team(seat).protected - drawn.own
-    and (drawn.department + drawn.company == 0 or @team(seat).protected == 0)
-    and after.surplus + after.reserve == before.surplus + before.reserve - drawn.department
+    and (drawn.borrowed() == 0 or @team(seat).protected == 0)
+    and after.surplus == before.surplus - drawn.released
+    and after.reserve == before.reserve - drawn.reserve
     and (after.reserve == before.reserve or after.surplus == 0)
-    and after.reserve <= before.reserve
     and after.daily_releases == before.daily_releases
     and (drawn.company == 0 or after.surplus + after.reserve == 0)
     and @company.surplus == earlier.company.surplus - drawn.company
@@ -207,8 +207,8 @@ pub fn Ledger.spend(edit self, seat: Seat, units: Units) -> Sources? {
   }
 
   // Each source loses just what was drawn from it, so a spend hands the company nothing.
-  claim @drew_on(old self, seat, result else Sources { own: 0, department: 0, company: 0 })
-  claim if result is some(drawn) { drawn.own + drawn.department + drawn.company == units }
+  claim @drew_on(old self, seat, result else Sources {})
+  claim if result is some(drawn) { drawn.total() == units }
 
   // A request that could never be granted costs the other teams nothing.
   spec fits = (old self).team(seat).used() + units <= (old self).team(seat).plan.ceiling

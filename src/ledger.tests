@@ -40,10 +40,9 @@ test "a team spends its own units, then its department's, then the company's" {
   product = department_plan("product", 150, [team_plan("search", 100)])
   var ledger = in_march(Plan { pool: 200, departments: [product] })
   expect ledger.outlook("search") == (100, :company_pool)
-  expect ledger.spend(ledger.seat("search"), 120)
-    == Sources { own: 100, department: 20, company: 0 }
+  expect ledger.spend(ledger.seat("search"), 120) == Sources { own: 100, reserve: 20 }
   expect ledger.spend(ledger.seat("search"), 81) is none
-  expect ledger.spend(ledger.seat("search"), 80) == Sources { own: 0, department: 30, company: 50 }
+  expect ledger.spend(ledger.seat("search"), 80) == Sources { reserve: 30, company: 50 }
 }
 
 test "surplus is shared by the departments' weights, and then by their teams'" {
@@ -100,7 +99,7 @@ test "released units are offered in their department for three days, and then to
 test "a sibling borrows the oldest units first, so they never reach the company" {
   var ledger = only_mobile_is_idle()
   ledger.advance_to(4)
-  expect ledger.spend(ledger.seat("search"), 150) == Sources { own: 0, department: 150, company: 0 }
+  expect ledger.spend(ledger.seat("search"), 150) == Sources { released: 150 }
 
   ledger.advance_to(5)
   expect ledger.company.surplus == 0
@@ -112,8 +111,7 @@ test "a team that keeps an even pace releases nothing" {
   var ledger = in_march(tight_plan())
   for day in 1..=31 {
     ledger.advance_to(day)
-    expect ledger.spend(ledger.seat("search"), 100)
-      == Sources { own: 100, department: 0, company: 0 }
+    expect ledger.spend(ledger.seat("search"), 100) == Sources { own: 100 }
   }
 }
 

@@ -8,9 +8,8 @@ import server/verbs { Verbs }
 import ./access { Admin }
 import ./ledger { Ledger }
 import ./plan { Name, Units }
-import ./reports { CompanyReport, Outlook, TeamReport }
+import ./reports { CompanyReport, Outlook, SourcesView, TeamReport }
 import ./state { database, has_same_ledgers, month_of, State }
-import ./team { Sources }
 
 pub fn add_routes(edit router: http.Router<Text>) {
   router.write("POST /teams/:team/spend", spend)
@@ -27,7 +26,7 @@ data Decision is Json {
   granted: Bool,
   month: YearMonth,
   units: Units,
-  from: Sources?,
+  from: SourcesView?,
   outlook: Outlook,
 }
 
@@ -94,7 +93,7 @@ fn decide(edit state: State, tx: Tx, team: Str, units: Amount) -> Decision {
     granted: sources is not none,
     month: today.year_month(),
     units,
-    from: sources,
+    from: sources.map(it => reports.sources_view(it)),
     outlook: reports.outlook(ledger.allowance(seat)),
   }
 }

@@ -4,7 +4,7 @@ import json { Json }
 import time { YearMonth }
 import ./department { Department }
 import ./ledger { Allowance, Ledger, Seat }
-import ./team { Team }
+import ./team { Sources, Team }
 
 data LimitView { level: Text, reason: Text }
 
@@ -14,6 +14,12 @@ pub data Outlook is Json { available: Int, limited_by: LimitView }
 pub fn outlook(allowance: Allowance) -> Outlook {
   limited_by = LimitView { level: allowance.limit.level, reason: allowance.limit.name }
   Outlook { available: allowance.total(), limited_by }
+}
+
+pub data SourcesView { own: Int, department: Int, company: Int }
+
+pub fn sources_view(sources: Sources) -> SourcesView {
+  SourcesView { own: sources.own, department: sources.department(), company: sources.company }
 }
 
 data OwnView { used: Int, protected: Int, released: Int }

@@ -23,8 +23,14 @@ pub type Team {
 pub Team is store.Row
 pub Team is Equal
 
-// Where the units of one spend come from.
-pub data Sources { own: Units, department: Units, company: Units }
+// Where the units of one grant come from. `released` and `reserve` are both the department's.
+pub data Sources { own: Units = 0, released: Units = 0, reserve: Units = 0, company: Units = 0 }
+
+pub fn Sources.department(self) -> Int { @released + @reserve }
+
+pub fn Sources.borrowed(self) -> Int { @department() + @company }
+
+pub fn Sources.total(self) -> Int { @own + @borrowed() }
 
 pub fn Team.open(plan: TeamPlan) -> Team {
   claim result.protected == plan.guarantee and result.used() == 0
@@ -50,13 +56,13 @@ pub spec fn Team.days_of_hold(self) -> Int { @days_held }
 pub fn Team.ask_to_borrow(edit self) { @days_held = 2 }
 
 pub fn Team.charge(edit self, sources: Sources) {
-  proved require sources.own <= @protected, sources.department + sources.company <= @room()
+  proved require sources.own <= @protected, sources.borrowed() <= @room()
 
   @protected -= sources.own
   @used_own += sources.own
-  @from_department += sources.department
+  @from_department += sources.department()
   @from_company += sources.company
-  @borrowed_today += sources.department + sources.company
+  @borrowed_today += sources.borrowed()
 }
 
 // Returns the units that the team releases as this day begins.
