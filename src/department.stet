@@ -1,9 +1,9 @@
 // One department's account for one month, along with those of its teams.
 import server/store
 import ./plan { Conflict, DepartmentPlan, Name, Plan, Release, Units, Weight }
-import ./schedule { MonthDay, protection_cap }
+import ./schedule { MonthDay, protection_cap, refilled }
 import ./sharing { Borrower }
-import ./team { Sources, Team }
+import ./team { Grant, Sources, Team }
 
 pub type Department {
   pub readonly name: Name,
@@ -144,12 +144,7 @@ pub fn Department.sources_for(self, at: Size, units: Units) -> Sources {
   require at < @teams.size
   claim result.total() == units
 
-  own = min(units, @teams[at].protected)
-
-  // The surplus goes first, since it will leave the department sooner than the reserve.
-  released = min(units - own, @surplus)
-  reserve = min(units - own - released, @reserve)
-  Sources { own, released, reserve, company: units - own - released - reserve }
+  Sources.in_order(units, @teams[at].protected, @surplus, @reserve)
 }
 
 pub fn Department.charge(edit self, at: Size, sources: Sources) {
@@ -164,6 +159,46 @@ pub fn Department.charge(edit self, at: Size, sources: Sources) {
   @surplus -= sources.released
   @reserve -= sources.reserve
   @borrowed_today += sources.company
+}
+
+// Charges a team `paid` in place of a grant, and returns the units that go to the company.
+pub fn Department.settle(
+  edit self,
+  at: Size,
+  grant: Grant,
+  paid: Sources,
+  release: Release,
+  today: MonthDay,
+) -> Units {
+  proved require at < @teams.size
+  require @teams[at].can_settle(grant, paid)
+
+  (drawn, is_todays) = (grant.from, grant.day == today.number)
+  unassigned = @guarantee - @teams.sum(team => team.plan.guarantee)
+  reserve_back = drawn.reserve - paid.reserve
+  reserve = if is_todays {
+    @reserve + reserve_back
+  } else {
+    refilled(@reserve, reserve_back, protection_cap(unassigned, release, today))
+  }
+
+  released_back = drawn.released - paid.released
+  on_offer =
+    refilled(@surplus, released_back, @daily_releases.last_items(release.sibling_days).sum())
+  expired = @surplus + released_back - on_offer
+
+  was_protected = @teams[at].protected
+  from_team = @teams[at].settle(grant, paid, release, today)
+  released = from_team + (@reserve + reserve_back - reserve)
+  @used -= drawn.total() - paid.total()
+  @protected += @teams[at].protected - was_protected
+  @reserve = reserve
+  @surplus = on_offer + released
+
+  // The record is empty until the first midnight, but everything fits until then.
+  if released > 0 { @daily_releases[@daily_releases.size - 1] += released }
+  if is_todays { @borrowed_today -= drawn.company - paid.company }
+  expired + drawn.company - paid.company
 }
 
 // The part of the guarantee that the plan gives to no one team.
@@ -195,7 +230,9 @@ pub spec fn Department.follows_schedule_from(
 // Whether all that's due by `day` has been released.
 pub spec fn Department.is_up_to_date(self, release: Release, day: MonthDay) -> Bool {
   @reserve <= schedule.scheduled_cap(@unassigned(), release, day) and every team in @teams {
-    team.protected <= schedule.scheduled_cap(team.plan.guarantee, release, day)
+    team.protected
+      <= team.most_protected()
+      == schedule.scheduled_cap(team.plan.guarantee, release, day)
   }
 }
 

@@ -5,7 +5,7 @@ import ./department { Department }
 import ./plan { Conflict, Plan, Release, Units }
 import ./schedule { MonthDay }
 import ./sharing { Borrower }
-import ./team { Sources, Team }
+import ./team { Grant, Sources, Team }
 
 pub data Company { pool: Units, release: Release, day: MonthDay, surplus: Units }
 
@@ -239,6 +239,19 @@ pub fn Ledger.spend(edit self, seat: Seat, units: Units) -> Sources? {
   @departments[seat.department].charge(seat.team, sources)
   @company.surplus -= sources.company
   sources
+}
+
+// Charges a team the real cost of a grant that it was charged in full, and sends the rest back to
+// where it came from. Returns what paid the cost.
+pub fn Ledger.settle(edit self, seat: Seat, grant: Grant, cost: Units) -> Sources {
+  require @has(seat), cost <= grant.from.total()
+
+  drawn = grant.from
+  paid = Sources.in_order(cost, drawn.own + @team(seat).protected, drawn.released, drawn.reserve)
+  to_company =
+    @departments[seat.department].settle(seat.team, grant, paid, @company.release, @company.day)
+  @company.surplus += to_company
+  paid
 }
 
 // Whether every team of `earlier` has the same usage here, and no team or reserve has lost more

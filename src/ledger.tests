@@ -429,3 +429,81 @@ test "a ceiling can be lowered as far as what's spent or set aside" {
   plan.departments[0].ceiling = 6399
   expect ledger.revised(plan) fails Conflict { kind: :ceiling_too_low, name: some("product") }
 }
+
+fn Ledger.lease(edit self, name: Str, units: Units) -> Grant {
+  from = @spend(@seat(name), units) else panic("the lease was refused")
+  Grant { day: @company.day.number, from }
+}
+
+fn Ledger.pays(edit self, name: Str, grant: Grant, cost: Units) -> Sources {
+  @settle(@seat(name), grant, cost)
+}
+
+// What a team has protected, and what it has released.
+fn Ledger.unspent(self, name: Str) -> (Int, Int) {
+  team = @team(@seat(name))
+  (team.protected, team.released)
+}
+
+test "own units that no longer fit are on offer for `sibling_days` from their return" {
+  var ledger = in_march(tight_plan())
+  expect ledger.grants("mobile", 3100) and ledger.grants("billing", 3100)
+  lease = ledger.lease("search", 3100)
+  ledger.advance_to(3)
+  expect ledger.pays("search", lease, 50) == Sources { own: 50 }
+  expect ledger.unspent("search") == (2900, 150)
+
+  ledger.advance_to(5)
+  expect ledger.company.surplus == 0
+  ledger.advance_to(6)
+  expect ledger.company.surplus == 150
+}
+
+test "leases on both sides of a midnight can't add up to more protection than the cap" {
+  var ledger = in_march(tight_plan())
+  yesterdays = ledger.lease("search", 1500)
+  ledger.advance_to(2)
+  todays = ledger.lease("search", 1600)
+  for lease in each([yesterdays, todays], [todays, yesterdays]) {
+    _ = ledger.pays("search", lease, 0)
+  }
+
+  expect ledger.unspent("search") == (3000, 100)
+  expect ledger.departments[0].daily_releases == [200]
+}
+
+test "a guarantee that's whole until midnight comes back whole" {
+  var ledger = Ledger.open(tight_plan(), MonthDay { number: 20, last: 31 })
+  first = ledger.lease("search", 3100)
+  _ = ledger.pays("search", first, 1)
+  expect ledger.unspent("search") == (3099, 0)
+
+  var raised = Plan { ..tight_plan(), pool: 9610 }
+  raised.departments[0].guarantee += 310
+  raised.departments[0].teams[0].guarantee += 310
+  ledger.advance_to(21)
+  second = ledger.lease("search", 1100)
+  ledger = ledger.revised(raised)
+  _ = ledger.pays("search", second, 0)
+  expect ledger.unspent("search") == (1100 + 310, 1999)
+}
+
+test "only units that come back on the day of their grant are taken off that day's share" {
+  var ledger = in_march(Plan {
+    pool: 1000,
+    departments: [
+      department_plan("product", 0, [team_plan("search", 0)]),
+      department_plan("finance", 0, [team_plan("billing", 0)]),
+    ],
+  })
+
+  yesterdays = ledger.lease("search", 200)
+  ledger.advance_to(2)
+  expect not ledger.grants("billing", 800)
+  todays = ledger.lease("search", 400)
+  _ = ledger.pays("search", yesterdays, 0)
+  expect ledger.outlook("search") == (100, :company_share)
+  _ = ledger.pays("search", todays, 0)
+  expect ledger.outlook("search") == (500, :company_share)
+  expect ledger.outlook("billing") == (500, :company_share)
+}

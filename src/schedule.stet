@@ -25,6 +25,12 @@ pub fn protection_cap(guarantee: Units, release: Release, day: MonthDay) -> Unit
   (guarantee * steps_left).ceil_div(steps)
 }
 
+// Adds returned units to what's `held`, as far as they fit under the cap. A holding that's already
+// above the cap isn't cut.
+pub fn refilled(held: Units, returned: Int, cap: Int) -> Int {
+  min(held + returned, max(held, cap))
+}
+
 // The schedule as README.md gives it, for claims.
 pub spec fn scheduled_cap(guarantee: Units, release: Release, day: MonthDay) -> Int {
   if day.number < release.from_day { return guarantee }

@@ -1,7 +1,8 @@
 // One team's account for one month.
+import time { Day }
 import server/store
 import ./plan { Conflict, Release, TeamPlan, Units }
-import ./schedule { MonthDay, protection_cap }
+import ./schedule { MonthDay, protection_cap, refilled }
 import ./sharing { Borrower }
 
 // For how many more days, counting today, a share of the surplus is held for a team.
@@ -16,6 +17,9 @@ pub type Team {
   pub readonly from_company: Units = 0,
   borrowed_today: Units = 0,
   days_held: DaysHeld = 1,  // On its first day a team has had no chance to ask.
+
+  // The part of the guarantee that was above the schedule's cap at last midnight, spent or not.
+  above_cap: Units = 0,
 }
   claim @protected + @released + @used_own == @plan.guarantee
   claim @protected + @used_own + @from_department + @from_company <= @plan.ceiling
@@ -26,11 +30,27 @@ pub Team is Equal
 // Where the units of one grant come from. `released` and `reserve` are both the department's.
 pub data Sources { own: Units = 0, released: Units = 0, reserve: Units = 0, company: Units = 0 }
 
+// Takes the units from each of these in turn, and the rest from the company. Released units go
+// before the reserve, since they will leave the department sooner.
+pub fn Sources.in_order(units: Units, own: Int, released: Units, reserve: Units) -> Sources {
+  require own >= 0
+  claim result.total() == units
+
+  var taken = Sources { own: min(units, own) }
+  taken.released = min(units - taken.total(), released)
+  taken.reserve = min(units - taken.total(), reserve)
+  taken.company = units - taken.total()
+  taken
+}
+
 pub fn Sources.department(self) -> Int { @released + @reserve }
 
 pub fn Sources.borrowed(self) -> Int { @department() + @company }
 
 pub fn Sources.total(self) -> Int { @own + @borrowed() }
+
+// Units that were granted on some day of the ledger's month.
+pub data Grant { day: Day, from: Sources }
 
 pub fn Team.open(plan: TeamPlan) -> Team {
   claim result.protected == plan.guarantee and result.used() == 0
@@ -65,15 +85,61 @@ pub fn Team.charge(edit self, sources: Sources) {
   @borrowed_today += sources.borrowed()
 }
 
+// The most that the schedule lets this team have protected today. That's the cap as of last
+// midnight, and all that a plan has given it since.
+pub fn Team.most_protected(self) -> Units { @plan.guarantee - @above_cap }
+
+// Whether a grant is still charged to this team, and `paid` could be charged in its place.
+pub fn Team.can_settle(self, grant: Grant, paid: Sources) -> Bool {
+  drawn = grant.from
+  drawn.own <= @used_own
+    and drawn.department() <= @from_department
+    and drawn.company <= @from_company
+    and paid.own <= drawn.own + @protected
+    and paid.released <= drawn.released
+    and paid.reserve <= drawn.reserve
+    and paid.company <= drawn.company
+}
+
+// Charges `paid` in place of a grant, and returns the own units that this releases.
+pub fn Team.settle(
+  edit self,
+  grant: Grant,
+  paid: Sources,
+  release: Release,
+  today: MonthDay,
+) -> Units {
+  proved require @can_settle(grant, paid)
+
+  // Today's own units only fail to fit if an older lease has since been returned in their place.
+  is_todays = grant.day == today.number
+  cap = if is_todays { @most_protected() } else { protection_cap(@plan.guarantee, release, today) }
+
+  drawn = grant.from
+  own_back = drawn.own - paid.own  // This is negative if protected units pay for borrowed ones.
+  protected = refilled(@protected, own_back, cap)
+  released = @protected + own_back - protected
+  @protected = protected
+  @released += released
+  @used_own -= own_back
+  @from_department -= drawn.department() - paid.department()
+  @from_company -= drawn.company - paid.company
+  if is_todays { @borrowed_today -= drawn.borrowed() - paid.borrowed() }
+  released
+}
+
 // Returns the units that the team releases as this day begins.
 pub fn Team.begin_day(edit self, release: Release, day: MonthDay) -> Units {
   claim @protected == min(old @protected, protection_cap(@plan.guarantee, release, day))
   claim result == old @protected - @protected
   claim @used() == (old self).used() and @plan == old @plan
   claim @as_borrower().taken == 0
+  claim @most_protected() == protection_cap(@plan.guarantee, release, day)
 
-  released = max(@protected - protection_cap(@plan.guarantee, release, day), 0)
+  cap = protection_cap(@plan.guarantee, release, day)
+  released = max(@protected - cap, 0)
   @protected -= released
+  @above_cap = @plan.guarantee - cap
   @released += released
   @borrowed_today = 0
   if @days_held > 0 { @days_held -= 1 }
@@ -85,6 +151,10 @@ pub fn Team.revised(self, plan: TeamPlan) -> Team {
   claim if succeeds { result.plan == plan and result.used() == @used() }
   claim if succeeds {
     result.protected - @protected == plan.guarantee - @plan.guarantee >= 0
+  }
+
+  claim if succeeds {
+    result.most_protected() - @most_protected() == plan.guarantee - @plan.guarantee
   }
 
   if plan.guarantee < @plan.guarantee { fail Conflict { kind: :guarantee_cut, name: plan.name } }
