@@ -788,7 +788,7 @@ fn Job.ask_both(edit self, edit model: Model) {
     return
   }
 
-  expect if model.ask(@d, @t, @units) { is_granted(reply) } else { is_refused(reply) }
+  expect if model.ask(@d, @t, @units) is not none { is_granted(reply) } else { is_refused(reply) }
   expect reply.int_at("outlook.available") == model.outlook(@d, @t).0
   if is_granted(reply) { @grant = reply.body }
 }

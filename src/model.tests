@@ -3,13 +3,15 @@
 import ./drafts { department_name, Draft, Edits, FewDays, Pick, Small, team_name, Terms, World }
 import ./ledger { Ledger, Limit, Seat }
 import ./plan { Conflict }
-import ./safeguards { Span }
+import ./safeguards { no_refund, Refund, Span }
 import ./schedule { MonthDay }
 import ./samples
+import ./team { Grant, Sources }
 
 // `from_department` and `from_company` have the day on which each unit was borrowed.
 pub data ModelTeam {
   protected: Int,
+  protected_if_idle: Int,
   own: Int = 0,
   from_department: List<Int> = [],
   from_company: List<Int> = [],
@@ -18,8 +20,19 @@ pub data ModelTeam {
 
 pub fn ModelTeam.used(self) -> Int { @own + @from_department.size + @from_company.size }
 
-// `on_offer` has the day on which each unit was released, oldest first.
-pub data ModelDepartment { teams: List<ModelTeam>, reserve: Int, on_offer: List<Int> = [] }
+// `on_offer` has the day on which each unit was released, oldest first. `released` has the same
+// for every unit that ever was.
+pub data ModelDepartment {
+  teams: List<ModelTeam>,
+  reserve: Int,
+  on_offer: List<Int> = [],
+  released: List<Int> = [],
+}
+
+fn ModelDepartment.release(edit self, units: Int, day: Int) {
+  @on_offer.grow_by(units, day)
+  @released.grow_by(units, day)
+}
 
 pub fn ModelDepartment.spare(self) -> Int { @reserve + @on_offer.size }
 
@@ -35,7 +48,11 @@ pub data Model {
 
 pub fn Model.new(draft: Draft, days: Int, day: Int) -> Model {
   departments = draft.departments.map(it => ModelDepartment {
-    teams: it.teams.map(terms => ModelTeam { protected: terms.guarantee, held_through: day }),
+    teams: it.teams.map(terms => ModelTeam {
+      protected: terms.guarantee,
+      protected_if_idle: terms.guarantee,
+      held_through: day,
+    }),
     reserve: it.terms.guarantee - it.teams.sum(terms => terms.guarantee),
   })
 
@@ -63,10 +80,13 @@ pub fn Model.next_day(edit self) {
       due = @due(@departments[d].teams[t].protected, terms.guarantee)
       @departments[d].teams[t].protected -= due
       released += due
+
+      due_if_idle = @due(@departments[d].teams[t].protected_if_idle, terms.guarantee)
+      @departments[d].teams[t].protected_if_idle -= due_if_idle
     }
 
+    @departments[d].release(released, @day)
     edit on_offer = @departments[d].on_offer
-    on_offer.grow_by(released, @day)
     while on_offer.first() is some(since) and @day - since >= @draft.release.sibling_days {
       on_offer.remove(0)
       @company += 1
@@ -74,30 +94,34 @@ pub fn Model.next_day(edit self) {
   }
 }
 
-// Spends one unit without regard to weights. Returns false if there's none that the team may have.
-fn Model.take_one(edit self, d: Int, t: Int) -> Bool {
+pub type Source = own | released | reserve | company
+
+// Spends one unit without regard to weights, if there's one that the team may have.
+fn Model.take_one(edit self, d: Int, t: Int) -> Source? {
   edit department = @departments[d]
   is_full = department.committed() == @draft.departments[d].terms.ceiling
   edit team = department.teams[t]
   if team.protected > 0 {
     team.protected -= 1
     team.own += 1
+    :own
   } else if team.used() == @draft.departments[d].teams[t].ceiling {
-    return false
+    none
   } else if not department.on_offer.is_empty() {
     department.on_offer.remove(0)
     team.from_department.push(@day)
+    :released
   } else if department.reserve > 0 {
     department.reserve -= 1
     team.from_department.push(@day)
+    :reserve
   } else if @company > 0 and not is_full {
     @company -= 1
     team.from_company.push(@day)
+    :company
   } else {
-    return false
+    none
   }
-
-  true
 }
 
 // A team or a department, as one of those who share a day's surplus. `wants` is the most that may
@@ -173,7 +197,7 @@ pub fn Model.outlook(self, d: Int, t: Int) -> (Int, Limit) {
 
 fn Model.most_possible(self, d: Int, t: Int) -> Int {
   var trial = copy self, units = 0
-  while trial.take_one(d, t) { units += 1 }
+  while trial.take_one(d, t) is not none { units += 1 }
   units
 }
 
@@ -190,17 +214,91 @@ fn Model.is_hopeless(self, d: Int, t: Int, units: Int) -> Bool {
     or units > @draft.pool - @used()
 }
 
-pub fn Model.ask(edit self, d: Int, t: Int, units: Int) -> Bool {
+// `units` has the source of each unit, in the order that they were taken.
+pub data ModelGrant { d: Int, t: Int, day: Int, units: List<Source> }
+
+pub fn Model.ask(edit self, d: Int, t: Int, units: Int) -> ModelGrant? {
   granted = units <= @outlook(d, t).0
   if units > @departments[d].teams[t].protected and not @is_hopeless(d, t, units) {
     @departments[d].teams[t].held_through = @day + 1
   }
 
-  if granted {
-    for _ in 0..units { expect @take_one(d, t) }
+  if not granted { return none }
+
+  var taken = List<Source>()
+  for _ in 0..units {
+    taken.push(@take_one(d, t) else panic("a granted unit isn't there"))
   }
 
-  granted
+  ModelGrant { d, t, day: @day, units: taken }
+}
+
+pub fn counted(units: [Source]) -> Sources {
+  Sources {
+    own: units.count(it => it is :own),
+    released: units.count(it => it is :released),
+    reserve: units.count(it => it is :reserve),
+    company: units.count(it => it is :company),
+  }
+}
+
+// Pays for one unit of the cost at a time, and gives back the units that are left.
+pub fn Model.settle(edit self, grant: ModelGrant, cost: Int) -> Sources {
+  var left = copy grant.units, paid = List<Source>()
+  edit team = @departments[grant.d].teams[grant.t]
+  for _ in 0..cost {
+    if left[0] is not :own and team.protected > 0 {
+      team.protected -= 1
+      team.own += 1
+      paid.push(:own)
+    } else {
+      paid.push(left.remove(0))
+    }
+  }
+
+  for source in left { @give_back(grant, source) }
+  counted(paid)
+}
+
+fn remove_one(edit days: List<Int>, day: Int) {
+  days.remove(days.find(day) else panic("no unit was borrowed on that day"))
+}
+
+fn Model.give_back(edit self, grant: ModelGrant, source: Source) {
+  (planned, was) = (@draft.departments[grant.d], @departments[grant.d])
+  unassigned = planned.terms.guarantee - planned.teams.sum(terms => terms.guarantee)
+  reserve_has_room = grant.day == @day or @due(was.reserve + 1, unassigned) == 0
+  team_has_room = was.teams[grant.t].protected < was.teams[grant.t].protected_if_idle
+    and (grant.day == @day
+      or @due(was.teams[grant.t].protected + 1, planned.teams[grant.t].guarantee) == 0)
+
+  edit department = @departments[grant.d]
+  edit team = department.teams[grant.t]
+  match source {
+    :own => {
+      team.own -= 1
+      if team_has_room { team.protected += 1 } else { department.release(1, @day) }
+    }
+    :reserve => {
+      remove_one(edit team.from_department, grant.day)
+      if reserve_has_room { department.reserve += 1 } else { department.release(1, @day) }
+    }
+    :released => {
+      remove_one(edit team.from_department, grant.day)
+
+      // It takes the place of the newest unit that isn't on offer, unless that one's time is over.
+      since = department.released[department.released.size - department.on_offer.size - 1]
+      if @day - since < @draft.release.sibling_days {
+        department.on_offer.insert(0, since)
+      } else {
+        @company += 1
+      }
+    }
+    :company => {
+      remove_one(edit team.from_company, grant.day)
+      @company += 1
+    }
+  }
 }
 
 pub fn Model.used(self) -> Int { @departments.sum(it => it.teams.sum(team => team.used())) }
@@ -222,11 +320,12 @@ fn Model.revise_department(edit self, d: Int, draft: Draft) -> List<Conflict> {
   for t, terms in now.teams {
     earlier = was.teams.get(t) else Terms {}
     if t == department.teams.size {
-      department.teams.push(ModelTeam { protected: 0, held_through: @day })
+      department.teams.push(ModelTeam { protected: 0, protected_if_idle: 0, held_through: @day })
     }
 
     for _ in earlier.guarantee..terms.guarantee {
       department.teams[t].protected += 1
+      department.teams[t].protected_if_idle += 1
       if department.reserve > 0 {
         department.reserve -= 1
       } else if not department.on_offer.is_empty() {
@@ -274,15 +373,25 @@ fn seat_of(ledger: Ledger, d: Int, t: Int) -> Seat {
   ledger.find(team_name(d, t)) else panic("a planned team has no account")
 }
 
-fn ask(edit ledger: Ledger, edit model: Model, d: Int, t: Int, units: Int) {
-  granted = ledger.spend(seat_of(ledger, d, t), units) is not none
+fn ask(edit ledger: Ledger, edit model: Model, d: Int, t: Int, units: Int) -> ModelGrant? {
+  sources = ledger.spend(seat_of(ledger, d, t), units)
+  granted = sources is not none
   if units <= model.departments[d].teams[t].protected { expect granted }
   if not model.has_rival(d, t) { expect granted == (units <= model.most_possible(d, t)) }
-  expect granted == model.ask(d, t, units)
+  grant = model.ask(d, t, units)
+  expect sources == grant.map(it => counted(it.units))
+  grant
 }
 
-fn ask_for_all(edit ledger: Ledger, edit model: Model, d: Int, t: Int) {
+fn ask_for_all(edit ledger: Ledger, edit model: Model, d: Int, t: Int) -> ModelGrant? {
   ask(edit ledger, edit model, d, t, ledger.allowance(seat_of(ledger, d, t)).total())
+}
+
+fn settle(edit ledger: Ledger, edit model: Model, lease: ModelGrant, cost: Int) -> Refund {
+  grant = Grant { day: lease.day, from: counted(lease.units) }
+  paid = ledger.settle(seat_of(ledger, lease.d, lease.t), grant, cost)
+  expect paid == model.settle(lease, cost)
+  Refund.of(team_name(lease.d, lease.t), grant.from, paid)
 }
 
 fn revise(edit ledger: Ledger, edit model: Model, draft: Draft) {
@@ -321,17 +430,24 @@ fn expect_agreement(ledger: Ledger, model: Model) {
 }
 
 // A safeguard that refused an honest write would be a 500 for its caller.
-fn expect_safeguards_allow(saved: Ledger, ledger: Ledger) {
+fn expect_safeguards_allow(saved: Ledger, ledger: Ledger, refund: Refund) {
   span = Span { release: saved.company.release, from: saved.company.day, to: ledger.company.day }
   for at, row in ledger.departments {
-    expect safeguards.keeps_protection(saved.departments.get(at), row, span)
-    expect safeguards.keeps_offers(saved.departments.get(at), row, span)
+    expect safeguards.keeps_protection(saved.departments.get(at), row, span, refund)
+    expect safeguards.keeps_offers(saved.departments.get(at), row, span, refund)
   }
 }
 
 type MonthLength = Int where 28 <= it <= 31
 type OpeningDay = Int where 1 <= it <= 28
-type Step = ask(Pick, Small) | ask_for_all(Pick) | wait(FewDays) | revise(Edits)
+
+// To the ledger, any grant may be a lease.
+type Step =
+  | ask(Pick, Small)
+  | ask_for_all(Pick)
+  | settle(Pick, Small)
+  | wait(FewDays)
+  | revise(Edits)
 
 test "the ledger agrees with a model that tracks every unit" (
   world: World,
@@ -341,15 +457,20 @@ test "the ledger agrees with a model that tracks every unit" (
 ) {
   var model = Model(world.draft(), days, opens_late else 1)
   var ledger = Ledger.open(model.draft.plan(), MonthDay { number: model.day, last: days })
-  var saved = copy ledger
+  var saved = copy ledger, leases = List<ModelGrant>()
   for step in steps {
     earlier_plan = model.draft.plan()
+    var refund = no_refund
     match step {
       :ask(pick, units) => if model.draft.pick_team(pick) is some((d, t)) {
-        ask(edit ledger, edit model, d, t, units)
+        if ask(edit ledger, edit model, d, t, units) is some(grant) { leases.push(grant) }
       }
       :ask_for_all(pick) => if model.draft.pick_team(pick) is some((d, t)) {
-        ask_for_all(edit ledger, edit model, d, t)
+        if ask_for_all(edit ledger, edit model, d, t) is some(grant) { leases.push(grant) }
+      }
+      :settle(pick, cost) => if not leases.is_empty() {
+        lease = leases.remove(pick % leases.size)
+        refund = settle(edit ledger, edit model, lease, cost % (lease.units.size + 1))
       }
       :wait(waited) => {
         day = min(model.day + waited, days)
@@ -365,9 +486,10 @@ test "the ledger agrees with a model that tracks every unit" (
     // Waiting saves nothing, and a new plan starts the month afresh if nothing has been spent.
     if model.draft.plan() != earlier_plan and ledger.used() == 0 {
       saved = Ledger.open(model.draft.plan(), ledger.company.day)
+      leases.clear()  // Any that are left are for 0 units, which the server doesn't grant.
     }
 
-    expect_safeguards_allow(saved, ledger)
+    expect_safeguards_allow(saved, ledger, refund)
     if step is not :wait(_) { saved = copy ledger }
   }
 
@@ -375,7 +497,7 @@ test "the ledger agrees with a model that tracks every unit" (
   teams = model.draft.open_teams()
   loop {
     used = ledger.used()
-    for (d, t) in teams { ask_for_all(edit ledger, edit model, d, t) }
+    for (d, t) in teams { _ = ask_for_all(edit ledger, edit model, d, t) }
     if ledger.used() == used { break }
   }
 
@@ -388,15 +510,25 @@ test "nothing overflows in a month of the largest amounts" (world: World, steps:
   most = draft.largest() + 40
   factor = 1_000_000_000_000_000 / most
   var ledger = Ledger.open(draft.magnified(factor).plan(), samples.march_first)
+  var leases = List<(Seat, Grant)>()
   for step in steps {
-    var saved = copy ledger
+    var saved = copy ledger, refund = no_refund
     match step {
       :ask(pick, units) => if draft.pick_team(pick) is some((d, t)) {
         _ = ledger.spend(seat_of(ledger, d, t), min(units, most) * factor)
       }
       :ask_for_all(pick) => if draft.pick_team(pick) is some((d, t)) {
         seat = seat_of(ledger, d, t)
-        expect ledger.spend(seat, ledger.allowance(seat).total()) is not none
+        from =
+          ledger.spend(seat, ledger.allowance(seat).total()) else panic("what's shown was refused")
+        if from.total() > 0 {
+          leases.push((seat, Grant { day: ledger.company.day.number, from }))
+        }
+      }
+      :settle(pick, cost) => if not leases.is_empty() {
+        (seat, grant) = leases.remove(pick % leases.size)
+        paid = ledger.settle(seat, grant, min(cost * factor, grant.from.total()))
+        refund = Refund.of(ledger.team(seat).plan.name, grant.from, paid)
       }
       :wait(days) => ledger.advance_to(min(ledger.company.day.number + days, 31))
       :revise(edits) => {
@@ -409,6 +541,6 @@ test "nothing overflows in a month of the largest amounts" (world: World, steps:
       }
     }
 
-    expect_safeguards_allow(saved, ledger)
+    expect_safeguards_allow(saved, ledger, refund)
   }
 }

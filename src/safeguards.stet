@@ -4,6 +4,7 @@ import ./department { Department }
 import ./ledger { Company }
 import ./plan { Plan, Release, TeamPlan, Units }
 import ./schedule { MonthDay, protection_cap }
+import ./team { Sources }
 
 // The days that a write covers: from the one that the row was saved on, to the one it's saved on
 // now.
@@ -13,6 +14,40 @@ pub data Span { release: Release, from: MonthDay, to: MonthDay }
 fn Span.left_on(self, day: MonthDay, protected: Units, guarantee: Units) -> Units {
   if day.number <= @from.number { return protected }
   min(protected, protection_cap(guarantee, @release, day))
+}
+
+// The same for the span's last day, once `back` units have been returned as far as its cap.
+fn Span.left_with(self, back: Int, protected: Units, guarantee: Units) -> Int {
+  left = @left_on(@to, protected, guarantee)
+  left + min(back, max(protection_cap(guarantee, @release, @to) - left, 0))
+}
+
+// How much less a team is charged from each source, if a write settles one of its leases. `own` is
+// negative if its protected units pay for what it had borrowed.
+pub data Refund {
+  team: Text = "",
+  own: Int = 0,
+  released: Int = 0,
+  reserve: Int = 0,
+  company: Int = 0,
+}
+
+pub const no_refund = Refund {}
+
+pub fn Refund.of(team: Str, drawn: Sources, paid: Sources) -> Refund {
+  Refund {
+    team,
+    own: drawn.own - paid.own,
+    released: drawn.released - paid.released,
+    reserve: drawn.reserve - paid.reserve,
+    company: drawn.company - paid.company,
+  }
+}
+
+pub fn Refund.total(self) -> Int { @own + @released + @reserve + @company }
+
+fn Refund.within(self, row: Department) -> Refund {
+  if row.teams.any(team => team.plan.name == @team) { self } else { no_refund }
 }
 
 fn unassigned(row: Department) -> Units {
@@ -28,8 +63,14 @@ fn is_whole(row: Department) -> Bool {
 }
 
 // Whether each team, and the reserve, has lost no protected unit but those that the schedule
-// released and those that its owners spent. What's added to a guarantee has to be protected too.
-pub fn keeps_protection(old_row: Department?, new_row: Department?, span: Span) -> Bool {
+// released and those that its owners spent. What's added to a guarantee has to be protected too,
+// and so does what's returned to one, as far as it fits.
+pub fn keeps_protection(
+  old_row: Department?,
+  new_row: Department?,
+  span: Span,
+  refund: Refund = no_refund,
+) -> Bool {
   now = new_row else return old_row is none
   was = old_row else return is_whole(now)
   if now.name != was.name or now.guarantee < was.guarantee or now.teams.size < was.teams.size {
@@ -43,30 +84,68 @@ pub fn keeps_protection(old_row: Department?, new_row: Department?, span: Span) 
     }
 
     added = team.plan.guarantee - earlier.plan.guarantee
-    spent = min(team.used_own - earlier.used_own, team.used() - earlier.used())
-    left = span.left_on(span.to, earlier.protected, earlier.plan.guarantee)
+    (own_back, returned) = if team.plan.name == refund.team {
+      (refund.own, refund.total())
+    } else {
+      (0, 0)
+    }
+
+    spent =
+      min(team.used_own - earlier.used_own + own_back, team.used() - earlier.used() + returned)
+    left = span.left_with(own_back, earlier.protected, earlier.plan.guarantee)
     if team.plan.name != earlier.plan.name or added < 0 or team.protected < left + added - spent {
       return false
     }
   }
 
+  back = refund.within(now)
   added = unassigned(now) - unassigned(was)
-  spent = borrowed_within(now) - borrowed_within(was)
-  now.reserve >= span.left_on(span.to, was.reserve, unassigned(was)) + added - spent
+  spent = borrowed_within(now) - borrowed_within(was) + back.released + back.reserve
+  now.reserve >= span.left_with(back.reserve, was.reserve, unassigned(was)) + added - spent
 }
 
 // Whether the department has kept every unit that hasn't yet been on offer there for
 // `sibling_days`, along with all that was added to its guarantee.
-pub fn keeps_offers(old_row: Department?, new_row: Department?, span: Span) -> Bool {
+pub fn keeps_offers(
+  old_row: Department?,
+  new_row: Department?,
+  span: Span,
+  refund: Refund = no_refund,
+) -> Bool {
   now = new_row else return old_row is none
   was = old_row else return now.held() >= now.guarantee
 
-  // Later writes rely on this record to tell how old an offer is.
-  days = span.to.number - span.from.number
-  is_recorded = now.daily_releases.size == was.daily_releases.size + days
-    and now.daily_releases.starts_with(was.daily_releases)
+  // Released units that come back may only pass on if all the recent ones are on offer already.
+  back = refund.within(now)
+  is_full = now.surplus >= now.daily_releases.last_items(span.release.sibling_days).sum()
+  may_leave = back.company + if is_full { back.released } else { 0 }
 
-  is_recorded and now.held() >= still_owed(was, span) + now.guarantee - was.guarantee
+  keeps_record(was, now, span, back)
+    and now.held() >= still_owed(was, span) + now.guarantee - was.guarantee - may_leave
+}
+
+// Later writes rely on the record of releases to tell how old an offer is. So it only gains an
+// entry for each new day, and in today's entry, the returned units that are no longer protected.
+fn keeps_record(was: Department, now: Department, span: Span, back: Refund) -> Bool {
+  days = span.to.number - span.from.number
+  if now.daily_releases.size != was.daily_releases.size + days { return false }
+
+  unprotected = if back == no_refund {
+    0
+  } else {
+    left_within(was, span, span.to) + back.own + back.reserve - now.protected - now.reserve
+  }
+
+  var record = copy now.daily_releases
+  todays = record.pop() else return unprotected == 0
+  record.push(Units.of(todays - unprotected) else return false)
+  record.starts_with(was.daily_releases)
+}
+
+// What has to be left of a row's guarantees and its reserve on `day`.
+fn left_within(row: Department, span: Span, day: MonthDay) -> Int {
+  row.teams.sum(team => span.left_on(day, team.protected, team.plan.guarantee))
+    + span.left_on(day, row.reserve, unassigned(row))
 }
 
 // How much of what a row held can't have passed to the company by the end of the span.
@@ -79,9 +158,7 @@ fn still_owed(row: Department, span: Span) -> Int {
 
   // Only what was released by this day has had its time on offer.
   cutoff = MonthDay { ..span.to, number: span.to.number - span.release.sibling_days }
-  row.used
-    + row.teams.sum(team => span.left_on(cutoff, team.protected, team.plan.guarantee))
-    + span.left_on(cutoff, row.reserve, unassigned(row))
+  row.used + left_within(row, span, cutoff)
 }
 
 // What a plan says of one department. `teams` is in the order of their names.
