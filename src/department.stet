@@ -53,6 +53,13 @@ pub fn Department.mirrors(self, plan: DepartmentPlan) -> Bool {
     and every at, team in plan.teams { @teams[at].plan == team }
 }
 
+pub fn Department.mirrors_in_any_order(self, plan: DepartmentPlan) -> Bool {
+  @name == plan.name
+    and (@guarantee, @ceiling, @weight) == (plan.guarantee, plan.ceiling, plan.weight)
+    and @teams.size == plan.teams.size
+    and @teams.all(team => plan.teams.has(team.plan))
+}
+
 pub spec fn Department.has_same_terms(self, earlier: Department) -> Bool {
   @name == earlier.name
     and @guarantee == earlier.guarantee

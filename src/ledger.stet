@@ -331,6 +331,19 @@ pub fn Ledger.mirrors(self, plan: Plan) -> Bool {
     and every at, department in plan.departments { @departments[at].mirrors(department) }
 }
 
+// Whether the accounts should stay as they are when `plan` takes the place of `replaced`. They keep
+// their order under a plan that's set while a lease is open, so they may not mirror their own plan
+// even if that lease is then settled for 0, and nothing is spent.
+pub fn Ledger.already_follows(self, plan: Plan, replaced: Plan?) -> Bool {
+  if @mirrors(plan) { return true }
+
+  replaced == plan
+    and @company.pool == plan.pool
+    and @company.release == plan.release
+    and @departments.size == plan.departments.size
+    and @departments.all(row => plan.departments.any(it => row.mirrors_in_any_order(it)))
+}
+
 // Returns the ledger under a new plan for the same month. Once anything has been spent, teams are
 // relying on their guarantees, so a plan can add to those but never take them back.
 pub fn Ledger.revised(self, plan: Plan) -> Ledger {

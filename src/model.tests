@@ -2,7 +2,7 @@
 // each released or borrowed unit by its date, and calls none of the ledger's arithmetic.
 import ./drafts { department_name, Draft, Edits, FewDays, Pick, Small, team_name, Terms, World }
 import ./ledger { Ledger, Limit, Seat }
-import ./plan { Conflict }
+import ./plan { Conflict, Plan }
 import ./safeguards { no_refund, Refund, Span }
 import ./schedule { MonthDay }
 import ./samples
@@ -44,6 +44,11 @@ pub data Model {
   day: Int,
   company: Int,
   departments: List<ModelDepartment>,
+  names: List<Text>,  // Of the departments and teams, in the order that they got their accounts.
+}
+
+fn names_in(plan: Plan) -> List<Text> {
+  plan.departments.flat_map(it => [it.name] + it.teams.map(team => team.name))
 }
 
 pub fn Model.new(draft: Draft, days: Int, day: Int) -> Model {
@@ -57,7 +62,7 @@ pub fn Model.new(draft: Draft, days: Int, day: Int) -> Model {
   })
 
   company = draft.pool - draft.departments.sum(it => it.terms.guarantee)
-  Model { draft, days, day, company, departments }
+  Model { draft, days, day, company, departments, names: names_in(draft.plan()) }
 }
 
 // Counts off one unit at a time, for as long as the rest would still cover the steps that are left.
@@ -351,10 +356,19 @@ fn Model.revise_department(edit self, d: Int, draft: Draft) -> List<Conflict> {
   conflicts
 }
 
+// Whether a draft has the terms that the accounts have, and lists them in the same order.
+fn Model.is_mirrored_by(self, draft: Draft) -> Bool {
+  departments = draft.plan().departments
+  reordered = Draft { ..draft, is_reversed: @draft.is_reversed }
+  reordered.plan() == @draft.plan()
+    and departments.filter_map(it => @names.find(it.name)).is_sorted()
+    and departments.all(it => it.teams.filter_map(team => @names.find(team.name)).is_sorted())
+}
+
 // Takes up a new plan, or else returns every reason why it can't.
 pub fn Model.revise(edit self, draft: Draft) -> List<Conflict> {
   if draft.plan() == @draft.plan() { return [] }
-  if @used() == 0 {
+  if @used() == 0 and not @is_mirrored_by(draft) {
     self = Model(draft, @days, @day)
     return []
   }
@@ -363,6 +377,7 @@ pub fn Model.revise(edit self, draft: Draft) -> List<Conflict> {
   for d in 0..draft.departments.size { conflicts += next.revise_department(d, draft) }
   next.company += draft.pool - @draft.pool
   next.draft = draft
+  for name in names_in(draft.plan()) { next.names.push_unique(name) }
   if next.company < 0 { conflicts.push(Conflict { kind: :pool_too_small }) }
   if draft.release != @draft.release { conflicts.push(Conflict { kind: :schedule_changed }) }
   if conflicts.is_empty() { self = next }
@@ -395,10 +410,13 @@ fn settle(edit ledger: Ledger, edit model: Model, lease: ModelGrant, cost: Int) 
 }
 
 fn revise(edit ledger: Ledger, edit model: Model, draft: Draft) {
+  replaced = model.draft.plan()
   conflicts = model.revise(draft)
-  ledger = ledger.revised(draft.plan()) catch conflict {
-    expect conflicts.has(conflict)
-    return
+  if not ledger.already_follows(draft.plan(), replaced) {
+    ledger = ledger.revised(draft.plan()) catch conflict {
+      expect conflicts.has(conflict)
+      return
+    }
   }
 
   expect conflicts.is_empty()
@@ -455,6 +473,34 @@ test "the ledger agrees with a model that tracks every unit" (
   opens_late: OpeningDay?,
   steps: List<Step>,
 ) {
+  run_both(world, days, opens_late, steps)
+}
+
+data BusyDay { units: Small, rival: Pick, edits: Edits, settled: [(Pick, Small?); 3] }
+
+// Steps that are drawn one by one seldom have several of a team's leases open across a midnight.
+test "it also agrees when leases overlap every day" (
+  world: World,
+  opens_late: OpeningDay?,
+  team: Pick,
+  days: [BusyDay; 8],
+) {
+  var steps: List<Step> = [:ask(team, 10)]
+  for day in days {
+    steps.extend([
+      :wait(1),
+      :ask(team, day.units),
+      :ask_for_all(team),
+      :ask_for_all(day.rival),
+      :revise(day.edits),
+    ])
+    for (pick, cost) in day.settled { steps.push(:settle(pick, cost else 0)) }
+  }
+
+  run_both(world, 31, opens_late, steps)
+}
+
+fn run_both(world: World, days: MonthLength, opens_late: OpeningDay?, steps: [Step]) {
   var model = Model(world.draft(), days, opens_late else 1)
   var ledger = Ledger.open(model.draft.plan(), MonthDay { number: model.day, last: days })
   var saved = copy ledger, leases = List<ModelGrant>()
@@ -481,10 +527,14 @@ test "the ledger agrees with a model that tracks every unit" (
     }
 
     expect_agreement(ledger, model)
-    expect ledger.revised(model.draft.plan()) == ledger
+    expect ledger.already_follows(model.draft.plan(), replaced: model.draft.plan())
+    if model.used() > 0 or model.is_mirrored_by(model.draft) {
+      expect ledger.revised(model.draft.plan()) == ledger
+    }
 
     // Waiting saves nothing, and a new plan starts the month afresh if nothing has been spent.
-    if model.draft.plan() != earlier_plan and ledger.used() == 0 {
+    is_new_plan = model.draft.plan() != earlier_plan and not saved.mirrors(model.draft.plan())
+    if is_new_plan and ledger.used() == 0 {
       saved = Ledger.open(model.draft.plan(), ledger.company.day)
       leases.clear()  // Any that are left are for 0 units, which the server doesn't grant.
     }
