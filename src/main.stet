@@ -9,6 +9,7 @@ import server/http
 import server/saved_state
 import ./access
 import ./key_routes
+import ./lease_routes
 import ./plan_routes
 import ./privacy
 import ./quota_routes
@@ -18,6 +19,7 @@ fn add_routes(edit router: http.Router<Text>) {
   plan_routes.add_routes(edit router)
   key_routes.add_routes(edit router)
   quota_routes.add_routes(edit router)
+  lease_routes.add_routes(edit router)
   router.health("/healthz", () => true)
 }
 

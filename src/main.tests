@@ -6,7 +6,8 @@ import time { YearMonth }
 import server/access_test { Customer }
 import server/request_search
 import server/scenarios {
-  Reply, TestClient, anonymous, as_user, day, kill, move_clock, power_loss, start, wait,
+  Reply, TestClient, anonymous, as_user, day, kill, move_clock, power_loss, start, stored_rows,
+  wait,
 }
 import server/two_worlds
 import ./drafts { Edits, FewDays, Pick, Small, team_name, World }
@@ -538,7 +539,7 @@ test "an earlier month can still be seen, as it ended" {
 
     march = admin().get("/teams/search?month=2027-03")
     expect march.json_at("team.own") == `{"used":70,"protected":124,"released":2906}`
-    expect not march.contains("outlook")
+    expect not march.contains("outlook") and not march.body.contains(`"leased"`)
     expect admin().get("/company?month=2027-03").int_at("pool") == 9300
 
     april = admin().get("/company")
@@ -720,6 +721,99 @@ test "canceling the only plan ends its months' accounts, unless something was sp
     for path in ["/plans/2027-04", "/company"] {
       expect admin().get(path).status() == if has_spent { 200 } else { 404 }
     }
+  })
+}
+
+// README.md's example.
+const example_plan = `
+  {"pool":10000,"release":{"from_day":8,"sibling_days":3},"departments":[
+    {"name":"product","guarantee":6000,"ceiling":9000,"weight":3,"teams":[
+      {"name":"search","guarantee":3000,"ceiling":8000,"weight":2},
+      {"name":"mobile","guarantee":2700,"ceiling":8000}]},
+    {"name":"finance","guarantee":3000,"ceiling":5000,"teams":[
+      {"name":"billing","guarantee":3000,"ceiling":5000}]}]}
+  `
+
+// Sets the example plan on March 1, and gives the scene search's application on a day of March.
+fn with_search_on(date: Int, scene: fn(TestClient)) {
+  with_server(() => {
+    expect set_plan(example_plan).status() == 204
+    move_clock(day * (date - 1))
+    scene(app_of("search"))
+  })
+}
+
+fn lease(client: TestClient, units: Int, team: Str = "search") -> Reply {
+  client.post("/teams/{team}/leases", json.object().put("units", units).finish())
+}
+
+fn sources_in(reply: Reply) -> (Int, Int, Int) {
+  (reply.int_at("from.own"), reply.int_at("from.department"), reply.int_at("from.company"))
+}
+
+fn is_conflict(reply: Reply, code: Str) -> Bool {
+  reply.status() == 409 and reply.text_at("error") == code
+}
+
+fn used_and_leased() -> (Int, Int) {
+  report = admin().get("/teams/search")
+  (report.int_at("team.used"), report.int_at("leased"))
+}
+
+fn listed_ids(team: Str = "search") -> List<Text> {
+  list = json.parse(admin().get("/teams/{team}/leases").body)
+  list.at("leases").items().map(it => it.at("id").text())
+}
+
+test "a lease is decided and retried as a spend is, and counts as spent" {
+  with_search_on(3, app => {
+    job = app.with_header("idempotency-key", "job-1")
+    refusal = lease(job, 4301)
+    expect is_refused(refusal) and refusal.int_at("outlook.available") == 4300
+    expect refusal.body == spend(job, "search", 4301).body and not refusal.body.contains(`"id"`)
+
+    grant = lease(job, 4000)
+    expect is_granted(grant) and sources_in(grant) == (3000, 300, 700)
+    expect grant.text_at("expires_at") == "2027-03-05T09:00:00Z"
+
+    kill()
+    start([])
+    expect lease(job, 4000).body == grant.body and used_and_leased() == (4000, 4000)
+    expect is_conflict(spend(job, "search", 4000), "key_reused")
+
+    expect not spend(app, "search", 1).body.contains(`"id"`) and used_and_leased() == (4001, 4000)
+    list = app.get("/teams/search/leases")
+    expect list.int_at("leases.size") == 1
+    for field in ["id", "units", "from", "expires_at"] {
+      expect list.json_at("leases.0.{field}") == grant.json_at(field)
+    }
+  })
+}
+
+test "a lease that expires stays charged, and its row is removed a day later" {
+  with_search_on(3, app => {
+    expect is_granted(lease(app, 100))
+    move_clock(48h - 1m)
+    expect used_and_leased() == (100, 100)
+    move_clock(1m)
+    expect used_and_leased() == (100, 0) and listed_ids().is_empty()
+
+    wait(23h)
+    expect stored_rows("leases").size == 1
+    wait(61m)
+    expect stored_rows("leases").is_empty() and used_and_leased() == (100, 0)
+  })
+}
+
+test "leases are listed in the order of their grants, even if the clock is set back" {
+  with_search_on(3, app => {
+    var ids = List<Text>()
+    for step in [0h, 0h, 0h, -1h, 2h, -3h] {
+      move_clock(step)
+      ids.push(lease(app, 1).text_at("id"))
+    }
+
+    expect listed_ids() == ids and listed_ids("mobile").is_empty()
   })
 }
 
@@ -1042,7 +1136,7 @@ fn with_teams(scene: fn()) {
 
 fn set_up_team(name: Str) -> Customer {
   (app, spare_key) = (app_of(name), issue_key(name, "app"))
-  expect is_granted(spend(app, name, 110))
+  expect is_granted(lease(app, 5, name)) and is_granted(spend(app, name, 110))
 
   revoke = admin().new_request("DELETE", "/teams/{name}/keys/{spare_key.text_at("id")}", "")
   Customer {

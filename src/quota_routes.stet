@@ -1,18 +1,22 @@
-// The routes for spending units, and for seeing how they were spent.
+// The routes for spending and leasing units, and for seeing how they were spent.
+import codec
 import error
 import json { Json }
-import time { Date, YearMonth }
+import time { Date, Timestamp, YearMonth }
 import server/http { Request, Response, SignedIn }
 import server/saved_state { Tx }
 import server/verbs { Verbs }
 import ./access { Admin }
+import ./lease { expiry_for, Lease, max_open_leases }
 import ./ledger { Ledger }
 import ./plan { Name, Units }
 import ./reports { CompanyReport, Outlook, SourcesView, TeamReport }
 import ./state { database, has_same_ledgers, month_of, State }
+import ./team { Grant }
 
 pub fn add_routes(edit router: http.Router<Text>) {
   router.write("POST /teams/:team/spend", spend)
+  router.write("POST /teams/:team/leases", lease_units)
   router.read("GET /teams/:team", show_team)
   router.read("GET /company", show_company)
 }
@@ -21,22 +25,34 @@ type Amount = Units where it >= 1, "must be at least 1"
 
 data Wanted is Json { units: Amount }
 
-// `outlook` is as it stands after this request.
+type Kind = spend | lease
+
+// `outlook` is as it stands after this request. Only a lease that's granted has the last two.
 data Decision is Json {
   granted: Bool,
   month: YearMonth,
   units: Units,
   from: SourcesView?,
   outlook: Outlook,
+  id: Text? = none,
+  expires_at: Timestamp? = none,
+}
+
+fn spend(caller: SignedIn<Text>, request: Request, team: Name, wanted: Wanted) -> Response {
+  ask(caller, request, team, wanted.units, :spend)
+}
+
+fn lease_units(caller: SignedIn<Text>, request: Request, team: Name, wanted: Wanted) -> Response {
+  ask(caller, request, team, wanted.units, :lease)
 }
 
 // Only a grant uses up an idempotency key. The store keeps the key of every `write` that it saves,
 // so a refusal's held share is saved by a `change`, which has none. Each decides afresh, and this
 // only goes round again if the units became available between the two.
-fn spend(caller: SignedIn<Text>, request: Request, team: Name, wanted: Wanted) -> Response {
+fn ask(caller: SignedIn<Text>, request: Request, team: Str, units: Amount, kind: Kind) -> Response {
   loop {
-    if try_to_grant(caller, request, team, wanted.units) is some(response) { return response }
-    if try_to_refuse(caller, team, wanted.units) is some(refusal) {
+    if try_to_grant(caller, request, team, units, kind) is some(response) { return response }
+    if try_to_refuse(caller, team, units, kind) is some(refusal) {
       return http.json_of(200, refusal)
     }
   }
@@ -44,10 +60,16 @@ fn spend(caller: SignedIn<Text>, request: Request, team: Name, wanted: Wanted) -
 
 // Answers a grant, its repeats, and a refusal that changes no account. For any other refusal, it
 // saves nothing and returns none.
-fn try_to_grant(caller: SignedIn<Text>, request: Request, team: Str, units: Amount) -> Response? {
+fn try_to_grant(
+  caller: SignedIn<Text>,
+  request: Request,
+  team: Str,
+  units: Amount,
+  kind: Kind,
+) -> Response? {
   database.write(request, caller, (state, tx) => {
     before = copy state
-    decision = decide(edit state, tx, team, units)
+    decision = decide(edit state, edit tx, team, units, kind)
     if not decision.granted {
       tx.rollback()
 
@@ -62,9 +84,9 @@ fn try_to_grant(caller: SignedIn<Text>, request: Request, team: Str, units: Amou
 }
 
 // Saves a refusal's changes. If the units can be granted, it saves nothing and returns none.
-fn try_to_refuse(caller: SignedIn<Text>, team: Str, units: Amount) -> Decision? {
+fn try_to_refuse(caller: SignedIn<Text>, team: Str, units: Amount, kind: Kind) -> Decision? {
   decision = database.change(caller, (state, tx) => {
-    decided = decide(edit state, tx, team, units)
+    decided = decide(edit state, edit tx, team, units, kind)
     if decided.granted { tx.rollback() }
     decided
   })
@@ -72,12 +94,13 @@ fn try_to_refuse(caller: SignedIn<Text>, team: Str, units: Amount) -> Decision? 
   if decision.granted { none } else { decision }
 }
 
-fn decide(edit state: State, tx: Tx, team: Str, units: Amount) -> Decision {
+fn decide(edit state: State, edit tx: Tx, team: Str, units: Amount, kind: Kind) -> Decision {
   claim if succeeds {
     (old state).keys.row(tx.user_id) is some(key) and key.team == team and key.role is :app
   }
 
   claim state.differs_only_in(old state, month_of(tx.now))
+  claim if kind is :spend { identical(state.leases, (old state).leases) }
   claim before Ledger.spend(ledger, seat, charged) {
     ledger.has(seat) and ledger.team(seat).plan.name == team and charged == units
   }
@@ -86,16 +109,31 @@ fn decide(edit state: State, tx: Tx, team: Str, units: Amount) -> Decision {
   today = time.date(tx.now)
   var ledger = error.found(state.ledger_on(today))
   seat = error.found(ledger.find(permit.team))
+  if kind is :lease and state.count_open_leases(permit.team, tx.now) >= max_open_leases {
+    fail error.conflict("The team has too many open leases.", code: "too_many_leases")
+  }
+
   sources = ledger.spend(seat, units)
   state.save_ledger(today.year_month(), ledger)
 
-  Decision {
+  var decision = Decision {
     granted: sources is not none,
     month: today.year_month(),
     units,
     from: sources.map(it => reports.sources_view(it)),
     outlook: reports.outlook(ledger.allowance(seat)),
   }
+
+  if kind is :lease and sources is some(from) {
+    (id, expires_at) = (codec.hex(Random.bytes(16)), expiry_for(tx.now))
+    grant = Grant { day: ledger.company.day.number, from }
+    lease = Lease { month: decision.month, grant, expires_at, order: tx.new_id() }
+    state.leases.insert((permit.team, id), lease)
+    decision.id = id
+    decision.expires_at = Timestamp.of(expires_at)
+  }
+
+  decision
 }
 
 pub data Period is http.Query { month: YearMonth? }
@@ -108,8 +146,8 @@ fn Period.date(self, today: Date) -> Date {
 }
 
 fn show_team(caller: SignedIn<Text>, request: Request, team: Name, period: Period) -> TeamReport {
-  today = time.date(Clock.now())
-  database.read(request, state => team_page(state, caller, team, period, today))
+  now = Clock.now()
+  database.read(request, state => team_page(state, caller, team, period, now))
 }
 
 // privacy.stet proves what this gives away, so put any new logic here and not in the handler.
@@ -118,15 +156,17 @@ pub fn team_page(
   caller: SignedIn<Text>,
   team: Str,
   period: Period,
-  today: Date,
+  now: Moment,
 ) -> TeamReport {
   claim if succeeds { result.team.name == team }
 
   permit = access.view_permit(state, caller, team)
+  today = time.date(now)
   date = period.date(today)
   ledger = error.found(state.ledger_on(date))
   seat = error.found(ledger.find(permit.team))
-  reports.team_report(ledger, seat, date.year_month(), is_over: date < today)
+  leased = state.open_leases(permit.team, now).sum(((_, lease)) => lease.units())
+  reports.team_report(ledger, seat, date.year_month(), is_over: date < today, leased)
 }
 
 fn show_company(_: Admin, request: Request, period: Period) -> CompanyReport {

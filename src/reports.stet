@@ -1,8 +1,9 @@
 // What the API shows of a ledger. These are separate from the stored types, so that a field that's
 // added to one of those isn't sent by accident.
 import json { Json }
-import time { YearMonth }
+import time { Timestamp, YearMonth }
 import ./department { Department }
+import ./lease { Lease }
 import ./ledger { Allowance, Ledger, Seat }
 import ./team { Sources, Team }
 
@@ -20,6 +21,17 @@ pub data SourcesView { own: Int, department: Int, company: Int }
 
 pub fn sources_view(sources: Sources) -> SourcesView {
   SourcesView { own: sources.own, department: sources.department(), company: sources.company }
+}
+
+pub data LeaseView { id: Text, units: Int, from: SourcesView, expires_at: Timestamp }
+
+pub fn lease_view(id: Str, lease: Lease) -> LeaseView {
+  LeaseView {
+    id,
+    units: lease.units(),
+    from: sources_view(lease.grant.from),
+    expires_at: Timestamp.of(lease.expires_at),
+  }
 }
 
 data OwnView { used: Int, protected: Int, released: Int }
@@ -50,15 +62,22 @@ fn team_view(team: Team) -> TeamView {
   }
 }
 
-// A month that's over has no outlook.
+// A month that's over has no outlook, and no total of open leases.
 pub data TeamReport is Json {
   month: YearMonth,
   department: Text,
   team: TeamView,
   outlook: Outlook?,
+  leased: Int?,
 }
 
-pub fn team_report(ledger: Ledger, seat: Seat, month: YearMonth, is_over: Bool) -> TeamReport {
+pub fn team_report(
+  ledger: Ledger,
+  seat: Seat,
+  month: YearMonth,
+  is_over: Bool,
+  leased: Int,
+) -> TeamReport {
   require ledger.has(seat)
 
   TeamReport {
@@ -66,6 +85,7 @@ pub fn team_report(ledger: Ledger, seat: Seat, month: YearMonth, is_over: Bool) 
     department: ledger.departments[seat.department].name,
     team: team_view(ledger.team(seat)),
     outlook: if is_over { none } else { outlook(ledger.allowance(seat)) },
+    leased: if is_over { none } else { leased },
   }
 }
 

@@ -7,6 +7,7 @@ import server/saved_state { Tx }
 import server/store
 import ./access
 import ./department { Department }
+import ./lease { Lease }
 import ./ledger { Company, Ledger }
 import ./plan { Conflict, Name, Plan, Release }
 import ./safeguards { Span }
@@ -27,10 +28,24 @@ pub KeyIndexes is store.Indexes<Text, TeamKey> {
   }
 }
 
+// A team's name, and the lease's id.
+pub type LeaseKey = (Text, Text)
+
+// `unsettled` is by team, month and expiry.
+pub data LeaseIndexes { unsettled: store.Index<(Text, YearMonth, Moment)>, forgotten: store.Due }
+
+pub LeaseIndexes is store.Indexes<LeaseKey, Lease> {
+  fn add_keys(edit self, key: LeaseKey, lease: Lease) {
+    @unsettled.add((key.0, lease.month, lease.expires_at))
+    @forgotten.add(lease.forgotten_at())
+  }
+}
+
 pub type State {
   // Each plan is kept under the first month that it applies to.
   pub plans: store.Table<YearMonth, Plan> = store.Table(),
   pub keys: store.Table<Text, TeamKey, store.InMemory, KeyIndexes> = store.Table(),
+  pub leases: store.Table<LeaseKey, Lease, store.InMemory, LeaseIndexes> = store.Table(),
 
   // A month's Ledger is split into rows, so that a spend only writes its own department.
   companies: store.Table<YearMonth, Company> = store.Table(),
@@ -71,7 +86,19 @@ fn State.last_saved_ledger(self, month: YearMonth) -> Ledger? {
     else panic("the stored accounts don't add up to the pool")
 }
 
-// Whether nothing but this month's accounts has changed since `earlier`.
+// Expiry follows from the time alone, as releases do, so no job has to close a lease.
+pub fn State.open_leases(self, team: Str, now: Moment) -> List<(LeaseKey, Lease)> {
+  month = month_of(now)
+  @leases.all_by(it => it.unsettled).under((team, month)).after((team, month, now)).to_list()
+}
+
+// The same number as `open_leases` returns, without reading them.
+pub fn State.count_open_leases(self, team: Str, now: Moment) -> Size {
+  month = month_of(now)
+  @leases.all_by(it => it.unsettled).under((team, month)).after((team, month, now)).count()
+}
+
+// Whether the plans, the keys and every other month's accounts are as they were in `earlier`.
 pub spec fn State.differs_only_in(self, earlier: State, month: YearMonth) -> Bool {
   identical(@plans, earlier.plans)
     and identical(@keys, earlier.keys)
@@ -95,7 +122,7 @@ pub fn State.save_ledger(edit self, month: YearMonth, ledger: Ledger) {
   }
 }
 
-// Whether nothing but the accounts of months after this one has changed since `earlier`.
+// The same, but the accounts of any month after this one may have changed.
 pub spec fn State.differs_only_after(self, earlier: State, month: YearMonth) -> Bool {
   identical(@plans, earlier.plans)
     and identical(@keys, earlier.keys)
@@ -155,7 +182,7 @@ pub State is saved_state.Stored {
 
   fn rules(before: State, after: State, edit tx: Tx) {
     // A new table won't compile until it's listed here.
-    State { plans, keys, companies, departments } = after
+    State { plans, keys, leases, companies, departments } = after
 
     is_admin = tx.role == access.admin_role
     this_month = month_of(tx.now)
@@ -185,6 +212,10 @@ pub State is saved_state.Stored {
     })
 
     tx.guard_rule("a team's usage only grows, and only by its own applications", is_charged_fairly)
+
+    leased = leases.total_change(before.leases, lease => lease.units())
+    used = departments.total_change(before.departments, department => department.used)
+    tx.guard_rule("a lease is charged in full when it's granted", leased <= 0 or used == leased)
 
     guard_ledgers(before, after, edit tx)
 

@@ -1,0 +1,34 @@
+// A lease is a grant for a job's estimate. Until it expires, it can be settled for the real cost.
+import time { Date, YearMonth }
+import ./team { Grant }
+
+pub const max_open_leases = 1000
+
+pub data Lease {
+  month: YearMonth,
+  grant: Grant,
+  expires_at: Moment,
+
+  // Sorts a team's leases from the oldest. It isn't shown, since other teams' writes affect it.
+  order: Text,
+}
+
+// When a lease that's granted now expires. This is a whole second, so that it's exactly the time
+// that the API shows.
+pub fn expiry_for(now: Moment) -> Moment {
+  month_end = time.date(now).year_month().last_day().start_of_day() + 24h
+  min(Moment.from_seconds(now.seconds()) + 48h, month_end)
+}
+
+pub fn Lease.units(self) -> Int { @grant.from.total() }
+
+pub fn Lease.forgotten_at(self) -> Moment { @expires_at + 24h }
+
+test "a lease expires on a whole second, after 48 hours or with its month" {
+  february_27 = Date { year: 2028, month: 2, day: 27 }.start_of_day()
+  march_first = Date { year: 2028, month: 3, day: 1 }.start_of_day()
+  expect expiry_for(february_27 + 1999ms) == february_27 + 48h + 1s
+  expect expiry_for(february_27 + 25h) == march_first
+  expect expiry_for(march_first - 1ms) == march_first
+  expect expiry_for(march_first) == march_first + 48h
+}
