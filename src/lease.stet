@@ -1,6 +1,7 @@
 // A lease is a grant for a job's estimate. Until it expires, it can be settled for the real cost.
 import time { Date, YearMonth }
-import ./team { Grant }
+import ./plan { Units }
+import ./team { Grant, Sources }
 
 pub const max_open_leases = 1000
 
@@ -11,6 +12,7 @@ pub data Lease {
 
   // Sorts a team's leases from the oldest. It isn't shown, since other teams' writes affect it.
   order: Text,
+  paid: Sources? = none,  // What paid the cost, once it's settled.
 }
 
 // When a lease that's granted now expires. This is a whole second, so that it's exactly the time
@@ -22,7 +24,29 @@ pub fn expiry_for(now: Moment) -> Moment {
 
 pub fn Lease.units(self) -> Int { @grant.from.total() }
 
+// What the lease adds to its team's usage.
+pub fn Lease.charged(self) -> Int { @paid?.total() else @units() }
+
 pub fn Lease.forgotten_at(self) -> Moment { @expires_at + 24h }
+
+// Why a lease can't be settled.
+pub table Refusal | message: Str {
+  already_settled | "That lease was settled for another cost."
+  lease_expired   | "That lease has expired, and stays charged in full."
+  month_not_begun | "That lease was granted while the clock was in a later month."
+  over_lease      | "The cost is more than the lease."
+}
+
+// Settling again for the same cost isn't refused, even after the lease would have expired.
+pub fn Lease.refusal(self, cost: Units, now: Moment) -> Refusal? {
+  if @paid is some(paid) {
+    return if paid.total() == cost { none } else { :already_settled }
+  }
+
+  if now >= @expires_at { return :lease_expired }
+  if time.date(now).year_month() != @month { return :month_not_begun }
+  if cost > @units() { :over_lease } else { none }
+}
 
 test "a lease expires on a whole second, after 48 hours or with its month" {
   february_27 = Date { year: 2028, month: 2, day: 27 }.start_of_day()

@@ -2,17 +2,20 @@
 import error
 import json { Json }
 import time
-import server/http { Request, SignedIn }
+import server/http { Request, Response, SignedIn }
 import server/jobs
 import server/saved_state { Tx }
 import server/verbs { Verbs }
 import ./access
-import ./plan { Name }
-import ./reports { LeaseView }
+import ./lease { Lease, Refusal }
+import ./plan { Name, Units }
+import ./reports { LeaseView, SourcesView }
 import ./state { database, LeaseKey, State }
+import ./team { Sources }
 
 pub fn add_routes(edit router: http.Router<Text>) {
   router.read("GET /teams/:team/leases", list_leases)
+  router.write("POST /teams/:team/leases/:id/settle", settle)
   router.background(
     () => jobs.when_due(database, state => state.leases.times(it => it.forgotten), forget)
   )
@@ -32,6 +35,51 @@ pub fn lease_list(state: State, caller: SignedIn<Text>, team: Str, now: Moment) 
 
   oldest_first = state.open_leases(permit.team, now).sorted_by(((_, lease)) => lease.order[..])
   LeaseList { leases: oldest_first.map((((_, id), lease)) => reports.lease_view(id, lease)) }
+}
+
+data Cost is Json { units: Units }
+data Settlement is Json { units: Int, returned: Int, from: SourcesView }
+data RefusalView is Json { error: Text, message: Text }
+
+// The lease itself remembers its answer, for all of the team's applications. So this is a `change`,
+// which ignores an idempotency key.
+fn settle(caller: SignedIn<Text>, team: Name, id: Str, cost: Cost) -> Response {
+  settlement = database.change(caller, (state, tx) => {
+    tx.allow_when_full()  // Otherwise the lease could expire, and be charged in full.
+    settle_lease(edit state, tx, team, id, cost.units)
+  }) catch Refusal(refusal) {
+    return http.json(409, json.encode(RefusalView {
+      error: refusal.name,
+      message: refusal.message,
+    }))
+  }
+
+  http.json_of(200, settlement)
+}
+
+fn settle_lease(edit state: State, tx: Tx, team: Str, id: Str, cost: Units) -> Settlement {
+  permit = access.spend_permit(state, tx, team)
+  key: LeaseKey = (permit.team, id)
+  lease = error.found(state.leases.get(key))
+  if tx.now >= lease.forgotten_at() { fail error.not_found() }
+  if lease.refusal(cost, tx.now) is some(refusal) { fail refusal }
+  if lease.paid is some(paid) { return settlement_of(lease, paid) }
+
+  today = time.date(tx.now)
+  var ledger = state.ledger_on(today) else panic("an open lease's month has no accounts")
+  seat = ledger.find(permit.team) else panic("an open lease's team has no account")
+  paid = ledger.settle(seat, lease.grant, cost)
+  state.save_ledger(today.year_month(), ledger)
+  state.leases.put(key, Lease { ..lease, paid })
+  settlement_of(lease, paid)
+}
+
+fn settlement_of(lease: Lease, paid: Sources) -> Settlement {
+  Settlement {
+    units: paid.total(),
+    returned: lease.units() - paid.total(),
+    from: reports.sources_view(paid),
+  }
 }
 
 fn forget(edit state: State, edit tx: Tx, key: LeaseKey) {

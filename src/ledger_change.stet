@@ -23,6 +23,31 @@ fn changed_months(before: State, after: State) -> Set<YearMonth> {
   months
 }
 
+// What's returned by the lease that a write settles. The rules on usage only allow for one.
+fn refund_made(before: State, after: State) -> Refund {
+  var refund = no_refund
+  _ = after.leases.all_changes(before.leases, ((team, _), _, new_lease) => {
+    if new_lease is some(lease) and lease.paid is some(paid) {
+      refund = Refund.of(team, lease.grant.from, paid)
+    }
+
+    true
+  })
+
+  refund
+}
+
+// How much the leases that a write grants or settles should add to usage.
+fn charge_for_leases(before: State, after: State) -> Int {
+  var charge = 0
+  _ = after.leases.all_changes(before.leases, (_, old_lease, new_lease) => {
+    if new_lease is some(lease) { charge += lease.charged() - (old_lease?.charged() else 0) }
+    true
+  })
+
+  charge
+}
+
 // What a write to one month's ledger is judged against.
 data LedgerChange {
   month: YearMonth,

@@ -747,6 +747,13 @@ fn lease(client: TestClient, units: Int, team: Str = "search") -> Reply {
   client.post("/teams/{team}/leases", json.object().put("units", units).finish())
 }
 
+fn settle(client: TestClient, grant: Reply, cost: Int, team: Str = "search") -> Reply {
+  client.post(
+    "/teams/{team}/leases/{grant.text_at("id")}/settle",
+    json.object().put("units", cost).finish(),
+  )
+}
+
 fn sources_in(reply: Reply) -> (Int, Int, Int) {
   (reply.int_at("from.own"), reply.int_at("from.department"), reply.int_at("from.company"))
 }
@@ -814,6 +821,175 @@ test "leases are listed in the order of their grants, even if the clock is set b
     }
 
     expect listed_ids() == ids and listed_ids("mobile").is_empty()
+  })
+}
+
+test "a lease is settled once, and any of its team's applications can get that answer again" {
+  with_search_on(3, app => {
+    job = app.with_header("idempotency-key", "job-1")
+    expect is_refused(lease(app, 4301))
+    grant = lease(job, 4000)
+    kill()
+    start([])
+
+    answer = settle(job, grant, 3100)
+    expect answer.status() == 200
+    expect answer.body
+      == `{"units":3100,"returned":900,"from":{"own":3000,"department":100,"company":0}}`
+    expect used_and_leased() == (3100, 0)
+      and available_to("search") == 1200
+      and listed_ids().is_empty()
+
+    kill()
+    start([])
+    for client in [app_of("search"), app, job] {
+      expect settle(client, grant, 3100).body == answer.body
+      for cost in [3000, 4001] {
+        expect is_conflict(settle(client, grant, cost), "already_settled")
+      }
+    }
+
+    expect lease(job, 4000).body == grant.body and used_and_leased() == (3100, 0)
+  })
+}
+
+// What search has protected, and what it has released.
+fn unspent() -> (Int, Int) {
+  report = admin().get("/teams/search")
+  (report.int_at("team.own.protected"), report.int_at("team.own.released"))
+}
+
+fn product_spare() -> Int { admin().get("/company").int_at("departments.0.spare") }
+
+test "a cost is paid from what's now protected before what the lease borrowed" {
+  with_search_on(3, app => {
+    (first, second) = (lease(app, 3000), lease(app, 1000))
+    expect sources_in(second) == (0, 300, 700)
+    expect settle(app, first, 2400).status() == 200 and unspent() == (600, 0)
+
+    answer = settle(app, second, 700)
+    expect answer.int_at("returned") == 300 and sources_in(answer) == (600, 100, 0)
+    expect unspent() == (0, 0) and product_spare() == 200 and company_surplus() == 1000
+  })
+}
+
+test "returned units that are over today's caps are offered in the department first" {
+  with_search_on(7, app => {
+    grant = lease(app, 3300)
+    expect sources_in(grant) == (3000, 300, 0)
+
+    move_clock(47h)
+    expect settle(app, grant, 100).status() == 200
+    expect unspent() == (2760, 140) and product_spare() == 656
+    for expected in [1000, 1000, 1228, 1620] {
+      expect company_surplus() == expected
+      move_clock(day)
+    }
+  })
+}
+
+test "returned units whose time on offer is over pass to the company" {
+  with_search_on(11, app => {
+    without_lease = admin().get("/company").body
+    move_clock(day * -1)
+    grant = lease(app, 3360)
+    expect sources_in(grant) == (2640, 720, 0)
+
+    move_clock(day)
+    expect company_surplus() == 1120 and settle(app, grant, 0).status() == 200
+    expect unspent() == (2520, 480) and product_spare() == 972 and company_surplus() == 1360
+    expect admin().get("/company").body == without_lease
+  })
+}
+
+test "a lease that's settled for 0 leaves its day's shares, and its month's plan, free again" {
+  with_search_on(1, app => {
+    (grant, cut_plan) = (lease(app, 3700), example_plan.replace("2700", "2000"))
+    expect sources_in(grant) == (3000, 300, 400) and available_to("search") == 0
+    expect is_conflict(set_plan(cut_plan), "guarantee_cut")
+
+    answer = settle(app, grant, 0)
+    expect answer.int_at("returned") == 3700 and available_to("search") == 3700
+    expect set_plan(cut_plan).status() == 204
+
+    // The answer outlasts even the team's account.
+    expect set_plan(example_plan.replace("search", "video")).status() == 204
+    expect settle(app, grant, 0).body == answer.body
+  })
+}
+
+test "a lease expires after 48 hours or with its month, and is forgotten a day later" {
+  with_search_on(3, app => {
+    (first, second) = (lease(app, 100), lease(app, 100))
+    move_clock(47h)
+    answer = settle(app, first, 40)
+    move_clock(1h)
+    for cost in [0, 100, 101] {
+      expect is_conflict(settle(app, second, cost), "lease_expired")
+    }
+
+    expect settle(app, first, 40).body == answer.body and used_and_leased() == (140, 0)
+
+    move_clock(24h - 1m)
+    expect settle(app, first, 40).body == answer.body
+    expect is_conflict(settle(app, second, 40), "lease_expired")
+    for step in [1m, 24h] {
+      move_clock(step)
+      for grant in [first, second] { expect settle(app, grant, 40).status() == 404 }
+    }
+
+    move_clock(day * 24)
+    last = lease(app, 100)
+    expect last.text_at("expires_at") == "2027-04-01T00:00:00Z"
+    move_clock(day)
+    expect is_conflict(settle(app, last, 0), "lease_expired") and used_and_leased() == (0, 0)
+    expect app.get("/teams/search?month=2027-03").int_at("team.used") == 240
+  })
+}
+
+test "only a team's applications lease and settle, and those who see its account can list" {
+  with_search_on(1, app => {
+    (grant, mobile) = (lease(app, 100), app_of("mobile"))
+    expect is_conflict(settle(app, grant, 101), "over_lease")
+    expect settle(app, grant, -1).status() == 400 and lease(app, 0).status() == 400
+    for client in [lead_of("search"), admin()] {
+      expect client.get("/teams/search/leases").text_at("leases.0.id") == grant.text_at("id")
+      expect lease(client, 1).status() == 403 and settle(client, grant, 0).status() == 403
+    }
+
+    expect mobile.get("/teams/search/leases").status() == 404 and lease(mobile, 1).status() == 404
+    for team in ["search", "mobile"] { expect settle(mobile, grant, 0, team).status() == 404 }
+    expect admin().get("/teams/nobody/leases").status() == 404
+    expect settle(anonymous(), grant, 0).status() == 401
+    for id in ["0", "f".repeat(4000)] {
+      expect app.post("/teams/search/leases/{id}/settle", `{"units":0}`).status() == 404
+    }
+
+    expect settle(app, grant, 100).int_at("returned") == 0 and used_and_leased() == (100, 0)
+  })
+}
+
+test "a team has at most 1,000 open leases" {
+  set_time_limit(120s)
+  with_search_on(1, app => {
+    grants = List.filled_by(1000, at => lease(app.with_header("idempotency-key", "job-{at}"), 1))
+    expect grants.all(grant => is_granted(grant))
+    expect listed_ids() == grants.map(grant => grant.text_at("id"))
+
+    next = app.with_header("idempotency-key", "job-1000")
+    for units in [1, 7000] { expect is_conflict(lease(next, units), "too_many_leases") }
+    expect lease(app.with_header("idempotency-key", "job-999"), 1).body == grants[999].body
+    expect is_granted(spend(app, "search", 1)) and is_granted(lease(app_of("mobile"), 1, "mobile"))
+    expect used_and_leased() == (1001, 1000)
+
+    expect settle(app, grants[0], 1).status() == 200 and is_granted(lease(next, 1))
+    expect is_conflict(lease(app, 1), "too_many_leases")
+
+    // Asking for 7,000 held no share, and leases that have expired don't count.
+    move_clock(day)
+    expect available_to("mobile") == 2699 + 300 + 1000
+    move_clock(25h)
+    expect is_granted(lease(app, 1))
   })
 }
 
@@ -1136,6 +1312,7 @@ fn with_teams(scene: fn()) {
 
 fn set_up_team(name: Str) -> Customer {
   (app, spare_key) = (app_of(name), issue_key(name, "app"))
+  expect settle(app, lease(app, 5, name), 2, name).status() == 200
   expect is_granted(lease(app, 5, name)) and is_granted(spend(app, name, 110))
 
   revoke = admin().new_request("DELETE", "/teams/{name}/keys/{spare_key.text_at("id")}", "")

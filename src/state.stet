@@ -10,7 +10,7 @@ import ./department { Department }
 import ./lease { Lease }
 import ./ledger { Company, Ledger }
 import ./plan { Conflict, Name, Plan, Release }
-import ./safeguards { Span }
+import ./safeguards { no_refund, Refund, Span }
 import ./schedule { MonthDay }
 
 // An application spends its team's units. A lead only looks at them.
@@ -36,7 +36,7 @@ pub data LeaseIndexes { unsettled: store.Index<(Text, YearMonth, Moment)>, forgo
 
 pub LeaseIndexes is store.Indexes<LeaseKey, Lease> {
   fn add_keys(edit self, key: LeaseKey, lease: Lease) {
-    @unsettled.add((key.0, lease.month, lease.expires_at))
+    if lease.paid is none { @unsettled.add((key.0, lease.month, lease.expires_at)) }
     @forgotten.add(lease.forgotten_at())
   }
 }
@@ -207,17 +207,30 @@ pub State is saved_state.Stored {
     tx.guard_rule("no unit of the pool is made or lost", adds_up)
 
     spender = access.spending_team(before, tx)
-    is_charged_fairly = departments.all_changes(before.departments, (_, old_row, new_row) => {
-      charges_only(spender, old_row, new_row)
+    are_leases_kept = leases.all_changes(before.leases, ((team, _), old_lease, new_lease) => {
+      may_change_lease(spender == team, old_lease, new_lease, tx.now)
     })
 
-    tx.guard_rule("a team's usage only grows, and only by its own applications", is_charged_fairly)
+    tx.guard_rule(
+      "only its team takes or settles a lease, once and in time, and it's remembered",
+      are_leases_kept,
+    )
 
-    leased = leases.total_change(before.leases, lease => lease.units())
+    refund = refund_made(before, after)
+    is_charged_fairly = departments.all_changes(before.departments, (_, old_row, new_row) => {
+      charges_only(spender, refund, old_row, new_row)
+    })
+
+    tx.guard_rule(
+      "a team's usage only grows by its own applications, and only falls by what a lease returns",
+      is_charged_fairly,
+    )
+
+    leased = charge_for_leases(before, after)
     used = departments.total_change(before.departments, department => department.used)
-    tx.guard_rule("a lease is charged in full when it's granted", leased <= 0 or used == leased)
+    tx.guard_rule("a lease is charged in full, and then at its cost", leased == 0 or used == leased)
 
-    guard_ledgers(before, after, edit tx)
+    guard_ledgers(before, after, refund, edit tx)
 
     is_as_shown = keeps_plans_applied(before, after, this_month)
     tx.guard_rule("a month's accounts follow the plan that's shown for it", is_as_shown)
@@ -225,7 +238,7 @@ pub State is saved_state.Stored {
 }
 
 // The rules for each month whose rows have changed.
-fn guard_ledgers(before: State, after: State, edit tx: Tx) {
+fn guard_ledgers(before: State, after: State, refund: Refund, edit tx: Tx) {
   (is_admin, this_month) = (tx.role == access.admin_role, month_of(tx.now))
   for month in changed_months(before, after) {
     may_change = month == this_month or (is_admin and before.companies.has(month))
@@ -242,7 +255,7 @@ fn guard_ledgers(before: State, after: State, edit tx: Tx) {
     tx.guard_rule("accounts are saved as of today, on the month's schedule", change.is_dated(after))
 
     is_protected = change.all_rows(before, after, (old_row, new_row) => {
-      safeguards.keeps_protection(old_row, new_row, change.span)
+      safeguards.keeps_protection(old_row, new_row, change.span, refund)
     })
 
     tx.guard_rule(
@@ -251,20 +264,39 @@ fn guard_ledgers(before: State, after: State, edit tx: Tx) {
     )
 
     is_offered = change.all_rows(before, after, (old_row, new_row) => {
-      safeguards.keeps_offers(old_row, new_row, change.span)
+      safeguards.keeps_offers(old_row, new_row, change.span, refund)
     })
 
     tx.guard_rule("released units are offered in their department first", is_offered)
   }
 }
 
+fn may_change_lease(is_its_team: Bool, old_lease: Lease?, new_lease: Lease?, now: Moment) -> Bool {
+  lease = new_lease else return old_lease is some(was) and now >= was.expires_at + 24h
+  if not is_its_team or lease.month != month_of(now) { return false }
+
+  was = old_lease else return lease.paid is none
+  was == Lease { ..lease, paid: none } and now < was.expires_at and lease.charged() <= was.units()
+}
+
 // A team that has spent anything keeps its place in its department's row.
-fn charges_only(spender: Text?, old_row: Department?, new_row: Department?) -> Bool {
+fn charges_only(
+  spender: Text?,
+  refund: Refund,
+  old_row: Department?,
+  new_row: Department?,
+) -> Bool {
   old_teams = old_row?.teams else []
   new_teams = new_row?.teams else []
   for at in 0..max(old_teams.size, new_teams.size) {
     charge = (new_teams.get(at)?.used() else 0) - (old_teams.get(at)?.used() else 0)
-    if charge < 0 or (charge > 0 and spender != new_teams[at].plan.name) { return false }
+    is_fair = if new_teams.get(at) is some(team) and team.plan.name == refund.team {
+      charge == -refund.total()
+    } else {
+      charge == 0 or (charge > 0 and spender == new_teams[at].plan.name)
+    }
+
+    if not is_fair { return false }
   }
 
   true

@@ -87,7 +87,7 @@ fn spend_one(edit state: State, team: Str) {
   state.save_ledger(march, ledger)
 }
 
-test "a team's usage only grows, and only by its own applications" {
+test "apart from leases, a team's usage only grows, and only by its own applications" {
   var before = State {}
   before.keys.put("app", TeamKey { team: "search", role: :app, hash: "00" })
   before.keys.put("lead", TeamKey { team: "search", role: :lead, hash: "01" })
