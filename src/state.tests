@@ -2,6 +2,7 @@
 // would notice if a rule were weakened.
 import ./ledger { Seat }
 import ./samples { department_plan, march_first, team_plan }
+import ./team { Grant, Sources }
 
 const march = YearMonth { year: 2027, month: 3 }
 const april = YearMonth { year: 2027, month: 4 }
@@ -385,4 +386,140 @@ test "a later month with spending keeps its date and its guarantees" {
   var cut = Ledger.open(plan, MonthDay { number: 9, last: 30 })
   expect cut.spend(Seat { department: 0, team: 0 }, 1) is not none
   expect breaks("protected", before, "admin", state => save_with_plan(edit state, cut, plan, april))
+}
+
+const search_seat = Seat { department: 0, team: 0 }
+const lease_key: LeaseKey = ("search", "job")
+
+fn add_lease(edit state: State, day: time.Day, units: plan.Units) {
+  var ledger = ledger_of(state, day)
+  grant = Grant { day, from: ledger.spend(search_seat, units) else panic("the lease was refused") }
+  state.save_ledger(march, ledger)
+  state.leases.put(lease_key, Lease {
+    month: march,
+    grant,
+    expires_at: on(day + 2).start_of_day(),
+    order: "",
+  })
+}
+
+// On March 5, search leased 2,700 of its own, 900 released units, 2,700 of the reserve and 100 of
+// the company's.
+fn with_lease() -> State {
+  var state = steady_state(has_spent: false)
+  state.keys.put("lead", TeamKey { team: "search", role: :lead, hash: "01" })
+  state.keys.put("sibling", TeamKey { team: "mobile", role: :app, hash: "02" })
+  add_lease(edit state, 5, 6400)
+  state
+}
+
+fn lease_of(state: State) -> Lease { state.leases.get(lease_key) else panic("there's no lease") }
+
+// Settles the lease, but gives the ledger `grant` in place of the lease's own, if there is one.
+fn settle(edit state: State, day: time.Day, cost: plan.Units, grant: Grant? = none) {
+  var ledger = ledger_of(state, day)
+  paid = ledger.settle(search_seat, grant else lease_of(state).grant, cost)
+  state.save_ledger(march, ledger)
+  _ = state.leases.update(lease_key, lease => lease.paid = paid)
+}
+
+test "only its team takes or settles a lease, once and in time, and it's remembered" {
+  var before = with_lease()
+  for user_id in ["lead", "sibling", "admin", ""] {
+    expect breaks("settles", before, user_id, 5, state => settle(edit state, 5, 0))
+    expect breaks(
+      "settles",
+      before,
+      user_id,
+      5,
+      state => state.leases.put(("search", "other"), lease_of(before)),
+    )
+  }
+
+  expect is_allowed(before, "app", 6, state => settle(edit state, 6, 0))
+  expect breaks("in time", before, "app", 7, state => settle(edit state, 7, 0))
+  for changed in [
+    Lease { ..lease_of(before), expires_at: on(9).start_of_day() },
+    Lease { ..lease_of(before), paid: Sources { own: 6401 } },
+  ] {
+    expect breaks("settles", before, "app", 5, state => state.leases.put(lease_key, changed))
+  }
+
+  expect breaks("remembered", before, "", 7, state => state.leases.remove(lease_key))
+  expect is_allowed(before, "", 8, state => state.leases.remove(lease_key))
+
+  settle(edit before, 5, 6400)
+  expect breaks("once", before, "app", 5, state => settle(edit state, 5, 0))
+}
+
+test "a lease is charged in full, and usage falls by exactly what it returns" {
+  (unleased, before) = (steady_state(has_spent: false), with_lease())
+  expect is_allowed(unleased, "app", 5, state => add_lease(edit state, 5, 6400))
+  expect breaks(
+    "in full",
+    unleased,
+    "app",
+    5,
+    state => state.leases.put(lease_key, lease_of(before)),
+  )
+
+  for recorded in [none, some(99), some(101)] {
+    expect breaks("only falls", before, "app", 5, state => {
+      settle(edit state, 5, 100)
+      _ = state.leases.update(lease_key, lease => lease.paid = recorded.map(own => Sources { own }))
+    })
+  }
+
+  expect breaks("at its cost", before, "app", 5, state => {
+    _ = state.leases.update(lease_key, lease => lease.paid = Sources {})
+  })
+}
+
+test "returned units only go back to where they came from" {
+  before = with_lease()
+  (honest, day) = (lease_of(before).grant, each(5, 6))
+  expect honest.from == Sources { own: 2700, released: 900, reserve: 2700, company: 100 }
+  expect is_allowed(before, "app", day, state => settle(edit state, day, 0))
+
+  reserve_as_released = Grant {
+    ..honest,
+    from: Sources { ..honest.from, released: 1100, reserve: 2500 },
+  }
+
+  expect breaks(
+    "protected",
+    before,
+    "app",
+    day,
+    state => settle(edit state, day, 0, reserve_as_released),
+  )
+
+  // This refills search only as far as a later day's cap.
+  expect breaks("protected", before, "app", day, state => {
+    save_as_of(edit state, ledger_of(before, day), 7)
+    settle(edit state, 7, 0)
+    save_as_of(edit state, ledger_of(state, 7), day)
+  })
+
+  // This passes on released units that still have a day on offer.
+  expect breaks("offered", before, "app", day, state => {
+    state.save_ledger(march, ledger_of(before, day))
+    _ = state.companies.update(march, company => company.release.sibling_days = 2)
+    settle(edit state, day, 0)
+    _ = state.companies.update(march, company => company.release.sibling_days = 3)
+  })
+}
+
+test "returned units that no longer fit can't be dated before their return" {
+  var before = steady_state(has_spent: false)
+  add_lease(edit before, 2, 3000)
+  _ = before.leases.update(lease_key, lease => lease.expires_at += 1h)
+  expect is_allowed(before, "app", 4, state => settle(edit state, 4, 0))
+
+  // With no lease, search would have released 100 of its 200 a day sooner.
+  before.save_ledger(march, ledger_of(before, each(3, 4)))
+  expect breaks("offered", before, "app", 4, state => {
+    settle(edit state, 4, 0)
+    state.save_ledger(march, ledger_of(steady_state(has_spent: false), 4))
+  })
 }
