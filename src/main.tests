@@ -993,6 +993,97 @@ test "a team has at most 1,000 open leases" {
   })
 }
 
+test "whatever fails, a lease's retries are granted once" {
+  with_search_on(3, app => {
+    job = app.with_header("idempotency-key", "job-1")
+    replies = simulate(() => tasks.map_index(3, _ => lease(job, 1000)))
+
+    grant = lease(job, 1000)
+    expect replies.all(reply => reply.end is not :status(200) or reply.body == grant.body)
+    expect used_and_leased() == (1000, 1000) and listed_ids() == [grant.text_at("id")]
+  })
+}
+
+test "whatever fails, settlements that arrive together return a lease's units once" {
+  with_search_on(3, app => {
+    expect is_granted(spend(app, "search", 2000))
+    (grant, apps, costs) = (lease(app, 1000), [app, app_of("search"), app], [400, 400, 700])
+    replies = simulate(() => tasks.map_index(3, at => settle(apps[at], grant, costs[at])))
+    power_loss()
+    start([])
+
+    outcome = used_and_leased()
+    expect outcome is (3000, 1000) | (2400, 0) | (2700, 0)
+    for at, reply in replies {
+      if reply.end is :status(200) {
+        expect outcome == (2000 + costs[at], 0) and settle(app, grant, costs[at]).body == reply.body
+      } else if reply.end is :status(409) {
+        expect outcome == (2000 + 1100 - costs[at], 0)
+      }
+    }
+
+    expect settle(app, grant, 400).status() == if outcome.0 == 2700 { 409 } else { 200 }
+    expect used_and_leased() == (if outcome.0 == 2700 { 2700 } else { 2400 }, 0)
+  })
+}
+
+test "a settlement, a sibling's lease and a plan that cuts a guarantee take turns" {
+  with_search_on(3, app => {
+    (grant, mobile) = (lease(app, 3000), app_of("mobile"))
+    replies = simulate(only: [], () => tasks.map_index(3, at => match at {
+      0 => settle(app, grant, 0)
+      1 => lease(mobile, 2500, "mobile")
+      else => set_plan(example_plan.replace("2700", "2000"))
+    }))
+
+    expect replies[0].int_at("returned") == 3000 and unspent() == (3000, 0)
+    expect (replies[2].status(), sources_in(replies[1])) is (204, (2000, 500, 0))
+      | (409, (2500, 0, 0))
+    expect settle(mobile, replies[1], 0, "mobile").status() == 200
+    expect admin().get("/company").int_at("used") == 0
+  })
+}
+
+test "sending the same plan again undoes no release, after the only lease has come back" {
+  with_search_on(20, app => {
+    var plan = json.decode<Plan>(example_plan)
+    plan.departments = plan.departments.reversed()
+    grant = lease(app, 1)
+    expect set_plan(json.encode(plan)).status() == 204 and settle(app, grant, 0).status() == 200
+
+    // With the clock set back, March is a later month.
+    days_back = each(0, 31)
+    move_clock(day * -days_back)
+    expect set_plan(json.encode(plan)).status() == 204
+    move_clock(day * days_back - day * 19)
+    expect unspent() == (1440, 1560)
+  })
+}
+
+test "a lease that's granted while the clock is behind belongs to the accounts' day" {
+  with_search_on(9, app => {
+    expect is_refused(spend(app_of("mobile"), "mobile", 8000))
+    move_clock(day * -5)
+    (before, available) = (admin().get("/company").body, available_to("search"))
+    expect settle(app, lease(app, available), 0).status() == 200
+    expect admin().get("/company").body == before and available_to("search") == available
+  })
+}
+
+test "a lease that's granted while the clock is in a later month waits for that month" {
+  with_search_on(1, app => {
+    expect is_granted(spend(app, "search", 500))
+    move_clock(day * 31)
+    grant = lease(app, 100)
+    move_clock(day * -31)
+    expect is_conflict(settle(app, grant, 0), "month_not_begun")
+    expect used_and_leased() == (500, 0) and listed_ids().is_empty()
+
+    move_clock(day * 31)
+    expect settle(app, grant, 30).status() == 200 and used_and_leased() == (30, 0)
+  })
+}
+
 fn expect_reports_match(model: Model, month: YearMonth, is_over: Bool) {
   company = admin().get("/company?month={month}")
   expect company.int_at("pool") == model.draft.pool and company.int_at("used") == model.used()
@@ -1261,6 +1352,16 @@ test "other teams can't tell that a team has spent some of its guarantee" {
     worlds.also_get(team_pages)
     for units in [7000, 9999] { _ = spend(outsiders[0], "search", units) }
     _ = spend(outsiders[0], "mobile", 3000)
+  })
+}
+
+test "other teams can't tell that a team has leased some of its guarantee" {
+  two_worlds.run(with_server, worlds => {
+    expect set_plan(tight_plan).status() == 204
+    (mobile, outsiders) = (app_of("mobile"), outsiders_to_mobile())
+    _ = worlds.secretly(owner: mobile, outsiders, () => lease(mobile, 1234, "mobile"))
+    worlds.also_get(team_pages + team_pages.map(path => "{path}/leases"))
+    _ = settle(outsiders[0], lease(outsiders[0], 100), 40)
   })
 }
 
