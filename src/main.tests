@@ -11,9 +11,10 @@ import server/scenarios {
 }
 import server/two_worlds
 import ./drafts { Edits, FewDays, Pick, Small, team_name, World }
-import ./model { Model }
+import ./model { counted, Model, ModelGrant }
 import ./plan { Plan }
 import ./samples
+import ./team { Sources }
 
 with scenarios
 
@@ -1228,6 +1229,123 @@ test "the server agrees with the model, across months" (
 
     for edit job in jobs { job.ask_both(edit model) }
     expect_reports_match(model, month, is_over: false)
+  })
+}
+
+// A lease as README.md describes it. `expiry` is in half days from 09:00 on March 1, rounded up,
+// and `answer` is its settlement's cost and reply.
+data HeldLease { reply: Reply, grant: ModelGrant, expiry: Int, answer: (Int, Text)? = none }
+
+const first_half_day_of_april = 62
+
+fn shown(sources: Sources) -> (Int, Int, Int) {
+  (sources.own, sources.released + sources.reserve, sources.company)
+}
+
+fn lease_from_both(edit model: Model, d: Int, t: Int, units: Int, now: Int) -> HeldLease? {
+  reply = lease(app_of(team_name(d, t)), units, team_name(d, t))
+  grant = model.ask(d, t, units) else {
+    expect is_refused(reply)
+    return none
+  }
+
+  expect sources_in(reply) == shown(counted(grant.units))
+  expiry = if now < first_half_day_of_april {
+    min(now + 4, first_half_day_of_april)
+  } else {
+    now + 4
+  }
+
+  HeldLease { reply, grant, expiry }
+}
+
+fn HeldLease.settle_both(edit self, edit model: Model, cost: Int, now: Int) {
+  team = team_name(@grant.d, @grant.t)
+  reply = settle(app_of(team), @reply, cost, team)
+  if now >= @expiry + 2 {
+    expect reply.status() == 404
+  } else if @answer is some((first_cost, body)) {
+    expect if cost == first_cost {
+      reply.body == body
+    } else {
+      is_conflict(reply, "already_settled")
+    }
+  } else if now >= @expiry {
+    expect is_conflict(reply, "lease_expired")
+  } else if cost > @grant.units.size {
+    expect is_conflict(reply, "over_lease")
+  } else {
+    expect (reply.int_at("units"), reply.int_at("returned")) == (cost, @grant.units.size - cost)
+    expect sources_in(reply) == shown(model.settle(@grant, cost))
+    @answer = (cost, reply.body)
+  }
+}
+
+fn expect_open_leases(model: Model, leases: [HeldLease], now: Int) {
+  for (d, t) in model.draft.open_teams() {
+    open = leases.filter(
+      it => (it.grant.d, it.grant.t) == (d, t) and it.answer is none and now < it.expiry
+    )
+    expect listed_ids(team_name(d, t)) == open.map(it => it.reply.text_at("id"))
+    expect admin().get("/teams/{team_name(d, t)}").int_at("leased")
+      == open.sum(it => it.grant.units.size)
+  }
+}
+
+type HalfDays = Int where 0 <= it <= 4
+
+// A lease, for all that's available if it has no `units`, then a wait, and then two settlements.
+data Shift {
+  team: Pick,
+  units: Small?,
+  edits: Edits,
+  waited: HalfDays,
+  crashes: Bool,
+  settled: [(Pick, Small); 2],
+}
+
+test "the server's leases agree with the model" (world: World, late: DaysLate, shifts: [Shift; 5]) {
+  with_server(() => {
+    var model = Model(world.draft(), 31, 1 + late), leases = List<HeldLease>()
+    var now = late * 2, month = month_at(0)
+    move_clock(day * late)
+    expect set_plan(json.encode(model.draft.plan())).status() == 204
+
+    for shift in shifts {
+      if model.draft.pick_team(shift.team) is some((d, t)) {
+        units = max(shift.units else model.outlook(d, t).0, 1)
+        if lease_from_both(edit model, d, t, units, now) is some(held) { leases.push(held) }
+      }
+
+      draft = model.draft.edited(shift.edits)
+      expected = if model.revise(draft).is_empty() { 204 } else { 409 }
+      expect set_plan(json.encode(draft.plan()), "{month}").status() == expected
+
+      for _ in 0..shift.waited {
+        move_clock(12h)
+        now += 1
+        if now == first_half_day_of_april {
+          month = month_after(month)
+          model = Model(model.draft, 30, 1)
+        } else if now % 2 == 0 {
+          model.next_day()
+        }
+      }
+
+      if shift.crashes {
+        kill()
+        start([])
+      }
+
+      for (pick, cost) in shift.settled {
+        if not leases.is_empty() {
+          leases[leases.size - 1 - pick % leases.size].settle_both(edit model, cost, now)
+        }
+      }
+
+      expect_reports_match(model, month, is_over: false)
+      expect_open_leases(model, leases, now)
+    }
   })
 }
 
