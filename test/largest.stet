@@ -1,14 +1,17 @@
 // Runs the built server with the largest plan: 100 departments of 100 teams, with the longest names
 // and the largest pool. It spends from many connections at once, kills the server, and checks that
-// every grant was kept.
+// every grant was kept. Then it does the same with as many leases as a team can have.
 import exec
 import json
 import tasks
+import time
+import web
 import ./harness { admin_token, client_with, set_plan, start, timed }
 
 const pool = 1_000_000_000_000_000
 const team_guarantee = 50_000_000_000
 const spend_count = 400
+const lease_count = 1000
 
 fn name_of(kind: Str, number: Int) -> Text { "{kind}-{number}".pad_end(64, '_') }
 
@@ -25,6 +28,45 @@ fn largest_plan() -> Text {
   "\{\"pool\":{pool},\"departments\":[{departments.join(",")}]}"
 }
 
+fn units_json(units: Int) -> Text { json.object().put("units", units).finish() }
+
+// Half of these leases borrow, and each is settled for a quarter of its units.
+fn lease_and_settle(edit server: exec.Child, admin: web.Client) {
+  // They would expire if the month ended during the run.
+  if time.date(Clock.now() + 1m).month != time.date(Clock.now()).month { _ = tasks.sleep(1m) }
+
+  (team, units) = (name_of("team", 9998), team_guarantee * 2 / lease_count)
+  key = admin.post_json<json.Tree>("/teams/{team}/keys", `{"role":"app"}`)
+  app = client_with(key.at("token").text())
+  timed("lease", () => {
+    _ = tasks.map_index(lease_count, max_tasks: 16, _ => {
+      app.post_json<json.Tree>("/teams/{team}/leases", units_json(units)).at("id").text()
+    })
+  })
+
+  _ = exec.stop(server, :kill, 0s)
+  server = start()
+  var ids = List<Text>()
+  timed("list", () => {
+    ids = app.get_json<json.Tree>("/teams/{team}/leases")
+      .at("leases")
+      .items()
+      .map(it => it.at("id").text())
+  })
+
+  if ids.size != lease_count { panic("a lease was lost") }
+  timed("settle", () => {
+    _ = tasks.map(ids, max_tasks: 16, id => {
+      app.post_json<json.Tree>("/teams/{team}/leases/{id}/settle", units_json(units / 4))
+    })
+  })
+
+  report = app.get_json<json.Tree>("/teams/{team}")
+  if report.at("team").at("used").int() != team_guarantee / 2 or report.at("leased").int() != 0 {
+    panic("the usage isn't what the leases cost")
+  }
+}
+
 fn main() {
   var server = start()
   (admin, plan, team) = (client_with(admin_token), largest_plan(), name_of("team", 9999))
@@ -38,8 +80,7 @@ fn main() {
   var months = List<Text>()
   timed("spend", () => {
     months = tasks.map_index(spend_count, max_tasks: 16, _ => {
-      decision =
-        app.post_json<json.Tree>("/teams/{team}/spend", json.object().put("units", units).finish())
+      decision = app.post_json<json.Tree>("/teams/{team}/spend", units_json(units))
       if not decision.at("granted").bool() { panic("a spend was refused") }
       decision.at("month").text()
     })
@@ -61,5 +102,6 @@ fn main() {
     })
   }
 
+  lease_and_settle(edit server, admin)
   if exec.stop(server, :term, 10s) is not :exited(0) { panic("the server didn't stop cleanly") }
 }
