@@ -168,6 +168,16 @@ pub fn Department.charge(edit self, at: Size, sources: Sources) {
   @borrowed_today += sources.company
 }
 
+// Whether the record of releases is that of `earlier`, with these units added to today's entry.
+pub spec fn Department.has_released_today(self, earlier: Department, units: Int) -> Bool {
+  days = earlier.daily_releases.size
+  @daily_releases.size == days
+    and (days > 0 or units == 0)
+    and every at, released in earlier.daily_releases {
+      @daily_releases[at] == released + if at == days - 1 { units } else { 0 }
+    }
+}
+
 // Charges a team `paid` in place of a grant, and returns the units that go to the company.
 pub fn Department.settle(
   edit self,
@@ -209,7 +219,7 @@ pub fn Department.settle(
 }
 
 // The part of the guarantee that the plan gives to no one team.
-spec fn Department.unassigned(self) -> Units {
+pub spec fn Department.unassigned(self) -> Units {
   max(@guarantee - @teams.sum(team => team.plan.guarantee), 0)
 }
 

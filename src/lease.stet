@@ -29,6 +29,8 @@ pub fn Lease.charged(self) -> Int { @paid?.total() else @units() }
 
 pub fn Lease.forgotten_at(self) -> Moment { @expires_at + 24h }
 
+pub fn Lease.is_forgotten(self, now: Moment) -> Bool { now >= @forgotten_at() }
+
 // Why a lease can't be settled.
 pub table Refusal | message: Str {
   already_settled | "That lease was settled for another cost."

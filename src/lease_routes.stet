@@ -10,8 +10,9 @@ import ./access
 import ./lease { Lease, Refusal }
 import ./plan { Name, Units }
 import ./reports { LeaseView, SourcesView }
-import ./state { database, LeaseKey, State }
+import ./state { database, LeaseKey, month_of, State }
 import ./team { Sources }
+import ./ledger { Ledger }
 
 pub fn add_routes(edit router: http.Router<Text>) {
   router.read("GET /teams/:team/leases", list_leases)
@@ -58,10 +59,40 @@ fn settle(caller: SignedIn<Text>, team: Name, id: Str, cost: Cost) -> Response {
 }
 
 fn settle_lease(edit state: State, tx: Tx, team: Str, id: Str, cost: Units) -> Settlement {
+  claim if succeeds {
+    (old state).keys.row(tx.user_id) is some(app) and app.team == team and app.role is :app
+  }
+
+  claim state.differs_only_in(old state, month_of(tx.now))
+
+  // Units only come back for the team's own lease, while it's unsettled and in time.
+  spec stored = (old state).leases.row((team, id))
+  claim Ledger.settle.calls.size <= 1
+  claim before Ledger.settle(ledger, seat, grant, charged) {
+    ledger.has(seat)
+      and ledger.team(seat).plan.name == team
+      and charged == cost
+      and stored is some(open)
+      and open.grant == grant
+      and open.paid is none
+      and tx.now < open.expires_at
+  }
+
+  // It's settled from then on, and settling it again changes nothing.
+  claim if succeeds {
+    state.leases.row((team, id)) is some(closed)
+      and closed.paid is some(from)
+      and from.total() == cost
+  }
+
+  claim if fails or (stored is some(earlier) and earlier.paid is not none) {
+    identical(state, old state)
+  }
+
   permit = access.spend_permit(state, tx, team)
   key: LeaseKey = (permit.team, id)
   lease = error.found(state.leases.get(key))
-  if tx.now >= lease.forgotten_at() { fail error.not_found() }
+  if lease.is_forgotten(tx.now) { fail error.not_found() }
   if lease.refusal(cost, tx.now) is some(refusal) { fail refusal }
   if lease.paid is some(paid) { return settlement_of(lease, paid) }
 
@@ -84,5 +115,7 @@ fn settlement_of(lease: Lease, paid: Sources) -> Settlement {
 
 fn forget(edit state: State, edit tx: Tx, key: LeaseKey) {
   tx.allow_when_full()
-  state.leases.remove(key)
+  if state.leases.get(key) is some(lease) and lease.is_forgotten(tx.now) {
+    state.leases.remove(key)
+  }
 }

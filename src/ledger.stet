@@ -168,6 +168,7 @@ spec fn Ledger.drew_on(self, earlier: Ledger, seat: Seat, drawn: Sources) -> Boo
     and @company.release == earlier.company.release
     and after.has_same_terms(before)
     and @team(seat).plan == earlier.team(seat).plan
+    and @team(seat).most_protected() == earlier.team(seat).most_protected()
 }
 
 // Whether the units fit under both ceilings and in the pool, with what's already used at each
@@ -241,10 +242,84 @@ pub fn Ledger.spend(edit self, seat: Seat, units: Units) -> Sources? {
   sources
 }
 
+// Whether the terms, the date, every other team and every other department are as in `earlier`.
+spec fn Ledger.differs_only_at(self, earlier: Ledger, seat: Seat) -> Bool {
+  if not @has(seat) or not earlier.has(seat) { return false }
+
+  before = earlier.departments[seat.department]
+  after = @departments[seat.department]
+  @company == Company { ..earlier.company, surplus: @company.surplus }
+    and after.has_same_terms(before)
+    and @team(seat).plan == earlier.team(seat).plan
+    and @team(seat).most_protected() == earlier.team(seat).most_protected()
+    and @departments.size == earlier.departments.size
+    and (every at, department in earlier.departments {
+      at == seat.department or @departments[at] == department
+    })
+    and after.teams.size == before.teams.size
+    and every at, team in before.teams { at == seat.team or after.teams[at] == team }
+}
+
 // Charges a team the real cost of a grant that it was charged in full, and sends the rest back to
 // where it came from. Returns what paid the cost.
 pub fn Ledger.settle(edit self, seat: Seat, grant: Grant, cost: Units) -> Sources {
   require @has(seat), cost <= grant.from.total()
+
+  // No other team's account is touched, and nor is anything that another department holds.
+  claim @differs_only_at(old self, seat)
+
+  // Usage falls by exactly the grant less its cost, and no held share starts or ends.
+  spec team = (old self).team(seat)
+  claim result.total() == cost and @team(seat).used() == team.used() - (grant.from.total() - cost)
+  claim @team(seat).days_of_hold() == team.days_of_hold()
+
+  // Each source only pays once those before it have paid all that they can.
+  claim result.own == min(cost, grant.from.own + team.protected)
+  claim result.released <= grant.from.released and result.reserve <= grant.from.reserve
+  claim result.company <= grant.from.company
+  claim result.reserve + result.company == 0 or result.released == grant.from.released
+  claim result.company == 0 or result.reserve == grant.from.reserve
+
+  // Own units are protected again as far as the schedule allows, and no further.
+  spec company = old @company
+  spec is_todays = grant.day == company.day.number
+  spec cap = if is_todays {
+    team.most_protected()
+  } else {
+    schedule.scheduled_cap(team.plan.guarantee, company.release, company.day)
+  }
+
+  spec own_left = team.protected + grant.from.own - result.own
+  spec protected = min(own_left, max(team.protected, cap))
+  claim @team(seat).protected == protected
+
+  // So is the reserve, which only has a cap after a midnight.
+  spec home = (old @departments)[seat.department]
+  spec reserve_cap = schedule.scheduled_cap(home.unassigned(), company.release, company.day)
+  spec reserve_left = home.reserve + grant.from.reserve - result.reserve
+  spec reserve = if is_todays {
+    reserve_left
+  } else {
+    min(reserve_left, max(home.reserve, reserve_cap))
+  }
+
+  claim @departments[seat.department].reserve == reserve
+
+  // What doesn't fit is on offer in the department, and on record as released today.
+  spec unprotected = own_left - protected + reserve_left - reserve
+  claim @departments[seat.department].surplus >= home.surplus + unprotected
+  claim @departments[seat.department].has_released_today(home, unprotected)
+
+  // The company gets its own units, and otherwise only offers beyond the last `sibling_days` of
+  // releases.
+  spec offered = home.surplus + grant.from.released - result.released
+  spec recent = home.daily_releases.last_items(company.release.sibling_days).sum()
+  spec excess = max(offered - max(recent, home.surplus), 0)
+  claim @company.surplus == company.surplus + grant.from.company - result.company + excess
+
+  // Only what was borrowed today is taken off the team's share of today.
+  spec borrowed_back = if is_todays { grant.from.borrowed() - result.borrowed() } else { 0 }
+  claim @team(seat).as_borrower().taken == team.as_borrower().taken - borrowed_back
 
   drawn = grant.from
   paid = Sources.in_order(cost, drawn.own + @team(seat).protected, drawn.released, drawn.reserve)

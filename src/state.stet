@@ -207,14 +207,15 @@ pub State is saved_state.Stored {
     tx.guard_rule("no unit of the pool is made or lost", adds_up)
 
     spender = access.spending_team(before, tx)
-    are_leases_kept = leases.all_changes(before.leases, ((team, _), old_lease, new_lease) => {
+    may_lease = leases.all_changes(before.leases, ((team, _), old_lease, new_lease) => {
       may_change_lease(spender == team, old_lease, new_lease, tx.now)
     })
 
-    tx.guard_rule(
+    kept_may_lease = tx.keeps_rule(
       "only its team takes or settles a lease, once and in time, and it's remembered",
-      are_leases_kept,
+      may_lease,
     )
+    proved require kept_may_lease
 
     refund = refund_made(before, after)
     is_charged_fairly = departments.all_changes(before.departments, (_, old_row, new_row) => {
