@@ -87,7 +87,7 @@ pub fn Team.charge(edit self, sources: Sources) {
 
 // The most that the schedule lets this team have protected today. That's the cap as of last
 // midnight, and all that a plan has given it since.
-pub fn Team.most_protected(self) -> Units { @plan.guarantee - @above_cap }
+pub fn Team.most_protected(self) -> Int { @plan.guarantee - @above_cap }
 
 // Whether a grant is still charged to this team, and `paid` could be charged in its place.
 pub fn Team.can_settle(self, grant: Grant, paid: Sources) -> Bool {
