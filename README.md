@@ -2,7 +2,8 @@
 
 An HTTP service that divides a company's monthly pool of processing units among departments and
 their teams. Teams borrow their neighbors' idle allowance, while each team's guarantee is protected
-and released gradually as the month runs out. Applications ask before they spend.
+and released gradually as the month runs out. Applications ask before they spend, or lease an
+estimate and then pay what the job cost.
 
 ## Run it
 
@@ -53,7 +54,50 @@ the old keys could spend the new team's guarantee, and the new team could read t
 date, even a refused one, saves the releases up to that date, and setting the clock back doesn't
 undo them, so teams lose their protection early. What's granted in a later month stays charged to
 that month, and limits the plans that it can take. A jump can also expire idempotency keys early, so
-that a retry is charged again.
+that a retry is charged again, and leases, so that they stay charged in full.
+
+## Leases
+
+A spend is final. If a job's cost isn't known yet, lease an estimate in its place. That's decided,
+answered and retried just as a spend is:
+
+    curl 127.0.0.1:8080/teams/search/leases -H "Authorization: Bearer $KEY" \
+      -H 'Idempotency-Key: job-2' --json '{"units": 3400}'
+
+    {"granted":true,"month":"2027-01","units":3400,"from":{"own":3000,"department":300,"company":100},
+     "outlook":{"available":300,"limited_by":{"level":"department","reason":"department_share"}},
+     "id":"27bfd481dac7c3e197a3e7cb17e6dd9f","expires_at":"2027-01-08T09:00:00Z"}
+
+Run the job, and then settle that `id` for the real cost, which may be 0:
+
+    curl 127.0.0.1:8080/teams/search/leases/$ID/settle -H "Authorization: Bearer $KEY" \
+      --json '{"units": 3100}'
+
+    {"units":3100,"returned":300,"from":{"own":3000,"department":100,"company":0}}
+
+Until they're returned, a lease's units count as spent in every rule and report. A team's report for
+this month has the total of its open leases as `leased`.
+
+**Settle before `expires_at`,** which is 48 hours after the grant, or the end of its month if that's
+sooner. From then on the lease stays charged in full. Settling again for the same cost gets the
+first answer, under any of the team's `app` keys, and needs no `Idempotency-Key`. A day after
+`expires_at`, the lease is forgotten, and gets 404.
+
+| 409 | Meaning |
+|-|-|
+| `too_many_leases` | The team already has 1,000 open leases |
+| `over_lease` | The cost is more than the lease, which stays open |
+| `already_settled` | The lease was settled for another cost |
+| `lease_expired` | The lease wasn't settled in time |
+| `month_not_begun` | The lease was granted while the clock was wrongly in a later month |
+
+**Every lease is kept in memory until it's forgotten,** so for up to three days, even if it's settled
+at once. That takes about 170 MB for each million, besides their idempotency keys. Only open leases
+are limited, so one application can fill memory without using any units. Other teams may then get
+507, even for protected units, though settling has a small reserve to draw on.
+
+**A team can keep units from its neighbors** with leases that it later settles for nothing. It pays
+nothing for that, and can lease them again. To find out who is, look at each team's `leased`.
 
 ## API
 
@@ -66,6 +110,9 @@ that a retry is charged again.
 | `GET /teams/:team/keys` | administrator | Lists a team's keys |
 | `DELETE /teams/:team/keys/:id` | administrator | Revokes a key |
 | `POST /teams/:team/spend` | the team's `app` keys | Asks for `units`, and charges them if they're granted |
+| `POST /teams/:team/leases` | the team's `app` keys | Asks for `units` as a lease |
+| `POST /teams/:team/leases/:id/settle` | the team's `app` keys | Closes a lease at a cost of `units`, and returns the rest |
+| `GET /teams/:team/leases` | the team's keys, administrator | Lists the open leases, oldest first |
 | `GET /teams/:team` | the team's keys, administrator | Shows what it owns, what it has borrowed and what holds it back |
 | `GET /company` | administrator | Shows the accounts of every department and team |
 | `GET /healthz` | anyone | Says whether the server is ready |
@@ -98,6 +145,14 @@ Each month starts afresh, and days begin at midnight UTC.
 6. **A request that could never be granted holds no share.** That's one whose units, added to what's
    already used at that level, would pass the team's ceiling, its department's ceiling or the pool.
    It neither ends nor lengthens an earlier hold.
+7. **A lease's cost is paid from** its own units, then whatever is now protected for the team, and
+   then what it took from the department's released units, from the reserve and from the company.
+8. **The rest goes back where it came from.** Own units are protected again, and the reserve's rejoin
+   it. After a midnight, each is refilled no higher than today's cap, and what doesn't fit is
+   released today. Even on the same day, a team never gets more protected than if it had been idle.
+   Released units go back on offer, but whatever the department would then have on offer beyond its
+   last `sibling_days` of releases passes to the company. Borrowed units that come back on the day
+   of their grant no longer count against that day's shares. Settling starts and ends no hold.
 
 `limited_by` names what stops a team from having more than `available`:
 
@@ -112,10 +167,10 @@ Each month starts afresh, and days begin at midnight UTC.
 A plan that the month's accounts already follow (the same terms in the same order, with defaults
 filled in) changes no account and no held share.
 
-Until something is spent in a month, its plan can be replaced freely. After that, a new plan can add
-teams and departments, raise guarantees, and change weights, ceilings and the pool. It gets 409 if
-it takes back a guarantee (`guarantee_cut`), changes `release` (`schedule_changed`), or doesn't fit
-what's already spent or set aside (`ceiling_too_low`, `pool_too_small`).
+While nothing is spent or leased in a month, its plan can be replaced freely. Otherwise, a new plan
+can add teams and departments, raise guarantees, and change weights, ceilings and the pool. It gets
+409 if it takes back a guarantee (`guarantee_cut`), changes `release` (`schedule_changed`), or
+doesn't fit what's already spent or set aside (`ceiling_too_low`, `pool_too_small`).
 
 A later month already has accounts if the clock was once wrongly in it. When setting or canceling a
 plan changes which one is in force then, those accounts take it too. If nothing was spent in them,
@@ -128,13 +183,19 @@ it, the call gets their 409 and changes nothing.
 - A spend leaves every other team's account, and every other department's, exactly as it was. A team
   can always spend what's protected for it, and is charged exactly what it's granted. It draws on
   its own units, then its department's released units and reserve, and only then the company's.
+- Settling lowers a team's usage by exactly the lease less its cost, and leaves every other team's
+  account, every other department's and every hold as it was. It pays the cost in the order above.
+- Settling refills a team's protection no higher than today's cap. For a lease from the same day,
+  the limit is the cap as of last midnight, plus any guarantee that a plan has given it since. Own
+  and reserve units that don't fit are put on offer in the department, as released today. The
+  company gets only its own units, and offers beyond the last `sibling_days` of releases.
 - As days pass, no team's protection and no department's reserve falls faster than the schedule
   says, and all that's due is released. The schedule leaves enough for a team that spends at an even
   pace.
 - Released units never go straight to the company. However many days pass, a department passes on
   only what it has beyond its last `sibling_days` of releases, and a spend passes on nothing.
 - A plan that's found to match the accounts changes nothing. That they still match their plan after
-  spends and passing days is only tested.
+  spends, settlements and passing days is only tested.
 - A first plan, or a different one while nothing has been spent, starts with every guarantee whole.
   Once spending has begun, a new plan changes nobody's usage, lowers no team's protection, and hands
   the company nothing that a department held. Either way, the accounts take its guarantees, ceilings
@@ -154,37 +215,48 @@ it, the call gets their 409 and changes nothing.
 **Proved** of the routes, given who has signed in:
 - No route lets anyone but the administrator change plans or keys, or changes a past month's plan or
   accounts.
-- A spend goes ahead only for one of the team's applications, and is put to that team's account.
-- `GET /teams/:team` gives anyone but the team and the administrator a refusal that doesn't depend
-  on what's stored. Apart from its `outlook`, a team's report depends on no other team's account.
+- No route lets anyone but a team's applications add or settle its leases. A stored lease is settled
+  at most once, before its `expires_at` and for no more than its units, and is kept for a day after
+  that time.
+- A spend, a lease or a settlement goes ahead only for one of the team's applications, and is put to
+  that team's account. A settlement that's refused or repeated changes nothing.
+- `GET /teams/:team` and its list of leases give anyone but the team and the administrator a refusal
+  that doesn't depend on what's stored. Apart from its `outlook`, a team's report depends on no other
+  team's account. That `leased` and the list have only its own leases is only tested.
 
 The last two are about the functions that those handlers call. That a handler passes on the real
 caller is only tested.
 
 **Checked on every write,** from any route. A write that breaks one of these saves nothing:
 - A team's protected units, and a department's reserve, fall only by what their owners spend and
-  what the schedule releases by that day. A reserve may also become its teams' guarantees.
-- A department keeps every unit that hasn't been on offer there for `sibling_days`.
+  what the schedule releases by that day. A reserve may also become its teams' guarantees. What a
+  lease returns to either is protected again, as far as that day's cap.
+- A department keeps every unit that hasn't been on offer there for `sibling_days`, apart from those
+  that a lease returns to the company under rule 8 above.
 - The accounts are saved as of today, or as of the day they had reached if the clock was set back.
   Only the administrator changes a later month's.
 - A month's accounts, if they had the terms of the plan that's shown for it, still do.
 - The stored accounts add up to the pool, and only a team's own applications add to its usage.
+- A lease is charged in full. Usage falls only in the write that settles one, by what that returns.
 
-The administrator may start a month afresh until something is spent, which the first two allow.
+The administrator may start a month afresh while nothing is spent, which the first two allow.
 
 **Only tested:**
 - The whole split by weight, that released units can be borrowed, and which plans are accepted.
-  Generated months, with late starts and new plans, are compared with a model that tracks every
-  unit, both on the ledger and through the server.
+  Generated months, with late starts, new plans and leases, are compared with a model that tracks
+  every unit, both on the ledger and through the server.
 - That what a team is shown stays there for it that day, give or take a tie, until someone new asks.
 - That nothing overflows at the largest amounts, and that the checks above allow honest writes.
 - The calendar, signing in, and loading and storing a ledger.
-- That grants and held shares survive crashes, retries and simultaneous requests.
+- That grants, settlements and held shares survive crashes, retries and simultaneous requests.
+- That an open lease can always be settled, when it expires, which are listed, the limit of 1,000,
+  and that old ones are removed.
 - That only a grant uses up an idempotency key, and that refusals don't fill memory.
 - Which later months a new or canceled plan reaches, and which of them start afresh.
-- That no reply tells an outsider the other teams' names, what a team has spent of its guarantee
-  that day, or what it borrowed in an earlier month. An `outlook` does reflect what other teams have
-  released and borrowed this month, and whether their requests hold shares, which depends on what
-  their department and the company have used.
+- That no reply tells an outsider the other teams' names, what a team has spent or leased of its
+  guarantee that day, or what it borrowed in an earlier month. An `outlook` does reflect what other
+  teams have released and borrowed this month, and whether their requests hold shares, which depends
+  on what their department and the company have used.
 
-The limit on idempotency keys isn't tested.
+The limit on idempotency keys isn't tested. What leases cost in memory, and settling once it's full,
+were only tried by hand.

@@ -56,7 +56,7 @@ data LedgerChange {
   // If the month has no rows yet, the departments that its plan opens with.
   opening: List<Department>,
 
-  // The administrator may start a month afresh until something has been spent in it.
+  // The administrator may start a month afresh while nothing is spent or leased in it.
   may_restart: Bool,
 }
 
