@@ -330,12 +330,15 @@ pub fn Department.begin_day(edit self, release: Release, day: MonthDay) -> Units
   expired
 }
 
-// Whether each team of `earlier` is still here, with the same usage and no less protected.
+// Whether each team of `earlier` is still here, with the same usage and no less protected. The most
+// that it may have protected rises only with its guarantee.
 pub spec fn Department.honors(self, earlier: Department) -> Bool {
   @teams.size >= earlier.teams.size and every at, team in earlier.teams {
     @teams[at].plan.name == team.plan.name
       and @teams[at].used() == team.used()
       and @teams[at].protected >= team.protected
+      and @teams[at].most_protected() - team.most_protected()
+        == @teams[at].plan.guarantee - team.plan.guarantee
   }
 }
 
