@@ -1,15 +1,12 @@
 # Notes
 
 ## Open questions
-- **Should own units that come back on the day of their grant be capped too?** The ticket on leases
-  caps them only after a midnight, but that can break rule 11. Under README.md's plan, search leases
-  1,500 on March 8 and its other 1,380 on March 9, and then settles both for 0, oldest first. It
-  would have 2,880 protected, where the cap is 2,760. For now rule 11 wins, and the other 120 are
-  released. A guarantee that's whole until midnight still comes back whole. So does a reserve,
-  which isn't one team's protection, and may then be above its cap until midnight.
-- **Should a team's settled leases be limited?** Only open ones are. A lease that's settled for 0
-  costs no units, and is remembered for three days, so one application can fill the server's memory.
-  Other teams may then get 507, despite rule 1. For now README.md warns of it.
+- **What should happen to an overrun that there's no room for?** The ticket on overruns allows any
+  cost up to a tenth above the lease, but that can break rules 1, 4 and 5. Under README.md's plan,
+  search leases 4,300 on March 3, which leaves nothing that isn't protected for another team. A cost
+  of 4,301 would take a protected unit, or pass the pool. A ceiling can be in the way too. For now
+  those rules win: the settlement gets 409 `over_lease`, as it did before, and the lease stays open
+  to be settled for less. So the accounts can still miss units that were really used.
 
 ## Rules that must always hold
 1. Nobody else can take the part of my guarantee that's still protected, and I can always spend it.
@@ -29,6 +26,9 @@
     schedule allows.
 12. Returned units that were protected, or in the reserve, when I leased them leave my department
     only after being on offer there for `sibling_days`.
+13. No lease is ever charged more than a tenth above its units.
+14. An overrun is charged once, and only to my team, whatever is retried, arrives together or spans
+    a crash.
 
 ## Other rules
 - Guarantees are released evenly, so a team that does all its work in a month's last days finds most
@@ -74,6 +74,12 @@
   `too_many_leases` comes before the decision, so it holds no share.
 - When a lease from an earlier day is settled, today's cap is that of the guarantee as it now
   stands, even if it was raised today. What's already protected above that cap stays protected.
-- A lease's day is the one that its month's accounts had reached, if the clock was set back.
+- Own units that come back on the day of their grant are capped too, and the rest are released. A
+  guarantee that's whole until midnight still comes back whole. So does a reserve, which isn't one
+  team's protection, and may then be above its cap until midnight.
+- A lease's day, and a settlement's, is the one that its month's accounts had reached, if the clock
+  was set back.
+- A lease counts toward its team's 1,000,000, whatever its month, until its row is removed. That's
+  usually moments after it's forgotten.
 - A lease that was granted while the clock was wrongly in a later month belongs to that month. Until
   then it isn't listed or counted as open, and settling it gets 409 `month_not_begun`.
