@@ -3,6 +3,7 @@ import ./plan { DepartmentPlan, Plan, Release }
 import ./samples { department_plan, team_plan }
 
 pub type Small = Int where 0 <= it <= 60
+pub type Overrun = Int where 1 <= it <= 8
 pub type FewDays = Int where 1 <= it <= 6
 
 // Chooses one of the teams or departments that there are, by counting round them.

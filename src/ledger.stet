@@ -260,25 +260,46 @@ spec fn Ledger.differs_only_at(self, earlier: Ledger, seat: Seat) -> Bool {
     and every at, team in before.teams { at == seat.team or after.teams[at] == team }
 }
 
-// Charges a team the real cost of a grant that it was charged in full, and sends the rest back to
-// where it came from. Returns what paid the cost.
+// The highest cost that a grant could be settled for. Held shares don't limit it, but ceilings do,
+// and so does what's protected for other teams or on offer in other departments.
+pub fn Ledger.most_payable(self, seat: Seat, grant: Grant) -> Int {
+  require @has(seat)
+
+  department = @departments[seat.department]
+  team = @team(seat)
+  offered = department.spare() + min(@company.surplus, department.room())
+  grant.from.total() + team.protected + min(offered, team.room())
+}
+
+// Charges a team the real cost of a grant that it was charged in full. It sends the rest back to
+// where it came from, or borrows what's still unpaid. Returns what paid the cost.
 pub fn Ledger.settle(edit self, seat: Seat, grant: Grant, cost: Units) -> Sources {
-  require @has(seat), cost <= grant.from.total()
+  require @has(seat), cost <= @most_payable(seat, grant)
 
   // No other team's account is touched, and nor is anything that another department holds.
   claim @differs_only_at(old self, seat)
 
-  // Usage falls by exactly the grant less its cost, and no held share starts or ends.
+  // Usage changes by exactly the cost less the grant, and no held share starts or ends.
   spec team = (old self).team(seat)
   claim result.total() == cost and @team(seat).used() == team.used() - (grant.from.total() - cost)
   claim @team(seat).days_of_hold() == team.days_of_hold()
 
+  // What the grant and the team's protected units don't cover is newly borrowed: from the
+  // department's released units, then its reserve, and only then the company's.
+  spec home = (old @departments)[seat.department]
+  spec unpaid = max(cost - grant.from.total() - team.protected, 0)
+  spec new_released = min(unpaid, home.surplus)
+  spec new_reserve = min(unpaid - new_released, home.reserve)
+  spec new_company = unpaid - new_released - new_reserve
+
   // Each source only pays once those before it have paid all that they can.
   claim result.own == min(cost, grant.from.own + team.protected)
-  claim result.released <= grant.from.released and result.reserve <= grant.from.reserve
-  claim result.company <= grant.from.company
-  claim result.reserve + result.company == 0 or result.released == grant.from.released
-  claim result.company == 0 or result.reserve == grant.from.reserve
+  claim result.released <= grant.from.released + new_released
+  claim result.reserve <= grant.from.reserve + new_reserve
+  claim result.company <= grant.from.company + new_company
+  claim result.reserve + result.company == 0
+    or result.released == grant.from.released + new_released
+  claim result.company == 0 or result.reserve == grant.from.reserve + new_reserve
 
   // Own units are protected again as far as the schedule allows, and no further.
   spec company = old @company
@@ -294,7 +315,6 @@ pub fn Ledger.settle(edit self, seat: Seat, grant: Grant, cost: Units) -> Source
   claim @team(seat).protected == protected
 
   // So is the reserve, which only has a cap after a midnight.
-  spec home = (old @departments)[seat.department]
   spec reserve_cap = schedule.scheduled_cap(home.unassigned(), company.release, company.day)
   spec reserve_left = home.reserve + grant.from.reserve - result.reserve
   spec reserve = if is_todays {
@@ -307,7 +327,7 @@ pub fn Ledger.settle(edit self, seat: Seat, grant: Grant, cost: Units) -> Source
 
   // What doesn't fit is on offer in the department, and on record as released today.
   spec unprotected = own_left - protected + reserve_left - reserve
-  claim @departments[seat.department].surplus >= home.surplus + unprotected
+  claim @departments[seat.department].surplus >= home.surplus + unprotected - new_released
   claim @departments[seat.department].has_released_today(home, unprotected)
 
   // The company gets its own units, and otherwise only offers beyond the last `sibling_days` of
@@ -317,16 +337,25 @@ pub fn Ledger.settle(edit self, seat: Seat, grant: Grant, cost: Units) -> Source
   spec excess = max(offered - max(recent, home.surplus), 0)
   claim @company.surplus == company.surplus + grant.from.company - result.company + excess
 
-  // Only what was borrowed today is taken off the team's share of today.
-  spec borrowed_back = if is_todays { grant.from.borrowed() - result.borrowed() } else { 0 }
-  claim @team(seat).as_borrower().taken == team.as_borrower().taken - borrowed_back
+  // What's newly borrowed counts against the team's share of today, and only what was borrowed
+  // today is taken off it.
+  spec borrowed_back = if is_todays {
+    grant.from.borrowed() + unpaid - result.borrowed()
+  } else {
+    0
+  }
+
+  claim @team(seat).as_borrower().taken == team.as_borrower().taken + unpaid - borrowed_back
 
   drawn = grant.from
-  paid = Sources.in_order(cost, drawn.own + @team(seat).protected, drawn.released, drawn.reserve)
+  covered = min(cost, drawn.total() + @team(seat).protected)
+  paid = Sources.in_order(covered, drawn.own + @team(seat).protected, drawn.released, drawn.reserve)
   to_company =
     @departments[seat.department].settle(seat.team, grant, paid, @company.release, @company.day)
-  @company.surplus += to_company
-  paid
+  borrowed = @departments[seat.department].sources_for(seat.team, cost - covered)
+  @departments[seat.department].charge(seat.team, borrowed)
+  @company.surplus += to_company - borrowed.company
+  paid.plus(borrowed)
 }
 
 // Whether every team of `earlier` has the same usage here, and no team or reserve has lost more

@@ -507,3 +507,29 @@ test "only units that come back on the day of their grant are taken off that day
   expect ledger.outlook("search") == (500, :company_share)
   expect ledger.outlook("billing") == (500, :company_share)
 }
+
+test "an overrun borrows the department's released units, then its reserve, then the company's" {
+  product = department_plan("product", 3100, [team_plan("search", 0)])
+  var ledger = in_march(Plan { ..tight_plan(), pool: 9000, departments: [product] })
+  lease = ledger.lease("search", 50)
+  ledger.advance_to(2)
+  expect (ledger.departments[0].surplus, ledger.departments[0].reserve) == (50, 3000)
+
+  (cost, paid) = each(
+    (90, Sources { released: 40, reserve: 50 }),
+    (110, Sources { released: 50, reserve: 60 }),
+    (3110, Sources { released: 50, reserve: 3050, company: 10 }),
+  )
+  expect ledger.pays("search", lease, cost) == paid and ledger.used() == cost
+}
+
+test "an overrun takes a held share, and counts against the shares of its own day" {
+  var ledger = in_march(with_unit_set_aside(two_borrowers(each(true, false))))
+  lease = ledger.lease("search", 200)
+  expect not ledger.grants("mobile", 201)
+
+  ledger.advance_to(2)
+  expect ledger.grants("search", 90) and ledger.outlook("search").0 == 10
+  expect ledger.pays("search", lease, 220) == Sources { company: 220 }
+  expect ledger.outlook("search").0 == 0 and ledger.outlook("mobile").0 == 90
+}

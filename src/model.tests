@@ -1,6 +1,8 @@
 // Runs generated months on a Ledger and on a plain model that follows README.md. The model tracks
 // each released or borrowed unit by its date, and calls none of the ledger's arithmetic.
-import ./drafts { department_name, Draft, Edits, FewDays, Pick, Small, team_name, Terms, World }
+import ./drafts {
+  department_name, Draft, Edits, FewDays, Overrun, Pick, Small, team_name, Terms, World,
+}
 import ./ledger { Ledger, Limit, Seat }
 import ./plan { Conflict, Plan }
 import ./safeguards { no_refund, Refund, Span }
@@ -200,7 +202,7 @@ pub fn Model.outlook(self, d: Int, t: Int) -> (Int, Limit) {
   (@departments[d].teams[t].protected + borrowable, limit)
 }
 
-fn Model.most_possible(self, d: Int, t: Int) -> Int {
+pub fn Model.most_possible(self, d: Int, t: Int) -> Int {
   var trial = copy self, units = 0
   while trial.take_one(d, t) is not none { units += 1 }
   units
@@ -247,15 +249,14 @@ pub fn counted(units: [Source]) -> Sources {
   }
 }
 
-// Pays for one unit of the cost at a time, and gives back the units that are left.
+// Pays for one unit of the cost at a time, and gives back the units that are left. Once the grant's
+// have run out, it takes any that the team may have.
 pub fn Model.settle(edit self, grant: ModelGrant, cost: Int) -> Sources {
   var left = copy grant.units, paid = List<Source>()
-  edit team = @departments[grant.d].teams[grant.t]
   for _ in 0..cost {
-    if left[0] is not :own and team.protected > 0 {
-      team.protected -= 1
-      team.own += 1
-      paid.push(:own)
+    has_protected = @departments[grant.d].teams[grant.t].protected > 0
+    if left.is_empty() or (left[0] is not :own and has_protected) {
+      paid.push(@take_one(grant.d, grant.t) else panic("there's no room for that cost"))
     } else {
       paid.push(left.remove(0))
     }
@@ -402,9 +403,15 @@ fn ask_for_all(edit ledger: Ledger, edit model: Model, d: Int, t: Int) -> ModelG
   ask(edit ledger, edit model, d, t, ledger.allowance(seat_of(ledger, d, t)).total())
 }
 
-fn settle(edit ledger: Ledger, edit model: Model, lease: ModelGrant, cost: Int) -> Refund {
+// Returns none if there's no room for the cost.
+fn settle(edit ledger: Ledger, edit model: Model, lease: ModelGrant, cost: Int) -> Refund? {
+  seat = seat_of(ledger, lease.d, lease.t)
   grant = Grant { day: lease.day, from: counted(lease.units) }
-  paid = ledger.settle(seat_of(ledger, lease.d, lease.t), grant, cost)
+  most = lease.units.size + model.most_possible(lease.d, lease.t)
+  expect ledger.most_payable(seat, grant) == most
+  if cost > most { return none }
+
+  paid = ledger.settle(seat, grant, cost)
   expect paid == model.settle(lease, cost)
   Refund.of(team_name(lease.d, lease.t), grant.from, paid)
 }
@@ -464,6 +471,7 @@ type Step =
   | ask(Pick, Small)
   | ask_for_all(Pick)
   | settle(Pick, Small)
+  | overrun(Pick, Overrun)
   | wait(FewDays)
   | revise(Edits)
 
@@ -476,7 +484,13 @@ test "the ledger agrees with a model that tracks every unit" (
   run_both(world, days, opens_late, steps)
 }
 
-data BusyDay { units: Small, rival: Pick, edits: Edits, settled: [(Pick, Small?); 3] }
+data BusyDay {
+  units: Small,
+  rival: Pick,
+  edits: Edits,
+  settled: [(Pick, Small?); 3],
+  overrun: (Pick, Overrun)?,
+}
 
 // Steps that are drawn one by one seldom have several of a team's leases open across a midnight.
 test "it also agrees when leases overlap every day" (
@@ -495,6 +509,7 @@ test "it also agrees when leases overlap every day" (
       :revise(day.edits),
     ])
     for (pick, cost) in day.settled { steps.push(:settle(pick, cost else 0)) }
+    if day.overrun is some((pick, units)) { steps.push(:overrun(pick, units)) }
   }
 
   run_both(world, 31, opens_late, steps)
@@ -517,6 +532,14 @@ fn run_both(world: World, days: MonthLength, opens_late: OpeningDay?, steps: [St
       :settle(pick, cost) => if not leases.is_empty() {
         lease = leases.remove(pick % leases.size)
         refund = settle(edit ledger, edit model, lease, cost % (lease.units.size + 1))
+          else panic("a cost within the lease was refused")
+      }
+      :overrun(pick, units) => if not leases.is_empty() {
+        lease = leases[pick % leases.size]
+        if settle(edit ledger, edit model, lease, lease.units.size + units) is some(made) {
+          refund = made
+          leases.remove(pick % leases.size)
+        }
       }
       :wait(waited) => {
         day = min(model.day + waited, days)
@@ -578,6 +601,12 @@ test "nothing overflows in a month of the largest amounts" (world: World, steps:
       :settle(pick, cost) => if not leases.is_empty() {
         (seat, grant) = leases.remove(pick % leases.size)
         paid = ledger.settle(seat, grant, min(cost * factor, grant.from.total()))
+        refund = Refund.of(ledger.team(seat).plan.name, grant.from, paid)
+      }
+      :overrun(pick, units) => if not leases.is_empty() {
+        (seat, grant) = leases.remove(pick % leases.size)
+        cost = min(grant.from.total() + units * factor, ledger.most_payable(seat, grant))
+        paid = ledger.settle(seat, grant, cost)
         refund = Refund.of(ledger.team(seat).plan.name, grant.from, paid)
       }
       :wait(days) => ledger.advance_to(min(ledger.company.day.number + days, 31))

@@ -23,7 +23,8 @@ fn Span.left_with(self, back: Int, protected: Units, guarantee: Units) -> Int {
 }
 
 // How much less a team is charged from each source, if a write settles one of its leases. `own` is
-// negative if its protected units pay for what it had borrowed.
+// negative if its protected units pay for what it had borrowed, and any of them may be in an
+// overrun.
 pub data Refund {
   team: Text = "",
   own: Int = 0,

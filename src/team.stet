@@ -49,6 +49,15 @@ pub fn Sources.borrowed(self) -> Int { @department() + @company }
 
 pub fn Sources.total(self) -> Int { @own + @borrowed() }
 
+pub fn Sources.plus(self, other: Sources) -> Sources {
+  Sources {
+    own: @own + other.own,
+    released: @released + other.released,
+    reserve: @reserve + other.reserve,
+    company: @company + other.company,
+  }
+}
+
 // Units that were granted on some day of the ledger's month.
 pub data Grant { day: Day, from: Sources }
 
