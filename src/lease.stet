@@ -24,6 +24,9 @@ pub fn expiry_for(now: Moment) -> Moment {
 
 pub fn Lease.units(self) -> Int { @grant.from.total() }
 
+// The highest cost that it may be settled for.
+pub fn Lease.max_cost(self) -> Int { @units() + @units() / 10 }
+
 // What the lease adds to its team's usage.
 pub fn Lease.charged(self) -> Int { @paid?.total() else @units() }
 
@@ -32,11 +35,12 @@ pub fn Lease.forgotten_at(self) -> Moment { @expires_at + 24h }
 pub fn Lease.is_forgotten(self, now: Moment) -> Bool { now >= @forgotten_at() }
 
 // Why a lease can't be settled.
-pub table Refusal | message: Str {
-  already_settled | "That lease was settled for another cost."
-  lease_expired   | "That lease has expired, and stays charged in full."
-  month_not_begun | "That lease was granted while the clock was in a later month."
-  over_lease      | "The cost is more than the lease."
+pub table Refusal | code: Str         | message: Str {
+  already_settled | "already_settled" | "That lease was settled for another cost."
+  lease_expired   | "lease_expired"   | "That lease has expired, and stays charged in full."
+  month_not_begun | "month_not_begun" | "That lease was granted while the clock was in a later month."
+  over_lease      | "over_lease"      | "The cost is more than a tenth above the lease."
+  no_room         | "over_lease"      | "The overrun doesn't fit under a ceiling, or in what's left to borrow."
 }
 
 // Settling again for the same cost isn't refused, even after the lease would have expired.
@@ -47,7 +51,7 @@ pub fn Lease.refusal(self, cost: Units, now: Moment) -> Refusal? {
 
   if now >= @expires_at { return :lease_expired }
   if time.date(now).year_month() != @month { return :month_not_begun }
-  if cost > @units() { :over_lease } else { none }
+  if cost > @max_cost() { :over_lease } else { none }
 }
 
 test "a lease expires on a whole second, after 48 hours or with its month" {

@@ -39,7 +39,7 @@ pub fn lease_list(state: State, caller: SignedIn<Text>, team: Str, now: Moment) 
 }
 
 data Cost is Json { units: Units }
-data Settlement is Json { units: Int, returned: Int, from: SourcesView }
+data Settlement is Json { units: Int, returned: Int, overrun: Int?, from: SourcesView }
 data RefusalView is Json { error: Text, message: Text }
 
 // The lease itself remembers its answer, for all of the team's applications. So this is a `change`,
@@ -50,7 +50,7 @@ fn settle(caller: SignedIn<Text>, team: Name, id: Str, cost: Cost) -> Response {
     settle_lease(edit state, tx, team, id, cost.units)
   }) catch Refusal(refusal) {
     return http.json(409, json.encode(RefusalView {
-      error: refusal.name,
+      error: refusal.code,
       message: refusal.message,
     }))
   }
@@ -99,6 +99,8 @@ fn settle_lease(edit state: State, tx: Tx, team: Str, id: Str, cost: Units) -> S
   today = time.date(tx.now)
   var ledger = state.ledger_on(today) else panic("an open lease's month has no accounts")
   seat = ledger.find(permit.team) else panic("an open lease's team has no account")
+  if cost > ledger.most_payable(seat, lease.grant) { fail Refusal.no_room }
+
   paid = ledger.settle(seat, lease.grant, cost)
   state.save_ledger(today.year_month(), ledger)
   state.leases.put(key, Lease { ..lease, paid })
@@ -106,9 +108,11 @@ fn settle_lease(edit state: State, tx: Tx, team: Str, id: Str, cost: Units) -> S
 }
 
 fn settlement_of(lease: Lease, paid: Sources) -> Settlement {
+  overrun = paid.total() - lease.units()
   Settlement {
     units: paid.total(),
-    returned: lease.units() - paid.total(),
+    returned: max(-overrun, 0),
+    overrun: if overrun > 0 { overrun } else { none },
     from: reports.sources_view(paid),
   }
 }

@@ -951,7 +951,7 @@ test "a lease expires after 48 hours or with its month, and is forgotten a day l
 test "only a team's applications lease and settle, and those who see its account can list" {
   with_search_on(1, app => {
     (grant, mobile) = (lease(app, 100), app_of("mobile"))
-    expect is_conflict(settle(app, grant, 101), "over_lease")
+    expect is_conflict(settle(app, grant, 111), "over_lease")
     expect settle(app, grant, -1).status() == 400 and lease(app, 0).status() == 400
     for client in [lead_of("search"), admin()] {
       expect client.get("/teams/search/leases").text_at("leases.0.id") == grant.text_at("id")
@@ -1082,6 +1082,132 @@ test "a lease that's granted while the clock is in a later month waits for that 
 
     move_clock(day * 31)
     expect settle(app, grant, 30).status() == 200 and used_and_leased() == (30, 0)
+  })
+}
+
+test "an overrun is charged once, and its answer is repeated" {
+  with_search_on(3, app => {
+    grant = lease(app, 1000)
+    answer = settle(app, grant, 1100)
+    expect answer.body
+      == `{"units":1100,"returned":0,"overrun":100,"from":{"own":1100,"department":0,"company":0}}`
+
+    kill()
+    start([])
+    expect settle(app_of("search"), grant, 1100).body == answer.body
+    expect is_conflict(settle(app, grant, 1000), "already_settled")
+    expect used_and_leased() == (1100, 0) and unspent() == (1900, 0)
+  })
+}
+
+test "a cost may be a tenth above its lease, rounded down" {
+  with_search_on(1, app => {
+    grant = lease(app, 109)
+    expect is_conflict(settle(app, grant, 120), "over_lease")
+    expect listed_ids() == [grant.text_at("id")]
+    expect settle(app, grant, 119).int_at("overrun") == 10
+
+    small = lease(app, 9)
+    expect is_conflict(settle(app, small, 10), "over_lease")
+    expect settle(app, small, 9).body
+      == `{"units":9,"returned":0,"from":{"own":9,"department":0,"company":0}}`
+
+    expect settle(app, lease(app, 100), 101).int_at("overrun") == 1
+    expect used_and_leased() == (229, 0)
+  })
+}
+
+test "shares that are held for other teams don't stop an overrun" {
+  with_search_on(1, app => {
+    grant = lease(app, 3700)
+    expect sources_in(grant) == (3000, 300, 400) and is_refused(spend(app, "search", 300))
+
+    answer = settle(app, grant, 4000)
+    expect sources_in(answer) == (3000, 300, 700) and answer.int_at("overrun") == 300
+    expect used_and_leased() == (4000, 0)
+    expect admin().get("/company").int_at("departments.0.used") == 4000
+    expect company_surplus() == 300 and available_to("billing") == 3250
+  })
+}
+
+test "an overrun borrows from the department before the company" {
+  with_search_on(10, app => {
+    grant = lease(app, 3000)
+    expect sources_in(grant) == (2640, 360, 0)
+    expect sources_in(settle(app, grant, 3300)) == (2640, 660, 0)
+    expect product_spare() == 324 and company_surplus() == 1000
+  })
+}
+
+test "an overrun is paid from what's now protected, which can return what the lease borrowed" {
+  with_search_on(3, app => {
+    (first, second) = (lease(app, 3000), lease(app, 1000))
+    expect sources_in(second) == (0, 300, 700) and settle(app, first, 2400).status() == 200
+
+    answer = settle(app, second, 1100)
+    expect sources_in(answer) == (600, 300, 200)
+    expect (answer.int_at("returned"), answer.int_at("overrun")) == (0, 100)
+    expect used_and_leased() == (3500, 0) and unspent() == (0, 0) and company_surplus() == 800
+  })
+}
+
+test "an overrun holds no share" {
+  with_search_on(3, app => {
+    expect sources_in(settle(app, lease(app, 3000), 3300)) == (3000, 300, 0)
+    expect available_to("mobile") == 3700
+  })
+}
+
+test "an overrun ends no hold, and counts against the shares of the day of its settlement" {
+  with_search_on(3, app => {
+    grant = lease(app, 3300)
+    move_clock(day)
+    expect sources_in(settle(app, grant, 3600)) == (3000, 300, 300)
+    expect company_surplus() == 700 and available_to("mobile") == 3033
+  })
+}
+
+test "an expired lease takes no overrun" {
+  with_search_on(3, app => {
+    grant = lease(app, 100)
+    move_clock(day * 2)
+    expect is_conflict(settle(app, grant, 105), "lease_expired") and used_and_leased() == (100, 0)
+  })
+}
+
+test "an overrun passes no ceiling, and takes nothing that's protected for another team" {
+  with_search_on(1, app => {
+    (plan, most) = each(
+      (example_plan.replace(`8000,"weight":2`, `4100,"weight":2`), 4100),
+      (example_plan.replace("9000", "6900"), 4200),
+      (copy example_plan, 4300),
+    )
+    expect set_plan(plan).status() == 204
+    move_clock(day * 2)
+    grant = lease(app, 4000)
+
+    before = admin().get("/company").body
+    refusal = settle(app, grant, most + 1)
+    expect is_conflict(refusal, "over_lease") and refusal.contains("doesn't fit")
+    expect admin().get("/company").body == before and listed_ids() == [grant.text_at("id")]
+
+    expect sources_in(settle(app, grant, most)) == (3000, 300, most - 3300)
+    for (team, protected) in [("mobile", 2700), ("billing", 3000)] {
+      expect is_granted(spend(app_of(team), team, protected))
+    }
+  })
+}
+
+test "an overrun takes nothing that's still on offer in another department" {
+  with_search_on(10, app => {
+    grant = lease(app, available_to("search"))
+    most = grant.int_at("units")
+    expect company_surplus() == 0 and admin().get("/company").int_at("departments.1.spare") == 360
+    expect is_conflict(settle(app, grant, most + 1), "over_lease")
+
+    // By tomorrow, mobile and finance have let more go.
+    move_clock(day)
+    expect sources_in(settle(app, grant, most + 228)) == (2640, 984 + 108, 1000 + 120)
   })
 }
 
@@ -1262,6 +1388,7 @@ fn lease_from_both(edit model: Model, d: Int, t: Int, units: Int, now: Int) -> H
 fn HeldLease.settle_both(edit self, edit model: Model, cost: Int, now: Int) {
   team = team_name(@grant.d, @grant.t)
   reply = settle(app_of(team), @reply, cost, team)
+  overrun = cost - @grant.units.size
   if now >= @expiry + 2 {
     expect reply.status() == 404
   } else if @answer is some((first_cost, body)) {
@@ -1272,10 +1399,16 @@ fn HeldLease.settle_both(edit self, edit model: Model, cost: Int, now: Int) {
     }
   } else if now >= @expiry {
     expect is_conflict(reply, "lease_expired")
-  } else if cost > @grant.units.size {
+  } else if overrun * 10 > @grant.units.size or overrun > model.most_possible(@grant.d, @grant.t) {
     expect is_conflict(reply, "over_lease")
   } else {
-    expect (reply.int_at("units"), reply.int_at("returned")) == (cost, @grant.units.size - cost)
+    expect (reply.int_at("units"), reply.int_at("returned")) == (cost, max(-overrun, 0))
+    expect if overrun > 0 {
+      reply.int_at("overrun") == overrun
+    } else {
+      not reply.contains("overrun")
+    }
+
     expect sources_in(reply) == shown(model.settle(@grant, cost))
     @answer = (cost, reply.body)
   }

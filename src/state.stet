@@ -277,7 +277,9 @@ fn may_change_lease(is_its_team: Bool, old_lease: Lease?, new_lease: Lease?, now
   if not is_its_team or lease.month != month_of(now) { return false }
 
   was = old_lease else return lease.paid is none
-  was == Lease { ..lease, paid: none } and now < was.expires_at and lease.charged() <= was.units()
+  was == Lease { ..lease, paid: none }
+    and now < was.expires_at
+    and lease.charged() * 10 <= was.units() * 11
 }
 
 // A team that has spent anything keeps its place in its department's row.

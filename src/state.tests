@@ -440,7 +440,7 @@ test "only its team takes or settles a lease, once and in time, and it's remembe
   expect breaks("in time", before, "app", 7, state => settle(edit state, 7, 0))
   for changed in [
     Lease { ..lease_of(before), expires_at: on(9).start_of_day() },
-    Lease { ..lease_of(before), paid: Sources { own: 6401 } },
+    Lease { ..lease_of(before), paid: Sources { own: 7041 } },
   ] {
     expect breaks("settles", before, "app", 5, state => state.leases.put(lease_key, changed))
   }
