@@ -10,7 +10,7 @@ import server/scenarios {
   wait,
 }
 import server/two_worlds
-import ./drafts { Edits, FewDays, Pick, Small, team_name, World }
+import ./drafts { Edits, FewDays, Overrun, Pick, Small, team_name, World }
 import ./model { counted, Model, ModelGrant }
 import ./plan { Plan }
 import ./samples
@@ -1211,6 +1211,51 @@ test "an overrun takes nothing that's still on offer in another department" {
   })
 }
 
+test "whatever fails, overruns that arrive together are charged once, and only to their team" {
+  with_search_on(3, app => {
+    (grant, apps, costs) = (lease(app, 3200), [app, app_of("search"), app], [3500, 3500, 3400])
+    replies = simulate(() => tasks.map_index(3, at => settle(apps[at], grant, costs[at])))
+    power_loss()
+    start([])
+
+    (used, leased) = used_and_leased()
+    expect (used, leased) is (3200, 3200) | (3500, 0) | (3400, 0)
+    for at, reply in replies {
+      if reply.end is :status(200) {
+        expect used == costs[at] and settle(app, grant, costs[at]).body == reply.body
+      } else if reply.end is :status(409) {
+        expect used == 3500 + 3400 - costs[at]
+      }
+    }
+
+    cost = if used == 3400 { 3400 } else { 3500 }
+    expect sources_in(settle(app, grant, cost)) == (3000, 300, cost - 3300)
+    expect used_and_leased() == (cost, 0) and admin().get("/company").int_at("used") == cost
+  })
+}
+
+test "of two overruns and a spend that race for the last of the surplus, only one gets it" {
+  with_search_on(3, app => {
+    (billing, mobile) = (app_of("billing"), app_of("mobile"))
+    expect is_granted(spend(mobile, "mobile", 2700))
+    (ours, theirs) = (lease(app, 3300), lease(billing, 3000, "billing"))
+    expect set_plan(example_plan.replace("10000", "9300")).status() == 204
+
+    // By then, nobody's share is held.
+    move_clock(47h)
+    replies = simulate(only: [], () => tasks.map_index(3, at => match at {
+      0 => settle(app, ours, 3500)
+      1 => settle(billing, theirs, 3200, "billing")
+      else => spend(mobile, "mobile", 200)
+    }))
+
+    expect (replies[0].status(), replies[1].status(), is_granted(replies[2])) is (200, 409, false)
+      | (409, 200, false)
+      | (409, 409, true)
+    expect admin().get("/company").int_at("used") == 9200 and company_surplus() == 100
+  })
+}
+
 fn expect_reports_match(model: Model, month: YearMonth, is_over: Bool) {
   company = admin().get("/company?month={month}")
   expect company.int_at("pool") == model.draft.pool and company.int_at("used") == model.used()
@@ -1428,12 +1473,14 @@ fn expect_open_leases(model: Model, leases: [HeldLease], now: Int) {
 type HalfDays = Int where 0 <= it <= 4
 
 // A lease, for all that's available if it has no `units`, then a wait, and then two settlements.
+// An `overrun` is tried on the newest lease before those.
 data Shift {
   team: Pick,
   units: Small?,
   edits: Edits,
   waited: HalfDays,
   crashes: Bool,
+  overrun: Overrun?,
   settled: [(Pick, Small); 2],
 }
 
@@ -1468,6 +1515,11 @@ test "the server's leases agree with the model" (world: World, late: DaysLate, s
       if shift.crashes {
         kill()
         start([])
+      }
+
+      if shift.overrun is some(units) and not leases.is_empty() {
+        cost = leases[leases.size - 1].grant.units.size + units
+        leases[leases.size - 1].settle_both(edit model, cost, now)
       }
 
       for (pick, cost) in shift.settled {

@@ -523,3 +523,25 @@ test "returned units that no longer fit can't be dated before their return" {
     state.save_ledger(march, ledger_of(steady_state(has_spent: false), 4))
   })
 }
+
+test "an overrun is at most a tenth, and is charged as it's recorded" {
+  var before = steady_state(has_spent: false)
+  add_lease(edit before, 5, 3609)
+  day = each(5, 6)
+  expect is_allowed(before, "app", day, state => settle(edit state, day, 3969))
+  expect breaks("settles", before, "app", day, state => settle(edit state, day, 3970))
+
+  // This charges the overrun again, to search or to its sibling.
+  for seat in [search_seat, Seat { department: 0, team: 1 }] {
+    expect breaks("usage", before, "app", day, state => {
+      settle(edit state, day, 3610)
+      var ledger = ledger_of(state, day)
+      expect ledger.spend(seat, 1) is not none
+      state.save_ledger(march, ledger)
+    })
+  }
+
+  expect breaks("at its cost", before, "app", day, state => {
+    _ = state.leases.update(lease_key, lease => lease.paid = Sources { own: 3610 })
+  })
+}

@@ -30,12 +30,12 @@ fn largest_plan() -> Text {
 
 fn units_json(units: Int) -> Text { json.object().put("units", units).finish() }
 
-// Half of these leases borrow, and each is settled for a quarter of its units.
-fn lease_and_settle(edit server: exec.Child, admin: web.Client) {
+// Half of these leases borrow, and each is settled for this percentage of its units.
+fn lease_and_settle(edit server: exec.Child, admin: web.Client, number: Int, percent: Int) {
   // They would expire if the month ended during the run.
   if time.date(Clock.now() + 1m).month != time.date(Clock.now()).month { _ = tasks.sleep(1m) }
 
-  (team, units) = (name_of("team", 9998), team_guarantee * 2 / lease_count)
+  (team, units) = (name_of("team", number), team_guarantee * 2 / lease_count)
   key = admin.post_json<json.Tree>("/teams/{team}/keys", `{"role":"app"}`)
   app = client_with(key.at("token").text())
   timed("lease", () => {
@@ -55,14 +55,15 @@ fn lease_and_settle(edit server: exec.Child, admin: web.Client) {
   })
 
   if ids.size != lease_count { panic("a lease was lost") }
+  cost = units * percent / 100
   timed("settle", () => {
     _ = tasks.map(ids, max_tasks: 16, id => {
-      app.post_json<json.Tree>("/teams/{team}/leases/{id}/settle", units_json(units / 4))
+      app.post_json<json.Tree>("/teams/{team}/leases/{id}/settle", units_json(cost))
     })
   })
 
   report = app.get_json<json.Tree>("/teams/{team}")
-  if report.at("team").at("used").int() != team_guarantee / 2 or report.at("leased").int() != 0 {
+  if report.at("team").at("used").int() != cost * lease_count or report.at("leased").int() != 0 {
     panic("the usage isn't what the leases cost")
   }
 }
@@ -102,6 +103,7 @@ fn main() {
     })
   }
 
-  lease_and_settle(edit server, admin)
+  lease_and_settle(edit server, admin, 9998, percent: 25)
+  lease_and_settle(edit server, admin, 9997, percent: 110)
   if exec.stop(server, :term, 10s) is not :exited(0) { panic("the server didn't stop cleanly") }
 }
