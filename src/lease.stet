@@ -4,6 +4,7 @@ import ./plan { Units }
 import ./team { Grant, Sources }
 
 pub const max_open_leases = 1000
+pub const max_kept_leases = 1_000_000  // Open or closed.
 
 pub data Lease {
   month: YearMonth,

@@ -7,7 +7,7 @@ import server/http { Request, Response, SignedIn }
 import server/saved_state { Tx }
 import server/verbs { Verbs }
 import ./access { Admin }
-import ./lease { expiry_for, Lease, max_open_leases }
+import ./lease { expiry_for, Lease }
 import ./ledger { Ledger }
 import ./plan { Name, Units }
 import ./reports { CompanyReport, Outlook, SourcesView, TeamReport }
@@ -109,9 +109,7 @@ fn decide(edit state: State, edit tx: Tx, team: Str, units: Amount, kind: Kind) 
   today = time.date(tx.now)
   var ledger = error.found(state.ledger_on(today))
   seat = error.found(ledger.find(permit.team))
-  if kind is :lease and state.count_open_leases(permit.team, tx.now) >= max_open_leases {
-    fail error.conflict("The team has too many open leases.", code: "too_many_leases")
-  }
+  if kind is :lease { state.check_lease_limits(permit.team, tx.now) }
 
   sources = ledger.spend(seat, units)
   state.save_ledger(today.year_month(), ledger)

@@ -7,7 +7,7 @@ import server/saved_state { Tx }
 import server/store
 import ./access
 import ./department { Department }
-import ./lease { Lease }
+import ./lease { Lease, max_kept_leases, max_open_leases }
 import ./ledger { Company, Ledger }
 import ./plan { Conflict, Name, Plan, Release }
 import ./safeguards { no_refund, Refund, Span }
@@ -93,9 +93,20 @@ pub fn State.open_leases(self, team: Str, now: Moment) -> List<(LeaseKey, Lease)
 }
 
 // The same number as `open_leases` returns, without reading them.
-pub fn State.count_open_leases(self, team: Str, now: Moment) -> Size {
+fn State.count_open_leases(self, team: Str, now: Moment) -> Size {
   month = month_of(now)
   @leases.all_by(it => it.unsettled).under((team, month)).after((team, month, now)).count()
+}
+
+// Fails unless the team may have another lease. Only tests pass `max_kept`.
+pub fn State.check_lease_limits(self, team: Str, now: Moment, max_kept: Size = max_kept_leases) {
+  if @count_open_leases(team, now) >= max_open_leases {
+    fail error.conflict("The team has too many open leases.", code: "too_many_leases")
+  }
+
+  if @leases.count_under(team) >= max_kept {
+    fail error.conflict("The team has too many recent leases.", code: "too_many_leases")
+  }
 }
 
 // Whether the plans, the keys and every other month's accounts are as they were in `earlier`.

@@ -545,3 +545,23 @@ test "an overrun is at most a tenth, and is charged as it's recorded" {
     _ = state.leases.update(lease_key, lease => lease.paid = Sources { own: 3610 })
   })
 }
+
+// slow/kept_leases.stet tries the real limit.
+test "a team's kept leases are limited, whether they're open, settled or expired" {
+  var state = with_lease()
+  (open, now) = (lease_of(state), on(5).start_of_day())
+  state.leases.put(("search", "settled"), Lease { ..open, paid: Sources {} })
+  state.leases.put(("search", "expired"), Lease { ..open, month: february, expires_at: now })
+  for team in ["sea", "search-2"] { state.leases.put((team, "job"), open) }
+
+  state.check_lease_limits("search", now, max_kept: 4)
+  state.check_lease_limits("sea", now, max_kept: 2)
+  expect state.check_lease_limits("search", now, max_kept: 3) fails error.Error {
+    status: 409,
+    code: "too_many_leases",
+    ..,
+  }
+
+  state.leases.remove(("search", "expired"))
+  state.check_lease_limits("search", now, max_kept: 3)
+}
