@@ -65,7 +65,8 @@ fn settle_lease(edit state: State, tx: Tx, team: Str, id: Str, cost: Units) -> S
 
   claim state.differs_only_in(old state, month_of(tx.now))
 
-  // Units only come back for the team's own lease, while it's unsettled and in time.
+  // The accounts only change for the team's own lease, while it's unsettled and in time, and for a
+  // cost that's at most a tenth above it.
   spec stored = (old state).leases.row((team, id))
   claim Ledger.settle.calls.size <= 1
   claim before Ledger.settle(ledger, seat, grant, charged) {
@@ -76,6 +77,7 @@ fn settle_lease(edit state: State, tx: Tx, team: Str, id: Str, cost: Units) -> S
       and open.grant == grant
       and open.paid is none
       and tx.now < open.expires_at
+      and charged * 10 <= grant.from.total() * 11
   }
 
   // It's settled from then on, and settling it again changes nothing.
@@ -108,6 +110,9 @@ fn settle_lease(edit state: State, tx: Tx, team: Str, id: Str, cost: Units) -> S
 }
 
 fn settlement_of(lease: Lease, paid: Sources) -> Settlement {
+  claim result.units + result.returned == lease.units() + (result.overrun else 0)
+  claim if paid.total() > lease.units() { result.returned == 0 } else { result.overrun is none }
+
   overrun = paid.total() - lease.units()
   Settlement {
     units: paid.total(),

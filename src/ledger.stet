@@ -265,6 +265,17 @@ spec fn Ledger.differs_only_at(self, earlier: Ledger, seat: Seat) -> Bool {
 pub fn Ledger.most_payable(self, seat: Seat, grant: Grant) -> Int {
   require @has(seat)
 
+  // There's always room for the grant, and for whatever is protected for the team.
+  spec overrun = result - grant.from.total()
+  claim overrun >= @team(seat).protected
+
+  // One more unit would pass a ceiling, or be one that's set aside for somebody else.
+  spec home = @departments[seat.department]
+  spec for_siblings = home.protected - @team(seat).protected
+  claim @team(seat).used() + overrun == @team(seat).plan.ceiling
+    or home.used + overrun + for_siblings == home.ceiling
+    or overrun == @team(seat).protected + home.surplus + home.reserve + @company.surplus
+
   department = @departments[seat.department]
   team = @team(seat)
   offered = department.spare() + min(@company.surplus, department.room())
