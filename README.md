@@ -78,6 +78,16 @@ Run the job, and then settle that `id` for the real cost, which may be 0:
 Until they're returned, a lease's units count as spent in every rule and report. A team's report for
 this month has the total of its open leases as `leased`.
 
+**A cost may be up to a tenth more than the lease,** rounded down. The answer then has an `overrun`,
+and its `from` covers the whole cost. Had that job cost 3,700, it would be:
+
+    {"units":3700,"returned":0,"overrun":300,"from":{"own":3000,"department":300,"company":400}}
+
+The work is already done, so shares that are held for other teams don't stop an overrun, and it can
+take units that they were shown as `available`. But it never passes a ceiling, or takes what's
+protected for another team or still on offer in another department. If it would have to, it gets
+`over_lease`. Settle for less, since there's always room for the lease's own units.
+
 **Settle before `expires_at`,** which is 48 hours after the grant, or the end of its month if that's
 sooner. From then on the lease stays charged in full. Settling again for the same cost gets the
 first answer, under any of the team's `app` keys, and needs no `Idempotency-Key`. A day after
@@ -85,16 +95,17 @@ first answer, under any of the team's `app` keys, and needs no `Idempotency-Key`
 
 | 409 | Meaning |
 |-|-|
-| `too_many_leases` | The team already has 1,000 open leases |
-| `over_lease` | The cost is more than the lease, which stays open |
+| `too_many_leases` | The team already has 1,000 open leases, or 1,000,000 that are still kept, open or closed |
+| `over_lease` | The cost is more than a tenth above the lease, or there's no room for its overrun. The lease stays open |
 | `already_settled` | The lease was settled for another cost |
 | `lease_expired` | The lease wasn't settled in time |
 | `month_not_begun` | The lease was granted while the clock was wrongly in a later month |
 
 **Every lease is kept in memory until it's forgotten,** so for up to three days, even if it's settled
-at once. That takes about 170 MB for each million, besides their idempotency keys. Only open leases
-are limited, so one application can fill memory without using any units. Other teams may then get
-507, even for protected units, though settling has a small reserve to draw on.
+at once. That takes about 170 MB for each million, besides their idempotency keys. A team that has a
+million gets no more until some are forgotten, but can still spend and settle. Any team can get
+there without using any units, so allow that much memory for each one that might. If memory fills,
+other teams may get 507, even for protected units, though settling has a small reserve to draw on.
 
 **A team can keep units from its neighbors** with leases that it later settles for nothing. It pays
 nothing for that, and can lease them again. To find out who is, look at each team's `leased`.
@@ -111,7 +122,7 @@ nothing for that, and can lease them again. To find out who is, look at each tea
 | `DELETE /teams/:team/keys/:id` | administrator | Revokes a key |
 | `POST /teams/:team/spend` | the team's `app` keys | Asks for `units`, and charges them if they're granted |
 | `POST /teams/:team/leases` | the team's `app` keys | Asks for `units` as a lease |
-| `POST /teams/:team/leases/:id/settle` | the team's `app` keys | Closes a lease at a cost of `units`, and returns the rest |
+| `POST /teams/:team/leases/:id/settle` | the team's `app` keys | Closes a lease at a cost of `units`, and returns the rest or charges the overrun |
 | `GET /teams/:team/leases` | the team's keys, administrator | Lists the open leases, oldest first |
 | `GET /teams/:team` | the team's keys, administrator | Shows what it owns, what it has borrowed and what holds it back |
 | `GET /company` | administrator | Shows the accounts of every department and team |
@@ -147,6 +158,8 @@ Each month starts afresh, and days begin at midnight UTC.
    It neither ends nor lengthens an earlier hold.
 7. **A lease's cost is paid from** its own units, then whatever is now protected for the team, and
    then what it took from the department's released units, from the reserve and from the company.
+   Whatever is still unpaid is borrowed from those three in the same order, without regard to held
+   shares, and counts against the shares of the day of the settlement.
 8. **The rest goes back where it came from.** Own units are protected again, and the reserve's rejoin
    it. After a midnight, each is refilled no higher than today's cap, and what doesn't fit is
    released today. Even on the same day, a team never gets more protected than if it had been idle.
@@ -183,8 +196,13 @@ it, the call gets their 409 and changes nothing.
 - A spend leaves every other team's account, and every other department's, exactly as it was. A team
   can always spend what's protected for it, and is charged exactly what it's granted. It draws on
   its own units, then its department's released units and reserve, and only then the company's.
-- Settling lowers a team's usage by exactly the lease less its cost, and leaves every other team's
-  account, every other department's and every hold as it was. It pays the cost in the order above.
+- Settling changes a team's usage by exactly the cost less the lease, and leaves every other team's
+  account, every other department's and every hold as it was. It pays the cost in the order above,
+  and what's newly borrowed counts against the team's share of that day. That it also counts against
+  the department's is only tested.
+- The ledger always has room for a lease's own units. It has room for an overrun until that reaches
+  a ceiling, or has used up the team's protected units, its department's spare ones and the
+  company's surplus. That the route accepts every such cost within the tenth is only tested.
 - Settling refills a team's protection no higher than today's cap. For a lease from the same day,
   the limit is the cap as of last midnight, plus any guarantee that a plan has given it since. Own
   and reserve units that don't fit are put on offer in the department, as released today. The
@@ -216,8 +234,8 @@ it, the call gets their 409 and changes nothing.
 - No route lets anyone but the administrator change plans or keys, or changes a past month's plan or
   accounts.
 - No route lets anyone but a team's applications add or settle its leases. A stored lease is settled
-  at most once, before its `expires_at` and for no more than its units, and is kept for a day after
-  that time.
+  at most once, before its `expires_at` and for no more than a tenth above its units, and is kept
+  for a day after that time.
 - A spend, a lease or a settlement goes ahead only for one of the team's applications, and is put to
   that team's account. A settlement that's refused or repeated changes nothing.
 - `GET /teams/:team` and its list of leases give anyone but the team and the administrator a refusal
@@ -238,6 +256,7 @@ caller is only tested.
 - A month's accounts, if they had the terms of the plan that's shown for it, still do.
 - The stored accounts add up to the pool, and only a team's own applications add to its usage.
 - A lease is charged in full. Usage falls only in the write that settles one, by what that returns.
+  If that write has an overrun, it adds just that much to the team's usage, and none to another's.
 
 The administrator may start a month afresh while nothing is spent, which the first two allow.
 
@@ -245,12 +264,14 @@ The administrator may start a month afresh while nothing is spent, which the fir
 - The whole split by weight, that released units can be borrowed, and which plans are accepted.
   Generated months, with late starts, new plans and leases, are compared with a model that tracks
   every unit, both on the ledger and through the server.
-- That what a team is shown stays there for it that day, give or take a tie, until someone new asks.
+- That what a team is shown stays there for it that day, give or take a tie, until someone new asks
+  or an overrun is charged.
 - That nothing overflows at the largest amounts, and that the checks above allow honest writes.
 - The calendar, signing in, and loading and storing a ledger.
-- That grants, settlements and held shares survive crashes, retries and simultaneous requests.
-- That an open lease can always be settled, when it expires, which are listed, the limit of 1,000,
-  and that old ones are removed.
+- That grants, settlements, overruns and held shares survive crashes, retries and simultaneous
+  requests.
+- That an open lease can always be settled for up to its units, when it expires, which are listed,
+  the limits on how many a team has, and that old ones are removed.
 - That only a grant uses up an idempotency key, and that refusals don't fill memory.
 - Which later months a new or canceled plan reaches, and which of them start afresh.
 - That no reply tells an outsider the other teams' names, what a team has spent or leased of its
@@ -260,3 +281,9 @@ The administrator may start a month afresh while nothing is spent, which the fir
 
 The limit on idempotency keys isn't tested. What leases cost in memory, and settling once it's full,
 were only tried by hand.
+
+`stet test` tries the limit on kept leases with a small number. Reaching 1,000,000 through the built
+server takes a few minutes, so that has a script of its own:
+
+    stet build
+    DATA=$(mktemp -d) PROGRAM=tmp/main PORT=8391 URL=http://127.0.0.1:8391 stet run slow/kept_leases.stet
