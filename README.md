@@ -192,52 +192,56 @@ it, the call gets their 409 and changes nothing.
 
 ## How it's checked
 
-**Proved** of the ledger, for every plan, in calls that don't panic:
-- A spend leaves every other team's account, and every other department's, exactly as it was. A team
-  can always spend what's protected for it, and is charged exactly what it's granted. It draws on
-  its own units, then its department's released units and reserve, and only then the company's.
-- Settling changes a team's usage by exactly the cost less the lease, and leaves every other team's
-  account, every other department's and every hold as it was. It pays the cost in the order above,
-  and what's newly borrowed counts against the team's share of that day. That it also counts against
-  the department's is only tested.
-- The ledger always has room for a lease's own units. It has room for an overrun until that reaches
-  a ceiling, or has used up the team's protected units, its department's spare ones and the
-  company's surplus. That the route accepts every such cost within the tenth is only tested.
-- Settling refills a team's protection no higher than today's cap. For a lease from the same day,
-  the limit is the cap as of last midnight, plus any guarantee that a plan has given it since. Own
-  and reserve units that don't fit are put on offer in the department, as released today. The
-  company gets only its own units, and offers beyond the last `sibling_days` of releases.
+**Proved** of the *ledger*, which is the code that keeps a month's accounts. These hold for every
+plan, in calls that don't panic. That the routes save what the ledger decided, and show it correctly
+in their replies, is only tested.
+- A team can always spend what's protected for it, and is charged exactly what it's granted. It
+  draws on its own units, then its department's released units and reserve, and only then the
+  company's.
+- Spending or settling leaves every other team's account, and every other department's, as it was.
+- Settling changes a team's usage by exactly the cost less the lease, pays the cost in the order of
+  rule 7, and starts or ends no hold. What's newly borrowed counts against the team's share of that
+  day. That it also counts against the department's is only tested.
+- There's always room for a cost that's no more than its lease. There's room for an overrun until it
+  has used up the team's protected units, its department's spare ones and the company's surplus, or
+  reaches a ceiling. A department's ceiling counts what's protected for its other teams.
+- A team's own units that come back are protected again, up to today's cap. For a lease from the
+  same day, that's the cap as of midnight, plus any guarantee that a plan has given the team since.
+- Returned own and reserve units that don't fit go on offer in the department, as released today.
+  The company gets back what it lent, and otherwise only what the department has on offer beyond its
+  last `sibling_days` of releases.
 - As days pass, no team's protection and no department's reserve falls faster than the schedule
   says, and all that's due is released. The schedule leaves enough for a team that spends at an even
   pace.
 - Released units never go straight to the company. However many days pass, a department passes on
   only what it has beyond its last `sibling_days` of releases, and a spend passes on nothing.
-- A plan that's found to match the accounts changes nothing. That they still match their plan after
-  spends, settlements and passing days is only tested.
+- A plan changes nothing if the accounts already have its terms, in the same order. That they keep
+  their plan's terms through spends, settlements and passing days is only tested.
 - A first plan, or a different one while nothing has been spent, starts with every guarantee whole.
-  Once spending has begun, a new plan changes nobody's usage, lowers no team's protection, and hands
-  the company nothing that a department held. Either way, the accounts take its guarantees, ceilings
-  and weights. Which plans are refused, and that teams added after spending has begun get accounts,
-  is only tested.
+- Once spending has begun, a new plan changes nobody's usage, lowers no team's protection, and hands
+  the company nothing that a department held.
+- The accounts take an accepted plan's guarantees, ceilings and weights. That a team gets an account
+  if it's added after spending has begun is only tested.
 - A department's usage is the sum of its teams', in the ledger and in the company's report.
 - Every unit of the pool is in exactly one place, and no team or department passes its ceiling.
-- At one level, a borrower can have the most that leaves its rivals enough to catch up with it.
-  That's at least its weighted share, unless a rival has already had more than its own. Shares start
-  afresh each day. How the ledger applies this, such as who the rivals are and what each has had
-  that day, is only tested.
-- A request that could never be granted changes nothing. Any other request for more than a team's
-  protected units holds its share. That the hold ends after tomorrow is only tested.
+- When a surplus is split, a borrower can have the most that leaves the others enough to catch up
+  with it. That's at least its weighted share, unless another has already had more than its own.
+  Shares start afresh each day. Who takes part in a split, and what each is counted as having had,
+  is only tested.
+- A request that's past a ceiling or the pool (rule 6) changes nothing. Any other request for more
+  than a team's protected units is recorded as asking for a share. That the share is then kept for
+  it, until the end of tomorrow, is only tested.
 - If `limited_by` names a ceiling or the pool, that limit is really reached, and a team's own
   ceiling is named whenever it is. The choice among the others is only tested.
 
 **Proved** of the routes, given who has signed in:
-- No route lets anyone but the administrator change plans or keys, or changes a past month's plan or
-  accounts.
-- No route lets anyone but a team's applications add or settle its leases. A stored lease is settled
-  at most once, before its `expires_at` and for no more than a tenth above its units, and is kept
-  for a day after that time.
-- A spend, a lease or a settlement goes ahead only for one of the team's applications, and is put to
-  that team's account. A settlement that's refused or repeated changes nothing.
+- Only the administrator changes plans or keys. Nobody changes the plan or accounts of a month
+  that's over by the server's clock.
+- Only a team's applications add or settle its leases. A lease is settled at most once, before its
+  `expires_at` and for no more than a tenth above its units. It's kept until a day after
+  `expires_at`.
+- Only a team's applications can spend, lease or settle in its name, and the ledger is only asked to
+  charge that team. A settlement that's refused or repeated changes nothing.
 - `GET /teams/:team` and its list of leases give anyone but the team and the administrator a refusal
   that doesn't depend on what's stored. Apart from its `outlook`, a team's report depends on no other
   team's account. That `leased` and the list have only its own leases is only tested.
@@ -264,14 +268,15 @@ The administrator may start a month afresh while nothing is spent, which the fir
 - The whole split by weight, that released units can be borrowed, and which plans are accepted.
   Generated months, with late starts, new plans and leases, are compared with a model that tracks
   every unit, both on the ledger and through the server.
-- That what a team is shown stays there for it that day, give or take a tie, until someone new asks
-  or an overrun is charged.
+- That once every team has asked to borrow, what each is shown as `available` stays there while the
+  others spend that day, give or take a tie. Otherwise only its protected units are sure to stay. The
+  rest can fall if it holds no share, someone new asks, a lease is settled or the plan changes.
 - That nothing overflows at the largest amounts, and that the checks above allow honest writes.
 - The calendar, signing in, and loading and storing a ledger.
 - That grants, settlements, overruns and held shares survive crashes, retries and simultaneous
   requests.
-- That an open lease can always be settled for up to its units, when it expires, which are listed,
-  the limits on how many a team has, and that old ones are removed.
+- That the route settles an open lease for any cost that's allowed and that there's room for.
+- When leases expire, which are listed, how many a team may have, and that old ones are removed.
 - That only a grant uses up an idempotency key, and that refusals don't fill memory.
 - Which later months a new or canceled plan reaches, and which of them start afresh.
 - That no reply tells an outsider the other teams' names, what a team has spent or leased of its
@@ -279,8 +284,8 @@ The administrator may start a month afresh while nothing is spent, which the fir
   teams have released and borrowed this month, and whether their requests hold shares, which depends
   on what their department and the company have used.
 
-The limit on idempotency keys isn't tested. What leases cost in memory, and settling once it's full,
-were only tried by hand.
+The limit on idempotency keys, what leases cost in memory, and settling once it's full were only
+tried by hand.
 
 `stet test` tries the limit on kept leases with a small number. Reaching 1,000,000 through the built
 server takes a few minutes, so that has a script of its own:
