@@ -64,3 +64,53 @@ otherwise, each starts with README.md's example plan, set on March 1, 2027.
    README.md doesn't mention that answer.
 8. **Leasing a little low takes a neighbor's held share.** On March 1, search leases all of its 3,700
    and settles for 4,070. Mobile's `available` falls from 3,050 to its protected 2,700.
+
+## 2027-01-07, of 00ad6e3
+
+**No bug was found.** This looked where the review above didn't.
+
+### What was tried
+All of it was on the built server, with its clock shifted.
+- About 3,400 generated histories, compared with a separate model that also covers weighted shares
+  and `limited_by`. The clock went back and forth over four months, with plans set and canceled for
+  any of them, leases, overruns and 4,280 kills. No answer or report differed.
+- 360 upgrades partway through a month, from the data of 99f2ac6, 20c868a and 707cb98. Accounts, keys,
+  retries and open leases carried over. Going back to 20c868a, which has no leases, is refused.
+- The largest plan, with 32 callers leasing and settling across a midnight and a month's end, during
+  new plans and restarts. Usage matched the answers exactly. Revising it with 12 later months took
+  0.3 s, and 700 callers' refusals delayed another team's spend by at most 32 ms.
+- Data files missing, emptied or with a bit flipped, a linked data folder, and a limit on file size.
+  Each time, the server kept every grant or refused to start. For a replaced folder, see 13.
+- Retries five seconds either side of a key's day, and across a month's end; a repeated request for
+  a team's key; and misspelled, repeated and null fields.
+
+### For the owner to decide
+These add to the eight above. None breaks a rule in README.md or NOTES.md, but each could hurt a
+user. The worst is first. Each starts with README.md's example plan, set on March 1, 2027.
+
+9. **Two waiting jobs can block each other all month, while the surplus goes unused.** On March 1,
+   each team spends its whole guarantee, which leaves 1,300. Every day, search asks for 1,100 and
+   billing for 400. Each refusal holds a share against the other, so both are still refused on March
+   31, and the 1,300 are never spent. Alone, either is granted on March 2. Billing also waits all
+   month if search just borrows one unit a day. Should a share build up while its team waits, or
+   should waiting requests take turns?
+10. **A retry is told that a closed lease is granted, so its job can run uncharged.** On March 3,
+    search leases 3,000 as `Idempotency-Key: j`. The job fails, and settles for 0. Mobile spends
+    4,000. The job is run again under `j`, and gets the first answer, with `granted` true, though it
+    holds nothing. Settling for its real cost of 2,500 gets 409 `already_settled`, and search has
+    used 0. Likewise, a lease from 23:59:50 on March 31 that's retried 20 seconds later is granted,
+    but has expired. Should such a retry be refused, or README.md say to use a new key for each run?
+11. **A team can spend the surplus first, and keep its whole guarantee.** On March 3, search leases
+    3,000, spends 1,300, and settles the lease for 0. It has borrowed all 1,300 for good, and still
+    has 3,000 protected. Mobile has 2,700 available and billing 3,000, where each would have 4,000
+    after the spend alone. An overestimate can do this by accident, and `leased` is 0 afterward.
+12. **A clock that's set back reopens a month that's over.** Search spends 100 in March. On April 2,
+    it has 4,300 available. The clock goes back to March 31, and search is granted 7,000. Once the
+    clock is right, March's report shows 7,100 used in place of 100, and April's shows 0. README.md
+    only warns of a clock that jumps forward.
+13. **`/healthz` says `ok` while nothing can be saved.** Remove or replace the data folder while the
+    server runs. Every spend gets 503, and the log says why, but `/healthz` still said `ok` 75 seconds
+    later. If the folder is renamed and a copy is put in its place, a spend in the first second can
+    still be granted. It's missing after a restart on the copy.
+14. **Only reordering a plan undoes its releases,** while nothing is spent. On March 20, sending it
+    with finance before product cuts search's `available` from 6,904 to 3,700.
