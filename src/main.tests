@@ -1256,6 +1256,44 @@ test "of two overruns and a spend that race for the last of the surplus, only on
   })
 }
 
+test "a lease's retry gets its grant only until it's settled" {
+  with_search_on(3, app => {
+    job = app.with_header("idempotency-key", "j")
+    grant = lease(job, 3000)
+    expect is_granted(grant) and lease(job, 3000).body == grant.body
+
+    answer = settle(job, grant, 0)
+    expect answer.status() == 200 and is_conflict(lease(job, 3000), "lease_closed")
+
+    kill()
+    start([])
+    expect is_conflict(lease(job, 3000), "lease_closed") and used_and_leased() == (0, 0)
+    expect settle(job, grant, 0).body == answer.body
+
+    rerun = app.with_header("idempotency-key", "j2")
+    second = lease(rerun, 3000)
+    expect is_granted(second) and second.text_at("id") != grant.text_at("id")
+    expect settle(rerun, second, 2500).status() == 200
+    expect is_conflict(lease(rerun, 3000), "lease_closed") and used_and_leased() == (2500, 0)
+  })
+}
+
+test "once its month is over, a lease's retry gets no grant, but a spend's does" {
+  with_search_on(31, app => {
+    move_clock(15h - 10s)
+    (leaser, spender) =
+      (app.with_header("idempotency-key", "a"), app.with_header("idempotency-key", "b"))
+    expect is_granted(lease(leaser, 100))
+    grant = spend(spender, "search", 10)
+
+    move_clock(20s)
+    expect is_conflict(lease(leaser, 100), "lease_closed")
+    expect is_granted(grant) and spend(spender, "search", 10).body == grant.body
+    expect app.get("/teams/search?month=2027-03").int_at("team.used") == 110
+    expect used_and_leased() == (0, 0)
+  })
+}
+
 fn expect_reports_match(model: Model, month: YearMonth, is_over: Bool) {
   company = admin().get("/company?month={month}")
   expect company.int_at("pool") == model.draft.pool and company.int_at("used") == model.used()
