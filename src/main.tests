@@ -6,8 +6,8 @@ import time { YearMonth }
 import server/access_test { Customer }
 import server/request_search
 import server/scenarios {
-  Reply, TestClient, anonymous, as_user, day, kill, move_clock, power_loss, start, stored_rows,
-  wait,
+  Reply, TestClient, anonymous, as_user, day, kill, move_clock, power_loss, set_disk_fault, start,
+  stored_rows, wait,
 }
 import server/two_worlds
 import ./drafts { Edits, FewDays, Overrun, Pick, Small, team_name, World }
@@ -1291,6 +1291,73 @@ test "once its month is over, a lease's retry gets no grant, but a spend's does"
     expect is_granted(grant) and spend(spender, "search", 10).body == grant.body
     expect app.get("/teams/search?month=2027-03").int_at("team.used") == 110
     expect used_and_leased() == (0, 0)
+  })
+}
+
+type Hours = Int where 0 <= it <= 5
+type HoursLeft = Int where 0 <= it <= 30
+
+// One of two jobs asks for its lease, after a wait. It may then settle it.
+data Run { is_other_job: Bool, waited: Hours, follows_crash: Bool, cost: Small? }
+
+// The runs take less than the day that a key lasts for, and may pass the end of March.
+test "a job is told that its lease is granted just while it's open" (
+  left: HoursLeft,
+  runs: [Run; 4],
+) {
+  with_search_on(31, app => {
+    move_clock(14h + 30m - 1h * left)
+    var grants = Map<Text, Reply>()
+    for it in runs {
+      move_clock(1h * it.waited)
+      if it.follows_crash {
+        kill()
+        start([])
+      }
+
+      (key, accounts) = (if it.is_other_job { "job-2" } else { "job-1" }, used_and_leased())
+      reply = lease(app.with_header("idempotency-key", key), 60)
+      expect not grants.has(key) or used_and_leased() == accounts
+
+      grant = copy grants.get_or_insert(key, reply)
+      if listed_ids().has(grant.text_at("id")) {
+        expect is_granted(reply) and reply.body == grant.body
+      } else {
+        expect is_conflict(reply, "lease_closed")
+      }
+
+      if it.cost is some(cost) { _ = settle(app, grant, cost) }
+    }
+  })
+}
+
+test "a lease that expires while it's being saved isn't answered as granted" {
+  with_search_on(31, app => {
+    move_clock(15h - 1s)
+    set_disk_fault(:slow(2s))
+    expect is_conflict(lease(app, 100), "lease_closed")
+  })
+}
+
+test "whatever fails, a retry that races with a settlement gets the grant or is told it's closed" {
+  with_search_on(3, app => {
+    job = app.with_header("idempotency-key", "job-1")
+    grant = lease(job, 1000)
+    replies = simulate(() => tasks.map_index(3, at => {
+      if at == 0 { settle(job, grant, 400) } else { lease(job, 1000) }
+    }))
+
+    power_loss()
+    start([])
+    is_closed = listed_ids().is_empty()
+    expect used_and_leased() == if is_closed { (400, 0) } else { (1000, 1000) }
+    for reply in replies[1..] {
+      if reply.end is :status(200) { expect reply.body == grant.body }
+      if reply.end is :status(409) { expect is_closed and is_conflict(reply, "lease_closed") }
+    }
+
+    last = lease(job, 1000)
+    expect if is_closed { is_conflict(last, "lease_closed") } else { last.body == grant.body }
   })
 }
 
