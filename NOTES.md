@@ -29,6 +29,7 @@
 13. No lease is ever charged more than a tenth above its units.
 14. An overrun is charged once, and only to my team, whatever is retried, arrives together or spans
     a crash.
+15. I'm never told that a lease is granted once it's closed.
 
 ## Other rules
 - Guarantees are released evenly, so a team that does all its work in a month's last days finds most
@@ -69,6 +70,8 @@
   saved.
 - A lease's `expires_at` is rounded down to the second, and it's expired from that moment. Setting
   the clock back reopens it, unless it has been removed.
+- A first request gets `lease_closed` too, if its lease closes before the answer is ready, as it may
+  in a month's last moments. An expired one stays charged.
 - Settling ignores an `Idempotency-Key`, so a job can send the one that it leased with.
 - `already_settled` comes before `lease_expired`, and both come before `over_lease`.
   `too_many_leases` comes before the decision, so it holds no share.

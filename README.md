@@ -41,7 +41,8 @@ The spend is answered with:
 `Idempotency-Key`, and a retry within a day of a grant gets that same grant and isn't charged again.
 **Retry with the same token,** since a request under another of the team's keys counts as a new one.
 Only a grant uses up an `Idempotency-Key`. A refused request that's sent again is decided afresh, so
-a waiting job can keep one key until it's granted.
+a waiting job can keep one key until it's granted. Once it's used up, a request under it with another
+path or body gets 409 `key_reused`, and isn't charged. Even the spaces in the body have to match.
 
 Grants that have an `Idempotency-Key` are kept in memory for that day, which takes about 400 MB for
 each million. One token can have 1,000,000 of them, and gets 429 after that. If they fill memory,
@@ -59,7 +60,7 @@ that a retry is charged again, and leases, so that they stay charged in full.
 ## Leases
 
 A spend is final. If a job's cost isn't known yet, lease an estimate in its place. That's decided,
-answered and retried just as a spend is:
+answered and retried as a spend is, for as long as it's open:
 
     curl 127.0.0.1:8080/teams/search/leases -H "Authorization: Bearer $KEY" \
       -H 'Idempotency-Key: job-2' --json '{"units": 3400}'
@@ -93,8 +94,13 @@ sooner. From then on the lease stays charged in full. Settling again for the sam
 first answer, under any of the team's `app` keys, and needs no `Idempotency-Key`. A day after
 `expires_at`, the lease is forgotten, and gets 404.
 
+**Each run of a job needs a new `Idempotency-Key`.** A retry gets a lease's grant only until that
+lease is settled or expires. From then on, while its key lasts, it gets `lease_closed`, and changes
+nothing.
+
 | 409 | Meaning |
 |-|-|
+| `lease_closed` | The lease that this request was granted has since been settled, or has expired |
 | `too_many_leases` | The team already has 1,000 open leases, or 1,000,000 that are still kept, open or closed |
 | `over_lease` | The cost is more than a tenth above the lease, or there's no room for its overrun. The lease stays open |
 | `already_settled` | The lease was settled for another cost |
@@ -276,6 +282,7 @@ The administrator may start a month afresh while nothing is spent, which the fir
 - That grants, settlements, overruns and held shares survive crashes, retries and simultaneous
   requests.
 - That the route settles an open lease for any cost that's allowed and that there's room for.
+- That a lease is only answered as granted while it's open.
 - When leases expire, which are listed, how many a team may have, and that old ones are removed.
 - That only a grant uses up an idempotency key, and that refusals don't fill memory.
 - Which later months a new or canceled plan reaches, and which of them start afresh.

@@ -31,6 +31,8 @@ pub fn Lease.max_cost(self) -> Int { @units() + @units() / 10 }
 // What the lease adds to its team's usage.
 pub fn Lease.charged(self) -> Int { @paid?.total() else @units() }
 
+pub fn Lease.is_closed(self, now: Moment) -> Bool { @paid is not none or now >= @expires_at }
+
 pub fn Lease.forgotten_at(self) -> Moment { @expires_at + 24h }
 
 pub fn Lease.is_forgotten(self, now: Moment) -> Bool { now >= @forgotten_at() }

@@ -850,7 +850,7 @@ test "a lease is settled once, and any of its team's applications can get that a
       }
     }
 
-    expect lease(job, 4000).body == grant.body and used_and_leased() == (3100, 0)
+    expect is_conflict(lease(job, 4000), "lease_closed") and used_and_leased() == (3100, 0)
   })
 }
 

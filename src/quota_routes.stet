@@ -43,7 +43,21 @@ fn spend(caller: SignedIn<Text>, request: Request, team: Name, wanted: Wanted) -
 }
 
 fn lease_units(caller: SignedIn<Text>, request: Request, team: Name, wanted: Wanted) -> Response {
-  ask(caller, request, team, wanted.units, :lease)
+  response = ask(caller, request, team, wanted.units, :lease)
+
+  // The store repeats a grant for as long as its key lasts, whatever has become of the lease.
+  answer = json.parse(response.bytes() else panic("a decision has no body"))
+  if answer.at("id").opt_text() is some(id) {
+    is_closed = database.state().leases.get((team, id))?.is_closed(Clock.now()) else true
+    if is_closed {
+      fail error.conflict(
+        "That lease is closed. Use a new key for a new run.",
+        code: "lease_closed",
+      )
+    }
+  }
+
+  response
 }
 
 // Only a grant uses up an idempotency key. The store keeps the key of every `write` that it saves,
