@@ -1361,6 +1361,77 @@ test "whatever fails, a retry that races with a settlement gets the grant or is 
   })
 }
 
+// Every guarantee is spent on March 1, which leaves 1,300. Search is refused 1,100 that day and the
+// next, and so is a rival's request. The scene begins on March 2.
+fn with_standoff(rival: Str, units: Int, scene: fn()) {
+  with_search_on(1, _ => {
+    for (team, guarantee) in [("search", 3000), ("mobile", 2700), ("billing", 3000)] {
+      expect is_granted(ask_as(team, guarantee))
+    }
+
+    for days in [0, 1] {
+      move_clock(day * days)
+      expect is_refused(ask_as("search", 1100)) and is_refused(ask_as(rival, units))
+    }
+
+    scene()
+  })
+}
+
+fn ask_as(team: Str, units: Int) -> Reply { spend(app_of(team), team, units) }
+
+fn is_refused_with(reply: Reply, available: Int) -> Bool {
+  is_refused(reply) and reply.int_at("outlook.available") == available
+}
+
+test "of two teams that have waited through two midnights, whichever asks first is served" {
+  with_standoff("billing", 400, () => {
+    expect (available_to("search"), available_to("billing")) == (1050, 250)
+
+    move_clock(day)
+    kill()
+    start([])
+    expect ["search", "billing", "mobile"].map(team => available_to(team)) == [1300, 1000, 350]
+
+    if each(true, false) {
+      expect sources_in(ask_as("billing", 400)) == (0, 0, 400)
+      expect is_refused_with(ask_as("search", 1100), 900)
+    } else {
+      expect sources_in(ask_as("search", 1100)) == (0, 300, 800) and available_to("billing") == 200
+    }
+  })
+}
+
+test "a share that's held for a team that isn't stuck still holds against one that is" {
+  with_standoff("billing", 400, () => {
+    move_clock(day)
+    expect is_refused(ask_as("mobile", 1300))
+    expect (available_to("search"), available_to("billing")) == (867, 250)
+  })
+}
+
+test "borrowing one unit ends a wait" {
+  with_standoff("billing", 400, () => {
+    expect is_granted(ask_as("search", 1))
+    move_clock(day)
+    expect (available_to("search"), available_to("billing")) == (1049, 250)
+  })
+}
+
+test "a wait ends with its hold" {
+  with_standoff("billing", 400, () => {
+    move_clock(day * 2)
+    expect is_refused(ask_as("billing", 1100)) and is_refused_with(ask_as("search", 1100), 1050)
+  })
+}
+
+test "stuck siblings don't block each other either" {
+  with_standoff("mobile", 600, () => {
+    move_clock(day)
+    expect sources_in(ask_as("mobile", 600)) == (0, 300, 300)
+  })
+}
+
 fn expect_reports_match(model: Model, month: YearMonth, is_over: Bool) {
   company = admin().get("/company?month={month}")
   expect company.int_at("pool") == model.draft.pool and company.int_at("used") == model.used()
