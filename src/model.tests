@@ -18,6 +18,7 @@ pub data ModelTeam {
   from_department: List<Int> = [],
   from_company: List<Int> = [],
   held_through: Int,
+  waiting_since: Int? = none,
 }
 
 pub fn ModelTeam.used(self) -> Int { @own + @from_department.size + @from_company.size }
@@ -79,6 +80,10 @@ fn Model.due(self, protected: Int, guarantee: Int) -> Int {
 pub fn Model.next_day(edit self) {
   @day += 1
   for d in 0..@departments.size {
+    for edit team in @departments[d].teams {
+      if team.held_through < @day { team.waiting_since = none }
+    }
+
     planned = @draft.departments[d]
     unassigned = planned.terms.guarantee - planned.teams.sum(terms => terms.guarantee)
     var released = @due(@departments[d].reserve, unassigned)
@@ -162,6 +167,22 @@ fn Model.department_room(self, d: Int) -> Int {
   @draft.departments[d].terms.ceiling - @departments[d].committed() - @departments[d].spare()
 }
 
+fn Model.is_stuck(self, d: Int, t: Int) -> Bool {
+  @departments[d].teams[t].waiting_since is some(since) and @day - since >= 2
+}
+
+// The model as a team sees it. For one that's stuck, no other stuck team holds a share.
+fn Model.as_seen_by(self, d: Int, t: Int) -> Model {
+  var seen = copy self
+  for (other_d, other_t) in @draft.open_teams() {
+    if (other_d, other_t) != (d, t) and @is_stuck(d, t) and @is_stuck(other_d, other_t) {
+      seen.departments[other_d].teams[other_t].held_through = 0
+    }
+  }
+
+  seen
+}
+
 fn Model.team_sharers(self, d: Int) -> List<Sharer> {
   List.filled_by(@departments[d].teams.size, t => {
     team = @departments[d].teams[t]
@@ -186,10 +207,10 @@ fn Model.department_sharers(self) -> List<Sharer> {
 
 // Returns what a team may spend, and the nearest limit that stops it there.
 pub fn Model.outlook(self, d: Int, t: Int) -> (Int, Limit) {
-  spare = @departments[d].spare()
-  company_share = may_take(@company, @department_sharers(), d)
+  (spare, seen) = (@departments[d].spare(), @as_seen_by(d, t))
+  company_share = may_take(@company, seen.department_sharers(), d)
   offered = spare + min(company_share, @department_room(d))
-  team_share = may_take(offered, @team_sharers(d), t)
+  team_share = may_take(offered, seen.team_sharers(d), t)
 
   // How much each limit would allow, nearest first. A share is no limit if it's all that there is.
   var limits: List<(Int, Limit)> = [(@team_room(d, t), :team_ceiling)]
@@ -210,7 +231,9 @@ pub fn Model.most_possible(self, d: Int, t: Int) -> Int {
 
 fn Model.has_rival(self, d: Int, t: Int) -> Bool {
   @draft.open_teams().any(((other_d, other_t)) => {
-    (other_d, other_t) != (d, t) and @departments[other_d].teams[other_t].held_through >= @day
+    (other_d, other_t) != (d, t)
+      and @departments[other_d].teams[other_t].held_through >= @day
+      and not (@is_stuck(d, t) and @is_stuck(other_d, other_t))
   })
 }
 
@@ -227,7 +250,9 @@ pub data ModelGrant { d: Int, t: Int, day: Int, units: List<Source> }
 pub fn Model.ask(edit self, d: Int, t: Int, units: Int) -> ModelGrant? {
   granted = units <= @outlook(d, t).0
   if units > @departments[d].teams[t].protected and not @is_hopeless(d, t, units) {
-    @departments[d].teams[t].held_through = @day + 1
+    edit team = @departments[d].teams[t]
+    team.held_through = @day + 1
+    if not granted and team.waiting_since is none { team.waiting_since = @day }
   }
 
   if not granted { return none }
@@ -237,6 +262,7 @@ pub fn Model.ask(edit self, d: Int, t: Int, units: Int) -> ModelGrant? {
     taken.push(@take_one(d, t) else panic("a granted unit isn't there"))
   }
 
+  if taken.any(it => it is not :own) { @departments[d].teams[t].waiting_since = none }
   ModelGrant { d, t, day: @day, units: taken }
 }
 
@@ -451,6 +477,10 @@ fn expect_agreement(ledger: Ledger, model: Model) {
 
     allowance = ledger.allowance(seat)
     expect (allowance.total(), allowance.limit) == model.outlook(d, t)
+
+    // Waiting wins nothing that's protected or on offer elsewhere, and only a rival keeps the rest.
+    expect allowance.total() <= model.most_possible(d, t)
+    if not model.has_rival(d, t) { expect allowance.total() == model.most_possible(d, t) }
   }
 }
 
@@ -470,6 +500,7 @@ type OpeningDay = Int where 1 <= it <= 28
 type Step =
   | ask(Pick, Small)
   | ask_for_all(Pick)
+  | ask_for_too_many(Pick)
   | settle(Pick, Small)
   | overrun(Pick, Overrun)
   | wait(FewDays)
@@ -515,6 +546,28 @@ test "it also agrees when leases overlap every day" (
   run_both(world, 31, opens_late, steps)
 }
 
+// Every team that isn't `resting` is refused, and then anything else may happen.
+data WaitingDay { resting: Pick?, then: [Step?; 2] }
+
+// Nor do they often have several teams refused for days on end.
+test "it also agrees when teams wait for days" (
+  world: World,
+  opens_late: OpeningDay?,
+  days: [WaitingDay; 8],
+) {
+  var steps = List<Step>()
+  for day in days {
+    for team in 0..4 {
+      if day.resting != team { steps.push(:ask_for_too_many(team)) }
+    }
+
+    steps.extend(day.then.filter_map(it => it))
+    steps.push(:wait(1))
+  }
+
+  run_both(world, 31, opens_late, steps)
+}
+
 fn run_both(world: World, days: MonthLength, opens_late: OpeningDay?, steps: [Step]) {
   var model = Model(world.draft(), days, opens_late else 1)
   var ledger = Ledger.open(model.draft.plan(), MonthDay { number: model.day, last: days })
@@ -528,6 +581,9 @@ fn run_both(world: World, days: MonthLength, opens_late: OpeningDay?, steps: [St
       }
       :ask_for_all(pick) => if model.draft.pick_team(pick) is some((d, t)) {
         if ask_for_all(edit ledger, edit model, d, t) is some(grant) { leases.push(grant) }
+      }
+      :ask_for_too_many(pick) => if model.draft.pick_team(pick) is some((d, t)) {
+        expect ask(edit ledger, edit model, d, t, model.outlook(d, t).0 + 1) is none
       }
       :settle(pick, cost) => if not leases.is_empty() {
         lease = leases.remove(pick % leases.size)
@@ -597,6 +653,10 @@ test "nothing overflows in a month of the largest amounts" (world: World, steps:
         if from.total() > 0 {
           leases.push((seat, Grant { day: ledger.company.day.number, from }))
         }
+      }
+      :ask_for_too_many(pick) => if draft.pick_team(pick) is some((d, t)) {
+        seat = seat_of(ledger, d, t)
+        _ = ledger.spend(seat, min(ledger.allowance(seat).total() + 1, most * factor))
       }
       :settle(pick, cost) => if not leases.is_empty() {
         (seat, grant) = leases.remove(pick % leases.size)
