@@ -30,6 +30,8 @@
 14. An overrun is charged once, and only to my team, whatever is retried, arrives together or spans
     a crash.
 15. I'm never told that a lease is granted once it's closed.
+16. Shares that are held for stuck teams never keep units from another stuck team.
+17. Waiting never gives me another team's protected units, or those on offer in another department.
 
 ## Other rules
 - Guarantees are released evenly, so a team that does all its work in a month's last days finds most
@@ -56,6 +58,10 @@
   among the others. A unit that two have an equal right to goes to whoever asks first.
 - What was borrowed before a team asked stays spent. If that leaves too little for everyone to catch
   up, what's left is split by weight, starting with those who have had least that day.
+- A wait belongs to a team, and not to one request, so any of its refusals keeps it going. It ends
+  with the month, or when a plan starts the month afresh. In data from before waits were kept, it
+  begins with the next refusal.
+- The `outlook` in a grant of borrowed units is that of a team that's no longer waiting.
 - If several limits are reached at once, `limited_by` names the one nearest to the team.
 - A team is its name. Its keys follow it to another department, and a team that reuses a closed
   team's name has that team's keys and months.

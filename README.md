@@ -172,6 +172,15 @@ Each month starts afresh, and days begin at midnight UTC.
    Released units go back on offer, but whatever the department would then have on offer beyond its
    last `sibling_days` of releases passes to the company. Borrowed units that come back on the day
    of their grant no longer count against that day's shares. Settling starts and ends no hold.
+9. **Teams that are stuck don't block each other.** A team *waits* from a refusal that holds a share,
+   until a spend or a lease grants it borrowed units, or its hold ends. Settling starts and ends no
+   wait. After waiting through two midnights, it's *stuck*. A stuck team's requests and `outlook` are
+   worked out as if no other stuck team held a share, in its department or elsewhere. So whichever
+   asks first is served, and the other's `available` may fall. Every other share holds as usual, and
+   a stuck team's still holds against teams that aren't stuck.
+
+**Waiting doesn't make a share grow.** Beside a team that keeps borrowing, a request that's larger
+than its share can still wait all month. Ask for less at a time if you can.
 
 `limited_by` names what stops a team from having more than `available`:
 
@@ -275,12 +284,13 @@ The administrator may start a month afresh while nothing is spent, which the fir
   Generated months, with late starts, new plans and leases, are compared with a model that tracks
   every unit, both on the ledger and through the server.
 - That once every team has asked to borrow, what each is shown as `available` stays there while the
-  others spend that day, give or take a tie. Otherwise only its protected units are sure to stay. The
-  rest can fall if it holds no share, someone new asks, a lease is settled or the plan changes.
+  others spend that day, give or take a tie, if no two teams are stuck. Otherwise only its protected
+  units are sure to stay. The rest can fall if it holds no share, someone new asks, a stuck team is
+  served, a lease is settled or the plan changes.
 - That nothing overflows at the largest amounts, and that the checks above allow honest writes.
 - The calendar, signing in, and loading and storing a ledger.
-- That grants, settlements, overruns and held shares survive crashes, retries and simultaneous
-  requests.
+- That grants, settlements, overruns, held shares and waits survive crashes, retries and
+  simultaneous requests.
 - That the route settles an open lease for any cost that's allowed and that there's room for.
 - That a lease is only answered as granted while it's open.
 - When leases expire, which are listed, how many a team may have, and that old ones are removed.

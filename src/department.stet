@@ -110,15 +110,16 @@ pub fn Department.spare(self) -> Units { @surplus + @reserve }
 // How much more the department could borrow under its ceiling.
 pub fn Department.room(self) -> Units { @ceiling - @held() }
 
-// A department only has room for what its contending teams could use.
-pub fn Department.as_borrower(self) -> Borrower {
+// A department only has room for what could be used by those of its teams that contend with the
+// one that's asking.
+pub fn Department.as_borrower(self, asker: Team) -> Borrower {
   claim result.weight == @weight and result.room <= @room()
 
   // The company holds nothing for it that its own spare units would cover.
-  spec usable = @teams.sum(team => if team.is_contending() { team.room() } else { 0 })
+  spec usable = @teams.sum(team => if team.contends_with(asker) { team.room() } else { 0 })
   claim result.room == 0 or @surplus + @reserve + result.room <= usable
 
-  wanted = @teams.sum(team => if team.is_contending() { team.room() } else { 0 })
+  wanted = @teams.sum(team => if team.contends_with(asker) { team.room() } else { 0 })
   Borrower {
     weight: @weight,
     taken: @borrowed_today,
@@ -130,20 +131,21 @@ pub fn Department.as_borrower(self) -> Borrower {
 pub fn Department.share_for(self, at: Size, offered: Units) -> Units {
   require at < @teams.size
   claim result <= offered
-  claim result == offered or any other, team in @teams { other != at and team.is_contending() }
+  claim result == offered
+    or any other, team in @teams { other != at and team.contends_with(@teams[at]) }
 
   var rivals = List<Borrower>()
   for other, team in @teams {
-    if other != at and team.is_contending() { rivals.push(team.as_borrower()) }
+    if other != at and team.contends_with(@teams[at]) { rivals.push(team.as_borrower()) }
   }
 
   sharing.available(offered, @teams[at].as_borrower(), rivals)
 }
 
-pub fn Department.ask_to_borrow(edit self, at: Size) {
+pub fn Department.ask_to_borrow(edit self, at: Size, is_granted: Bool) {
   require at < @teams.size
 
-  @teams[at].ask_to_borrow()
+  @teams[at].ask_to_borrow(is_granted)
 }
 
 // A team spends its own units first, then the department's, and only then the company's.

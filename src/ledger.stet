@@ -88,22 +88,23 @@ pub fn Ledger.team(self, seat: Seat) -> read Team {
   @departments[seat.department].teams[seat.team]
 }
 
-// Returns how much of the company's surplus is available to a department.
-fn Ledger.share_for(self, at: Size) -> Units {
+// Returns how much of the company's surplus is available to a department, when that team asks.
+fn Ledger.share_for(self, at: Size, asker: Team) -> Units {
   require at < @departments.size
   claim result <= @company.surplus
 
   // The company's surplus is only held back for another department that could use some.
-  claim result == @company.surplus
-    or any other, department in @departments { other != at and department.as_borrower().room > 0 }
+  claim result == @company.surplus or any other, department in @departments {
+    other != at and department.as_borrower(asker).room > 0
+  }
 
   var rivals = List<Borrower>()
   for other, department in @departments {
-    borrower = department.as_borrower()
+    borrower = department.as_borrower(asker)
     if other != at and borrower.room > 0 { rivals.push(borrower) }
   }
 
-  sharing.available(@company.surplus, @departments[at].as_borrower(), rivals)
+  sharing.available(@company.surplus, @departments[at].as_borrower(asker), rivals)
 }
 
 pub fn Ledger.allowance(self, seat: Seat) -> Allowance {
@@ -119,7 +120,7 @@ pub fn Ledger.allowance(self, seat: Seat) -> Allowance {
   claim match result.limit {
     :team_ceiling => true
     :department_share => any at, sibling in home.teams {
-      at != seat.team and sibling.is_contending()
+      at != seat.team and sibling.contends_with(@team(seat))
     }
     :department_ceiling => home.held() + from_company == home.ceiling
     :company_share => 0 <= from_company < @company.surplus
@@ -128,7 +129,7 @@ pub fn Ledger.allowance(self, seat: Seat) -> Allowance {
 
   department = @departments[seat.department]
   team = @team(seat)
-  company_share = @share_for(seat.department)
+  company_share = @share_for(seat.department, team)
   offered = department.spare() + min(company_share, department.room())
   team_share = department.share_for(seat.team, offered)
 
@@ -228,13 +229,14 @@ pub fn Ledger.spend(edit self, seat: Seat, units: Units) -> Sources? {
     }
 
   allowance = @allowance(seat)
+  is_granted = units <= allowance.total()
 
   // Even a refused request shows that the team wants its share of the next release.
   if units > allowance.protected and @could_ever_grant(seat, units) {
-    @departments[seat.department].ask_to_borrow(seat.team)
+    @departments[seat.department].ask_to_borrow(seat.team, is_granted)
   }
 
-  if units > allowance.total() { return none }
+  if not is_granted { return none }
 
   sources = @departments[seat.department].sources_for(seat.team, units)
   @departments[seat.department].charge(seat.team, sources)

@@ -1432,6 +1432,38 @@ test "stuck siblings don't block each other either" {
   })
 }
 
+test "neither spending its own units nor settling ends a team's wait" {
+  with_search_on(1, app => {
+    for (team, guarantee) in [("mobile", 2700), ("billing", 3000)] {
+      expect is_granted(ask_as(team, guarantee))
+    }
+
+    grant = lease(app, 2900)
+    for step in [1h, day] {
+      move_clock(step)
+      expect is_refused(ask_as("search", 1300)) and is_refused(ask_as("billing", 400))
+    }
+
+    // The overrun borrows 10 of the reserve.
+    expect is_granted(spend(app, "search", 100))
+    expect sources_in(settle(app, grant, 2910)) == (2900, 10, 0)
+    move_clock(day)
+    expect (available_to("search"), available_to("billing")) == (1290, 1000)
+  })
+}
+
+test "whatever fails, of two stuck teams that ask at the same time, just one is served" {
+  with_standoff("billing", 400, () => {
+    (teams, units) = (["search", "billing"], [1100, 400])
+    jobs = teams.map(team => app_of(team).with_header("idempotency-key", "job"))
+    move_clock(day)
+    _ = simulate(() => tasks.map_index(2, at => spend(jobs[at], teams[at], units[at])))
+
+    granted = [0, 1].filter(at => is_granted(spend(jobs[at], teams[at], units[at])))
+    expect granted.size == 1 and admin().get("/company").int_at("used") == 8700 + units[granted[0]]
+  })
+}
+
 fn expect_reports_match(model: Model, month: YearMonth, is_over: Bool) {
   company = admin().get("/company?month={month}")
   expect company.int_at("pool") == model.draft.pool and company.int_at("used") == model.used()

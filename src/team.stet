@@ -8,6 +8,11 @@ import ./sharing { Borrower }
 // For how many more days, counting today, a share of the surplus is held for a team.
 type DaysHeld = Int where 0 <= it <= 2
 
+// A team that has waited through this many midnights is stuck, and no more are counted.
+const midnights_until_stuck = 2
+
+type Midnights = Int where 0 <= it <= midnights_until_stuck
+
 pub type Team {
   pub readonly plan: TeamPlan,
   pub readonly protected: Units,  // The part of the guarantee that only this team can spend.
@@ -20,6 +25,10 @@ pub type Team {
 
   // The part of the guarantee that was above the schedule's cap at last midnight, spent or not.
   above_cap: Units = 0,
+
+  // This is none unless the team is waiting: it was refused, and its share has been held ever since
+  // without a request to borrow being granted.
+  midnights_waited: Midnights? = none,
 }
   claim @protected + @released + @used_own == @plan.guarantee
   claim @protected + @used_own + @from_department + @from_company <= @plan.ceiling
@@ -79,10 +88,21 @@ pub fn Team.as_borrower(self) -> Borrower {
 // Whether a share of the surplus is held for this team.
 pub fn Team.is_contending(self) -> Bool { @days_held > 0 and @room() > 0 }
 
+pub fn Team.is_stuck(self) -> Bool { @midnights_waited == midnights_until_stuck }
+
+// Stuck teams hold no shares against each other, or none of them might ever be served.
+pub fn Team.contends_with(self, asker: Team) -> Bool {
+  @is_contending() and not (@is_stuck() and asker.is_stuck())
+}
+
 pub spec fn Team.days_of_hold(self) -> Int { @days_held }
 
-// Records that the team wants to borrow, which holds its share for today and tomorrow.
-pub fn Team.ask_to_borrow(edit self) { @days_held = 2 }
+// Records that the team wants to borrow, which holds its share for today and tomorrow. A refusal
+// starts a wait, unless one is under way, and a grant ends it.
+pub fn Team.ask_to_borrow(edit self, is_granted: Bool) {
+  @days_held = 2
+  @midnights_waited = if is_granted { none } else { some(@midnights_waited else 0) }
+}
 
 pub fn Team.charge(edit self, sources: Sources) {
   proved require sources.own <= @protected, sources.borrowed() <= @room()
@@ -152,6 +172,10 @@ pub fn Team.begin_day(edit self, release: Release, day: MonthDay) -> Units {
   @released += released
   @borrowed_today = 0
   if @days_held > 0 { @days_held -= 1 }
+  if @midnights_waited is some(waited) {
+    @midnights_waited = if @days_held == 0 { none } else { min(waited + 1, midnights_until_stuck) }
+  }
+
   released
 }
 
