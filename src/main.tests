@@ -1464,6 +1464,27 @@ test "whatever fails, of two stuck teams that ask at the same time, just one is 
   })
 }
 
+test "a neighbor's open lease doesn't stop a share from being held" {
+  with_search_on(20, app => {
+    grant = lease(app, 6904)
+    expect is_granted(grant) and is_refused(ask_as("mobile", 2500))
+    expect settle(app, grant, 0).status() == 200
+
+    expect is_refused_with(lease(app, 6904), 5083) and is_granted(lease(app, 5083))
+    expect sources_in(ask_as("mobile", 2500)) == (1296, 0, 1204)
+  })
+}
+
+test "a team's own lease doesn't stop its share from being held, until it expires" {
+  with_search_on(3, _ => {
+    expect is_granted(lease(app_of("billing"), 3000, "billing"))
+    (days, most) = each((0, 5000), (2, 2000))
+    move_clock(day * days)
+    expect is_refused(ask_as("billing", most + 1)) and available_to("search") == 4300
+    expect is_refused(ask_as("billing", most)) and available_to("search") == 4050
+  })
+}
+
 fn expect_reports_match(model: Model, month: YearMonth, is_over: Bool) {
   company = admin().get("/company?month={month}")
   expect company.int_at("pool") == model.draft.pool and company.int_at("used") == model.used()
