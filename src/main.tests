@@ -1485,6 +1485,53 @@ test "a team's own lease doesn't stop its share from being held, until it expire
   })
 }
 
+type SomeUnits = Int where 1 <= it <= 700
+type Seconds = Int where -90 <= it <= 90
+type Level = team | department | pool
+
+// It's granted that many hours and seconds after the one before.
+data Loan { team: Pick, units: SomeUnits, hours: Hours, seconds: Seconds, cost: Small? }
+
+// The request is made within seconds of one lease's expiry, and only one limit is in its way.
+test "a request holds a share just if it would fit once every open lease came back" (
+  level: Level,
+  loans: [Loan; 3],
+  near: Pick,
+  seconds: Seconds,
+) {
+  with_search_on(1, _ => {
+    var plan = json.decode<Plan>(example_plan)
+    plan.departments[0].teams[1].ceiling = if level is :team { 7000 } else { 20_000 }
+    plan.departments[0].ceiling = if level is :department { 9000 } else { 20_000 }
+    expect set_plan(json.encode(plan)).status() == 204
+
+    move_clock(day * 2)
+    teams = ["mobile", "search", "billing"]
+    var times = List<Duration>(), now = 0s
+    for loan in loans {
+      (team, step) = (teams[loan.team % 3], 1h * loan.hours + 1s * loan.seconds)
+      move_clock(step)
+      now += step
+      times.push(now)
+      grant = lease(app_of(team), loan.units, team)
+      if loan.cost is some(cost) { _ = settle(app_of(team), grant, cost, team) }
+    }
+
+    move_clock(times[near % 3] + 48h + 1s * seconds - now)
+    (limit, counted) = match level {
+      :team => (7000, 1)
+      :department => (9000, 2)
+      :pool => (10_000, 3)
+    }
+
+    reports = teams[..counted].map(team => admin().get("/teams/{team}"))
+    most = limit - reports.sum(it => it.int_at("team.used") - it.int_at("leased"))
+    alone = available_to("billing")
+    expect is_refused(ask_as("mobile", most + 1)) and available_to("billing") == alone
+    expect is_refused(ask_as("mobile", most)) and available_to("billing") < alone
+  })
+}
+
 fn expect_reports_match(model: Model, month: YearMonth, is_over: Bool) {
   company = admin().get("/company?month={month}")
   expect company.int_at("pool") == model.draft.pool and company.int_at("used") == model.used()
@@ -1688,11 +1735,11 @@ fn HeldLease.settle_both(edit self, edit model: Model, cost: Int, now: Int) {
   }
 }
 
+fn HeldLease.is_open(self, now: Int) -> Bool { @answer is none and now < @expiry }
+
 fn expect_open_leases(model: Model, leases: [HeldLease], now: Int) {
   for (d, t) in model.draft.open_teams() {
-    open = leases.filter(
-      it => (it.grant.d, it.grant.t) == (d, t) and it.answer is none and now < it.expiry
-    )
+    open = leases.filter(it => (it.grant.d, it.grant.t) == (d, t) and it.is_open(now))
     expect listed_ids(team_name(d, t)) == open.map(it => it.reply.text_at("id"))
     expect admin().get("/teams/{team_name(d, t)}").int_at("leased")
       == open.sum(it => it.grant.units.size)
@@ -1702,7 +1749,8 @@ fn expect_open_leases(model: Model, leases: [HeldLease], now: Int) {
 type HalfDays = Int where 0 <= it <= 4
 
 // A lease, for all that's available if it has no `units`, then a wait, and then two settlements.
-// An `overrun` is tried on the newest lease before those.
+// An `overrun` is tried on the newest lease before those. Last, a team asks for the most that could
+// ever be granted, or for one more.
 data Shift {
   team: Pick,
   units: Small?,
@@ -1711,6 +1759,7 @@ data Shift {
   crashes: Bool,
   overrun: Overrun?,
   settled: [(Pick, Small); 2],
+  hopeful: (Pick, Bool)?,
 }
 
 test "the server's leases agree with the model" (world: World, late: DaysLate, shifts: [Shift; 5]) {
@@ -1755,6 +1804,12 @@ test "the server's leases agree with the model" (world: World, late: DaysLate, s
         if not leases.is_empty() {
           leases[leases.size - 1 - pick % leases.size].settle_both(edit model, cost, now)
         }
+      }
+
+      model.set_open_leases(leases.filter(it => it.is_open(now)).map(it => it.grant))
+      if shift.hopeful is some((pick, is_past)) and model.draft.pick_team(pick) is some((d, t)) {
+        var job = Job(d, t, max(model.most_hoped_for(d, t) + if is_past { 1 } else { 0 }, 1))
+        job.ask_both(edit model)
       }
 
       expect_reports_match(model, month, is_over: false)

@@ -19,6 +19,7 @@ pub data ModelTeam {
   from_company: List<Int> = [],
   held_through: Int,
   waiting_since: Int? = none,
+  leased: Int = 0,  // What's used, but is on leases that are still open.
 }
 
 pub fn ModelTeam.used(self) -> Int { @own + @from_department.size + @from_company.size }
@@ -237,11 +238,18 @@ fn Model.has_rival(self, d: Int, t: Int) -> Bool {
   })
 }
 
-fn Model.is_hopeless(self, d: Int, t: Int, units: Int) -> Bool {
+fn ModelTeam.used_for_good(self) -> Int { @used() - @leased }
+
+// The largest request that could ever be granted.
+pub fn Model.most_hoped_for(self, d: Int, t: Int) -> Int {
   (teams, planned) = (@departments[d].teams, @draft.departments[d])
-  units > planned.teams[t].ceiling - teams[t].used()
-    or units > planned.terms.ceiling - teams.sum(team => team.used())
-    or units > @draft.pool - @used()
+  under_ceilings = min(
+    planned.teams[t].ceiling - teams[t].used_for_good(),
+    planned.terms.ceiling - teams.sum(team => team.used_for_good()),
+  )
+
+  in_pool = @draft.pool - @departments.sum(it => it.teams.sum(team => team.used_for_good()))
+  min(under_ceilings, in_pool)
 }
 
 // `units` has the source of each unit, in the order that they were taken.
@@ -249,7 +257,7 @@ pub data ModelGrant { d: Int, t: Int, day: Int, units: List<Source> }
 
 pub fn Model.ask(edit self, d: Int, t: Int, units: Int) -> ModelGrant? {
   granted = units <= @outlook(d, t).0
-  if units > @departments[d].teams[t].protected and not @is_hopeless(d, t, units) {
+  if units > @departments[d].teams[t].protected and units <= @most_hoped_for(d, t) {
     edit team = @departments[d].teams[t]
     team.held_through = @day + 1
     if not granted and team.waiting_since is none { team.waiting_since = @day }
@@ -264,6 +272,16 @@ pub fn Model.ask(edit self, d: Int, t: Int, units: Int) -> ModelGrant? {
 
   if taken.any(it => it is not :own) { @departments[d].teams[t].waiting_since = none }
   ModelGrant { d, t, day: @day, units: taken }
+}
+
+// Says which of the month's grants are open leases. The rest are spent, settled or expired.
+pub fn Model.set_open_leases(edit self, open: [ModelGrant]) {
+  for d in 0..@departments.size {
+    for t in 0..@departments[d].teams.size {
+      its_own = open.filter(it => (it.d, it.t) == (d, t))
+      @departments[d].teams[t].leased = its_own.sum(it => it.units.size)
+    }
+  }
 }
 
 pub fn counted(units: [Source]) -> Sources {
