@@ -76,8 +76,8 @@ Run the job, and then settle that `id` for the real cost, which may be 0:
 
     {"units":3100,"returned":300,"from":{"own":3000,"department":100,"company":0}}
 
-Until they're returned, a lease's units count as spent in every rule and report. A team's report for
-this month has the total of its open leases as `leased`.
+Until they're returned, a lease's units count as spent in every report, and in every rule but rule 6
+below. A team's report for this month has the total of its open leases as `leased`.
 
 **A cost may be up to a tenth more than the lease,** rounded down. The answer then has an `overrun`,
 and its `from` covers the whole cost. Had that job cost 3,700, it would be:
@@ -108,8 +108,8 @@ nothing.
 | `month_not_begun` | The lease was granted while the clock was wrongly in a later month |
 
 **Every lease is kept in memory until it's forgotten,** so for up to three days, even if it's settled
-at once. That takes about 170 MB for each million, besides their idempotency keys. A team that has a
-million gets no more until some are forgotten, but can still spend and settle. Any team can get
+at once. That takes about 170 MB for each million, besides their idempotency keys, and 500 bytes
+more for each that isn't settled. A team that has a million gets no more until some are forgotten, but can still spend and settle. Any team can get
 there without using any units, so allow that much memory for each one that might. If memory fills,
 other teams may get 507, even for protected units, though settling has a small reserve to draw on.
 
@@ -161,7 +161,8 @@ Each month starts afresh, and days begin at midnight UTC.
    can have all the rest.
 6. **A request that could never be granted holds no share.** That's one whose units, added to what's
    already used at that level, would pass the team's ceiling, its department's ceiling or the pool.
-   It neither ends nor lengthens an earlier hold.
+   Units on open leases don't count as used here, whoever has them, but expired leases and settled
+   costs do. Such a request neither ends nor lengthens an earlier hold.
 7. **A lease's cost is paid from** its own units, then whatever is now protected for the team, and
    then what it took from the department's released units, from the reserve and from the company.
    Whatever is still unpaid is borrowed from those three in the same order, without regard to held
@@ -292,6 +293,7 @@ The administrator may start a month afresh while nothing is spent, which the fir
 - That grants, settlements, overruns, held shares and waits survive crashes, retries and
   simultaneous requests.
 - That the route settles an open lease for any cost that's allowed and that there's room for.
+- How many units are on open leases, which rule 6 needs.
 - That a lease is only answered as granted while it's open.
 - When leases expire, which are listed, how many a team may have, and that old ones are removed.
 - That only a grant uses up an idempotency key, and that refusals don't fill memory.
@@ -299,7 +301,7 @@ The administrator may start a month afresh while nothing is spent, which the fir
 - That no reply tells an outsider the other teams' names, what a team has spent or leased of its
   guarantee that day, or what it borrowed in an earlier month. An `outlook` does reflect what other
   teams have released and borrowed this month, and whether their requests hold shares, which depends
-  on what their department and the company have used.
+  on what their department and the company have used, apart from open leases.
 
 The limit on idempotency keys, what leases cost in memory, and settling once it's full were only
 tried by hand.

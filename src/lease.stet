@@ -19,8 +19,11 @@ pub data Lease {
 // When a lease that's granted now expires. This is a whole second, so that it's exactly the time
 // that the API shows.
 pub fn expiry_for(now: Moment) -> Moment {
-  month_end = time.date(now).year_month().last_day().start_of_day() + 24h
-  min(Moment.from_seconds(now.seconds()) + 48h, month_end)
+  min(Moment.from_seconds(now.seconds()) + 48h, end_of_month(now))
+}
+
+pub fn end_of_month(now: Moment) -> Moment {
+  time.date(now).year_month().last_day().start_of_day() + 24h
 }
 
 pub fn Lease.units(self) -> Int { @grant.from.total() }

@@ -29,6 +29,9 @@ pub data Allowance { protected: Units, borrowable: Units, limit: Limit }
 
 pub fn Allowance.total(self) -> Int { @protected + @borrowable }
 
+// How much of what's used is on open leases: a team's, its whole department's, and everyone's.
+pub data Leased { team: Size = 0, department: Size = 0, company: Size = 0 }
+
 // Whether this is the plan's ledger on `day`, with nothing spent and nothing released.
 spec fn Ledger.is_opening_of(self, plan: Plan, day: MonthDay) -> Bool {
   @company.pool == plan.pool
@@ -173,18 +176,19 @@ spec fn Ledger.drew_on(self, earlier: Ledger, seat: Seat, drawn: Sources) -> Boo
 }
 
 // Whether the units fit under both ceilings and in the pool, with what's already used at each
-// level.
-fn Ledger.could_ever_grant(self, seat: Seat, units: Units) -> Bool {
+// level. What's `leased` may yet come back, so it doesn't count.
+pub fn Ledger.could_ever_grant(self, seat: Seat, units: Units, leased: Leased = Leased {}) -> Bool {
   require @has(seat)
 
   department = @departments[seat.department]
-  units <= @team(seat).plan.ceiling - @team(seat).used()
-    and units <= department.ceiling - department.used
-    and units <= @company.pool - @used()
+  units <= @team(seat).plan.ceiling - @team(seat).used() + leased.team
+    and units <= department.ceiling - department.used + leased.department
+    and units <= @company.pool - @used() + leased.company
 }
 
-// Grants all of the units and returns where they came from, or grants none of them.
-pub fn Ledger.spend(edit self, seat: Seat, units: Units) -> Sources? {
+// Grants all of the units and returns where they came from, or grants none of them. `leased`
+// only affects whether a refusal holds a share.
+pub fn Ledger.spend(edit self, seat: Seat, units: Units, leased: Leased = Leased {}) -> Sources? {
   require @has(seat)
 
   // A team gets what its allowance shows, and can always spend what's protected for it.
@@ -213,10 +217,11 @@ pub fn Ledger.spend(edit self, seat: Seat, units: Units) -> Sources? {
   claim if result is some(drawn) { drawn.total() == units }
 
   // A request that could never be granted costs the other teams nothing.
-  spec fits = (old self).team(seat).used() + units <= (old self).team(seat).plan.ceiling
-    and (old @departments)[seat.department].used + units
+  spec fits = (old self).team(seat).used() - leased.team + units
+      <= (old self).team(seat).plan.ceiling
+    and (old @departments)[seat.department].used - leased.department + units
       <= (old @departments)[seat.department].ceiling
-    and (old @departments).sum(it => it.used) + units <= old @company.pool
+    and (old @departments).sum(it => it.used) - leased.company + units <= old @company.pool
   claim if not fits { result is none and identical(self, old self) }
 
   // Any other request to borrow holds a share for today and tomorrow, and nothing else moves a
@@ -232,7 +237,7 @@ pub fn Ledger.spend(edit self, seat: Seat, units: Units) -> Sources? {
   is_granted = units <= allowance.total()
 
   // Even a refused request shows that the team wants its share of the next release.
-  if units > allowance.protected and @could_ever_grant(seat, units) {
+  if units > allowance.protected and @could_ever_grant(seat, units, leased) {
     @departments[seat.department].ask_to_borrow(seat.team, is_granted)
   }
 

@@ -3,7 +3,7 @@
 import ./drafts {
   department_name, Draft, Edits, FewDays, Overrun, Pick, Small, team_name, Terms, World,
 }
-import ./ledger { Ledger, Limit, Seat }
+import ./ledger { Leased, Ledger, Limit, Seat }
 import ./plan { Conflict, Plan }
 import ./safeguards { no_refund, Refund, Span }
 import ./schedule { MonthDay }
@@ -434,7 +434,13 @@ fn seat_of(ledger: Ledger, d: Int, t: Int) -> Seat {
 }
 
 fn ask(edit ledger: Ledger, edit model: Model, d: Int, t: Int, units: Int) -> ModelGrant? {
-  sources = ledger.spend(seat_of(ledger, d, t), units)
+  leased = Leased {
+    team: model.departments[d].teams[t].leased,
+    department: model.departments[d].teams.sum(team => team.leased),
+    company: model.departments.sum(it => it.teams.sum(team => team.leased)),
+  }
+
+  sources = ledger.spend(seat_of(ledger, d, t), units, leased)
   granted = sources is not none
   if units <= model.departments[d].teams[t].protected { expect granted }
   if not model.has_rival(d, t) { expect granted == (units <= model.most_possible(d, t)) }
@@ -591,6 +597,8 @@ fn run_both(world: World, days: MonthLength, opens_late: OpeningDay?, steps: [St
   var ledger = Ledger.open(model.draft.plan(), MonthDay { number: model.day, last: days })
   var saved = copy ledger, leases = List<ModelGrant>()
   for step in steps {
+    // Only today's grants are taken to be open, so that plenty of units are used for good.
+    model.set_open_leases(leases.filter(it => it.day == model.day))
     earlier_plan = model.draft.plan()
     var refund = no_refund
     match step {

@@ -8,7 +8,7 @@ import server/saved_state { Tx }
 import server/verbs { Verbs }
 import ./access { Admin }
 import ./lease { expiry_for, Lease }
-import ./ledger { Ledger }
+import ./ledger { Leased, Ledger }
 import ./plan { Name, Units }
 import ./reports { CompanyReport, Outlook, SourcesView, TeamReport }
 import ./state { database, has_same_ledgers, month_of, State }
@@ -115,7 +115,7 @@ fn decide(edit state: State, edit tx: Tx, team: Str, units: Amount, kind: Kind) 
 
   claim state.differs_only_in(old state, month_of(tx.now))
   claim if kind is :spend { identical(state.leases, (old state).leases) }
-  claim before Ledger.spend(ledger, seat, charged) {
+  claim before Ledger.spend(ledger, seat, charged, _) {
     ledger.has(seat) and ledger.team(seat).plan.name == team and charged == units
   }
 
@@ -125,7 +125,10 @@ fn decide(edit state: State, edit tx: Tx, team: Str, units: Amount, kind: Kind) 
   seat = error.found(ledger.find(permit.team))
   if kind is :lease { state.check_lease_limits(permit.team, tx.now) }
 
-  sources = ledger.spend(seat, units)
+  // Most requests fit even if no lease comes back, so there's no need to add those up.
+  fits_anyway = ledger.could_ever_grant(seat, units)
+  leased = if fits_anyway { Leased {} } else { state.leased_at(ledger, seat, tx.now) }
+  sources = ledger.spend(seat, units, leased)
   state.save_ledger(today.year_month(), ledger)
 
   var decision = Decision {

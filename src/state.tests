@@ -1,6 +1,7 @@
 // These tests break each rule in `State.rules` on purpose. The routes never do, so nothing else
 // would notice if a rule were weakened.
-import ./ledger { Seat }
+import ./drafts
+import ./lease { expiry_for }
 import ./samples { department_plan, march_first, team_plan }
 import ./team { Grant, Sources }
 
@@ -564,4 +565,40 @@ test "a team's kept leases are limited, whether they're open, settled or expired
 
   state.leases.remove(("search", "expired"))
   state.check_lease_limits("search", now, max_kept: 3)
+}
+
+// From the start of March 1 to the end of April.
+type Second = Int where 0 <= it < 61 * 86_400
+type Offset = Int where -2 <= it <= 2
+
+data Holding { is_searchs: Bool, granted: Second, units: drafts.Small, is_settled: Bool }
+
+test "the totals of open leases are right at any moment" (
+  holdings: [Holding; 8],
+  second: Second,
+  offset: Offset,
+) {
+  var state = State {}, moments: List<Moment> = [on(1).start_of_day() + 1s * second]
+  for at, it in holdings {
+    granted = on(1).start_of_day() + 1s * it.granted
+    lease = Lease {
+      month: month_of(granted),
+      grant: Grant { day: time.date(granted).day, from: Sources { own: it.units } },
+      expires_at: expiry_for(granted),
+      order: "",
+      paid: if it.is_settled { Sources {} } else { none },
+    }
+
+    state.leases.put((if it.is_searchs { "search" } else { "mobile" }, "{at}"), lease)
+    moments.extend([granted, lease.expires_at + 999ms * offset])
+  }
+
+  for now in moments {
+    totals = ["search", "mobile"].map(team => {
+      state.open_leases(team, now).sum(((_, lease)) => lease.units())
+    })
+
+    expect state.leased_at(small_ledger(), search_seat, now)
+      == Leased { team: totals[0], department: totals.sum(), company: totals.sum() }
+  }
 }

@@ -55,6 +55,15 @@ fn lease_and_settle(edit server: exec.Child, admin: web.Client, number: Int, per
   })
 
   if ids.size != lease_count { panic("a lease was lost") }
+
+  // Whether these hold a share depends on how much is leased.
+  timed("refuse", () => {
+    _ = tasks.map_index(spend_count, max_tasks: 16, _ => {
+      decision = app.post_json<json.Tree>("/teams/{team}/spend", units_json(pool))
+      if decision.at("granted").bool() { panic("the whole pool was granted") }
+    })
+  })
+
   cost = units * percent / 100
   timed("settle", () => {
     _ = tasks.map(ids, max_tasks: 16, id => {
