@@ -1532,6 +1532,85 @@ test "a request holds a share just if it would fit once every open lease came ba
   })
 }
 
+// The server may reuse its last answer for a moment.
+fn health() -> Int {
+  wait(1s)
+  anonymous().get("/healthz").status()
+}
+
+// Each route that saves, and each kind of answer that doesn't.
+type Errand =
+  | spend
+  | lease
+  | settle
+  | hold_share
+  | set_plan
+  | cancel_plan
+  | issue_key
+  | revoke_key
+  | hopeless
+  | retry
+  | reuse_key
+  | bad_request
+  | report
+
+type DiskState = ok | full | broken
+
+data Outing { disk: DiskState, errand: Errand, follows_restart: Bool }
+
+test "the server isn't ready from a change that can't be written until one is saved" (
+  outings: [Outing; 5],
+) {
+  with_search_on(3, app => {
+    (job, billing) = (app.with_header("idempotency-key", "job"), app_of("billing"))
+    (grant, spare_key) = (lease(app, 10), issue_key("search", "lead"))
+    expect is_granted(spend(job, "search", 1)) and set_plan(roomy_plan, "2027-05").status() == 204
+
+    var is_failing = false
+    for at, it in outings {
+      if it.follows_restart {
+        set_disk_fault(:ok)
+        kill()
+        start([])
+        is_failing = false
+      }
+
+      rows = stored_rows()
+      set_disk_fault(
+        match it.disk {
+          :ok => :ok
+          :full => :full
+          :broken => :error
+        },
+        optional: true,
+      )
+      reply = match it.errand {
+        :spend => spend(app, "search", 1)
+        :lease => lease(app, 1)
+        :settle => settle(app, grant, 5)
+        :hold_share => spend(billing, "billing", 5000)
+        :set_plan => set_plan(example_plan.replace("10000", "1010{at}"))
+        :cancel_plan => admin().delete("/plans/2027-05")
+        :issue_key => issue_key("mobile", "lead")
+        :revoke_key => admin().delete("/teams/search/keys/{spare_key.text_at("id")}")
+        :hopeless => spend(app, "search", 9000)
+        :retry => spend(job, "search", 1)
+        :reuse_key => spend(job, "search", 2)
+        :bad_request => spend(app, "search", 0)
+        :report => app.get("/teams/search")
+      }
+
+      if reply.status() >= 500 {
+        is_failing = true
+      } else if stored_rows() != rows {
+        is_failing = false
+      }
+
+      expect health() == if is_failing { 503 } else { 200 }
+    }
+  })
+}
+
 fn expect_reports_match(model: Model, month: YearMonth, is_over: Bool) {
   company = admin().get("/company?month={month}")
   expect company.int_at("pool") == model.draft.pool and company.int_at("used") == model.used()
