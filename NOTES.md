@@ -72,6 +72,9 @@
   something was spent in them.
 - Accounts that an earlier version left on another plan than the one shown keep working, and take
   the plan when it's sent again. A refusal that such a version stored is repeated for up to a day.
+- A full disk counts as data that can't be written, for `/healthz`, but full memory doesn't. So does a
+  refusal that has a held share or a day's releases to save, and gets a 5xx instead. Only a request's
+  change can set it off, but any that's saved ends it, even the removal of a forgotten lease.
 - The server trusts its clock, even if it jumps forward. Setting it back undoes no release that was
   saved.
 - A lease's `expires_at` is rounded down to the second, and it's expired from that moment. Setting

@@ -57,6 +57,11 @@ undo them, so teams lose their protection early. What's granted in a later month
 that month, and limits the plans that it can take. A jump can also expire idempotency keys early, so
 that a retry is charged again, and leases, so that they stay charged in full.
 
+**Stop the server before you move its data.** If the folder is moved, replaced or removed while it
+runs, changes get 503, and one from the first second may be granted and then lost. Once a change has
+failed because the data can't be written, `/healthz` gets 503, until one is saved again or the server
+restarts. Refusals and bad requests never cause that.
+
 ## Leases
 
 A spend is final. If a job's cost isn't known yet, lease an estimate in its place. That's decided,
@@ -132,7 +137,7 @@ nothing for that, and can lease them again. To find out who is, look at each tea
 | `GET /teams/:team/leases` | the team's keys, administrator | Lists the open leases, oldest first |
 | `GET /teams/:team` | the team's keys, administrator | Shows what it owns, what it has borrowed and what holds it back |
 | `GET /company` | administrator | Shows the accounts of every department and team |
-| `GET /healthz` | anyone | Says whether the server is ready |
+| `GET /healthz` | anyone | Says whether the server is ready, and was able to save the last change that it tried to |
 
 Both reports take `?month=2027-02` for an earlier month. Errors look like
 `{"error":"month_over","message":"That month is over."}`.
@@ -289,6 +294,7 @@ The administrator may start a month afresh while nothing is spent, which the fir
   units are sure to stay. The rest can fall if it holds no share, someone new asks, a stuck team is
   served, a lease is settled or the plan changes.
 - That nothing overflows at the largest amounts, and that the checks above allow honest writes.
+- That `/healthz` follows whether changes can be written.
 - The calendar, signing in, and loading and storing a ledger.
 - That grants, settlements, overruns, held shares and waits survive crashes, retries and
   simultaneous requests.

@@ -7,6 +7,7 @@ import server/http { Request, Response }
 import server/verbs { Verbs }
 import ./access { Admin }
 import ./plan { Name }
+import ./saving
 import ./state { database, month_of, Role, TeamKey }
 
 pub fn add_routes(edit router: http.Router<Text>) {
@@ -21,7 +22,7 @@ data KeyList is Json { keys: List<KeyView> }
 
 fn issue_key(admin: Admin, request: Request, team: Name, new: NewKey) -> Response {
   token = auth.new_token()
-  database.write(request, admin, (state, tx) => {
+  saving.write(request, admin, (state, tx) => {
     access.require_admin(tx)
     if not state.is_planned(team, month_of(tx.now)) { fail error.not_found() }
 
@@ -40,7 +41,7 @@ fn list_keys(_: Admin, request: Request, team: Name) -> KeyList {
 }
 
 fn revoke_key(admin: Admin, request: Request, team: Name, id: Str) -> Response {
-  database.write(request, admin, (state, tx) => {
+  saving.write(request, admin, (state, tx) => {
     access.require_admin(tx)
     if error.found(state.keys.get(id)).team != team { fail error.not_found() }
 

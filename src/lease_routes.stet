@@ -10,6 +10,7 @@ import ./access
 import ./lease { Lease, Refusal }
 import ./plan { Name, Units }
 import ./reports { LeaseView, SourcesView }
+import ./saving
 import ./state { database, LeaseKey, month_of, State }
 import ./team { Sources }
 import ./ledger { Ledger }
@@ -45,7 +46,7 @@ data RefusalView is Json { error: Text, message: Text }
 // The lease itself remembers its answer, for all of the team's applications. So this is a `change`,
 // which ignores an idempotency key.
 fn settle(caller: SignedIn<Text>, team: Name, id: Str, cost: Cost) -> Response {
-  settlement = database.change(caller, (state, tx) => {
+  settlement = saving.change(caller, (state, tx) => {
     tx.allow_when_full()  // Otherwise the lease could expire, and be charged in full.
     settle_lease(edit state, tx, team, id, cost.units)
   }) catch Refusal(refusal) {

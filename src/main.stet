@@ -13,6 +13,7 @@ import ./lease_routes
 import ./plan_routes
 import ./privacy
 import ./quota_routes
+import ./saving { WriteFailures }
 import ./state { database }
 
 fn add_routes(edit router: http.Router<Text>) {
@@ -20,7 +21,7 @@ fn add_routes(edit router: http.Router<Text>) {
   key_routes.add_routes(edit router)
   quota_routes.add_routes(edit router)
   lease_routes.add_routes(edit router)
-  router.health("/healthz", () => true)
+  router.health("/healthz", saving.is_working)
 }
 
 fn main() {
@@ -39,7 +40,7 @@ fn main() {
 
   // An application sends an idempotency key with every spend, so it needs more than is usual.
   options = saved_state.Options { max_idempotency_keys_per_caller: 1_000_000 }
-  with saved_state.Store = database.open(options) {
+  with saved_state.Store = database.open(options), WriteFailures = saving.LastFailure.new() {
     cores.each(config.core_count(port), _ => {
       http.serve(
         host,

@@ -7,6 +7,7 @@ import server/verbs { Verbs }
 import ./access { Admin }
 import ./ledger { Ledger }
 import ./plan { Conflict, Plan }
+import ./saving
 import ./schedule { MonthDay }
 import ./state { database, month_of }
 
@@ -24,7 +25,7 @@ pub fn add_routes(edit router: http.Router<Text>) {
 }
 
 fn set_plan(admin: Admin, request: Request, month: YearMonth, plan: Plan) -> Response {
-  database.write(request, admin, (state, tx) => {
+  saving.write(request, admin, (state, tx) => {
     access.require_admin(tx)
     if month < month_of(tx.now) {
       fail error.conflict("That month is over.", code: "month_over")
@@ -63,7 +64,7 @@ fn show_plan(_: Admin, request: Request, month: YearMonth) -> Plan {
 }
 
 fn cancel_plan(admin: Admin, request: Request, month: YearMonth) -> Response {
-  database.write(request, admin, (state, tx) => {
+  saving.write(request, admin, (state, tx) => {
     access.require_admin(tx)
     if month <= month_of(tx.now) {
       fail error.conflict("That month has already begun.", code: "month_begun")

@@ -11,6 +11,7 @@ import ./lease { expiry_for, Lease }
 import ./ledger { Leased, Ledger }
 import ./plan { Name, Units }
 import ./reports { CompanyReport, Outlook, SourcesView, TeamReport }
+import ./saving
 import ./state { database, has_same_ledgers, month_of, State }
 import ./team { Grant }
 
@@ -81,7 +82,7 @@ fn try_to_grant(
   units: Amount,
   kind: Kind,
 ) -> Response? {
-  database.write(request, caller, (state, tx) => {
+  saving.write(request, caller, (state, tx) => {
     before = copy state
     decision = decide(edit state, edit tx, team, units, kind)
     if not decision.granted {
@@ -99,7 +100,7 @@ fn try_to_grant(
 
 // Saves a refusal's changes. If the units can be granted, it saves nothing and returns none.
 fn try_to_refuse(caller: SignedIn<Text>, team: Str, units: Amount, kind: Kind) -> Decision? {
-  decision = database.change(caller, (state, tx) => {
+  decision = saving.change(caller, (state, tx) => {
     decided = decide(edit state, edit tx, team, units, kind)
     if decided.granted { tx.rollback() }
     decided

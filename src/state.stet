@@ -62,18 +62,31 @@ pub LeaseIndexes is store.Indexes<LeaseKey, Lease> {
 
 pub type State {
   // Each plan is kept under the first month that it applies to.
-  pub plans: store.Table<YearMonth, Plan> = store.Table(),
-  pub keys: store.Table<Text, TeamKey, store.InMemory, KeyIndexes> = store.Table(),
-  pub leases: store.Table<LeaseKey, Lease, store.InMemory, LeaseIndexes> = store.Table(),
+  pub plans: store.Table<YearMonth, Plan> = store.Table(max_history: 1),
+  pub keys: store.Table<Text, TeamKey, store.InMemory, KeyIndexes> = store.Table(max_history: 1),
+  pub leases: store.Table<LeaseKey, Lease, store.InMemory, LeaseIndexes> =
+    store.Table(max_history: 1),
 
   // A month's Ledger is split into rows, so that a spend only writes its own department.
-  companies: store.Table<YearMonth, Company> = store.Table(),
-  departments: store.Table<(YearMonth, Int), Department> = store.Table(),
+  companies: store.Table<YearMonth, Company> = store.Table(max_history: 1),
+  departments: store.Table<(YearMonth, Int), Department> = store.Table(max_history: 1),
 }
 
 pub State is store.Tables
 
 pub const database = saved_state.Database<State>.new()
+
+// A number that grows whenever a change to any table is saved. Tables only count their edits if
+// they have a `max_history`.
+pub fn State.saves(self) -> Int {
+  // A new table won't compile until it's listed here.
+  State { plans, keys, leases, companies, departments } = self
+  plans.watch_position()
+    + keys.watch_position()
+    + leases.watch_position()
+    + companies.watch_position()
+    + departments.watch_position()
+}
 
 pub fn month_of(moment: Moment) -> YearMonth { time.date(moment).year_month() }
 
