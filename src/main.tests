@@ -1611,6 +1611,20 @@ test "the server isn't ready from a change that can't be written until one is sa
   })
 }
 
+test "a plan that's only in another order undoes no release, and ends no hold" {
+  with_search_on(20, _ => {
+    var plan = json.decode<Plan>(example_plan)
+    plan.departments[0].teams = plan.departments[0].teams.reversed()
+    plan.departments = plan.departments.reversed()
+    expect set_plan(json.encode(plan)).status() == 204
+    expect admin().get("/plans/2027-03").body == json.encode(plan)
+    expect unspent() == (1440, 1560) and available_to("search") == 6904
+
+    expect is_refused(ask_as("mobile", 7000)) and available_to("search") == 5083
+    expect set_plan(example_plan).status() == 204 and available_to("search") == 5083
+  })
+}
+
 fn expect_reports_match(model: Model, month: YearMonth, is_over: Bool) {
   company = admin().get("/company?month={month}")
   expect company.int_at("pool") == model.draft.pool and company.int_at("used") == model.used()
