@@ -1625,6 +1625,36 @@ test "a plan that's only in another order undoes no release, and ends no hold" {
   })
 }
 
+// Any order of the departments and teams, whether March is under way or is a later month.
+test "no order of the same terms changes a report" (
+  late: DaysLate,
+  asked: SomeUnits?,
+  swaps_teams: Bool,
+  swaps_departments: Bool,
+  is_clock_behind: Bool,
+) {
+  with_search_on(1 + late, app => {
+    // This is refused, and holds a share, unless it's small.
+    _ = spend(app, "search", asked else 8000)
+    pages = team_pages + ["/company"]
+    shown = pages.map(path => admin().get(path).body)
+
+    var plan = json.decode<Plan>(example_plan)
+    if swaps_teams {
+      plan.departments[0].teams = plan.departments[0].teams.reversed()
+    }
+
+    if swaps_departments { plan.departments = plan.departments.reversed() }
+
+    behind = if is_clock_behind { day * 31 } else { 0s }
+    move_clock(0s - behind)
+    expect set_plan(json.encode(plan)).status() == 204
+    move_clock(behind)
+    expect admin().get("/plans/2027-03").body == json.encode(plan)
+    expect pages.map(path => admin().get(path).body) == shown
+  })
+}
+
 fn expect_reports_match(model: Model, month: YearMonth, is_over: Bool) {
   company = admin().get("/company?month={month}")
   expect company.int_at("pool") == model.draft.pool and company.int_at("used") == model.used()
@@ -1937,7 +1967,7 @@ fn Calendar.replan(edit self, month: MonthIndex, draft: drafts.Draft?) -> Bool {
   for at, saved in @accounts {
     var model = saved else continue
     in_force = next.plan_for(at)
-    if in_force?.plan() == model.draft.plan() { continue }
+    if in_force is some(planned) and model.has_terms_of(planned) { continue }
 
     // March is under way, so it keeps the day that its accounts have reached.
     if at > 0 and model.used() == 0 {

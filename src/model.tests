@@ -4,7 +4,7 @@ import ./drafts {
   department_name, Draft, Edits, FewDays, Overrun, Pick, Small, team_name, Terms, World,
 }
 import ./ledger { Leased, Ledger, Limit, Seat }
-import ./plan { Conflict, Plan }
+import ./plan { Conflict }
 import ./safeguards { no_refund, Refund, Span }
 import ./schedule { MonthDay }
 import ./samples
@@ -48,11 +48,6 @@ pub data Model {
   day: Int,
   company: Int,
   departments: List<ModelDepartment>,
-  names: List<Text>,  // Of the departments and teams, in the order that they got their accounts.
-}
-
-fn names_in(plan: Plan) -> List<Text> {
-  plan.departments.flat_map(it => [it.name] + it.teams.map(team => team.name))
 }
 
 pub fn Model.new(draft: Draft, days: Int, day: Int) -> Model {
@@ -66,7 +61,7 @@ pub fn Model.new(draft: Draft, days: Int, day: Int) -> Model {
   })
 
   company = draft.pool - draft.departments.sum(it => it.terms.guarantee)
-  Model { draft, days, day, company, departments, names: names_in(draft.plan()) }
+  Model { draft, days, day, company, departments }
 }
 
 // Counts off one unit at a time, for as long as the rest would still cover the steps that are left.
@@ -401,19 +396,19 @@ fn Model.revise_department(edit self, d: Int, draft: Draft) -> List<Conflict> {
   conflicts
 }
 
-// Whether a draft has the terms that the accounts have, and lists them in the same order.
-fn Model.is_mirrored_by(self, draft: Draft) -> Bool {
-  departments = draft.plan().departments
-  reordered = Draft { ..draft, is_reversed: @draft.is_reversed }
-  reordered.plan() == @draft.plan()
-    and departments.filter_map(it => @names.find(it.name)).is_sorted()
-    and departments.all(it => it.teams.filter_map(team => @names.find(team.name)).is_sorted())
+// Whether a draft has the terms that the accounts have, in any order.
+pub fn Model.has_terms_of(self, draft: Draft) -> Bool {
+  Draft { ..draft, is_reversed: @draft.is_reversed }.plan() == @draft.plan()
 }
 
 // Takes up a new plan, or else returns every reason why it can't.
 pub fn Model.revise(edit self, draft: Draft) -> List<Conflict> {
-  if draft.plan() == @draft.plan() { return [] }
-  if @used() == 0 and not @is_mirrored_by(draft) {
+  if @has_terms_of(draft) {
+    @draft.is_reversed = draft.is_reversed
+    return []
+  }
+
+  if @used() == 0 {
     self = Model(draft, @days, @day)
     return []
   }
@@ -422,7 +417,6 @@ pub fn Model.revise(edit self, draft: Draft) -> List<Conflict> {
   for d in 0..draft.departments.size { conflicts += next.revise_department(d, draft) }
   next.company += draft.pool - @draft.pool
   next.draft = draft
-  for name in names_in(draft.plan()) { next.names.push_unique(name) }
   if next.company < 0 { conflicts.push(Conflict { kind: :pool_too_small }) }
   if draft.release != @draft.release { conflicts.push(Conflict { kind: :schedule_changed }) }
   if conflicts.is_empty() { self = next }
@@ -599,7 +593,7 @@ fn run_both(world: World, days: MonthLength, opens_late: OpeningDay?, steps: [St
   for step in steps {
     // Only today's grants are taken to be open, so that plenty of units are used for good.
     model.set_open_leases(leases.filter(it => it.day == model.day))
-    earlier_plan = model.draft.plan()
+    earlier_draft = copy model.draft
     var refund = no_refund
     match step {
       :ask(pick, units) => if model.draft.pick_team(pick) is some((d, t)) {
@@ -633,13 +627,12 @@ fn run_both(world: World, days: MonthLength, opens_late: OpeningDay?, steps: [St
 
     expect_agreement(ledger, model)
     expect ledger.already_follows(model.draft.plan(), replaced: model.draft.plan())
-    if model.used() > 0 or model.is_mirrored_by(model.draft) {
-      expect ledger.revised(model.draft.plan()) == ledger
+    for draft in [model.draft, model.draft.edited([:reorder])] {
+      expect ledger.revised(draft.plan()) == ledger
     }
 
     // Waiting saves nothing, and a new plan starts the month afresh if nothing has been spent.
-    is_new_plan = model.draft.plan() != earlier_plan and not saved.mirrors(model.draft.plan())
-    if is_new_plan and ledger.used() == 0 {
+    if not model.has_terms_of(earlier_draft) and ledger.used() == 0 {
       saved = Ledger.open(model.draft.plan(), ledger.company.day)
       leases.clear()  // Any that are left are for 0 units, which the server doesn't grant.
     }
