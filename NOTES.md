@@ -40,8 +40,7 @@
 - No guarantee is cut while anything is spent or leased in its month. A cut can be planned for the
   next.
 - Days and months are in UTC.
-- Sending the plan that's already in force changes nothing, even if its accounts are in another order
-  and all their leases have come back.
+- Reordering a plan doesn't reorder `GET /company`, once the month's accounts have been saved.
 - A plain spend has no refund, and nor does a lease once it's closed.
 - A team may infer its neighbors' usage from what it can borrow, to the unit if it has one sibling.
   Rule 7 covers the account itself.

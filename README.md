@@ -198,8 +198,8 @@ than its share can still wait all month. Ask for less at a time if you can.
 | `company` | `company_share` | The rest is held for other departments |
 | `company` | `company_pool` | The rest of the pool is spent, protected, or on offer in another department |
 
-A plan that the month's accounts already follow (the same terms in the same order, with defaults
-filled in) changes no account and no held share.
+A plan that the month's accounts already follow (the same terms, with defaults filled in, and its
+departments and teams in any order) changes no account and no held share. It's shown as it was sent.
 
 While nothing is spent or leased in a month, its plan can be replaced freely. Otherwise, a new plan
 can add teams and departments, raise guarantees, and change weights, ceilings and the pool. It gets
@@ -236,8 +236,8 @@ in their replies, is only tested.
   pace.
 - Released units never go straight to the company. However many days pass, a department passes on
   only what it has beyond its last `sibling_days` of releases, and a spend passes on nothing.
-- A plan changes nothing if the accounts already have its terms, in the same order. That they keep
-  their plan's terms through spends, settlements and passing days is only tested.
+- A plan changes nothing if the accounts already have its terms, in any order. That they keep their
+  plan's terms through spends, settlements and passing days is only tested.
 - A first plan, or a different one while nothing has been spent, starts with every guarantee whole.
 - Once spending has begun, a new plan changes nobody's usage, lowers no team's protection, and hands
   the company nothing that a department held.

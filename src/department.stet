@@ -44,16 +44,8 @@ pub spec fn Department.is_as_planned(self, plan: Plan) -> Bool {
   any terms in plan.departments { terms.name == @name and @has_terms_of(terms) }
 }
 
+// Whether it has just the plan's terms, with its teams in any order.
 pub fn Department.mirrors(self, plan: DepartmentPlan) -> Bool {
-  @name == plan.name
-    and @guarantee == plan.guarantee
-    and @ceiling == plan.ceiling
-    and @weight == plan.weight
-    and @teams.size == plan.teams.size
-    and every at, team in plan.teams { @teams[at].plan == team }
-}
-
-pub fn Department.mirrors_in_any_order(self, plan: DepartmentPlan) -> Bool {
   @name == plan.name
     and (@guarantee, @ceiling, @weight) == (plan.guarantee, plan.ceiling, plan.weight)
     and @teams.size == plan.teams.size

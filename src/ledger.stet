@@ -445,25 +445,12 @@ fn Ledger.begin_next_day(edit self) {
   @company.surplus += expired
 }
 
-// Whether the accounts have just the plan's terms, in the plan's order.
+// Whether the accounts have just the plan's terms, in any order.
 pub fn Ledger.mirrors(self, plan: Plan) -> Bool {
   @company.pool == plan.pool
     and @company.release == plan.release
     and @departments.size == plan.departments.size
-    and every at, department in plan.departments { @departments[at].mirrors(department) }
-}
-
-// Whether the accounts should stay as they are when `plan` takes the place of `replaced`. They keep
-// their order under a plan that's set while a lease is open, so they may not mirror their own plan
-// even if that lease is then settled for 0, and nothing is spent.
-pub fn Ledger.already_follows(self, plan: Plan, replaced: Plan?) -> Bool {
-  if @mirrors(plan) { return true }
-
-  replaced == plan
-    and @company.pool == plan.pool
-    and @company.release == plan.release
-    and @departments.size == plan.departments.size
-    and @departments.all(row => plan.departments.any(it => row.mirrors_in_any_order(it)))
+    and @departments.all(row => plan.departments.any(it => row.mirrors(it)))
 }
 
 // Returns the ledger under a new plan for the same month. Once anything has been spent, teams are

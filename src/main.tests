@@ -606,7 +606,7 @@ test "sending the same plan again undoes no release" {
   })
 }
 
-test "the same plan keeps a held share, but the same terms in another order start afresh" {
+test "the same terms keep a held share, in any order" {
   with_server(() => {
     expect set_plan(roomy_plan).status() == 204
     move_clock(day * 2)
@@ -618,7 +618,7 @@ test "the same plan keeps a held share, but the same terms in another order star
     expect set_plan(json.encode(plan)).status() == 204
 
     move_clock(day)
-    expect available_to("search") == if is_reordered { 6000 } else { 4500 }
+    expect available_to("search") == 4500
   })
 }
 

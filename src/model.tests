@@ -461,13 +461,10 @@ fn settle(edit ledger: Ledger, edit model: Model, lease: ModelGrant, cost: Int) 
 }
 
 fn revise(edit ledger: Ledger, edit model: Model, draft: Draft) {
-  replaced = model.draft.plan()
   conflicts = model.revise(draft)
-  if not ledger.already_follows(draft.plan(), replaced) {
-    ledger = ledger.revised(draft.plan()) catch conflict {
-      expect conflicts.has(conflict)
-      return
-    }
+  ledger = ledger.revised(draft.plan()) catch conflict {
+    expect conflicts.has(conflict)
+    return
   }
 
   expect conflicts.is_empty()
@@ -626,7 +623,7 @@ fn run_both(world: World, days: MonthLength, opens_late: OpeningDay?, steps: [St
     }
 
     expect_agreement(ledger, model)
-    expect ledger.already_follows(model.draft.plan(), replaced: model.draft.plan())
+    expect ledger.mirrors(model.draft.plan())
     for draft in [model.draft, model.draft.edited([:reorder])] {
       expect ledger.revised(draft.plan()) == ledger
     }

@@ -31,11 +31,10 @@ fn set_plan(admin: Admin, request: Request, month: YearMonth, plan: Plan) -> Res
       fail error.conflict("That month is over.", code: "month_over")
     }
 
-    replaced = state.plan_for(month)
     if month == month_of(tx.now) {
       today = time.date(tx.now)
       match state.ledger_on(today) {
-        some(current) => if not current.already_follows(plan, replaced) {
+        some(current) => if not current.mirrors(plan) {
           revised = current.revised(plan) catch conflict { return refusal(conflict) }
           state.save_ledger(month, revised)
         }
@@ -44,9 +43,7 @@ fn set_plan(admin: Admin, request: Request, month: YearMonth, plan: Plan) -> Res
     }
 
     state.plans.put(month, plan)
-    state.replan_later_months(month, replaced, month_of(tx.now)) catch conflict {
-      return refusal(conflict)
-    }
+    state.replan_later_months(month, month_of(tx.now)) catch conflict { return refusal(conflict) }
 
     http.empty(204)
   })
@@ -70,11 +67,10 @@ fn cancel_plan(admin: Admin, request: Request, month: YearMonth) -> Response {
       fail error.conflict("That month has already begun.", code: "month_begun")
     }
 
-    replaced = error.found(state.plans.get(month))
+    if not state.plans.has(month) { fail error.not_found() }
+
     state.plans.remove(month)
-    state.replan_later_months(month, replaced, month_of(tx.now)) catch conflict {
-      return refusal(conflict)
-    }
+    state.replan_later_months(month, month_of(tx.now)) catch conflict { return refusal(conflict) }
 
     http.empty(204)
   })

@@ -210,29 +210,23 @@ pub spec fn State.differs_only_after(self, earlier: State, month: YearMonth) -> 
 }
 
 // A later month has accounts if the clock was once ahead. This puts those that the plan for `first`
-// covers under that plan, in place of `replaced`. It may fail partway, so the change then has to be
-// discarded.
-pub fn State.replan_later_months(
-  edit self,
-  first: YearMonth,
-  replaced: Plan?,
-  this_month: YearMonth,
-) {
+// covers under that plan. It may fail partway, so the change then has to be discarded.
+pub fn State.replan_later_months(edit self, first: YearMonth, this_month: YearMonth) {
   claim @differs_only_after(old self, this_month)
 
   next_planned = @plans.all().after(first).limit(1).keys().first()
   for month in @companies.all().from(first).keys() {
     if next_planned is some(end) and month >= end { break }
-    if month > this_month { @replan_later_month(month, replaced) }
+    if month > this_month { @replan_later_month(month) }
   }
 }
 
-fn State.replan_later_month(edit self, month: YearMonth, replaced: Plan?) {
+fn State.replan_later_month(edit self, month: YearMonth) {
   claim @differs_only_in(old self, month)
 
   ledger = @last_saved_ledger(month) else panic("the month has no accounts")
   match @plan_for(month) {
-    some(plan) if ledger.already_follows(plan, replaced) => {}
+    some(plan) if ledger.mirrors(plan) => {}
     _ if ledger.used() == 0 => @remove_ledger(month)
     some(plan) => @save_ledger(month, ledger.revised(plan))
     none => fail Conflict { kind: :guarantee_cut, name: ledger.departments.first()?.name }

@@ -322,8 +322,6 @@ test "a month's accounts follow the plan that's shown for it" {
 
   ledger = Ledger.open(plan, march_first)
   expect not small_ledger().mirrors(plan) and not ledger.mirrors(small_plan())
-  expect not small_ledger().already_follows(plan, replaced: plan)
-  expect not ledger.already_follows(small_plan(), replaced: small_plan())
 
   save_with_plan(edit before, small_ledger(), small_plan())
   expect is_allowed(before, "admin", state => save_with_plan(edit state, ledger, plan))
