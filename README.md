@@ -251,7 +251,13 @@ in their replies, is only tested.
   is only tested.
 - A request that's past a ceiling or the pool (rule 6) changes nothing. Any other request for more
   than a team's protected units is recorded as asking for a share. That the share is then kept for
-  it, until the end of tomorrow, is only tested.
+  it, until the end of tomorrow, is only tested. So is adding up the open leases for that rule.
+- A refusal that holds a share starts a wait, and a grant of borrowed units ends it. No other request
+  or settlement does either. At a midnight, a team's wait ends if its hold does, and otherwise it's
+  stuck from the second. That a new plan leaves a wait alone, once spending has begun, is only tested.
+- If shares are only held for stuck teams, nothing but a ceiling or the pool limits a stuck team. How
+  much it gets when other shares are held too is only tested. However long a team has waited, it can
+  only borrow its own department's spare units and the company's surplus.
 - If `limited_by` names a ceiling or the pool, that limit is really reached, and a team's own
   ceiling is named whenever it is. The choice among the others is only tested.
 
@@ -299,7 +305,6 @@ The administrator may start a month afresh while nothing is spent, which the fir
 - That grants, settlements, overruns, held shares and waits survive crashes, retries and
   simultaneous requests.
 - That the route settles an open lease for any cost that's allowed and that there's room for.
-- How many units are on open leases, which rule 6 needs.
 - That a lease is only answered as granted while it's open.
 - When leases expire, which are listed, how many a team may have, and that old ones are removed.
 - That only a grant uses up an idempotency key, and that refusals don't fill memory.

@@ -110,6 +110,7 @@ pub fn Department.as_borrower(self, asker: Team) -> Borrower {
   // The company holds nothing for it that its own spare units would cover.
   spec usable = @teams.sum(team => if team.contends_with(asker) { team.room() } else { 0 })
   claim result.room == 0 or @surplus + @reserve + result.room <= usable
+  claim result.room == 0 or any team in @teams { team.contends_with(asker) }
 
   wanted = @teams.sum(team => if team.contends_with(asker) { team.room() } else { 0 })
   Borrower {

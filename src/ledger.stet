@@ -101,6 +101,10 @@ fn Ledger.share_for(self, at: Size, asker: Team) -> Units {
     other != at and department.as_borrower(asker).room > 0
   }
 
+  claim result == @company.surplus or any department in @departments {
+    any team in department.teams { team.contends_with(asker) }
+  }
+
   var rivals = List<Borrower>()
   for other, department in @departments {
     borrower = department.as_borrower(asker)
@@ -129,6 +133,18 @@ pub fn Ledger.allowance(self, seat: Seat) -> Allowance {
     :company_share => 0 <= from_company < @company.surplus
     :company_pool => from_company == @company.surplus
   }
+
+  // If shares are only held for stuck teams, none of them keeps anything from one that's stuck.
+  spec are_all_stuck = every other in @departments {
+    every rival in other.teams { rival.days_of_hold() == 0 or rival.wait() == 2 }
+  }
+
+  claim if @team(seat).wait() == 2 and are_all_stuck {
+    result.limit is :team_ceiling | :department_ceiling | :company_pool
+  }
+
+  // However long it has waited, a team can only borrow what's spare here or in the company.
+  claim from_company <= @company.surplus
 
   department = @departments[seat.department]
   team = @team(seat)
@@ -233,6 +249,21 @@ pub fn Ledger.spend(edit self, seat: Seat, units: Units, leased: Leased = Leased
       (old self).team(seat).days_of_hold()
     }
 
+  // A refusal that holds a share starts a wait or keeps one going, and only borrowing ends it.
+  spec waited = (old self).team(seat).wait()
+  claim match result {
+    some(drawn) => if drawn.borrowed() > 0 {
+      @team(seat).wait() is none
+    } else {
+      @team(seat).wait() == waited
+    }
+    none => if fits and waited is none {
+      @team(seat).wait() == 0
+    } else {
+      @team(seat).wait() == waited
+    }
+  }
+
   allowance = @allowance(seat)
   is_granted = units <= allowance.total()
 
@@ -297,10 +328,10 @@ pub fn Ledger.settle(edit self, seat: Seat, grant: Grant, cost: Units) -> Source
   // No other team's account is touched, and nor is anything that another department holds.
   claim @differs_only_at(old self, seat)
 
-  // Usage changes by exactly the cost less the grant, and no held share starts or ends.
+  // Usage changes by exactly the cost less the grant, and no held share or wait starts or ends.
   spec team = (old self).team(seat)
   claim result.total() == cost and @team(seat).used() == team.used() - (grant.from.total() - cost)
-  claim @team(seat).days_of_hold() == team.days_of_hold()
+  claim @team(seat).days_of_hold() == team.days_of_hold() and @team(seat).wait() == team.wait()
 
   // What the grant and the team's protected units don't cover is newly borrowed: from the
   // department's released units, then its reserve, and only then the company's.

@@ -11,7 +11,7 @@ type DaysHeld = Int where 0 <= it <= 2
 // A team that has waited through this many midnights is stuck, and no more are counted.
 const midnights_until_stuck = 2
 
-type Midnights = Int where 0 <= it <= midnights_until_stuck
+pub type Midnights = Int where 0 <= it <= midnights_until_stuck
 
 pub type Team {
   pub readonly plan: TeamPlan,
@@ -97,6 +97,8 @@ pub fn Team.contends_with(self, asker: Team) -> Bool {
 
 pub spec fn Team.days_of_hold(self) -> Int { @days_held }
 
+pub spec fn Team.wait(self) -> Midnights? { @midnights_waited }
+
 // Records that the team wants to borrow, which holds its share for today and tomorrow. A refusal
 // starts a wait, unless one is under way, and a grant ends it.
 pub fn Team.ask_to_borrow(edit self, is_granted: Bool) {
@@ -164,6 +166,10 @@ pub fn Team.begin_day(edit self, release: Release, day: MonthDay) -> Units {
   claim @used() == (old self).used() and @plan == old @plan
   claim @as_borrower().taken == 0
   claim @most_protected() == protection_cap(@plan.guarantee, release, day)
+
+  // A wait ends with its hold, and a team is stuck from the second midnight of one.
+  claim (@wait() is not none) == ((old self).wait() is not none and @days_of_hold() > 0)
+  claim @is_stuck() == (@wait() is not none and (old self).wait() != 0)
 
   cap = protection_cap(@plan.guarantee, release, day)
   released = max(@protected - cap, 0)
