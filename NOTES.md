@@ -1,12 +1,7 @@
 # Notes
 
 ## Open questions
-- **What should happen to an overrun that there's no room for?** The ticket on overruns allows any
-  cost up to a tenth above the lease, but that can break rules 1, 4 and 5. Under README.md's plan,
-  search leases 4,300 on March 3, which leaves nothing that isn't protected for another team. A cost
-  of 4,301 would take a protected unit, or pass the pool. A ceiling can be in the way too. For now
-  those rules win: the settlement gets 409 `over_lease`, as it did before, and the lease stays open
-  to be settled for less. So the accounts can still miss units that were really used.
+None.
 
 ## Rules that must always hold
 1. Nobody else can take the part of my guarantee that's still protected, and I can always spend it.
@@ -71,9 +66,10 @@
   something was spent in them.
 - Accounts that an earlier version left on another plan than the one shown keep working, and take
   the plan when it's sent again. A refusal that such a version stored is repeated for up to a day.
-- A full disk counts as data that can't be written, for `/healthz`, but full memory doesn't. So does a
-  refusal that has a held share or a day's releases to save, and gets a 5xx instead. Only a request's
-  change can set it off, but any that's saved ends it, even the removal of a forgotten lease.
+- For `/healthz`, a full disk counts as data that can't be written, but full memory doesn't. Only a
+  request's change sets off the 503. That includes one that would have been refused, but gets a 5xx
+  since its held share or the day's releases can't be saved. Any change that's saved ends the 503,
+  even the removal of a forgotten lease.
 - The server trusts its clock, even if it jumps forward. Setting it back undoes no release that was
   saved.
 - A lease's `expires_at` is rounded down to the second, and it's expired from that moment. Setting
@@ -81,6 +77,8 @@
 - A first request gets `lease_closed` too, if its lease closes before the answer is ready, as it may
   in a month's last moments. An expired one stays charged.
 - Settling ignores an `Idempotency-Key`, so a job can send the one that it leased with.
+- An overrun that there's no room for isn't recorded, so the accounts can miss units that were really
+  used.
 - `already_settled` comes before `lease_expired`, and both come before `over_lease`.
   `too_many_leases` comes before the decision, so it holds no share.
 - When a lease from an earlier day is settled, today's cap is that of the guarantee as it now

@@ -55,7 +55,8 @@ the old keys could spend the new team's guarantee, and the new team could read t
 date, even a refused one, saves the releases up to that date, and setting the clock back doesn't
 undo them, so teams lose their protection early. What's granted in a later month stays charged to
 that month, and limits the plans that it can take. A jump can also expire idempotency keys early, so
-that a retry is charged again, and leases, so that they stay charged in full.
+that a retry is charged again, and leases, so that they stay charged in full. A clock that's set
+back reopens a month that's over, so teams can spend in it again, and its report changes.
 
 **Stop the server before you move its data.** If the folder is moved, replaced or removed while it
 runs, changes get 503, and one from the first second may be granted and then lost. Once a change has
@@ -92,7 +93,8 @@ and its `from` covers the whole cost. Had that job cost 3,700, it would be:
 The work is already done, so shares that are held for other teams don't stop an overrun, and it can
 take units that they were shown as `available`. But it never passes a ceiling, or takes what's
 protected for another team or still on offer in another department. If it would have to, it gets
-`over_lease`. Settle for less, since there's always room for the lease's own units.
+`over_lease`, and the lease stays open. Settle for less, since there's always room for the lease's
+own units.
 
 **Settle before `expires_at`,** which is 48 hours after the grant, or the end of its month if that's
 sooner. From then on the lease stays charged in full. Settling again for the same cost gets the
@@ -114,12 +116,17 @@ nothing.
 
 **Every lease is kept in memory until it's forgotten,** so for up to three days, even if it's settled
 at once. That takes about 170 MB for each million, besides their idempotency keys, and 500 bytes
-more for each that isn't settled. A team that has a million gets no more until some are forgotten, but can still spend and settle. Any team can get
-there without using any units, so allow that much memory for each one that might. If memory fills,
-other teams may get 507, even for protected units, though settling has a small reserve to draw on.
+more for each that isn't settled. A team that has a million gets no more until some are forgotten,
+but can still spend and settle. Any team can get there without using any units, so allow that much
+memory for each one that might. If memory fills, other teams may get 507, even for protected units,
+though settling has a small reserve to draw on.
 
 **A team can keep units from its neighbors** with leases that it later settles for nothing. It pays
 nothing for that, and can lease them again. To find out who is, look at each team's `leased`.
+
+**What a team borrows while its guarantee is leased stays borrowed.** If it leases its guarantee,
+spends the surplus and then settles the lease for 0, it has its guarantee back, and the surplus stays
+spent. An estimate that's too high can do that by accident.
 
 ## API
 

@@ -114,3 +114,8 @@ user. The worst is first. Each starts with README.md's example plan, set on Marc
     still be granted. It's missing after a restart on the copy.
 14. **Only reordering a plan undoes its releases,** while nothing is spent. On March 20, sending it
     with finance before product cuts search's `available` from 6,904 to 3,700.
+
+## The owner's answer to both
+
+Gaps 1, 9, 10, 13 and 14 are covered by rules in README.md now. The rest stay as the program answers
+them.
