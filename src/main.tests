@@ -1611,6 +1611,23 @@ test "the server isn't ready from a change that can't be written until one is sa
   })
 }
 
+test "changes that fail together leave the server not ready, until some are saved together" {
+  with_search_on(1, app => {
+    for is_working in [false, true] {
+      set_disk_fault(if is_working { :ok } else { :error })
+      wait(5s)
+      replies = simulate(only: [], () => tasks.map_index(3, _ => spend(app, "search", 1)))
+      expect replies.all(reply => if is_working {
+        is_granted(reply)
+      } else {
+        reply.status() == 503
+      })
+
+      expect health() == if is_working { 200 } else { 503 }
+    }
+  })
+}
+
 test "a plan that's only in another order undoes no release, and ends no hold" {
   with_search_on(20, _ => {
     var plan = json.decode<Plan>(example_plan)
