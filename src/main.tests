@@ -1001,6 +1001,7 @@ test "whatever fails, a lease's retries are granted once" {
 
     grant = lease(job, 1000)
     expect replies.all(reply => reply.end is not :status(200) or reply.body == grant.body)
+    expect not replies.any(reply => reply.body.contains("lease_closed"))
     expect used_and_leased() == (1000, 1000) and listed_ids() == [grant.text_at("id")]
   })
 }
