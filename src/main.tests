@@ -1493,7 +1493,7 @@ type Level = team | department | pool
 // It's granted that many hours and seconds after the one before.
 data Loan { team: Pick, units: SomeUnits, hours: Hours, seconds: Seconds, cost: Small? }
 
-// The request is made within seconds of one lease's expiry, and only one limit is in its way.
+// The request is made within seconds of one lease's expiry, and `level` has the lowest limit.
 test "a request holds a share just if it would fit once every open lease came back" (
   level: Level,
   loans: [Loan; 3],
@@ -1519,14 +1519,11 @@ test "a request holds a share just if it would fit once every open lease came ba
     }
 
     move_clock(times[near % 3] + 48h + 1s * seconds - now)
-    (limit, counted) = match level {
-      :team => (7000, 1)
-      :department => (9000, 2)
-      :pool => (10_000, 3)
-    }
-
-    reports = teams[..counted].map(team => admin().get("/teams/{team}"))
-    most = limit - reports.sum(it => it.int_at("team.used") - it.int_at("leased"))
+    reports = teams.map(team => admin().get("/teams/{team}"))
+    used = reports.map(it => it.int_at("team.used") - it.int_at("leased"))
+    product = plan.departments[0]
+    under_ceilings = min(product.teams[1].ceiling - used[0], product.ceiling - used[..2].sum())
+    most = min(under_ceilings, plan.pool - used.sum())
     alone = available_to("billing")
     expect is_refused(ask_as("mobile", most + 1)) and available_to("billing") == alone
     expect is_refused(ask_as("mobile", most)) and available_to("billing") < alone
