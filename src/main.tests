@@ -14,19 +14,15 @@ import ./drafts { Edits, FewDays, Overrun, Pick, Small, team_name, World }
 import ./model { counted, Model, ModelGrant }
 import ./plan { Plan }
 import ./samples
+import ./scenes/steps {
+  admin, app_of, available_to, company_surplus, crash_and_restart, cut_power_and_restart, holder_of,
+  is_conflict, is_granted, is_refused, is_refused_with, issue_key, lead_of, lease, listed_ids,
+  product_spare, set_plan, settle, sources_in, spend, team_pages, unspent, used_and_leased,
+  with_server,
+}
 import ./team { Sources }
 
 with scenarios
-
-const admin_token = "the-administrators-long-token"
-
-fn with_server(scene: fn()) {
-  scenarios.run(main, settings: ["ADMIN_TOKEN={admin_token}"], scene)
-}
-
-fn admin() -> TestClient {
-  as_user("admin").with_header("authorization", "Bearer {admin_token}")
-}
 
 // Every unit is guaranteed to a team, so there's no surplus until some are released.
 const tight_plan = `
@@ -46,30 +42,6 @@ const roomy_plan = `
     {"name":"finance","guarantee":3000,"ceiling":8000,"teams":[
       {"name":"billing","guarantee":3000,"ceiling":7000}]}]}
   `
-
-fn set_plan(plan: Str, month: Str = "2027-03") -> Reply { admin().put("/plans/{month}", plan) }
-
-fn issue_key(team: Str, role: Str) -> Reply {
-  admin().post("/teams/{team}/keys", json.object().put("role", role).finish())
-}
-
-fn holder_of(key: Reply, name: Str) -> TestClient {
-  as_user(name).with_login(key, token_at: "token")
-}
-
-fn app_of(team: Str) -> TestClient { holder_of(issue_key(team, "app"), "{team} app") }
-
-fn lead_of(team: Str) -> TestClient { holder_of(issue_key(team, "lead"), "{team} lead") }
-
-fn spend(client: TestClient, team: Str, units: Int) -> Reply {
-  client.post("/teams/{team}/spend", json.object().put("units", units).finish())
-}
-
-fn is_granted(reply: Reply) -> Bool { reply.status() == 200 and reply.json_at("granted") == "true" }
-
-fn is_refused(reply: Reply) -> Bool {
-  reply.status() == 200 and reply.json_at("granted") == "false"
-}
 
 test "only the administrator sets a plan, and not for a month that's over" {
   with_server(() => {
@@ -166,8 +138,7 @@ test "spending survives a crash, and starts afresh each month" {
     app = app_of("search")
     expect is_granted(spend(app, "search", 3100))
 
-    kill()
-    start([])
+    crash_and_restart()
     expect is_refused(spend(app, "search", 1))
 
     move_clock(day * 31)
@@ -314,8 +285,7 @@ test "a refused team's share is held for it, even after a crash" {
     expect spend(search, "search", 1).int_at("outlook.available") == 3099 + 400
     expect is_refused(spend(billing, "billing", 8000))
 
-    kill()
-    start([])
+    crash_and_restart()
     expect spend(search, "search", 1).int_at("outlook.available") == 3098 + 200
   })
 }
@@ -328,13 +298,10 @@ test "whatever fails, a refusal is only answered once its held share is saved" {
 
     // The second finds the share already held, and so has nothing of its own to save.
     replies = simulate(() => tasks.map_index(2, _ => spend(job, "billing", 7000)))
-    power_loss()
-    start([])
+    cut_power_and_restart()
     if replies.any(reply => reply.end is :status(200)) { expect available_to("search") == 4500 }
   })
 }
-
-fn available_to(team: Str) -> Int { admin().get("/teams/{team}").int_at("outlook.available") }
 
 test "a request that's past the team's ceiling neither starts, ends nor lengthens a hold" {
   with_server(() => {
@@ -344,8 +311,7 @@ test "a request that's past the team's ceiling neither starts, ends nor lengthen
     expect is_refused(spend(billing, "billing", 1_000_000_000)) and available_to("search") == 6000
     expect is_refused(spend(billing.with_header("idempotency-key", "job-1"), "billing", 7000))
 
-    kill()
-    start([])
+    crash_and_restart()
     expect available_to("search") == 4500
 
     move_clock(day)
@@ -399,8 +365,7 @@ test "a refused request is decided afresh, and its key is used up once it's gran
     expect is_granted(grant)
     expect grant.json_at("from") == `{"own":3000,"department":0,"company":2000}`
 
-    kill()
-    start([])
+    crash_and_restart()
     expect spend(job, "search", 5000).body == grant.body
     expect spend(job, "search", 1).text_at("error") == "key_reused"
     expect admin().get("/teams/search").int_at("team.used") == 5000
@@ -417,10 +382,7 @@ test "only a grant uses up an idempotency key" (tries: [Try; 6]) {
     app = app_of("search")
     var grants = Map<Text, Reply>()
     for it in tries {
-      if it.follows_crash {
-        kill()
-        start([])
-      }
+      if it.follows_crash { crash_and_restart() }
 
       (key, units) = (if it.has_other_key { "job-2" } else { "job-1" }, it.thousands * 1000)
       left = 4500 - grants.values().sum(grant => grant.int_at("units"))
@@ -568,8 +530,6 @@ test "a month's pool can be topped up after it has run out" {
     expect admin().get("/teams/search").int_at("team.used") == 3150
   })
 }
-
-fn company_surplus() -> Int { admin().get("/company").int_at("surplus") }
 
 test "a plan that's set late in a month is offered to siblings before the company" {
   with_server(() => {
@@ -744,35 +704,6 @@ fn with_search_on(date: Int, scene: fn(TestClient)) {
   })
 }
 
-fn lease(client: TestClient, units: Int, team: Str = "search") -> Reply {
-  client.post("/teams/{team}/leases", json.object().put("units", units).finish())
-}
-
-fn settle(client: TestClient, grant: Reply, cost: Int, team: Str = "search") -> Reply {
-  client.post(
-    "/teams/{team}/leases/{grant.text_at("id")}/settle",
-    json.object().put("units", cost).finish(),
-  )
-}
-
-fn sources_in(reply: Reply) -> (Int, Int, Int) {
-  (reply.int_at("from.own"), reply.int_at("from.department"), reply.int_at("from.company"))
-}
-
-fn is_conflict(reply: Reply, code: Str) -> Bool {
-  reply.status() == 409 and reply.text_at("error") == code
-}
-
-fn used_and_leased() -> (Int, Int) {
-  report = admin().get("/teams/search")
-  (report.int_at("team.used"), report.int_at("leased"))
-}
-
-fn listed_ids(team: Str = "search") -> List<Text> {
-  list = json.parse(admin().get("/teams/{team}/leases").body)
-  list.at("leases").items().map(it => it.at("id").text())
-}
-
 test "a lease is decided and retried as a spend is, and counts as spent" {
   with_search_on(3, app => {
     job = app.with_header("idempotency-key", "job-1")
@@ -784,8 +715,7 @@ test "a lease is decided and retried as a spend is, and counts as spent" {
     expect is_granted(grant) and sources_in(grant) == (3000, 300, 700)
     expect grant.text_at("expires_at") == "2027-03-05T09:00:00Z"
 
-    kill()
-    start([])
+    crash_and_restart()
     expect lease(job, 4000).body == grant.body and used_and_leased() == (4000, 4000)
     expect is_conflict(spend(job, "search", 4000), "key_reused")
 
@@ -830,8 +760,7 @@ test "a lease is settled once, and any of its team's applications can get that a
     job = app.with_header("idempotency-key", "job-1")
     expect is_refused(lease(app, 4301))
     grant = lease(job, 4000)
-    kill()
-    start([])
+    crash_and_restart()
 
     answer = settle(job, grant, 3100)
     expect answer.status() == 200
@@ -841,8 +770,7 @@ test "a lease is settled once, and any of its team's applications can get that a
       and available_to("search") == 1200
       and listed_ids().is_empty()
 
-    kill()
-    start([])
+    crash_and_restart()
     for client in [app_of("search"), app, job] {
       expect settle(client, grant, 3100).body == answer.body
       for cost in [3000, 4001] {
@@ -853,14 +781,6 @@ test "a lease is settled once, and any of its team's applications can get that a
     expect is_conflict(lease(job, 4000), "lease_closed") and used_and_leased() == (3100, 0)
   })
 }
-
-// What search has protected, and what it has released.
-fn unspent() -> (Int, Int) {
-  report = admin().get("/teams/search")
-  (report.int_at("team.own.protected"), report.int_at("team.own.released"))
-}
-
-fn product_spare() -> Int { admin().get("/company").int_at("departments.0.spare") }
 
 test "a cost is paid from what's now protected before what the lease borrowed" {
   with_search_on(3, app => {
@@ -1011,8 +931,7 @@ test "whatever fails, settlements that arrive together return a lease's units on
     expect is_granted(spend(app, "search", 2000))
     (grant, apps, costs) = (lease(app, 1000), [app, app_of("search"), app], [400, 400, 700])
     replies = simulate(() => tasks.map_index(3, at => settle(apps[at], grant, costs[at])))
-    power_loss()
-    start([])
+    cut_power_and_restart()
 
     outcome = used_and_leased()
     expect outcome is (3000, 1000) | (2400, 0) | (2700, 0)
@@ -1093,8 +1012,7 @@ test "an overrun is charged once, and its answer is repeated" {
     expect answer.body
       == `{"units":1100,"returned":0,"overrun":100,"from":{"own":1100,"department":0,"company":0}}`
 
-    kill()
-    start([])
+    crash_and_restart()
     expect settle(app_of("search"), grant, 1100).body == answer.body
     expect is_conflict(settle(app, grant, 1000), "already_settled")
     expect used_and_leased() == (1100, 0) and unspent() == (1900, 0)
@@ -1216,8 +1134,7 @@ test "whatever fails, overruns that arrive together are charged once, and only t
   with_search_on(3, app => {
     (grant, apps, costs) = (lease(app, 3200), [app, app_of("search"), app], [3500, 3500, 3400])
     replies = simulate(() => tasks.map_index(3, at => settle(apps[at], grant, costs[at])))
-    power_loss()
-    start([])
+    cut_power_and_restart()
 
     (used, leased) = used_and_leased()
     expect (used, leased) is (3200, 3200) | (3500, 0) | (3400, 0)
@@ -1266,8 +1183,7 @@ test "a lease's retry gets its grant only until it's settled" {
     answer = settle(job, grant, 0)
     expect answer.status() == 200 and is_conflict(lease(job, 3000), "lease_closed")
 
-    kill()
-    start([])
+    crash_and_restart()
     expect is_conflict(lease(job, 3000), "lease_closed") and used_and_leased() == (0, 0)
     expect settle(job, grant, 0).body == answer.body
 
@@ -1311,10 +1227,7 @@ test "a job is told that its lease is granted just while it's open" (
     var grants = Map<Text, Reply>()
     for it in runs {
       move_clock(1h * it.waited)
-      if it.follows_crash {
-        kill()
-        start([])
-      }
+      if it.follows_crash { crash_and_restart() }
 
       (key, accounts) = (if it.is_other_job { "job-2" } else { "job-1" }, used_and_leased())
       reply = lease(app.with_header("idempotency-key", key), 60)
@@ -1348,8 +1261,7 @@ test "whatever fails, a retry that races with a settlement gets the grant or is 
       if at == 0 { settle(job, grant, 400) } else { lease(job, 1000) }
     }))
 
-    power_loss()
-    start([])
+    cut_power_and_restart()
     is_closed = listed_ids().is_empty()
     expect used_and_leased() == if is_closed { (400, 0) } else { (1000, 1000) }
     for reply in replies[1..] {
@@ -1381,17 +1293,12 @@ fn with_standoff(rival: Str, units: Int, scene: fn()) {
 
 fn ask_as(team: Str, units: Int) -> Reply { spend(app_of(team), team, units) }
 
-fn is_refused_with(reply: Reply, available: Int) -> Bool {
-  is_refused(reply) and reply.int_at("outlook.available") == available
-}
-
 test "of two teams that have waited through two midnights, whichever asks first is served" {
   with_standoff("billing", 400, () => {
     expect (available_to("search"), available_to("billing")) == (1050, 250)
 
     move_clock(day)
-    kill()
-    start([])
+    crash_and_restart()
     expect ["search", "billing", "mobile"].map(team => available_to(team)) == [1300, 1000, 350]
 
     if each(true, false) {
@@ -1568,8 +1475,7 @@ test "the server isn't ready from a change that can't be written until one is sa
     for at, it in outings {
       if it.follows_restart {
         set_disk_fault(:ok)
-        kill()
-        start([])
+        crash_and_restart()
         is_failing = false
       }
 
@@ -1803,10 +1709,7 @@ test "the server agrees with the model, across months" (
           expect set_plan(json.encode(draft.plan()), "{month_after(month)}").status() == 204
           next_draft = draft
         }
-        :crash => {
-          kill()
-          start([])
-        }
+        :crash => crash_and_restart()
       }
 
       expect_reports_match(model, month, is_over: false)
@@ -1928,10 +1831,7 @@ test "the server's leases agree with the model" (world: World, late: DaysLate, s
         }
       }
 
-      if shift.crashes {
-        kill()
-        start([])
-      }
+      if shift.crashes { crash_and_restart() }
 
       if shift.overrun is some(units) and not leases.is_empty() {
         cost = leases[leases.size - 1].grant.units.size + units
@@ -2066,8 +1966,6 @@ test "each month's accounts follow the plan that's shown, wherever the clock has
 fn outsiders_to_mobile() -> List<TestClient> {
   [app_of("search"), lead_of("search"), app_of("billing"), anonymous()]
 }
-
-const team_pages: List<Text> = ["/teams/search", "/teams/mobile", "/teams/billing"]
 
 test "other teams can't tell that a team has spent some of its guarantee" {
   two_worlds.run(with_server, worlds => {

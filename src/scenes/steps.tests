@@ -1,0 +1,101 @@
+// What the tests in this folder share. They run the real server on a simulated network, disk and
+// clock, and each starts at 09:00 UTC on March 1, 2027.
+import json
+import server/scenarios { Reply, TestClient, as_user, kill, power_loss, start }
+import /src/main
+
+with scenarios
+
+const admin_token = "the-administrators-long-token"
+
+pub fn with_server(scene: fn()) {
+  scenarios.run(main.main, settings: ["ADMIN_TOKEN={admin_token}"], scene)
+}
+
+pub fn crash_and_restart() {
+  kill()
+  start([])
+}
+
+// This also loses whatever wasn't synced to the disk.
+pub fn cut_power_and_restart() {
+  power_loss()
+  start([])
+}
+
+pub fn admin() -> TestClient {
+  as_user("admin").with_header("authorization", "Bearer {admin_token}")
+}
+
+pub fn issue_key(team: Str, role: Str) -> Reply {
+  admin().post("/teams/{team}/keys", json.object().put("role", role).finish())
+}
+
+pub fn holder_of(key: Reply, name: Str) -> TestClient {
+  as_user(name).with_login(key, token_at: "token")
+}
+
+pub fn app_of(team: Str) -> TestClient { holder_of(issue_key(team, "app"), "{team} app") }
+
+pub fn lead_of(team: Str) -> TestClient { holder_of(issue_key(team, "lead"), "{team} lead") }
+
+pub fn set_plan(plan: Str, month: Str = "2027-03") -> Reply { admin().put("/plans/{month}", plan) }
+
+pub fn spend(client: TestClient, team: Str, units: Int) -> Reply {
+  client.post("/teams/{team}/spend", json.object().put("units", units).finish())
+}
+
+pub fn lease(client: TestClient, units: Int, team: Str = "search") -> Reply {
+  client.post("/teams/{team}/leases", json.object().put("units", units).finish())
+}
+
+pub fn settle(client: TestClient, grant: Reply, cost: Int, team: Str = "search") -> Reply {
+  client.post(
+    "/teams/{team}/leases/{grant.text_at("id")}/settle",
+    json.object().put("units", cost).finish(),
+  )
+}
+
+pub fn is_granted(reply: Reply) -> Bool {
+  reply.status() == 200 and reply.json_at("granted") == "true"
+}
+
+pub fn is_refused(reply: Reply) -> Bool {
+  reply.status() == 200 and reply.json_at("granted") == "false"
+}
+
+pub fn is_refused_with(reply: Reply, available: Int) -> Bool {
+  is_refused(reply) and reply.int_at("outlook.available") == available
+}
+
+pub fn is_conflict(reply: Reply, code: Str) -> Bool {
+  reply.status() == 409 and reply.text_at("error") == code
+}
+
+pub fn sources_in(reply: Reply) -> (Int, Int, Int) {
+  (reply.int_at("from.own"), reply.int_at("from.department"), reply.int_at("from.company"))
+}
+
+pub const team_pages: List<Text> = ["/teams/search", "/teams/mobile", "/teams/billing"]
+
+pub fn available_to(team: Str) -> Int { admin().get("/teams/{team}").int_at("outlook.available") }
+
+pub fn used_and_leased() -> (Int, Int) {
+  report = admin().get("/teams/search")
+  (report.int_at("team.used"), report.int_at("leased"))
+}
+
+// What search has protected, and what it has released.
+pub fn unspent() -> (Int, Int) {
+  report = admin().get("/teams/search")
+  (report.int_at("team.own.protected"), report.int_at("team.own.released"))
+}
+
+pub fn listed_ids(team: Str = "search") -> List<Text> {
+  list = json.parse(admin().get("/teams/{team}/leases").body)
+  list.at("leases").items().map(it => it.at("id").text())
+}
+
+pub fn product_spare() -> Int { admin().get("/company").int_at("departments.0.spare") }
+
+pub fn company_surplus() -> Int { admin().get("/company").int_at("surplus") }
