@@ -15,10 +15,9 @@ import ./model { counted, Model, ModelGrant }
 import ./plan { Plan }
 import ./samples
 import ./scenes/steps {
-  admin, app_of, available_to, company_surplus, crash_and_restart, cut_power_and_restart, holder_of,
-  is_conflict, is_granted, is_refused, is_refused_with, issue_key, lead_of, lease, listed_ids,
-  product_spare, set_plan, settle, sources_in, spend, team_pages, unspent, used_and_leased,
-  with_server,
+  Caller, admin, app_of, available_to, company_surplus, crash_and_restart, cut_power_and_restart,
+  holder_of, is_conflict, is_granted, is_refused, is_refused_with, issue_key, lead_of, listed_ids,
+  product_spare, set_plan, sources_in, team_pages, unspent, used_and_leased, with_server,
 }
 import ./team { Sources }
 
@@ -118,17 +117,15 @@ test "keys are only issued for a team that's planned, now or later" {
 test "only a team's own applications spend its units" {
   with_server(() => {
     expect set_plan(tight_plan).status() == 204
-    expect spend(anonymous(), "search", 1).status() == 401
-    expect spend(admin(), "search", 1).status() == 403
-    expect spend(lead_of("search"), "search", 1).status() == 403
-    expect spend(app_of("mobile"), "search", 1).status() == 404
+    expect Caller { client: anonymous(), team: "search" }.spend(1).status() == 401
+    expect Caller { client: admin(), team: "search" }.spend(1).status() == 403
+    expect lead_of("search").spend(1).status() == 403
+    expect app_of("mobile").posing_as("search").spend(1).status() == 404
 
     app = app_of("search")
-    for units in [0, -1, 1_000_000_000_000_001] {
-      expect spend(app, "search", units).status() == 400
-    }
+    for units in [0, -1, 1_000_000_000_000_001] { expect app.spend(units).status() == 400 }
 
-    expect is_granted(spend(app, "search", 3100))
+    expect is_granted(app.spend(3100))
   })
 }
 
@@ -136,14 +133,14 @@ test "spending survives a crash, and starts afresh each month" {
   with_server(() => {
     expect set_plan(tight_plan).status() == 204
     app = app_of("search")
-    expect is_granted(spend(app, "search", 3100))
+    expect is_granted(app.spend(3100))
 
     crash_and_restart()
-    expect is_refused(spend(app, "search", 1))
+    expect is_refused(app.spend(1))
 
     move_clock(day * 31)
-    expect spend(app, "search", 3100).text_at("month") == "2027-04"
-    expect is_refused(spend(app, "search", 1))
+    expect app.spend(3100).text_at("month") == "2027-04"
+    expect is_refused(app.spend(1))
   })
 }
 
@@ -152,10 +149,10 @@ test "a plan can be replaced until something is spent" {
     expect set_plan(tight_plan).status() == 204
     app = app_of("billing")
     expect set_plan(`{"pool":0,"departments":[]}`).status() == 204
-    expect spend(app, "billing", 1).status() == 404
+    expect app.spend(1).status() == 404
 
     expect set_plan(tight_plan).status() == 204
-    expect is_granted(spend(app, "billing", 1))
+    expect is_granted(app.spend(1))
     expect set_plan(`{"pool":0,"departments":[]}`).status() == 409
   })
 }
@@ -164,21 +161,21 @@ test "whatever fails, a granted spend is kept and a retry isn't counted twice" {
   with_server(() => {
     expect set_plan(tight_plan).status() == 204
     app = app_of("search")
-    clients = ["a", "b", "c"].map(key => app.with_header("idempotency-key", key))
-    replies = simulate(() => tasks.map(clients, client => spend(client, "search", 1000)))
+    clients = ["a", "b", "c"].map(key => app.as_job(key))
+    replies = simulate(() => tasks.map(clients, client => client.spend(1000)))
 
     // Only those who weren't told of a grant have to ask again, so a lost grant would show below.
     for at, reply in replies {
       if reply.end is :status(200) {
         expect is_granted(reply)
       } else {
-        expect is_granted(spend(clients[at], "search", 1000))
+        expect is_granted(clients[at].spend(1000))
       }
     }
 
-    expect is_refused(spend(app, "search", 101))
-    expect clients.all(client => is_granted(spend(client, "search", 1000)))
-    expect is_granted(spend(app, "search", 100))
+    expect is_refused(app.spend(101))
+    expect clients.all(client => is_granted(client.spend(1000)))
+    expect is_granted(app.spend(100))
   })
 }
 
@@ -187,11 +184,10 @@ test "teams that ask at the same time get no more than their shares" {
     expect set_plan(tight_plan.replace("9300", "9700")).status() == 204
     teams = ["search", "search", "mobile", "billing", "billing"]
     apps = teams.map(team => app_of(team))
-    for at in [0, 2, 3] { expect is_granted(spend(apps[at], teams[at], 3100)) }
+    for at in [0, 2, 3] { expect is_granted(apps[at].spend(3100)) }
 
     // Of the 400 spare units, search and mobile have 100 each, and billing has 200.
-    replies =
-      simulate(only: [], () => { tasks.map_index(5, at => spend(apps[at], teams[at], 100)) })
+    replies = simulate(only: [], () => { tasks.map_index(5, at => apps[at].spend(100)) })
 
     expect replies[..2].count(reply => is_granted(reply)) == 1
     expect replies[..2].count(reply => is_refused(reply)) == 1
@@ -204,7 +200,7 @@ test "of a month's first spend and a plan that cuts its guarantee, only one succ
     expect set_plan(tight_plan).status() == 204
     (app, cut_plan) = (app_of("search"), tight_plan.replace("3100", "10").replace("8000", "10"))
     replies = simulate(only: [], () => tasks.map_index(2, at => {
-      if at == 0 { spend(app, "search", 3100) } else { set_plan(cut_plan) }
+      if at == 0 { app.spend(3100) } else { set_plan(cut_plan) }
     }))
 
     report = app.get("/teams/search")
@@ -218,9 +214,10 @@ test "a spend that races with its key's revocation is either charged or told to 
   with_server(() => {
     expect set_plan(tight_plan).status() == 204
     key = issue_key("search", "app")
-    (app, path) = (holder_of(key, "app"), "/teams/search/keys/{key.text_at("id")}")
+    app = Caller { client: holder_of(key, "app"), team: "search" }
+    path = "/teams/search/keys/{key.text_at("id")}"
     replies = simulate(only: [], () => tasks.map_index(3, at => {
-      if at == 0 { admin().delete(path) } else { spend(app, "search", 1) }
+      if at == 0 { admin().delete(path) } else { app.spend(1) }
     }))
 
     expect replies[0].status() == 204
@@ -233,11 +230,11 @@ test "a reply says where the units came from, and which level holds the team bac
   with_server(() => {
     expect set_plan(tight_plan.replace("9300", "9700")).status() == 204
     app = app_of("search")
-    grant = spend(app, "search", 3130)
+    grant = app.spend(3130)
     expect grant.json_at("from") == `{"own":3100,"department":0,"company":30}`
     expect grant.int_at("outlook.available") == 70
 
-    refusal = spend(app, "search", 71)
+    refusal = app.spend(71)
     expect is_refused(refusal) and refusal.int_at("outlook.available") == 70
     expect refusal.json_at("outlook.limited_by")
       == `{"level":"department","reason":"department_share"}`
@@ -270,10 +267,10 @@ test "releases go on while the server is down, and aren't undone if the clock is
     kill()
     wait(day * 9)
     start([])
-    expect spend(app, "billing", 2729).json_at("from") == `{"own":2728,"department":1,"company":0}`
+    expect app.spend(2729).json_at("from") == `{"own":2728,"department":1,"company":0}`
 
     move_clock(day * -5)
-    expect spend(app, "billing", 1).json_at("from") == `{"own":0,"department":1,"company":0}`
+    expect app.spend(1).json_at("from") == `{"own":0,"department":1,"company":0}`
   })
 }
 
@@ -282,22 +279,22 @@ test "a refused team's share is held for it, even after a crash" {
     expect set_plan(tight_plan.replace("9300", "9700")).status() == 204
     (search, billing) = (app_of("search"), app_of("billing"))
     move_clock(day)
-    expect spend(search, "search", 1).int_at("outlook.available") == 3099 + 400
-    expect is_refused(spend(billing, "billing", 8000))
+    expect search.spend(1).int_at("outlook.available") == 3099 + 400
+    expect is_refused(billing.spend(8000))
 
     crash_and_restart()
-    expect spend(search, "search", 1).int_at("outlook.available") == 3098 + 200
+    expect search.spend(1).int_at("outlook.available") == 3098 + 200
   })
 }
 
 test "whatever fails, a refusal is only answered once its held share is saved" {
   with_server(() => {
     expect set_plan(roomy_plan).status() == 204
-    job = app_of("billing").with_header("idempotency-key", "job-1")
+    job = app_of("billing").as_job("job-1")
     move_clock(day * 2)
 
     // The second finds the share already held, and so has nothing of its own to save.
-    replies = simulate(() => tasks.map_index(2, _ => spend(job, "billing", 7000)))
+    replies = simulate(() => tasks.map_index(2, _ => job.spend(7000)))
     cut_power_and_restart()
     if replies.any(reply => reply.end is :status(200)) { expect available_to("search") == 4500 }
   })
@@ -308,14 +305,14 @@ test "a request that's past the team's ceiling neither starts, ends nor lengthen
     expect set_plan(roomy_plan).status() == 204
     billing = app_of("billing")
     move_clock(day * 2)
-    expect is_refused(spend(billing, "billing", 1_000_000_000)) and available_to("search") == 6000
-    expect is_refused(spend(billing.with_header("idempotency-key", "job-1"), "billing", 7000))
+    expect is_refused(billing.spend(1_000_000_000)) and available_to("search") == 6000
+    expect is_refused(billing.as_job("job-1").spend(7000))
 
     crash_and_restart()
     expect available_to("search") == 4500
 
     move_clock(day)
-    expect is_refused(spend(billing, "billing", 7001)) and available_to("search") == 4500
+    expect is_refused(billing.spend(7001)) and available_to("search") == 4500
     move_clock(day)
     expect available_to("search") == 6000
   })
@@ -326,9 +323,9 @@ test "what a team has used counts toward whether its request holds a share" {
     expect set_plan(roomy_plan).status() == 204
     billing = app_of("billing")
     move_clock(day * 2)
-    expect is_granted(spend(billing, "billing", 1000))
-    expect is_refused(spend(billing, "billing", 6001)) and available_to("search") == 6000
-    expect is_refused(spend(billing, "billing", 6000)) and available_to("search") == 4500
+    expect is_granted(billing.spend(1000))
+    expect is_refused(billing.spend(6001)) and available_to("search") == 6000
+    expect is_refused(billing.spend(6000)) and available_to("search") == 4500
   })
 }
 
@@ -337,8 +334,8 @@ test "a request that's past the department's ceiling holds no share" {
     expect set_plan(roomy_plan.replace("7000", "20000")).status() == 204
     billing = app_of("billing")
     move_clock(day * 2)
-    expect is_refused(spend(billing, "billing", 8001)) and available_to("search") == 6000
-    expect is_refused(spend(billing, "billing", 8000)) and available_to("search") == 4500
+    expect is_refused(billing.spend(8001)) and available_to("search") == 6000
+    expect is_refused(billing.spend(8000)) and available_to("search") == 4500
   })
 }
 
@@ -347,27 +344,27 @@ test "a request that's past the pool holds no share" {
     expect set_plan(roomy_plan.replace("7000", "20000").replace("8000", "20000")).status() == 204
     billing = app_of("billing")
     move_clock(day * 2)
-    expect is_granted(spend(app_of("search"), "search", 1000))
-    expect is_refused(spend(billing, "billing", 8001)) and available_to("search") == 5000
-    expect is_refused(spend(billing, "billing", 8000)) and available_to("search") == 3500
+    expect is_granted(app_of("search").spend(1000))
+    expect is_refused(billing.spend(8001)) and available_to("search") == 5000
+    expect is_refused(billing.spend(8000)) and available_to("search") == 3500
   })
 }
 
 test "a refused request is decided afresh, and its key is used up once it's granted" {
   with_server(() => {
     expect set_plan(roomy_plan).status() == 204
-    job = app_of("search").with_header("idempotency-key", "job-1")
-    refusal = spend(job, "search", 5000)
+    job = app_of("search").as_job("job-1")
+    refusal = job.spend(5000)
     expect is_refused(refusal) and refusal.int_at("outlook.available") == 4500
 
     move_clock(16h)
-    grant = spend(job, "search", 5000)
+    grant = job.spend(5000)
     expect is_granted(grant)
     expect grant.json_at("from") == `{"own":3000,"department":0,"company":2000}`
 
     crash_and_restart()
-    expect spend(job, "search", 5000).body == grant.body
-    expect spend(job, "search", 1).text_at("error") == "key_reused"
+    expect job.spend(5000).body == grant.body
+    expect job.spend(1).text_at("error") == "key_reused"
     expect admin().get("/teams/search").int_at("team.used") == 5000
   })
 }
@@ -386,7 +383,7 @@ test "only a grant uses up an idempotency key" (tries: [Try; 6]) {
 
       (key, units) = (if it.has_other_key { "job-2" } else { "job-1" }, it.thousands * 1000)
       left = 4500 - grants.values().sum(grant => grant.int_at("units"))
-      reply = spend(app.with_header("idempotency-key", key), "search", units)
+      reply = app.as_job(key).spend(units)
       match grants.get(key) {
         some(grant) if grant.int_at("units") == units => expect reply.body == grant.body
         some(_) => expect reply.text_at("error") == "key_reused"
@@ -404,14 +401,14 @@ test "whatever fails, retries that follow a refusal and arrive together are coun
   with_server(() => {
     expect set_plan(roomy_plan.replace("3000", "0")).status() == 204
     app = app_of("search")
-    job = app.with_header("idempotency-key", "job-1")
-    expect is_granted(spend(app, "search", 4500)) and is_refused(spend(job, "search", 100))
+    job = app.as_job("job-1")
+    expect is_granted(app.spend(4500)) and is_refused(job.spend(100))
 
     // Billing's share is no longer held, so there's enough to grant every retry.
     move_clock(16h)
-    replies = simulate(() => tasks.map_index(3, _ => spend(job, "search", 100)))
+    replies = simulate(() => tasks.map_index(3, _ => job.spend(100)))
 
-    grant = spend(job, "search", 100)
+    grant = job.spend(100)
     expect is_granted(grant) and app.get("/teams/search").int_at("team.used") == 4600
     expect replies.all(reply => reply.end is not :status(200) or reply.body == grant.body)
   })
@@ -421,10 +418,10 @@ test "retries that race with a larger pool are charged once, and only if one is 
   with_server(() => {
     expect set_plan(tight_plan).status() == 204
     app = app_of("search")
-    job = app.with_header("idempotency-key", "job-1")
-    expect is_granted(spend(app, "search", 3100))
+    job = app.as_job("job-1")
+    expect is_granted(app.spend(3100))
     replies = simulate(only: [], () => tasks.map_index(3, at => {
-      if at < 2 { spend(job, "search", 10) } else { set_plan(tight_plan.replace("9300", "9700")) }
+      if at < 2 { job.spend(10) } else { set_plan(tight_plan.replace("9300", "9700")) }
     }))
 
     expect replies[2].status() == 204
@@ -434,7 +431,7 @@ test "retries that race with a larger pool are charged once, and only if one is 
 
     used = app.get("/teams/search").int_at("team.used")
     expect used == if replies.any(reply => is_granted(reply)) { 3110 } else { 3100 }
-    expect is_granted(spend(job, "search", 10))
+    expect is_granted(job.spend(10))
     expect app.get("/teams/search").int_at("team.used") == 3110
   })
 }
@@ -442,11 +439,10 @@ test "retries that race with a larger pool are charged once, and only if one is 
 test "a rival can't come between a refusal and the share that it holds" {
   with_server(() => {
     expect set_plan(roomy_plan).status() == 204
-    (search, billing) =
-      (app_of("search"), app_of("billing").with_header("idempotency-key", "job-1"))
+    (search, billing) = (app_of("search"), app_of("billing").as_job("job-1"))
     move_clock(day * 2)
     replies = simulate(only: [], () => tasks.map_index(2, at => {
-      if at == 0 { spend(billing, "billing", 7000) } else { spend(search, "search", 6000) }
+      if at == 0 { billing.spend(7000) } else { search.spend(6000) }
     }))
 
     shown = replies[0].int_at("outlook.available")
@@ -459,12 +455,12 @@ test "a lead sees what the team owns, what it has borrowed and what holds it bac
   with_server(() => {
     expect set_plan(tight_plan).status() == 204
     (app, lead) = (app_of("search"), lead_of("search"))
-    expect is_granted(spend(app, "search", 1000))
+    expect is_granted(app.spend(1000))
 
     // By the 12th, mobile and billing have each released 124 units five times, and the first two
     // of each have passed to the company.
     move_clock(day * 11)
-    expect is_granted(spend(app, "search", 2500))
+    expect is_granted(app.spend(2500))
     report = lead.get("/teams/search")
     expect report.text_at("department") == "product" and report.int_at("team.used") == 3500
     expect report.json_at("team.own") == `{"used":3100,"protected":0,"released":0}`
@@ -496,7 +492,7 @@ test "a team's keys see only that team" {
 test "an earlier month can still be seen, as it ended" {
   with_server(() => {
     expect set_plan(tight_plan).status() == 204
-    expect is_granted(spend(app_of("search"), "search", 70))
+    expect is_granted(app_of("search").spend(70))
     expect set_plan(tight_plan.replace("9300", "9900"), "2027-04").status() == 204
     move_clock(day * 31)
 
@@ -518,7 +514,7 @@ test "a month's pool can be topped up after it has run out" {
   with_server(() => {
     expect set_plan(tight_plan).status() == 204
     app = app_of("search")
-    expect is_granted(spend(app, "search", 3100)) and is_refused(spend(app, "search", 50))
+    expect is_granted(app.spend(3100)) and is_refused(app.spend(50))
 
     refusal = set_plan(tight_plan.replace("mobile", "phones").replace("9300", "9700"))
     expect refusal.status() == 409 and refusal.text_at("error") == "guarantee_cut"
@@ -526,7 +522,7 @@ test "a month's pool can be topped up after it has run out" {
     expect admin().get("/plans/2027-03").int_at("pool") == 9300
 
     expect set_plan(tight_plan.replace("9300", "9700")).status() == 204
-    expect is_granted(spend(app, "search", 50))
+    expect is_granted(app.spend(50))
     expect admin().get("/teams/search").int_at("team.used") == 3150
   })
 }
@@ -570,7 +566,7 @@ test "the same terms keep a held share, in any order" {
   with_server(() => {
     expect set_plan(roomy_plan).status() == 204
     move_clock(day * 2)
-    expect is_refused(spend(app_of("billing"), "billing", 7000))
+    expect is_refused(app_of("billing").spend(7000))
 
     var plan = json.decode<Plan>(roomy_plan)
     is_reordered = each(false, true)
@@ -585,7 +581,7 @@ test "the same terms keep a held share, in any order" {
 test "raising a department's guarantee hands the company nothing that's on offer there" {
   with_server(() => {
     expect set_plan(tight_plan).status() == 204
-    expect is_granted(spend(app_of("search"), "search", 1))
+    expect is_granted(app_of("search").spend(1))
     move_clock(day * 8)
     expect set_plan(tight_plan.replace("9300", "9400").replace("6200", "6300")).status() == 204
     expect admin().get("/company").int_at("departments.0.spare") == 495 + 100
@@ -606,7 +602,7 @@ fn larger_plan() -> Text { roomy_plan_with(pool: 12_000, search_guarantee: 5000)
 // Search asks while the clock is wrongly ahead.
 fn ask_ahead(days: Int, units: Int) -> Reply {
   move_clock(day * days)
-  reply = spend(app_of("search"), "search", units)
+  reply = app_of("search").spend(units)
   move_clock(day * -days)
   reply
 }
@@ -696,7 +692,7 @@ const example_plan = `
   `
 
 // Sets the example plan on March 1, and gives the scene search's application on a day of March.
-fn with_search_on(date: Int, scene: fn(TestClient)) {
+fn with_search_on(date: Int, scene: fn(Caller)) {
   with_server(() => {
     expect set_plan(example_plan).status() == 204
     move_clock(day * (date - 1))
@@ -706,20 +702,20 @@ fn with_search_on(date: Int, scene: fn(TestClient)) {
 
 test "a lease is decided and retried as a spend is, and counts as spent" {
   with_search_on(3, app => {
-    job = app.with_header("idempotency-key", "job-1")
-    refusal = lease(job, 4301)
+    job = app.as_job("job-1")
+    refusal = job.lease(4301)
     expect is_refused(refusal) and refusal.int_at("outlook.available") == 4300
-    expect refusal.body == spend(job, "search", 4301).body and not refusal.body.contains(`"id"`)
+    expect refusal.body == job.spend(4301).body and not refusal.body.contains(`"id"`)
 
-    grant = lease(job, 4000)
+    grant = job.lease(4000)
     expect is_granted(grant) and sources_in(grant) == (3000, 300, 700)
     expect grant.text_at("expires_at") == "2027-03-05T09:00:00Z"
 
     crash_and_restart()
-    expect lease(job, 4000).body == grant.body and used_and_leased() == (4000, 4000)
-    expect is_conflict(spend(job, "search", 4000), "key_reused")
+    expect job.lease(4000).body == grant.body and used_and_leased("search") == (4000, 4000)
+    expect is_conflict(job.spend(4000), "key_reused")
 
-    expect not spend(app, "search", 1).body.contains(`"id"`) and used_and_leased() == (4001, 4000)
+    expect not app.spend(1).body.contains(`"id"`) and used_and_leased("search") == (4001, 4000)
     list = app.get("/teams/search/leases")
     expect list.int_at("leases.size") == 1
     for field in ["id", "units", "from", "expires_at"] {
@@ -730,16 +726,16 @@ test "a lease is decided and retried as a spend is, and counts as spent" {
 
 test "a lease that expires stays charged, and its row is removed a day later" {
   with_search_on(3, app => {
-    expect is_granted(lease(app, 100))
+    expect is_granted(app.lease(100))
     move_clock(48h - 1m)
-    expect used_and_leased() == (100, 100)
+    expect used_and_leased("search") == (100, 100)
     move_clock(1m)
-    expect used_and_leased() == (100, 0) and listed_ids().is_empty()
+    expect used_and_leased("search") == (100, 0) and listed_ids("search").is_empty()
 
     wait(23h)
     expect stored_rows("leases").size == 1
     wait(61m)
-    expect stored_rows("leases").is_empty() and used_and_leased() == (100, 0)
+    expect stored_rows("leases").is_empty() and used_and_leased("search") == (100, 0)
   })
 }
 
@@ -748,60 +744,60 @@ test "leases are listed in the order of their grants, even if the clock is set b
     var ids = List<Text>()
     for step in [0h, 0h, 0h, -1h, 2h, -3h] {
       move_clock(step)
-      ids.push(lease(app, 1).text_at("id"))
+      ids.push(app.lease(1).text_at("id"))
     }
 
-    expect listed_ids() == ids and listed_ids("mobile").is_empty()
+    expect listed_ids("search") == ids and listed_ids("mobile").is_empty()
   })
 }
 
 test "a lease is settled once, and any of its team's applications can get that answer again" {
   with_search_on(3, app => {
-    job = app.with_header("idempotency-key", "job-1")
-    expect is_refused(lease(app, 4301))
-    grant = lease(job, 4000)
+    job = app.as_job("job-1")
+    expect is_refused(app.lease(4301))
+    grant = job.lease(4000)
     crash_and_restart()
 
-    answer = settle(job, grant, 3100)
+    answer = job.settle(grant, 3100)
     expect answer.status() == 200
     expect answer.body
       == `{"units":3100,"returned":900,"from":{"own":3000,"department":100,"company":0}}`
-    expect used_and_leased() == (3100, 0)
+    expect used_and_leased("search") == (3100, 0)
       and available_to("search") == 1200
-      and listed_ids().is_empty()
+      and listed_ids("search").is_empty()
 
     crash_and_restart()
     for client in [app_of("search"), app, job] {
-      expect settle(client, grant, 3100).body == answer.body
+      expect client.settle(grant, 3100).body == answer.body
       for cost in [3000, 4001] {
-        expect is_conflict(settle(client, grant, cost), "already_settled")
+        expect is_conflict(client.settle(grant, cost), "already_settled")
       }
     }
 
-    expect is_conflict(lease(job, 4000), "lease_closed") and used_and_leased() == (3100, 0)
+    expect is_conflict(job.lease(4000), "lease_closed") and used_and_leased("search") == (3100, 0)
   })
 }
 
 test "a cost is paid from what's now protected before what the lease borrowed" {
   with_search_on(3, app => {
-    (first, second) = (lease(app, 3000), lease(app, 1000))
+    (first, second) = (app.lease(3000), app.lease(1000))
     expect sources_in(second) == (0, 300, 700)
-    expect settle(app, first, 2400).status() == 200 and unspent() == (600, 0)
+    expect app.settle(first, 2400).status() == 200 and unspent("search") == (600, 0)
 
-    answer = settle(app, second, 700)
+    answer = app.settle(second, 700)
     expect answer.int_at("returned") == 300 and sources_in(answer) == (600, 100, 0)
-    expect unspent() == (0, 0) and product_spare() == 200 and company_surplus() == 1000
+    expect unspent("search") == (0, 0) and product_spare() == 200 and company_surplus() == 1000
   })
 }
 
 test "returned units that are over today's caps are offered in the department first" {
   with_search_on(7, app => {
-    grant = lease(app, 3300)
+    grant = app.lease(3300)
     expect sources_in(grant) == (3000, 300, 0)
 
     move_clock(47h)
-    expect settle(app, grant, 100).status() == 200
-    expect unspent() == (2760, 140) and product_spare() == 656
+    expect app.settle(grant, 100).status() == 200
+    expect unspent("search") == (2760, 140) and product_spare() == 656
     for expected in [1000, 1000, 1228, 1620] {
       expect company_surplus() == expected
       move_clock(day)
@@ -813,154 +809,159 @@ test "returned units whose time on offer is over pass to the company" {
   with_search_on(11, app => {
     without_lease = admin().get("/company").body
     move_clock(day * -1)
-    grant = lease(app, 3360)
+    grant = app.lease(3360)
     expect sources_in(grant) == (2640, 720, 0)
 
     move_clock(day)
-    expect company_surplus() == 1120 and settle(app, grant, 0).status() == 200
-    expect unspent() == (2520, 480) and product_spare() == 972 and company_surplus() == 1360
+    expect company_surplus() == 1120 and app.settle(grant, 0).status() == 200
+    expect unspent("search") == (2520, 480) and product_spare() == 972 and company_surplus() == 1360
     expect admin().get("/company").body == without_lease
   })
 }
 
 test "a lease that's settled for 0 leaves its day's shares, and its month's plan, free again" {
   with_search_on(1, app => {
-    (grant, cut_plan) = (lease(app, 3700), example_plan.replace("2700", "2000"))
+    (grant, cut_plan) = (app.lease(3700), example_plan.replace("2700", "2000"))
     expect sources_in(grant) == (3000, 300, 400) and available_to("search") == 0
     expect is_conflict(set_plan(cut_plan), "guarantee_cut")
 
-    answer = settle(app, grant, 0)
+    answer = app.settle(grant, 0)
     expect answer.int_at("returned") == 3700 and available_to("search") == 3700
     expect set_plan(cut_plan).status() == 204
 
     // The answer outlasts even the team's account.
     expect set_plan(example_plan.replace("search", "video")).status() == 204
-    expect settle(app, grant, 0).body == answer.body
+    expect app.settle(grant, 0).body == answer.body
   })
 }
 
 test "a lease expires after 48 hours or with its month, and is forgotten a day later" {
   with_search_on(3, app => {
-    (first, second) = (lease(app, 100), lease(app, 100))
+    (first, second) = (app.lease(100), app.lease(100))
     move_clock(47h)
-    answer = settle(app, first, 40)
+    answer = app.settle(first, 40)
     move_clock(1h)
     for cost in [0, 100, 101] {
-      expect is_conflict(settle(app, second, cost), "lease_expired")
+      expect is_conflict(app.settle(second, cost), "lease_expired")
     }
 
-    expect settle(app, first, 40).body == answer.body and used_and_leased() == (140, 0)
+    expect app.settle(first, 40).body == answer.body and used_and_leased("search") == (140, 0)
 
     move_clock(24h - 1m)
-    expect settle(app, first, 40).body == answer.body
-    expect is_conflict(settle(app, second, 40), "lease_expired")
+    expect app.settle(first, 40).body == answer.body
+    expect is_conflict(app.settle(second, 40), "lease_expired")
     for step in [1m, 24h] {
       move_clock(step)
-      for grant in [first, second] { expect settle(app, grant, 40).status() == 404 }
+      for grant in [first, second] { expect app.settle(grant, 40).status() == 404 }
     }
 
     move_clock(day * 24)
-    last = lease(app, 100)
+    last = app.lease(100)
     expect last.text_at("expires_at") == "2027-04-01T00:00:00Z"
     move_clock(day)
-    expect is_conflict(settle(app, last, 0), "lease_expired") and used_and_leased() == (0, 0)
+    expect is_conflict(app.settle(last, 0), "lease_expired") and used_and_leased("search") == (0, 0)
     expect app.get("/teams/search?month=2027-03").int_at("team.used") == 240
   })
 }
 
 test "only a team's applications lease and settle, and those who see its account can list" {
   with_search_on(1, app => {
-    (grant, mobile) = (lease(app, 100), app_of("mobile"))
-    expect is_conflict(settle(app, grant, 111), "over_lease")
-    expect settle(app, grant, -1).status() == 400 and lease(app, 0).status() == 400
-    for client in [lead_of("search"), admin()] {
+    (grant, mobile) = (app.lease(100), app_of("mobile"))
+    expect is_conflict(app.settle(grant, 111), "over_lease")
+    expect app.settle(grant, -1).status() == 400 and app.lease(0).status() == 400
+    for client in [lead_of("search"), Caller { client: admin(), team: "search" }] {
       expect client.get("/teams/search/leases").text_at("leases.0.id") == grant.text_at("id")
-      expect lease(client, 1).status() == 403 and settle(client, grant, 0).status() == 403
+      expect client.lease(1).status() == 403 and client.settle(grant, 0).status() == 403
     }
 
-    expect mobile.get("/teams/search/leases").status() == 404 and lease(mobile, 1).status() == 404
-    for team in ["search", "mobile"] { expect settle(mobile, grant, 0, team).status() == 404 }
+    expect mobile.get("/teams/search/leases").status() == 404
+    expect mobile.posing_as("search").lease(1).status() == 404
+    for team in ["search", "mobile"] {
+      expect mobile.posing_as(team).settle(grant, 0).status() == 404
+    }
+
     expect admin().get("/teams/nobody/leases").status() == 404
-    expect settle(anonymous(), grant, 0).status() == 401
+    expect Caller { client: anonymous(), team: "search" }.settle(grant, 0).status() == 401
     for id in ["0", "f".repeat(4000)] {
-      expect app.post("/teams/search/leases/{id}/settle", `{"units":0}`).status() == 404
+      expect app.client.post("/teams/search/leases/{id}/settle", `{"units":0}`).status() == 404
     }
 
-    expect settle(app, grant, 100).int_at("returned") == 0 and used_and_leased() == (100, 0)
+    expect app.settle(grant, 100).int_at("returned") == 0 and used_and_leased("search") == (100, 0)
   })
 }
 
 test "a team has at most 1,000 open leases" {
   set_time_limit(120s)
   with_search_on(1, app => {
-    grants = List.filled_by(1000, at => lease(app.with_header("idempotency-key", "job-{at}"), 1))
+    grants = List.filled_by(1000, at => app.as_job("job-{at}").lease(1))
     expect grants.all(grant => is_granted(grant))
-    expect listed_ids() == grants.map(grant => grant.text_at("id"))
+    expect listed_ids("search") == grants.map(grant => grant.text_at("id"))
 
-    next = app.with_header("idempotency-key", "job-1000")
-    for units in [1, 7000] { expect is_conflict(lease(next, units), "too_many_leases") }
-    expect lease(app.with_header("idempotency-key", "job-999"), 1).body == grants[999].body
-    expect is_granted(spend(app, "search", 1)) and is_granted(lease(app_of("mobile"), 1, "mobile"))
-    expect used_and_leased() == (1001, 1000)
+    next = app.as_job("job-1000")
+    for units in [1, 7000] { expect is_conflict(next.lease(units), "too_many_leases") }
+    expect app.as_job("job-999").lease(1).body == grants[999].body
+    expect is_granted(app.spend(1)) and is_granted(app_of("mobile").lease(1))
+    expect used_and_leased("search") == (1001, 1000)
 
-    expect settle(app, grants[0], 1).status() == 200 and is_granted(lease(next, 1))
-    expect is_conflict(lease(app, 1), "too_many_leases")
+    expect app.settle(grants[0], 1).status() == 200 and is_granted(next.lease(1))
+    expect is_conflict(app.lease(1), "too_many_leases")
 
     // Asking for 7,000 held no share, and leases that have expired don't count.
     move_clock(day)
     expect available_to("mobile") == 2699 + 300 + 1000
     move_clock(25h)
-    expect is_granted(lease(app, 1))
+    expect is_granted(app.lease(1))
   })
 }
 
 test "whatever fails, a lease's retries are granted once" {
   with_search_on(3, app => {
-    job = app.with_header("idempotency-key", "job-1")
-    replies = simulate(() => tasks.map_index(3, _ => lease(job, 1000)))
+    job = app.as_job("job-1")
+    replies = simulate(() => tasks.map_index(3, _ => job.lease(1000)))
 
-    grant = lease(job, 1000)
+    grant = job.lease(1000)
     expect replies.all(reply => reply.end is not :status(200) or reply.body == grant.body)
     expect not replies.any(reply => reply.body.contains("lease_closed"))
-    expect used_and_leased() == (1000, 1000) and listed_ids() == [grant.text_at("id")]
+    expect used_and_leased("search") == (1000, 1000)
+      and listed_ids("search") == [grant.text_at("id")]
   })
 }
 
 test "whatever fails, settlements that arrive together return a lease's units once" {
   with_search_on(3, app => {
-    expect is_granted(spend(app, "search", 2000))
-    (grant, apps, costs) = (lease(app, 1000), [app, app_of("search"), app], [400, 400, 700])
-    replies = simulate(() => tasks.map_index(3, at => settle(apps[at], grant, costs[at])))
+    expect is_granted(app.spend(2000))
+    (grant, apps, costs) = (app.lease(1000), [app, app_of("search"), app], [400, 400, 700])
+    replies = simulate(() => tasks.map_index(3, at => apps[at].settle(grant, costs[at])))
     cut_power_and_restart()
 
-    outcome = used_and_leased()
+    outcome = used_and_leased("search")
     expect outcome is (3000, 1000) | (2400, 0) | (2700, 0)
     for at, reply in replies {
       if reply.end is :status(200) {
-        expect outcome == (2000 + costs[at], 0) and settle(app, grant, costs[at]).body == reply.body
+        expect outcome == (2000 + costs[at], 0) and app.settle(grant, costs[at]).body == reply.body
       } else if reply.end is :status(409) {
         expect outcome == (2000 + 1100 - costs[at], 0)
       }
     }
 
-    expect settle(app, grant, 400).status() == if outcome.0 == 2700 { 409 } else { 200 }
-    expect used_and_leased() == (if outcome.0 == 2700 { 2700 } else { 2400 }, 0)
+    expect app.settle(grant, 400).status() == if outcome.0 == 2700 { 409 } else { 200 }
+    expect used_and_leased("search") == (if outcome.0 == 2700 { 2700 } else { 2400 }, 0)
   })
 }
 
 test "a settlement, a sibling's lease and a plan that cuts a guarantee take turns" {
   with_search_on(3, app => {
-    (grant, mobile) = (lease(app, 3000), app_of("mobile"))
+    (grant, mobile) = (app.lease(3000), app_of("mobile"))
     replies = simulate(only: [], () => tasks.map_index(3, at => match at {
-      0 => settle(app, grant, 0)
-      1 => lease(mobile, 2500, "mobile")
+      0 => app.settle(grant, 0)
+      1 => mobile.lease(2500)
       else => set_plan(example_plan.replace("2700", "2000"))
     }))
 
-    expect replies[0].int_at("returned") == 3000 and unspent() == (3000, 0)
+    expect replies[0].int_at("returned") == 3000 and unspent("search") == (3000, 0)
     expect (replies[2].status(), sources_in(replies[1])) is (204, (2000, 500, 0))
       | (409, (2500, 0, 0))
-    expect settle(mobile, replies[1], 0, "mobile").status() == 200
+    expect mobile.settle(replies[1], 0).status() == 200
     expect admin().get("/company").int_at("used") == 0
   })
 }
@@ -969,81 +970,81 @@ test "sending the same plan again undoes no release, after the only lease has co
   with_search_on(20, app => {
     var plan = json.decode<Plan>(example_plan)
     plan.departments = plan.departments.reversed()
-    grant = lease(app, 1)
-    expect set_plan(json.encode(plan)).status() == 204 and settle(app, grant, 0).status() == 200
+    grant = app.lease(1)
+    expect set_plan(json.encode(plan)).status() == 204 and app.settle(grant, 0).status() == 200
 
     // With the clock set back, March is a later month.
     days_back = each(0, 31)
     move_clock(day * -days_back)
     expect set_plan(json.encode(plan)).status() == 204
     move_clock(day * days_back - day * 19)
-    expect unspent() == (1440, 1560)
+    expect unspent("search") == (1440, 1560)
   })
 }
 
 test "a lease that's granted while the clock is behind belongs to the accounts' day" {
   with_search_on(9, app => {
-    expect is_refused(spend(app_of("mobile"), "mobile", 8000))
+    expect is_refused(app_of("mobile").spend(8000))
     move_clock(day * -5)
     (before, available) = (admin().get("/company").body, available_to("search"))
-    expect settle(app, lease(app, available), 0).status() == 200
+    expect app.settle(app.lease(available), 0).status() == 200
     expect admin().get("/company").body == before and available_to("search") == available
   })
 }
 
 test "a lease that's granted while the clock is in a later month waits for that month" {
   with_search_on(1, app => {
-    expect is_granted(spend(app, "search", 500))
+    expect is_granted(app.spend(500))
     move_clock(day * 31)
-    grant = lease(app, 100)
+    grant = app.lease(100)
     move_clock(day * -31)
-    expect is_conflict(settle(app, grant, 0), "month_not_begun")
-    expect used_and_leased() == (500, 0) and listed_ids().is_empty()
+    expect is_conflict(app.settle(grant, 0), "month_not_begun")
+    expect used_and_leased("search") == (500, 0) and listed_ids("search").is_empty()
 
     move_clock(day * 31)
-    expect settle(app, grant, 30).status() == 200 and used_and_leased() == (30, 0)
+    expect app.settle(grant, 30).status() == 200 and used_and_leased("search") == (30, 0)
   })
 }
 
 test "an overrun is charged once, and its answer is repeated" {
   with_search_on(3, app => {
-    grant = lease(app, 1000)
-    answer = settle(app, grant, 1100)
+    grant = app.lease(1000)
+    answer = app.settle(grant, 1100)
     expect answer.body
       == `{"units":1100,"returned":0,"overrun":100,"from":{"own":1100,"department":0,"company":0}}`
 
     crash_and_restart()
-    expect settle(app_of("search"), grant, 1100).body == answer.body
-    expect is_conflict(settle(app, grant, 1000), "already_settled")
-    expect used_and_leased() == (1100, 0) and unspent() == (1900, 0)
+    expect app_of("search").settle(grant, 1100).body == answer.body
+    expect is_conflict(app.settle(grant, 1000), "already_settled")
+    expect used_and_leased("search") == (1100, 0) and unspent("search") == (1900, 0)
   })
 }
 
 test "a cost may be a tenth above its lease, rounded down" {
   with_search_on(1, app => {
-    grant = lease(app, 109)
-    expect is_conflict(settle(app, grant, 120), "over_lease")
-    expect listed_ids() == [grant.text_at("id")]
-    expect settle(app, grant, 119).int_at("overrun") == 10
+    grant = app.lease(109)
+    expect is_conflict(app.settle(grant, 120), "over_lease")
+    expect listed_ids("search") == [grant.text_at("id")]
+    expect app.settle(grant, 119).int_at("overrun") == 10
 
-    small = lease(app, 9)
-    expect is_conflict(settle(app, small, 10), "over_lease")
-    expect settle(app, small, 9).body
+    small = app.lease(9)
+    expect is_conflict(app.settle(small, 10), "over_lease")
+    expect app.settle(small, 9).body
       == `{"units":9,"returned":0,"from":{"own":9,"department":0,"company":0}}`
 
-    expect settle(app, lease(app, 100), 101).int_at("overrun") == 1
-    expect used_and_leased() == (229, 0)
+    expect app.settle(app.lease(100), 101).int_at("overrun") == 1
+    expect used_and_leased("search") == (229, 0)
   })
 }
 
 test "shares that are held for other teams don't stop an overrun" {
   with_search_on(1, app => {
-    grant = lease(app, 3700)
-    expect sources_in(grant) == (3000, 300, 400) and is_refused(spend(app, "search", 300))
+    grant = app.lease(3700)
+    expect sources_in(grant) == (3000, 300, 400) and is_refused(app.spend(300))
 
-    answer = settle(app, grant, 4000)
+    answer = app.settle(grant, 4000)
     expect sources_in(answer) == (3000, 300, 700) and answer.int_at("overrun") == 300
-    expect used_and_leased() == (4000, 0)
+    expect used_and_leased("search") == (4000, 0)
     expect admin().get("/company").int_at("departments.0.used") == 4000
     expect company_surplus() == 300 and available_to("billing") == 3250
   })
@@ -1051,46 +1052,49 @@ test "shares that are held for other teams don't stop an overrun" {
 
 test "an overrun borrows from the department before the company" {
   with_search_on(10, app => {
-    grant = lease(app, 3000)
+    grant = app.lease(3000)
     expect sources_in(grant) == (2640, 360, 0)
-    expect sources_in(settle(app, grant, 3300)) == (2640, 660, 0)
+    expect sources_in(app.settle(grant, 3300)) == (2640, 660, 0)
     expect product_spare() == 324 and company_surplus() == 1000
   })
 }
 
 test "an overrun is paid from what's now protected, which can return what the lease borrowed" {
   with_search_on(3, app => {
-    (first, second) = (lease(app, 3000), lease(app, 1000))
-    expect sources_in(second) == (0, 300, 700) and settle(app, first, 2400).status() == 200
+    (first, second) = (app.lease(3000), app.lease(1000))
+    expect sources_in(second) == (0, 300, 700) and app.settle(first, 2400).status() == 200
 
-    answer = settle(app, second, 1100)
+    answer = app.settle(second, 1100)
     expect sources_in(answer) == (600, 300, 200)
     expect (answer.int_at("returned"), answer.int_at("overrun")) == (0, 100)
-    expect used_and_leased() == (3500, 0) and unspent() == (0, 0) and company_surplus() == 800
+    expect used_and_leased("search") == (3500, 0)
+      and unspent("search") == (0, 0)
+      and company_surplus() == 800
   })
 }
 
 test "an overrun holds no share" {
   with_search_on(3, app => {
-    expect sources_in(settle(app, lease(app, 3000), 3300)) == (3000, 300, 0)
+    expect sources_in(app.settle(app.lease(3000), 3300)) == (3000, 300, 0)
     expect available_to("mobile") == 3700
   })
 }
 
 test "an overrun ends no hold, and counts against the shares of the day of its settlement" {
   with_search_on(3, app => {
-    grant = lease(app, 3300)
+    grant = app.lease(3300)
     move_clock(day)
-    expect sources_in(settle(app, grant, 3600)) == (3000, 300, 300)
+    expect sources_in(app.settle(grant, 3600)) == (3000, 300, 300)
     expect company_surplus() == 700 and available_to("mobile") == 3033
   })
 }
 
 test "an expired lease takes no overrun" {
   with_search_on(3, app => {
-    grant = lease(app, 100)
+    grant = app.lease(100)
     move_clock(day * 2)
-    expect is_conflict(settle(app, grant, 105), "lease_expired") and used_and_leased() == (100, 0)
+    expect is_conflict(app.settle(grant, 105), "lease_expired")
+      and used_and_leased("search") == (100, 0)
   })
 }
 
@@ -1103,68 +1107,68 @@ test "an overrun passes no ceiling, and takes nothing that's protected for anoth
     )
     expect set_plan(plan).status() == 204
     move_clock(day * 2)
-    grant = lease(app, 4000)
+    grant = app.lease(4000)
 
     before = admin().get("/company").body
-    refusal = settle(app, grant, most + 1)
+    refusal = app.settle(grant, most + 1)
     expect is_conflict(refusal, "over_lease") and refusal.contains("doesn't fit")
-    expect admin().get("/company").body == before and listed_ids() == [grant.text_at("id")]
+    expect admin().get("/company").body == before and listed_ids("search") == [grant.text_at("id")]
 
-    expect sources_in(settle(app, grant, most)) == (3000, 300, most - 3300)
+    expect sources_in(app.settle(grant, most)) == (3000, 300, most - 3300)
     for (team, protected) in [("mobile", 2700), ("billing", 3000)] {
-      expect is_granted(spend(app_of(team), team, protected))
+      expect is_granted(app_of(team).spend(protected))
     }
   })
 }
 
 test "an overrun takes nothing that's still on offer in another department" {
   with_search_on(10, app => {
-    grant = lease(app, available_to("search"))
+    grant = app.lease(available_to("search"))
     most = grant.int_at("units")
     expect company_surplus() == 0 and admin().get("/company").int_at("departments.1.spare") == 360
-    expect is_conflict(settle(app, grant, most + 1), "over_lease")
+    expect is_conflict(app.settle(grant, most + 1), "over_lease")
 
     // By tomorrow, mobile and finance have let more go.
     move_clock(day)
-    expect sources_in(settle(app, grant, most + 228)) == (2640, 984 + 108, 1000 + 120)
+    expect sources_in(app.settle(grant, most + 228)) == (2640, 984 + 108, 1000 + 120)
   })
 }
 
 test "whatever fails, overruns that arrive together are charged once, and only to their team" {
   with_search_on(3, app => {
-    (grant, apps, costs) = (lease(app, 3200), [app, app_of("search"), app], [3500, 3500, 3400])
-    replies = simulate(() => tasks.map_index(3, at => settle(apps[at], grant, costs[at])))
+    (grant, apps, costs) = (app.lease(3200), [app, app_of("search"), app], [3500, 3500, 3400])
+    replies = simulate(() => tasks.map_index(3, at => apps[at].settle(grant, costs[at])))
     cut_power_and_restart()
 
-    (used, leased) = used_and_leased()
+    (used, leased) = used_and_leased("search")
     expect (used, leased) is (3200, 3200) | (3500, 0) | (3400, 0)
     for at, reply in replies {
       if reply.end is :status(200) {
-        expect used == costs[at] and settle(app, grant, costs[at]).body == reply.body
+        expect used == costs[at] and app.settle(grant, costs[at]).body == reply.body
       } else if reply.end is :status(409) {
         expect used == 3500 + 3400 - costs[at]
       }
     }
 
     cost = if used == 3400 { 3400 } else { 3500 }
-    expect sources_in(settle(app, grant, cost)) == (3000, 300, cost - 3300)
-    expect used_and_leased() == (cost, 0) and admin().get("/company").int_at("used") == cost
+    expect sources_in(app.settle(grant, cost)) == (3000, 300, cost - 3300)
+    expect used_and_leased("search") == (cost, 0) and admin().get("/company").int_at("used") == cost
   })
 }
 
 test "of two overruns and a spend that race for the last of the surplus, only one gets it" {
   with_search_on(3, app => {
     (billing, mobile) = (app_of("billing"), app_of("mobile"))
-    expect is_granted(spend(mobile, "mobile", 2700))
-    (ours, theirs) = (lease(app, 3300), lease(billing, 3000, "billing"))
+    expect is_granted(mobile.spend(2700))
+    (ours, theirs) = (app.lease(3300), billing.lease(3000))
     expect set_plan(example_plan.replace("10000", "9300")).status() == 204
 
     // By then, nobody's share is held.
     move_clock(47h)
     replies = simulate(only: [], () => tasks.map_index(3, at => match at {
-      0 => settle(app, ours, 3500)
-      1 => settle(billing, theirs, 3200, "billing")
-      else => spend(mobile, "mobile", 200)
+      0 => app.settle(ours, 3500)
+      1 => billing.settle(theirs, 3200)
+      else => mobile.spend(200)
     }))
 
     expect (replies[0].status(), replies[1].status(), is_granted(replies[2])) is (200, 409, false)
@@ -1176,38 +1180,37 @@ test "of two overruns and a spend that race for the last of the surplus, only on
 
 test "a lease's retry gets its grant only until it's settled" {
   with_search_on(3, app => {
-    job = app.with_header("idempotency-key", "j")
-    grant = lease(job, 3000)
-    expect is_granted(grant) and lease(job, 3000).body == grant.body
+    job = app.as_job("j")
+    grant = job.lease(3000)
+    expect is_granted(grant) and job.lease(3000).body == grant.body
 
-    answer = settle(job, grant, 0)
-    expect answer.status() == 200 and is_conflict(lease(job, 3000), "lease_closed")
+    answer = job.settle(grant, 0)
+    expect answer.status() == 200 and is_conflict(job.lease(3000), "lease_closed")
 
     crash_and_restart()
-    expect is_conflict(lease(job, 3000), "lease_closed") and used_and_leased() == (0, 0)
-    expect settle(job, grant, 0).body == answer.body
+    expect is_conflict(job.lease(3000), "lease_closed") and used_and_leased("search") == (0, 0)
+    expect job.settle(grant, 0).body == answer.body
 
-    rerun = app.with_header("idempotency-key", "j2")
-    second = lease(rerun, 3000)
+    rerun = app.as_job("j2")
+    second = rerun.lease(3000)
     expect is_granted(second) and second.text_at("id") != grant.text_at("id")
-    expect settle(rerun, second, 2500).status() == 200
-    expect is_conflict(lease(rerun, 3000), "lease_closed") and used_and_leased() == (2500, 0)
+    expect rerun.settle(second, 2500).status() == 200
+    expect is_conflict(rerun.lease(3000), "lease_closed") and used_and_leased("search") == (2500, 0)
   })
 }
 
 test "once its month is over, a lease's retry gets no grant, but a spend's does" {
   with_search_on(31, app => {
     move_clock(15h - 10s)
-    (leaser, spender) =
-      (app.with_header("idempotency-key", "a"), app.with_header("idempotency-key", "b"))
-    expect is_granted(lease(leaser, 100))
-    grant = spend(spender, "search", 10)
+    (leaser, spender) = (app.as_job("a"), app.as_job("b"))
+    expect is_granted(leaser.lease(100))
+    grant = spender.spend(10)
 
     move_clock(20s)
-    expect is_conflict(lease(leaser, 100), "lease_closed")
-    expect is_granted(grant) and spend(spender, "search", 10).body == grant.body
+    expect is_conflict(leaser.lease(100), "lease_closed")
+    expect is_granted(grant) and spender.spend(10).body == grant.body
     expect app.get("/teams/search?month=2027-03").int_at("team.used") == 110
-    expect used_and_leased() == (0, 0)
+    expect used_and_leased("search") == (0, 0)
   })
 }
 
@@ -1229,18 +1232,18 @@ test "a job is told that its lease is granted just while it's open" (
       move_clock(1h * it.waited)
       if it.follows_crash { crash_and_restart() }
 
-      (key, accounts) = (if it.is_other_job { "job-2" } else { "job-1" }, used_and_leased())
-      reply = lease(app.with_header("idempotency-key", key), 60)
-      expect not grants.has(key) or used_and_leased() == accounts
+      (key, accounts) = (if it.is_other_job { "job-2" } else { "job-1" }, used_and_leased("search"))
+      reply = app.as_job(key).lease(60)
+      expect not grants.has(key) or used_and_leased("search") == accounts
 
       grant = copy grants.get_or_insert(key, reply)
-      if listed_ids().has(grant.text_at("id")) {
+      if listed_ids("search").has(grant.text_at("id")) {
         expect is_granted(reply) and reply.body == grant.body
       } else {
         expect is_conflict(reply, "lease_closed")
       }
 
-      if it.cost is some(cost) { _ = settle(app, grant, cost) }
+      if it.cost is some(cost) { _ = app.settle(grant, cost) }
     }
   })
 }
@@ -1249,27 +1252,27 @@ test "a lease that expires while it's being saved isn't answered as granted" {
   with_search_on(31, app => {
     move_clock(15h - 1s)
     set_disk_fault(:slow(2s))
-    expect is_conflict(lease(app, 100), "lease_closed")
+    expect is_conflict(app.lease(100), "lease_closed")
   })
 }
 
 test "whatever fails, a retry that races with a settlement gets the grant or is told it's closed" {
   with_search_on(3, app => {
-    job = app.with_header("idempotency-key", "job-1")
-    grant = lease(job, 1000)
+    job = app.as_job("job-1")
+    grant = job.lease(1000)
     replies = simulate(() => tasks.map_index(3, at => {
-      if at == 0 { settle(job, grant, 400) } else { lease(job, 1000) }
+      if at == 0 { job.settle(grant, 400) } else { job.lease(1000) }
     }))
 
     cut_power_and_restart()
-    is_closed = listed_ids().is_empty()
-    expect used_and_leased() == if is_closed { (400, 0) } else { (1000, 1000) }
+    is_closed = listed_ids("search").is_empty()
+    expect used_and_leased("search") == if is_closed { (400, 0) } else { (1000, 1000) }
     for reply in replies[1..] {
       if reply.end is :status(200) { expect reply.body == grant.body }
       if reply.end is :status(409) { expect is_closed and is_conflict(reply, "lease_closed") }
     }
 
-    last = lease(job, 1000)
+    last = job.lease(1000)
     expect if is_closed { is_conflict(last, "lease_closed") } else { last.body == grant.body }
   })
 }
@@ -1279,19 +1282,17 @@ test "whatever fails, a retry that races with a settlement gets the grant or is 
 fn with_standoff(rival: Str, units: Int, scene: fn()) {
   with_search_on(1, _ => {
     for (team, guarantee) in [("search", 3000), ("mobile", 2700), ("billing", 3000)] {
-      expect is_granted(ask_as(team, guarantee))
+      expect is_granted(app_of(team).spend(guarantee))
     }
 
     for days in [0, 1] {
       move_clock(day * days)
-      expect is_refused(ask_as("search", 1100)) and is_refused(ask_as(rival, units))
+      expect is_refused(app_of("search").spend(1100)) and is_refused(app_of(rival).spend(units))
     }
 
     scene()
   })
 }
-
-fn ask_as(team: Str, units: Int) -> Reply { spend(app_of(team), team, units) }
 
 test "of two teams that have waited through two midnights, whichever asks first is served" {
   with_standoff("billing", 400, () => {
@@ -1302,10 +1303,11 @@ test "of two teams that have waited through two midnights, whichever asks first 
     expect ["search", "billing", "mobile"].map(team => available_to(team)) == [1300, 1000, 350]
 
     if each(true, false) {
-      expect sources_in(ask_as("billing", 400)) == (0, 0, 400)
-      expect is_refused_with(ask_as("search", 1100), 900)
+      expect sources_in(app_of("billing").spend(400)) == (0, 0, 400)
+      expect is_refused_with(app_of("search").spend(1100), 900)
     } else {
-      expect sources_in(ask_as("search", 1100)) == (0, 300, 800) and available_to("billing") == 200
+      expect sources_in(app_of("search").spend(1100)) == (0, 300, 800)
+        and available_to("billing") == 200
     }
   })
 }
@@ -1313,14 +1315,14 @@ test "of two teams that have waited through two midnights, whichever asks first 
 test "a share that's held for a team that isn't stuck still holds against one that is" {
   with_standoff("billing", 400, () => {
     move_clock(day)
-    expect is_refused(ask_as("mobile", 1300))
+    expect is_refused(app_of("mobile").spend(1300))
     expect (available_to("search"), available_to("billing")) == (867, 250)
   })
 }
 
 test "borrowing one unit ends a wait" {
   with_standoff("billing", 400, () => {
-    expect is_granted(ask_as("search", 1))
+    expect is_granted(app_of("search").spend(1))
     move_clock(day)
     expect (available_to("search"), available_to("billing")) == (1049, 250)
   })
@@ -1329,32 +1331,33 @@ test "borrowing one unit ends a wait" {
 test "a wait ends with its hold" {
   with_standoff("billing", 400, () => {
     move_clock(day * 2)
-    expect is_refused(ask_as("billing", 1100)) and is_refused_with(ask_as("search", 1100), 1050)
+    expect is_refused(app_of("billing").spend(1100))
+      and is_refused_with(app_of("search").spend(1100), 1050)
   })
 }
 
 test "stuck siblings don't block each other either" {
   with_standoff("mobile", 600, () => {
     move_clock(day)
-    expect sources_in(ask_as("mobile", 600)) == (0, 300, 300)
+    expect sources_in(app_of("mobile").spend(600)) == (0, 300, 300)
   })
 }
 
 test "neither spending its own units nor settling ends a team's wait" {
   with_search_on(1, app => {
     for (team, guarantee) in [("mobile", 2700), ("billing", 3000)] {
-      expect is_granted(ask_as(team, guarantee))
+      expect is_granted(app_of(team).spend(guarantee))
     }
 
-    grant = lease(app, 2900)
+    grant = app.lease(2900)
     for step in [1h, day] {
       move_clock(step)
-      expect is_refused(ask_as("search", 1300)) and is_refused(ask_as("billing", 400))
+      expect is_refused(app_of("search").spend(1300)) and is_refused(app_of("billing").spend(400))
     }
 
     // The overrun borrows 10 of the reserve.
-    expect is_granted(spend(app, "search", 100))
-    expect sources_in(settle(app, grant, 2910)) == (2900, 10, 0)
+    expect is_granted(app.spend(100))
+    expect sources_in(app.settle(grant, 2910)) == (2900, 10, 0)
     move_clock(day)
     expect (available_to("search"), available_to("billing")) == (1290, 1000)
   })
@@ -1363,33 +1366,33 @@ test "neither spending its own units nor settling ends a team's wait" {
 test "whatever fails, of two stuck teams that ask at the same time, just one is served" {
   with_standoff("billing", 400, () => {
     (teams, units) = (["search", "billing"], [1100, 400])
-    jobs = teams.map(team => app_of(team).with_header("idempotency-key", "job"))
+    jobs = teams.map(team => app_of(team).as_job("job"))
     move_clock(day)
-    _ = simulate(() => tasks.map_index(2, at => spend(jobs[at], teams[at], units[at])))
+    _ = simulate(() => tasks.map_index(2, at => jobs[at].spend(units[at])))
 
-    granted = [0, 1].filter(at => is_granted(spend(jobs[at], teams[at], units[at])))
+    granted = [0, 1].filter(at => is_granted(jobs[at].spend(units[at])))
     expect granted.size == 1 and admin().get("/company").int_at("used") == 8700 + units[granted[0]]
   })
 }
 
 test "a neighbor's open lease doesn't stop a share from being held" {
   with_search_on(20, app => {
-    grant = lease(app, 6904)
-    expect is_granted(grant) and is_refused(ask_as("mobile", 2500))
-    expect settle(app, grant, 0).status() == 200
+    grant = app.lease(6904)
+    expect is_granted(grant) and is_refused(app_of("mobile").spend(2500))
+    expect app.settle(grant, 0).status() == 200
 
-    expect is_refused_with(lease(app, 6904), 5083) and is_granted(lease(app, 5083))
-    expect sources_in(ask_as("mobile", 2500)) == (1296, 0, 1204)
+    expect is_refused_with(app.lease(6904), 5083) and is_granted(app.lease(5083))
+    expect sources_in(app_of("mobile").spend(2500)) == (1296, 0, 1204)
   })
 }
 
 test "a team's own lease doesn't stop its share from being held, until it expires" {
   with_search_on(3, _ => {
-    expect is_granted(lease(app_of("billing"), 3000, "billing"))
+    expect is_granted(app_of("billing").lease(3000))
     (days, most) = each((0, 5000), (2, 2000))
     move_clock(day * days)
-    expect is_refused(ask_as("billing", most + 1)) and available_to("search") == 4300
-    expect is_refused(ask_as("billing", most)) and available_to("search") == 4050
+    expect is_refused(app_of("billing").spend(most + 1)) and available_to("search") == 4300
+    expect is_refused(app_of("billing").spend(most)) and available_to("search") == 4050
   })
 }
 
@@ -1421,8 +1424,8 @@ test "a request holds a share just if it would fit once every open lease came ba
       move_clock(step)
       now += step
       times.push(now)
-      grant = lease(app_of(team), loan.units, team)
-      if loan.cost is some(cost) { _ = settle(app_of(team), grant, cost, team) }
+      grant = app_of(team).lease(loan.units)
+      if loan.cost is some(cost) { _ = app_of(team).settle(grant, cost) }
     }
 
     move_clock(times[near % 3] + 48h + 1s * seconds - now)
@@ -1432,8 +1435,8 @@ test "a request holds a share just if it would fit once every open lease came ba
     under_ceilings = min(product.teams[1].ceiling - used[0], product.ceiling - used[..2].sum())
     most = min(under_ceilings, plan.pool - used.sum())
     alone = available_to("billing")
-    expect is_refused(ask_as("mobile", most + 1)) and available_to("billing") == alone
-    expect is_refused(ask_as("mobile", most)) and available_to("billing") < alone
+    expect is_refused(app_of("mobile").spend(most + 1)) and available_to("billing") == alone
+    expect is_refused(app_of("mobile").spend(most)) and available_to("billing") < alone
   })
 }
 
@@ -1467,9 +1470,9 @@ test "the server isn't ready from a change that can't be written until one is sa
   outings: [Outing; 5],
 ) {
   with_search_on(3, app => {
-    (job, billing) = (app.with_header("idempotency-key", "job"), app_of("billing"))
-    (grant, spare_key) = (lease(app, 10), issue_key("search", "lead"))
-    expect is_granted(spend(job, "search", 1)) and set_plan(roomy_plan, "2027-05").status() == 204
+    (job, billing) = (app.as_job("job"), app_of("billing"))
+    (grant, spare_key) = (app.lease(10), issue_key("search", "lead"))
+    expect is_granted(job.spend(1)) and set_plan(roomy_plan, "2027-05").status() == 204
 
     var is_failing = false
     for at, it in outings {
@@ -1489,18 +1492,18 @@ test "the server isn't ready from a change that can't be written until one is sa
         optional: true,
       )
       reply = match it.errand {
-        :spend => spend(app, "search", 1)
-        :lease => lease(app, 1)
-        :settle => settle(app, grant, 5)
-        :hold_share => spend(billing, "billing", 5000)
+        :spend => app.spend(1)
+        :lease => app.lease(1)
+        :settle => app.settle(grant, 5)
+        :hold_share => billing.spend(5000)
         :set_plan => set_plan(example_plan.replace("10000", "1010{at}"))
         :cancel_plan => admin().delete("/plans/2027-05")
         :issue_key => issue_key("mobile", "lead")
         :revoke_key => admin().delete("/teams/search/keys/{spare_key.text_at("id")}")
-        :hopeless => spend(app, "search", 9000)
-        :retry => spend(job, "search", 1)
-        :reuse_key => spend(job, "search", 2)
-        :bad_request => spend(app, "search", 0)
+        :hopeless => app.spend(9000)
+        :retry => job.spend(1)
+        :reuse_key => job.spend(2)
+        :bad_request => app.spend(0)
         :report => app.get("/teams/search")
       }
 
@@ -1520,7 +1523,7 @@ test "changes that fail together leave the server not ready, until some are save
     for is_working in [false, true] {
       set_disk_fault(if is_working { :ok } else { :error })
       wait(5s)
-      replies = simulate(only: [], () => tasks.map_index(3, _ => spend(app, "search", 1)))
+      replies = simulate(only: [], () => tasks.map_index(3, _ => app.spend(1)))
       expect replies.all(reply => if is_working {
         is_granted(reply)
       } else {
@@ -1539,9 +1542,9 @@ test "a plan that's only in another order undoes no release, and ends no hold" {
     plan.departments = plan.departments.reversed()
     expect set_plan(json.encode(plan)).status() == 204
     expect admin().get("/plans/2027-03").body == json.encode(plan)
-    expect unspent() == (1440, 1560) and available_to("search") == 6904
+    expect unspent("search") == (1440, 1560) and available_to("search") == 6904
 
-    expect is_refused(ask_as("mobile", 7000)) and available_to("search") == 5083
+    expect is_refused(app_of("mobile").spend(7000)) and available_to("search") == 5083
     expect set_plan(example_plan).status() == 204 and available_to("search") == 5083
   })
 }
@@ -1556,7 +1559,7 @@ test "no order of the same terms changes a report" (
 ) {
   with_search_on(1 + late, app => {
     // This is refused, and holds a share, unless it's small.
-    _ = spend(app, "search", asked else 8000)
+    _ = app.spend(asked else 8000)
     pages = team_pages + ["/company"]
     shown = pages.map(path => admin().get(path).body)
 
@@ -1627,15 +1630,15 @@ fn expect_reports_match(model: Model, month: YearMonth, is_over: Bool) {
 }
 
 // A request with an idempotency key, and the answer that granted it, once one has.
-data Job { app: TestClient, d: Int, t: Int, units: Int, grant: Text? = none }
+data Job { app: Caller, d: Int, t: Int, units: Int, grant: Text? = none }
 
 fn Job.new(d: Int, t: Int, units: Int) -> Job {
-  Job { app: app_of(team_name(d, t)).with_header("idempotency-key", "job"), d, t, units }
+  Job { app: app_of(team_name(d, t)).as_job("job"), d, t, units }
 }
 
 // Until it's granted, each try is a new request to the model. After that, none of them reaches it.
 fn Job.ask_both(edit self, edit model: Model) {
-  reply = spend(@app, team_name(@d, @t), @units)
+  reply = @app.spend(@units)
   if @grant is some(grant) {
     expect reply.body == grant
     return
@@ -1731,7 +1734,7 @@ fn shown(sources: Sources) -> (Int, Int, Int) {
 }
 
 fn lease_from_both(edit model: Model, d: Int, t: Int, units: Int, now: Int) -> HeldLease? {
-  reply = lease(app_of(team_name(d, t)), units, team_name(d, t))
+  reply = app_of(team_name(d, t)).lease(units)
   grant = model.ask(d, t, units) else {
     expect is_refused(reply)
     return none
@@ -1748,8 +1751,7 @@ fn lease_from_both(edit model: Model, d: Int, t: Int, units: Int, now: Int) -> H
 }
 
 fn HeldLease.settle_both(edit self, edit model: Model, cost: Int, now: Int) {
-  team = team_name(@grant.d, @grant.t)
-  reply = settle(app_of(team), @reply, cost, team)
+  reply = app_of(team_name(@grant.d, @grant.t)).settle(@reply, cost)
   overrun = cost - @grant.units.size
   if now >= @expiry + 2 {
     expect reply.status() == 404
@@ -1964,17 +1966,18 @@ test "each month's accounts follow the plan that's shown, wherever the clock has
 
 // Returns clients for mobile's sibling, for a team in another department, and for a stranger.
 fn outsiders_to_mobile() -> List<TestClient> {
-  [app_of("search"), lead_of("search"), app_of("billing"), anonymous()]
+  [app_of("search").client, lead_of("search").client, app_of("billing").client, anonymous()]
 }
 
 test "other teams can't tell that a team has spent some of its guarantee" {
   two_worlds.run(with_server, worlds => {
     expect set_plan(tight_plan.replace("9300", "9700")).status() == 204
     (mobile, outsiders) = (app_of("mobile"), outsiders_to_mobile())
-    _ = worlds.secretly(owner: mobile, outsiders, () => spend(mobile, "mobile", 1234))
+    _ = worlds.secretly(owner: mobile.client, outsiders, () => mobile.spend(1234))
     worlds.also_get(team_pages)
-    for units in [7000, 9999] { _ = spend(outsiders[0], "search", units) }
-    _ = spend(outsiders[0], "mobile", 3000)
+    sibling = Caller { client: outsiders[0], team: "search" }
+    for units in [7000, 9999] { _ = sibling.spend(units) }
+    _ = sibling.posing_as("mobile").spend(3000)
   })
 }
 
@@ -1982,9 +1985,10 @@ test "other teams can't tell that a team has leased some of its guarantee" {
   two_worlds.run(with_server, worlds => {
     expect set_plan(tight_plan).status() == 204
     (mobile, outsiders) = (app_of("mobile"), outsiders_to_mobile())
-    _ = worlds.secretly(owner: mobile, outsiders, () => lease(mobile, 1234, "mobile"))
+    _ = worlds.secretly(owner: mobile.client, outsiders, () => mobile.lease(1234))
     worlds.also_get(team_pages + team_pages.map(path => "{path}/leases"))
-    _ = settle(outsiders[0], lease(outsiders[0], 100), 40)
+    sibling = Caller { client: outsiders[0], team: "search" }
+    _ = sibling.settle(sibling.lease(100), 40)
   })
 }
 
@@ -1992,7 +1996,7 @@ test "other teams can't tell what a team borrowed in a month that's over" {
   two_worlds.run(with_server, worlds => {
     expect set_plan(tight_plan.replace("9300", "9700")).status() == 204
     (mobile, outsiders) = (app_of("mobile"), outsiders_to_mobile())
-    _ = worlds.secretly(owner: mobile, outsiders, () => spend(mobile, "mobile", 3150))
+    _ = worlds.secretly(owner: mobile.client, outsiders, () => mobile.spend(3150))
     move_clock(day * 31)
     worlds.also_get(team_pages.map(path => "{path}?month=2027-03"))
   })
@@ -2010,7 +2014,7 @@ test "a team can't tell which other teams there are" {
     )
 
     worlds.also_get(team_pages + ["/teams/phones"])
-    _ = spend(outsiders[0], "mobile", 1)
+    _ = Caller { client: outsiders[0], team: "mobile" }.spend(1)
     for outsider in outsiders { _ = outsider.delete("/plans/2027-03") }
   })
 }
@@ -2036,12 +2040,12 @@ fn with_teams(scene: fn()) {
 
 fn set_up_team(name: Str) -> Customer {
   (app, spare_key) = (app_of(name), issue_key(name, "app"))
-  expect settle(app, lease(app, 5, name), 2, name).status() == 200
-  expect is_granted(lease(app, 5, name)) and is_granted(spend(app, name, 110))
+  expect app.settle(app.lease(5), 2).status() == 200
+  expect is_granted(app.lease(5)) and is_granted(app.spend(110))
 
   revoke = admin().new_request("DELETE", "/teams/{name}/keys/{spare_key.text_at("id")}", "")
   Customer {
-    people: [app, lead_of(name)],
+    people: [app.client, lead_of(name).client],
     staff: [admin()],
     staff_only: ["/plans/*", "/company", "/teams/:team/keys/*"],
     leavers: [(holder_of(spare_key, "{name} spare"), revoke)],

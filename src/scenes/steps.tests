@@ -35,26 +35,41 @@ pub fn holder_of(key: Reply, name: Str) -> TestClient {
   as_user(name).with_login(key, token_at: "token")
 }
 
-pub fn app_of(team: Str) -> TestClient { holder_of(issue_key(team, "app"), "{team} app") }
-
-pub fn lead_of(team: Str) -> TestClient { holder_of(issue_key(team, "lead"), "{team} lead") }
-
 pub fn set_plan(plan: Str, month: Str = "2027-03") -> Reply { admin().put("/plans/{month}", plan) }
 
-pub fn spend(client: TestClient, team: Str, units: Int) -> Reply {
-  client.post("/teams/{team}/spend", json.object().put("units", units).finish())
+// A client, and the team whose routes it calls. Every spend, lease and settlement goes through one.
+pub data Caller { client: TestClient, team: Text }
+
+// Each call issues a new key.
+pub fn app_of(team: Str) -> Caller {
+  Caller { client: holder_of(issue_key(team, "app"), "{team} app"), team }
 }
 
-pub fn lease(client: TestClient, units: Int, team: Str = "search") -> Reply {
-  client.post("/teams/{team}/leases", json.object().put("units", units).finish())
+pub fn lead_of(team: Str) -> Caller {
+  Caller { client: holder_of(issue_key(team, "lead"), "{team} lead"), team }
 }
 
-pub fn settle(client: TestClient, grant: Reply, cost: Int, team: Str = "search") -> Reply {
-  client.post(
-    "/teams/{team}/leases/{grant.text_at("id")}/settle",
-    json.object().put("units", cost).finish(),
-  )
+// The same caller, sending this `Idempotency-Key` with each request.
+pub fn Caller.as_job(self, key: Str) -> Caller {
+  Caller { ..self, client: @client.with_header("idempotency-key", key) }
 }
+
+// The same client, calling another team's routes.
+pub fn Caller.posing_as(self, team: Str) -> Caller { Caller { ..self, team } }
+
+pub fn Caller.spend(self, units: Int) -> Reply { @post_units("spend", units) }
+
+pub fn Caller.lease(self, units: Int) -> Reply { @post_units("leases", units) }
+
+pub fn Caller.settle(self, grant: Reply, cost: Int) -> Reply {
+  @post_units("leases/{grant.text_at("id")}/settle", cost)
+}
+
+fn Caller.post_units(self, route: Str, units: Int) -> Reply {
+  @client.post("/teams/{@team}/{route}", json.object().put("units", units).finish())
+}
+
+pub fn Caller.get(self, path: Str) -> Reply { @client.get(path) }
 
 pub fn is_granted(reply: Reply) -> Bool {
   reply.status() == 200 and reply.json_at("granted") == "true"
@@ -72,6 +87,7 @@ pub fn is_conflict(reply: Reply, code: Str) -> Bool {
   reply.status() == 409 and reply.text_at("error") == code
 }
 
+// The units that came from the team, from its department and from the company.
 pub fn sources_in(reply: Reply) -> (Int, Int, Int) {
   (reply.int_at("from.own"), reply.int_at("from.department"), reply.int_at("from.company"))
 }
@@ -80,18 +96,18 @@ pub const team_pages: List<Text> = ["/teams/search", "/teams/mobile", "/teams/bi
 
 pub fn available_to(team: Str) -> Int { admin().get("/teams/{team}").int_at("outlook.available") }
 
-pub fn used_and_leased() -> (Int, Int) {
-  report = admin().get("/teams/search")
+pub fn used_and_leased(team: Str) -> (Int, Int) {
+  report = admin().get("/teams/{team}")
   (report.int_at("team.used"), report.int_at("leased"))
 }
 
-// What search has protected, and what it has released.
-pub fn unspent() -> (Int, Int) {
-  report = admin().get("/teams/search")
+// What a team has protected, and what it has released.
+pub fn unspent(team: Str) -> (Int, Int) {
+  report = admin().get("/teams/{team}")
   (report.int_at("team.own.protected"), report.int_at("team.own.released"))
 }
 
-pub fn listed_ids(team: Str = "search") -> List<Text> {
+pub fn listed_ids(team: Str) -> List<Text> {
   list = json.parse(admin().get("/teams/{team}/leases").body)
   list.at("leases").items().map(it => it.at("id").text())
 }
