@@ -16,7 +16,7 @@ fn Ledger.outlook(self, name: Str) -> (Int, Limit) {
 }
 
 // Every unit is guaranteed to a team, and an idle team releases 100 a day from March 2.
-fn tight_plan() -> Plan {
+fn early_release_plan() -> Plan {
   Plan {
     pool: 9300,
     release: Release { from_day: 2, sibling_days: 3 },
@@ -28,7 +28,7 @@ fn tight_plan() -> Plan {
 }
 
 test "a team can spend its whole guarantee, and none of anyone else's" {
-  var ledger = in_march(tight_plan())
+  var ledger = in_march(early_release_plan())
   expect not ledger.grants("search", 3101)
   expect ledger.grants("search", 3000) and ledger.grants("search", 100)
   expect not ledger.grants("search", 1)
@@ -81,7 +81,7 @@ test "a borrower leaves room under the department's ceiling for its sibling's gu
 
 // A ledger in which search and billing have spent their guarantees.
 fn only_mobile_is_idle() -> Ledger {
-  var ledger = in_march(tight_plan())
+  var ledger = in_march(early_release_plan())
   expect ledger.grants("search", 3100) and ledger.grants("billing", 3100)
   ledger
 }
@@ -108,7 +108,7 @@ test "a sibling borrows the oldest units first, so they never reach the company"
 }
 
 test "a team that keeps an even pace releases nothing" {
-  var ledger = in_march(tight_plan())
+  var ledger = in_march(early_release_plan())
   for day in 1..=31 {
     ledger.advance_to(day)
     expect ledger.spend(ledger.seat("search"), 100) == Sources { own: 100 }
@@ -117,14 +117,14 @@ test "a team that keeps an even pace releases nothing" {
 
 test "a department's unassigned guarantee is released on the same schedule" {
   product = department_plan("product", 3100, [team_plan("search", 0)])
-  var ledger = in_march(Plan { ..tight_plan(), pool: 3100, departments: [product] })
+  var ledger = in_march(Plan { ..early_release_plan(), pool: 3100, departments: [product] })
   ledger.advance_to(6)
   expect ledger.departments[0].reserve == 2600 and ledger.departments[0].surplus == 300
   expect ledger.company.surplus == 200
 }
 
 test "a ledger that opens late still offers its first release to siblings first" {
-  var ledger = Ledger.open(tight_plan(), MonthDay { number: 20, last: 31 })
+  var ledger = Ledger.open(early_release_plan(), MonthDay { number: 20, last: 31 })
   expect ledger.team(ledger.seat("search")).protected == 3100
 
   ledger.advance_to(23)
@@ -132,7 +132,7 @@ test "a ledger that opens late still offers its first release to siblings first"
 }
 
 test "going back to an earlier day changes nothing" {
-  var ledger = in_march(tight_plan())
+  var ledger = in_march(early_release_plan())
   ledger.advance_to(10)
   before = copy ledger
   ledger.advance_to(3)
@@ -169,7 +169,7 @@ test "a share is held only for a team that has asked to borrow today or yesterda
 }
 
 test "spending within a guarantee holds no share" {
-  var ledger = in_march(Plan { ..tight_plan(), pool: 9700 })
+  var ledger = in_march(Plan { ..early_release_plan(), pool: 9700 })
   ledger.advance_to(2)
   expect ledger.grants("billing", 1) and ledger.grants("mobile", 1)
   expect ledger.outlook("search") == (600, :company_pool)
@@ -304,7 +304,7 @@ test "the company holds nothing for a department that its own spare units would 
 // On March 6, search has spent its guarantee and the 300 that mobile had on offer. Billing has 300
 // on offer in finance, and the company has 400.
 fn under_way() -> Ledger {
-  var ledger = in_march(tight_plan())
+  var ledger = in_march(early_release_plan())
   expect ledger.grants("search", 3100)
   ledger.advance_to(6)
   expect ledger.grants("search", 300)
@@ -312,7 +312,7 @@ fn under_way() -> Ledger {
 }
 
 fn revised_by(change: fn(edit Plan)) -> Ledger {
-  var plan = tight_plan()
+  var plan = early_release_plan()
   change(edit plan)
   under_way().revised(plan)
 }
@@ -322,14 +322,14 @@ test "setting the same plan again changes nothing" {
 }
 
 test "the pool can grow, or shrink by as much as the company's surplus" {
-  var plan = Plan { ..tight_plan(), pool: 9800 }
+  var plan = Plan { ..early_release_plan(), pool: 9800 }
   grown = under_way().revised(plan)
   expect grown.company.surplus == 900
-  expect grown.revised(tight_plan()) == under_way()
+  expect grown.revised(early_release_plan()) == under_way()
 
   var spent = grown
   expect spent.grants("search", 401)
-  expect spent.revised(tight_plan()) fails Conflict { kind: :pool_too_small, .. }
+  expect spent.revised(early_release_plan()) fails Conflict { kind: :pool_too_small, .. }
 }
 
 test "a new team, a new department and a raised guarantee are protected at once" {
@@ -348,7 +348,7 @@ test "a new team, a new department and a raised guarantee are protected at once"
 
 test "a new guarantee comes from the reserve, then the department's surplus, then the company's" {
   var plan = Plan {
-    ..tight_plan(),
+    ..early_release_plan(),
     pool: 3100,
     departments: [department_plan("product", 3100, [team_plan("search", 0)])],
   }
@@ -369,7 +369,7 @@ test "a new guarantee comes from the reserve, then the department's surplus, the
 }
 
 test "a plan that adds to a reserve leaves released units on offer in their department" {
-  var plan = tight_plan(), ledger = in_march(plan)
+  var plan = early_release_plan(), ledger = in_march(plan)
   expect ledger.grants("search", 1)
   ledger.advance_to(4)
   expect ledger.departments[0].surplus == 599
@@ -411,7 +411,10 @@ test "a guarantee can't be taken back once spending has begun" {
     plan.departments[1].guarantee += 10
   })
 
-  expect roomy.revised(tight_plan()) fails Conflict { kind: :guarantee_cut, name: some("finance") }
+  expect roomy.revised(early_release_plan()) fails Conflict {
+    kind: :guarantee_cut,
+    name: some("finance"),
+  }
 }
 
 test "a ceiling can be lowered as far as what's spent or set aside" {
@@ -422,7 +425,7 @@ test "a ceiling can be lowered as far as what's spent or set aside" {
     name: some("search"),
   }
 
-  var ledger = under_way(), plan = tight_plan()
+  var ledger = under_way(), plan = early_release_plan()
   expect ledger.grants("search", 400)
   plan.departments[0].ceiling = 6400
   expect ledger.revised(plan).outlook("search") == (0, :department_ceiling)
@@ -446,7 +449,7 @@ fn Ledger.unspent(self, name: Str) -> (Int, Int) {
 }
 
 test "own units that no longer fit are on offer for `sibling_days` from their return" {
-  var ledger = in_march(tight_plan())
+  var ledger = in_march(early_release_plan())
   expect ledger.grants("mobile", 3100) and ledger.grants("billing", 3100)
   lease = ledger.lease("search", 3100)
   ledger.advance_to(3)
@@ -460,7 +463,7 @@ test "own units that no longer fit are on offer for `sibling_days` from their re
 }
 
 test "leases on both sides of a midnight can't add up to more protection than the cap" {
-  var ledger = in_march(tight_plan())
+  var ledger = in_march(early_release_plan())
   yesterdays = ledger.lease("search", 1500)
   ledger.advance_to(2)
   todays = ledger.lease("search", 1600)
@@ -473,12 +476,12 @@ test "leases on both sides of a midnight can't add up to more protection than th
 }
 
 test "a guarantee that's whole until midnight comes back whole" {
-  var ledger = Ledger.open(tight_plan(), MonthDay { number: 20, last: 31 })
+  var ledger = Ledger.open(early_release_plan(), MonthDay { number: 20, last: 31 })
   first = ledger.lease("search", 3100)
   _ = ledger.pays("search", first, 1)
   expect ledger.unspent("search") == (3099, 0)
 
-  var raised = Plan { ..tight_plan(), pool: 9610 }
+  var raised = Plan { ..early_release_plan(), pool: 9610 }
   raised.departments[0].guarantee += 310
   raised.departments[0].teams[0].guarantee += 310
   ledger.advance_to(21)
@@ -510,7 +513,7 @@ test "only units that come back on the day of their grant are taken off that day
 
 test "an overrun borrows the department's released units, then its reserve, then the company's" {
   product = department_plan("product", 3100, [team_plan("search", 0)])
-  var ledger = in_march(Plan { ..tight_plan(), pool: 9000, departments: [product] })
+  var ledger = in_march(Plan { ..early_release_plan(), pool: 9000, departments: [product] })
   lease = ledger.lease("search", 50)
   ledger.advance_to(2)
   expect (ledger.departments[0].surplus, ledger.departments[0].reserve) == (50, 3000)

@@ -12,8 +12,9 @@ import server/scenarios {
 import server/two_worlds
 import ./drafts { Edits, FewDays, Overrun, Pick, Small, team_name, World }
 import ./model { counted, Model, ModelGrant }
-import ./plan { Plan }
+import ./plan { Plan, Release }
 import ./samples
+import ./scenes/sample_plans { example_plan, PlanBody, roomy_plan, tight_plan }
 import ./scenes/steps {
   Caller, admin, app_of, available_to, company_surplus, crash_and_restart, cut_power_and_restart,
   holder_of, is_conflict, is_granted, is_refused, is_refused_with, issue_key, lead_of, listed_ids,
@@ -23,28 +24,9 @@ import ./team { Sources }
 
 with scenarios
 
-// Every unit is guaranteed to a team, so there's no surplus until some are released.
-const tight_plan = `
-  {"pool":9300,"departments":[
-    {"name":"product","guarantee":6200,"ceiling":9000,"teams":[
-      {"name":"search","guarantee":3100,"ceiling":8000},
-      {"name":"mobile","guarantee":3100,"ceiling":8000}]},
-    {"name":"finance","guarantee":3100,"ceiling":9000,"teams":[
-      {"name":"billing","guarantee":3100,"ceiling":8000}]}]}
-  `
-
-// A third of the pool is the company's surplus, and each team has a department to itself.
-const roomy_plan = `
-  {"pool":9000,"departments":[
-    {"name":"product","guarantee":3000,"ceiling":9000,"teams":[
-      {"name":"search","guarantee":3000,"ceiling":9000}]},
-    {"name":"finance","guarantee":3000,"ceiling":8000,"teams":[
-      {"name":"billing","guarantee":3000,"ceiling":7000}]}]}
-  `
-
 test "only the administrator sets a plan, and not for a month that's over" {
   with_server(() => {
-    expect anonymous().put("/plans/2027-03", tight_plan).status() == 401
+    expect anonymous().put("/plans/2027-03", json.encode(tight_plan)).status() == 401
     expect set_plan(tight_plan, "2027-02").text_at("error") == "month_over"
     expect set_plan(tight_plan, "2027-13").status() == 404
     expect set_plan(tight_plan, "2027-03").status() == 204
@@ -54,18 +36,18 @@ test "only the administrator sets a plan, and not for a month that's over" {
 
 test "a plan that can't be honored is refused, with the reason" {
   with_server(() => {
-    for (valid, invalid, reason) in [
-      (`"pool":9300`, `"pool":9299`, "more than the pool"),
-      (`"guarantee":6200`, `"guarantee":6199`, "more than their department's"),
-      (`"ceiling":8000`, `"ceiling":3099`, "above its ceiling"),
-      (`"ceiling":9000`, `"ceiling":6199`, "above its ceiling"),
-      (`"billing"`, `"search"`, "the same name"),
-      (`"finance"`, `"product"`, "the same name"),
-      (`"search"`, `"Search"`, "a-z"),
-      (`"search"`, `"search","weight":0`, "weight"),
-      (`"pool":9300`, `"pool":1000000000000001`, "pool"),
+    for (plan, reason) in [
+      (tight_plan.with_pool(9299), "more than the pool"),
+      (tight_plan.with_department("product", guarantee: 6199), "more than their department's"),
+      (tight_plan.with_every_team(ceiling: 3099), "above its ceiling"),
+      (tight_plan.with_department("product", ceiling: 6199), "above its ceiling"),
+      (tight_plan.with_team("billing", new_name: "search"), "the same name"),
+      (tight_plan.with_department("finance", new_name: "product"), "the same name"),
+      (tight_plan.with_team("search", new_name: "Search"), "a-z"),
+      (tight_plan.with_team("search", weight: 0), "weight"),
+      (tight_plan.with_pool(1_000_000_000_000_001), "pool"),
     ] {
-      reply = set_plan(tight_plan.replace(valid, invalid))
+      reply = set_plan(plan)
       expect reply.status() == 400 and reply.contains(reason)
     }
   })
@@ -74,7 +56,7 @@ test "a plan that can't be honored is refused, with the reason" {
 test "a plan stays in force until the next one, which can be canceled until it begins" {
   with_server(() => {
     expect set_plan(tight_plan).status() == 204
-    expect set_plan(tight_plan.replace("9300", "9900"), "2027-06").status() == 204
+    expect set_plan(tight_plan.with_pool(9900), "2027-06").status() == 204
     expect admin().get("/plans/2027-02").status() == 404
     expect admin().get("/plans/2027-05").int_at("pool") == 9300
     expect admin().get("/plans/2028-01").int_at("pool") == 9900
@@ -91,7 +73,7 @@ test "a key signs in without the administrator's rights, until it's revoked" {
     expect set_plan(tight_plan).status() == 204
     key = issue_key("search", "lead")
     (lead, id) = (holder_of(key, "lead"), key.text_at("id"))
-    expect lead.put("/plans/2027-04", tight_plan).status() == 403
+    expect lead.put("/plans/2027-04", json.encode(tight_plan)).status() == 403
     expect lead.post("/teams/search/keys", `{"role":"app"}`).status() == 403
 
     for role in ["lead", "app"] { expect issue_key("mobile", role).status() == 201 }
@@ -101,7 +83,7 @@ test "a key signs in without the administrator's rights, until it's revoked" {
 
     expect admin().delete("/teams/mobile/keys/{id}").status() == 404
     expect admin().delete("/teams/search/keys/{id}").status() == 204
-    expect lead.put("/plans/2027-04", tight_plan).status() == 401
+    expect lead.put("/plans/2027-04", json.encode(tight_plan)).status() == 401
   })
 }
 
@@ -148,12 +130,12 @@ test "a plan can be replaced until something is spent" {
   with_server(() => {
     expect set_plan(tight_plan).status() == 204
     app = app_of("billing")
-    expect set_plan(`{"pool":0,"departments":[]}`).status() == 204
+    expect set_plan(PlanBody { pool: 0, departments: [] }).status() == 204
     expect app.spend(1).status() == 404
 
     expect set_plan(tight_plan).status() == 204
     expect is_granted(app.spend(1))
-    expect set_plan(`{"pool":0,"departments":[]}`).status() == 409
+    expect set_plan(PlanBody { pool: 0, departments: [] }).status() == 409
   })
 }
 
@@ -181,7 +163,7 @@ test "whatever fails, a granted spend is kept and a retry isn't counted twice" {
 
 test "teams that ask at the same time get no more than their shares" {
   with_server(() => {
-    expect set_plan(tight_plan.replace("9300", "9700")).status() == 204
+    expect set_plan(tight_plan.with_pool(9700)).status() == 204
     teams = ["search", "search", "mobile", "billing", "billing"]
     apps = teams.map(team => app_of(team))
     for at in [0, 2, 3] { expect is_granted(apps[at].spend(3100)) }
@@ -198,7 +180,9 @@ test "teams that ask at the same time get no more than their shares" {
 test "of a month's first spend and a plan that cuts its guarantee, only one succeeds" {
   with_server(() => {
     expect set_plan(tight_plan).status() == 204
-    (app, cut_plan) = (app_of("search"), tight_plan.replace("3100", "10").replace("8000", "10"))
+    app = app_of("search")
+    cut_plan = tight_plan.with_every_team(guarantee: 10, ceiling: 10)
+      .with_department("finance", guarantee: 10)
     replies = simulate(only: [], () => tasks.map_index(2, at => {
       if at == 0 { app.spend(3100) } else { set_plan(cut_plan) }
     }))
@@ -228,7 +212,7 @@ test "a spend that races with its key's revocation is either charged or told to 
 
 test "a reply says where the units came from, and which level holds the team back" {
   with_server(() => {
-    expect set_plan(tight_plan.replace("9300", "9700")).status() == 204
+    expect set_plan(tight_plan.with_pool(9700)).status() == 204
     app = app_of("search")
     grant = app.spend(3130)
     expect grant.json_at("from") == `{"own":3100,"department":0,"company":30}`
@@ -243,12 +227,12 @@ test "a reply says where the units came from, and which level holds the team bac
 
 test "each limit is reported with its level" {
   with_server(() => {
-    roomy = tight_plan.replace("9300", "9700")
+    roomy = tight_plan.with_pool(9700)
     for (plan, level, reason) in [
-      (roomy.replace("8000", "3110"), "team", "team_ceiling"),
+      (roomy.with_every_team(ceiling: 3110), "team", "team_ceiling"),
       (roomy, "department", "department_share"),
-      (roomy.replace("9000", "6200"), "department", "department_ceiling"),
-      (roomy.replace("8000}]},", "3100}]},"), "company", "company_share"),
+      (roomy.with_department("product", ceiling: 6200), "department", "department_ceiling"),
+      (roomy.with_team("mobile", ceiling: 3100), "company", "company_share"),
       (tight_plan, "company", "company_pool"),
     ] {
       expect set_plan(plan).status() == 204
@@ -276,7 +260,7 @@ test "releases go on while the server is down, and aren't undone if the clock is
 
 test "a refused team's share is held for it, even after a crash" {
   with_server(() => {
-    expect set_plan(tight_plan.replace("9300", "9700")).status() == 204
+    expect set_plan(tight_plan.with_pool(9700)).status() == 204
     (search, billing) = (app_of("search"), app_of("billing"))
     move_clock(day)
     expect search.spend(1).int_at("outlook.available") == 3099 + 400
@@ -331,7 +315,7 @@ test "what a team has used counts toward whether its request holds a share" {
 
 test "a request that's past the department's ceiling holds no share" {
   with_server(() => {
-    expect set_plan(roomy_plan.replace("7000", "20000")).status() == 204
+    expect set_plan(roomy_plan.with_team("billing", ceiling: 20_000)).status() == 204
     billing = app_of("billing")
     move_clock(day * 2)
     expect is_refused(billing.spend(8001)) and available_to("search") == 6000
@@ -341,7 +325,9 @@ test "a request that's past the department's ceiling holds no share" {
 
 test "a request that's past the pool holds no share" {
   with_server(() => {
-    expect set_plan(roomy_plan.replace("7000", "20000").replace("8000", "20000")).status() == 204
+    plan =
+      roomy_plan.with_team("billing", ceiling: 20_000).with_department("finance", ceiling: 20_000)
+    expect set_plan(plan).status() == 204
     billing = app_of("billing")
     move_clock(day * 2)
     expect is_granted(app_of("search").spend(1000))
@@ -399,7 +385,10 @@ test "only a grant uses up an idempotency key" (tries: [Try; 6]) {
 
 test "whatever fails, retries that follow a refusal and arrive together are counted once" {
   with_server(() => {
-    expect set_plan(roomy_plan.replace("3000", "0")).status() == 204
+    plan = roomy_plan.with_every_team(guarantee: 0)
+      .with_department("product", guarantee: 0)
+      .with_department("finance", guarantee: 0)
+    expect set_plan(plan).status() == 204
     app = app_of("search")
     job = app.as_job("job-1")
     expect is_granted(app.spend(4500)) and is_refused(job.spend(100))
@@ -421,7 +410,7 @@ test "retries that race with a larger pool are charged once, and only if one is 
     job = app.as_job("job-1")
     expect is_granted(app.spend(3100))
     replies = simulate(only: [], () => tasks.map_index(3, at => {
-      if at < 2 { job.spend(10) } else { set_plan(tight_plan.replace("9300", "9700")) }
+      if at < 2 { job.spend(10) } else { set_plan(tight_plan.with_pool(9700)) }
     }))
 
     expect replies[2].status() == 204
@@ -493,7 +482,7 @@ test "an earlier month can still be seen, as it ended" {
   with_server(() => {
     expect set_plan(tight_plan).status() == 204
     expect is_granted(app_of("search").spend(70))
-    expect set_plan(tight_plan.replace("9300", "9900"), "2027-04").status() == 204
+    expect set_plan(tight_plan.with_pool(9900), "2027-04").status() == 204
     move_clock(day * 31)
 
     march = admin().get("/teams/search?month=2027-03")
@@ -516,12 +505,12 @@ test "a month's pool can be topped up after it has run out" {
     app = app_of("search")
     expect is_granted(app.spend(3100)) and is_refused(app.spend(50))
 
-    refusal = set_plan(tight_plan.replace("mobile", "phones").replace("9300", "9700"))
+    refusal = set_plan(tight_plan.with_team("mobile", new_name: "phones").with_pool(9700))
     expect refusal.status() == 409 and refusal.text_at("error") == "guarantee_cut"
     expect refusal.text_at("name") == "mobile"
     expect admin().get("/plans/2027-03").int_at("pool") == 9300
 
-    expect set_plan(tight_plan.replace("9300", "9700")).status() == 204
+    expect set_plan(tight_plan.with_pool(9700)).status() == 204
     expect is_granted(app.spend(50))
     expect admin().get("/teams/search").int_at("team.used") == 3150
   })
@@ -547,9 +536,9 @@ test "sending the same plan again undoes no release" {
   with_server(() => {
     expect set_plan(roomy_plan).status() == 204
     move_clock(day * 19)
-    written_out = roomy_plan
-      .replace(`"ceiling"`, `"weight":1,"ceiling"`)
-      .replace(`"pool"`, `"release":{"from_day":8,"sibling_days":3},"pool"`)
+    written_out = roomy_plan.written_out()
+    expect written_out.release == Release { from_day: 8, sibling_days: 3 }
+    expect written_out.departments.all(it => it.weight == 1 and it.teams[0].weight == 1)
     expect set_plan(written_out).status() == 204
 
     report = admin().get("/teams/search")
@@ -568,10 +557,8 @@ test "the same terms keep a held share, in any order" {
     move_clock(day * 2)
     expect is_refused(app_of("billing").spend(7000))
 
-    var plan = json.decode<Plan>(roomy_plan)
-    is_reordered = each(false, true)
-    if is_reordered { plan.departments = plan.departments.reversed() }
-    expect set_plan(json.encode(plan)).status() == 204
+    plan = roomy_plan.written_out().reversed(departments: each(false, true))
+    expect set_plan(plan).status() == 204
 
     move_clock(day)
     expect available_to("search") == 4500
@@ -583,21 +570,16 @@ test "raising a department's guarantee hands the company nothing that's on offer
     expect set_plan(tight_plan).status() == 204
     expect is_granted(app_of("search").spend(1))
     move_clock(day * 8)
-    expect set_plan(tight_plan.replace("9300", "9400").replace("6200", "6300")).status() == 204
+    raised = tight_plan.with_pool(9400).with_department("product", guarantee: 6300)
+    expect set_plan(raised).status() == 204
     expect admin().get("/company").int_at("departments.0.spare") == 495 + 100
     expect company_surplus() == 0
   })
 }
 
-fn roomy_plan_with(pool: Int, search_guarantee: Int) -> Text {
-  var plan = json.decode<Plan>(roomy_plan)
-  plan.pool = pool
-  plan.departments[0].guarantee = max(plan.departments[0].guarantee, search_guarantee)
-  plan.departments[0].teams[0].guarantee = search_guarantee
-  json.encode(plan)
-}
-
-fn larger_plan() -> Text { roomy_plan_with(pool: 12_000, search_guarantee: 5000) }
+const larger_plan = roomy_plan.with_pool(12_000)
+  .with_department("product", guarantee: 5000)
+  .with_team("search", guarantee: 5000)
 
 // Search asks while the clock is wrongly ahead.
 fn ask_ahead(days: Int, units: Int) -> Reply {
@@ -611,7 +593,7 @@ test "a later month's accounts start afresh under a new plan, if nothing was spe
   with_server(() => {
     expect set_plan(roomy_plan).status() == 204
     expect is_refused(ask_ahead(days: 50, units: 9000))
-    expect set_plan(larger_plan(), "2027-04").status() == 204
+    expect set_plan(larger_plan, "2027-04").status() == 204
 
     move_clock(day * 31)
     expect admin().get("/company").int_at("pool") == 12_000 and available_to("search") == 7000
@@ -629,11 +611,11 @@ test "a later month with spending takes only a plan that honors its guarantees" 
     month = each("2027-04", "2027-03")
     pages = ["/plans/2027-03", "/plans/2027-04", "/company"]
     shown = pages.map(path => admin().get(path).body)
-    refusal = set_plan(roomy_plan_with(pool: 9000, search_guarantee: 2000), month)
+    refusal = set_plan(roomy_plan.with_team("search", guarantee: 2000), month)
     expect refusal.status() == 409 and refusal.text_at("error") == "guarantee_cut"
     expect pages.map(path => admin().get(path).body) == shown
 
-    expect set_plan(larger_plan(), month).status() == 204
+    expect set_plan(larger_plan, month).status() == 204
     if month == "2027-04" {
       canceled = admin().delete("/plans/2027-04")
       expect canceled.status() == 409 and canceled.text_at("error") == "guarantee_cut"
@@ -652,9 +634,7 @@ test "one plan starts some months afresh, revises another, and stops at the next
     for days in [31, 92] { expect is_granted(ask_ahead(days, units: 100)) }
     expect is_refused(ask_ahead(days: 80, units: 9000))
 
-    var plan = json.decode<Plan>(larger_plan())
-    plan.departments = plan.departments.reversed()
-    expect set_plan(json.encode(plan)).status() == 204
+    expect set_plan(larger_plan.reversed()).status() == 204
 
     for expected in [(12_000, 5000), (12_000, 4900), (12_000, 5000), (9000, 2900)] {
       protected = admin().get("/teams/search").int_at("team.own.protected")
@@ -680,16 +660,6 @@ test "canceling the only plan ends its months' accounts, unless something was sp
     }
   })
 }
-
-// README.md's example.
-const example_plan = `
-  {"pool":10000,"release":{"from_day":8,"sibling_days":3},"departments":[
-    {"name":"product","guarantee":6000,"ceiling":9000,"weight":3,"teams":[
-      {"name":"search","guarantee":3000,"ceiling":8000,"weight":2},
-      {"name":"mobile","guarantee":2700,"ceiling":8000}]},
-    {"name":"finance","guarantee":3000,"ceiling":5000,"teams":[
-      {"name":"billing","guarantee":3000,"ceiling":5000}]}]}
-  `
 
 // Sets the example plan on March 1, and gives the scene search's application on a day of March.
 fn with_search_on(date: Int, scene: fn(Caller)) {
@@ -821,7 +791,7 @@ test "returned units whose time on offer is over pass to the company" {
 
 test "a lease that's settled for 0 leaves its day's shares, and its month's plan, free again" {
   with_search_on(1, app => {
-    (grant, cut_plan) = (app.lease(3700), example_plan.replace("2700", "2000"))
+    (grant, cut_plan) = (app.lease(3700), example_plan.with_team("mobile", guarantee: 2000))
     expect sources_in(grant) == (3000, 300, 400) and available_to("search") == 0
     expect is_conflict(set_plan(cut_plan), "guarantee_cut")
 
@@ -830,7 +800,7 @@ test "a lease that's settled for 0 leaves its day's shares, and its month's plan
     expect set_plan(cut_plan).status() == 204
 
     // The answer outlasts even the team's account.
-    expect set_plan(example_plan.replace("search", "video")).status() == 204
+    expect set_plan(example_plan.with_team("search", new_name: "video")).status() == 204
     expect app.settle(grant, 0).body == answer.body
   })
 }
@@ -955,7 +925,7 @@ test "a settlement, a sibling's lease and a plan that cuts a guarantee take turn
     replies = simulate(only: [], () => tasks.map_index(3, at => match at {
       0 => app.settle(grant, 0)
       1 => mobile.lease(2500)
-      else => set_plan(example_plan.replace("2700", "2000"))
+      else => set_plan(example_plan.with_team("mobile", guarantee: 2000))
     }))
 
     expect replies[0].int_at("returned") == 3000 and unspent("search") == (3000, 0)
@@ -968,15 +938,14 @@ test "a settlement, a sibling's lease and a plan that cuts a guarantee take turn
 
 test "sending the same plan again undoes no release, after the only lease has come back" {
   with_search_on(20, app => {
-    var plan = json.decode<Plan>(example_plan)
-    plan.departments = plan.departments.reversed()
+    plan = example_plan.reversed(teams: false)
     grant = app.lease(1)
-    expect set_plan(json.encode(plan)).status() == 204 and app.settle(grant, 0).status() == 200
+    expect set_plan(plan).status() == 204 and app.settle(grant, 0).status() == 200
 
     // With the clock set back, March is a later month.
     days_back = each(0, 31)
     move_clock(day * -days_back)
-    expect set_plan(json.encode(plan)).status() == 204
+    expect set_plan(plan).status() == 204
     move_clock(day * days_back - day * 19)
     expect unspent("search") == (1440, 1560)
   })
@@ -1101,8 +1070,8 @@ test "an expired lease takes no overrun" {
 test "an overrun passes no ceiling, and takes nothing that's protected for another team" {
   with_search_on(1, app => {
     (plan, most) = each(
-      (example_plan.replace(`8000,"weight":2`, `4100,"weight":2`), 4100),
-      (example_plan.replace("9000", "6900"), 4200),
+      (example_plan.with_team("search", ceiling: 4100), 4100),
+      (example_plan.with_department("product", ceiling: 6900), 4200),
       (copy example_plan, 4300),
     )
     expect set_plan(plan).status() == 204
@@ -1161,7 +1130,7 @@ test "of two overruns and a spend that race for the last of the surplus, only on
     (billing, mobile) = (app_of("billing"), app_of("mobile"))
     expect is_granted(mobile.spend(2700))
     (ours, theirs) = (app.lease(3300), billing.lease(3000))
-    expect set_plan(example_plan.replace("10000", "9300")).status() == 204
+    expect set_plan(example_plan.with_pool(9300)).status() == 204
 
     // By then, nobody's share is held.
     move_clock(47h)
@@ -1411,10 +1380,11 @@ test "a request holds a share just if it would fit once every open lease came ba
   seconds: Seconds,
 ) {
   with_search_on(1, _ => {
-    var plan = json.decode<Plan>(example_plan)
-    plan.departments[0].teams[1].ceiling = if level is :team { 7000 } else { 20_000 }
-    plan.departments[0].ceiling = if level is :department { 9000 } else { 20_000 }
-    expect set_plan(json.encode(plan)).status() == 204
+    team_ceiling = if level is :team { 7000 } else { 20_000 }
+    department_ceiling = if level is :department { 9000 } else { 20_000 }
+    plan = example_plan.with_team("mobile", ceiling: team_ceiling)
+      .with_department("product", ceiling: department_ceiling)
+    expect set_plan(plan).status() == 204
 
     move_clock(day * 2)
     teams = ["mobile", "search", "billing"]
@@ -1431,8 +1401,7 @@ test "a request holds a share just if it would fit once every open lease came ba
     move_clock(times[near % 3] + 48h + 1s * seconds - now)
     reports = teams.map(team => admin().get("/teams/{team}"))
     used = reports.map(it => it.int_at("team.used") - it.int_at("leased"))
-    product = plan.departments[0]
-    under_ceilings = min(product.teams[1].ceiling - used[0], product.ceiling - used[..2].sum())
+    under_ceilings = min(team_ceiling - used[0], department_ceiling - used[..2].sum())
     most = min(under_ceilings, plan.pool - used.sum())
     alone = available_to("billing")
     expect is_refused(app_of("mobile").spend(most + 1)) and available_to("billing") == alone
@@ -1496,7 +1465,7 @@ test "the server isn't ready from a change that can't be written until one is sa
         :lease => app.lease(1)
         :settle => app.settle(grant, 5)
         :hold_share => billing.spend(5000)
-        :set_plan => set_plan(example_plan.replace("10000", "1010{at}"))
+        :set_plan => set_plan(example_plan.with_pool(10_100 + at))
         :cancel_plan => admin().delete("/plans/2027-05")
         :issue_key => issue_key("mobile", "lead")
         :revoke_key => admin().delete("/teams/search/keys/{spare_key.text_at("id")}")
@@ -1537,10 +1506,8 @@ test "changes that fail together leave the server not ready, until some are save
 
 test "a plan that's only in another order undoes no release, and ends no hold" {
   with_search_on(20, _ => {
-    var plan = json.decode<Plan>(example_plan)
-    plan.departments[0].teams = plan.departments[0].teams.reversed()
-    plan.departments = plan.departments.reversed()
-    expect set_plan(json.encode(plan)).status() == 204
+    plan = example_plan.written_out().reversed()
+    expect set_plan(plan).status() == 204
     expect admin().get("/plans/2027-03").body == json.encode(plan)
     expect unspent("search") == (1440, 1560) and available_to("search") == 6904
 
@@ -1563,16 +1530,10 @@ test "no order of the same terms changes a report" (
     pages = team_pages + ["/company"]
     shown = pages.map(path => admin().get(path).body)
 
-    var plan = json.decode<Plan>(example_plan)
-    if swaps_teams {
-      plan.departments[0].teams = plan.departments[0].teams.reversed()
-    }
-
-    if swaps_departments { plan.departments = plan.departments.reversed() }
-
+    plan = example_plan.written_out().reversed(departments: swaps_departments, teams: swaps_teams)
     behind = if is_clock_behind { day * 31 } else { 0s }
     move_clock(0s - behind)
-    expect set_plan(json.encode(plan)).status() == 204
+    expect set_plan(plan).status() == 204
     move_clock(behind)
     expect admin().get("/plans/2027-03").body == json.encode(plan)
     expect pages.map(path => admin().get(path).body) == shown
@@ -1677,7 +1638,7 @@ test "the server agrees with the model, across months" (
     var month = YearMonth { year: 2027, month: 3 }, model = Model(world.draft(), 31, 1 + late)
     var next_draft: drafts.Draft? = none, jobs = List<Job>()
     move_clock(day * late)
-    expect set_plan(json.encode(model.draft.plan())).status() == 204
+    expect set_plan(PlanBody.of(model.draft.plan())).status() == 204
 
     for action in actions {
       match action {
@@ -1702,14 +1663,14 @@ test "the server agrees with the model, across months" (
         }
         :revise(edits) => {
           draft = model.draft.edited(edits)
-          reply = set_plan(json.encode(draft.plan()), "{month}")
+          reply = set_plan(PlanBody.of(draft.plan()), "{month}")
           conflicts = model.revise(draft)
           expect reply.status() == if conflicts.is_empty() { 204 } else { 409 }
           expect conflicts.is_empty() or conflicts.any(it => it.kind.name == reply.text_at("error"))
         }
         :plan_next_month(edits) => {
           draft = model.draft.edited(edits)
-          expect set_plan(json.encode(draft.plan()), "{month_after(month)}").status() == 204
+          expect set_plan(PlanBody.of(draft.plan()), "{month_after(month)}").status() == 204
           next_draft = draft
         }
         :crash => crash_and_restart()
@@ -1810,7 +1771,7 @@ test "the server's leases agree with the model" (world: World, late: DaysLate, s
     var model = Model(world.draft(), 31, 1 + late), leases = List<HeldLease>()
     var now = late * 2, month = month_at(0)
     move_clock(day * late)
-    expect set_plan(json.encode(model.draft.plan())).status() == 204
+    expect set_plan(PlanBody.of(model.draft.plan())).status() == 204
 
     for shift in shifts {
       if model.draft.pick_team(shift.team) is some((d, t)) {
@@ -1820,7 +1781,7 @@ test "the server's leases agree with the model" (world: World, late: DaysLate, s
 
       draft = model.draft.edited(shift.edits)
       expected = if model.revise(draft).is_empty() { 204 } else { 409 }
-      expect set_plan(json.encode(draft.plan()), "{month}").status() == expected
+      expect set_plan(PlanBody.of(draft.plan()), "{month}").status() == expected
 
       for _ in 0..shift.waited {
         move_clock(12h)
@@ -1925,7 +1886,7 @@ test "each month's accounts follow the plan that's shown, wherever the clock has
   with_server(() => {
     var calendar = Calendar { plans: [none, none, none], accounts: [none, none, none] }
     calendar.plans[first_planned] = world.draft()
-    expect set_plan(json.encode(world.draft().plan()), "{month_at(first_planned)}").status() == 204
+    expect set_plan(PlanBody.of(world.draft().plan()), "{month_at(first_planned)}").status() == 204
 
     for round in rounds {
       if calendar.model_of(round.asked_in) is some(saved)
@@ -1971,7 +1932,7 @@ fn outsiders_to_mobile() -> List<TestClient> {
 
 test "other teams can't tell that a team has spent some of its guarantee" {
   two_worlds.run(with_server, worlds => {
-    expect set_plan(tight_plan.replace("9300", "9700")).status() == 204
+    expect set_plan(tight_plan.with_pool(9700)).status() == 204
     (mobile, outsiders) = (app_of("mobile"), outsiders_to_mobile())
     _ = worlds.secretly(owner: mobile.client, outsiders, () => mobile.spend(1234))
     worlds.also_get(team_pages)
@@ -1994,7 +1955,7 @@ test "other teams can't tell that a team has leased some of its guarantee" {
 
 test "other teams can't tell what a team borrowed in a month that's over" {
   two_worlds.run(with_server, worlds => {
-    expect set_plan(tight_plan.replace("9300", "9700")).status() == 204
+    expect set_plan(tight_plan.with_pool(9700)).status() == 204
     (mobile, outsiders) = (app_of("mobile"), outsiders_to_mobile())
     _ = worlds.secretly(owner: mobile.client, outsiders, () => mobile.spend(3150))
     move_clock(day * 31)
@@ -2010,7 +1971,7 @@ test "a team can't tell which other teams there are" {
       owner: admin(),
       outsiders,
       () => set_plan(tight_plan),
-      () => set_plan(tight_plan.replace("mobile", "phones")),
+      () => set_plan(tight_plan.with_team("mobile", new_name: "phones")),
     )
 
     worlds.also_get(team_pages + ["/teams/phones"])
@@ -2029,10 +1990,8 @@ fn with_teams(scene: fn()) {
       ])
     })
 
-    plan = Plan { pool: 2000, departments }
-    for month in ["2027-03", "2027-05"] {
-      expect set_plan(json.encode(plan), month).status() == 204
-    }
+    plan = PlanBody.of(Plan { pool: 2000, departments })
+    for month in ["2027-03", "2027-05"] { expect set_plan(plan, month).status() == 204 }
 
     scene()
   })

@@ -3,6 +3,7 @@
 import json
 import server/scenarios { Reply, TestClient, as_user, kill, power_loss, start }
 import /src/main
+import ./sample_plans { PlanBody }
 
 with scenarios
 
@@ -35,7 +36,9 @@ pub fn holder_of(key: Reply, name: Str) -> TestClient {
   as_user(name).with_login(key, token_at: "token")
 }
 
-pub fn set_plan(plan: Str, month: Str = "2027-03") -> Reply { admin().put("/plans/{month}", plan) }
+pub fn set_plan(plan: PlanBody, month: Str = "2027-03") -> Reply {
+  admin().put("/plans/{month}", json.encode(plan))
+}
 
 // A client, and the team whose routes it calls. Every spend, lease and settlement goes through one.
 pub data Caller { client: TestClient, team: Text }
