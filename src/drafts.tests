@@ -5,6 +5,9 @@ import ./samples { department_plan, team_plan }
 pub type Small = Int where 0 <= it <= 60
 pub type Overrun = Int where 1 <= it <= 8
 pub type FewDays = Int where 1 <= it <= 6
+pub type SomeUnits = Int where 1 <= it <= 700
+pub type DaysLate = Int where 0 <= it <= 30
+pub type Hours = Int where 0 <= it <= 5
 
 // Chooses one of the teams or departments that there are, by counting round them.
 pub type Pick = Int where 0 <= it <= 15

@@ -6,67 +6,25 @@ import time { YearMonth }
 import server/access_test { Customer }
 import server/request_search
 import server/scenarios {
-  Reply, TestClient, anonymous, as_user, day, kill, move_clock, power_loss, set_disk_fault, start,
-  stored_rows, wait,
+  anonymous, day, kill, move_clock, Reply, set_disk_fault, start, stored_rows, TestClient, wait,
 }
 import server/two_worlds
-import ./drafts { Edits, FewDays, Overrun, Pick, Small, team_name, World }
+import ./drafts {
+  DaysLate, Edits, FewDays, Hours, Overrun, Pick, Small, SomeUnits, team_name, World,
+}
 import ./model { counted, Model, ModelGrant }
-import ./plan { Plan, Release }
+import ./plan { Plan }
 import ./samples
+import ./team { Sources }
 import ./scenes/sample_plans { example_plan, PlanBody, roomy_plan, tight_plan }
 import ./scenes/steps {
-  Caller, admin, app_of, available_to, company_surplus, crash_and_restart, cut_power_and_restart,
+  admin, app_of, available_to, Caller, company_surplus, crash_and_restart, cut_power_and_restart,
   holder_of, is_conflict, is_granted, is_refused, is_refused_with, issue_key, lead_of, listed_ids,
-  product_spare, set_plan, sources_in, team_pages, unspent, used_and_leased, with_server,
+  product_spare, set_plan, sources_in, team_pages, unspent, used_and_leased, with_search_on,
+  with_server,
 }
-import ./team { Sources }
 
 with scenarios
-
-test "only the administrator sets a plan, and not for a month that's over" {
-  with_server(() => {
-    expect anonymous().put("/plans/2027-03", json.encode(tight_plan)).status() == 401
-    expect set_plan(tight_plan, "2027-02").text_at("error") == "month_over"
-    expect set_plan(tight_plan, "2027-13").status() == 404
-    expect set_plan(tight_plan, "2027-03").status() == 204
-    expect set_plan(tight_plan, "2027-04").status() == 204
-  })
-}
-
-test "a plan that can't be honored is refused, with the reason" {
-  with_server(() => {
-    for (plan, reason) in [
-      (tight_plan.with_pool(9299), "more than the pool"),
-      (tight_plan.with_department("product", guarantee: 6199), "more than their department's"),
-      (tight_plan.with_every_team(ceiling: 3099), "above its ceiling"),
-      (tight_plan.with_department("product", ceiling: 6199), "above its ceiling"),
-      (tight_plan.with_team("billing", new_name: "search"), "the same name"),
-      (tight_plan.with_department("finance", new_name: "product"), "the same name"),
-      (tight_plan.with_team("search", new_name: "Search"), "a-z"),
-      (tight_plan.with_team("search", weight: 0), "weight"),
-      (tight_plan.with_pool(1_000_000_000_000_001), "pool"),
-    ] {
-      reply = set_plan(plan)
-      expect reply.status() == 400 and reply.contains(reason)
-    }
-  })
-}
-
-test "a plan stays in force until the next one, which can be canceled until it begins" {
-  with_server(() => {
-    expect set_plan(tight_plan).status() == 204
-    expect set_plan(tight_plan.with_pool(9900), "2027-06").status() == 204
-    expect admin().get("/plans/2027-02").status() == 404
-    expect admin().get("/plans/2027-05").int_at("pool") == 9300
-    expect admin().get("/plans/2028-01").int_at("pool") == 9900
-
-    expect admin().delete("/plans/2027-03").text_at("error") == "month_begun"
-    expect admin().delete("/plans/2027-05").status() == 404
-    expect admin().delete("/plans/2027-06").status() == 204
-    expect admin().get("/plans/2028-01").int_at("pool") == 9300
-  })
-}
 
 test "a key signs in without the administrator's rights, until it's revoked" {
   with_server(() => {
@@ -126,19 +84,6 @@ test "spending survives a crash, and starts afresh each month" {
   })
 }
 
-test "a plan can be replaced until something is spent" {
-  with_server(() => {
-    expect set_plan(tight_plan).status() == 204
-    app = app_of("billing")
-    expect set_plan(PlanBody { pool: 0, departments: [] }).status() == 204
-    expect app.spend(1).status() == 404
-
-    expect set_plan(tight_plan).status() == 204
-    expect is_granted(app.spend(1))
-    expect set_plan(PlanBody { pool: 0, departments: [] }).status() == 409
-  })
-}
-
 test "whatever fails, a granted spend is kept and a retry isn't counted twice" {
   with_server(() => {
     expect set_plan(tight_plan).status() == 204
@@ -174,23 +119,6 @@ test "teams that ask at the same time get no more than their shares" {
     expect replies[..2].count(reply => is_granted(reply)) == 1
     expect replies[..2].count(reply => is_refused(reply)) == 1
     expect replies[2..].all(reply => is_granted(reply))
-  })
-}
-
-test "of a month's first spend and a plan that cuts its guarantee, only one succeeds" {
-  with_server(() => {
-    expect set_plan(tight_plan).status() == 204
-    app = app_of("search")
-    cut_plan = tight_plan.with_every_team(guarantee: 10, ceiling: 10)
-      .with_department("finance", guarantee: 10)
-    replies = simulate(only: [], () => tasks.map_index(2, at => {
-      if at == 0 { app.spend(3100) } else { set_plan(cut_plan) }
-    }))
-
-    report = app.get("/teams/search")
-    outcome = (replies[1].status(), report.int_at("team.guarantee"), report.int_at("team.own.used"))
-    expect is_granted(replies[0]) == (replies[1].status() == 409)
-    expect outcome == if is_granted(replies[0]) { (409, 3100, 3100) } else { (204, 10, 0) }
   })
 }
 
@@ -499,84 +427,6 @@ test "an earlier month can still be seen, as it ended" {
   })
 }
 
-test "a month's pool can be topped up after it has run out" {
-  with_server(() => {
-    expect set_plan(tight_plan).status() == 204
-    app = app_of("search")
-    expect is_granted(app.spend(3100)) and is_refused(app.spend(50))
-
-    refusal = set_plan(tight_plan.with_team("mobile", new_name: "phones").with_pool(9700))
-    expect refusal.status() == 409 and refusal.text_at("error") == "guarantee_cut"
-    expect refusal.text_at("name") == "mobile"
-    expect admin().get("/plans/2027-03").int_at("pool") == 9300
-
-    expect set_plan(tight_plan.with_pool(9700)).status() == 204
-    expect is_granted(app.spend(50))
-    expect admin().get("/teams/search").int_at("team.used") == 3150
-  })
-}
-
-test "a plan that's set late in a month is offered to siblings before the company" {
-  with_server(() => {
-    // The late plan is either the first one, or replaces one under which nothing was spent.
-    if each(false, true) { expect set_plan(roomy_plan).status() == 204 }
-    move_clock(day * 19)
-    expect set_plan(tight_plan).status() == 204
-    expect admin().get("/teams/search").int_at("team.own.protected") == 3100
-
-    // Each team releases 1,736 units on the 21st, which are on offer for three days.
-    for expected in [0, 0, 0, 0, 3 * 1736] {
-      expect company_surplus() == expected
-      move_clock(day)
-    }
-  })
-}
-
-test "sending the same plan again undoes no release" {
-  with_server(() => {
-    expect set_plan(roomy_plan).status() == 204
-    move_clock(day * 19)
-    written_out = roomy_plan.written_out()
-    expect written_out.release == Release { from_day: 8, sibling_days: 3 }
-    expect written_out.departments.all(it => it.weight == 1 and it.teams[0].weight == 1)
-    expect set_plan(written_out).status() == 204
-
-    report = admin().get("/teams/search")
-    expect report.json_at("team.own") == `{"used":0,"protected":1440,"released":1560}`
-    expect report.int_at("outlook.available") == 7200
-
-    // Nor did it save the releases, as a change to the accounts would.
-    move_clock(day * -19)
-    expect admin().get("/teams/search").int_at("team.own.protected") == 3000
-  })
-}
-
-test "the same terms keep a held share, in any order" {
-  with_server(() => {
-    expect set_plan(roomy_plan).status() == 204
-    move_clock(day * 2)
-    expect is_refused(app_of("billing").spend(7000))
-
-    plan = roomy_plan.written_out().reversed(departments: each(false, true))
-    expect set_plan(plan).status() == 204
-
-    move_clock(day)
-    expect available_to("search") == 4500
-  })
-}
-
-test "raising a department's guarantee hands the company nothing that's on offer there" {
-  with_server(() => {
-    expect set_plan(tight_plan).status() == 204
-    expect is_granted(app_of("search").spend(1))
-    move_clock(day * 8)
-    raised = tight_plan.with_pool(9400).with_department("product", guarantee: 6300)
-    expect set_plan(raised).status() == 204
-    expect admin().get("/company").int_at("departments.0.spare") == 495 + 100
-    expect company_surplus() == 0
-  })
-}
-
 const larger_plan = roomy_plan.with_pool(12_000)
   .with_department("product", guarantee: 5000)
   .with_team("search", guarantee: 5000)
@@ -658,15 +508,6 @@ test "canceling the only plan ends its months' accounts, unless something was sp
     for path in ["/plans/2027-04", "/company"] {
       expect admin().get(path).status() == if has_spent { 200 } else { 404 }
     }
-  })
-}
-
-// Sets the example plan on March 1, and gives the scene search's application on a day of March.
-fn with_search_on(date: Int, scene: fn(Caller)) {
-  with_server(() => {
-    expect set_plan(example_plan).status() == 204
-    move_clock(day * (date - 1))
-    scene(app_of("search"))
   })
 }
 
@@ -936,21 +777,6 @@ test "a settlement, a sibling's lease and a plan that cuts a guarantee take turn
   })
 }
 
-test "sending the same plan again undoes no release, after the only lease has come back" {
-  with_search_on(20, app => {
-    plan = example_plan.reversed(teams: false)
-    grant = app.lease(1)
-    expect set_plan(plan).status() == 204 and app.settle(grant, 0).status() == 200
-
-    // With the clock set back, March is a later month.
-    days_back = each(0, 31)
-    move_clock(day * -days_back)
-    expect set_plan(plan).status() == 204
-    move_clock(day * days_back - day * 19)
-    expect unspent("search") == (1440, 1560)
-  })
-}
-
 test "a lease that's granted while the clock is behind belongs to the accounts' day" {
   with_search_on(9, app => {
     expect is_refused(app_of("mobile").spend(8000))
@@ -1183,7 +1009,6 @@ test "once its month is over, a lease's retry gets no grant, but a spend's does"
   })
 }
 
-type Hours = Int where 0 <= it <= 5
 type HoursLeft = Int where 0 <= it <= 30
 
 // One of two jobs asks for its lease, after a wait. It may then settle it.
@@ -1365,7 +1190,6 @@ test "a team's own lease doesn't stop its share from being held, until it expire
   })
 }
 
-type SomeUnits = Int where 1 <= it <= 700
 type Seconds = Int where -90 <= it <= 90
 type Level = team | department | pool
 
@@ -1504,42 +1328,6 @@ test "changes that fail together leave the server not ready, until some are save
   })
 }
 
-test "a plan that's only in another order undoes no release, and ends no hold" {
-  with_search_on(20, _ => {
-    plan = example_plan.written_out().reversed()
-    expect set_plan(plan).status() == 204
-    expect admin().get("/plans/2027-03").body == json.encode(plan)
-    expect unspent("search") == (1440, 1560) and available_to("search") == 6904
-
-    expect is_refused(app_of("mobile").spend(7000)) and available_to("search") == 5083
-    expect set_plan(example_plan).status() == 204 and available_to("search") == 5083
-  })
-}
-
-// Any order of the departments and teams, whether March is under way or is a later month.
-test "no order of the same terms changes a report" (
-  late: DaysLate,
-  asked: SomeUnits?,
-  swaps_teams: Bool,
-  swaps_departments: Bool,
-  is_clock_behind: Bool,
-) {
-  with_search_on(1 + late, app => {
-    // This is refused, and holds a share, unless it's small.
-    _ = app.spend(asked else 8000)
-    pages = team_pages + ["/company"]
-    shown = pages.map(path => admin().get(path).body)
-
-    plan = example_plan.written_out().reversed(departments: swaps_departments, teams: swaps_teams)
-    behind = if is_clock_behind { day * 31 } else { 0s }
-    move_clock(0s - behind)
-    expect set_plan(plan).status() == 204
-    move_clock(behind)
-    expect admin().get("/plans/2027-03").body == json.encode(plan)
-    expect pages.map(path => admin().get(path).body) == shown
-  })
-}
-
 fn expect_reports_match(model: Model, month: YearMonth, is_over: Bool) {
   company = admin().get("/company?month={month}")
   expect company.int_at("pool") == model.draft.pool and company.int_at("used") == model.used()
@@ -1627,7 +1415,6 @@ type Action =
   | crash
 
 type Actions = List<Action> where it.size <= 20
-type DaysLate = Int where 0 <= it <= 30
 
 test "the server agrees with the model, across months" (
   world: World,

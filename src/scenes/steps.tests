@@ -1,9 +1,9 @@
 // What the tests in this folder share. They run the real server on a simulated network, disk and
 // clock, and each starts at 09:00 UTC on March 1, 2027.
 import json
-import server/scenarios { Reply, TestClient, as_user, kill, power_loss, start }
+import server/scenarios { Reply, TestClient, as_user, day, kill, move_clock, power_loss, start }
 import /src/main
-import ./sample_plans { PlanBody }
+import ./sample_plans { example_plan, PlanBody }
 
 with scenarios
 
@@ -11,6 +11,15 @@ const admin_token = "the-administrators-long-token"
 
 pub fn with_server(scene: fn()) {
   scenarios.run(main.main, settings: ["ADMIN_TOKEN={admin_token}"], scene)
+}
+
+// Sets the example plan on March 1, and gives the scene search's application on a day of March.
+pub fn with_search_on(date: Int, scene: fn(Caller)) {
+  with_server(() => {
+    expect set_plan(example_plan).status() == 204
+    move_clock(day * (date - 1))
+    scene(app_of("search"))
+  })
 }
 
 pub fn crash_and_restart() {
