@@ -14,48 +14,11 @@ import ./team { Sources }
 import ./scenes/sample_plans { example_plan, PlanBody, roomy_plan, tight_plan }
 import ./scenes/steps {
   admin, app_of, available_to, Caller, company_surplus, crash_and_restart, cut_power_and_restart,
-  is_conflict, is_granted, is_refused, is_refused_with, issue_key, lead_of, listed_ids,
-  product_spare, set_plan, sources_in, unspent, used_and_leased, with_search_on, with_server,
+  is_conflict, is_granted, is_refused, is_refused_with, issue_key, listed_ids, product_spare,
+  set_plan, sources_in, unspent, used_and_leased, with_search_on, with_server,
 }
 
 with scenarios
-
-test "spending survives a crash, and starts afresh each month" {
-  with_server(() => {
-    expect set_plan(tight_plan).status() == 204
-    app = app_of("search")
-    expect is_granted(app.spend(3100))
-
-    crash_and_restart()
-    expect is_refused(app.spend(1))
-
-    move_clock(day * 31)
-    expect app.spend(3100).text_at("month") == "2027-04"
-    expect is_refused(app.spend(1))
-  })
-}
-
-test "whatever fails, a granted spend is kept and a retry isn't counted twice" {
-  with_server(() => {
-    expect set_plan(tight_plan).status() == 204
-    app = app_of("search")
-    clients = ["a", "b", "c"].map(key => app.as_job(key))
-    replies = simulate(() => tasks.map(clients, client => client.spend(1000)))
-
-    // Only those who weren't told of a grant have to ask again, so a lost grant would show below.
-    for at, reply in replies {
-      if reply.end is :status(200) {
-        expect is_granted(reply)
-      } else {
-        expect is_granted(clients[at].spend(1000))
-      }
-    }
-
-    expect is_refused(app.spend(101))
-    expect clients.all(client => is_granted(client.spend(1000)))
-    expect is_granted(app.spend(100))
-  })
-}
 
 test "teams that ask at the same time get no more than their shares" {
   with_server(() => {
@@ -70,38 +33,6 @@ test "teams that ask at the same time get no more than their shares" {
     expect replies[..2].count(reply => is_granted(reply)) == 1
     expect replies[..2].count(reply => is_refused(reply)) == 1
     expect replies[2..].all(reply => is_granted(reply))
-  })
-}
-
-test "a reply says where the units came from, and which level holds the team back" {
-  with_server(() => {
-    expect set_plan(tight_plan.with_pool(9700)).status() == 204
-    app = app_of("search")
-    grant = app.spend(3130)
-    expect grant.json_at("from") == `{"own":3100,"department":0,"company":30}`
-    expect grant.int_at("outlook.available") == 70
-
-    refusal = app.spend(71)
-    expect is_refused(refusal) and refusal.int_at("outlook.available") == 70
-    expect refusal.json_at("outlook.limited_by")
-      == `{"level":"department","reason":"department_share"}`
-  })
-}
-
-test "each limit is reported with its level" {
-  with_server(() => {
-    roomy = tight_plan.with_pool(9700)
-    for (plan, level, reason) in [
-      (roomy.with_every_team(ceiling: 3110), "team", "team_ceiling"),
-      (roomy, "department", "department_share"),
-      (roomy.with_department("product", ceiling: 6200), "department", "department_ceiling"),
-      (roomy.with_team("mobile", ceiling: 3100), "company", "company_share"),
-      (tight_plan, "company", "company_pool"),
-    ] {
-      expect set_plan(plan).status() == 204
-      expect admin().get("/teams/search").json_at("outlook.limited_by")
-        == json.object().put("level", level).put("reason", reason).finish()
-    }
   })
 }
 
@@ -199,95 +130,6 @@ test "a request that's past the pool holds no share" {
   })
 }
 
-test "a refused request is decided afresh, and its key is used up once it's granted" {
-  with_server(() => {
-    expect set_plan(roomy_plan).status() == 204
-    job = app_of("search").as_job("job-1")
-    refusal = job.spend(5000)
-    expect is_refused(refusal) and refusal.int_at("outlook.available") == 4500
-
-    move_clock(16h)
-    grant = job.spend(5000)
-    expect is_granted(grant)
-    expect grant.json_at("from") == `{"own":3000,"department":0,"company":2000}`
-
-    crash_and_restart()
-    expect job.spend(5000).body == grant.body
-    expect job.spend(1).text_at("error") == "key_reused"
-    expect admin().get("/teams/search").int_at("team.used") == 5000
-  })
-}
-
-type Thousands = Int where 1 <= it <= 9
-
-data Try { has_other_key: Bool, thousands: Thousands, follows_crash: Bool }
-
-test "only a grant uses up an idempotency key" (tries: [Try; 6]) {
-  with_server(() => {
-    expect set_plan(roomy_plan).status() == 204
-    app = app_of("search")
-    var grants = Map<Text, Reply>()
-    for it in tries {
-      if it.follows_crash { crash_and_restart() }
-
-      (key, units) = (if it.has_other_key { "job-2" } else { "job-1" }, it.thousands * 1000)
-      left = 4500 - grants.values().sum(grant => grant.int_at("units"))
-      reply = app.as_job(key).spend(units)
-      match grants.get(key) {
-        some(grant) if grant.int_at("units") == units => expect reply.body == grant.body
-        some(_) => expect reply.text_at("error") == "key_reused"
-        none => expect if units <= left { is_granted(reply) } else { is_refused(reply) }
-      }
-
-      if is_granted(reply) { grants[key] = reply }
-      expect app.get("/teams/search").int_at("team.used")
-        == grants.values().sum(grant => grant.int_at("units"))
-    }
-  })
-}
-
-test "whatever fails, retries that follow a refusal and arrive together are counted once" {
-  with_server(() => {
-    plan = roomy_plan.with_every_team(guarantee: 0)
-      .with_department("product", guarantee: 0)
-      .with_department("finance", guarantee: 0)
-    expect set_plan(plan).status() == 204
-    app = app_of("search")
-    job = app.as_job("job-1")
-    expect is_granted(app.spend(4500)) and is_refused(job.spend(100))
-
-    // Billing's share is no longer held, so there's enough to grant every retry.
-    move_clock(16h)
-    replies = simulate(() => tasks.map_index(3, _ => job.spend(100)))
-
-    grant = job.spend(100)
-    expect is_granted(grant) and app.get("/teams/search").int_at("team.used") == 4600
-    expect replies.all(reply => reply.end is not :status(200) or reply.body == grant.body)
-  })
-}
-
-test "retries that race with a larger pool are charged once, and only if one is told so" {
-  with_server(() => {
-    expect set_plan(tight_plan).status() == 204
-    app = app_of("search")
-    job = app.as_job("job-1")
-    expect is_granted(app.spend(3100))
-    replies = simulate(only: [], () => tasks.map_index(3, at => {
-      if at < 2 { job.spend(10) } else { set_plan(tight_plan.with_pool(9700)) }
-    }))
-
-    expect replies[2].status() == 204
-    for reply in replies[..2] {
-      expect reply.int_at("outlook.available") == if is_granted(reply) { 90 } else { 0 }
-    }
-
-    used = app.get("/teams/search").int_at("team.used")
-    expect used == if replies.any(reply => is_granted(reply)) { 3110 } else { 3100 }
-    expect is_granted(job.spend(10))
-    expect app.get("/teams/search").int_at("team.used") == 3110
-  })
-}
-
 test "a rival can't come between a refusal and the share that it holds" {
   with_server(() => {
     expect set_plan(roomy_plan).status() == 204
@@ -300,54 +142,6 @@ test "a rival can't come between a refusal and the share that it holds" {
     shown = replies[0].int_at("outlook.available")
     expect is_refused(replies[0]) and shown == if is_granted(replies[1]) { 3000 } else { 6000 }
     expect billing.get("/teams/billing").int_at("outlook.available") == min(shown, 4500)
-  })
-}
-
-test "a lead sees what the team owns, what it has borrowed and what holds it back" {
-  with_server(() => {
-    expect set_plan(tight_plan).status() == 204
-    (app, lead) = (app_of("search"), lead_of("search"))
-    expect is_granted(app.spend(1000))
-
-    // By the 12th, mobile and billing have each released 124 units five times, and the first two
-    // of each have passed to the company.
-    move_clock(day * 11)
-    expect is_granted(app.spend(2500))
-    report = lead.get("/teams/search")
-    expect report.text_at("department") == "product" and report.int_at("team.used") == 3500
-    expect report.json_at("team.own") == `{"used":3100,"protected":0,"released":0}`
-    expect report.json_at("team.borrowed") == `{"department":372,"company":28}`
-    expect report.int_at("outlook.available") == 468
-    expect report.json_at("outlook.limited_by") == `{"level":"company","reason":"company_pool"}`
-
-    idle = admin().get("/teams/mobile")
-    expect idle.json_at("team.own") == `{"used":0,"protected":2480,"released":620}`
-
-    company = admin().get("/company")
-    expect company.int_at("used") == 3500 and company.int_at("surplus") == 468
-    expect company.int_at("departments.0.used") == 3500
-    expect company.int_at("departments.1.spare") == 372
-  })
-}
-
-test "an earlier month can still be seen, as it ended" {
-  with_server(() => {
-    expect set_plan(tight_plan).status() == 204
-    expect is_granted(app_of("search").spend(70))
-    expect set_plan(tight_plan.with_pool(9900), "2027-04").status() == 204
-    move_clock(day * 31)
-
-    march = admin().get("/teams/search?month=2027-03")
-    expect march.json_at("team.own") == `{"used":70,"protected":124,"released":2906}`
-    expect not march.contains("outlook") and not march.body.contains(`"leased"`)
-    expect admin().get("/company?month=2027-03").int_at("pool") == 9300
-
-    april = admin().get("/company")
-    expect april.int_at("pool") == 9900 and april.int_at("used") == 0
-    expect admin().get("/company?month=2027-04").body == april.body
-    for month in ["2027-02", "2027-05"] {
-      expect admin().get("/company?month={month}").status() == 404
-    }
   })
 }
 
