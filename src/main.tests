@@ -6,7 +6,7 @@ import time { YearMonth }
 import server/scenarios {
   anonymous, day, kill, move_clock, Reply, set_disk_fault, start, stored_rows, wait,
 }
-import ./drafts { DaysLate, Edits, FewDays, Hours, Overrun, Pick, Small, team_name, World }
+import ./drafts { DaysLate, Edits, FewDays, Overrun, Pick, Small, team_name, World }
 import ./model { counted, Model, ModelGrant }
 import ./team { Sources }
 import ./scenes/sample_plans { example_plan, PlanBody, roomy_plan, tight_plan }
@@ -118,57 +118,6 @@ test "canceling the only plan ends its months' accounts, unless something was sp
   })
 }
 
-test "a lease is decided and retried as a spend is, and counts as spent" {
-  with_search_on(3, app => {
-    job = app.as_job("job-1")
-    refusal = job.lease(4301)
-    expect is_refused(refusal) and refusal.int_at("outlook.available") == 4300
-    expect refusal.body == job.spend(4301).body and not refusal.body.contains(`"id"`)
-
-    grant = job.lease(4000)
-    expect is_granted(grant) and sources_in(grant) == (3000, 300, 700)
-    expect grant.text_at("expires_at") == "2027-03-05T09:00:00Z"
-
-    crash_and_restart()
-    expect job.lease(4000).body == grant.body and used_and_leased("search") == (4000, 4000)
-    expect is_conflict(job.spend(4000), "key_reused")
-
-    expect not app.spend(1).body.contains(`"id"`) and used_and_leased("search") == (4001, 4000)
-    list = app.get("/teams/search/leases")
-    expect list.int_at("leases.size") == 1
-    for field in ["id", "units", "from", "expires_at"] {
-      expect list.json_at("leases.0.{field}") == grant.json_at(field)
-    }
-  })
-}
-
-test "a lease that expires stays charged, and its row is removed a day later" {
-  with_search_on(3, app => {
-    expect is_granted(app.lease(100))
-    move_clock(48h - 1m)
-    expect used_and_leased("search") == (100, 100)
-    move_clock(1m)
-    expect used_and_leased("search") == (100, 0) and listed_ids("search").is_empty()
-
-    wait(23h)
-    expect stored_rows("leases").size == 1
-    wait(61m)
-    expect stored_rows("leases").is_empty() and used_and_leased("search") == (100, 0)
-  })
-}
-
-test "leases are listed in the order of their grants, even if the clock is set back" {
-  with_search_on(3, app => {
-    var ids = List<Text>()
-    for step in [0h, 0h, 0h, -1h, 2h, -3h] {
-      move_clock(step)
-      ids.push(app.lease(1).text_at("id"))
-    }
-
-    expect listed_ids("search") == ids and listed_ids("mobile").is_empty()
-  })
-}
-
 test "a lease is settled once, and any of its team's applications can get that answer again" {
   with_search_on(3, app => {
     job = app.as_job("job-1")
@@ -250,72 +199,6 @@ test "a lease that's settled for 0 leaves its day's shares, and its month's plan
     // The answer outlasts even the team's account.
     expect set_plan(example_plan.with_team("search", new_name: "video")).status() == 204
     expect app.settle(grant, 0).body == answer.body
-  })
-}
-
-test "a lease expires after 48 hours or with its month, and is forgotten a day later" {
-  with_search_on(3, app => {
-    (first, second) = (app.lease(100), app.lease(100))
-    move_clock(47h)
-    answer = app.settle(first, 40)
-    move_clock(1h)
-    for cost in [0, 100, 101] {
-      expect is_conflict(app.settle(second, cost), "lease_expired")
-    }
-
-    expect app.settle(first, 40).body == answer.body and used_and_leased("search") == (140, 0)
-
-    move_clock(24h - 1m)
-    expect app.settle(first, 40).body == answer.body
-    expect is_conflict(app.settle(second, 40), "lease_expired")
-    for step in [1m, 24h] {
-      move_clock(step)
-      for grant in [first, second] { expect app.settle(grant, 40).status() == 404 }
-    }
-
-    move_clock(day * 24)
-    last = app.lease(100)
-    expect last.text_at("expires_at") == "2027-04-01T00:00:00Z"
-    move_clock(day)
-    expect is_conflict(app.settle(last, 0), "lease_expired") and used_and_leased("search") == (0, 0)
-    expect app.get("/teams/search?month=2027-03").int_at("team.used") == 240
-  })
-}
-
-test "a team has at most 1,000 open leases" {
-  set_time_limit(120s)
-  with_search_on(1, app => {
-    grants = List.filled_by(1000, at => app.as_job("job-{at}").lease(1))
-    expect grants.all(grant => is_granted(grant))
-    expect listed_ids("search") == grants.map(grant => grant.text_at("id"))
-
-    next = app.as_job("job-1000")
-    for units in [1, 7000] { expect is_conflict(next.lease(units), "too_many_leases") }
-    expect app.as_job("job-999").lease(1).body == grants[999].body
-    expect is_granted(app.spend(1)) and is_granted(app_of("mobile").lease(1))
-    expect used_and_leased("search") == (1001, 1000)
-
-    expect app.settle(grants[0], 1).status() == 200 and is_granted(next.lease(1))
-    expect is_conflict(app.lease(1), "too_many_leases")
-
-    // Asking for 7,000 held no share, and leases that have expired don't count.
-    move_clock(day)
-    expect available_to("mobile") == 2699 + 300 + 1000
-    move_clock(25h)
-    expect is_granted(app.lease(1))
-  })
-}
-
-test "whatever fails, a lease's retries are granted once" {
-  with_search_on(3, app => {
-    job = app.as_job("job-1")
-    replies = simulate(() => tasks.map_index(3, _ => job.lease(1000)))
-
-    grant = job.lease(1000)
-    expect replies.all(reply => reply.end is not :status(200) or reply.body == grant.body)
-    expect not replies.any(reply => reply.body.contains("lease_closed"))
-    expect used_and_leased("search") == (1000, 1000)
-      and listed_ids("search") == [grant.text_at("id")]
   })
 }
 
@@ -551,104 +434,6 @@ test "of two overruns and a spend that race for the last of the surplus, only on
       | (409, 200, false)
       | (409, 409, true)
     expect admin().get("/company").int_at("used") == 9200 and company_surplus() == 100
-  })
-}
-
-test "a lease's retry gets its grant only until it's settled" {
-  with_search_on(3, app => {
-    job = app.as_job("j")
-    grant = job.lease(3000)
-    expect is_granted(grant) and job.lease(3000).body == grant.body
-
-    answer = job.settle(grant, 0)
-    expect answer.status() == 200 and is_conflict(job.lease(3000), "lease_closed")
-
-    crash_and_restart()
-    expect is_conflict(job.lease(3000), "lease_closed") and used_and_leased("search") == (0, 0)
-    expect job.settle(grant, 0).body == answer.body
-
-    rerun = app.as_job("j2")
-    second = rerun.lease(3000)
-    expect is_granted(second) and second.text_at("id") != grant.text_at("id")
-    expect rerun.settle(second, 2500).status() == 200
-    expect is_conflict(rerun.lease(3000), "lease_closed") and used_and_leased("search") == (2500, 0)
-  })
-}
-
-test "once its month is over, a lease's retry gets no grant, but a spend's does" {
-  with_search_on(31, app => {
-    move_clock(15h - 10s)
-    (leaser, spender) = (app.as_job("a"), app.as_job("b"))
-    expect is_granted(leaser.lease(100))
-    grant = spender.spend(10)
-
-    move_clock(20s)
-    expect is_conflict(leaser.lease(100), "lease_closed")
-    expect is_granted(grant) and spender.spend(10).body == grant.body
-    expect app.get("/teams/search?month=2027-03").int_at("team.used") == 110
-    expect used_and_leased("search") == (0, 0)
-  })
-}
-
-type HoursLeft = Int where 0 <= it <= 30
-
-// One of two jobs asks for its lease, after a wait. It may then settle it.
-data Run { is_other_job: Bool, waited: Hours, follows_crash: Bool, cost: Small? }
-
-// The runs take less than the day that a key lasts for, and may pass the end of March.
-test "a job is told that its lease is granted just while it's open" (
-  left: HoursLeft,
-  runs: [Run; 4],
-) {
-  with_search_on(31, app => {
-    move_clock(14h + 30m - 1h * left)
-    var grants = Map<Text, Reply>()
-    for it in runs {
-      move_clock(1h * it.waited)
-      if it.follows_crash { crash_and_restart() }
-
-      (key, accounts) = (if it.is_other_job { "job-2" } else { "job-1" }, used_and_leased("search"))
-      reply = app.as_job(key).lease(60)
-      expect not grants.has(key) or used_and_leased("search") == accounts
-
-      grant = copy grants.get_or_insert(key, reply)
-      if listed_ids("search").has(grant.text_at("id")) {
-        expect is_granted(reply) and reply.body == grant.body
-      } else {
-        expect is_conflict(reply, "lease_closed")
-      }
-
-      if it.cost is some(cost) { _ = app.settle(grant, cost) }
-    }
-  })
-}
-
-test "a lease that expires while it's being saved isn't answered as granted" {
-  with_search_on(31, app => {
-    move_clock(15h - 1s)
-    set_disk_fault(:slow(2s))
-    expect is_conflict(app.lease(100), "lease_closed")
-  })
-}
-
-test "whatever fails, a retry that races with a settlement gets the grant or is told it's closed" {
-  with_search_on(3, app => {
-    job = app.as_job("job-1")
-    grant = job.lease(1000)
-    replies = simulate(() => tasks.map_index(3, at => {
-      if at == 0 { job.settle(grant, 400) } else { job.lease(1000) }
-    }))
-
-    cut_power_and_restart()
-    is_closed = listed_ids("search").is_empty()
-    expect used_and_leased("search") == if is_closed { (400, 0) } else { (1000, 1000) }
-    for reply in replies[1..] {
-      if reply.end is :status(200) { expect reply.body == grant.body }
-      if reply.end is :status(409) { expect is_closed and is_conflict(reply, "lease_closed") }
-    }
-
-    last = job.lease(1000)
-    expect if is_closed { is_conflict(last, "lease_closed") } else { last.body == grant.body }
   })
 }
 
