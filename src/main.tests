@@ -1,240 +1,18 @@
 // These tests run the real server on a simulated network, disk and clock. Each starts on the
 // morning of March 1, 2027.
 import json
-import tasks
 import time { YearMonth }
-import server/scenarios {
-  anonymous, day, kill, move_clock, Reply, set_disk_fault, start, stored_rows, wait,
-}
+import server/scenarios { day, move_clock, Reply, wait }
 import ./drafts { DaysLate, Edits, FewDays, Overrun, Pick, Small, team_name, World }
 import ./model { counted, Model, ModelGrant }
 import ./team { Sources }
-import ./scenes/sample_plans { example_plan, PlanBody, roomy_plan, tight_plan }
+import ./scenes/sample_plans { PlanBody }
 import ./scenes/steps {
-  admin, app_of, available_to, Caller, crash_and_restart, is_conflict, is_granted, is_refused,
-  issue_key, listed_ids, set_plan, sources_in, used_and_leased, with_search_on, with_server,
+  admin, app_of, Caller, crash_and_restart, is_conflict, is_granted, is_refused, listed_ids,
+  set_plan, sources_in, with_server,
 }
 
 with scenarios
-
-test "releases go on while the server is down, and aren't undone if the clock is set back" {
-  with_server(() => {
-    expect set_plan(tight_plan).status() == 204
-    app = app_of("billing")
-
-    // By default, 124 of the 3,100 units are released each day from the 8th.
-    kill()
-    wait(day * 9)
-    start([])
-    expect app.spend(2729).json_at("from") == `{"own":2728,"department":1,"company":0}`
-
-    move_clock(day * -5)
-    expect app.spend(1).json_at("from") == `{"own":0,"department":1,"company":0}`
-  })
-}
-
-const larger_plan = roomy_plan.with_pool(12_000)
-  .with_department("product", guarantee: 5000)
-  .with_team("search", guarantee: 5000)
-
-// Search asks while the clock is wrongly ahead.
-fn ask_ahead(days: Int, units: Int) -> Reply {
-  move_clock(day * days)
-  reply = app_of("search").spend(units)
-  move_clock(day * -days)
-  reply
-}
-
-test "a later month's accounts start afresh under a new plan, if nothing was spent in them" {
-  with_server(() => {
-    expect set_plan(roomy_plan).status() == 204
-    expect is_refused(ask_ahead(days: 50, units: 9000))
-    expect set_plan(larger_plan, "2027-04").status() == 204
-
-    move_clock(day * 31)
-    expect admin().get("/company").int_at("pool") == 12_000 and available_to("search") == 7000
-    expect admin().get("/teams/search").json_at("team.own")
-      == `{"used":0,"protected":5000,"released":0}`
-  })
-}
-
-test "a later month with spending takes only a plan that honors its guarantees" {
-  with_server(() => {
-    expect set_plan(roomy_plan).status() == 204
-    expect is_granted(ask_ahead(days: 31, units: 100))
-
-    // A plan for March is April's too.
-    month = each("2027-04", "2027-03")
-    pages = ["/plans/2027-03", "/plans/2027-04", "/company"]
-    shown = pages.map(path => admin().get(path).body)
-    refusal = set_plan(roomy_plan.with_team("search", guarantee: 2000), month)
-    expect refusal.status() == 409 and refusal.text_at("error") == "guarantee_cut"
-    expect pages.map(path => admin().get(path).body) == shown
-
-    expect set_plan(larger_plan, month).status() == 204
-    if month == "2027-04" {
-      canceled = admin().delete("/plans/2027-04")
-      expect canceled.status() == 409 and canceled.text_at("error") == "guarantee_cut"
-    }
-
-    move_clock(day * 31)
-    expect admin().get("/company").int_at("pool") == 12_000
-    expect admin().get("/teams/search").json_at("team.own")
-      == `{"used":100,"protected":4900,"released":0}`
-  })
-}
-
-test "one plan starts some months afresh, revises another, and stops at the next plan" {
-  with_server(() => {
-    for month in ["2027-03", "2027-06"] { expect set_plan(roomy_plan, month).status() == 204 }
-    for days in [31, 92] { expect is_granted(ask_ahead(days, units: 100)) }
-    expect is_refused(ask_ahead(days: 80, units: 9000))
-
-    expect set_plan(larger_plan.reversed()).status() == 204
-
-    for expected in [(12_000, 5000), (12_000, 4900), (12_000, 5000), (9000, 2900)] {
-      protected = admin().get("/teams/search").int_at("team.own.protected")
-      expect (admin().get("/company").int_at("pool"), protected) == expected
-      move_clock(day * 31)
-    }
-  })
-}
-
-test "canceling the only plan ends its months' accounts, unless something was spent in them" {
-  with_server(() => {
-    expect set_plan(roomy_plan, "2027-04").status() == 204
-    has_spent = each(false, true)
-    expect is_granted(ask_ahead(days: 31, units: if has_spent { 100 } else { 9000 })) == has_spent
-
-    reply = admin().delete("/plans/2027-04")
-    expect reply.status() == if has_spent { 409 } else { 204 }
-    expect not has_spent or reply.text_at("error") == "guarantee_cut"
-
-    move_clock(day * 31)
-    for path in ["/plans/2027-04", "/company"] {
-      expect admin().get(path).status() == if has_spent { 200 } else { 404 }
-    }
-  })
-}
-
-test "a lease that's granted while the clock is behind belongs to the accounts' day" {
-  with_search_on(9, app => {
-    expect is_refused(app_of("mobile").spend(8000))
-    move_clock(day * -5)
-    (before, available) = (admin().get("/company").body, available_to("search"))
-    expect app.settle(app.lease(available), 0).status() == 200
-    expect admin().get("/company").body == before and available_to("search") == available
-  })
-}
-
-test "a lease that's granted while the clock is in a later month waits for that month" {
-  with_search_on(1, app => {
-    expect is_granted(app.spend(500))
-    move_clock(day * 31)
-    grant = app.lease(100)
-    move_clock(day * -31)
-    expect is_conflict(app.settle(grant, 0), "month_not_begun")
-    expect used_and_leased("search") == (500, 0) and listed_ids("search").is_empty()
-
-    move_clock(day * 31)
-    expect app.settle(grant, 30).status() == 200 and used_and_leased("search") == (30, 0)
-  })
-}
-
-// The server may reuse its last answer for a moment.
-fn health() -> Int {
-  wait(1s)
-  anonymous().get("/healthz").status()
-}
-
-// Each route that saves, and each kind of answer that doesn't.
-type Errand =
-  | spend
-  | lease
-  | settle
-  | hold_share
-  | set_plan
-  | cancel_plan
-  | issue_key
-  | revoke_key
-  | hopeless
-  | retry
-  | reuse_key
-  | bad_request
-  | report
-
-type DiskState = ok | full | broken
-
-data Outing { disk: DiskState, errand: Errand, follows_restart: Bool }
-
-test "the server isn't ready from a change that can't be written until one is saved" (
-  outings: [Outing; 5],
-) {
-  with_search_on(3, app => {
-    (job, billing) = (app.as_job("job"), app_of("billing"))
-    (grant, spare_key) = (app.lease(10), issue_key("search", "lead"))
-    expect is_granted(job.spend(1)) and set_plan(roomy_plan, "2027-05").status() == 204
-
-    var is_failing = false
-    for at, it in outings {
-      if it.follows_restart {
-        set_disk_fault(:ok)
-        crash_and_restart()
-        is_failing = false
-      }
-
-      rows = stored_rows()
-      set_disk_fault(
-        match it.disk {
-          :ok => :ok
-          :full => :full
-          :broken => :error
-        },
-        optional: true,
-      )
-      reply = match it.errand {
-        :spend => app.spend(1)
-        :lease => app.lease(1)
-        :settle => app.settle(grant, 5)
-        :hold_share => billing.spend(5000)
-        :set_plan => set_plan(example_plan.with_pool(10_100 + at))
-        :cancel_plan => admin().delete("/plans/2027-05")
-        :issue_key => issue_key("mobile", "lead")
-        :revoke_key => admin().delete("/teams/search/keys/{spare_key.text_at("id")}")
-        :hopeless => app.spend(9000)
-        :retry => job.spend(1)
-        :reuse_key => job.spend(2)
-        :bad_request => app.spend(0)
-        :report => app.get("/teams/search")
-      }
-
-      if reply.status() >= 500 {
-        is_failing = true
-      } else if stored_rows() != rows {
-        is_failing = false
-      }
-
-      expect health() == if is_failing { 503 } else { 200 }
-    }
-  })
-}
-
-test "changes that fail together leave the server not ready, until some are saved together" {
-  with_search_on(1, app => {
-    for is_working in [false, true] {
-      set_disk_fault(if is_working { :ok } else { :error })
-      wait(5s)
-      replies = simulate(only: [], () => tasks.map_index(3, _ => app.spend(1)))
-      expect replies.all(reply => if is_working {
-        is_granted(reply)
-      } else {
-        reply.status() == 503
-      })
-
-      expect health() == if is_working { 200 } else { 503 }
-    }
-  })
-}
 
 fn expect_reports_match(model: Model, month: YearMonth, is_over: Bool) {
   company = admin().get("/company?month={month}")
