@@ -1,13 +1,13 @@
-// These tests run the real server on a simulated network, disk and clock. Each starts on the
-// morning of March 1, 2027.
+// Runs generated histories on the server and on the model in model.tests, and compares every answer
+// and report. The three tests are of spends, of leases, and of plans for several months.
 import json
 import time { YearMonth }
 import server/scenarios { day, move_clock, Reply, wait }
-import ./drafts { DaysLate, Edits, FewDays, Overrun, Pick, Small, team_name, World }
-import ./model { counted, Model, ModelGrant }
-import ./team { Sources }
-import ./scenes/sample_plans { PlanBody }
-import ./scenes/steps {
+import /src/drafts { DaysLate, Edits, FewDays, Overrun, Pick, Small, team_name, World }
+import /src/model { counted, Model, ModelGrant }
+import /src/team { Sources }
+import ./sample_plans { PlanBody }
+import ./steps {
   admin, app_of, Caller, crash_and_restart, is_conflict, is_granted, is_refused, listed_ids,
   set_plan, sources_in, with_server,
 }
