@@ -119,3 +119,17 @@ test "whatever fails, a retry that races with a settlement gets the grant or is 
     expect if is_closed { is_conflict(last, "lease_closed") } else { last.body == grant.body }
   })
 }
+
+test "a closed lease's key is used up for a day, and then gets a new lease" {
+  with_search_on(3, app => {
+    job = app.as_job("j")
+    first = job.lease(100)
+    expect app.settle(first, 40).status() == 200
+    expect is_conflict(job.lease(50), "key_reused") and is_conflict(job.lease(100), "lease_closed")
+
+    move_clock(25h)
+    second = job.lease(100)
+    expect is_granted(second) and second.text_at("id") != first.text_at("id")
+    expect used_and_leased("search") == (140, 100)
+  })
+}

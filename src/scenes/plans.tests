@@ -2,8 +2,11 @@
 import json
 import tasks
 import server/scenarios { anonymous, day, move_clock }
-import ./sample_plans { PlanBody, roomy_plan, tight_plan }
-import ./steps { admin, app_of, company_surplus, is_granted, is_refused, set_plan, with_server }
+import ./sample_plans { example_plan, PlanBody, roomy_plan, tight_plan }
+import ./steps {
+  admin, app_of, company_surplus, is_granted, is_refused, set_plan, sources_in, with_search_on,
+  with_server,
+}
 
 with scenarios
 
@@ -123,5 +126,24 @@ test "raising a department's guarantee hands the company nothing that's on offer
     expect set_plan(raised).status() == 204
     expect admin().get("/company").int_at("departments.0.spare") == 495 + 100
     expect company_surplus() == 0
+  })
+}
+
+test "a team that moves to another department keeps its keys, and its earlier months" {
+  with_search_on(1, _ => {
+    mobile = app_of("mobile")
+    expect is_granted(mobile.spend(100))
+
+    plan = example_plan.with_team_moved("mobile", to: "finance")
+      .with_department("product", guarantee: 3300)
+      .with_department("finance", guarantee: 5700, ceiling: 9000)
+    expect set_plan(plan, "2027-04").status() == 204
+
+    move_clock(day * 31)
+    expect sources_in(mobile.spend(2800)) == (2700, 0, 100)
+    expect mobile.get("/teams/mobile").text_at("department") == "finance"
+
+    march = mobile.get("/teams/mobile?month=2027-03")
+    expect march.text_at("department") == "product" and march.int_at("team.used") == 100
   })
 }

@@ -3,7 +3,10 @@
 import tasks
 import server/scenarios { move_clock, Reply }
 import ./sample_plans { roomy_plan, tight_plan }
-import ./steps { admin, app_of, crash_and_restart, is_granted, is_refused, set_plan, with_server }
+import ./steps {
+  admin, app_of, crash_and_restart, is_granted, is_refused, set_plan, used_and_leased,
+  with_search_on, with_server,
+}
 
 with scenarios
 
@@ -115,5 +118,13 @@ test "retries that race with a larger pool are charged once, and only if one is 
     expect used == if replies.any(reply => is_granted(reply)) { 3110 } else { 3100 }
     expect is_granted(job.spend(10))
     expect app.get("/teams/search").int_at("team.used") == 3110
+  })
+}
+
+test "the same request under another of the team's keys is a new one" {
+  with_search_on(1, app => {
+    (job, other) = (app.as_job("j"), app_of("search").as_job("j"))
+    for caller in [job, other, other] { expect is_granted(caller.spend(100)) }
+    expect used_and_leased("search") == (200, 0)
   })
 }

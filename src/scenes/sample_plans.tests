@@ -133,6 +133,17 @@ pub fn PlanBody.with_every_team(self, guarantee: Int? = none, ceiling: Int? = no
   plan
 }
 
+pub fn PlanBody.with_team_moved(self, name: Str, to: Str) -> PlanBody {
+  var plan = copy self
+  moved = @departments.flat_map(it => it.teams).filter(team => team.name == name)
+  for edit department in plan.departments {
+    department.teams.retain(team => team.name != name)
+    if department.name == to { department.teams += moved }
+  }
+
+  plan
+}
+
 pub fn PlanBody.reversed(self, departments: Bool = true, teams: Bool = true) -> PlanBody {
   var plan = copy self
   if departments { plan.departments.reverse() }

@@ -132,3 +132,13 @@ test "a settlement, a sibling's lease and a plan that cuts a guarantee take turn
     expect admin().get("/company").int_at("used") == 0
   })
 }
+
+test "what a team borrows while its guarantee is leased stays borrowed" {
+  with_search_on(3, app => {
+    grant = app.lease(3000)
+    expect sources_in(app.spend(1300)) == (0, 300, 1000)
+    expect app.settle(grant, 0).status() == 200
+    expect used_and_leased("search") == (1300, 0) and unspent("search") == (3000, 0)
+    expect available_to("mobile") == 2700
+  })
+}

@@ -3,7 +3,8 @@ import json
 import server/scenarios { day, move_clock }
 import ./sample_plans { tight_plan }
 import ./steps {
-  admin, app_of, crash_and_restart, is_granted, is_refused, lead_of, set_plan, with_server,
+  admin, app_of, crash_and_restart, is_granted, is_refused, lead_of, set_plan, sources_in, unspent,
+  with_search_on, with_server,
 }
 
 with scenarios
@@ -100,5 +101,16 @@ test "an earlier month can still be seen, as it ended" {
     for month in ["2027-02", "2027-05"] {
       expect admin().get("/company?month={month}").status() == 404
     }
+  })
+}
+
+test "releases and a lease's expiry follow a leap day" {
+  with_search_on(1, app => {
+    move_clock(day * 365)
+    expect unspent("search") == (131, 2869)
+
+    grant = app.lease(100)
+    expect sources_in(grant) == (100, 0, 0)
+    expect grant.text_at("expires_at") == "2028-03-01T00:00:00Z"
   })
 }

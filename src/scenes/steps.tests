@@ -1,7 +1,7 @@
 // What the tests in this folder share. They run the real server on a simulated network, disk and
 // clock, and each starts at 09:00 UTC on March 1, 2027.
 import json
-import server/scenarios { Reply, TestClient, as_user, day, kill, move_clock, power_loss, start }
+import server/scenarios { as_user, day, kill, move_clock, power_loss, Reply, start, TestClient }
 import /src/main
 import ./sample_plans { example_plan, PlanBody }
 

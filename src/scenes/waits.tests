@@ -1,8 +1,9 @@
 // Teams that are stuck don't block each other: rule 9 of README.md.
 import tasks
 import server/scenarios { day, move_clock }
+import ./sample_plans { example_plan }
 import ./steps {
-  admin, app_of, available_to, crash_and_restart, is_granted, is_refused, is_refused_with,
+  admin, app_of, available_to, crash_and_restart, is_granted, is_refused, is_refused_with, set_plan,
   sources_in, with_search_on,
 }
 
@@ -63,6 +64,24 @@ test "borrowing one unit ends a wait" {
     expect is_granted(app_of("search").spend(1))
     move_clock(day)
     expect (available_to("search"), available_to("billing")) == (1049, 250)
+  })
+}
+
+test "a lease that borrows ends a wait, even if it's settled for 0" {
+  with_standoff("billing", 400, () => {
+    move_clock(day)
+    billing = app_of("billing")
+    grant = billing.lease(400)
+    expect sources_in(grant) == (0, 0, 400) and billing.settle(grant, 0).status() == 200
+    expect (available_to("search"), available_to("billing")) == (1050, 250)
+  })
+}
+
+test "a new plan ends no wait" {
+  with_standoff("billing", 400, () => {
+    move_clock(day)
+    expect set_plan(example_plan.with_pool(10_500)).status() == 204
+    expect (available_to("search"), available_to("billing")) == (1800, 1500)
   })
 }
 

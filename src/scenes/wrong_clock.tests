@@ -4,7 +4,7 @@ import server/scenarios { day, kill, move_clock, Reply, start, wait }
 import ./sample_plans { roomy_plan, tight_plan }
 import ./steps {
   admin, app_of, available_to, is_conflict, is_granted, is_refused, listed_ids, set_plan,
-  used_and_leased, with_search_on, with_server,
+  sources_in, used_and_leased, with_search_on, with_server,
 }
 
 with scenarios
@@ -135,5 +135,21 @@ test "canceling the only plan ends its months' accounts, unless something was sp
     for path in ["/plans/2027-04", "/company"] {
       expect admin().get(path).status() == if has_spent { 200 } else { 404 }
     }
+  })
+}
+
+test "a clock that's set back reopens a month that's over" {
+  with_search_on(1, app => {
+    expect is_granted(app.spend(100))
+    move_clock(day * 31)
+    expect is_granted(app.spend(1))
+
+    move_clock(day * -1)
+    grant = app.spend(50)
+    expect grant.text_at("month") == "2027-03" and sources_in(grant) == (50, 0, 0)
+
+    move_clock(day)
+    expect app.get("/teams/search?month=2027-03").int_at("team.used") == 150
+    expect used_and_leased("search") == (1, 0)
   })
 }
