@@ -73,7 +73,7 @@ pub spec fn Department.is_opening_of(self, plan: DepartmentPlan) -> Bool {
 }
 
 pub fn Department.open(plan: DepartmentPlan) -> Department {
-  claim result.held() == plan.guarantee and result.used == 0
+  claim result.allotted() == plan.guarantee and result.used == 0
   claim result.is_opening_of(plan)
 
   var teams = List<Team>(), protected = 0
@@ -94,13 +94,13 @@ pub fn Department.open(plan: DepartmentPlan) -> Department {
 }
 
 // The units of the pool that no other department can have, whether they're spent or not.
-pub fn Department.held(self) -> Int { @used + @protected + @reserve + @surplus }
+pub fn Department.allotted(self) -> Int { @used + @protected + @reserve + @surplus }
 
 // What its teams can borrow without going to the company.
 pub fn Department.spare(self) -> Units { @surplus + @reserve }
 
 // How much more the department could borrow under its ceiling.
-pub fn Department.room(self) -> Units { @ceiling - @held() }
+pub fn Department.room(self) -> Units { @ceiling - @allotted() }
 
 // A department only has room for what could be used by those of its teams that contend with the
 // one that's asking.
@@ -251,7 +251,7 @@ pub spec fn Department.is_up_to_date(self, release: Release, day: MonthDay) -> B
 // Whether the step from `yesterday` kept released units on offer here for as long as it had to.
 pub spec fn Department.kept_its_offers(self, yesterday: Department, release: Release) -> Bool {
   released = yesterday.protected + yesterday.reserve - @protected - @reserve
-  passed_on = yesterday.held() - @held()
+  passed_on = yesterday.allotted() - @allotted()
 
   // Nothing goes straight to the company, and nothing from the last `sibling_days` goes at all.
   @used == yesterday.used
@@ -304,7 +304,7 @@ pub spec fn Department.has_borrowed_nothing_today(self) -> Bool {
 // Releases what's due as this day begins, and returns the units that pass to the company because
 // their time on offer here is over.
 pub fn Department.begin_day(edit self, release: Release, day: MonthDay) -> Units {
-  claim @held() + result == (old self).held()
+  claim @allotted() + result == (old self).allotted()
   claim @follows_schedule_from(old self, release, day), @is_up_to_date(release, day)
   claim @kept_its_offers(old self, release), @has_borrowed_nothing_today()
 
@@ -340,7 +340,7 @@ pub spec fn Department.honors(self, earlier: Department) -> Bool {
 // Whether a new plan has left this department all that it had in `earlier`, and all that was added
 // to its guarantee. Its reserve and its offers may only have become its own teams' guarantees.
 pub spec fn Department.gave_nothing_away(self, earlier: Department) -> Bool {
-  @held() - earlier.held() >= @guarantee - earlier.guarantee >= 0
+  @allotted() - earlier.allotted() >= @guarantee - earlier.guarantee >= 0
     and @surplus <= earlier.surplus
     and (@surplus == earlier.surplus or @reserve == 0)
     and @daily_releases == earlier.daily_releases

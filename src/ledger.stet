@@ -10,7 +10,7 @@ import ./team { Grant, Sources, Team }
 pub data Company { pool: Units, release: Release, day: MonthDay, surplus: Units }
 
 pub type Ledger { pub readonly company: Company, pub readonly departments: List<Department> }
-  claim @company.surplus + @departments.sum(department => department.held()) == @company.pool
+  claim @company.surplus + @departments.sum(department => department.allotted()) == @company.pool
 
 // Where a team is in a ledger.
 pub data Seat { department: Size, team: Size }
@@ -54,8 +54,8 @@ pub fn Ledger.open(plan: Plan, day: MonthDay) -> Ledger {
 
 // Puts a ledger back together from its stored rows. Returns none if they don't add up to the pool.
 pub fn Ledger.of(company: Company, take departments: List<Department>) -> Ledger? {
-  held = departments.sum(department => department.held())
-  if company.surplus + held == company.pool { Ledger { company, departments } } else { none }
+  allotted = departments.sum(department => department.allotted())
+  if company.surplus + allotted == company.pool { Ledger { company, departments } } else { none }
 }
 
 pub fn Ledger.used(self) -> Int {
@@ -129,7 +129,7 @@ pub fn Ledger.allowance(self, seat: Seat) -> Allowance {
     :department_share => any at, sibling in home.teams {
       at != seat.team and sibling.contends_with(@team(seat))
     }
-    :department_ceiling => home.held() + from_company == home.ceiling
+    :department_ceiling => home.allotted() + from_company == home.ceiling
     :company_share => 0 <= from_company < @company.surplus
     :company_pool => from_company == @company.surplus
   }
@@ -215,7 +215,7 @@ pub fn Ledger.spend(edit self, seat: Seat, units: Units, leased: Leased = Leased
   claim @has(seat)
     and @team(seat).used() == (old self).team(seat).used() + if result is none { 0 } else { units }
 
-  // No other team's account is touched, and nor is anything that another department holds.
+  // No other team's account is touched, and nor is anything that's allotted to another department.
   claim @departments.size == (old @departments).size
   claim every at in 0..@departments.size {
     if at != seat.department { @departments[at] == (old @departments)[at] }
@@ -325,7 +325,7 @@ pub fn Ledger.most_payable(self, seat: Seat, grant: Grant) -> Int {
 pub fn Ledger.settle(edit self, seat: Seat, grant: Grant, cost: Units) -> Sources {
   require @has(seat), cost <= @most_payable(seat, grant)
 
-  // No other team's account is touched, and nor is anything that another department holds.
+  // No other team's account is touched, and nor is anything that's allotted to another department.
   claim @differs_only_at(old self, seat)
 
   // Usage changes by exactly the cost less the grant, and no held share or wait starts or ends.
@@ -502,7 +502,7 @@ pub fn Ledger.revised(self, plan: Plan) -> Ledger {
       and every at, department in @departments { result.departments[at].honors(department) }
   }
 
-  // A new plan hands the company nothing that a department held, and brings no release forward.
+  // A new plan hands the company nothing that a department had, and brings no release forward.
   claim if succeeds and used > 0 {
     result.company.day == @company.day
       and result.company.release == @company.release
@@ -541,7 +541,7 @@ pub fn Ledger.revised(self, plan: Plan) -> Ledger {
   prove every it in opened { it.is_as_planned(plan) }
   prove opened.sum(it => it.used) == 0
   departments = kept + opened
-  surplus = plan.pool - departments.sum(department => department.held())
+  surplus = plan.pool - departments.sum(department => department.allotted())
   if surplus < 0 { fail Conflict { kind: :pool_too_small } }
   Ledger { company: Company { ..@company, pool: plan.pool, surplus }, departments }
 }

@@ -114,7 +114,7 @@ pub fn keeps_offers(
   refund: Refund = no_refund,
 ) -> Bool {
   now = new_row else return old_row is none
-  was = old_row else return now.held() >= now.guarantee
+  was = old_row else return now.allotted() >= now.guarantee
 
   // Released units that come back may only pass on if all the recent ones are on offer already.
   back = refund.within(now)
@@ -122,7 +122,7 @@ pub fn keeps_offers(
   may_leave = back.company + if is_full { back.released } else { 0 }
 
   keeps_record(was, now, span, back)
-    and now.held() >= still_owed(was, span) + now.guarantee - was.guarantee - may_leave
+    and now.allotted() >= still_owed(was, span) + now.guarantee - was.guarantee - may_leave
 }
 
 // Later writes rely on the record of releases to tell how old an offer is. So it only gains an
@@ -149,7 +149,7 @@ fn left_within(row: Department, span: Span, day: MonthDay) -> Int {
     + span.left_on(day, row.reserve, unassigned(row))
 }
 
-// How much of what a row held can't have passed to the company by the end of the span.
+// How much of what a row was allotted can't have passed to the company by the end of the span.
 fn still_owed(row: Department, span: Span) -> Int {
   days_to_spare = span.release.sibling_days - (span.to.number - span.from.number)
   if days_to_spare >= 0 {

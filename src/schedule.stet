@@ -25,10 +25,10 @@ pub fn protection_cap(guarantee: Units, release: Release, day: MonthDay) -> Unit
   (guarantee * steps_left).ceil_div(steps)
 }
 
-// Adds returned units to what's `held`, as far as they fit under the cap. A holding that's already
+// Adds returned units to a balance, as far as they fit under the cap. A balance that's already
 // above the cap isn't cut.
-pub fn refilled(held: Units, returned: Int, cap: Int) -> Int {
-  min(held + returned, max(held, cap))
+pub fn refilled(balance: Units, returned: Int, cap: Int) -> Int {
+  min(balance + returned, max(balance, cap))
 }
 
 // The schedule as README.md gives it, for claims.

@@ -270,7 +270,7 @@ pub State is saved_state.Stored {
     kept_is_current = tx.keeps_rule("a past month's accounts never change", is_current)
     proved require kept_is_current
 
-    adds_up = departments.total_change(before.departments, department => department.held())
+    adds_up = departments.total_change(before.departments, department => department.allotted())
       == companies.total_change(before.companies, company => company.pool - company.surplus)
 
     tx.guard_rule("no unit of the pool is made or lost", adds_up)
