@@ -102,17 +102,17 @@ pub fn Department.spare(self) -> Units { @surplus + @reserve }
 // How much more the department could borrow under its ceiling.
 pub fn Department.room(self) -> Units { @ceiling - @allotted() }
 
-// A department only has room for what could be used by those of its teams that contend with the
-// one that's asking.
+// A department only has room for what could be used by those of its teams that hold a share against
+// the one that's asking.
 pub fn Department.as_borrower(self, asker: Team) -> Borrower {
   claim result.weight == @weight and result.room <= @room()
 
   // The company holds nothing for it that its own spare units would cover.
-  spec usable = @teams.sum(team => if team.contends_with(asker) { team.room() } else { 0 })
+  spec usable = @teams.sum(team => if team.holds_share_against(asker) { team.room() } else { 0 })
   claim result.room == 0 or @surplus + @reserve + result.room <= usable
-  claim result.room == 0 or any team in @teams { team.contends_with(asker) }
+  claim result.room == 0 or any team in @teams { team.holds_share_against(asker) }
 
-  wanted = @teams.sum(team => if team.contends_with(asker) { team.room() } else { 0 })
+  wanted = @teams.sum(team => if team.holds_share_against(asker) { team.room() } else { 0 })
   Borrower {
     weight: @weight,
     taken: @borrowed_today,
@@ -125,11 +125,11 @@ pub fn Department.share_for(self, at: Size, offered: Units) -> Units {
   require at < @teams.size
   claim result <= offered
   claim result == offered
-    or any other, team in @teams { other != at and team.contends_with(@teams[at]) }
+    or any other, team in @teams { other != at and team.holds_share_against(@teams[at]) }
 
   var rivals = List<Borrower>()
   for other, team in @teams {
-    if other != at and team.contends_with(@teams[at]) { rivals.push(team.as_borrower()) }
+    if other != at and team.holds_share_against(@teams[at]) { rivals.push(team.as_borrower()) }
   }
 
   sharing.available(offered, @teams[at].as_borrower(), rivals)

@@ -7,6 +7,11 @@ import ./schedule { MonthDay }
 import ./sharing { Borrower }
 import ./team { Grant, Sources, Team }
 
+// README.md's numbers, for the claims below. They don't come from team.stet's constants, or a slip
+// there would change the claims too.
+const promised_days_per_hold = 2
+const promised_midnights_until_stuck = 2
+
 pub data Company { pool: Units, release: Release, day: MonthDay, surplus: Units }
 
 pub type Ledger { pub readonly company: Company, pub readonly departments: List<Department> }
@@ -96,13 +101,12 @@ fn Ledger.share_for(self, at: Size, asker: Team) -> Units {
   require at < @departments.size
   claim result <= @company.surplus
 
-  // The company's surplus is only held back for another department that could use some.
+  // The company's surplus is only held back for another department that could use some, and in
+  // which a team holds a share.
   claim result == @company.surplus or any other, department in @departments {
-    other != at and department.as_borrower(asker).room > 0
-  }
-
-  claim result == @company.surplus or any department in @departments {
-    any team in department.teams { team.contends_with(asker) }
+    other != at
+      and department.as_borrower(asker).room > 0
+      and any team in department.teams { team.holds_share_against(asker) }
   }
 
   var rivals = List<Borrower>()
@@ -127,7 +131,7 @@ pub fn Ledger.allowance(self, seat: Seat) -> Allowance {
   claim match result.limit {
     :team_ceiling => true
     :department_share => any at, sibling in home.teams {
-      at != seat.team and sibling.contends_with(@team(seat))
+      at != seat.team and sibling.holds_share_against(@team(seat))
     }
     :department_ceiling => home.allotted() + from_company == home.ceiling
     :company_share => 0 <= from_company < @company.surplus
@@ -136,10 +140,12 @@ pub fn Ledger.allowance(self, seat: Seat) -> Allowance {
 
   // If shares are only held for stuck teams, none of them keeps anything from one that's stuck.
   spec are_all_stuck = every other in @departments {
-    every rival in other.teams { rival.days_of_hold() == 0 or rival.wait() == 2 }
+    every rival in other.teams {
+      rival.days_held() == 0 or rival.midnights_waited() == promised_midnights_until_stuck
+    }
   }
 
-  claim if @team(seat).wait() == 2 and are_all_stuck {
+  claim if @team(seat).midnights_waited() == promised_midnights_until_stuck and are_all_stuck {
     result.limit is :team_ceiling | :department_ceiling | :company_pool
   }
 
@@ -242,25 +248,25 @@ pub fn Ledger.spend(edit self, seat: Seat, units: Units, leased: Leased = Leased
 
   // Any other request to borrow holds a share for today and tomorrow, and nothing else moves a
   // hold.
-  claim @team(seat).days_of_hold()
+  claim @team(seat).days_held()
     == if fits and units > (old self).team(seat).protected {
-      2
+      promised_days_per_hold
     } else {
-      (old self).team(seat).days_of_hold()
+      (old self).team(seat).days_held()
     }
 
   // A refusal that holds a share starts a wait or keeps one going, and only borrowing ends it.
-  spec waited = (old self).team(seat).wait()
+  spec waited = (old self).team(seat).midnights_waited()
   claim match result {
     some(drawn) => if drawn.borrowed() > 0 {
-      @team(seat).wait() is none
+      @team(seat).midnights_waited() is none
     } else {
-      @team(seat).wait() == waited
+      @team(seat).midnights_waited() == waited
     }
     none => if fits and waited is none {
-      @team(seat).wait() == 0
+      @team(seat).midnights_waited() == 0
     } else {
-      @team(seat).wait() == waited
+      @team(seat).midnights_waited() == waited
     }
   }
 
@@ -331,7 +337,8 @@ pub fn Ledger.settle(edit self, seat: Seat, grant: Grant, cost: Units) -> Source
   // Usage changes by exactly the cost less the grant, and no held share or wait starts or ends.
   spec team = (old self).team(seat)
   claim result.total() == cost and @team(seat).used() == team.used() - (grant.from.total() - cost)
-  claim @team(seat).days_of_hold() == team.days_of_hold() and @team(seat).wait() == team.wait()
+  claim @team(seat).days_held() == team.days_held()
+    and @team(seat).midnights_waited() == team.midnights_waited()
 
   // What the grant and the team's protected units don't cover is newly borrowed: from the
   // department's released units, then its reserve, and only then the company's.

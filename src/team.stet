@@ -5,7 +5,9 @@ import ./plan { Conflict, Release, TeamPlan, Units }
 import ./schedule { MonthDay, protection_cap, refilled }
 import ./sharing { Borrower }
 
-// For how many more days, counting today, a share of the surplus is held for a team.
+// A team that asks to borrow has a share of the surplus held for it, today and tomorrow.
+const days_per_hold = 2
+
 type DaysHeld = Int where 0 <= it <= 2
 
 // A team that has waited through this many midnights is stuck, and no more are counted.
@@ -21,7 +23,10 @@ pub type Team {
   pub readonly from_department: Units = 0,
   pub readonly from_company: Units = 0,
   borrowed_today: Units = 0,
-  days_held: DaysHeld = 1,  // On its first day a team has had no chance to ask.
+
+  // For how many more days its share is held, counting today. It's held on the team's first day,
+  // when it has had no chance to ask.
+  days_held: DaysHeld = 1,
 
   // The part of the guarantee that was above the schedule's cap at last midnight, spent or not.
   above_cap: Units = 0,
@@ -85,24 +90,23 @@ pub fn Team.as_borrower(self) -> Borrower {
   Borrower { weight: @plan.weight, taken: @borrowed_today, room: @room() }
 }
 
-// Whether a share of the surplus is held for this team.
-pub fn Team.is_contending(self) -> Bool { @days_held > 0 and @room() > 0 }
-
 pub fn Team.is_stuck(self) -> Bool { @midnights_waited == midnights_until_stuck }
 
-// Stuck teams hold no shares against each other, or none of them might ever be served.
-pub fn Team.contends_with(self, asker: Team) -> Bool {
-  @is_contending() and not (@is_stuck() and asker.is_stuck())
+// Whether the asker has to leave this team a share of the surplus. Stuck teams hold no shares
+// against each other, or none of them might ever be served.
+pub fn Team.holds_share_against(self, asker: Team) -> Bool {
+  @days_held > 0 and @room() > 0 and not (@is_stuck() and asker.is_stuck())
 }
 
-pub spec fn Team.days_of_hold(self) -> Int { @days_held }
+// These let other modules' claims read the two fields.
+pub spec fn Team.days_held(self) -> Int { @days_held }
 
-pub spec fn Team.wait(self) -> Midnights? { @midnights_waited }
+pub spec fn Team.midnights_waited(self) -> Midnights? { @midnights_waited }
 
 // Records that the team wants to borrow, which holds its share for today and tomorrow. A refusal
 // starts a wait, unless one is under way, and a grant ends it.
 pub fn Team.ask_to_borrow(edit self, is_granted: Bool) {
-  @days_held = 2
+  @days_held = days_per_hold
   @midnights_waited = if is_granted { none } else { some(@midnights_waited else 0) }
 }
 
@@ -168,8 +172,8 @@ pub fn Team.begin_day(edit self, release: Release, day: MonthDay) -> Units {
   claim @most_protected() == protection_cap(@plan.guarantee, release, day)
 
   // A wait ends with its hold, and a team is stuck from the second midnight of one.
-  claim (@wait() is not none) == ((old self).wait() is not none and @days_of_hold() > 0)
-  claim @is_stuck() == (@wait() is not none and (old self).wait() != 0)
+  claim (@midnights_waited is not none) == (old @midnights_waited is not none and @days_held > 0)
+  claim @is_stuck() == (@midnights_waited is not none and old @midnights_waited != 0)
 
   cap = protection_cap(@plan.guarantee, release, day)
   released = max(@protected - cap, 0)
