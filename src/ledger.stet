@@ -35,7 +35,9 @@ pub data Allowance { protected: Units, borrowable: Units, limit: Limit }
 pub fn Allowance.total(self) -> Int { @protected + @borrowable }
 
 // How much of what's used is on open leases: a team's, its whole department's, and everyone's.
-pub data Leased { team: Size = 0, department: Size = 0, company: Size = 0 }
+pub data Leased { team: Size, department: Size, company: Size }
+
+pub const nothing_leased = Leased { team: 0, department: 0, company: 0 }
 
 // Whether this is the plan's ledger on `day`, with nothing spent and nothing released.
 spec fn Ledger.is_opening_of(self, plan: Plan, day: MonthDay) -> Bool {
@@ -199,7 +201,7 @@ spec fn Ledger.drew_on(self, earlier: Ledger, seat: Seat, drawn: Sources) -> Boo
 
 // Whether the units fit under both ceilings and in the pool, with what's already used at each
 // level. What's `leased` may yet come back, so it doesn't count.
-pub fn Ledger.could_ever_grant(self, seat: Seat, units: Units, leased: Leased = Leased {}) -> Bool {
+pub fn Ledger.could_ever_grant(self, seat: Seat, units: Units, leased: Leased) -> Bool {
   require @has(seat)
 
   department = @departments[seat.department]
@@ -210,7 +212,7 @@ pub fn Ledger.could_ever_grant(self, seat: Seat, units: Units, leased: Leased = 
 
 // Grants all of the units and returns where they came from, or grants none of them. `leased`
 // only affects whether a refusal holds a share.
-pub fn Ledger.spend(edit self, seat: Seat, units: Units, leased: Leased = Leased {}) -> Sources? {
+pub fn Ledger.spend(edit self, seat: Seat, units: Units, leased: Leased) -> Sources? {
   require @has(seat)
 
   // A team gets what its allowance shows, and can always spend what's protected for it.

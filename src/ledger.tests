@@ -5,9 +5,11 @@ fn in_march(plan: Plan) -> Ledger { Ledger.open(plan, march_first) }
 
 fn Ledger.seat(self, name: Str) -> Seat { @find(name) else panic("there's no such team") }
 
-fn Ledger.grants(edit self, name: Str, units: Units) -> Bool {
-  @spend(@seat(name), units) is not none
+fn Ledger.draws(edit self, name: Str, units: Units) -> Sources? {
+  @spend(@seat(name), units, nothing_leased)
 }
+
+fn Ledger.grants(edit self, name: Str, units: Units) -> Bool { @draws(name, units) is not none }
 
 // What a team could borrow, and what keeps it from borrowing more.
 fn Ledger.outlook(self, name: Str) -> (Int, Limit) {
@@ -40,9 +42,9 @@ test "a team spends its own units, then its department's, then the company's" {
   product = department_plan("product", 150, [team_plan("search", 100)])
   var ledger = in_march(Plan { pool: 200, departments: [product] })
   expect ledger.outlook("search") == (100, :company_pool)
-  expect ledger.spend(ledger.seat("search"), 120) == Sources { own: 100, reserve: 20 }
-  expect ledger.spend(ledger.seat("search"), 81) is none
-  expect ledger.spend(ledger.seat("search"), 80) == Sources { reserve: 30, company: 50 }
+  expect ledger.draws("search", 120) == Sources { own: 100, reserve: 20 }
+  expect ledger.draws("search", 81) is none
+  expect ledger.draws("search", 80) == Sources { reserve: 30, company: 50 }
 }
 
 test "surplus is shared by the departments' weights, and then by their teams'" {
@@ -99,7 +101,7 @@ test "released units are offered in their department for three days, and then to
 test "a sibling borrows the oldest units first, so they never reach the company" {
   var ledger = only_mobile_is_idle()
   ledger.advance_to(4)
-  expect ledger.spend(ledger.seat("search"), 150) == Sources { released: 150 }
+  expect ledger.draws("search", 150) == Sources { released: 150 }
 
   ledger.advance_to(5)
   expect ledger.company.surplus == 0
@@ -111,7 +113,7 @@ test "a team that keeps an even pace releases nothing" {
   var ledger = in_march(early_release_plan())
   for day in 1..=31 {
     ledger.advance_to(day)
-    expect ledger.spend(ledger.seat("search"), 100) == Sources { own: 100 }
+    expect ledger.draws("search", 100) == Sources { own: 100 }
   }
 }
 
@@ -237,7 +239,7 @@ test "once every team has asked, what each is shown stays there for it, whoever 
   // Each team asks for more than it can have, unless that would hold no share.
   for name in names {
     too_many = ledger.outlook(name).0 + 1
-    if ledger.could_ever_grant(ledger.seat(name), too_many) {
+    if ledger.could_ever_grant(ledger.seat(name), too_many, nothing_leased) {
       expect not ledger.grants(name, too_many)
     } else {
       expect ledger.grants(name, 1) == (too_many > 1)
@@ -434,7 +436,7 @@ test "a ceiling can be lowered as far as what's spent or set aside" {
 }
 
 fn Ledger.lease(edit self, name: Str, units: Units) -> Grant {
-  from = @spend(@seat(name), units) else panic("the lease was refused")
+  from = @draws(name, units) else panic("the lease was refused")
   Grant { day: @company.day.number, from }
 }
 

@@ -3,7 +3,7 @@
 import ./drafts {
   department_name, Draft, Edits, FewDays, Overrun, Pick, Small, team_name, Terms, World,
 }
-import ./ledger { Leased, Ledger, Limit, Seat }
+import ./ledger { Leased, Ledger, Limit, nothing_leased, Seat }
 import ./plan { Conflict }
 import ./safeguards { no_refund, Refund, Span }
 import ./schedule { MonthDay }
@@ -660,19 +660,23 @@ test "nothing overflows in a month of the largest amounts" (world: World, steps:
     var saved = copy ledger, refund = no_refund
     match step {
       :ask(pick, units) => if draft.pick_team(pick) is some((d, t)) {
-        _ = ledger.spend(seat_of(ledger, d, t), min(units, most) * factor)
+        _ = ledger.spend(seat_of(ledger, d, t), min(units, most) * factor, nothing_leased)
       }
       :ask_for_all(pick) => if draft.pick_team(pick) is some((d, t)) {
         seat = seat_of(ledger, d, t)
-        from =
-          ledger.spend(seat, ledger.allowance(seat).total()) else panic("what's shown was refused")
+        from = ledger.spend(seat, ledger.allowance(seat).total(), nothing_leased)
+          else panic("what's shown was refused")
         if from.total() > 0 {
           leases.push((seat, Grant { day: ledger.company.day.number, from }))
         }
       }
       :ask_for_too_many(pick) => if draft.pick_team(pick) is some((d, t)) {
         seat = seat_of(ledger, d, t)
-        _ = ledger.spend(seat, min(ledger.allowance(seat).total() + 1, most * factor))
+        _ = ledger.spend(
+          seat,
+          min(ledger.allowance(seat).total() + 1, most * factor),
+          nothing_leased,
+        )
       }
       :settle(pick, cost) => if not leases.is_empty() {
         (seat, grant) = leases.remove(pick % leases.size)

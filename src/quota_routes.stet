@@ -8,7 +8,7 @@ import server/saved_state { Tx }
 import server/verbs { Verbs }
 import ./access { Admin }
 import ./lease { expiry_for, Lease }
-import ./ledger { Leased, Ledger }
+import ./ledger { Ledger, nothing_leased }
 import ./plan { Name, Units }
 import ./reports { CompanyReport, Outlook, SourcesView, TeamReport }
 import ./saving
@@ -127,8 +127,8 @@ fn decide(edit state: State, edit tx: Tx, team: Str, units: Amount, kind: Kind) 
   if kind is :lease { state.check_lease_limits(permit.team, tx.now) }
 
   // Most requests fit even if no lease comes back, so there's no need to add those up.
-  fits_anyway = ledger.could_ever_grant(seat, units)
-  leased = if fits_anyway { Leased {} } else { state.leased_at(ledger, seat, tx.now) }
+  fits_anyway = ledger.could_ever_grant(seat, units, nothing_leased)
+  leased = if fits_anyway { nothing_leased } else { state.leased_at(ledger, seat, tx.now) }
   sources = ledger.spend(seat, units, leased)
   state.save_ledger(today.year_month(), ledger)
 

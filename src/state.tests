@@ -2,6 +2,7 @@
 // would notice if a rule were weakened.
 import ./drafts
 import ./lease { expiry_for }
+import ./ledger { nothing_leased }
 import ./samples { department_plan, march_first, team_plan }
 import ./team { Grant, Sources }
 
@@ -85,7 +86,8 @@ test "no unit of the pool is made or lost" {
 
 fn spend_one(edit state: State, team: Str) {
   var ledger = state.ledger_on(march.first_day()) else panic("there's no ledger")
-  expect ledger.spend(ledger.find(team) else panic("there's no such team"), 1) is not none
+  expect ledger.spend(ledger.find(team) else panic("there's no such team"), 1, nothing_leased)
+    is not none
   state.save_ledger(march, ledger)
 }
 
@@ -196,7 +198,10 @@ test "a guarantee is only taken back by the administrator, before anything is sp
 
   for has_spent in [false, true] {
     var ledger = Ledger.open(plan, march_first)
-    if has_spent { _ = ledger.spend(Seat { department: 0, team: 0 }, 1) }
+    if has_spent {
+      _ = ledger.spend(Seat { department: 0, team: 0 }, 1, nothing_leased)
+    }
+
     before = steady_state(has_spent)
     expect breaks("protected", before, "app", state => state.save_ledger(march, ledger))
     expect is_allowed(before, "admin", state => save_with_plan(edit state, ledger, plan))
@@ -211,7 +216,8 @@ test "what a team has borrowed can't be charged to its protected units afterward
 
   // Search borrowed its last unit before its guarantee was raised.
   var honest = ledger_of(before, 1), rewritten = Ledger.open(raised, march_first)
-  expect honest.spend(search, 3101) is not none and rewritten.spend(search, 3101) is not none
+  expect honest.spend(search, 3101, nothing_leased) is not none
+    and rewritten.spend(search, 3101, nothing_leased) is not none
   before.save_ledger(march, honest.revised(raised))
   expect breaks("protected", before, "admin", state => state.save_ledger(march, rewritten))
 }
@@ -345,7 +351,7 @@ test "accounts that had already parted from their plan stop no other write" {
 fn with_april_open(has_spent: Bool) -> State {
   var state = steady_state(has_spent: false), ledger = april_ledger(state, 9)
   if has_spent {
-    expect ledger.spend(Seat { department: 0, team: 0 }, 1) is not none
+    expect ledger.spend(Seat { department: 0, team: 0 }, 1, nothing_leased) is not none
   }
 
   state.save_ledger(april, ledger)
@@ -383,7 +389,7 @@ test "a later month with spending keeps its date and its guarantees" {
 
   plan.departments[0].teams[1].guarantee -= 1
   var cut = Ledger.open(plan, MonthDay { number: 9, last: 30 })
-  expect cut.spend(Seat { department: 0, team: 0 }, 1) is not none
+  expect cut.spend(Seat { department: 0, team: 0 }, 1, nothing_leased) is not none
   expect breaks("protected", before, "admin", state => save_with_plan(edit state, cut, plan, april))
 }
 
@@ -392,7 +398,11 @@ const lease_key: LeaseKey = ("search", "job")
 
 fn add_lease(edit state: State, day: time.Day, units: plan.Units) {
   var ledger = ledger_of(state, day)
-  grant = Grant { day, from: ledger.spend(search_seat, units) else panic("the lease was refused") }
+  grant = Grant {
+    day,
+    from: ledger.spend(search_seat, units, nothing_leased) else panic("the lease was refused"),
+  }
+
   state.save_ledger(march, ledger)
   state.leases.put(lease_key, Lease {
     month: march,
@@ -535,7 +545,7 @@ test "an overrun is at most a tenth, and is charged as it's recorded" {
     expect breaks("usage", before, "app", day, state => {
       settle(edit state, day, 3610)
       var ledger = ledger_of(state, day)
-      expect ledger.spend(seat, 1) is not none
+      expect ledger.spend(seat, 1, nothing_leased) is not none
       state.save_ledger(march, ledger)
     })
   }
