@@ -1,6 +1,6 @@
 // One department's account for one month, along with those of its teams.
 import server/store
-import ./plan { Conflict, DepartmentPlan, Name, Plan, Release, Units, Weight }
+import ./plan { Conflict, DepartmentPlan, Name, Release, Units, Weight }
 import ./schedule { MonthDay, protection_cap, refilled }
 import ./sharing { Borrower }
 import ./team { Grant, Sources, Team }
@@ -32,27 +32,32 @@ pub type Department {
 pub Department is store.Row
 pub Department is Equal
 
-// Whether this department and its teams have the guarantees, ceilings and weights of the plan.
-spec fn Department.has_terms_of(self, plan: DepartmentPlan) -> Bool {
-  @guarantee == plan.guarantee
-    and @ceiling == plan.ceiling
-    and @weight == plan.weight
-    and every team in @teams { plan.teams.has(team.plan) }
-}
-
-pub spec fn Department.is_as_planned(self, plan: Plan) -> Bool {
-  any terms in plan.departments { terms.name == @name and @has_terms_of(terms) }
-}
-
-// Whether it has just the plan's terms, with its teams in any order.
-pub fn Department.mirrors(self, plan: DepartmentPlan) -> Bool {
+// Whether it has the plan's name, terms and teams, in any order, and no others.
+pub fn Department.has_exact_terms_of(self, plan: DepartmentPlan) -> Bool {
   @name == plan.name
     and (@guarantee, @ceiling, @weight) == (plan.guarantee, plan.ceiling, plan.weight)
     and @teams.size == plan.teams.size
     and @teams.all(team => plan.teams.has(team.plan))
 }
 
-pub spec fn Department.has_same_terms(self, earlier: Department) -> Bool {
+// The next three are for claims about what a step did to the terms.
+
+// Whether its guarantee, ceiling and weight are the plan's, and so are each of its teams'. The plan
+// may have more teams.
+spec fn Department.took_terms_from(self, plan: DepartmentPlan) -> Bool {
+  @guarantee == plan.guarantee
+    and @ceiling == plan.ceiling
+    and @weight == plan.weight
+    and every team in @teams { plan.teams.has(team.plan) }
+}
+
+// The same, from the one of these that has its name.
+pub spec fn Department.took_terms_from_one_of(self, plans: [DepartmentPlan]) -> Bool {
+  any plan in plans { plan.name == @name and @took_terms_from(plan) }
+}
+
+// Whether its own name and terms are still those of `earlier`. This says nothing of its teams.
+pub spec fn Department.kept_its_terms(self, earlier: Department) -> Bool {
   @name == earlier.name
     and @guarantee == earlier.guarantee
     and @ceiling == earlier.ceiling
@@ -64,7 +69,7 @@ pub spec fn Department.is_opening_of(self, plan: DepartmentPlan) -> Bool {
   is_whole = @used == 0 and @surplus == 0 and @protected + @reserve == plan.guarantee
   is_whole
     and @name == plan.name
-    and @has_terms_of(plan)
+    and @took_terms_from(plan)
     and @daily_releases.is_empty()
     and @teams.size == plan.teams.size
     and every at, team in plan.teams {
@@ -227,7 +232,7 @@ pub spec fn Department.follows_schedule_from(
   day: MonthDay,
 ) -> Bool {
   reserve_cap = schedule.scheduled_cap(earlier.unassigned(), release, day)
-  reserve_follows = @has_same_terms(earlier)
+  reserve_follows = @kept_its_terms(earlier)
     and @unassigned() == earlier.unassigned()
     and min(earlier.reserve, reserve_cap) <= @reserve <= earlier.reserve
 
@@ -350,7 +355,7 @@ pub spec fn Department.gave_nothing_away(self, earlier: Department) -> Bool {
 pub fn Department.revised(self, plan: DepartmentPlan) -> Department {
   claim if succeeds { result.used == @used and result.honors(self) }
   claim if succeeds { result.gave_nothing_away(self) }
-  claim if succeeds { result.name == @name and result.has_terms_of(plan) }
+  claim if succeeds { result.name == @name and result.took_terms_from(plan) }
 
   if plan.guarantee < @guarantee { fail Conflict { kind: :guarantee_cut, name: @name } }
 

@@ -50,7 +50,7 @@ spec fn Ledger.is_opening_of(self, plan: Plan, day: MonthDay) -> Bool {
 
 // Every guarantee is whole on the day that a ledger opens, however late in the month that is.
 pub fn Ledger.open(plan: Plan, day: MonthDay) -> Ledger {
-  claim result.is_opening_of(plan, day), result.mirrors(plan)
+  claim result.is_opening_of(plan, day), result.has_exact_terms_of(plan)
 
   surplus = plan.pool - plan.departments.sum(department => department.guarantee)
   Ledger {
@@ -194,7 +194,7 @@ spec fn Ledger.drew_on(self, earlier: Ledger, seat: Seat, drawn: Sources) -> Boo
     and @company.day == earlier.company.day
     and @company.pool == earlier.company.pool
     and @company.release == earlier.company.release
-    and after.has_same_terms(before)
+    and after.kept_its_terms(before)
     and @team(seat).plan == earlier.team(seat).plan
     and @team(seat).most_protected() == earlier.team(seat).most_protected()
 }
@@ -295,7 +295,7 @@ spec fn Ledger.differs_only_at(self, earlier: Ledger, seat: Seat) -> Bool {
   before = earlier.departments[seat.department]
   after = @departments[seat.department]
   @company == Company { ..earlier.company, surplus: @company.surplus }
-    and after.has_same_terms(before)
+    and after.kept_its_terms(before)
     and @team(seat).plan == earlier.team(seat).plan
     and @team(seat).most_protected() == earlier.team(seat).most_protected()
     and @departments.size == earlier.departments.size
@@ -485,20 +485,21 @@ fn Ledger.begin_next_day(edit self) {
   @company.surplus += expired
 }
 
-// Whether the accounts have just the plan's terms, in any order.
-pub fn Ledger.mirrors(self, plan: Plan) -> Bool {
+// Whether the accounts have just the plan's terms, in any order. The rule on every write checks
+// that for itself, by `safeguards.passes_plan_audit`.
+pub fn Ledger.has_exact_terms_of(self, plan: Plan) -> Bool {
   @company.pool == plan.pool
     and @company.release == plan.release
     and @departments.size == plan.departments.size
-    and @departments.all(row => plan.departments.any(it => row.mirrors(it)))
+    and @departments.all(row => plan.departments.any(it => row.has_exact_terms_of(it)))
 }
 
 // Returns the ledger under a new plan for the same month. Once anything has been spent, teams are
 // relying on their guarantees, so a plan can add to those but never take them back.
 pub fn Ledger.revised(self, plan: Plan) -> Ledger {
   spec used = @departments.sum(it => it.used)
-  claim if @mirrors(plan) { succeeds and result == self }
-  claim if used == 0 and not @mirrors(plan) {
+  claim if @has_exact_terms_of(plan) { succeeds and result == self }
+  claim if used == 0 and not @has_exact_terms_of(plan) {
     succeeds and result.is_opening_of(plan, @company.day)
   }
 
@@ -523,10 +524,10 @@ pub fn Ledger.revised(self, plan: Plan) -> Ledger {
   // The accounts are kept by the new plan's terms from now on.
   claim if succeeds { result.company.release == plan.release }
   claim if succeeds {
-    every department in result.departments { department.is_as_planned(plan) }
+    every department in result.departments { department.took_terms_from_one_of(plan.departments) }
   }
 
-  if @mirrors(plan) { return self }
+  if @has_exact_terms_of(plan) { return self }
   if @used() == 0 { return Ledger.open(plan, @company.day) }
   if plan.release != @company.release { fail Conflict { kind: :schedule_changed } }
 
@@ -534,7 +535,7 @@ pub fn Ledger.revised(self, plan: Plan) -> Ledger {
   for at, department in @departments {
     invariant kept.size == at and every done in 0..at { kept[done].honors(@departments[done]) }
     invariant every done in 0..at { kept[done].gave_nothing_away(@departments[done]) }
-    invariant every done in kept { done.is_as_planned(plan) }
+    invariant every done in kept { done.took_terms_from_one_of(plan.departments) }
     invariant kept.sum(it => it.used) == @departments[..at].sum(it => it.used)
 
     department_plan = plan.departments.first_where(it => it.name == department.name)
@@ -547,7 +548,7 @@ pub fn Ledger.revised(self, plan: Plan) -> Ledger {
   opened = added.map(it => Department.open(it))
   prove every it in added { plan.departments.has(it) }
   prove every at in 0..added.size { opened[at].is_opening_of(added[at]) }
-  prove every it in opened { it.is_as_planned(plan) }
+  prove every it in opened { it.took_terms_from_one_of(plan.departments) }
   prove opened.sum(it => it.used) == 0
   departments = kept + opened
   surplus = plan.pool - departments.sum(department => department.allotted())

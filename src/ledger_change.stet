@@ -109,7 +109,7 @@ fn LedgerChange.all_rows(
 // Whether each month from `first` on that followed its plan still does. Accounts that are older
 // than this rule may not, and their teams can still spend.
 fn keeps_plans_applied(before: State, after: State, first: YearMonth) -> Bool {
-  has_same_terms = after.plans.all_changes(before.plans, (_, _, _) => false)
+  no_terms_changed = after.plans.all_changes(before.plans, (_, _, _) => false)
     and after.companies.all_changes(before.companies, (_, was, now) => {
       was?.pool == now?.pool and was?.release == now?.release
     })
@@ -117,15 +117,14 @@ fn keeps_plans_applied(before: State, after: State, first: YearMonth) -> Bool {
       was.map(row => safeguards.terms_of(row)) == now.map(row => safeguards.terms_of(row))
     })
 
-  has_same_terms or after.companies.all()
-    .from(first)
-    .keys()
-    .all(month => { after.follows_plan(month) or not before.follows_plan(month) })
+  no_terms_changed or after.companies.all().from(first).keys().all(month => {
+    after.month_passes_plan_audit(month) or not before.month_passes_plan_audit(month)
+  })
 }
 
 // A month with no rows opens with whichever plan is in force.
-fn State.follows_plan(self, month: YearMonth) -> Bool {
+fn State.month_passes_plan_audit(self, month: YearMonth) -> Bool {
   company = @companies.get(month) else return true
   plan = @plan_for(month) else return false
-  safeguards.follows_plan(company, @departments.all().under(month).values(), plan)
+  safeguards.passes_plan_audit(company, @departments.all().under(month).values(), plan)
 }

@@ -623,7 +623,7 @@ fn run_both(world: World, days: MonthLength, opens_late: OpeningDay?, steps: [St
     }
 
     expect_agreement(ledger, model)
-    expect ledger.mirrors(model.draft.plan())
+    expect ledger.has_exact_terms_of(model.draft.plan())
     for draft in [model.draft, model.draft.edited([:reorder])] {
       expect ledger.revised(draft.plan()) == ledger
     }

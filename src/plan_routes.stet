@@ -34,7 +34,9 @@ fn set_plan(admin: Admin, request: Request, month: YearMonth, plan: Plan) -> Res
     if month == month_of(tx.now) {
       today = time.date(tx.now)
       match state.ledger_on(today) {
-        some(current) => if not current.mirrors(plan) {
+        // `revised` would leave these accounts as they are, but they mustn't be saved either. That
+        // would save today's releases, which then couldn't be undone if the clock is wrong.
+        some(current) => if not current.has_exact_terms_of(plan) {
           revised = current.revised(plan) catch conflict { return refusal(conflict) }
           state.save_ledger(month, revised)
         }

@@ -178,7 +178,7 @@ pub fn terms_of(row: Department) -> Terms {
 
 // Whether a month's rows have all of the plan's terms and no others. Their order may differ, since
 // rows keep their places once something has been spent.
-pub fn follows_plan(company: Company, rows: [Department], plan: Plan) -> Bool {
+pub fn passes_plan_audit(company: Company, rows: [Department], plan: Plan) -> Bool {
   planned = plan.departments.map(it => {
     teams = it.teams.sorted_by(team => team.name[..])
     Terms { name: it.name, guarantee: it.guarantee, ceiling: it.ceiling, weight: it.weight, teams }

@@ -226,7 +226,7 @@ fn State.replan_later_month(edit self, month: YearMonth) {
 
   ledger = @last_saved_ledger(month) else panic("the month has no accounts")
   match @plan_for(month) {
-    some(plan) if ledger.mirrors(plan) => {}
+    some(plan) if ledger.has_exact_terms_of(plan) => {}
     _ if ledger.used() == 0 => @remove_ledger(month)
     some(plan) => @save_ledger(month, ledger.revised(plan))
     none => fail Conflict { kind: :guarantee_cut, name: ledger.departments.first()?.name }

@@ -327,7 +327,7 @@ test "a month's accounts follow the plan that's shown for it" {
   }
 
   ledger = Ledger.open(plan, march_first)
-  expect not small_ledger().mirrors(plan) and not ledger.mirrors(small_plan())
+  expect not small_ledger().has_exact_terms_of(plan) and not ledger.has_exact_terms_of(small_plan())
 
   save_with_plan(edit before, small_ledger(), small_plan())
   expect is_allowed(before, "admin", state => save_with_plan(edit state, ledger, plan))
