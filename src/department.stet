@@ -107,6 +107,11 @@ pub fn Department.spare(self) -> Units { @surplus + @reserve }
 // How much more the department could borrow under its ceiling.
 pub fn Department.room(self) -> Units { @ceiling - @allotted() }
 
+// The most that the schedule leaves protected of the guarantee that the plan gives to no one team.
+fn Department.reserve_cap(self, release: Release, day: MonthDay) -> Units {
+  protection_cap(@guarantee - @teams.sum(team => team.plan.guarantee), release, day)
+}
+
 // A department only has room for what could be used by those of its teams that hold a share against
 // the one that's asking.
 pub fn Department.as_borrower(self, asker: Team) -> Borrower {
@@ -191,12 +196,11 @@ pub fn Department.settle(
   require @teams[at].can_settle(grant, paid)
 
   (drawn, is_todays) = (grant.from, grant.day == today.number)
-  unassigned = @guarantee - @teams.sum(team => team.plan.guarantee)
   reserve_back = drawn.reserve - paid.reserve
   reserve = if is_todays {
     @reserve + reserve_back
   } else {
-    refilled(@reserve, reserve_back, protection_cap(unassigned, release, today))
+    refilled(@reserve, reserve_back, @reserve_cap(release, today))
   }
 
   released_back = drawn.released - paid.released
@@ -218,7 +222,8 @@ pub fn Department.settle(
   expired + drawn.company - paid.company
 }
 
-// The part of the guarantee that the plan gives to no one team.
+// The part of the guarantee that the plan gives to no one team. Claims use this to check
+// `reserve_cap`, so the two share no code.
 pub spec fn Department.unassigned(self) -> Units {
   max(@guarantee - @teams.sum(team => team.plan.guarantee), 0)
 }
@@ -313,8 +318,7 @@ pub fn Department.begin_day(edit self, release: Release, day: MonthDay) -> Units
   claim @follows_schedule_from(old self, release, day), @is_up_to_date(release, day)
   claim @kept_its_offers(old self, release), @has_borrowed_nothing_today()
 
-  unassigned = @guarantee - @teams.sum(team => team.plan.guarantee)
-  from_reserve = max(@reserve - protection_cap(unassigned, release, day), 0)
+  from_reserve = max(@reserve - @reserve_cap(release, day), 0)
   var from_teams = 0
   for edit team in @teams { from_teams += team.begin_day(release, day) }
 
