@@ -13,6 +13,7 @@ import ./lease_routes
 import ./plan_routes
 import ./privacy
 import ./quota_routes
+import ./report_routes
 import ./saving { WriteFailures }
 import ./state { database }
 
@@ -20,6 +21,7 @@ fn add_routes(edit router: http.Router<Text>) {
   plan_routes.add_routes(edit router)
   key_routes.add_routes(edit router)
   quota_routes.add_routes(edit router)
+  report_routes.add_routes(edit router)
   lease_routes.add_routes(edit router)
   router.health("/healthz", saving.is_working)
 }

@@ -5,7 +5,7 @@ import server/http { SignedIn }
 import ./access
 import ./lease_routes { LeaseList }
 import ./ledger { Ledger, Seat }
-import ./quota_routes { Period }
+import ./report_routes { Period }
 import ./reports { TeamReport }
 import ./state { State }
 
@@ -15,7 +15,7 @@ type Outcome = shown(TeamReport) | listed(LeaseList) | refused(error.Error)
 fn outcome_of(state: State, caller: SignedIn<Text>, team: Str, page: Page, now: Moment) -> Outcome {
   match page {
     :account(period) => :shown(
-      quota_routes.team_page(state, caller, team, period, now) catch refusal {
+      report_routes.team_page(state, caller, team, period, now) catch refusal {
         return :refused(refusal)
       }
     )

@@ -1,16 +1,16 @@
-// The routes for spending and leasing units, and for seeing how they were spent.
+// The routes for spending and leasing units.
 import codec
 import error
 import json { Json }
-import time { Date, Timestamp, YearMonth }
+import time { Timestamp, YearMonth }
 import server/http { Request, Response, SignedIn }
 import server/saved_state { Tx }
 import server/verbs { Verbs }
-import ./access { Admin }
+import ./access
 import ./lease { expiry_for, Lease }
 import ./ledger { Ledger, nothing_leased }
 import ./plan { Name, Units }
-import ./reports { CompanyReport, Outlook, SourcesView, TeamReport }
+import ./reports { Outlook, SourcesView }
 import ./saving
 import ./state { database, has_same_ledgers, month_of, State }
 import ./team { Grant }
@@ -18,8 +18,6 @@ import ./team { Grant }
 pub fn add_routes(edit router: http.Router<Text>) {
   router.write("POST /teams/:team/spend", spend)
   router.write("POST /teams/:team/leases", lease_units)
-  router.read("GET /teams/:team", show_team)
-  router.read("GET /company", show_company)
 }
 
 type Amount = Units where it >= 1, "must be at least 1"
@@ -150,44 +148,4 @@ fn decide(edit state: State, edit tx: Tx, team: Str, units: Amount, kind: Kind) 
   }
 
   decision
-}
-
-pub data Period is http.Query { month: YearMonth? }
-
-// The date that a report describes: today, or the last day of an earlier month.
-fn Period.date(self, today: Date) -> Date {
-  month = @month else return today
-  if month > today.year_month() { fail error.not_found() }
-  if month == today.year_month() { today } else { month.last_day() }
-}
-
-fn show_team(caller: SignedIn<Text>, request: Request, team: Name, period: Period) -> TeamReport {
-  now = Clock.now()
-  database.read(request, state => team_page(state, caller, team, period, now))
-}
-
-// privacy.stet proves what this gives away, so put any new logic here and not in the handler.
-pub fn team_page(
-  state: State,
-  caller: SignedIn<Text>,
-  team: Str,
-  period: Period,
-  now: Moment,
-) -> TeamReport {
-  claim if succeeds { result.team.name == team }
-
-  permit = access.view_permit(state, caller, team)
-  today = time.date(now)
-  date = period.date(today)
-  ledger = error.found(state.ledger_on(date))
-  seat = error.found(ledger.find(permit.team))
-  leased = state.open_leases(permit.team, now).sum(((_, lease)) => lease.units())
-  reports.team_report(ledger, seat, date.year_month(), is_over: date < today, leased)
-}
-
-fn show_company(_: Admin, request: Request, period: Period) -> CompanyReport {
-  date = period.date(time.date(Clock.now()))
-  database.read(request, state => {
-    reports.company_report(error.found(state.ledger_on(date)), date.year_month())
-  })
 }
