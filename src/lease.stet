@@ -1,4 +1,5 @@
 // A lease is a grant for a job's estimate. Until it expires, it can be settled for the real cost.
+import error
 import time { Date, YearMonth }
 import ./plan { Units }
 import ./team { Grant, Sources }
@@ -40,17 +41,23 @@ pub fn Lease.forgotten_at(self) -> Moment { @expires_at + 24h }
 
 pub fn Lease.is_forgotten(self, now: Moment) -> Bool { now >= @forgotten_at() }
 
-// Why a lease can't be settled.
-pub table Refusal | code: Str         | message: Str {
-  already_settled | "already_settled" | "That lease was settled for another cost."
-  lease_expired   | "lease_expired"   | "That lease has expired, and stays charged in full."
-  month_not_begun | "month_not_begun" | "That lease was granted while the clock was in a later month."
-  over_lease      | "over_lease"      | "The cost is more than a tenth above the lease."
-  no_room         | "over_lease"      | "The overrun doesn't fit under a ceiling, or in what's left to borrow."
+// Every 409 that a lease gets. The first three are for a request to lease, and the rest are for one
+// to settle.
+pub table Refusal | code: error.Sentence | message: error.Sentence {
+  too_many_open   | "too_many_leases"    | "The team has too many open leases."
+  too_many_kept   | "too_many_leases"    | "The team has too many recent leases."
+  lease_closed    | "lease_closed"       | "That lease is closed. Use a new key for a new run."
+  already_settled | "already_settled"    | "That lease was settled for another cost."
+  lease_expired   | "lease_expired"      | "That lease has expired, and stays charged in full."
+  month_not_begun | "month_not_begun"    | "That lease was granted while the clock was in a later month."
+  over_lease      | "over_lease"         | "The cost is more than a tenth above the lease."
+  no_room         | "over_lease"         | "The overrun doesn't fit under a ceiling, or in what's left to borrow."
 }
 
+pub fn Refusal.as_error(self) -> error.Error { error.conflict(@message, code: @code) }
+
 // Settling again for the same cost isn't refused, even after the lease would have expired.
-pub fn Lease.refusal(self, cost: Units, now: Moment) -> Refusal? {
+pub fn Lease.refusal_to_settle(self, cost: Units, now: Moment) -> Refusal? {
   if @paid is some(paid) {
     return if paid.total() == cost { none } else { :already_settled }
   }

@@ -41,7 +41,6 @@ pub fn lease_list(state: State, caller: SignedIn<Text>, team: Str, now: Moment) 
 
 data Cost is Json { units: Units }
 data Settlement is Json { units: Int, returned: Int, overrun: Int?, from: SourcesView }
-data RefusalView is Json { error: Text, message: Text }
 
 // The lease itself remembers its answer, for all of the team's applications. So this is a `change`,
 // which ignores an idempotency key.
@@ -49,12 +48,7 @@ fn settle(caller: SignedIn<Text>, team: Name, id: Str, cost: Cost) -> Response {
   settlement = saving.change(caller, (state, tx) => {
     tx.allow_when_full()  // Otherwise the lease could expire, and be charged in full.
     settle_lease(edit state, tx, team, id, cost.units)
-  }) catch Refusal(refusal) {
-    return http.json(409, json.encode(RefusalView {
-      error: refusal.code,
-      message: refusal.message,
-    }))
-  }
+  })
 
   http.json_of(200, settlement)
 }
@@ -96,13 +90,13 @@ fn settle_lease(edit state: State, tx: Tx, team: Str, id: Str, cost: Units) -> S
   key: LeaseKey = (permit.team, id)
   lease = error.found(state.leases.get(key))
   if lease.is_forgotten(tx.now) { fail error.not_found() }
-  if lease.refusal(cost, tx.now) is some(refusal) { fail refusal }
+  if lease.refusal_to_settle(cost, tx.now) is some(refusal) { fail refusal.as_error() }
   if lease.paid is some(paid) { return settlement_of(lease, paid) }
 
   today = time.date(tx.now)
   var ledger = state.ledger_on(today) else panic("an open lease's month has no accounts")
   seat = ledger.find(permit.team) else panic("an open lease's team has no account")
-  if cost > ledger.most_payable(seat, lease.grant) { fail Refusal.no_room }
+  if cost > ledger.most_payable(seat, lease.grant) { fail Refusal.no_room.as_error() }
 
   paid = ledger.settle(seat, lease.grant, cost)
   state.save_ledger(today.year_month(), ledger)

@@ -7,7 +7,7 @@ import server/http { Request, Response, SignedIn }
 import server/saved_state { Tx }
 import server/verbs { Verbs }
 import ./access
-import ./lease { expiry_for, Lease }
+import ./lease { expiry_for, Lease, Refusal }
 import ./ledger { Ledger, nothing_leased }
 import ./plan { Name, Units }
 import ./reports { Outlook, SourcesView }
@@ -48,12 +48,7 @@ fn lease_units(caller: SignedIn<Text>, request: Request, team: Name, wanted: Wan
   answer = json.parse(response.bytes() else panic("a decision has no body"))
   if answer.at("id").opt_text() is some(id) {
     is_closed = database.state().leases.get((team, id))?.is_closed(Clock.now()) else true
-    if is_closed {
-      fail error.conflict(
-        "That lease is closed. Use a new key for a new run.",
-        code: "lease_closed",
-      )
-    }
+    if is_closed { fail Refusal.lease_closed.as_error() }
   }
 
   response

@@ -7,7 +7,7 @@ import server/saved_state { Tx }
 import server/store
 import ./access
 import ./department { Department }
-import ./lease { end_of_month, Lease, max_kept_leases, max_open_leases }
+import ./lease { end_of_month, Lease, max_kept_leases, max_open_leases, Refusal }
 import ./ledger { Company, Leased, Ledger, Seat }
 import ./plan { Conflict, Name, Plan, Release }
 import ./safeguards { no_refund, Refund, Span }
@@ -164,13 +164,9 @@ pub fn State.leased_at(self, ledger: Ledger, seat: Seat, now: Moment) -> Leased 
 
 // Fails unless the team may have another lease. Only tests pass `max_kept`.
 pub fn State.check_lease_limits(self, team: Str, now: Moment, max_kept: Size = max_kept_leases) {
-  if @count_open_leases(team, now) >= max_open_leases {
-    fail error.conflict("The team has too many open leases.", code: "too_many_leases")
-  }
+  if @count_open_leases(team, now) >= max_open_leases { fail Refusal.too_many_open.as_error() }
 
-  if @leases.count_under(team) >= max_kept {
-    fail error.conflict("The team has too many recent leases.", code: "too_many_leases")
-  }
+  if @leases.count_under(team) >= max_kept { fail Refusal.too_many_kept.as_error() }
 }
 
 // Whether the plans, the keys and every other month's accounts are as they were in `earlier`.
