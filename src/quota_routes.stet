@@ -75,20 +75,16 @@ fn try_to_grant(
   units: Amount,
   kind: Kind,
 ) -> Response? {
-  saving.write(request, caller, (state, tx) => {
+  saving.try_write(request, caller, (state, tx) => {
     before = copy state
     decision = decide(edit state, edit tx, team, units, kind)
     if not decision.granted {
-      tx.rollback()
-
-      // A request may only write again after a rejection. The client never sees this one.
-      if not has_same_ledgers(before, state) { fail error.new(402) }
+      if not has_same_ledgers(before, state) { return none }
+      tx.rollback()  // This leaves the idempotency key unused.
     }
 
     http.json_of(200, decision)
-  }) catch error.Error { status: 402, .. } {
-    return none
-  }
+  })
 }
 
 // Saves a refusal's changes. If the units can be granted, it saves nothing and returns none.

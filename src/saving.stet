@@ -23,6 +23,24 @@ pub inline fn write(request: Request, by: any Author, edits: Edit<State, Respons
   database.write(request, by, edits) catch failure { fail noted(failure) }
 }
 
+// Like `write`, but `edits` may back out by returning none. Then nothing is saved, the idempotency
+// key stays unused, and the request may write again. The store only allows that after a rollback
+// and a rejection, so this makes one up, with a status that no route uses. No client sees it.
+pub inline fn try_write(
+  request: Request,
+  by: any Author,
+  edits: Edit<State, Response?>,
+) -> Response? {
+  write(request, by, (state, tx) => {
+    if edits(edit state, edit tx) is some(response) { return response }
+
+    tx.rollback()
+    fail error.new(402)
+  }) catch error.Error { status: 402, .. } {
+    return none
+  }
+}
+
 pub inline fn change<T: Copy + Owned, E: Copy + Owned>(
   by: any Author,
   edits: Edit<State, T, E>,
