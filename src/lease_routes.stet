@@ -1,26 +1,65 @@
-// The routes for leases that have been granted. quota_routes.stet grants them, as it does spends.
+// The routes that grant, list and settle leases, and the job that forgets them.
+import codec
 import error
 import json { Json }
-import time
+import time { Timestamp }
 import server/http { Request, Response, SignedIn }
 import server/jobs
 import server/saved_state { Tx }
 import server/verbs { Verbs }
 import ./access
-import ./lease { Lease, Refusal }
+import ./granting { Amount, Decision, Wanted }
+import ./lease { expiry_for, Lease, Refusal }
+import ./ledger { Ledger }
 import ./plan { Name, Units }
 import ./reports { LeaseView, SourcesView }
 import ./saving
 import ./state { database, LeaseKey, month_of, State }
 import ./team { Sources }
-import ./ledger { Ledger }
 
 pub fn add_routes(edit router: http.Router<Text>) {
+  router.write("POST /teams/:team/leases", lease_units)
   router.read("GET /teams/:team/leases", list_leases)
   router.write("POST /teams/:team/leases/:id/settle", settle)
   router.background(
     () => jobs.when_due(database, state => state.leases.times(it => it.forgotten), forget)
   )
+}
+
+fn lease_units(caller: SignedIn<Text>, request: Request, team: Name, wanted: Wanted) -> Response {
+  response = granting.answer(request, caller, (state, tx) => {
+    decide_lease(edit state, edit tx, team, wanted.units)
+  })
+
+  // The store repeats a grant for as long as its key lasts, whatever has become of the lease.
+  if granting.lease_id_in(response) is some(id) {
+    is_closed = database.state().leases.get((team, id))?.is_closed(Clock.now()) else true
+    if is_closed { fail Refusal.lease_closed.as_error() }
+  }
+
+  response
+}
+
+fn decide_lease(edit state: State, edit tx: Tx, team: Str, units: Amount) -> Decision {
+  claim if succeeds {
+    (old state).keys.row(tx.user_id) is some(key) and key.team == team and key.role is :app
+  }
+
+  claim state.differs_only_in(old state, month_of(tx.now))
+  claim before Ledger.spend(ledger, seat, charged, _) {
+    ledger.has(seat) and ledger.team(seat).plan.name == team and charged == units
+  }
+
+  var (ledger, seat) = granting.find_account(state, tx, team)
+  state.check_lease_limits(team, tx.now)
+
+  (decision, granted) = granting.decide(edit state, edit ledger, seat, units, tx.now)
+  grant = granted else return decision
+
+  (id, expires_at) = (codec.hex(Random.bytes(16)), expiry_for(tx.now))
+  lease = Lease { month: decision.month, grant, expires_at, order: tx.new_id() }
+  state.leases.insert((team, id), lease)
+  Decision { ..decision, id, expires_at: Timestamp.of(expires_at) }
 }
 
 pub data LeaseList is Json { leases: List<LeaseView> }

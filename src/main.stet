@@ -12,17 +12,17 @@ import ./key_routes
 import ./lease_routes
 import ./plan_routes
 import ./privacy
-import ./quota_routes
 import ./report_routes
 import ./saving { WriteFailures }
+import ./spend_routes
 import ./state { database }
 
 fn add_routes(edit router: http.Router<Text>) {
   plan_routes.add_routes(edit router)
   key_routes.add_routes(edit router)
-  quota_routes.add_routes(edit router)
-  report_routes.add_routes(edit router)
+  spend_routes.add_routes(edit router)
   lease_routes.add_routes(edit router)
+  report_routes.add_routes(edit router)
   router.health("/healthz", saving.is_working)
 }
 
