@@ -74,7 +74,8 @@ pub fn lease_list(state: State, caller: SignedIn<Text>, team: Str, now: Moment) 
   permit = access.view_permit(state, caller, team)
   if state.ledger_on(time.date(now))?.find(permit.team) is none { fail error.not_found() }
 
-  oldest_first = state.open_leases(permit.team, now).sorted_by(((_, lease)) => lease.order[..])
+  oldest_first =
+    state.open_leases(permit.team, now).to_list().sorted_by(((_, lease)) => lease.order[..])
   LeaseList { leases: oldest_first.map((((_, id), lease)) => reports.lease_view(id, lease)) }
 }
 

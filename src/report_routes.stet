@@ -42,7 +42,7 @@ pub fn team_page(
   date = period.date(today)
   ledger = error.found(state.ledger_on(date))
   seat = error.found(ledger.find(permit.team))
-  leased = state.open_leases(permit.team, now).sum(((_, lease)) => lease.units())
+  leased = state.open_leases(permit.team, now).to_list().sum(((_, lease)) => lease.units())
   reports.team_report(ledger, seat, date.year_month(), is_over: date < today, leased)
 }
 

@@ -603,7 +603,7 @@ test "the totals of open leases are right at any moment" (
 
   for now in moments {
     totals = ["search", "mobile"].map(team => {
-      state.open_leases(team, now).sum(((_, lease)) => lease.units())
+      state.open_leases(team, now).to_list().sum(((_, lease)) => lease.units())
     })
 
     expect state.leased_at(small_ledger(), search_seat, now)
