@@ -5,10 +5,8 @@ import time { YearMonth }
 import server/http { Request, Response }
 import server/verbs { Verbs }
 import ./access { Admin }
-import ./ledger { Ledger }
 import ./plan { Conflict, Plan }
 import ./saving
-import ./schedule { MonthDay }
 import ./state { database, month_of }
 
 pub fn add_routes(edit router: http.Router<Text>) {
@@ -32,16 +30,7 @@ fn set_plan(admin: Admin, request: Request, month: YearMonth, plan: Plan) -> Res
     }
 
     if month == month_of(tx.now) {
-      today = time.date(tx.now)
-      match state.ledger_on(today) {
-        // `revised` would leave these accounts as they are, but they mustn't be saved either. That
-        // would save today's releases, which then couldn't be undone if the clock is wrong.
-        some(current) => if not current.has_exact_terms_of(plan) {
-          revised = current.revised(plan) catch conflict { return refusal(conflict) }
-          state.save_ledger(month, revised)
-        }
-        none => state.save_ledger(month, Ledger.open(plan, MonthDay.of(today)))
-      }
+      state.replan_this_month(plan, time.date(tx.now)) catch conflict { return refusal(conflict) }
     }
 
     state.plans.put(month, plan)

@@ -1,5 +1,5 @@
 // The stored data, and the rules that every change to it has to pass.
-part ledger_change, open_leases
+part ledger_change, open_leases, replanning
 
 import error
 import time { Date, YearMonth }
@@ -111,50 +111,6 @@ pub fn State.save_ledger(edit self, month: YearMonth, ledger: Ledger) {
   for key in @departments.all().under(month).from((month, ledger.departments.size)).keys() {
     @departments.remove(key)
   }
-}
-
-// The same, but the accounts of any month after this one may have changed.
-pub spec fn State.differs_only_after(self, earlier: State, month: YearMonth) -> Bool {
-  identical(@plans, earlier.plans)
-    and identical(@keys, earlier.keys)
-    and (every key: YearMonth {
-      key > month or identical(@companies.row(key), earlier.companies.row(key))
-    })
-    and every key: (YearMonth, Int) {
-      key.0 > month or identical(@departments.row(key), earlier.departments.row(key))
-    }
-}
-
-// A later month has accounts if the clock was once ahead. This puts those that the plan for `first`
-// covers under that plan. It may fail partway, so the change then has to be discarded.
-pub fn State.replan_later_months(edit self, first: YearMonth, this_month: YearMonth) {
-  claim @differs_only_after(old self, this_month)
-
-  next_planned = @plans.all().after(first).limit(1).keys().first()
-  for month in @companies.all().from(first).keys() {
-    if next_planned is some(end) and month >= end { break }
-    if month > this_month { @replan_later_month(month) }
-  }
-}
-
-fn State.replan_later_month(edit self, month: YearMonth) {
-  claim @differs_only_in(old self, month)
-
-  ledger = @last_saved_ledger(month) else panic("the month has no accounts")
-  match @plan_for(month) {
-    some(plan) if ledger.has_exact_terms_of(plan) => {}
-    _ if ledger.used() == 0 => @remove_ledger(month)
-    some(plan) => @save_ledger(month, ledger.revised(plan))
-    none => fail Conflict { kind: :guarantee_cut, name: ledger.departments.first()?.name }
-  }
-}
-
-// The month then starts afresh from its first day, if it has a plan.
-fn State.remove_ledger(edit self, month: YearMonth) {
-  claim @differs_only_in(old self, month)
-
-  @companies.remove(month)
-  _ = @departments.remove_range(:under(month))
 }
 
 pub State is saved_state.Stored {
