@@ -1,6 +1,9 @@
-// What one write may do to a month's stored rows. `State.rules` applies these to every write,
-// so they share no code with the ledger's own steps, apart from the schedule, which is proved.
+// What one write may do to a row. These judge plain values, and write_rules.stet gives them the
+// rows from the tables. They check the ledger, so they share no code with its steps, apart from the
+// schedule, which is proved.
+import time
 import ./department { Department }
+import ./lease { Lease }
 import ./ledger { Company }
 import ./plan { Plan, Release, TeamPlan, Units }
 import ./schedule { MonthDay, protection_cap }
@@ -49,6 +52,46 @@ pub fn Refund.total(self) -> Int { @own + @released + @reserve + @company }
 
 fn Refund.within(self, row: Department) -> Refund {
   if row.teams.any(team => team.plan.name == @team) { self } else { no_refund }
+}
+
+// Whether a lease is only taken or settled by its team, and only removed once it's forgotten.
+pub fn may_change_lease(
+  is_its_team: Bool,
+  old_lease: Lease?,
+  new_lease: Lease?,
+  now: Moment,
+) -> Bool {
+  lease = new_lease else return old_lease is some(was) and now >= was.expires_at + 24h
+  if not is_its_team or lease.month != time.date(now).year_month() { return false }
+
+  was = old_lease else return lease.paid is none
+  was == Lease { ..lease, paid: none }
+    and now < was.expires_at
+    and lease.charged() * 10 <= was.units() * 11
+}
+
+// Whether usage only grows for the `spender`, apart from what a settlement changes. A team that has
+// spent anything keeps its place in its department's row.
+pub fn charges_only(
+  spender: Text?,
+  refund: Refund,
+  old_row: Department?,
+  new_row: Department?,
+) -> Bool {
+  old_teams = old_row?.teams else []
+  new_teams = new_row?.teams else []
+  for at in 0..max(old_teams.size, new_teams.size) {
+    charge = (new_teams.get(at)?.used() else 0) - (old_teams.get(at)?.used() else 0)
+    is_fair = if new_teams.get(at) is some(team) and team.plan.name == refund.team {
+      charge == -refund.total()
+    } else {
+      charge == 0 or (charge > 0 and spender == new_teams[at].plan.name)
+    }
+
+    if not is_fair { return false }
+  }
+
+  true
 }
 
 fn unassigned(row: Department) -> Units {
