@@ -104,8 +104,8 @@ pub fn State.save_ledger(edit self, month: YearMonth, ledger: Ledger) {
 
   @companies.put(month, ledger.company)
   for at, department in ledger.departments {
-    is_unchanged = @departments.read((month, at), saved => saved == department) == true
-    if not is_unchanged { @departments.put((month, at), department) }
+    is_saved = @departments.read((month, at), saved => saved == department) == true
+    if not is_saved { @departments.put((month, at), department) }
   }
 
   for key in @departments.all().under(month).from((month, ledger.departments.size)).keys() {

@@ -2,15 +2,36 @@
 // Apart from a month's first write and the administrator's, it reads only the rows that changed.
 part of state
 
-// `before` has to be a copy from earlier in the same change.
+// A table only shows its changes through `all_changes`, which asks whether all of them pass a test.
+// To visit every one, this passes them all. Here and below, `before` has to be a copy from earlier
+// in the same write.
+inline fn for_each_change<K: store.SavedKey, V: Copy + Owned + Equal, In: store.Place<V>, By: store.Indexes<K, V>>(
+  before: store.Table<K, V, In, By>,
+  after: store.Table<K, V, In, By>,
+  visit: fn(K, V?, V?),
+) {
+  _ = after.all_changes(before, (key, old_row, new_row) => {
+    visit(key, old_row, new_row)
+    true
+  })
+}
+
+// All the changes can only pass a test that always fails if there are none.
+inline fn is_unchanged<K: store.SavedKey, V: Copy + Owned + Equal, In: store.Place<V>, By: store.Indexes<K, V>>(
+  before: store.Table<K, V, In, By>,
+  after: store.Table<K, V, In, By>,
+) -> Bool {
+  after.all_changes(before, (_, _, _) => false)
+}
+
 pub fn has_same_ledgers(before: State, after: State) -> Bool {
-  after.companies.all_changes(before.companies, (_, _, _) => false)
-    and after.departments.all_changes(before.departments, (_, _, _) => false)
+  is_unchanged(before.companies, after.companies)
+    and is_unchanged(before.departments, after.departments)
 }
 
 // Whether the plans, and the terms in every month's rows, are as they were.
 fn has_unchanged_terms(before: State, after: State) -> Bool {
-  after.plans.all_changes(before.plans, (_, _, _) => false)
+  is_unchanged(before.plans, after.plans)
     and after.companies.all_changes(before.companies, (_, was, now) => {
       was?.pool == now?.pool and was?.release == now?.release
     })
@@ -21,14 +42,9 @@ fn has_unchanged_terms(before: State, after: State) -> Bool {
 
 fn changed_months(before: State, after: State) -> Set<YearMonth> {
   var months = Set<YearMonth>()
-  _ = after.companies.all_changes(before.companies, (month, _, _) => {
+  for_each_change(before.companies, after.companies, (month, _, _) => { months.add(month) })
+  for_each_change(before.departments, after.departments, ((month, _), _, _) => {
     months.add(month)
-    true
-  })
-
-  _ = after.departments.all_changes(before.departments, ((month, _), _, _) => {
-    months.add(month)
-    true
   })
 
   months
@@ -37,12 +53,10 @@ fn changed_months(before: State, after: State) -> Set<YearMonth> {
 // What's returned by the lease that a write settles. The rules on usage only allow for one.
 fn refund_made(before: State, after: State) -> Refund {
   var refund = no_refund
-  _ = after.leases.all_changes(before.leases, ((team, _), _, new_lease) => {
+  for_each_change(before.leases, after.leases, ((team, _), _, new_lease) => {
     if new_lease is some(lease) and lease.paid is some(paid) {
       refund = Refund.of(team, lease.grant.from, paid)
     }
-
-    true
   })
 
   refund
@@ -51,9 +65,8 @@ fn refund_made(before: State, after: State) -> Refund {
 // How much the leases that a write grants or settles should add to usage.
 fn charge_for_leases(before: State, after: State) -> Int {
   var charge = 0
-  _ = after.leases.all_changes(before.leases, (_, old_lease, new_lease) => {
+  for_each_change(before.leases, after.leases, (_, old_lease, new_lease) => {
     if new_lease is some(lease) { charge += lease.charged() - (old_lease?.charged() else 0) }
-    true
   })
 
   charge
