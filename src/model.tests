@@ -5,7 +5,7 @@ import ./drafts {
 }
 import ./ledger { Leased, Ledger, Limit, nothing_leased, Seat }
 import ./plan { Conflict }
-import ./safeguards { no_refund, Refund, Span }
+import ./safeguards { Refund, Span }
 import ./schedule { MonthDay }
 import ./samples
 import ./team { Grant, Sources }
@@ -500,7 +500,7 @@ fn expect_agreement(ledger: Ledger, model: Model) {
 }
 
 // A safeguard that refused an honest write would be a 500 for its caller.
-fn expect_safeguards_allow(saved: Ledger, ledger: Ledger, refund: Refund) {
+fn expect_safeguards_allow(saved: Ledger, ledger: Ledger, refund: Refund?) {
   span = Span { release: saved.company.release, from: saved.company.day, to: ledger.company.day }
   for at, row in ledger.departments {
     expect safeguards.keeps_protection(saved.departments.get(at), row, span, refund)
@@ -591,7 +591,7 @@ fn run_both(world: World, days: MonthLength, opens_late: OpeningDay?, steps: [St
     // Only today's grants are taken to be open, so that plenty of units are used for good.
     model.set_open_leases(leases.filter(it => it.day == model.day))
     earlier_draft = copy model.draft
-    var refund = no_refund
+    var refund: Refund? = none
     match step {
       :ask(pick, units) => if model.draft.pick_team(pick) is some((d, t)) {
         if ask(edit ledger, edit model, d, t, units) is some(grant) { leases.push(grant) }
@@ -605,7 +605,7 @@ fn run_both(world: World, days: MonthLength, opens_late: OpeningDay?, steps: [St
       :settle(pick, cost) => if not leases.is_empty() {
         lease = leases.remove(pick % leases.size)
         refund = settle(edit ledger, edit model, lease, cost % (lease.units.size + 1))
-          else panic("a cost within the lease was refused")
+        expect refund is not none
       }
       :overrun(pick, units) => if not leases.is_empty() {
         lease = leases[pick % leases.size]
@@ -657,7 +657,7 @@ test "nothing overflows in a month of the largest amounts" (world: World, steps:
   var ledger = Ledger.open(draft.magnified(factor).plan(), samples.march_first)
   var leases = List<(Seat, Grant)>()
   for step in steps {
-    var saved = copy ledger, refund = no_refund
+    var saved = copy ledger, refund: Refund? = none
     match step {
       :ask(pick, units) => if draft.pick_team(pick) is some((d, t)) {
         _ = ledger.spend(seat_of(ledger, d, t), min(units, most) * factor, nothing_leased)

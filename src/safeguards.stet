@@ -28,15 +28,7 @@ fn Span.left_with(self, back: Int, protected: Units, guarantee: Units) -> Int {
 // How much less a team is charged from each source, if a write settles one of its leases. `own` is
 // negative if its protected units pay for what it had borrowed, and any of them may be in an
 // overrun.
-pub data Refund {
-  team: Text = "",
-  own: Int = 0,
-  released: Int = 0,
-  reserve: Int = 0,
-  company: Int = 0,
-}
-
-pub const no_refund = Refund {}
+pub data Refund { team: Text, own: Int, released: Int, reserve: Int, company: Int }
 
 pub fn Refund.of(team: Str, drawn: Sources, paid: Sources) -> Refund {
   Refund {
@@ -50,8 +42,9 @@ pub fn Refund.of(team: Str, drawn: Sources, paid: Sources) -> Refund {
 
 pub fn Refund.total(self) -> Int { @own + @released + @reserve + @company }
 
-fn Refund.within(self, row: Department) -> Refund {
-  if row.teams.any(team => team.plan.name == @team) { self } else { no_refund }
+fn refund_within(row: Department, refund: Refund?) -> Refund? {
+  back = try refund
+  if row.teams.any(team => team.plan.name == back.team) { back } else { none }
 }
 
 // Whether a lease is only taken or settled by its team, and only removed once it's forgotten.
@@ -74,7 +67,7 @@ pub fn may_change_lease(
 // spent anything keeps its place in its department's row.
 pub fn charges_only(
   spender: Text?,
-  refund: Refund,
+  refund: Refund?,
   old_row: Department?,
   new_row: Department?,
 ) -> Bool {
@@ -82,8 +75,10 @@ pub fn charges_only(
   new_teams = new_row?.teams else []
   for at in 0..max(old_teams.size, new_teams.size) {
     charge = (new_teams.get(at)?.used() else 0) - (old_teams.get(at)?.used() else 0)
-    is_fair = if new_teams.get(at) is some(team) and team.plan.name == refund.team {
-      charge == -refund.total()
+    is_fair = if new_teams.get(at) is some(team)
+        and refund is some(back)
+        and team.plan.name == back.team {
+      charge == -back.total()
     } else {
       charge == 0 or (charge > 0 and spender == new_teams[at].plan.name)
     }
@@ -113,7 +108,7 @@ pub fn keeps_protection(
   old_row: Department?,
   new_row: Department?,
   span: Span,
-  refund: Refund = no_refund,
+  refund: Refund?,
 ) -> Bool {
   now = new_row else return old_row is none
   was = old_row else return is_whole(now)
@@ -128,8 +123,8 @@ pub fn keeps_protection(
     }
 
     added = team.plan.guarantee - earlier.plan.guarantee
-    (own_back, returned) = if team.plan.name == refund.team {
-      (refund.own, refund.total())
+    (own_back, returned) = if refund is some(back) and team.plan.name == back.team {
+      (back.own, back.total())
     } else {
       (0, 0)
     }
@@ -142,10 +137,11 @@ pub fn keeps_protection(
     }
   }
 
-  back = refund.within(now)
+  (released_back, reserve_back) =
+    refund_within(now, refund).map(it => (it.released, it.reserve)) else (0, 0)
   added = unassigned(now) - unassigned(was)
-  spent = borrowed_within(now) - borrowed_within(was) + back.released + back.reserve
-  now.reserve >= span.left_with(back.reserve, was.reserve, unassigned(was)) + added - spent
+  spent = borrowed_within(now) - borrowed_within(was) + released_back + reserve_back
+  now.reserve >= span.left_with(reserve_back, was.reserve, unassigned(was)) + added - spent
 }
 
 // Whether the department has kept every unit that hasn't yet been on offer there for
@@ -154,15 +150,15 @@ pub fn keeps_offers(
   old_row: Department?,
   new_row: Department?,
   span: Span,
-  refund: Refund = no_refund,
+  refund: Refund?,
 ) -> Bool {
   now = new_row else return old_row is none
   was = old_row else return now.allotted() >= now.guarantee
 
   // Released units that come back may only pass on if all the recent ones are on offer already.
-  back = refund.within(now)
+  back = refund_within(now, refund)
   is_full = now.surplus >= now.daily_releases.last_items(span.release.sibling_days).sum()
-  may_leave = back.company + if is_full { back.released } else { 0 }
+  may_leave = back.map(it => it.company + if is_full { it.released } else { 0 }) else 0
 
   keeps_record(was, now, span, back)
     and now.allotted() >= still_owed(was, span) + now.guarantee - was.guarantee - may_leave
@@ -170,14 +166,14 @@ pub fn keeps_offers(
 
 // Later writes rely on the record of releases to tell how old an offer is. So it only gains an
 // entry for each new day, and in today's entry, the returned units that are no longer protected.
-fn keeps_record(was: Department, now: Department, span: Span, back: Refund) -> Bool {
+fn keeps_record(was: Department, now: Department, span: Span, refund: Refund?) -> Bool {
   days = span.to.number - span.from.number
   if now.daily_releases.size != was.daily_releases.size + days { return false }
 
-  unprotected = if back == no_refund {
-    0
-  } else {
+  unprotected = if refund is some(back) {
     left_within(was, span, span.to) + back.own + back.reserve - now.protected - now.reserve
+  } else {
+    0
   }
 
   var record = copy now.daily_releases

@@ -10,7 +10,7 @@ import ./department { Department }
 import ./lease { end_of_month, Lease, max_kept_leases, max_open_leases, Refusal }
 import ./ledger { Company, Leased, Ledger, Seat }
 import ./plan { Conflict, Name, Plan, Release }
-import ./safeguards { no_refund, Refund, Span }
+import ./safeguards { Refund, Span }
 import ./schedule { MonthDay }
 
 // An application spends its team's units. A lead only looks at them.

@@ -308,8 +308,8 @@ test "what a plan adds to a department doesn't make up for offers that were cut 
 test "a department that's new to the store has passed nothing on" {
   before = steady_state(has_spent: false)
   span = Span { release: steady_plan().release, from: march_first, to: march_first }
-  expect safeguards.keeps_offers(none, ledger_of(before, 4).departments[0], span)
-  expect not safeguards.keeps_offers(none, ledger_of(before, 5).departments[0], span)
+  expect safeguards.keeps_offers(none, ledger_of(before, 4).departments[0], span, refund: none)
+  expect not safeguards.keeps_offers(none, ledger_of(before, 5).departments[0], span, refund: none)
 }
 
 test "a month's accounts follow the plan that's shown for it" {

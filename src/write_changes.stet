@@ -51,8 +51,8 @@ fn changed_months(before: State, after: State) -> Set<YearMonth> {
 }
 
 // What's returned by the lease that a write settles. The rules on usage only allow for one.
-fn refund_made(before: State, after: State) -> Refund {
-  var refund = no_refund
+fn refund_made(before: State, after: State) -> Refund? {
+  var refund: Refund? = none
   for_each_change(before.leases, after.leases, ((team, _), _, new_lease) => {
     if new_lease is some(lease) and lease.paid is some(paid) {
       refund = Refund.of(team, lease.grant.from, paid)

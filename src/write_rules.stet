@@ -69,7 +69,7 @@ pub State is saved_state.Stored {
 }
 
 // The rules for each month whose rows have changed.
-fn guard_ledgers(before: State, after: State, refund: Refund, edit tx: Tx) {
+fn guard_ledgers(before: State, after: State, refund: Refund?, edit tx: Tx) {
   (is_admin, this_month) = (tx.role == access.admin_role, month_of(tx.now))
   for month in changed_months(before, after) {
     may_change = month == this_month or (is_admin and before.companies.has(month))
