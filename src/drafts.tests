@@ -169,6 +169,11 @@ pub fn Draft.plan(self) -> Plan {
   Plan { pool: @pool, release: @release, departments }
 }
 
+// Whether the two are the same plan, in any order.
+pub fn Draft.is_same_plan_as(self, other: Draft) -> Bool {
+  Draft { ..other, is_reversed: @is_reversed }.plan() == @plan()
+}
+
 // The largest amount in the plan.
 pub fn Draft.largest(self) -> Int {
   ceilings = @departments.flat_map(it => it.teams.map(team => team.ceiling) + [it.terms.ceiling])

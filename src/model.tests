@@ -4,7 +4,7 @@ import ./drafts {
   department_name, Draft, Edits, FewDays, Overrun, Pick, Small, team_name, Terms, World,
 }
 import ./ledger { Leased, Ledger, Limit, nothing_leased, Seat }
-import ./plan { Conflict }
+import ./plan { Conflict, Plan }
 import ./safeguards { Refund, Span }
 import ./schedule { MonthDay }
 import ./samples
@@ -396,14 +396,9 @@ fn Model.revise_department(edit self, d: Int, draft: Draft) -> List<Conflict> {
   conflicts
 }
 
-// Whether a draft has the terms that the accounts have, in any order.
-pub fn Model.has_terms_of(self, draft: Draft) -> Bool {
-  Draft { ..draft, is_reversed: @draft.is_reversed }.plan() == @draft.plan()
-}
-
 // Takes up a new plan, or else returns every reason why it can't.
 pub fn Model.revise(edit self, draft: Draft) -> List<Conflict> {
-  if @has_terms_of(draft) {
+  if @draft.is_same_plan_as(draft) {
     @draft.is_reversed = draft.is_reversed
     return []
   }
@@ -427,6 +422,40 @@ fn seat_of(ledger: Ledger, d: Int, t: Int) -> Seat {
   ledger.find(team_name(d, t)) else panic("a planned team has no account")
 }
 
+// A ledger as the server keeps it, with what the safeguards would judge its next write against.
+data Books { ledger: Ledger, saved: Ledger, refund: Refund? = none }
+
+fn Books.new(plan: Plan, day: MonthDay) -> Books {
+  ledger = Ledger.open(plan, day)
+  Books { ledger, saved: ledger }
+}
+
+fn Books.settle(edit self, seat: Seat, grant: Grant, cost: Int) -> Sources {
+  paid = @ledger.settle(seat, grant, cost)
+  @refund = Refund.of(@ledger.team(seat).plan.name, grant.from, paid)
+  paid
+}
+
+// A plan that's new starts the month afresh, if nothing has been spent. Returns whether it did.
+fn Books.revise(edit self, plan: Plan, is_new: Bool) -> Bool {
+  @ledger = @ledger.revised(plan)
+  is_afresh = is_new and @ledger.used() == 0
+  if is_afresh { @saved = Ledger.open(plan, @ledger.company.day) }
+  is_afresh
+}
+
+// A safeguard that refused an honest write would be a 500 for its caller.
+fn Books.end_step(edit self, step: Step) {
+  span = Span { release: @saved.company.release, from: @saved.company.day, to: @ledger.company.day }
+  for at, row in @ledger.departments {
+    expect safeguards.keeps_protection(@saved.departments.get(at), row, span, @refund)
+    expect safeguards.keeps_offers(@saved.departments.get(at), row, span, @refund)
+  }
+
+  @refund = none
+  if step is not :wait(_) { @saved = @ledger }  // Waiting saves nothing.
+}
+
 fn ask(edit ledger: Ledger, edit model: Model, d: Int, t: Int, units: Int) -> ModelGrant? {
   leased = Leased {
     team: model.departments[d].teams[t].leased,
@@ -447,27 +476,29 @@ fn ask_for_all(edit ledger: Ledger, edit model: Model, d: Int, t: Int) -> ModelG
   ask(edit ledger, edit model, d, t, ledger.allowance(seat_of(ledger, d, t)).total())
 }
 
-// Returns none if there's no room for the cost.
-fn settle(edit ledger: Ledger, edit model: Model, lease: ModelGrant, cost: Int) -> Refund? {
-  seat = seat_of(ledger, lease.d, lease.t)
+// Returns false if there's no room for the cost.
+fn settle(edit books: Books, edit model: Model, lease: ModelGrant, cost: Int) -> Bool {
+  seat = seat_of(books.ledger, lease.d, lease.t)
   grant = Grant { day: lease.day, from: counted(lease.units) }
   most = lease.units.size + model.most_possible(lease.d, lease.t)
-  expect ledger.most_payable(seat, grant) == most
-  if cost > most { return none }
+  expect books.ledger.most_payable(seat, grant) == most
+  if cost > most { return false }
 
-  paid = ledger.settle(seat, grant, cost)
-  expect paid == model.settle(lease, cost)
-  Refund.of(team_name(lease.d, lease.t), grant.from, paid)
+  expect books.settle(seat, grant, cost) == model.settle(lease, cost)
+  true
 }
 
-fn revise(edit ledger: Ledger, edit model: Model, draft: Draft) {
+// Returns whether the month started afresh.
+fn revise(edit books: Books, edit model: Model, draft: Draft) -> Bool {
+  is_new = not model.draft.is_same_plan_as(draft)
   conflicts = model.revise(draft)
-  ledger = ledger.revised(draft.plan()) catch conflict {
+  is_afresh = books.revise(draft.plan(), is_new) catch conflict {
     expect conflicts.has(conflict)
-    return
+    return false
   }
 
   expect conflicts.is_empty()
+  is_afresh
 }
 
 fn expect_agreement(ledger: Ledger, model: Model) {
@@ -496,15 +527,6 @@ fn expect_agreement(ledger: Ledger, model: Model) {
     // Waiting wins nothing that's protected or on offer elsewhere, and only a rival keeps the rest.
     expect allowance.total() <= model.most_possible(d, t)
     if not model.has_rival(d, t) { expect allowance.total() == model.most_possible(d, t) }
-  }
-}
-
-// A safeguard that refused an honest write would be a 500 for its caller.
-fn expect_safeguards_allow(saved: Ledger, ledger: Ledger, refund: Refund?) {
-  span = Span { release: saved.company.release, from: saved.company.day, to: ledger.company.day }
-  for at, row in ledger.departments {
-    expect safeguards.keeps_protection(saved.departments.get(at), row, span, refund)
-    expect safeguards.keeps_offers(saved.departments.get(at), row, span, refund)
   }
 }
 
@@ -564,7 +586,7 @@ test "it also agrees when leases overlap every day" (
 // Every team that isn't `resting` is refused, and then anything else may happen.
 data WaitingDay { resting: Pick?, then: [Step?; 2] }
 
-// Nor do they often have several teams refused for days on end.
+// Steps that are drawn one by one seldom have several teams refused for days on end.
 test "it also agrees when teams wait for days" (
   world: World,
   opens_late: OpeningDay?,
@@ -585,65 +607,56 @@ test "it also agrees when teams wait for days" (
 
 fn run_both(world: World, days: MonthLength, opens_late: OpeningDay?, steps: [Step]) {
   var model = Model(world.draft(), days, opens_late else 1)
-  var ledger = Ledger.open(model.draft.plan(), MonthDay { number: model.day, last: days })
-  var saved = copy ledger, leases = List<ModelGrant>()
+  var books = Books(model.draft.plan(), MonthDay { number: model.day, last: days })
+  var leases = List<ModelGrant>()
   for step in steps {
     // Only today's grants are taken to be open, so that plenty of units are used for good.
     model.set_open_leases(leases.filter(it => it.day == model.day))
-    earlier_draft = copy model.draft
-    var refund: Refund? = none
     match step {
       :ask(pick, units) => if model.draft.pick_team(pick) is some((d, t)) {
-        if ask(edit ledger, edit model, d, t, units) is some(grant) { leases.push(grant) }
+        if ask(edit books.ledger, edit model, d, t, units) is some(grant) { leases.push(grant) }
       }
       :ask_for_all(pick) => if model.draft.pick_team(pick) is some((d, t)) {
-        if ask_for_all(edit ledger, edit model, d, t) is some(grant) { leases.push(grant) }
+        if ask_for_all(edit books.ledger, edit model, d, t) is some(grant) { leases.push(grant) }
       }
       :ask_for_too_many(pick) => if model.draft.pick_team(pick) is some((d, t)) {
-        expect ask(edit ledger, edit model, d, t, model.outlook(d, t).0 + 1) is none
+        expect ask(edit books.ledger, edit model, d, t, model.outlook(d, t).0 + 1) is none
       }
       :settle(pick, cost) => if not leases.is_empty() {
         lease = leases.remove(pick % leases.size)
-        refund = settle(edit ledger, edit model, lease, cost % (lease.units.size + 1))
-        expect refund is not none
+        expect settle(edit books, edit model, lease, cost % (lease.units.size + 1))
       }
       :overrun(pick, units) => if not leases.is_empty() {
         lease = leases[pick % leases.size]
-        if settle(edit ledger, edit model, lease, lease.units.size + units) is some(made) {
-          refund = made
+        if settle(edit books, edit model, lease, lease.units.size + units) {
           leases.remove(pick % leases.size)
         }
       }
       :wait(waited) => {
         day = min(model.day + waited, days)
-        ledger.advance_to(day)
+        books.ledger.advance_to(day)
         while model.day < day { model.next_day() }
       }
-      :revise(edits) => revise(edit ledger, edit model, model.draft.edited(edits))
+      :revise(edits) => if revise(edit books, edit model, model.draft.edited(edits)) {
+        leases.clear()  // Any that are left are for 0 units, which the server doesn't grant.
+      }
     }
 
-    expect_agreement(ledger, model)
-    expect ledger.has_exact_terms_of(model.draft.plan())
+    expect_agreement(books.ledger, model)
+    expect books.ledger.has_exact_terms_of(model.draft.plan())
     for draft in [model.draft, model.draft.edited([:reorder])] {
-      expect ledger.revised(draft.plan()) == ledger
+      expect books.ledger.revised(draft.plan()) == books.ledger
     }
 
-    // Waiting saves nothing, and a new plan starts the month afresh if nothing has been spent.
-    if not model.has_terms_of(earlier_draft) and ledger.used() == 0 {
-      saved = Ledger.open(model.draft.plan(), ledger.company.day)
-      leases.clear()  // Any that are left are for 0 units, which the server doesn't grant.
-    }
-
-    expect_safeguards_allow(saved, ledger, refund)
-    if step is not :wait(_) { saved = copy ledger }
+    books.end_step(step)
   }
 
   // Shares never deadlock: if every team keeps asking, all that anyone may have gets spent.
   teams = model.draft.open_teams()
   loop {
-    used = ledger.used()
-    for (d, t) in teams { _ = ask_for_all(edit ledger, edit model, d, t) }
-    if ledger.used() == used { break }
+    used = books.ledger.used()
+    for (d, t) in teams { _ = ask_for_all(edit books.ledger, edit model, d, t) }
+    if books.ledger.used() == used { break }
   }
 
   for (d, t) in teams { expect model.most_possible(d, t) == 0 }
@@ -654,10 +667,10 @@ test "nothing overflows in a month of the largest amounts" (world: World, steps:
   var draft = world.draft()
   most = draft.largest() + 40
   factor = 1_000_000_000_000_000 / most
-  var ledger = Ledger.open(draft.magnified(factor).plan(), samples.march_first)
+  var books = Books(draft.magnified(factor).plan(), samples.march_first)
   var leases = List<(Seat, Grant)>()
   for step in steps {
-    var saved = copy ledger, refund: Refund? = none
+    edit ledger = books.ledger
     match step {
       :ask(pick, units) => if draft.pick_team(pick) is some((d, t)) {
         _ = ledger.spend(seat_of(ledger, d, t), min(units, most) * factor, nothing_leased)
@@ -672,34 +685,29 @@ test "nothing overflows in a month of the largest amounts" (world: World, steps:
       }
       :ask_for_too_many(pick) => if draft.pick_team(pick) is some((d, t)) {
         seat = seat_of(ledger, d, t)
-        _ = ledger.spend(
-          seat,
-          min(ledger.allowance(seat).total() + 1, most * factor),
-          nothing_leased,
-        )
+        too_many = min(ledger.allowance(seat).total() + 1, most * factor)
+        _ = ledger.spend(seat, too_many, nothing_leased)
       }
       :settle(pick, cost) => if not leases.is_empty() {
         (seat, grant) = leases.remove(pick % leases.size)
-        paid = ledger.settle(seat, grant, min(cost * factor, grant.from.total()))
-        refund = Refund.of(ledger.team(seat).plan.name, grant.from, paid)
+        _ = books.settle(seat, grant, min(cost * factor, grant.from.total()))
       }
       :overrun(pick, units) => if not leases.is_empty() {
         (seat, grant) = leases.remove(pick % leases.size)
         cost = min(grant.from.total() + units * factor, ledger.most_payable(seat, grant))
-        paid = ledger.settle(seat, grant, cost)
-        refund = Refund.of(ledger.team(seat).plan.name, grant.from, paid)
+        _ = books.settle(seat, grant, cost)
       }
       :wait(days) => ledger.advance_to(min(ledger.company.day.number + days, 31))
       :revise(edits) => {
         edited = draft.edited(edits)
         if edited.largest() > most { continue }  // That would be past the limit on units.
 
-        ledger = ledger.revised(edited.magnified(factor).plan()) catch Conflict(_) { continue }
+        is_new = not draft.is_same_plan_as(edited)
+        _ = books.revise(edited.magnified(factor).plan(), is_new) catch Conflict(_) { continue }
         draft = edited
-        if ledger.used() == 0 { saved = copy ledger }
       }
     }
 
-    expect_safeguards_allow(saved, ledger, refund)
+    books.end_step(step)
   }
 }

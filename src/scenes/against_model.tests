@@ -318,7 +318,7 @@ fn Calendar.replan(edit self, month: MonthIndex, draft: drafts.Draft?) -> Bool {
   for at, saved in @accounts {
     var model = saved else continue
     in_force = next.plan_for(at)
-    if in_force is some(planned) and model.has_terms_of(planned) { continue }
+    if in_force is some(planned) and model.draft.is_same_plan_as(planned) { continue }
 
     // March is under way, so it keeps the day that its accounts have reached.
     if at > 0 and model.used() == 0 {
