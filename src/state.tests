@@ -10,6 +10,10 @@ const march = YearMonth { year: 2027, month: 3 }
 const april = YearMonth { year: 2027, month: 4 }
 const february = YearMonth { year: 2027, month: 2 }
 
+// Where the two teams are in every plan here.
+const search_seat = Seat { department: 0, team: 0 }
+const mobile_seat = Seat { department: 0, team: 1 }
+
 // Returns the first rule that `user_id` would break by making this edit on that day in March.
 fn broken_rule(before: State, user_id: Str, day: time.Day = 1, make_edit: fn(edit State)) -> Text? {
   role = if user_id == "admin" { access.admin_role } else { 0 }
@@ -85,7 +89,7 @@ test "no unit of the pool is made or lost" {
 }
 
 fn spend_one(edit state: State, team: Str) {
-  var ledger = state.ledger_on(march.first_day()) else panic("there's no ledger")
+  var ledger = ledger_of(state, 1)
   expect ledger.spend(ledger.find(team) else panic("there's no such team"), 1, nothing_leased)
     is not none
   state.save_ledger(march, ledger)
@@ -124,8 +128,8 @@ fn steady_state(has_spent: Bool) -> State {
   state
 }
 
-fn ledger_of(state: State, day: time.Day) -> Ledger {
-  state.ledger_on(on(day)) else panic("there's no ledger")
+fn ledger_of(state: State, day: time.Day, month: YearMonth = march) -> Ledger {
+  state.ledger_on(Date { ..month.first_day(), day }) else panic("there's no ledger")
 }
 
 // Saves a ledger as if it were that of another day.
@@ -198,9 +202,7 @@ test "a guarantee is only taken back by the administrator, before anything is sp
 
   for has_spent in [false, true] {
     var ledger = Ledger.open(plan, march_first)
-    if has_spent {
-      _ = ledger.spend(Seat { department: 0, team: 0 }, 1, nothing_leased)
-    }
+    if has_spent { _ = ledger.spend(search_seat, 1, nothing_leased) }
 
     before = steady_state(has_spent)
     expect breaks("protected", before, "app", state => state.save_ledger(march, ledger))
@@ -212,12 +214,11 @@ test "a guarantee is only taken back by the administrator, before anything is sp
 test "what a team has borrowed can't be charged to its protected units afterward" {
   var raised = steady_plan(), before = steady_state(has_spent: false)
   raised.departments[0].teams[0].guarantee += 100
-  search = Seat { department: 0, team: 0 }
 
   // Search borrowed its last unit before its guarantee was raised.
   var honest = ledger_of(before, 1), rewritten = Ledger.open(raised, march_first)
-  expect honest.spend(search, 3101, nothing_leased) is not none
-    and rewritten.spend(search, 3101, nothing_leased) is not none
+  expect honest.spend(search_seat, 3101, nothing_leased) is not none
+    and rewritten.spend(search_seat, 3101, nothing_leased) is not none
   before.save_ledger(march, honest.revised(raised))
   expect breaks("protected", before, "admin", state => state.save_ledger(march, rewritten))
 }
@@ -349,17 +350,13 @@ test "accounts that had already parted from their plan stop no other write" {
 
 // April's accounts were saved on its 9th, while the clock was ahead.
 fn with_april_open(has_spent: Bool) -> State {
-  var state = steady_state(has_spent: false), ledger = april_ledger(state, 9)
+  var state = steady_state(has_spent: false), ledger = ledger_of(state, 9, april)
   if has_spent {
-    expect ledger.spend(Seat { department: 0, team: 0 }, 1, nothing_leased) is not none
+    expect ledger.spend(search_seat, 1, nothing_leased) is not none
   }
 
   state.save_ledger(april, ledger)
   state
-}
-
-fn april_ledger(state: State, day: time.Day) -> Ledger {
-  state.ledger_on(Date { year: 2027, month: 4, day }) else panic("there's no ledger")
 }
 
 test "only a later month's accounts are removed, by the administrator, if nothing was spent" {
@@ -380,20 +377,19 @@ test "a later month with spending keeps its date and its guarantees" {
   before = with_april_open(has_spent: true)
   var plan = Plan { ..steady_plan(), pool: 9500 }
   expect is_allowed(before, "admin", state => {
-    save_with_plan(edit state, april_ledger(before, 9).revised(plan), plan, april)
+    save_with_plan(edit state, ledger_of(before, 9, april).revised(plan), plan, april)
   })
 
   expect breaks("as of today", before, "admin", 20, state => {
-    state.save_ledger(april, april_ledger(before, 20))
+    state.save_ledger(april, ledger_of(before, 20, april))
   })
 
   plan.departments[0].teams[1].guarantee -= 1
   var cut = Ledger.open(plan, MonthDay { number: 9, last: 30 })
-  expect cut.spend(Seat { department: 0, team: 0 }, 1, nothing_leased) is not none
+  expect cut.spend(search_seat, 1, nothing_leased) is not none
   expect breaks("protected", before, "admin", state => save_with_plan(edit state, cut, plan, april))
 }
 
-const search_seat = Seat { department: 0, team: 0 }
 const lease_key: LeaseKey = ("search", "job")
 
 fn add_lease(edit state: State, day: time.Day, units: plan.Units) {
@@ -541,7 +537,7 @@ test "an overrun is at most a tenth, and is charged as it's recorded" {
   expect breaks("settles", before, "app", day, state => settle(edit state, day, 3970))
 
   // This charges the overrun again, to search or to its sibling.
-  for seat in [search_seat, Seat { department: 0, team: 1 }] {
+  for seat in [search_seat, mobile_seat] {
     expect breaks("usage", before, "app", day, state => {
       settle(edit state, day, 3610)
       var ledger = ledger_of(state, day)
