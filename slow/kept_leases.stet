@@ -2,40 +2,34 @@
 // it then gets no more, but can still spend and settle. This takes minutes, so the gate leaves it
 // out. README.md says how to run it.
 import exec
-import json
 import tasks
 import time
-import web
-import /test/harness { admin_token, client_with, set_plan, start, timed }
+import /src/plan { DepartmentPlan, Plan, TeamPlan }
+import /test/harness { App, app_of, get, json_in, set_plan, start, timed }
 
 const kept_limit = 1_000_000
 
-const plan = `
-  {"pool":200000,"departments":[
-    {"name":"product","guarantee":200000,"ceiling":200000,"teams":[
-      {"name":"search","guarantee":100000,"ceiling":100000},
-      {"name":"mobile","guarantee":100000,"ceiling":100000}]}]}
-  `
-
-fn app_of(team: Str) -> web.Client {
-  key = client_with(admin_token).post_json<json.Tree>("/teams/{team}/keys", `{"role":"app"}`)
-  client_with(key.at("token").text())
+const two_teams_plan = Plan {
+  pool: 200_000,
+  departments: [
+    DepartmentPlan {
+      name: "product",
+      guarantee: 200_000,
+      ceiling: 200_000,
+      teams: [
+        TeamPlan { name: "search", guarantee: 100_000, ceiling: 100_000 },
+        TeamPlan { name: "mobile", guarantee: 100_000, ceiling: 100_000 },
+      ],
+    },
+  ],
 }
 
 // Returns the lease's id, and fails unless it's granted.
-fn lease(app: web.Client, team: Str) -> Text {
-  app.post_json<json.Tree>("/teams/{team}/leases", `{"units":10}`).at("id").text()
-}
+fn new_lease(app: App) -> Text { json_in(app.lease(10)).at("id").text() }
 
-fn settle(app: web.Client, id: Str, cost: Int) {
-  body = json.object().put("units", cost).finish()
-  _ = app.post_json<json.Tree>("/teams/search/leases/{id}/settle", body)
-}
-
-fn expect_too_many(app: web.Client) {
-  request = web.Request { method: "POST", body: :bytes("application/json", `{"units":10}`) }
-  :response(reply) = app.send("/teams/search/leases", request) else panic("there was no answer")
-  if reply.status != 409 or json.parse(reply.body).at("error").text() != "too_many_leases" {
+fn expect_too_many(app: App) {
+  reply = app.lease(10)
+  if reply.status != 409 or reply.json().at("error").text() != "too_many_leases" {
     panic("a lease past the limit wasn't refused")
   }
 }
@@ -45,26 +39,24 @@ fn main() {
   if time.date(Clock.now() + 30m).month != time.date(Clock.now()).month { _ = tasks.sleep(30m) }
 
   var server = start()
-  set_plan(client_with(admin_token), plan)
+  set_plan(two_teams_plan)
   (search, mobile) = (app_of("search"), app_of("mobile"))
   timed("lease and settle", () => {
-    _ = tasks.map_index(
-      kept_limit - 1,
-      max_tasks: 64,
-      _ => settle(search, lease(search, "search"), 0),
-    )
+    _ = tasks.map_index(kept_limit - 1, max_tasks: 64, _ => {
+      _ = json_in(search.settle(new_lease(search), 0))
+    })
   })
 
-  last = lease(search, "search")
+  last = new_lease(search)
   timed("refuse", () => expect_too_many(search))
   _ = exec.stop(server, :kill, 0s)
   timed("restart", () => server = start())
 
-  settle(search, last, 11)
+  _ = json_in(search.settle(last, 11))
   expect_too_many(search)
-  _ = lease(mobile, "mobile")
-  _ = search.post_json<json.Tree>("/teams/search/spend", `{"units":1}`)
-  if search.get_json<json.Tree>("/teams/search").at("team").at("used").int() != 12 {
+  _ = new_lease(mobile)
+  _ = json_in(search.spend(1))
+  if json_in(get(search.client, "/teams/search")).at("team").at("used").int() != 12 {
     panic("the usage isn't what was settled and spent")
   }
 

@@ -2,48 +2,40 @@
 // has to say that it isn't ready.
 import exec
 import io
-import json
 import tasks
-import web
-import ./harness { admin_token, client_with, set_plan, start }
+import /src/plan { DepartmentPlan, Plan, TeamPlan }
+import ./harness { App, app_of, get, set_plan, start }
 
-const plan = `
-  {"pool":10000,"departments":[
-    {"name":"product","guarantee":6000,"ceiling":9000,"teams":[
-      {"name":"search","guarantee":3000,"ceiling":8000}]}]}
-  `
-
-fn status_of(client: web.Client, path: Url, request: web.Request) -> Int {
-  :response(reply) = client.send(path, request) else panic("there was no answer")
-  reply.status
-}
-
-fn spend(app: web.Client, body: Str) -> Int {
-  status_of(app, "/teams/search/spend", web.Request {
-    method: "POST",
-    body: :bytes("application/json", body),
-  })
+const one_team_plan = Plan {
+  pool: 10_000,
+  departments: [
+    DepartmentPlan {
+      name: "product",
+      guarantee: 6000,
+      ceiling: 9000,
+      teams: [TeamPlan { name: "search", guarantee: 3000, ceiling: 8000 }],
+    },
+  ],
 }
 
 // The server may reuse its last answer for a moment.
-fn health(client: web.Client) -> Int {
+fn health(app: App) -> Int {
   _ = tasks.sleep(1s)
-  status_of(client, "/healthz", web.Request {})
+  get(app.client, "/healthz").status
 }
 
 fn main() {
-  (server, admin) = (start(), client_with(admin_token))
-  set_plan(admin, plan)
-  key = admin.post_json<json.Tree>("/teams/search/keys", `{"role":"app"}`)
-  app = client_with(key.at("token").text())
-  if (spend(app, `{"units":9000}`), spend(app, "[]"), health(app)) != (200, 400, 200) {
+  server = start()
+  set_plan(one_team_plan)
+  app = app_of("search")
+  if (app.spend(9000).status, app.spend_with_body("[]").status, health(app)) != (200, 400, 200) {
     panic("a refusal or a bad request left the server not ready")
   }
 
   // It may take the server a second to notice.
   io.remove_tree("data")
   _ = tasks.sleep(2s)
-  if spend(app, `{"units":1}`) != 503 { panic("a spend was answered with no data folder") }
+  if app.spend(1).status != 503 { panic("a spend was answered with no data folder") }
   if health(app) != 503 { panic("the server is ready, though it can't save") }
   _ = exec.stop(server, :kill, 0s)
 }
