@@ -4,7 +4,7 @@ part open_leases, replanning, write_changes, write_rules
 import error
 import time { Date, YearMonth }
 import server/saved_state { Tx }
-import server/store
+import server/store { Indexes, Place, SavedKey }
 import ./access
 import ./department { Department }
 import ./lease { end_of_month, Lease, max_kept_leases, max_open_leases, Refusal }

@@ -5,7 +5,7 @@ part of state
 // A table only shows its changes through `all_changes`, which asks whether all of them pass a test.
 // To visit every one, this passes them all. Here and below, `before` has to be a copy from earlier
 // in the same write.
-inline fn for_each_change<K: store.SavedKey, V: Copy + Owned + Equal, In: store.Place<V>, By: store.Indexes<K, V>>(
+inline fn for_each_change<K: SavedKey, V: Copy + Owned + Equal, In: Place<V>, By: Indexes<K, V>>(
   before: store.Table<K, V, In, By>,
   after: store.Table<K, V, In, By>,
   visit: fn(K, V?, V?),
@@ -17,7 +17,7 @@ inline fn for_each_change<K: store.SavedKey, V: Copy + Owned + Equal, In: store.
 }
 
 // All the changes can only pass a test that always fails if there are none.
-inline fn is_unchanged<K: store.SavedKey, V: Copy + Owned + Equal, In: store.Place<V>, By: store.Indexes<K, V>>(
+inline fn is_unchanged<K: SavedKey, V: Copy + Owned + Equal, In: Place<V>, By: Indexes<K, V>>(
   before: store.Table<K, V, In, By>,
   after: store.Table<K, V, In, By>,
 ) -> Bool {
